@@ -1,0 +1,88 @@
+// The smallest units of text, which are never cut: a word, a number, or one other character.
+import unicode
+
+// The digits of any script, and also ½ and ².
+pub fn is_numeral(c: Char) -> Bool {
+  unicode.is_digit(c) or c is '¼'..='¾' | '⅐'..='⅞' | '²' | '³' | '¹'
+}
+
+fn is_word_char(c: Char) -> Bool {
+  is_combining_accent = c is '\u{300}'..='\u{36f}'
+  unicode.is_letter(c) or is_numeral(c) or is_combining_accent
+}
+
+pub fn first_char(text: Str) -> Char? {
+  var rest = text
+  rest.next_char()
+}
+
+pub fn last_char(text: Str) -> Char? {
+  var rest = text
+  rest.next_back()
+}
+
+pub fn has_numeral(text: Str) -> Bool {
+  for c in text.chars {
+    if is_numeral(c) { return true }
+  }
+
+  false
+}
+
+pub fn has_letter(text: Str) -> Bool {
+  for c in text.chars {
+    if unicode.is_letter(c) { return true }
+  }
+
+  false
+}
+
+pub fn starts_with_capital(text: Str) -> Bool {
+  first_char(text) is some(c) and unicode.is_upper(c)
+}
+
+pub fn is_all_capitals(text: Str) -> Bool { has_letter(text) and unicode.upper(text) == text }
+
+// Whether punctuation stays inside an atom, as in "1,200", ".5", "3/8" and "top-stitch". `previous`
+// is none at the atom's start.
+fn is_connector(previous: Char?, c: Char, next: Char) -> Bool {
+  before = previous else return c == '.' and is_numeral(next)
+  match c {
+    '.' | ',' | ':' | '–' | '\u{2044}' | '×' | '*' => is_numeral(before) and is_numeral(next)
+    '-' | '‑' | '/' | '\'' | '’' | '_' => is_word_char(next)
+    else => false
+  }
+}
+
+// Returns the first atom and the text after it. The atom is empty only if the text is.
+pub fn split(text: Str) -> (Str, Str) {
+  var rest = text, size = 0, previous: Char? = none
+  while rest.next_char() is some(c) {
+    belongs =
+      is_word_char(c) or (first_char(rest) is some(next) and is_connector(previous, c, next))
+    if belongs or size == 0 { size += c.utf8_size() }
+    if not belongs { break }
+    previous = c
+  }
+
+  (text[..size], text[size..])
+}
+
+// Like `split`, but first passes over a space.
+pub fn next(text: Str) -> (Str, Str) { split(text.trim_prefix(" ")) }
+
+// Returns the text after the next atom, if that atom is in `choices`, which are in lower case.
+pub fn skip_one_of(text: Str, choices: Set<Text>) -> Str? {
+  (atom, rest) = next(text)
+  if choices.has(atom.lower_ascii()) { rest } else { none }
+}
+
+// For writing out a set of words.
+pub fn word_set(words: Str) -> Set<Text> { Set.of(words.words().map(word => "{word}")) }
+
+expect split("1,200.50, then") == ("1,200.50", ", then")
+expect split("top-stitch.") == ("top-stitch", ".")
+expect split(".5 cm") == (".5", " cm")
+expect split("red,5") == ("red", ",5")
+expect split("(a)") == ("(", "a)")
+expect split("") == ("", "")

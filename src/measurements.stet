@@ -1,0 +1,170 @@
+// Finds where a measurement ends. Each `skip_` function returns the text that follows what it
+// names, or none if the text doesn't start with that.
+import ./atoms { has_letter, has_numeral, is_numeral, skip_one_of, word_set }
+
+// These mean a unit even with no number before them, as in "All measurements are in cm".
+const unmistakable_units = word_set("""
+  mm cm cms inch inches millimeters millimetres centimeters centimetres meters metres yards yds
+  kg kgs grams kilograms lb lbs oz ounces gsm spi celsius fahrenheit
+  """)
+
+const physical_units = unmistakable_units.union(word_set("""
+  millimeter millimetre centimeter centimetre meter metre m mtr mtrs in ins ft foot feet yd yard
+  µm μm micron microns mil mils m2 m² m3 m³ cm2 cm² cm3 cm³ yd2 yd² sqm cbm ml l liter liters
+  litre litres g gm gms gr gram mg kilogram kilo kilos ounce pound pounds ton tons ppm
+  s sec secs second seconds min mins minute minutes h hr hrs hour hours
+  n newton newtons kgf lbf bar bars psi kpa mpa rpm c f deg degree degrees percent pct
+  spc tpi tex dtex den denier d ne nm gg gauge ligne pt usd eur gbp cents
+  % ‰ ° º ℃ ℉ " ” \u{2033} ′ € £ $ ¥ ㎝ ㎜ ㎏
+  """))
+
+const counted_units = word_set("""
+  pc pcs piece pieces unit units ea pair pairs prs set sets dozen dozens doz dz gross ply plies
+  stitch stitches sts thread threads needle needles row rows layer layers times
+  carton cartons ctn ctns box boxes pack packs bag bags polybag polybags bundle bundles
+  pallet pallets roll rolls cone cones garment garments day days week weeks month months
+  """)
+
+const number_words = word_set("""
+  zero one two three four five six seven eight nine ten eleven twelve thirteen fourteen fifteen
+  sixteen seventeen eighteen nineteen twenty thirty forty fifty sixty seventy eighty ninety
+  hundred thousand dozen half quarter once twice
+  """)
+
+const prefixes = word_set("± + ~ < > ≤ ≥ # $ € £ ¥ usd eur gbp tex tkt ne nm")
+const joiners = word_set("x × * - – ~ / to by")
+const rate_words = word_set("per /")
+const degree_signs = word_set("° º deg degree degrees")
+const temperature_scales = word_set("c f celsius fahrenheit")
+const unit_modifiers = word_set("sq square cu cubic fl linear")
+const determiners = word_set("a an the each every all any one total this that these those")
+
+pub data Measurement { rest: Str, has_unit: Bool }
+
+pub fn is_physical_unit(atom: Str) -> Bool { physical_units.has(atom.lower_ascii()) }
+
+// "g/m²" and "pcs/carton" are units because they start with one.
+fn is_unit(atom: Str) -> Bool {
+  name = atom.cut('/').0.lower_ascii()
+  physical_units.has(name) or counted_units.has(name)
+}
+
+// "twenty-four" and "half-inch" count too.
+fn is_number_word(atom: Str) -> Bool { number_words.has(atom.cut('-').0.lower_ascii()) }
+
+fn is_digits(text: Str) -> Bool { not text.is_empty() and text.bytes.all(b => b.is_digit()) }
+
+fn is_fraction(atom: Str) -> Bool {
+  if atoms.first_char(atom) is some(c) and c is '¼'..='¾' | '⅐'..='⅞' { return true }
+  (top, some(bottom)) = atom.replace("\u{2044}", "/").cut('/') else return false
+  is_digits(top) and bottom.get(0) is some(b) and b.is_digit()
+}
+
+// Whether this could follow the space in "1 200" or "1 200,50".
+fn is_thousands_group(atom: Str) -> Bool {
+  digit_count = atom.bytes.find_where(b => not b.is_digit()) else atom.size
+  digit_count == 3
+}
+
+fn skip_prefix(text: Str) -> Str? {
+  for tolerance in ["+/-", "+/−", "-/+", "+-"] {
+    if text.strip_prefix(tolerance) is some(rest) { return rest.trim_prefix(" ") }
+  }
+
+  // A dash is a minus sign only if it touches the number. "Chest - 52 cm" has none.
+  if (text.strip_prefix("-") else text.strip_prefix("−")) is some(rest) { return rest }
+  (try skip_one_of(text, prefixes)).trim_prefix(" ")
+}
+
+// Skips what continues a number after a space, as in "12 000", "1 1/2" and "two hundred".
+fn skip_number_tail(first: Str, text: Str, is_table_row: Bool) -> Str {
+  var last = first, rest = text
+  loop {
+    (atom, after) = atoms.next(rest)
+
+    // In a table, "98 104 110" is three cells.
+    is_grouped = last.size <= 3
+      and is_thousands_group(atom)
+      and (not is_table_row or atom.starts_with("0") or is_unit(atoms.next(after).0))
+    continues = if is_digits(last) {
+      is_grouped or is_fraction(atom)
+    } else {
+      is_number_word(last) and is_number_word(atom)
+    }
+
+    if not continues { return rest }
+    last = atom
+    rest = after
+  }
+}
+
+fn skip_unit(number: Str, text: Str) -> Str? {
+  if text.strip_prefix("''") is some(rest) { return rest }
+  modified = skip_one_of(text, unit_modifiers)?.trim_prefix(".")
+  (unit, rest) = atoms.next(modified else text)
+  if not is_unit(unit) { return none }
+
+  // "Put 5 in each box" has no inches, and the quote in `2 "Made in" labels` opens a quotation.
+  is_whole = is_digits(number) or is_number_word(number)
+  if unit.lower_ascii() == "in" and is_whole and skip_one_of(rest, determiners) is not none {
+    return none
+  }
+
+  if text.starts_with(" \"") and has_letter(atoms.split(rest).0) { return none }
+
+  if degree_signs.has(unit.lower_ascii()) {
+    skip_one_of(rest, temperature_scales) else rest
+  } else {
+    rest
+  }
+}
+
+// Skips "per inch", "/ carton" or "per 3 cm".
+fn skip_rate(text: Str) -> Str? {
+  after_per = try skip_one_of(text, rate_words)
+  (atom, rest) = atoms.next(after_per)
+  if has_numeral(atom) and not is_unit(atom) {
+    skip_unit(atom, rest)
+  } else {
+    skip_unit("", after_per)
+  }
+}
+
+// Reads one number, with its sign and its unit.
+fn read_amount(text: Str, is_table_row: Bool) -> Measurement? {
+  unsigned = skip_prefix(text)
+  (number, after_number) = atoms.split(unsigned else text)
+  if not has_numeral(number) and not (unsigned is none and is_number_word(number)) { return none }
+
+  bare = skip_number_tail(number, after_number, is_table_row)
+  has_attached_unit = has_letter(number) and atoms.first_char(number) is some(c) and is_numeral(c)
+  with_unit = skip_unit(number, bare)
+  with_rate = skip_rate(with_unit else bare)
+  Measurement {
+    rest: with_rate else with_unit else bare,
+    has_unit: has_attached_unit or with_unit is not none or with_rate is not none,
+  }
+}
+
+// Returns the text from the next amount on, in "60 x 40", "10 to 12" or "52 ± 1".
+fn skip_joiner(text: Str) -> Str? {
+  after_space = text.trim_prefix(" ")
+  if after_space.starts_with("±") or after_space.starts_with("+/") { return after_space }
+
+  // In "1 -2" the dash is the second number's sign, so the two are separate.
+  if text.starts_with(" -") and not text.starts_with(" - ") { return none }
+  (try skip_one_of(text, joiners)).trim_prefix(" ")
+}
+
+// Reads the measurement, number or code with digits that the text starts with.
+pub fn read(text: Str, is_table_row: Bool) -> Measurement? {
+  if text.starts_with(" ") { return none }
+  var whole = read_amount(text, is_table_row)
+    else return Measurement { rest: try skip_one_of(text, unmistakable_units), has_unit: true }
+
+  while skip_joiner(whole.rest) is some(rest) and read_amount(rest, is_table_row) is some(more) {
+    whole = Measurement { rest: more.rest, has_unit: whole.has_unit or more.has_unit }
+  }
+
+  whole
+}

@@ -1,0 +1,101 @@
+fn values(text: Str, is_table_row: Bool = false) -> List<Text> {
+  tokenize(text, is_table_row).filter(token => token.kind.is_value).map(token => token.text)
+}
+
+test "a measurement and its unit are one token" {
+  measurement = each(
+    "1.5 cm",
+    "1,5 cm",
+    ".5 cm",
+    "5cm",
+    "5 CM",
+    "3/8 in",
+    "1 1/2 inches",
+    "1-1/2\"",
+    "1½”",
+    "1 ½ in",
+    "1/4''",
+    "1,200 pcs",
+    "1 200 pcs",
+    "12 000 000 pcs",
+    "180 g/m²",
+    "5 oz/yd2",
+    "2 sq. ft",
+    "3%",
+    "40°C",
+    "40 ° C",
+    "-18 °C",
+    "150 degrees Celsius",
+    "10-12 SPI",
+    "10 to 12 mm",
+    "10 – 12 mm",
+    "60 x 40 x 30 cm",
+    "60x40x30cm",
+    "60 cm × 40 cm",
+    "±0.5 cm",
+    "+/- 1/4\"",
+    "52 ± 1 cm",
+    "+1/-0.5 cm",
+    "12 stitches per inch",
+    "14 stitches per 3 cm",
+    "24 pcs/carton",
+    "24 per carton",
+    "24pcs / ctn",
+    "two inches",
+    "two hundred pcs",
+    "1-inch",
+    "１２ cm",
+  )
+  expect tokenize("use ({measurement}), then").has(Token { text: measurement, kind: :quantity })
+  expect values("Use {measurement} here.") == [measurement]
+}
+
+test "a number or a code with no unit is one token" {
+  number =
+    each("12", "1,200.50", "1 200", "1:2:2:1", "2027-01-08", "PO-4471", "#5", "Tex 40", "six")
+  expect tokenize("use {number}.").has(Token { text: number, kind: :number })
+}
+
+expect values("Put 5 in each box") == ["5"]
+expect values("Sew 1/2 in each side") == ["1/2 in"]
+expect values("Add 2 \"Made in\" labels") == ["2"]
+expect values("Chest - 52 cm, waist 40, 42") == ["52 cm", "40", "42"]
+expect values("All measurements are in cm.") == ["cm"]
+expect values("Height 98 104 110", is_table_row: true) == ["98", "104", "110"]
+expect values("Grade -1 -2 +1", is_table_row: true) == ["-1", "-2", "+1"]
+expect values("Navy 1 200 pcs 12 000", is_table_row: true) == ["1 200 pcs", "12 000"]
+
+table Fragment | text: Str {
+  digit        | "1"
+  digits       | "250"
+  half         | "½"
+  point        | "."
+  comma        | ","
+  slash        | "/"
+  dash         | "-"
+  hash         | "#"
+  tolerance    | "+/-"
+  inches       | "''"
+  space        | " "
+  unit         | "cm"
+  per          | "per"
+  times        | "x"
+  word         | "é"
+}
+
+test "tokens spell the text, and none ends inside a number" (
+  fragments: List<Fragment>,
+  is_table_row: Bool,
+) {
+  text = fragments.map(fragment => fragment.text).join("").words().list().join(" ")
+  tokens = tokenize(text, is_table_row)
+  expect join(tokens) == text
+
+  // A cut is a bar, and every digit is a 0.
+  var shape = tokens.map(token => token.text).join("|")
+  for digit in ["1", "2", "5", "½"] { shape = shape.replace(digit, "0") }
+  expect not shape.contains("0|0") and not shape.contains("0|cm|")
+  for sign in [".", ",", "/", "-"] {
+    expect not ["0|{sign}0", "0{sign}|0", "0|{sign}|0"].any(cut => shape.contains(cut))
+  }
+}
