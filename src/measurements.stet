@@ -1,6 +1,7 @@
 // Finds where a measurement ends. Each `skip_` function returns the text that follows what it
 // names, or none if the text doesn't start with that.
 import ./atoms { has_letter, has_numeral, is_numeral, skip_one_of, word_set }
+import ./colors
 
 // These mean a unit even with no number before them, as in "All measurements are in cm".
 const unmistakable_units = word_set("""
@@ -153,7 +154,8 @@ fn skip_joiner(text: Str) -> Str? {
 
   // In "1 -2" the dash is the second number's sign, so the two are separate.
   if text.starts_with(" -") and not text.starts_with(" - ") { return none }
-  (try skip_one_of(text, joiners)).trim_prefix(" ")
+  rest = (try skip_one_of(text, joiners)).trim_prefix(" ")
+  if colors.skip_code(rest) is none { rest } else { none }
 }
 
 // Reads the measurement, number or code with digits that the text starts with.

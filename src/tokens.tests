@@ -65,6 +65,40 @@ expect values("Height 98 104 110", is_table_row: true) == ["98", "104", "110"]
 expect values("Grade -1 -2 +1", is_table_row: true) == ["-1", "-2", "+1"]
 expect values("Navy 1 200 pcs 12 000", is_table_row: true) == ["1 200 pcs", "12 000"]
 
+fn color_codes(text: Str) -> List<Text> {
+  tokenize(text).filter(token => token.kind is :color).map(token => token.text)
+}
+
+test "a color code is one token" {
+  code = each(
+    "#1A2B3C",
+    "#fff",
+    "#000080",
+    "19-4052",
+    "19-4052 TCX",
+    "19-4052TPX",
+    "PANTONE® 19-4052 TCX",
+    "Pantone 186 C",
+    "PMS 186C",
+    "PMS #186",
+    "Pantone Cool Gray 11 U",
+    "Pantone Black C",
+    "RAL 5013",
+    "RGB(12, 34, 56)",
+    "CMYK 100/80/0/20",
+  )
+  expect color_codes("Dye it navy ({code}), then dry it.") == [code]
+  expect values("Dye it {code} in the piece.") == [code]
+}
+
+expect color_codes("Color code: NV-402, colour #12, col. 7, shade BLK")
+  == ["NV-402", "#12", "7", "BLK"]
+
+expect color_codes("COLOR: NVY. COLOR MUST MATCH") == ["NVY"]
+expect color_codes("Order 10-2000 pcs of style #123, each color 50 pcs").is_empty()
+expect values("500 pcs - 19-4052 TCX, with 18-1664 thread") == ["500 pcs", "19-4052 TCX", "18-1664"]
+expect color_codes("Match the Pantone book").is_empty()
+
 table Fragment | text: Str {
   digit        | "1"
   digits       | "250"
@@ -81,6 +115,10 @@ table Fragment | text: Str {
   per          | "per"
   times        | "x"
   word         | "é"
+  system       | "PMS"
+  model        | "RGB"
+  cue          | "color"
+  textile      | "19-4052"
 }
 
 test "tokens spell the text, and none ends inside a number" (
@@ -93,7 +131,7 @@ test "tokens spell the text, and none ends inside a number" (
 
   // A cut is a bar, and every digit is a 0.
   var shape = tokens.map(token => token.text).join("|")
-  for digit in ["1", "2", "5", "½"] { shape = shape.replace(digit, "0") }
+  for digit in ["1", "2", "4", "5", "9", "½"] { shape = shape.replace(digit, "0") }
   expect not shape.contains("0|0") and not shape.contains("0|cm|")
   for sign in [".", ",", "/", "-"] {
     expect not ["0|{sign}0", "0{sign}|0", "0|{sign}|0"].any(cut => shape.contains(cut))

@@ -1,0 +1,90 @@
+// Finds where a color code ends. Each `skip_` function returns the text that follows what it names,
+// or none if the text doesn't start with that.
+import ./atoms { has_numeral, skip_one_of, word_set }
+
+const systems = word_set("pantone pms ral")
+const models = word_set("rgb cmyk")
+const textile_suffixes = word_set("tcx tpx tpg tpm tsx tn")
+const suffixes = textile_suffixes.union(word_set("c u cp up tc tp"))
+
+// The words that say that a color's code comes next.
+const cues = word_set("color colors colour colours col clr colorway colourway shade")
+const cue_tails = word_set("code no number ref is to . : # = -")
+
+// The longest name is like "Warm Gray" or "Bright Reflex Blue".
+const max_name_words = 3
+
+fn skip_hex(text: Str) -> Str? {
+  (digits, rest) = atoms.split(try text.strip_prefix("#"))
+  is_hex = digits.bytes.all(b => b.to_digit(16) is not none)
+
+  // "#123" is more often a style's number.
+  if is_hex and (digits.size == 6 or (digits.size == 3 and atoms.has_letter(digits))) {
+    rest
+  } else {
+    none
+  }
+}
+
+// Skips a Pantone textile code, such as "19-4052 TCX", without the word Pantone.
+fn skip_textile_code(text: Str) -> Str? {
+  (code, rest) = atoms.split(text)
+  if not has_numeral(code) { return none }
+  if skip_one_of(rest, textile_suffixes) is some(after) { return after }
+
+  (lightness, some(tail)) = code.cut('-') else return none
+  suffix = (try tail.slice(4, tail.size)).trim_prefix("-").lower_ascii()
+  is_code = lightness.size == 2
+    and "{lightness}{tail[..4]}".bytes.all(b => b.is_digit())
+    and (suffix.is_empty() or suffixes.has(suffix))
+  if is_code { skip_one_of(rest, suffixes) else rest } else { none }
+}
+
+// Skips "Pantone 186 C", "PMS Cool Gray 11 U", "Pantone Black C" or "RAL 5013".
+fn skip_named_code(text: Str) -> Str? {
+  var rest = (try skip_one_of(text, systems)).trim_prefix("®").trim_prefix(":")
+  for _ in 0..=max_name_words {
+    (atom, after) = atoms.next(rest.trim_prefix(" #"))
+    if has_numeral(atom) { return skip_one_of(after, suffixes) else after }
+    if suffixes.has(atom.lower_ascii()) { return after }
+    if not atoms.starts_with_capital(atom) { break }
+    rest = after
+  }
+
+  none
+}
+
+// Skips "RGB(12, 34, 56)" or "CMYK 100/80/0/20".
+fn skip_channels(text: Str) -> Str? {
+  after_model = (try skip_one_of(text, models)).trim_prefix(":").trim_prefix(" ")
+  var (channel, rest) = atoms.split(after_model.trim_prefix("("))
+  if not has_numeral(channel) { return none }
+  while rest.strip_prefix(",") is some(after_comma) {
+    (atom, after) = atoms.next(after_comma)
+    if not has_numeral(atom) { break }
+    rest = after
+  }
+
+  if after_model.starts_with("(") { rest.trim_prefix(")") } else { rest }
+}
+
+// Skips a code that can be recognized wherever it stands.
+pub fn skip_code(text: Str) -> Str? {
+  if text.starts_with(" ") { return none }
+  skip_hex(text) else skip_textile_code(text) else skip_named_code(text) else skip_channels(text)
+}
+
+// If the text starts with words such as "Color code:" and a buyer's own code follows, such as "402"
+// or "NVY", returns the text from that code on.
+pub fn skip_cue(text: Str) -> Str? {
+  var rest = try skip_one_of(text, cues)
+  while skip_one_of(rest, cue_tails) is some(after) { rest = after }
+
+  // In "COLOR MUST MATCH", the capitals don't make a code.
+  cue = text[..text.size - rest.size]
+  code = atoms.next(rest).0
+  is_abbreviation = code.size <= 4
+    and atoms.is_all_capitals(code)
+    and (cue.has(':') or not atoms.is_all_capitals(cue))
+  if has_numeral(code) or is_abbreviation { rest.trim_prefix(" ") } else { none }
+}
