@@ -1,0 +1,125 @@
+// Recognizes the label that starts a heading or a list item, such as "3.", "(b)", "•" or "## 2.1".
+// A change of label is only renumbering, so a quantity or a size must not be taken for one.
+import ./atoms { word_set }
+import ./measurements
+
+const bullets = word_set("- * • ◦ ▪ ■ ● ○ · ‣ – — \u{f0b7}")
+const counter_names = word_set("step section")
+const garment_sizes = word_set("S M L")
+
+// `style` is the label's shape, such as "(a)" or "2.1.#", which the items of one list share.
+pub data Counter { style: Text, position: Int }
+
+pub fn is_bullet(word: Str) -> Bool { bullets.has(word) }
+
+pub fn is_heading_sign(word: Str) -> Bool { 1 <= word.size <= 6 and word.bytes.all(b => b == '#') }
+
+fn small_number(digits: Str) -> Int? {
+  if digits.size > 3 or not digits.bytes.all(b => b.is_digit()) { return none }
+  digits.to_int()
+}
+
+fn roman_number(letters: Str) -> Int? {
+  lower = letters.lower_ascii()
+  ones = lower.trim_start_chars("x")
+  digit = try ["", "i", "ii", "iii", "iv", "v", "vi", "vii", "viii", "ix"].find(ones)
+  if lower.is_empty() { none } else { 10 * (lower.size - ones.size) + digit }
+}
+
+// Reads "3.", "2.1", "(b)" or "iv)". A number with no punctuation isn't a counter.
+pub fn counter(word: Str) -> Counter? {
+  is_closed = word.ends_with(")") or word.ends_with(".")
+  opening = if word.starts_with("(") and word.ends_with(")") { "(" } else { "" }
+  closing = if is_closed { word.last_bytes(1) } else { "" }
+  core = word[opening.size..word.size - closing.size]
+
+  parts = core.split('.').list()
+  if parts.all(part => small_number(part) is not none) and (is_closed or parts.size > 1) {
+    last = parts[parts.size - 1]
+    if parts.size > 1 and (last.size > 2 or (parts[0] == "0") or opening == "(") { return none }
+    parent = core[..core.size - last.size]
+    return Counter { style: "{opening}{parent}#{closing}", position: try small_number(last) }
+  }
+
+  if not is_closed or garment_sizes.has(core) { return none }
+  letter_case = if atoms.is_all_capitals(core) { "A" } else { "a" }
+  style = "{opening}{letter_case}{closing}"
+  if core.size == 1 and core[0].is_letter() and core.lower_ascii() != "i" {
+    return Counter { style, position: Int(core[0].lower_ascii()) - Int('a') + 1 }
+  }
+
+  Counter { style, position: try roman_number(core) }
+}
+
+// Whether the word is like "2.5", which may be a section's number or a decimal.
+pub fn is_ambiguous(word: Str) -> Bool {
+  word.count(".") == 1 and word.to_float() is not none and not word.ends_with(".")
+}
+
+// Whether the word after a number makes it a measurement, as in "2.5 cm" and "2.5 CM".
+fn reads_as_quantity(following: Str) -> Bool {
+  atom = atoms.split(following).0
+  not atoms.starts_with_capital(atom)
+    or (measurements.is_physical_unit(atom) and atom.lower_ascii() != "in")
+}
+
+// Returns how many of a block's first words are its label. A label always has text after it.
+pub fn size(words: [Str]) -> Size {
+  [first, second, ..] = words else return 0
+  if is_heading_sign(first) {
+    return if words.size > 2 and counter(second) is not none and size(words[1..3]) == 1 {
+      2
+    } else {
+      1
+    }
+  }
+
+  if counter_names.has(first.lower_ascii()) and words.size > 2 {
+    is_counted = counter(second) is not none or small_number(second.trim_suffix(":")) is not none
+    return if is_counted { 2 } else { 0 }
+  }
+
+  if is_ambiguous(first) and reads_as_quantity(second) { return 0 }
+  if is_bullet(first) or counter(first) is not none { 1 } else { 0 }
+}
+
+fn label_of(line: Str) -> Text {
+  words = line.words().list()
+  words[..size(words)].join(" ")
+}
+
+test "a label is found" {
+  label = each(
+    "3.",
+    "12)",
+    "(4)",
+    "2.1",
+    "2.1.3",
+    "b)",
+    "C.",
+    "(iv)",
+    "-",
+    "•",
+    "##",
+    "## 2.1",
+    "Step 3:",
+  )
+  expect label_of("{label} Fold it") == label
+}
+
+test "a quantity or a size isn't a label" {
+  line = each(
+    "12 buttons",
+    "2.5 cm hem",
+    "2.5 CM HEM",
+    "0.5 Hem",
+    "1.200 Shirts",
+    "1200. Then",
+    "M) 200 pcs",
+    "+ 1 cm",
+    "(2.5) Hem",
+    "3.",
+    "Step down 1 cm",
+  )
+  expect label_of(line) == ""
+}

@@ -1,0 +1,160 @@
+// Splits a document into words, and decides where each heading, list item and paragraph starts.
+import unicode
+import ./atoms
+import ./labels
+import ./tokens
+
+pub data Word { text: Str, line_number: Int, indent: Size, is_in_table: Bool, starts_block: Bool }
+
+// `width` counts characters, including the indent.
+data Line { number: Int, words: List<Str>, indent: Size, width: Int, is_table_row: Bool }
+
+// Nobody wraps text wider than this, so a longer line is a whole paragraph.
+const widest_wrap = 120
+
+// A line that's shorter than this is unlikely to have been wrapped.
+const narrowest_wrap = 40
+
+const sentence_ends = ascii_set(".!?:;")
+const closers = ascii_set(")\"'*")
+const rule_signs = ascii_set("-=_*~")
+
+pub fn ends_sentence(word: Str) -> Bool {
+  word.trim_end_chars(closers).bytes.last() is some(b) and sentence_ends.has(b)
+}
+
+// Whether the words are a line of dashes or the like, which underlines a heading.
+pub fn is_rule(words: [Str]) -> Bool {
+  words is [only] and only.size >= 3 and only.trim_chars(rule_signs).is_empty()
+}
+
+// A row has cells that are set apart by bars, tabs or wide gaps.
+fn is_table_row(text: Str) -> Bool {
+  cells = text.replace("\t", "  ").split_text("  ").map(cell => "{cell.trim()}").filter(cell => {
+    not cell.is_empty() and not ends_sentence(cell) and labels.size([cell[..], "Text"]) == 0
+  })
+
+  text.has('|') or cells.size >= 3 or (cells.size == 2 and text.has('\t'))
+}
+
+fn read_line(number: Int, text: Str) -> Line {
+  (margin, content) = unicode.split_prefix_where(text, c => c.is_space())
+  Line {
+    number,
+    words: unicode.words(content),
+    indent: margin.size,
+    width: text.trim_end().char_count(),
+    is_table_row: is_table_row(content),
+  }
+}
+
+fn Line.first_word(self) -> Str { @words[0] }
+
+fn Line.ends_sentence(self) -> Bool { ends_sentence(@words[@words.size - 1]) }
+
+fn Line.is_alone(self) -> Bool { @is_table_row or is_rule(@words) }
+
+fn Line.has_label(self) -> Bool { labels.size(@words) > 0 }
+
+// Whether a token, such as "12 SPI" or "10 - 12 mm", runs from one line into the next.
+fn shares_token(previous: Line, line: Line) -> Bool {
+  tail = previous.words.last_items(4).join(" ")
+  var end = 0
+  for token in tokens.tokenize("{tail} {line.words.first_items(4).join(" ")}") {
+    end += token.text.size
+    if end >= tail.size { return end > tail.size }
+  }
+
+  false
+}
+
+// The last position that each list has reached, by its indent and its style.
+type Lists = Map<(Size, Text), Int>
+
+// Whether a line that starts like a list item is one. Wrapping can also put a number there, as in
+// "The stitch count is / 12. Use a new needle."
+fn starts_item(opener: Line, previous: Line, line: Line, lists: Lists) -> Bool {
+  if previous.ends_sentence() { return true }
+  if labels.is_bullet(line.first_word()) {
+    return labels.is_bullet(opener.first_word()) or not shares_token(previous, line)
+  }
+
+  counter = labels.counter(line.first_word()) else return true
+  follows_short_item = previous.has_label() and previous.width < narrowest_wrap
+  counter.position == 1
+    or lists.get((line.indent, counter.style)) == counter.position - 1
+    or (follows_short_item and previous.indent == line.indent)
+}
+
+// How a run of lines with no blank line among them was laid out.
+data Wrapping { longest: Int, is_wrapped: Bool }
+
+fn is_short(width: Int, longest: Int) -> Bool { width * 4 <= longest * 3 }
+
+fn wrapping_of(run: [Line]) -> Wrapping {
+  longest = run.filter_map(line => if line.is_alone() { none } else { line.width }).max() else 0
+  cuts_sentences = run.any(line => not is_short(line.width, longest) and not line.ends_sentence())
+  Wrapping { longest, is_wrapped: longest <= widest_wrap and cuts_sentences }
+}
+
+// Whether the writer ended the previous line on purpose, and not because it was full.
+fn starts_paragraph(previous: Line, line: Line, wrapping: Wrapping) -> Bool {
+  if not atoms.starts_with_capital(line.first_word()) or shares_token(previous, line) {
+    return false
+  }
+
+  had_room = is_short(previous.width + 1 + line.first_word().char_count(), wrapping.longest)
+  starts_field = line.words.first_items(3).any(word => word.ends_with(":"))
+  had_room
+    or (previous.ends_sentence() and not wrapping.is_wrapped)
+    or (starts_field and previous.width < narrowest_wrap)
+}
+
+// `opener` is the first line of the block that `previous` is in.
+fn starts_block(
+  opener: Line,
+  previous: Line,
+  line: Line,
+  wrapping: Wrapping,
+  lists: Lists,
+) -> Bool {
+  if previous.is_alone() or line.is_alone() or labels.is_heading_sign(previous.first_word()) {
+    return true
+  }
+
+  if line.has_label() { return starts_item(opener, previous, line, lists) }
+  starts_paragraph(previous, line, wrapping)
+}
+
+// Returns every word of the text, in order. Only LF and CR LF end a line.
+pub fn read_words(text: Str) -> List<Word> {
+  var lines = List<Line>()
+  for index, line in text.lines() { lines.push(read_line(index + 1, line)) }
+
+  var words = List<Word>(), lists = Lists()
+  for run in lines.split_where(line => line.words.is_empty()) {
+    wrapping = wrapping_of(run)
+    var opener = 0
+    for at, line in run {
+      is_start = at == 0 or starts_block(run[opener], run[at - 1], line, wrapping, lists)
+      if is_start {
+        opener = at
+        if labels.counter(line.first_word()) is some(counter) {
+          lists[(line.indent, counter.style)] = counter.position
+        }
+      }
+
+      for index, word in line.words {
+        words.push(Word {
+          text: word,
+          line_number: line.number,
+          indent: line.indent,
+          is_in_table: line.is_table_row,
+          starts_block: is_start and index == 0,
+        })
+      }
+    }
+  }
+
+  words
+}
