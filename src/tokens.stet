@@ -4,8 +4,10 @@ import ./atoms
 import ./colors
 import ./measurements
 
-// A :quantity has a unit. A :number has none, and may be a code such as "PO-4471".
+// A :label is a list item's number or bullet. A :quantity has a unit. A :number has none, and may
+// be a code such as "PO-4471".
 pub table Kind | is_value: Bool {
+  label        | false
   space        | false
   punctuation  | false
   word         | false
