@@ -1,0 +1,88 @@
+// Measures how alike two blocks are, whatever their labels.
+import unicode
+import ./atoms { word_set }
+import ./blocks { Block }
+import ./pieces
+import ./tokens
+
+// Any two paragraphs share these.
+const filler = word_set("""
+  a an the and or of to in on at by for from with as is are be been it its this that these
+  must should shall will please all each every
+  """)
+
+// Texts are replaced by numbers, which are equal if the texts are. `shape` is the text with its
+// values left out. `features` is sorted, and has the words that carry meaning.
+pub data Profile { text: Int, shape: Int, features: List<Int>, value_count: Int, is_heading: Bool }
+
+// Gives each text its number. Only profiles from one Vocabulary can be compared.
+pub type Vocabulary { ids: Map<Text, Int> }
+
+pub fn Vocabulary.new() -> Vocabulary { Vocabulary { ids: Map() } }
+
+fn Vocabulary.id(edit self, text: Str) -> Int {
+  next = @ids.size
+  @ids.get_or_insert(text, next)
+}
+
+pub fn Vocabulary.profile(edit self, block: Block) -> Profile {
+  body = block.body()
+  var features = List<Int>()
+  for token in body {
+    if token.kind is :space | :punctuation { continue }
+    word = unicode.lower(token.text)
+    if not filler.has(word) { features.push(@id(word)) }
+
+    // A value that has changed still has this much in common with its old self.
+    if token.kind.is_value { features.push(@id("")) }
+  }
+
+  features.sort()
+  Profile {
+    text: @id(tokens.join(body)),
+    shape: @id(body.map(token => pieces.shape(token)).join("\n")),
+    features,
+    value_count: body.count(token => token.kind.is_value),
+    is_heading: block.kind is :heading,
+  }
+}
+
+pub fn shared_features(a: Profile, b: Profile) -> Int {
+  var i = 0, j = 0, count = 0
+  while i < a.features.size and j < b.features.size {
+    (x, y) = (a.features[i], b.features[j])
+    if x == y { count += 1 }
+    if x <= y { i += 1 }
+    if y <= x { j += 1 }
+  }
+
+  count
+}
+
+// Blocks that differ only in their values score at least this.
+pub const same_shape = 70
+
+// Returns 100 for the same text, and 0 for blocks that have nothing in common.
+pub fn score(a: Profile, b: Profile) -> Int {
+  if a.text == b.text { return 100 }
+  count = shared_features(a, b)
+  cosine = if count == 0 {
+    0
+  } else {
+    (count * 10_000 / a.features.size * count / b.features.size).isqrt()
+  }
+
+  if a.shape == b.shape { same_shape + cosine / 4 } else { cosine * 95 / 100 }
+}
+
+fn score_of(a: Str, b: Str) -> Int {
+  var vocabulary = Vocabulary()
+  first = vocabulary.profile(blocks.read(a)[0])
+  score(first, vocabulary.profile(blocks.read(b)[0]))
+}
+
+expect score_of("1. Press it.", "2. Press it.") == 100
+expect score_of("Press it.", "PRESS IT!") == 95
+expect same_shape <= score_of("Chest | 52 | 54", "Chest | 53 | 55") < 95
+expect score_of("Press the seams flat.", "Press the seams open.") == 62
+expect score_of("Press all of the seams.", "Fold all of the shirts.") == 0
