@@ -1,0 +1,223 @@
+// Decides which old block became which new one, and which of those have moved.
+//
+// The surest pairs are made first, and they give the rest their context. Instructions repeat
+// themselves, so the context matters: when "Hem 2 cm" becomes "Hem 3 cm", that's an edit, even if
+// another section has always said "Hem 3 cm".
+import diff
+import ./blocks { Block }
+import ./chain { Link }
+import ./likeness { Profile, Vocabulary }
+import ./pairs { Pairs }
+
+// `is_moved` has an item for each old block.
+pub data Pairing { pairs: Pairs, is_moved: List<Bool> }
+
+// The least scores for a pair. Blocks in the same place need less than blocks that are apart.
+const sure_score = likeness.same_shape
+const moved_score = 50
+const in_place_score = 30
+
+// These limit how many others a block is scored against, so that a huge document stays quick.
+const min_reach = 50
+const scores_per_group = 250_000
+const max_distant_candidates = 200
+
+// The ways in which two blocks can be in the same place.
+type Context = same_neighbors | same_section | same_unmoved_neighbors
+
+// Positions of blocks in the two versions, each in order.
+data Group { before: List<Size> = [], after: List<Size> = [] }
+
+type Matcher { before: List<Profile>, after: List<Profile>, pairs: Pairs }
+
+// Groups the unpaired blocks that have the same key.
+fn Matcher.groups<K: Key + Copy>(self, old_keys: [K], new_keys: [K]) -> List<Group> {
+  var groups = Map<K, Group>()
+  for at, key in old_keys {
+    if @pairs.of_old[at] is none { groups.get_or_insert(key, Group {}).before.push(at) }
+  }
+
+  for at, key in new_keys {
+    if @pairs.of_new[at] is none and edit groups.get(key) is some(group) { group.after.push(at) }
+  }
+
+  groups.values().filter(group => not group.after.is_empty())
+}
+
+// Pairs the blocks whose key occurs just once in each version.
+fn Matcher.pair_unique(edit self, key: fn(Profile) -> Int?) {
+  for group in @groups(@before.map(key), @after.map(key)) {
+    if group.before is [i] and group.after is [j] and key(@before[i]) is not none {
+      @pairs.offer(i, j)
+    }
+  }
+}
+
+// Returns the pairs that keep their order. The rest have moved, so this leaves out as few as it
+// can. A paragraph passes a heading more often than the reverse, and a short one passes a long one.
+fn Matcher.unmoved(self) -> List<Link> {
+  var links = List<Link>()
+  for i, partner in @pairs.of_old {
+    j = partner else continue
+    weight = (if @after[j].is_heading { 4000 } else { 1000 }) + min(@after[j].features.size, 100)
+    links.push(Link { before: i, after: j, weight })
+  }
+
+  chain.heaviest(links)
+}
+
+// Returns the pairs that set a context's bounds.
+fn Matcher.landmarks(self, context: Context) -> List<(Size, Size)> {
+  if context is :same_unmoved_neighbors { return @unmoved().map(link => (link.before, link.after)) }
+
+  var found = List<(Size, Size)>()
+  for i, partner in @pairs.of_old {
+    j = partner else continue
+    if context is :same_neighbors or @after[j].is_heading { found.push((i, j)) }
+  }
+
+  found
+}
+
+// The landmarks on each side of a block, by their positions in the old version.
+data Place { above: Size? = none, below: Size? = none }
+
+fn places(landmarks: [Size?], context: Context) -> List<Place> {
+  var found = List.filled(landmarks.size, Place {})
+  for at in 1..landmarks.size { found[at].above = landmarks[at - 1] else found[at - 1].above }
+  if context is :same_section { return found }
+
+  for at in reverse 1..landmarks.size { found[at - 1].below = landmarks[at] else found[at].below }
+  found
+}
+
+fn Matcher.groups_in(self, context: Context) -> List<Group> {
+  unmarked: Size? = none
+  var in_old = List.filled(@before.size, unmarked), in_new = List.filled(@after.size, unmarked)
+  for (i, j) in @landmarks(context) {
+    in_old[i] = i
+    in_new[j] = i
+  }
+
+  @groups(places(in_old, context), places(in_new, context))
+}
+
+// Rows such as "Size 10: 200 pcs" are told apart by their values, so one that's intact has kept its
+// identity even if the rows were sorted. Pairs those, and returns the rest of the group.
+fn Matcher.pair_intact_rows(edit self, group: Group) -> Group {
+  var by_text = Map<Int, Group>()
+  for i in group.before {
+    by_text.get_or_insert(@before[i].text, Group {}).before.push(i)
+  }
+
+  for j in group.after {
+    by_text.get_or_insert(@after[j].text, Group {}).after.push(j)
+  }
+
+  for _, twins in by_text {
+    if twins.before is [i] and twins.after is [j] and @before[i].value_count > 1 {
+      @pairs.offer(i, j)
+    }
+  }
+
+  Group {
+    before: group.before.filter(i => @pairs.of_old[i] is none),
+    after: group.after.filter(j => @pairs.of_new[j] is none),
+  }
+}
+
+// Pairs a group's blocks without changing their order. The links hold positions in the group.
+fn Matcher.pair_in_order(edit self, group: Group, min_score: Int) {
+  var links = List<Link>()
+  old_texts = group.before.map(i => @before[i].text)
+  for item in diff.items(old_texts, group.after.map(j => @after[j].text)) {
+    if item is :same(x, y) { links.push(Link { before: x, after: y, weight: 100 }) }
+  }
+
+  for x, i in group.before {
+    reach = max(min_reach, scores_per_group / group.before.size)
+    middle = x * group.after.size / group.before.size
+    for y in max(middle - reach, 0)..min(middle + reach, group.after.size) {
+      weight = likeness.score(@before[i], @after[group.after[y]])
+      if weight >= min_score { links.push(Link { before: x, after: y, weight }) }
+    }
+  }
+
+  for link in chain.heaviest(links) {
+    @pairs.offer(group.before[link.before], group.after[link.after])
+  }
+}
+
+fn Matcher.pair_in_place(edit self, context: Context, min_score: Int) {
+  for group in @groups_in(context) {
+    rest = @pair_intact_rows(group)
+    @pair_in_order(rest, min_score)
+  }
+}
+
+// Returns the new blocks that share a block's rarest features. `index` lists the blocks that have
+// each feature, and those that have each text.
+fn candidates(profile: Profile, index: Map<Int, List<Size>>) -> List<Size> {
+  var found = Set<Size>()
+  keys = Set.of(profile.features + [profile.text]).keys().filter(key => index.has(key))
+  for key in keys.sorted_by(key => index[key].size) {
+    found.extend(index[key].first_items(max_distant_candidates))
+    if found.size >= max_distant_candidates { break }
+  }
+
+  found.keys()
+}
+
+// Pairs blocks wherever they are, the most alike first.
+fn Matcher.pair_anywhere(edit self) {
+  var index = Map<Int, List<Size>>()
+  for j, profile in @after {
+    if @pairs.of_new[j] is not none { continue }
+    for key in Set.of(profile.features + [profile.text]) { index.get_or_insert(key, []).push(j) }
+  }
+
+  var links = List<Link>()
+  for i, profile in @before {
+    if @pairs.of_old[i] is not none { continue }
+    for j in candidates(profile, index) {
+      weight = likeness.score(profile, @after[j])
+
+      // One shared word gives two short blocks a high score, but doesn't make a move.
+      is_alike = weight == 100 or likeness.shared_features(profile, @after[j]) > 1
+      if weight >= moved_score and is_alike { links.push(Link { before: i, after: j, weight }) }
+    }
+  }
+
+  links.sort_by(link => (-link.weight, (link.before - link.after).abs()))
+  for link in links { @pairs.offer(link.before, link.after) }
+}
+
+// A heading that stands exactly where another stood has been renamed.
+fn Matcher.pair_renamed_headings(edit self) {
+  for group in @groups_in(:same_neighbors) {
+    [i] = group.before else continue
+    [j] = group.after else continue
+    if @before[i].is_heading and @after[j].is_heading { @pairs.offer(i, j) }
+  }
+}
+
+pub fn pair(before: [Block], after: [Block]) -> Pairing {
+  var vocabulary = Vocabulary()
+  var matcher = Matcher {
+    before: before.map(block => vocabulary.profile(block)),
+    after: after.map(block => vocabulary.profile(block)),
+    pairs: Pairs(before.size, after.size),
+  }
+
+  matcher.pair_unique(profile => profile.shape)
+  matcher.pair_unique(profile => if profile.is_heading { profile.text } else { none })
+  for context in Context.all { matcher.pair_in_place(context, sure_score) }
+  matcher.pair_anywhere()
+  matcher.pair_in_place(:same_neighbors, in_place_score)
+  matcher.pair_in_place(:same_unmoved_neighbors, in_place_score)
+  matcher.pair_renamed_headings()
+
+  var is_moved = matcher.pairs.of_old.map(partner => partner is not none)
+  for link in matcher.unmoved() { is_moved[link.before] = false }
+  Pairing { pairs: matcher.pairs, is_moved }
+}

@@ -1,0 +1,16 @@
+// Records which old block became which new one.
+
+// Each list has the position of a block's partner in the other version.
+pub type Pairs { pub readonly of_old: List<Size?>, pub readonly of_new: List<Size?> }
+
+pub fn Pairs.new(old_count: Size, new_count: Size) -> Pairs {
+  unpaired: Size? = none
+  Pairs { of_old: List.filled(old_count, unpaired), of_new: List.filled(new_count, unpaired) }
+}
+
+// Does nothing if either block has a partner already.
+pub fn Pairs.offer(edit self, before: Size, after: Size) {
+  if @of_old[before] is not none or @of_new[after] is not none { return }
+  @of_old[before] = after
+  @of_new[after] = before
+}
