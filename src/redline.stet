@@ -1,0 +1,81 @@
+// Merges two versions into one sequence of entries, which is the marked document before it's
+// written out.
+import ./blocks { Block }
+import ./pairing { Pairing }
+import ./pieces { Piece }
+
+pub type Version = before | after
+
+// A moved block has an entry at each end of its move, and both hold the move's number.
+pub type Role = stayed | deleted | inserted | moved_away(Int) | moved_here(Int)
+
+// Whether a version has a block at this entry's place.
+pub table is_in(role: Role, version: Version) -> Bool {
+  :stayed                     | _       => true
+  :deleted or :moved_away(_)  | :before => true
+  :inserted or :moved_here(_) | :after  => true
+  _                           | _       => false
+}
+
+// The kind, line and indent are the new version's, if it has a block here.
+pub data Entry {
+  role: Role,
+  kind: blocks.Kind,
+  line_number: Int,
+  indent: Size,
+  pieces: List<Piece>,
+}
+
+fn entry(role: Role, block: Block, take parts: List<Piece>) -> Entry {
+  Entry {
+    role,
+    kind: block.kind,
+    line_number: block.line_number,
+    indent: block.indent,
+    pieces: parts,
+  }
+}
+
+// Numbers the moves from 1, by their old blocks.
+fn number_moves(is_moved: [Bool]) -> Map<Size, Int> {
+  var numbers = Map<Size, Int>()
+  for at, moved in is_moved {
+    if moved { numbers[at] = numbers.size + 1 }
+  }
+
+  numbers
+}
+
+fn merge(before: [Block], after: [Block], found: Pairing) -> List<Entry> {
+  moves = number_moves(found.is_moved)
+  var entries = List<Entry>(), i = 0, j = 0
+  while i < before.size or j < after.size {
+    if i < before.size and found.pairs.of_old[i] is none {
+      entries.push(entry(:deleted, before[i], [Piece { before: before[i].tokens, after: [] }]))
+      i += 1
+    } else if moves.get(i) is some(number) and found.pairs.of_old[i] is some(partner) {
+      parts = pieces.compare(before[i].tokens, after[partner].tokens)
+      entries.push(entry(:moved_away(number), before[i], parts))
+      i += 1
+    } else if found.pairs.of_new[j] is none {
+      entries.push(entry(:inserted, after[j], [Piece { before: [], after: after[j].tokens }]))
+      j += 1
+    } else if found.pairs.of_new[j] is some(partner) and moves.get(partner) is some(number) {
+      parts = pieces.compare(before[partner].tokens, after[j].tokens)
+      entries.push(entry(:moved_here(number), after[j], parts))
+      j += 1
+    } else {
+      entries.push(entry(:stayed, after[j], pieces.compare(before[i].tokens, after[j].tokens)))
+      i += 1
+      j += 1
+    }
+  }
+
+  entries
+}
+
+pub fn compare(old_text: Str, new_text: Str) -> List<Entry> {
+  before = blocks.read(old_text)
+  after = blocks.read(new_text)
+  merge(before, after, pairing.pair(before, after))
+}
