@@ -3,6 +3,9 @@
 import ./blocks { Block }
 import ./pairing { Pairing }
 import ./pieces { Piece }
+import ./tokens { Token }
+
+const opening_tokens = 12
 
 pub type Version = before | after
 
@@ -24,6 +27,20 @@ pub data Entry {
   line_number: Int,
   indent: Size,
   pieces: List<Piece>,
+}
+
+pub fn Entry.tokens(self, version: Version) -> List<Token> {
+  match version {
+    :before => @pieces.flat_map(piece => piece.before)
+    :after => @pieces.flat_map(piece => piece.after)
+  }
+}
+
+// Enough of the block to recognize it by. It's the new wording, so that no stale value is shown.
+pub fn Entry.opening_words(self) -> Text {
+  all = @tokens(:after)
+  body = all[blocks.label_size(all)..]
+  "{tokens.join(body.first_items(opening_tokens)).trim()}{if body.size > opening_tokens { " …" } else { "" }}"
 }
 
 fn entry(role: Role, block: Block, take parts: List<Piece>) -> Entry {

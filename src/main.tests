@@ -1,0 +1,56 @@
+// These tests run the real main on a simulated machine.
+import server/scenarios { CommandResult, check_all_or_nothing, read_file, run_command, write_file }
+
+fn with_tool(scene: fn()) {
+  files = [("v1", "Hem 2 cm.\n"), ("v2", "Hem 3 cm.\n")]
+  scenarios.run(main, autostart: false, files: files.map(x => (x.0, x.1.bytes)), scene)
+}
+
+test "the marked document is printed, or saved" with scenarios {
+  with_tool(() => {
+    printed = run_command("compare v1 v2")
+    expect printed.exit_code == 0 and printed.stdout.contains("Hem [del: 2 cm][ins: 3 cm]")
+    expect run_command("compare v1 v2 -o marked") == CommandResult {}
+    expect read_file("marked") == printed.stdout
+  })
+}
+
+test "neither version is overwritten" with scenarios {
+  with_tool(() => {
+    for out in ["v1", "./v2"] {
+      expect run_command("compare v1 v2 -o {out}") == CommandResult {
+        exit_code: 2,
+        stderr: "redline: --out names one of the two versions, which would be lost\n",
+      }
+    }
+
+    expect read_file("v1") == "Hem 2 cm.\n" and read_file("v2") == "Hem 3 cm.\n"
+  })
+}
+
+test "a file that's missing, or isn't text, is refused" with scenarios {
+  with_tool(() => {
+    expect run_command("compare v1 v3")
+      == CommandResult { exit_code: 2, stderr: "redline: \"v3\": no such file or folder\n" }
+
+    latin_1: List<u8> = ['4', '0', 0xb0]
+    utf_16: List<u8> = ['a', 0]
+    for contents in [latin_1, utf_16] {
+      write_file("v3", contents)
+      expect run_command("compare v3 v1") == CommandResult {
+        exit_code: 2,
+        stderr: "redline: \"v3\" isn't UTF-8 text. Save it as plain text, with UTF-8 encoding\n",
+      }
+    }
+  })
+}
+
+test "output that can't be saved is reported" with scenarios {
+  with_tool(() => {
+    expect run_command("compare v1 v2 -o no/such/folder").exit_code == 3
+  })
+}
+
+test "whatever fails, the saved document is whole or absent" with scenarios {
+  with_tool(() => check_all_or_nothing("compare v1 v2 -o marked"))
+}
