@@ -3,13 +3,16 @@ import cli
 import io
 import system
 import ./marked_text
-import ./redline
+import ./recovery
+import ./redline { Version }
 
 // Marks what a buyer changed between two versions of their garment instructions.
 data Options { command: Command }
 
 type Command =
   | compare(old_file: cli.File, new_file: cli.File, Output)  // write the marked document
+  | old(marked_file: cli.File)  // print the old version's words from a marked document
+  | new(marked_file: cli.File)  // print the new version's words from a marked document
 
 data Output {
   out: cli.File?,  // save the document here, and don't print it
@@ -25,7 +28,7 @@ fn read_text(file: cli.File) -> Text {
   contents = io.read(file.path()) catch e { fail Failure.bad_input("{e}") }
   if contents.utf8() is some(text) and not text.has(0) { return text }
   fail Failure.bad_input(
-    `"` + file.text() + `" isn't UTF-8 text. Save it as plain text, with UTF-8 encoding`
+    "\"{file.text()}\" isn't UTF-8 text. Save it as plain text, with UTF-8 encoding"
   )
 }
 
@@ -43,18 +46,36 @@ fn refuse_to_overwrite(out: cli.File, input: cli.File) {
 }
 
 fn compare(old_file: cli.File, new_file: cli.File, output: Output) {
-  entries = redline.compare(read_text(old_file), read_text(new_file))
+  old_text = read_text(old_file)
+  new_text = read_text(new_file)
   if output.out is some(out) {
     refuse_to_overwrite(out, old_file)
     refuse_to_overwrite(out, new_file)
   }
 
-  write_text(output.out, marked_text.write(entries))
+  document = marked_text.write(redline.compare(old_text, new_text))
+  if not recovery.yields(document, :before, old_text)
+      or not recovery.yields(document, :after, new_text) {
+    panic("the marked document doesn't give back the words of both versions")
+  }
+
+  write_text(output.out, document)
+}
+
+fn print_version(marked_file: cli.File, version: Version) {
+  document = read_text(marked_file)
+  text = recovery.recover(document, version) catch e {
+    fail Failure.bad_input("\"{marked_file.text()}\": {e.message()}")
+  }
+
+  write_text(none, text)
 }
 
 fn run(command: Command) {
   match command {
     :compare(old_file, new_file, output) => compare(old_file, new_file, output)
+    :old(marked_file) => print_version(marked_file, :before)
+    :new(marked_file) => print_version(marked_file, :after)
   }
 }
 

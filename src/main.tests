@@ -15,6 +15,18 @@ test "the marked document is printed, or saved" with scenarios {
   })
 }
 
+test "either version comes back out of a marked document" with scenarios {
+  with_tool(() => {
+    expect run_command("compare v1 v2 -o marked") == CommandResult {}
+    expect run_command("old marked") == CommandResult { stdout: "Hem 2 cm.\n" }
+    expect run_command("new marked") == CommandResult { stdout: "Hem 3 cm.\n" }
+    expect run_command("old v1") == CommandResult {
+      exit_code: 2,
+      stderr: "redline: \"v1\": it isn't a marked document in text form\n",
+    }
+  })
+}
+
 test "neither version is overwritten" with scenarios {
   with_tool(() => {
     for out in ["v1", "./v2"] {

@@ -1,0 +1,29 @@
+// Parts for generated documents. There are few, so that two documents have much in common.
+
+pub table Part     | text: Str {
+  space            | " "
+  line_break       | "\n"
+  blank_line       | "\n\n"
+  tab              | "\t"
+  heading          | "\n\nSEWING\n"
+  markdown_heading | "\n## 2.1 "
+  first_item       | "\n1. "
+  second_item      | "\n2. "
+  bullet           | "\n- "
+  press            | "Press the seams flat. "
+  press_open       | "Press the side seams open. "
+  fold             | "\n\nFold the shirt in thirds.\n\n"
+  hem              | "Hem "
+  measurement      | "1.5 cm "
+  number           | "12"
+  unit             | "mm"
+  color            | "19-4052 TCX "
+  comma            | ","
+  bar              | "|"
+  mark             | "[del: a]"
+  backslash        | "\\u"
+  control          | "\u{1b}"
+  tag              | "<b>&amp;"
+}
+
+pub fn document(parts: [Part]) -> Text { parts.map(part => part.text).join("") }
