@@ -1,8 +1,10 @@
 // Merges two versions into one sequence of entries, which is the marked document before it's
 // written out.
 import ./blocks { Block }
+import ./layout
 import ./pairing { Pairing }
 import ./pieces { Piece }
+import ./rewrapping
 import ./tokens { Token }
 
 const opening_tokens = 12
@@ -92,7 +94,8 @@ fn merge(before: [Block], after: [Block], found: Pairing) -> List<Entry> {
 }
 
 pub fn compare(old_text: Str, new_text: Str) -> List<Entry> {
-  before = blocks.read(old_text)
-  after = blocks.read(new_text)
+  new_words = layout.read_words(new_text)
+  before = blocks.group(rewrapping.follow(layout.read_words(old_text), new_words))
+  after = blocks.group(new_words)
   merge(before, after, pairing.pair(before, after))
 }
