@@ -32,9 +32,6 @@ pub fn Vocabulary.profile(edit self, block: Block) -> Profile {
     if token.kind is :space | :punctuation { continue }
     word = unicode.lower(token.text)
     if not filler.has(word) { features.push(@id(word)) }
-
-    // A value that has changed still has this much in common with its old self.
-    if token.kind.is_value { features.push(@id("")) }
   }
 
   features.sort()
@@ -47,6 +44,8 @@ pub fn Vocabulary.profile(edit self, block: Block) -> Profile {
   }
 }
 
+// Counts the features that both have. A value that has changed still counts for something, but only
+// between blocks that have something else in common.
 pub fn shared_features(a: Profile, b: Profile) -> Int {
   var i = 0, j = 0, count = 0
   while i < a.features.size and j < b.features.size {
@@ -56,8 +55,10 @@ pub fn shared_features(a: Profile, b: Profile) -> Int {
     if y <= x { j += 1 }
   }
 
-  count
+  if count == 0 { 0 } else { count + min(a.value_count, b.value_count) }
 }
+
+fn Profile.size(self) -> Int { @features.size + @value_count }
 
 // Blocks that differ only in their values score at least this.
 pub const same_shape = 70
@@ -66,11 +67,7 @@ pub const same_shape = 70
 pub fn score(a: Profile, b: Profile) -> Int {
   if a.text == b.text { return 100 }
   count = shared_features(a, b)
-  cosine = if count == 0 {
-    0
-  } else {
-    (count * 10_000 / a.features.size * count / b.features.size).isqrt()
-  }
+  cosine = if count == 0 { 0 } else { (count * 10_000 / a.size() * count / b.size()).isqrt() }
 
   if a.shape == b.shape { same_shape + cosine / 4 } else { cosine * 95 / 100 }
 }
@@ -86,3 +83,4 @@ expect score_of("Press it.", "PRESS IT!") == 95
 expect same_shape <= score_of("Chest | 52 | 54", "Chest | 53 | 55") < 95
 expect score_of("Press the seams flat.", "Press the seams open.") == 62
 expect score_of("Press all of the seams.", "Fold all of the shirts.") == 0
+expect score_of("Hem 2 cm.", "Pack 24 pcs.") == 0

@@ -62,7 +62,9 @@ fn marked_line(parts: [Piece]) -> Text {
 fn entry_line(entry: Entry) -> Text {
   match entry.role {
     :stayed | :deleted | :inserted => marked_line(entry.pieces)
-    :moved_away(number) => mark("move {number} from here", entry.opening_words())
+    // This quotes the new wording, so that no stale value is left unmarked.
+    :moved_away(number) =>
+      mark("move {number} from here", redline.opening_words(entry.tokens(:after)))
     :moved_here(number) => "[move {number} to here] {marked_line(entry.pieces)}"
   }
 }

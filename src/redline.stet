@@ -38,11 +38,11 @@ pub fn Entry.tokens(self, version: Version) -> List<Token> {
   }
 }
 
-// Enough of the block to recognize it by. It's the new wording, so that no stale value is shown.
-pub fn Entry.opening_words(self) -> Text {
-  all = @tokens(:after)
-  body = all[blocks.label_size(all)..]
-  "{tokens.join(body.first_items(opening_tokens)).trim()}{if body.size > opening_tokens { " …" } else { "" }}"
+// Enough of a block to recognize it by.
+pub fn opening_words(block: [Token]) -> Text {
+  body = block[blocks.label_size(block)..]
+  text = tokens.join(body.first_items(opening_tokens))
+  if body.size > opening_tokens { "{text.trim()} …" } else { text }
 }
 
 fn entry(role: Role, block: Block, take parts: List<Piece>) -> Entry {

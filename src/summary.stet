@@ -1,0 +1,129 @@
+// Works out what heads the marked document: the changed values, the moves and some totals.
+import ./blocks
+import ./redline { Entry, Version }
+import ./tokens { Token }
+import ./values { Difference }
+
+// `place` is like "SEWING, item 3, line 12", and `excerpt` is the text around the value.
+pub data ValueChange { difference: Difference, place: Text, excerpt: Text }
+
+pub data Move { opening_words: Text = "", from: Text = "", to: Text = "", is_edited: Bool = false }
+
+// A change's number is one more than its position in `changes`. `flags` has those numbers by the
+// positions of their entry and their piece. `moves` is in order of the moves' numbers.
+pub data Summary {
+  changes: List<ValueChange>,
+  flags: Map<(Size, Size), List<Int>>,
+  moves: List<Move>,
+  totals: Text,
+}
+
+const tokens_before_value = 14
+const tokens_after_value = 8
+
+// A table's row is named at its start, so more of it is shown.
+const row_tokens = 80
+
+fn excerpt(block: [Token], at: Size, is_row: Bool) -> Text {
+  first = blocks.label_size(block)
+  start = max(first, at - if is_row { row_tokens } else { tokens_before_value })
+  end = min(block.size, at + 1 + if is_row { row_tokens } else { tokens_after_value })
+  text = tokens.join(block[start..end])
+  "{if start > first { "… " } else { "" }}{text.trim()}{if end < block.size { " …" } else { "" }}"
+}
+
+const label_signs = ascii_set("#:. ")
+
+// The label, if it's more than a bullet or a heading's # signs.
+fn counter_of(block: [Token]) -> Text? {
+  whole = tokens.join(block[..blocks.label_size(block)])
+  label = whole.trim_chars(label_signs)
+  if label.bytes.any(b => b.is_digit() or b.is_letter()) { label } else { none }
+}
+
+// One version's side of an entry, and the heading that it's under.
+data Side { section: Text?, block: List<Token> }
+
+fn Side.place(self, entry: Entry) -> Text {
+  var parts = List<Text>()
+  if @section is some(heading) { parts.push(heading) }
+  if entry.kind is :item and counter_of(@block) is some(counter) { parts.push("item {counter}") }
+  is_old_line = not redline.is_in(entry.role, :after)
+  parts.push("{if is_old_line { "old line" } else { "line" }} {entry.line_number}")
+  parts.join(", ")
+}
+
+fn Side.enter(edit self, entry: Entry, version: Version) {
+  @block = entry.tokens(version)
+  if entry.kind is :heading and redline.is_in(entry.role, version) {
+    title = redline.opening_words(@block)
+    @section = if counter_of(@block) is some(counter) { "{counter} {title}" } else { title }
+  }
+}
+
+fn Summary.add_changes(edit self, position: Size, entry: Entry, was: Side, now: Side) {
+  place = if entry.role is :deleted { was.place(entry) } else { now.place(entry) }
+
+  // Each value is looked for after the one before it, in its piece.
+  var old_start = 0, new_start = 0
+  for index, piece in entry.pieces {
+    var old_at = old_start, new_at = new_start
+    for difference in values.differences(piece) {
+      is_row = entry.kind is :row
+      text = if difference is :removed(value) {
+        was.next_excerpt(value, edit old_at, is_row)
+      } else {
+        now.next_excerpt(difference.latest(), edit new_at, is_row)
+      }
+
+      @changes.push(ValueChange { difference, place, excerpt: text })
+      @flags.get_or_insert((position, index), []).push(@changes.size)
+    }
+
+    old_start += piece.before.size
+    new_start += piece.after.size
+  }
+}
+
+// Returns the text around the first such value from `at` on, and moves `at` past it.
+fn Side.next_excerpt(self, value: Token, edit at: Int, is_row: Bool) -> Text {
+  found = at + (@block[at..].find(value) else panic("a piece's values are in its block"))
+  at = found + 1
+  excerpt(@block, found, is_row)
+}
+
+fn is_edited(entry: Entry) -> Bool { entry.pieces.any(piece => piece.change() is :edited) }
+
+fn totals(entries: [Entry]) -> Text {
+  edited = entries.count(entry => entry.role is :stayed | :moved_here(_) and is_edited(entry))
+  added = entries.count(entry => entry.role is :inserted)
+  deleted = entries.count(entry => entry.role is :deleted)
+  moved = entries.count(entry => entry.role is :moved_here(_))
+  if edited + added + deleted + moved == 0 { return "The wording hasn't changed." }
+  "Paragraphs: {edited} edited, {added} added, {deleted} deleted, {moved} moved."
+}
+
+pub fn summarize(entries: [Entry]) -> Summary {
+  moves = List.filled(entries.count(entry => entry.role is :moved_here(_)), Move {})
+  var summary = Summary { changes: [], flags: Map(), moves, totals: totals(entries) }
+  var was = Side { section: none, block: [] }, now = Side { section: none, block: [] }
+  for position, entry in entries {
+    was.enter(entry, :before)
+    now.enter(entry, :after)
+    if entry.role is :moved_away(number) {
+      summary.moves[number - 1].from = was.place(entry)
+      continue
+    }
+
+    if entry.role is :moved_here(number) {
+      edit move = summary.moves[number - 1]
+      move.opening_words = redline.opening_words(now.block)
+      move.to = now.place(entry)
+      move.is_edited = is_edited(entry)
+    }
+
+    summary.add_changes(position, entry, was, now)
+  }
+
+  summary
+}

@@ -1,0 +1,64 @@
+import ./samples { Part }
+
+fn summary_of(before: Str, after: Str) -> Summary { summarize(redline.compare(before, after)) }
+
+fn listed(before: Str, after: Str) -> List<Text> {
+  summary_of(before, after).changes.map(change => match change.difference {
+    :replaced(was, now) => "{was.text}>{now.text}"
+    :removed(was) => "-{was.text}"
+    :added(now) => "+{now.text}"
+  })
+}
+
+expect listed("Hem 2 cm in PMS 186 C.", "Hem 2 mm in PMS 187 C.")
+  == ["2 cm>2 mm", "PMS 186 C>PMS 187 C"]
+
+expect listed("Sew on two buttons.", "Sew on three buttons.") == ["two>three"]
+expect listed("Sew.\n\nHem 2 cm.", "Sew.\n\nPack 24 pcs.") == ["-2 cm", "+24 pcs"]
+expect listed("The trim is 2 cm.", "The trim is #000080.") == ["-2 cm", "+#000080"]
+expect listed("1. Hem 2 cm.", "2. Hem\n2 cm deep.").is_empty()
+
+test "a value that's only respelled isn't listed" {
+  expect listed("Hem 2 cm.", "Hem 2CM.").is_empty()
+  expect listed("Hem 1 1/2 in.", "Hem 11/2 in.") == ["1 1/2 in>11/2 in"]
+}
+
+test "a change says where it is" {
+  before = "## 2. Sewing\n1. Cut.\n2. Before you press it, turn the hem up by 2 cm all the way around the body.\n3. Add 4 pins."
+  after =
+    "## 2. Sewing\n1. Before you press it, turn the hem up by 3 cm all the way around the body."
+  changes = summary_of(before, after).changes
+  expect changes.map(change => change.place)
+    == ["2 Sewing, item 1, line 2", "2 Sewing, item 3, old line 4"]
+  expect changes.map(change => change.excerpt)
+    == ["… it, turn the hem up by 3 cm all the way around …", "Add 4 pins."]
+}
+
+test "a move is listed, and so is a value that changed in it, once" {
+  before = "SEWING\n\nSew.\n\nTrim to 2 cm.\n\nPACKING\n\nFold."
+  after = "SEWING\n\nSew.\n\nPACKING\n\nFold.\n\nTrim to 3 cm."
+  summary = summary_of(before, after)
+  expect listed(before, after) == ["2 cm>3 cm"]
+  expect summary.totals == "Paragraphs: 1 edited, 0 added, 0 deleted, 1 moved."
+  expect summary.moves == [
+    Move {
+      opening_words: "Trim to 3 cm.",
+      from: "SEWING, old line 5",
+      to: "PACKING, line 9",
+      is_edited: true,
+    },
+  ]
+}
+
+test "a value that one version has more often than the other is listed" (
+  common: List<Part>,
+  removed: List<Part>,
+  added: List<Part>,
+) {
+  before = samples.document(common + removed)
+  after = samples.document(added + common)
+  all = listed(before, after).join(" ")
+  for value in ["1.5 cm", "19-4052 TCX"] {
+    if before.count(value) != after.count(value) { expect all.contains(value) }
+  }
+}
