@@ -53,7 +53,8 @@ fn compare(old_file: cli.File, new_file: cli.File, output: Output) {
     refuse_to_overwrite(out, new_file)
   }
 
-  document = marked_text.write(redline.compare(old_text, new_text))
+  document =
+    marked_text.write(redline.compare(old_text, new_text), old_file.text(), new_file.text())
   if not recovery.yields(document, :before, old_text)
       or not recovery.yields(document, :after, new_text) {
     panic("the marked document doesn't give back the words of both versions")

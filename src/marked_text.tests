@@ -1,6 +1,7 @@
 // The marked instructions, without the header.
 fn marked(before: Str, after: Str) -> Text {
-  write(redline.compare(before, after)).cut_text("{divider}\n").1?.trim() else panic("no divider")
+  write(redline.compare(before, after), "v1", "v2").cut_text("{divider}\n").1?.trim()
+    else panic("no divider")
 }
 
 expect marked("Press it flat.", "Press it open.") == "Press it [del: flat][ins: open]."
@@ -31,4 +32,37 @@ test "a block that was moved and edited shows both" {
 test "the buyer's text can't pass for a mark, or reach the terminal" {
   text = "[del: a] \\ \u{1b}"
   expect marked(text, text) == `\[del: a\] \\ \u001b`
+}
+
+test "the document is headed by the changed values, which are flagged in it" {
+  before = "SEWING\n1. Hem 2 cm.\n2. Press.\n3. Use PMS 186 C thread, 40 m."
+  after = "SEWING\n1. Use PMS 187 C thread.\n2. Hem 25 mm.\n3. Press."
+  expect write(redline.compare(before, after), "v1", "v2\n") == """
+    CHANGED QUANTITIES AND COLOR CODES
+    [!1] Color changed: PMS 186 C → PMS 187 C
+         SEWING, item 1, line 2: Use PMS 187 C thread.
+    [!2] Quantity removed: 40 m
+         SEWING, item 1, line 2: Use PMS 186 C thread, 40 m.
+    [!3] Quantity changed: 2 cm → 25 mm
+         SEWING, item 2, line 3: Hem 25 mm.
+
+    MOVES
+    [move 1] Use PMS 187 C thread.
+         Moved and edited. From SEWING, item 3, old line 4. To SEWING, item 1, line 2.
+
+    Old: v1
+    New: v2\\u000a
+    Paragraphs: 2 edited, 0 added, 0 deleted, 1 moved.
+    Key: [del: deleted] [ins: inserted] [!1] is listed above, [was 3.] is only renumbered
+
+    ======== MARKED INSTRUCTIONS ========
+
+    SEWING
+
+    [move 1 to here] 1. [was 3.] Use [del: PMS 186 C][ins: PMS 187 C][!1] thread[del: , 40 m][!2].
+    2. [was 1.] Hem [del: 2 cm][ins: 25 mm][!3].
+    3. [was 2.] Press.
+    [move 1 from here: Use PMS 187 C thread.]
+
+    """
 }

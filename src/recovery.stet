@@ -43,6 +43,8 @@ fn Line.apply(edit self, mark: Str) -> Bool {
   } else if mark.strip_prefix("was ") is some(label) {
     // All that came before this note was the new label.
     @before = if label == marked_text.no_label { "" } else { "{label}" }
+  } else if mark.strip_prefix("!") is some(number) {
+    return number.to_u64() is not none
   } else {
     @role = move_role(mark) else return false
   }

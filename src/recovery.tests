@@ -1,7 +1,7 @@
 import ./samples { Part }
 
 fn expect_both_versions(before: Str, after: Str) {
-  document = marked_text.write(redline.compare(before, after))
+  document = marked_text.write(redline.compare(before, after), "v1", "v2")
   expect unicode.words(recover(document, :before)) == unicode.words(before.trim_prefix("\u{feff}"))
   expect unicode.words(recover(document, :after)) == unicode.words(after.trim_prefix("\u{feff}"))
 }
@@ -36,7 +36,7 @@ test "a moved block goes back to its place, with its old label and words" {
 }
 
 test "a damaged document is refused" {
-  body = each("[del: a", "a]", "[what: a]", "a\\", "\\u12", "\\ud800", "[move x to here]")
+  body = each("[del: a", "a]", "[what: a]", "a\\", "\\u12", "\\ud800", "[move x to here]", "[!x]")
   expect recover(with_divider(body), :after) fails :bad_mark(3)
 }
 

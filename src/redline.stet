@@ -8,6 +8,7 @@ import ./rewrapping
 import ./tokens { Token }
 
 const opening_tokens = 12
+const max_indent = 16
 
 pub type Version = before | after
 
@@ -36,6 +37,11 @@ pub fn Entry.tokens(self, version: Version) -> List<Token> {
     :before => @pieces.flat_map(piece => piece.before)
     :after => @pieces.flat_map(piece => piece.after)
   }
+}
+
+// Only a list item keeps its indent, which shows how it's nested.
+pub fn Entry.list_indent(self) -> Int {
+  if @kind is :item { min(@indent, max_indent) } else { 0 }
 }
 
 // Enough of a block to recognize it by.

@@ -18,6 +18,14 @@ pub data Summary {
   totals: Text,
 }
 
+pub fn Summary.flags_at(self, entry: Size, piece: Size) -> List<Int> {
+  @flags.get((entry, piece)) else []
+}
+
+pub fn Move.route(self) -> Text {
+  "{if @is_edited { "Moved and edited" } else { "Moved" }}. From {@from}. To {@to}."
+}
+
 const tokens_before_value = 14
 const tokens_after_value = 8
 
