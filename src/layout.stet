@@ -56,6 +56,9 @@ fn Line.is_alone(self) -> Bool { @is_table_row or is_rule(@words) }
 
 fn Line.has_label(self) -> Bool { labels.size(@words) > 0 }
 
+// As in "Order quantity: 500".
+fn Line.starts_field(self) -> Bool { @words.first_items(3).any(word => word.ends_with(":")) }
+
 // Whether a token, such as "12 SPI" or "10 - 12 mm", runs from one line into the next.
 fn shares_token(previous: Line, line: Line) -> Bool {
   tail = previous.words.last_items(4).join(" ")
@@ -104,10 +107,9 @@ fn starts_paragraph(previous: Line, line: Line, wrapping: Wrapping) -> Bool {
   }
 
   had_room = is_short(previous.width + 1 + line.first_word().char_count(), wrapping.longest)
-  starts_field = line.words.first_items(3).any(word => word.ends_with(":"))
   had_room
     or (previous.ends_sentence() and not wrapping.is_wrapped)
-    or (starts_field and previous.width < narrowest_wrap)
+    or (line.starts_field() and (previous.starts_field() or previous.width < narrowest_wrap))
 }
 
 // `opener` is the first line of the block that `previous` is in.

@@ -16,6 +16,8 @@ expect outline("Sewing\n------\npress it") == "Sewing ¶ ------ ¶ press it"
 expect outline("SEWING\nPress all of the seams open") == "SEWING ¶ Press all of the seams open"
 expect outline("Fabric: cotton\nColor: navy") == "Fabric: cotton ¶ Color: navy"
 
+expect outline("Body fabric: 100% cotton oxford, 140 g/m²\nColor: navy").count("¶") == 1
+
 test "each list item starts a block" {
   expect outline("Do this\n1. Sew\n   the hem\n2. Press\n   a) left\n   b) right\n3. Fold")
     == "Do this ¶ 1. Sew the hem ¶ 2. Press ¶ a) left ¶ b) right ¶ 3. Fold"
