@@ -2,6 +2,7 @@
 import cli
 import io
 import system
+import ./marked_page
 import ./marked_text
 import ./recovery
 import ./redline { Version }
@@ -15,6 +16,7 @@ type Command =
   | new(marked_file: cli.File)  // print the new version's words from a marked document
 
 data Output {
+  html: Bool,      // write a web page, and not plain text
   out: cli.File?,  // save the document here, and don't print it
 }
 
@@ -53,14 +55,18 @@ fn compare(old_file: cli.File, new_file: cli.File, output: Output) {
     refuse_to_overwrite(out, new_file)
   }
 
-  document =
-    marked_text.write(redline.compare(old_text, new_text), old_file.text(), new_file.text())
+  entries = redline.compare(old_text, new_text)
+  document = marked_text.write(entries, old_file.text(), new_file.text())
   if not recovery.yields(document, :before, old_text)
       or not recovery.yields(document, :after, new_text) {
     panic("the marked document doesn't give back the words of both versions")
   }
 
-  write_text(output.out, document)
+  if output.html {
+    write_text(output.out, marked_page.write(entries, old_file.text(), new_file.text()))
+  } else {
+    write_text(output.out, document)
+  }
 }
 
 fn print_version(marked_file: cli.File, version: Version) {

@@ -12,6 +12,7 @@ test "the marked document is printed, or saved" with scenarios {
     expect printed.exit_code == 0 and printed.stdout.contains("Hem [del: 2 cm][ins: 3 cm]")
     expect run_command("compare v1 v2 -o marked") == CommandResult {}
     expect read_file("marked") == printed.stdout
+    expect run_command("compare v1 v2 --html").stdout.contains("<ins><mark>3 cm</mark></ins>")
   })
 }
 

@@ -1,0 +1,60 @@
+import unicode
+import ./samples { Part }
+
+fn page_of(before: Str, after: Str) -> Text { write(redline.compare(before, after), "v1", "v2") }
+
+// The tags and classes that the page's own style hides in a view.
+fn hidden_in(page: Str, view: Str) -> List<Str> {
+  rule = page.cut_text("#{view}:checked ~ main :is(").1 else panic("no rule for the view")
+  rule.cut(')').0.split_text(", ").map(selector => selector.trim_prefix("."))
+}
+
+// The words that a browser shows below the header.
+fn visible_words(page: Str, view: Str) -> List<Text> {
+  hidden = hidden_in(page, view)
+  main_part = page.cut_text("<main>").1 else panic("no main")
+  var shown = "", open_elements = List<Bool>()
+  for part in main_part.cut_text("</main>").0.split_text("<")[1..] {
+    (tag, text) = part.cut('>')
+    if tag.starts_with("/") {
+      _ = open_elements.pop()
+    } else {
+      classes = tag.cut_text("class='").1?.cut('\'').0 else ""
+      open_elements.push(
+        hidden.has(tag.cut(' ').0) or classes.words().any(name => hidden.has(name))
+      )
+    }
+
+    if not open_elements.has(true) { shown.add(text else panic("an unclosed tag")) }
+  }
+
+  plain = shown.replace("&lt;", "<").replace("&gt;", ">").replace("&amp;", "&")
+  unicode.words(plain).map(word => "{word}")
+}
+
+test "each version's view shows its exact words" (
+  start: List<Part>,
+  moved: List<Part>,
+  passed: List<Part>,
+  removed: List<Part>,
+  added: List<Part>,
+) {
+  before = samples.document(start + moved + removed + passed)
+  after = samples.document(start + passed + moved + added)
+  page = page_of(before, after)
+  expect visible_words(page, "old") == unicode.words(before).map(word => "{word}")
+  expect visible_words(page, "new") == unicode.words(after).map(word => "{word}")
+}
+
+test "a moved and edited block shows both, and its measurement is highlighted" {
+  page = page_of("Trim to 2 cm.\n\nSew.\n\nPress.", "Sew.\n\nPress.\n\nTrim to 3 cm.")
+  expect page.contains(
+    "<td>Quantity changed</td><td><del>2 cm</del></td><td><mark>3 cm</mark></td>"
+  )
+  expect page.contains("Move 1 from here: Trim to 3 cm.</a>")
+  expect page.contains(
+    "Move 1 to here: </a>Trim to <del><mark>2 cm</mark></del><ins><mark>3 cm</mark></ins>"
+  )
+}
+
+expect not page_of("", "# <script>\n\n<script> 5 cm").contains("<script>")
