@@ -94,10 +94,27 @@ data Wrapping { longest: Int, is_wrapped: Bool }
 
 fn is_short(width: Int, longest: Int) -> Bool { width * 4 <= longest * 3 }
 
-fn wrapping_of(run: [Line]) -> Wrapping {
+// The width of the longest line that the next one plainly continues, if any does.
+fn wrap_width(lines: [Line]) -> Int? {
+  var widths = List<Int>()
+  for at in 1..lines.size {
+    (previous, line) = (lines[at - 1], lines[at])
+    if previous.words.is_empty() or line.words.is_empty() or line.has_label() { continue }
+    starts_small = atoms.first_char(line.first_word()) is some(c) and unicode.is_lower(c)
+    if starts_small and not line.is_alone() and previous.width <= widest_wrap {
+      widths.push(previous.width)
+    }
+  }
+
+  widths.max()
+}
+
+// `usual_width` is where the rest of the document is wrapped.
+fn wrapping_of(run: [Line], usual_width: Int?) -> Wrapping {
   longest = run.filter_map(line => if line.is_alone() { none } else { line.width }).max() else 0
   cuts_sentences = run.any(line => not is_short(line.width, longest) and not line.ends_sentence())
-  Wrapping { longest, is_wrapped: longest <= widest_wrap and cuts_sentences }
+  fills_lines = usual_width is some(width) and longest <= width and not is_short(longest, width)
+  Wrapping { longest, is_wrapped: longest <= widest_wrap and (cuts_sentences or fills_lines) }
 }
 
 // Whether the writer ended the previous line on purpose, and not because it was full.
@@ -133,9 +150,10 @@ pub fn read_words(text: Str) -> List<Word> {
   var lines = List<Line>()
   for index, line in text.lines() { lines.push(read_line(index + 1, line)) }
 
+  usual_width = wrap_width(lines)
   var words = List<Word>(), lists = Lists()
   for run in lines.split_where(line => line.words.is_empty()) {
-    wrapping = wrapping_of(run)
+    wrapping = wrapping_of(run, usual_width)
     var opener = 0
     for at, line in run {
       is_start = at == 0 or starts_block(run[opener], run[at - 1], line, wrapping, lists)

@@ -48,6 +48,10 @@ test "in text that isn't wrapped, each line is a paragraph" {
   expect outline("Press the seams.\nFold the shirt.") == "Press the seams. ¶ Fold the shirt."
 }
 
+test "in wrapped text, a sentence that ends with its line doesn't end the paragraph" {
+  expect outline("Cut the cloth and\nsew it.\n\nPress the seams.\nFold the shirt.").count("¶") == 1
+}
+
 test "no word is lost" (text: Text) {
   expect read_words(text).map(word => "{word.text}")
     == unicode.words(text.trim_prefix("\u{feff}")).map(word => "{word}")
