@@ -11,9 +11,19 @@ const filler = word_set("""
   must should shall will please all each every
   """)
 
+pub data SearchKey { first: Int, second: Int? = none }
+
 // Texts are replaced by numbers, which are equal if the texts are. `shape` is the text with its
-// values left out. `features` is sorted, and has the words that carry meaning.
-pub data Profile { text: Int, shape: Int, features: List<Int>, value_count: Int, is_heading: Bool }
+// values left out. `features` is sorted, and has the words that carry meaning. `search_keys` has
+// the text, each feature and each two features in a row, and is for finding similar blocks.
+pub data Profile {
+  text: Int,
+  shape: Int,
+  features: List<Int>,
+  search_keys: List<SearchKey>,
+  value_count: Int,
+  is_heading: Bool,
+}
 
 // Gives each text its number. Only profiles from one Vocabulary can be compared.
 pub type Vocabulary { ids: Map<Text, Int> }
@@ -34,11 +44,19 @@ pub fn Vocabulary.profile(edit self, block: Block) -> Profile {
     if not filler.has(word) { features.push(@id(word)) }
   }
 
+  text = @id(tokens.join(body))
+  var search_keys: List<SearchKey> = [SearchKey { first: text }]
+  for at, first in features {
+    search_keys.push(SearchKey { first })
+    if features.get(at + 1) is some(second) { search_keys.push(SearchKey { first, second }) }
+  }
+
   features.sort()
   Profile {
-    text: @id(tokens.join(body)),
+    text,
     shape: @id(body.map(token => pieces.shape(token)).join("\n")),
     features,
+    search_keys: Set.of(search_keys).keys(),
     value_count: body.count(token => token.kind.is_value),
     is_heading: block.kind is :heading,
   }

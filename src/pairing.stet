@@ -6,7 +6,7 @@
 import diff
 import ./blocks { Block }
 import ./chain { Link }
-import ./likeness { Profile, Vocabulary }
+import ./likeness { Profile, SearchKey, Vocabulary }
 import ./pairs { Pairs }
 
 // `is_moved` has an item for each old block.
@@ -155,11 +155,10 @@ fn Matcher.pair_in_place(edit self, context: Context, min_score: Int) {
   }
 }
 
-// Returns the new blocks that share a block's rarest features. `index` lists the blocks that have
-// each feature, and those that have each text.
-fn candidates(profile: Profile, index: Map<Int, List<Size>>) -> List<Size> {
+// Returns the new blocks that share a block's rarest search keys.
+fn candidates(profile: Profile, index: Map<SearchKey, List<Size>>) -> List<Size> {
   var found = Set<Size>()
-  keys = Set.of(profile.features + [profile.text]).keys().filter(key => index.has(key))
+  keys = profile.search_keys.filter(key => index.has(key))
   for key in keys.sorted_by(key => index[key].size) {
     found.extend(index[key].first_items(max_distant_candidates))
     if found.size >= max_distant_candidates { break }
@@ -170,10 +169,10 @@ fn candidates(profile: Profile, index: Map<Int, List<Size>>) -> List<Size> {
 
 // Pairs blocks wherever they are, the most alike first.
 fn Matcher.pair_anywhere(edit self) {
-  var index = Map<Int, List<Size>>()
+  var index = Map<SearchKey, List<Size>>()
   for j, profile in @after {
     if @pairs.of_new[j] is not none { continue }
-    for key in Set.of(profile.features + [profile.text]) { index.get_or_insert(key, []).push(j) }
+    for key in profile.search_keys { index.get_or_insert(key, []).push(j) }
   }
 
   var links = List<Link>()

@@ -1,0 +1,40 @@
+#!/bin/sh
+# Runs the built program on 20,000 paragraphs, which are all moved, rewrapped and edited.
+set -eu
+
+# Arguments: the step between paragraphs, the words on each line, and the unit.
+write_version() {
+  awk -v step="$1" -v per_line="$2" -v unit="$3" 'BEGIN {
+    count = 20000
+    for (n = 0; n < count; n++) {
+      id = (n * step) % count
+      seed = id + 1
+      printf "Sew"
+      for (w = 1; w <= 20; w++) {
+        seed = (seed * 16807) % 2147483647
+        word = seed % 676
+        printf "%sst%c%c", (w % per_line ? " " : "\n"), 97 + word % 26, 97 + int(word / 26)
+      }
+      printf " %d %s.\n\n", id % 90 + 1, unit
+    }
+  }'
+}
+
+words() { tr -s ' \n' '\n\n' < "$1"; }
+
+write_version 1 12 cm > v1
+write_version 7919 7 mm > v2
+"$PROGRAM" compare v1 v2 -o marked
+grep -q '^Paragraphs: 20000 edited, 0 added, 0 deleted' marked
+test "$(grep -c '^\[![0-9]*\] Quantity changed: \([0-9]*\) cm → \1 mm$' marked)" = 20000
+
+"$PROGRAM" old marked > back
+words v1 > expected
+words back | cmp - expected
+
+"$PROGRAM" new marked > back
+words v2 > expected
+words back | cmp - expected
+
+"$PROGRAM" compare v1 v2 --html -o marked.html
+test "$(grep -c '^<tr id=' marked.html)" = 20000
