@@ -67,3 +67,15 @@ test "output that can't be saved is reported" with scenarios {
 test "whatever fails, the saved document is whole or absent" with scenarios {
   with_tool(() => check_all_or_nothing("compare v1 v2 -o marked"))
 }
+
+const example_old: [u8] = embed "../examples/old.txt"
+const example_new: [u8] = embed "../examples/new.txt"
+const example_marked: [u8] = embed "../examples/marked.txt"
+
+test "the example in README.md" with scenarios {
+  with_tool(() => {
+    write_file("examples/old.txt", example_old)
+    write_file("examples/new.txt", example_new)
+    expect run_command("compare examples/old.txt examples/new.txt").stdout.bytes == example_marked
+  })
+}
