@@ -2,6 +2,13 @@
 
 // Each list has the position of a block's partner in the other version.
 pub type Pairs { pub readonly of_old: List<Size?>, pub readonly of_new: List<Size?> }
+  // No block has two partners.
+  claim every i, partner in @of_old {
+    if partner is some(j) { j < @of_new.size and @of_new[j] == i }
+  }
+  claim every j, partner in @of_new {
+    if partner is some(i) { i < @of_old.size and @of_old[i] == j }
+  }
 
 pub fn Pairs.new(old_count: Size, new_count: Size) -> Pairs {
   unpaired: Size? = none

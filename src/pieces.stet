@@ -10,6 +10,13 @@ pub data Piece { before: List<Token>, after: List<Token> }
 pub type Change = kept | renumbered | edited
 
 pub fn Piece.change(self) -> Change {
+  // Only text that's the same is kept, and only a label can be passed off as renumbering.
+  claim (result is :kept) == (tokens.spelled(@before) == tokens.spelled(@after))
+  claim if result is :renumbered {
+    (every token in @before { token.kind is :label })
+      and (every token in @after { token.kind is :label })
+  }
+
   if tokens.join(@before) == tokens.join(@after) { return :kept }
   are_labels = @before.size == label_size(@before) and @after.size == label_size(@after)
   if are_labels { :renumbered } else { :edited }
@@ -108,8 +115,16 @@ fn find_cuts(before: [Token], after: [Token]) -> List<Cut> {
 
 // Cuts two blocks into pieces that correspond.
 pub fn compare(before: [Token], after: [Token]) -> List<Piece> {
+  // Every token of each block is in a piece, whole, once and in order.
+  claim result.flat_map(piece => piece.before) == before
+  claim result.flat_map(piece => piece.after) == after
+
   var pieces = List<Piece>(), from = Cut { before: 0, after: 0 }
-  for to in find_cuts(before, after) + [Cut { before: before.size, after: after.size }] {
+  for to in find_cuts(before, after) {
+    invariant from.before <= before.size and from.after <= after.size
+    invariant pieces.flat_map(piece => piece.before) == before[..from.before]
+    invariant pieces.flat_map(piece => piece.after) == after[..from.after]
+
     if to == from { continue }
     pieces.push(Piece {
       before: before[from.before..to.before],
@@ -117,6 +132,10 @@ pub fn compare(before: [Token], after: [Token]) -> List<Piece> {
     })
 
     from = to
+  }
+
+  if from.before < before.size or from.after < after.size {
+    pieces.push(Piece { before: before[from.before..], after: after[from.after..] })
   }
 
   pieces

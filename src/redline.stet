@@ -71,10 +71,30 @@ fn number_moves(is_moved: [Bool]) -> Map<Size, Int> {
   numbers
 }
 
+// The tokens of each block that the entries give to a version.
+spec fn blocks_in(entries: [Entry], version: Version) -> [[Token]] {
+  entries.filter(found => is_in(found.role, version)).map(found => side(found.pieces, version))
+}
+
+spec fn side(parts: [Piece], version: Version) -> [Token] {
+  match version {
+    :before => parts.flat_map(piece => piece.before)
+    :after => parts.flat_map(piece => piece.after)
+  }
+}
+
 fn merge(before: [Block], after: [Block], found: Pairing) -> List<Entry> {
+  // However the blocks were paired, the entries have each version's blocks, once and in order.
+  claim blocks_in(result, :before) == before.map(block => block.tokens)
+  claim blocks_in(result, :after) == after.map(block => block.tokens)
+
   moves = number_moves(found.is_moved)
   var entries = List<Entry>(), i = 0, j = 0
   while i < before.size or j < after.size {
+    invariant 0 <= i <= before.size and 0 <= j <= after.size
+    invariant blocks_in(entries, :before) == before[..i].map(block => block.tokens)
+    invariant blocks_in(entries, :after) == after[..j].map(block => block.tokens)
+
     if i < before.size and found.pairs.of_old[i] is none {
       entries.push(entry(:deleted, before[i], [Piece { before: before[i].tokens, after: [] }]))
       i += 1

@@ -18,9 +18,18 @@ pub table Kind | is_value: Bool {
 
 pub data Token { text: Text, kind: Kind }
 
+pub spec fn spelled(tokens: [Token]) -> [u8] { tokens.flat_map(token => token.text.bytes) }
+
 pub fn join(tokens: [Token]) -> Text {
+  claim result.bytes == spelled(tokens)
+
   var text = ""
-  for token in tokens { text.add(token.text) }
+  for at, token in tokens {
+    invariant text.bytes == spelled(tokens[..at])
+
+    text.add(token.text)
+  }
+
   text
 }
 
@@ -45,8 +54,12 @@ fn first_token(text: Str, is_table_row: Bool) -> (Kind, Int) {
 
 // The text's words have to be separated by single spaces.
 pub fn tokenize(text: Str, is_table_row: Bool = false) -> List<Token> {
+  claim spelled(result) == text.bytes
+
   var tokens = List<Token>(), at = 0, color_start: Int? = none
   while at < text.size {
+    invariant 0 <= at <= text.size and spelled(tokens) == text.bytes[..at]
+
     (kind, size) = first_token(text[at..], is_table_row)
     is_cued_color =
       kind is :word | :number and color_start is some(start) and at <= start < at + size

@@ -24,7 +24,29 @@ fn line_up(before: [Token], after: [Token]) -> Bool {
   before.map(value => value.kind is :color) == after.map(value => value.kind is :color)
 }
 
+spec fn values_in(stretch: [Token]) -> [Token] { stretch.filter(token => token.kind.is_value) }
+
 pub fn differences(piece: Piece) -> List<Difference> {
+  // Where the text changed, each value is listed, unless the other version has it in the same
+  // place.
+  spec olds = values_in(piece.before)
+  spec news = values_in(piece.after)
+  claim if piece.change() is not :kept {
+    every at, was in olds {
+      result.has(:removed(was))
+        or (olds.size == news.size
+          and (result.has(:replaced(was, news[at])) or is_respelled(was, news[at])))
+    }
+  }
+
+  claim if piece.change() is not :kept {
+    every at, now in news {
+      result.has(:added(now))
+        or (olds.size == news.size
+          and (result.has(:replaced(olds[at], now)) or is_respelled(olds[at], now)))
+    }
+  }
+
   if piece.change() is :kept { return [] }
   before = piece.before.filter(token => token.kind.is_value)
   after = piece.after.filter(token => token.kind.is_value)
@@ -34,6 +56,10 @@ pub fn differences(piece: Piece) -> List<Difference> {
 
   var found = List<Difference>()
   for at, was in before {
+    invariant every k in 0..at {
+      found.has(:replaced(before[k], after[k])) or is_respelled(before[k], after[k])
+    }
+
     if not is_respelled(was, after[at]) { found.push(:replaced(was, after[at])) }
   }
 
