@@ -41,6 +41,8 @@ fn write_text(out: cli.File?, text: Str) {
 }
 
 fn refuse_to_overwrite(out: cli.File, input: cli.File) {
+  claim if succeeds { io.is_same_file(out.path(), input.path()) returned false }
+
   is_same = io.is_same_file(out.path(), input.path()) catch e { fail Failure.write_failed("{e}") }
   if is_same {
     fail Failure.bad_input("--out names one of the two versions, which would be lost")
@@ -48,6 +50,14 @@ fn refuse_to_overwrite(out: cli.File, input: cli.File) {
 }
 
 fn compare(old_file: cli.File, new_file: cli.File, output: Output) {
+  // Nothing is saved until it's known not to replace either version.
+  claim before write_text(out, _) {
+    if out is some(file) {
+      refuse_to_overwrite(file, old_file) returned _
+        and refuse_to_overwrite(file, new_file) returned _
+    }
+  }
+
   old_text = read_text(old_file)
   new_text = read_text(new_file)
   if output.out is some(out) {

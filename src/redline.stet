@@ -2,7 +2,8 @@
 // written out.
 import ./blocks { Block }
 import ./layout
-import ./pairing { Pairing }
+import ./pairing
+import ./pairs { Pairs }
 import ./pieces { Piece }
 import ./rewrapping
 import ./tokens { Token }
@@ -83,29 +84,38 @@ spec fn side(parts: [Piece], version: Version) -> [Token] {
   }
 }
 
-fn merge(before: [Block], after: [Block], found: Pairing) -> List<Entry> {
+// Whether a block's new place shows its old wording as well as its new.
+spec fn carries_old_wording(found: Entry, before: [Block], moves: Map<Size, Int>) -> Bool {
+  :moved_here(number) = found.role else return true
+  any i in 0..before.size {
+    moves.get(i) == number and side(found.pieces, :before) == before[i].tokens
+  }
+}
+
+fn merge(before: [Block], after: [Block], pairs: Pairs, moves: Map<Size, Int>) -> List<Entry> {
   // However the blocks were paired, the entries have each version's blocks, once and in order.
   claim blocks_in(result, :before) == before.map(block => block.tokens)
   claim blocks_in(result, :after) == after.map(block => block.tokens)
+  claim every found in result { carries_old_wording(found, before, moves) }
 
-  moves = number_moves(found.is_moved)
   var entries = List<Entry>(), i = 0, j = 0
   while i < before.size or j < after.size {
     invariant 0 <= i <= before.size and 0 <= j <= after.size
     invariant blocks_in(entries, :before) == before[..i].map(block => block.tokens)
     invariant blocks_in(entries, :after) == after[..j].map(block => block.tokens)
+    invariant every found in entries { carries_old_wording(found, before, moves) }
 
-    if i < before.size and found.pairs.of_old[i] is none {
+    if i < before.size and pairs.of_old[i] is none {
       entries.push(entry(:deleted, before[i], [Piece { before: before[i].tokens, after: [] }]))
       i += 1
-    } else if moves.get(i) is some(number) and found.pairs.of_old[i] is some(partner) {
+    } else if moves.get(i) is some(number) and pairs.of_old[i] is some(partner) {
       parts = pieces.compare(before[i].tokens, after[partner].tokens)
       entries.push(entry(:moved_away(number), before[i], parts))
       i += 1
-    } else if found.pairs.of_new[j] is none {
+    } else if pairs.of_new[j] is none {
       entries.push(entry(:inserted, after[j], [Piece { before: [], after: after[j].tokens }]))
       j += 1
-    } else if found.pairs.of_new[j] is some(partner) and moves.get(partner) is some(number) {
+    } else if pairs.of_new[j] is some(partner) and moves.get(partner) is some(number) {
       parts = pieces.compare(before[partner].tokens, after[j].tokens)
       entries.push(entry(:moved_here(number), after[j], parts))
       j += 1
@@ -123,5 +133,6 @@ pub fn compare(old_text: Str, new_text: Str) -> List<Entry> {
   new_words = layout.read_words(new_text)
   before = blocks.group(rewrapping.follow(layout.read_words(old_text), new_words))
   after = blocks.group(new_words)
-  merge(before, after, pairing.pair(before, after))
+  found = pairing.pair(before, after)
+  merge(before, after, found.pairs, number_moves(found.is_moved))
 }
