@@ -7,6 +7,8 @@ const models = word_set("rgb cmyk")
 const textile_suffixes = word_set("tcx tpx tpg tpm tsx tn")
 const suffixes = textile_suffixes.union(word_set("c u cp up tc tp"))
 
+const abbreviations = word_set("BLK WHT NVY GRY GRN BLU BRN PNK YLW ORG PPL KHK OLV BGE IVR CRM")
+
 // The words that say that a color's code comes next.
 const cues = word_set("color colors colour colours col clr colorway colourway shade")
 const cue_tails = word_set("code no number ref is to . : # = -")
@@ -71,6 +73,8 @@ fn skip_channels(text: Str) -> Str? {
 // Skips a code that can be recognized wherever it stands.
 pub fn skip_code(text: Str) -> Str? {
   if text.starts_with(" ") { return none }
+  (atom, rest) = atoms.split(text)
+  if abbreviations.has(atom) { return rest }
   skip_hex(text) else skip_textile_code(text) else skip_named_code(text) else skip_channels(text)
 }
 

@@ -5,7 +5,6 @@ import ./measurements
 
 const bullets = word_set("- * • ◦ ▪ ■ ● ○ · ‣ – — \u{f0b7}")
 const counter_names = word_set("step section")
-const garment_sizes = word_set("S M L")
 
 // `style` is the label's shape, such as "(a)" or "2.1.#", which the items of one list share.
 pub data Counter { style: Text, position: Int }
@@ -41,7 +40,7 @@ pub fn counter(word: Str) -> Counter? {
     return Counter { style: "{opening}{parent}#{closing}", position: try small_number(last) }
   }
 
-  if not is_closed or garment_sizes.has(core) { return none }
+  if not is_closed or measurements.is_garment_size(core) { return none }
   letter_case = if atoms.is_all_capitals(core) { "A" } else { "a" }
   style = "{opening}{letter_case}{closing}"
   if core.size == 1 and core[0].is_letter() and core.lower_ascii() != "i" {

@@ -44,6 +44,8 @@ pub data Measurement { rest: Str, has_unit: Bool }
 
 pub fn is_physical_unit(atom: Str) -> Bool { physical_units.has(atom.lower_ascii()) }
 
+pub fn is_garment_size(atom: Str) -> Bool { atom is "S" | "M" | "L" }
+
 // "g/m²" and "pcs/carton" are units because they start with one.
 fn is_unit(atom: Str) -> Bool {
   name = atom.cut('/').0.lower_ascii()
@@ -101,6 +103,10 @@ fn skip_number_tail(first: Str, text: Str, is_table_row: Bool) -> Str {
 
 fn skip_unit(number: Str, text: Str) -> Str? {
   if text.strip_prefix("''") is some(rest) { return rest }
+  if text.trim_prefix(" ").first_bytes(5).equals_no_case_ascii("s.p.i") {
+    return text.trim_prefix(" ")[5..]
+  }
+
   modified = skip_one_of(text, unit_modifiers)?.trim_prefix(".")
   (unit, rest) = atoms.next(modified else text)
   if not is_unit(unit) { return none }
@@ -111,6 +117,9 @@ fn skip_unit(number: Str, text: Str) -> Str? {
     return none
   }
 
+  // In "S 100 M 200", the M is the next size.
+  following = atoms.next(rest).0
+  if is_garment_size(unit) and (has_numeral(following) or following == ":") { return none }
   if text.starts_with(" \"") and has_letter(atoms.split(rest).0) { return none }
 
   if degree_signs.has(unit.lower_ascii()) {
@@ -138,7 +147,10 @@ fn read_amount(text: Str, is_table_row: Bool) -> Measurement? {
   if not has_numeral(number) and not (unsigned is none and is_number_word(number)) { return none }
 
   bare = skip_number_tail(number, after_number, is_table_row)
-  has_attached_unit = has_letter(number) and atoms.first_char(number) is some(c) and is_numeral(c)
+  tail = after_number[..after_number.size - bare.size]
+  has_attached_unit = (has_letter(number) or has_letter(tail))
+    and atoms.first_char(number) is some(c)
+    and is_numeral(c)
   with_unit = skip_unit(number, bare)
   with_rate = skip_rate(with_unit else bare)
   Measurement {
@@ -147,10 +159,24 @@ fn read_amount(text: Str, is_table_row: Bool) -> Measurement? {
   }
 }
 
-// Returns the text from the next amount on, in "60 x 40", "10 to 12" or "52 ± 1".
+// Returns the text from the next amount on, in "60 x 40", "10 to 12", "52 ± 1" or "2 and 1/2".
 fn skip_joiner(text: Str) -> Str? {
   after_space = text.trim_prefix(" ")
   if after_space.starts_with("±") or after_space.starts_with("+/") { return after_space }
+
+  if after_space.strip_prefix("x") is some(rest) and rest.get(0) is some(b) and b.is_digit() {
+    return rest
+  }
+
+  if after_space.strip_prefix("and ") is some(rest) {
+    return if rest.starts_with("a half") {
+      rest[2..]
+    } else if is_fraction(atoms.split(rest).0) {
+      rest
+    } else {
+      none
+    }
+  }
 
   // In "1 -2" the dash is the second number's sign, so the two are separate.
   if text.starts_with(" -") and not text.starts_with(" - ") { return none }

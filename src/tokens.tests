@@ -42,6 +42,11 @@ test "a measurement and its unit are one token" {
     "24 per carton",
     "24pcs / ctn",
     "two inches",
+    "one and a half inches",
+    "2 and 1/2 in",
+    "1 1/2-inch",
+    "24\"x18\"x12\"",
+    "12 S.P.I",
     "two hundred pcs",
     "1-inch",
     "１２ cm",
@@ -60,6 +65,7 @@ expect values("Put 5 in each box") == ["5"]
 expect values("Sew 1/2 in each side") == ["1/2 in"]
 expect values("Add 2 \"Made in\" labels") == ["2"]
 expect values("Chest - 52 cm, waist 40, 42") == ["52 cm", "40", "42"]
+expect values("S 100 M 200 L: 300 and 20 L buttons") == ["100", "200", "300", "20 L"]
 expect values("All measurements are in cm.") == ["cm"]
 expect values("Height 98 104 110", is_table_row: true) == ["98", "104", "110"]
 expect values("Grade -1 -2 +1", is_table_row: true) == ["-1", "-2", "+1"]
@@ -84,6 +90,7 @@ test "a color code is one token" {
     "Pantone Cool Gray 11 U",
     "Pantone Black C",
     "RAL 5013",
+    "NVY",
     "RGB(12, 34, 56)",
     "CMYK 100/80/0/20",
   )
@@ -91,10 +98,10 @@ test "a color code is one token" {
   expect values("Dye it {code} in the piece.") == [code]
 }
 
-expect color_codes("Color code: NV-402, colour #12, col. 7, shade BLK")
-  == ["NV-402", "#12", "7", "BLK"]
+expect color_codes("Color code: NV-402, colour #12, col. 7, shade MOS")
+  == ["NV-402", "#12", "7", "MOS"]
 
-expect color_codes("COLOR: NVY. COLOR MUST MATCH") == ["NVY"]
+expect color_codes("COLOR: INK. COLOR MUST MATCH") == ["INK"]
 expect color_codes("Order 10-2000 pcs of style #123, each color 50 pcs").is_empty()
 expect values("500 pcs - 19-4052 TCX, with 18-1664 thread") == ["500 pcs", "19-4052 TCX", "18-1664"]
 expect color_codes("Match the Pantone book").is_empty()
