@@ -59,7 +59,7 @@ pub fn is_ambiguous(word: Str) -> Bool {
 fn reads_as_quantity(following: Str) -> Bool {
   atom = atoms.split(following).0
   not atoms.starts_with_capital(atom)
-    or (measurements.is_physical_unit(atom) and atom.lower_ascii() != "in")
+    or (measurements.is_measuring_unit(atom) and atom.lower_ascii() != "in")
 }
 
 // Returns how many of a block's first words are its label. A label always has text after it.
@@ -111,6 +111,7 @@ test "a quantity or a size isn't a label" {
     "12 buttons",
     "2.5 cm hem",
     "2.5 CM HEM",
+    "1.5 Dozen",
     "0.5 Hem",
     "1.200 Shirts",
     "1200. Then",

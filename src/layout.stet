@@ -50,7 +50,9 @@ fn read_line(number: Int, text: Str) -> Line {
 
 fn Line.first_word(self) -> Str { @words[0] }
 
-fn Line.ends_sentence(self) -> Bool { ends_sentence(@words[@words.size - 1]) }
+fn Line.last_word(self) -> Str { @words[@words.size - 1] }
+
+fn Line.ends_sentence(self) -> Bool { ends_sentence(@last_word()) }
 
 fn Line.is_alone(self) -> Bool { @is_table_row or is_rule(@words) }
 
@@ -77,14 +79,21 @@ type Lists = Map<(Size, Text), Int>
 // Whether a line that starts like a list item is one. Wrapping can also put a number there, as in
 // "The stitch count is / 12. Use a new needle."
 fn starts_item(opener: Line, previous: Line, line: Line, lists: Lists) -> Bool {
-  if previous.ends_sentence() { return true }
+  follows_colon = previous.last_word().ends_with(":")
+  if previous.ends_sentence() and not follows_colon { return true }
   if labels.is_bullet(line.first_word()) {
-    return labels.is_bullet(opener.first_word()) or not shares_token(previous, line)
+    return follows_colon
+      or labels.is_bullet(opener.first_word())
+      or not shares_token(previous, line)
   }
 
   counter = labels.counter(line.first_word()) else return true
-  follows_short_item = previous.has_label() and previous.width < narrowest_wrap
-  counter.position == 1
+  follows_short_item =
+    previous.has_label() and not follows_colon and previous.width < narrowest_wrap
+
+  // Sewing operations are often numbered in tens.
+  starts_list = counter.position == 1 or (follows_colon and counter.position == 10)
+  starts_list
     or lists.get((line.indent, counter.style)) == counter.position - 1
     or (follows_short_item and previous.indent == line.indent)
 }
@@ -145,10 +154,12 @@ fn starts_block(
   starts_paragraph(previous, line, wrapping)
 }
 
-// Returns every word of the text, in order. Only LF and CR LF end a line.
+// Returns every word of the text, in order. A line ends with LF, CR LF or CR.
 pub fn read_words(text: Str) -> List<Word> {
   var lines = List<Line>()
-  for index, line in text.lines() { lines.push(read_line(index + 1, line)) }
+  for line in text.lines() {
+    for part in line.split('\r') { lines.push(read_line(lines.size + 1, part)) }
+  }
 
   usual_width = wrap_width(lines)
   var words = List<Word>(), lists = Lists()

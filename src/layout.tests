@@ -21,7 +21,8 @@ expect outline("Body fabric: 100% cotton oxford, 140 g/m²\nColor: navy").count(
 test "each list item starts a block" {
   expect outline("Do this\n1. Sew\n   the hem\n2. Press\n   a) left\n   b) right\n3. Fold")
     == "Do this ¶ 1. Sew the hem ¶ 2. Press ¶ a) left ¶ b) right ¶ 3. Fold"
-  expect outline("10. Sew\n20. Press") == "10. Sew ¶ 20. Press"
+  expect outline("Steps:\n10. Sew\n20. Press") == "Steps: ¶ 10. Sew ¶ 20. Press"
+  expect outline("10. Sew\r20. Press") == "10. Sew ¶ 20. Press"
   expect outline("- Size 10\n- 20 pcs") == "- Size 10 ¶ - 20 pcs"
   expect outline("1.\tSew the\nhem.\n2.\tPress") == "1. Sew the hem. ¶ 2. Press"
 }
@@ -34,6 +35,7 @@ test "each table row starts a block" {
 test "wrapping doesn't start a block" {
   text = each(
     "3. The stitch count of every side seam has to be\n12. Use a new needle.",
+    "Quantity:\n500. Ship them by sea.",
     "The seam is 10\n- 12 mm wide.",
     "Sew 12\nSPI along the whole of the side seam.",
     "Press the seams open and let them cool.\nThen fold the shirt along its middle and\nbag it.",

@@ -9,18 +9,18 @@ const unmistakable_units = word_set("""
   kg kgs grams kilograms lb lbs oz ounces gsm spi celsius fahrenheit
   """)
 
-const physical_units = unmistakable_units.union(word_set("""
+const measuring_units = unmistakable_units.union(word_set("""
   millimeter millimetre centimeter centimetre meter metre m mtr mtrs in ins ft foot feet yd yard
   µm μm micron microns mil mils m2 m² m3 m³ cm2 cm² cm3 cm³ yd2 yd² sqm cbm ml l liter liters
   litre litres g gm gms gr gram mg kilogram kilo kilos ounce pound pounds ton tons ppm
   s sec secs second seconds min mins minute minutes h hr hrs hour hours
   n newton newtons kgf lbf bar bars psi kpa mpa rpm c f deg degree degrees percent pct
-  spc tpi tex dtex den denier d ne nm gg gauge ligne pt usd eur gbp cents
+  spc tpi tex dtex den denier d ne nm gg gauge ligne pt usd eur gbp cents dozen dozens doz dz gross
   % ‰ ° º ℃ ℉ " ” \u{2033} ′ € £ $ ¥ ㎝ ㎜ ㎏
   """))
 
 const counted_units = word_set("""
-  pc pcs piece pieces unit units ea pair pairs prs set sets dozen dozens doz dz gross ply plies
+  pc pcs piece pieces unit units ea pair pairs prs set sets ply plies
   stitch stitches sts thread threads needle needles row rows layer layers times
   carton cartons ctn ctns box boxes pack packs bag bags polybag polybags bundle bundles
   pallet pallets roll rolls cone cones garment garments day days week weeks month months
@@ -42,14 +42,14 @@ const determiners = word_set("a an the each every all any one total this that th
 
 pub data Measurement { rest: Str, has_unit: Bool }
 
-pub fn is_physical_unit(atom: Str) -> Bool { physical_units.has(atom.lower_ascii()) }
+pub fn is_measuring_unit(atom: Str) -> Bool { measuring_units.has(atom.lower_ascii()) }
 
 pub fn is_garment_size(atom: Str) -> Bool { atom is "S" | "M" | "L" }
 
 // "g/m²" and "pcs/carton" are units because they start with one.
 fn is_unit(atom: Str) -> Bool {
   name = atom.cut('/').0.lower_ascii()
-  physical_units.has(name) or counted_units.has(name)
+  measuring_units.has(name) or counted_units.has(name)
 }
 
 // "twenty-four" and "half-inch" count too.

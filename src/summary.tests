@@ -62,3 +62,54 @@ test "a value that one version has more often than the other is listed" (
     if before.count(value) != after.count(value) { expect all.contains(value) }
   }
 }
+
+const instructions: List<Text> = [
+  "Sew all side seams at VALUE and press them toward the back. Trim the thread ends.",
+  "The spacing that the buyer has approved for this style is: VALUE. Check it on every garment.",
+  "VALUE is the most that the inspector will accept on the collar stand.",
+  "Fold the shirt around a board. Put it in a polybag, and mark the carton with VALUE",
+]
+
+table Revision | was: Str              | now: Str {
+  decimal      | "1.5 cm"              | "1.6 cm"
+  unit         | "12 SPI"              | "12 SPC"
+  fraction     | "1 1/2 in"            | "1 1/4 in"
+  range        | "10 - 12 mm"          | "10 - 14 mm"
+  count        | "12"                  | "14"
+  color        | "Pantone 19-4052 TCX" | "Pantone 19-4052 TPX"
+}
+
+type Width = Int where 30 <= it <= 100
+type Instruction = Int where 0 <= it < 4
+
+// Writes the instructions as a numbered list, in the given order.
+fn wrapped_list(order: [Int], width: Width, value_in: fn(Int) -> Text) -> Text {
+  var text = ""
+  for at, id in order {
+    var line = "{at + 1}."
+    for word in instructions[id].replace("VALUE", value_in(id)).words() {
+      if line.size + 1 + word.size > width { text.add("{replace(edit line, " ")}\n") }
+      line.add(" {word}")
+    }
+
+    text.add("{line}\n")
+  }
+
+  text
+}
+
+test "one changed value is the whole list, however the items are moved and rewrapped" (
+  revision: Revision,
+  edited: Instruction,
+  moved: Instruction,
+  old_width: Width,
+  new_width: Width,
+) {
+  order: List<Int> = [0, 1, 2, 3]
+  before = wrapped_list(order, old_width, _ => "{revision.was}")
+  after = wrapped_list(order.filter(id => id != moved) + [moved], new_width, id => {
+    "{if id == edited { revision.now } else { revision.was }}"
+  })
+
+  expect listed(before, after) == ["{revision.was}>{revision.now}"]
+}
