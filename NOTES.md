@@ -15,3 +15,26 @@
 4. A paragraph that was moved and edited shows both the move and the edit.
 5. Text that was only rewrapped or renumbered isn't marked as changed.
 6. The buyer's files are never overwritten.
+
+## Other rules that a user would notice
+- A word is whatever stands between white space. The versions that come back have one paragraph on
+  each line, with single spaces, so wrapping and a table's alignment aren't restored.
+- A change of case, punctuation or spacing ("5 cm" to "5cm") is marked. A value whose case or spacing
+  alone changed isn't listed.
+- Values aren't converted, so "1 cm" to "10 mm" is listed.
+- A range, a size or a rate is one measurement: "10-12 SPI", "60 x 40 x 30 cm", "24 pcs per carton".
+  Numbers in words count too. The units are in src/measurements.stet. With an unknown unit, the
+  number is marked and listed by itself.
+- Color codes are Pantone, PMS, RAL, hex, RGB and CMYK codes, common abbreviations such as NVY, and a
+  code that follows a word such as "color". A color's plain name is marked, but isn't listed.
+- The values in an added or deleted paragraph are listed as added or removed. Those in a paragraph
+  that only moved aren't, but the move is listed, with the sections that it left and entered.
+- Labels are numbers, letters, Roman numerals, bullets, Markdown's # signs, and "Step 3" or
+  "Section 3". The sizes S, M and L aren't labels, and neither is a decimal with a unit after it.
+- Splitting or joining paragraphs is rewrapping, and the new version's layout is shown. That needs
+  the three words on each side of the break to be the same, apart from their numbers. Otherwise the
+  split-off text may show as deleted and inserted.
+- A paragraph has moved if about half of its meaningful words are the same. With fewer, it shows as
+  deleted and inserted. Each paragraph of a moved section is a move of its own.
+- A table's row is compared as a paragraph, and its values by their places in the row.
+- In the text form, a control character is written as `\u` and four hex digits.
