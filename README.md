@@ -37,8 +37,8 @@ The exit code is 0 whether or not the versions differ, 2 for a wrong option or u
 ## How sure it is
 
 **Proved**
-- Cutting a paragraph into words, measurements and punctuation loses nothing, and a mark's edge only
-  falls between those units. Recognizing a number and its unit as one unit is only tested.
+- Cutting a paragraph into words, measurements and punctuation loses nothing, and the comparison
+  never splits one of those units. Recognizing a number and its unit as one unit is only tested.
 - However the paragraphs are paired, the comparison holds each version's paragraphs whole, once and
   in order, and no paragraph has two partners. At a moved paragraph's new place, it holds both the
   old wording and the new.

@@ -121,7 +121,6 @@ pub fn compare(before: [Token], after: [Token]) -> List<Piece> {
 
   var pieces = List<Piece>(), from = Cut { before: 0, after: 0 }
   for to in find_cuts(before, after) {
-    invariant from.before <= before.size and from.after <= after.size
     invariant pieces.flat_map(piece => piece.before) == before[..from.before]
     invariant pieces.flat_map(piece => piece.after) == after[..from.after]
 

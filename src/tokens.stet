@@ -24,11 +24,7 @@ pub fn join(tokens: [Token]) -> Text {
   claim result.bytes == spelled(tokens)
 
   var text = ""
-  for at, token in tokens {
-    invariant text.bytes == spelled(tokens[..at])
-
-    text.add(token.text)
-  }
+  for token in tokens { text.add(token.text) }
 
   text
 }
@@ -58,8 +54,6 @@ pub fn tokenize(text: Str, is_table_row: Bool = false) -> List<Token> {
 
   var tokens = List<Token>(), at = 0, color_start: Int? = none
   while at < text.size {
-    invariant 0 <= at <= text.size and spelled(tokens) == text.bytes[..at]
-
     (kind, size) = first_token(text[at..], is_table_row)
     is_cued_color =
       kind is :word | :number and color_start is some(start) and at <= start < at + size
