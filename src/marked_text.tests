@@ -66,3 +66,75 @@ test "the document is headed by the changed values, which are flagged in it" {
 
     """
 }
+
+test "a color code with a slash is listed whole" {
+  before = "Color: BLK/WHT\n\nUse NVY/WHT tape.\n"
+  after = "Color: NVY/WHT\n\nUse BLK/WHT tape.\n"
+  expect write(redline.compare(before, after), "old.txt", "new.txt") == """
+    CHANGED QUANTITIES AND COLOR CODES
+    [!1] Color changed: BLK/WHT → NVY/WHT
+         line 1: Color: NVY/WHT
+    [!2] Color changed: NVY/WHT → BLK/WHT
+         line 3: Use BLK/WHT tape.
+
+    Old: old.txt
+    New: new.txt
+    Paragraphs: 2 edited, 0 added, 0 deleted, 0 moved.
+    Key: [del: deleted] [ins: inserted] [!1] is listed above, [was 3.] is only renumbered
+
+    ======== MARKED INSTRUCTIONS ========
+
+    Color: [del: BLK/WHT][ins: NVY/WHT][!1]
+
+    Use [del: NVY/WHT][ins: BLK/WHT][!2] tape.
+
+    """
+}
+
+test "a long or hyphenated color code is listed whole" {
+  before = "Colorway: DKNVY\n\nColor code: DK-NVY\n"
+  after = "Colorway: LTGRY\n\nColor code: LT-GRY\n"
+  expect write(redline.compare(before, after), "old.txt", "new.txt") == """
+    CHANGED QUANTITIES AND COLOR CODES
+    [!1] Color changed: DKNVY → LTGRY
+         line 1: Colorway: LTGRY
+    [!2] Color changed: DK-NVY → LT-GRY
+         line 3: Color code: LT-GRY
+
+    Old: old.txt
+    New: new.txt
+    Paragraphs: 2 edited, 0 added, 0 deleted, 0 moved.
+    Key: [del: deleted] [ins: inserted] [!1] is listed above, [was 3.] is only renumbered
+
+    ======== MARKED INSTRUCTIONS ========
+
+    Colorway: [del: DKNVY][ins: LTGRY][!1]
+
+    Color code: [del: DK-NVY][ins: LT-GRY][!2]
+
+    """
+}
+
+test "a later code in a list of colors is listed, and a plain name isn't" {
+  before = "Colors: RED, TAN\n\nLining color: Navy\n\nThe color SHOULD match.\n"
+  after = "Colors: RED, SND\n\nLining color: Olive\n\nThe color CANNOT match.\n"
+  expect write(redline.compare(before, after), "old.txt", "new.txt") == """
+    CHANGED QUANTITIES AND COLOR CODES
+    [!1] Color changed: TAN → SND
+         line 1: Colors: RED, SND
+
+    Old: old.txt
+    New: new.txt
+    Paragraphs: 3 edited, 0 added, 0 deleted, 0 moved.
+    Key: [del: deleted] [ins: inserted] [!1] is listed above, [was 3.] is only renumbered
+
+    ======== MARKED INSTRUCTIONS ========
+
+    Colors: RED, [del: TAN][ins: SND][!1]
+
+    Lining color: [del: Navy][ins: Olive]
+
+    The color [del: SHOULD][ins: CANNOT] match.
+
+    """
+}
