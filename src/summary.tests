@@ -113,3 +113,72 @@ test "one changed value is the whole list, however the items are moved and rewra
 
   expect listed(before, after) == ["{revision.was}>{revision.now}"]
 }
+
+// Only the first two are common abbreviations.
+table CodePart | text: Str {
+  navy         | "NVY"
+  white        | "WHT"
+  dark         | "DK"
+  sand         | "SND"
+  long         | "HEATHERGREY"
+  accented     | "ÉCRU"
+  numbered     | "B2"
+}
+
+table Joint           | text: Str {
+  slash               | "/"
+  hyphen              | "-"
+  non_breaking_hyphen | "‑"
+}
+
+data Code { first: CodePart, more: List<(Joint, CodePart)> }
+
+fn Code.written(self) -> Text {
+  "{@first.text}{@more.map(((joint, part)) => "{joint.text}{part.text}").join("")}"
+}
+
+// Expects that the change from one code to the other is all that's listed, and all that's marked.
+fn expect_one_color_change(template: Str, was: Str, now: Str) {
+  if was == now { return }
+  entries = redline.compare(template.replace("@", was), template.replace("@", now))
+  (old_code, new_code) = (Token { text: was, kind: :color }, Token { text: now, kind: :color })
+  expect summarize(entries).changes.map(change => change.difference)
+    == [:replaced(old_code, new_code)]
+  marks = entries.flat_map(entry => entry.pieces).filter(piece => piece.change() is not :kept)
+  expect marks.size == 1 and marks[0].before == [old_code] and marks[0].after == [new_code]
+}
+
+table ColorField | text: Str {
+  plain          | "Color: "
+  tight          | "Lining colour:"
+  capitals       | "COLORS: "
+  plural         | "Colorways: "
+  code           | "Color codes: "
+  number         | "Shade no.: "
+  bold           | "**Color:** "
+  cell           | "| Color: | "
+}
+
+test "any word in capitals in a list of colors changes as one code" (
+  field: ColorField,
+  earlier: List<Code>,
+  was: Code,
+  now: Code,
+  later: List<Code>,
+) {
+  start = earlier.map(code => "{code.written()}, ").join("")
+  end = later.map(code => ", {code.written()}").join("")
+  expect_one_color_change("{field.text}{start}@{end}", was.written(), now.written())
+}
+
+test "a joined word with a common abbreviation in it changes as one code, wherever it is" (
+  was: Code,
+  now: Code,
+  joint: Joint,
+) {
+  expect_one_color_change(
+    each("Use @ thread.", "@ is for the body.", "Pack 20 pcs (@).", "| Tape | @ | 2 cm |"),
+    "{was.written()}{joint.text}BLK",
+    "GRY{joint.text}{now.written()}",
+  )
+}
