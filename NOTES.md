@@ -26,7 +26,8 @@
   Numbers in words count too. The units are in src/measurements.stet. With an unknown unit, the
   number is marked and listed by itself.
 - Color codes are Pantone, PMS, RAL, hex, RGB and CMYK codes, common abbreviations such as NVY, and a
-  code that follows a word such as "color". A color's plain name is marked, but isn't listed.
+  code that follows a word such as "color". README.md has the rules for words in capitals. A color's
+  plain name is marked, but isn't listed.
 - The values in an added or deleted paragraph are listed as added or removed. Those in a paragraph
   that only moved aren't, but the move is listed, with the sections that it left and entered.
 - Labels are numbers, letters, Roman numerals, bullets, Markdown's # signs, and "Step 3" or

@@ -34,6 +34,19 @@ either version by itself. `old` and `new` read only the text form.
 The exit code is 0 whether or not the versions differ, 2 for a wrong option or unreadable input, and
 3 if the output couldn't be written.
 
+## Color codes
+
+Besides Pantone and similar codes, these are listed, each as one piece:
+- A word in capitals after a word such as "color" and a colon: `Colorway: DKNVY`, `Color: BLACK`.
+- Each further word in capitals that continues that list after a comma: `Colors: RED, TAN`.
+- Anywhere, a word in capitals with slashes or hyphens, if one part is a common abbreviation:
+  `NVY/WHT`, `DK-NVY`. The abbreviations are in src/colors.stet.
+
+The text can't always tell a code from a name. These are marked but not listed: `Navy`, `RED/TAN` or
+`DKNVY` with no "Color:" before it, the second word of `Color: DARK OLIVE`, and the TAN in
+`Colors: RED and TAN` or `Colors: Navy, TAN`. The SEE in `Color: SEE CHART` is taken for a code.
+`NVY-100 pcs` is listed as a quantity, so that it keeps its unit.
+
 ## How sure it is
 
 **Proved**

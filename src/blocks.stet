@@ -1,5 +1,6 @@
 // Groups a document's words into blocks, which are the units that are paired between versions.
 import ./atoms
+import ./colors
 import ./labels
 import ./layout { Word }
 import ./tokens { Token }
@@ -29,11 +30,15 @@ fn is_title(words: [Str], is_numbered: Bool) -> Bool {
   if words[..words.size - 1].any(word => word.ends_with(":")) { return false }
 
   text = words.join(" ")
-  if tokens.tokenize(text).any(token => token.kind is :quantity | :color) { return false }
   is_title_case = words.all(
     word => word.size < 4 or not atoms.has_letter(word) or atoms.starts_with_capital(word)
   )
-  atoms.starts_with_capital(text) and (is_title_case or not is_numbered)
+
+  // A title has no values, except that a section may be named for a colorway: "NVY/WHT TRIMS".
+  values = tokens.tokenize(text).filter(token => token.kind is :quantity | :color)
+  values.all(value => is_title_case and value.kind is :color and colors.is_joined_code(value.text))
+    and atoms.starts_with_capital(text)
+    and (is_title_case or not is_numbered)
 }
 
 fn kind_of(words: [Str], label_size: Size, is_in_table: Bool, is_underlined: Bool) -> Kind {

@@ -7,6 +7,7 @@ test "a heading is marked as one, or is a short title" {
 
 expect kinds("3. Fold neatly\n- Fold\n\na) Fold it.") == [:item, :item, :item]
 expect kinds("Fold it.\n\nFabric: cotton\n\nHem 2 cm") == [:paragraph, :paragraph, :paragraph]
+expect kinds("NVY/WHT TRIMS\n\nUse NVY/WHT tape") == [:heading, :paragraph]
 expect kinds("Chest | 52") == [:row]
 expect kinds("Sew it now.\n===") == [:heading, :paragraph]
 

@@ -1,5 +1,6 @@
 // Finds where a color code ends. Each `skip_` function returns the text that follows what it names,
 // or none if the text doesn't start with that.
+import unicode
 import ./atoms { has_numeral, skip_one_of, word_set }
 
 const systems = word_set("pantone pms ral")
@@ -12,6 +13,13 @@ const abbreviations = word_set("BLK WHT NVY GRY GRN BLU BRN PNK YLW ORG PPL KHK 
 // The words that say that a color's code comes next.
 const cues = word_set("color colors colour colours col clr colorway colourway shade")
 const cue_tails = word_set("code no number ref is to . : # = -")
+
+// A field such as "**Color name(s):**" is a surer sign, so it may be worded in more ways.
+const field_names = cues.union(word_set("colorways colourways shades"))
+const field_tails = word_set("code codes name names no number numbers ref is . # ( s ) *")
+const field_openers = word_set("* \" “ (")
+
+const joints = ascii_set("/-")
 
 // The longest name is like "Warm Gray" or "Bright Reflex Blue".
 const max_name_words = 3
@@ -81,8 +89,7 @@ pub fn skip_code(text: Str) -> Str? {
 // If the text starts with words such as "Color code:" and a buyer's own code follows, such as "402"
 // or "NVY", returns the text from that code on.
 pub fn skip_cue(text: Str) -> Str? {
-  var rest = try skip_one_of(text, cues)
-  while skip_one_of(rest, cue_tails) is some(after) { rest = after }
+  rest = skip_all_of(try skip_one_of(text, cues), cue_tails)
 
   // In "COLOR MUST MATCH", the capitals don't make a code.
   cue = text[..text.size - rest.size]
@@ -91,4 +98,35 @@ pub fn skip_cue(text: Str) -> Str? {
     and atoms.is_all_capitals(code)
     and (cue.has(':') or not atoms.is_all_capitals(cue))
   if has_numeral(code) or is_abbreviation { rest.trim_prefix(" ") } else { none }
+}
+
+// A script that has no capitals, such as Chinese, doesn't count.
+pub fn is_in_capitals(atom: Str) -> Bool {
+  atoms.is_all_capitals(atom) and unicode.lower(atom) != atom
+}
+
+// Whether the atom is like "NVY/WHT" or "DK-NVY", which is a code wherever it stands.
+pub fn is_joined_code(atom: Str) -> Bool {
+  if atom.find_in(joints) is none and not atom.contains("‑") { return false }
+  parts = atom.replace("‑", "-")
+  parts.split_in(joints).any(part => abbreviations.has(part)) and is_in_capitals(atom)
+}
+
+fn skip_all_of(text: Str, choices: Set<Text>) -> Str {
+  var rest = text
+  while skip_one_of(rest, choices) is some(after) { rest = after }
+  rest
+}
+
+// If the text starts with a word such as "color" and a colon, returns the text from the first item
+// of the list that follows, which may be in a table's next cell.
+pub fn skip_field_name(text: Str) -> Str? {
+  after_name = skip_all_of(try skip_one_of(text, field_names), field_tails)
+  after_colon = try after_name.trim_start().strip_prefix(":")
+  list = skip_all_of(after_colon, field_openers).trim_prefix(" |").trim_start()
+
+  // The code is 12 in "COLOR: NO. 12".
+  later = skip_all_of(list, cue_tails).trim_start()
+  code = atoms.split(later).0
+  if has_numeral(code) or is_in_capitals(code) { later } else { list }
 }

@@ -181,7 +181,8 @@ fn skip_joiner(text: Str) -> Str? {
   // In "1 -2" the dash is the second number's sign, so the two are separate.
   if text.starts_with(" -") and not text.starts_with(" - ") { return none }
   rest = (try skip_one_of(text, joiners)).trim_prefix(" ")
-  if colors.skip_code(rest) is none { rest } else { none }
+  is_color = colors.skip_code(rest) is not none or colors.is_joined_code(atoms.split(rest).0)
+  if is_color { none } else { rest }
 }
 
 // Reads the measurement, number or code with digits that the text starts with.

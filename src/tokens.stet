@@ -2,7 +2,7 @@
 // piece, such as a measurement and its unit, is one token.
 import ./atoms
 import ./colors
-import ./measurements
+import ./measurements { Measurement }
 
 // A :label is a list item's number or bullet. A :quantity has a unit. A :number has none, and may
 // be a code such as "PO-4471".
@@ -29,8 +29,23 @@ pub fn join(tokens: [Token]) -> Text {
   text
 }
 
+// Whether the text's first word is a color code by itself. `measurement` is the other way to read
+// the start of the text.
+fn is_whole_code(word: Str, text: Str, measurement: Measurement?, is_in_color_list: Bool) -> Bool {
+  if not (colors.is_joined_code(word) or (is_in_color_list and colors.is_in_capitals(word))) {
+    return false
+  }
+
+  found = measurement else return true
+  tail = text[word.size..text.size - found.rest.size]
+  if tail.is_empty() or tail.equals_no_case_ascii(" thread") { return true }
+
+  // "NVY-100 pcs" has to keep its unit, and the code in "Color: A1 / B2" is longer than one word.
+  if found.has_unit { atoms.has_numeral(tail) } else { not is_in_color_list }
+}
+
 // Returns the kind and the size of the first token.
-fn first_token(text: Str, is_table_row: Bool) -> (Kind, Int) {
+fn first_token(text: Str, is_table_row: Bool, is_in_color_list: Bool) -> (Kind, Int) {
   measurement = measurements.read(text, is_table_row)
 
   // "19-4052 thread" starts with a color, but "10-2000 pcs" is a range up to a round number.
@@ -40,6 +55,7 @@ fn first_token(text: Str, is_table_row: Bool) -> (Kind, Int) {
     return (:color, text.size - rest.size)
   }
 
+  if is_whole_code(atom, text, measurement, is_in_color_list) { return (:color, atom.size) }
   if measurement is some(found) {
     return (if found.has_unit { :quantity } else { :number }, text.size - found.rest.size)
   }
@@ -53,11 +69,23 @@ pub fn tokenize(text: Str, is_table_row: Bool = false) -> List<Token> {
   claim spelled(result) == text.bytes
 
   var tokens = List<Token>(), at = 0, color_start: Int? = none
+  var first_item: Int? = none, next_item: Int? = none
   while at < text.size {
-    (kind, size) = first_token(text[at..], is_table_row)
+    (kind, size) = first_token(text[at..], is_table_row, first_item == at or next_item == at)
     is_cued_color =
       kind is :word | :number and color_start is some(start) and at <= start < at + size
-    if colors.skip_cue(text[at..]) is some(rest) { color_start = text.size - rest.size }
+
+    // A list of colors has to start with a code, but a plain name further on doesn't end it.
+    is_first_item = first_item is some(start) and at <= start < at + size
+    is_item = next_item == at or (is_first_item and (kind is :color or is_cued_color))
+    if is_item and text[at + size..].trim_start().strip_prefix(",") is some(rest) {
+      next_item = text.size - rest.trim_start().size
+    }
+
+    if kind is :word | :color {
+      if colors.skip_cue(text[at..]) is some(rest) { color_start = text.size - rest.size }
+      if colors.skip_field_name(text[at..]) is some(rest) { first_item = text.size - rest.size }
+    }
 
     tokens.push(Token {
       text: text[at..at + size],

@@ -106,6 +106,25 @@ expect color_codes("Order 10-2000 pcs of style #123, each color 50 pcs").is_empt
 expect values("500 pcs - 19-4052 TCX, with 18-1664 thread") == ["500 pcs", "19-4052 TCX", "18-1664"]
 expect color_codes("Match the Pantone book").is_empty()
 
+test color_codes {
+  "Color: BLACK"                                     => ["BLACK"]
+  "Color name(s): \"BLACK\""                         => ["BLACK"]
+  "COLOR: NO. 12"                                    => ["12"]
+  "Color: REF"                                       => ["REF"]
+  "Color: A1 / B2"                                   => ["A1 / B2"]
+  "Color: DKNVY2 - 500 pcs"                          => ["DKNVY2"]
+  "Colors: 402,TAN, Navy, SND, then PRESS, FOLD"     => ["402", "TAN", "SND"]
+  "Colors: #1A2B3C, PANTONE 186 C, TAN. PRESS, FOLD" => ["#1A2B3C", "PANTONE 186 C", "TAN"]
+  "500 - NVY-402"                                    => ["NVY-402"]
+  "Color: Navy, SEE BELOW"                           => []
+  "Color: 海军蓝"                                    => []
+  "The color SHOULD match RED/TAN AND/OR the NVY-dyed BLUE-GRAY tape" => []
+}
+
+test "a quantity that's joined to a color keeps its unit" {
+  expect values("NVY-100 pcs, BLK-200 pcs") == ["NVY-100 pcs", "BLK-200 pcs"]
+}
+
 table Fragment | text: Str {
   digit        | "1"
   digits       | "250"
@@ -126,6 +145,8 @@ table Fragment | text: Str {
   model        | "RGB"
   cue          | "color"
   textile      | "19-4052"
+  field        | "Color:"
+  abbreviation | "NVY"
 }
 
 test "tokens spell the text, and none ends inside a number" (
