@@ -138,3 +138,95 @@ test "a later code in a list of colors is listed, and a plain name isn't" {
 
     """
 }
+
+test "a cell that was emptied and one that was filled are listed as such" {
+  before = "| Color | S | M | L |\n| Navy | 100 | 200 | |\n"
+  after = "| Color | S | M | L |\n| Navy | | 200 | 150 |\n"
+  expect write(redline.compare(before, after), "old.txt", "new.txt") == """
+    CHANGED QUANTITIES AND COLOR CODES
+    [!1] Number removed: 100
+         line 2: | Navy | 100 | 200 | |
+    [!2] Number added: 150
+         line 2: | Navy | | 200 | 150 |
+
+    Old: old.txt
+    New: new.txt
+    Paragraphs: 1 edited, 0 added, 0 deleted, 0 moved.
+    Key: [del: deleted] [ins: inserted] [!1] is listed above, [was 3.] is only renumbered
+
+    ======== MARKED INSTRUCTIONS ========
+
+    | Color | S | M | L |
+    | Navy | [del: 100][!1] | 200 | [ins: 150][!2] |
+
+    """
+}
+
+test "a filled cell doesn't shift the others" {
+  before = "| Color | S | M | L |\n| Navy | | 100 | 200 |\n"
+  after = "| Color | S | M | L |\n| Navy | 100 | 200 | 300 |\n"
+  expect write(redline.compare(before, after), "old.txt", "new.txt") == """
+    CHANGED QUANTITIES AND COLOR CODES
+    [!1] Number added: 100
+         line 2: | Navy | 100 | 200 | 300 |
+    [!2] Number changed: 100 → 200
+         line 2: | Navy | 100 | 200 | 300 |
+    [!3] Number changed: 200 → 300
+         line 2: | Navy | 100 | 200 | 300 |
+
+    Old: old.txt
+    New: new.txt
+    Paragraphs: 1 edited, 0 added, 0 deleted, 0 moved.
+    Key: [del: deleted] [ins: inserted] [!1] is listed above, [was 3.] is only renumbered
+
+    ======== MARKED INSTRUCTIONS ========
+
+    | Color | S | M | L |
+    | Navy | [ins: 100][!1] | [del: 100][ins: 200][!2] | [del: 200][ins: 300][!3] |
+
+    """
+}
+
+test "a quantity that goes to a blank cell between tabs is listed" {
+  before = "Color\tS\tM\tL\nNavy\t100\t\t200\n"
+  after = "Color\tS\tM\tL\nNavy\t\t100\t200\n"
+  expect write(redline.compare(before, after), "old.txt", "new.txt") == """
+    CHANGED QUANTITIES AND COLOR CODES
+    [!1] Number removed: 100
+         line 2: Navy 100 200
+    [!2] Number added: 100
+         line 2: Navy 100 200
+
+    Old: old.txt
+    New: new.txt
+    Paragraphs: 1 edited, 0 added, 0 deleted, 0 moved.
+    Key: [del: deleted] [ins: inserted] [!1] is listed above, [was 3.] is only renumbered
+
+    ======== MARKED INSTRUCTIONS ========
+
+    Color S M L
+    Navy [del: 100][!1] [ins: 100][!2] 200
+
+    """
+}
+
+test "a row that gains a cell is compared by its words" {
+  before = "| Point | S | M | L |\n| Chest | 52 | 54 | 56 |\n"
+  after = "| Point | XS | S | M | L |\n| Chest | 50 | 52 | 54 | 56 |\n"
+  expect write(redline.compare(before, after), "old.txt", "new.txt") == """
+    CHANGED QUANTITIES AND COLOR CODES
+    [!1] Number added: 50
+         line 2: | Chest | 50 | 52 | 54 | 56 |
+
+    Old: old.txt
+    New: new.txt
+    Paragraphs: 2 edited, 0 added, 0 deleted, 0 moved.
+    Key: [del: deleted] [ins: inserted] [!1] is listed above, [was 3.] is only renumbered
+
+    ======== MARKED INSTRUCTIONS ========
+
+    | Point | [ins: XS |] S | M | L |
+    | Chest | [ins: 50 |][!1] 52 | 54 | 56 |
+
+    """
+}
