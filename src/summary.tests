@@ -1,3 +1,5 @@
+import ./marked_text
+import ./recovery
 import ./samples { Part }
 
 fn summary_of(before: Str, after: Str) -> Summary { summarize(redline.compare(before, after)) }
@@ -181,4 +183,71 @@ test "a joined word with a common abbreviation in it changes as one code, wherev
     "{was.written()}{joint.text}BLK",
     "GRY{joint.text}{now.written()}",
   )
+}
+
+// Side by side, some of these read as one value, as "12 050", "12 1/2" and "12 - 100" do.
+table Cell | text: Str   | is_value: Bool {
+  blank    | ""          | false
+  dozen    | "12"        | true
+  hundred  | "100"       | true
+  padded   | "050"       | true
+  decimal  | "52.5"      | true
+  fraction | "1/2"       | true
+  count    | "200 pcs"   | true
+  code     | "NVY/WHT"   | true
+  dash     | "-"         | false
+  note     | "see note." | false
+}
+
+table Style   | opening: Str | divider: Str | closing: Str {
+  tabs        | ""           | "\t"         | ""
+  bars        | "| "         | " | "        | " |"
+  tight_bars  | "|"          | "|"          | "|"
+  padded_bars | "|\t"        | "\t| "       | "\t|"
+  inner_bars  | ""           | " | "        | ""
+}
+
+fn Style.row(self, cells: [Str]) -> Text { "{@opening}{cells.join(@divider)}{@closing}\n" }
+
+// Each cell of a row, as the old and the new version have it.
+type Columns = List<(Cell, Cell)> where it.size > 0
+
+fn change_in_cell(was: Cell, now: Cell) -> List<Text> {
+  if was == now { return [] }
+
+  // A color doesn't replace a number.
+  if was.is_value and now.is_value and was is not :code and now is not :code {
+    return ["{was.text}>{now.text}"]
+  }
+
+  var found = List<Text>()
+  if was.is_value { found.push("-{was.text}") }
+  if now.is_value { found.push("+{now.text}") }
+  found
+}
+
+test "the list has just the values that changed in their own cells, from left to right" (
+  old_style: Style,
+  other_style: Style,
+  columns: Columns,
+  name_at: Size,
+) {
+  // Beside another style, inner bars with a blank cell at each end can't be told from a frame.
+  new_style = if [old_style, other_style].has(:inner_bars) { old_style } else { other_style }
+  var was = columns.map(pair => pair.0.text), now = columns.map(pair => pair.1.text)
+  was.insert(name_at % (columns.size + 1), "Navy")
+  now.insert(name_at % (columns.size + 1), "Navy")
+  header = was.map(_ => "Size"[..])
+  before = old_style.row(header) + old_style.row(was)
+  after = new_style.row(header) + new_style.row(now)
+  expect listed(before, after) == columns.flat_map(pair => change_in_cell(pair.0, pair.1))
+
+  entries = redline.compare(before, after)
+  document = marked_text.write(entries, "v1", "v2")
+  expect recovery.yields(document, :before, before) and recovery.yields(document, :after, after)
+  if old_style == new_style {
+    for piece in entries.flat_map(entry => entry.pieces) {
+      expect piece.change() is :kept or not tokens.join(piece.before + piece.after).has('|')
+    }
+  }
 }
