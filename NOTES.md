@@ -7,6 +7,9 @@
   number is kept in a quiet note beside its new one, and doesn't count as a change.
 - **Which numbers are quantities?** Leaving one out costs more than listing one too many, so every
   changed number is listed, even a date, an order number or a reference such as "see step 4".
+- **Is a unit in the next cell part of the measurement?** Comparing cell by cell would mark the 2 in
+  "2 ⇥ cm" without its unit, which rule 2 forbids. So where both versions have a number, a tab and a
+  unit, they are one value, and so is "Pantone ⇥ 186 C". A bar always separates values.
 
 ## Rules that must always hold
 1. I can get the exact words of either version back from the marked document.
@@ -15,6 +18,9 @@
 4. A paragraph that was moved and edited shows both the move and the edit.
 5. Text that was only rewrapped or renumbered isn't marked as changed.
 6. The buyer's files are never overwritten.
+7. In a row that keeps its number of cells, the list has every value that changed in its cell, and
+   none from a cell that stayed the same.
+8. A color code that changed is listed whole, and no mark falls inside it.
 
 ## Other rules that a user would notice
 - A word is whatever stands between white space. The versions that come back have one paragraph on
@@ -37,5 +43,8 @@
   split-off text may show as deleted and inserted.
 - A paragraph has moved if about half of its meaningful words are the same. With fewer, it shows as
   deleted and inserted. Each paragraph of a moved section is a move of its own.
-- A table's row is compared as a paragraph, and its values by their places in the row.
+- A row that isn't compared cell by cell (see README.md) is compared as a paragraph, and its values
+  by their places if there are as many as before.
+- A line with tabs but little text is a row if it has as many tabs as the row above it, or if a value
+  fills a cell and the line ends with a tab or has two after its first word.
 - In the text form, a control character is written as `\u` and four hex digits.

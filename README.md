@@ -34,6 +34,22 @@ either version by itself. `old` and `new` read only the text form.
 The exit code is 0 whether or not the versions differ, 2 for a wrong option or unreadable input, and
 3 if the output couldn't be written.
 
+## Tables
+
+If both versions of a row have the same number of cells, set apart by bars or tabs, each cell is
+compared with the one in its own place. A blank cell counts: a value is listed as removed from a cell
+that was emptied, and as added to one that was filled. Each tab separates two cells, even at the
+row's start or end, unless it's only padding beside a bar.
+
+The limits:
+- A row whose number of cells changed, or that's lined up only by spaces, is compared word by word.
+  There a quantity that only went to a blank cell isn't noticed.
+- Cells go by their places, and not by their columns' headings.
+- A tab is shown as a space, so the marked row doesn't show a cell that's blank in both versions.
+- A first cell that reads as an item's label, such as `3.` or `2.1`, can only be renumbered, unless
+  the row starts with a bar.
+- A number with its unit after a tab is still one measurement.
+
 ## Color codes
 
 Besides Pantone and similar codes, these are listed, each as one piece:

@@ -68,8 +68,8 @@ pub fn split(text: Str) -> (Str, Str) {
   (text[..size], text[size..])
 }
 
-// Like `split`, but first passes over a space.
-pub fn next(text: Str) -> (Str, Str) { split(text.trim_prefix(" ")) }
+// Like `split`, but first passes over any spaces.
+pub fn next(text: Str) -> (Str, Str) { split(text.trim_start()) }
 
 // Returns the text after the next atom, if that atom is in `choices`, which are in lower case.
 pub fn skip_one_of(text: Str, choices: Set<Text>) -> Str? {

@@ -1,5 +1,7 @@
 // Groups a document's words into blocks, which are the units that are paired between versions.
+import unicode
 import ./atoms
+import ./cells
 import ./colors
 import ./labels
 import ./layout { Word }
@@ -8,7 +10,14 @@ import ./tokens { Token }
 pub type Kind = heading | item | row | paragraph
 
 // If the block has a label, that's its first token, along with the space after it.
-pub data Block { kind: Kind, line_number: Int, indent: Size, tokens: List<Token> }
+pub data Block {
+  kind: Kind,
+  line_number: Int,
+  indent: Size,
+  tokens: List<Token>,
+  divided_line: Text?,         // if it's one line with bars or tabs, that line without its label
+  cell_ends: List<Size> = [],  // positions in `tokens`, if it's to be compared cell by cell
+}
 
 const max_heading_words = 8
 
@@ -70,6 +79,20 @@ fn split_at_starts(words: [Word]) -> List<[Word]> {
 
 fn texts(words: [Word]) -> List<Str> { words.map(word => word.text) }
 
+fn divided_line(words: [Word], label_size: Size) -> Text? {
+  line = words[0].line
+  if not (line.has('|') or line.has('\t')) or unicode.words(line) != texts(words) { return none }
+
+  var gaps = "", rest = line
+  for word in words[..label_size] {
+    (gap, after_gap) = unicode.split_prefix_where(rest, c => c.is_space())
+    gaps.add(gap)
+    rest = after_gap[word.text.size..]
+  }
+
+  gaps + rest
+}
+
 pub fn group(words: [Word]) -> List<Block> {
   groups = split_at_starts(words)
   var styles = Map<Text, Int>()
@@ -97,6 +120,7 @@ pub fn group(words: [Word]) -> List<Block> {
       line_number: first.line_number,
       indent: first.indent,
       tokens: all,
+      divided_line: divided_line(members, size),
     })
   }
 
@@ -104,3 +128,36 @@ pub fn group(words: [Word]) -> List<Block> {
 }
 
 pub fn read(text: Str) -> List<Block> { group(layout.read_words(text)) }
+
+// Reads the tokens again, so that "12 ⇥ 050" is no longer one number.
+fn Block.cut_into(edit self, row: [Str]) {
+  var text = "", offsets = List<Size>()
+  for cell in row {
+    text.add(cell)
+    offsets.push(text.size)
+  }
+
+  var count = label_size(@tokens), size = 0
+  @tokens.truncate(count)
+  @tokens.append(tokens.tokenize(text, is_table_row: true, cell_ends: offsets))
+  for offset in offsets {
+    while size < offset {
+      size += @tokens[count].text.size
+      count += 1
+    }
+
+    @cell_ends.push(count)
+  }
+}
+
+// If two versions of a row have the same number of cells, has them compared cell by cell.
+pub fn line_up_cells(edit before: Block, edit after: Block) {
+  if before.kind is not :row and after.kind is not :row { return }
+  old_line = before.divided_line else return
+  new_line = after.divided_line else return
+  if old_line == new_line { return }
+
+  columns = cells.line_up(old_line, new_line) else return
+  before.cut_into(columns.map(column => column.before[..]))
+  after.cut_into(columns.map(column => column.after[..]))
+}

@@ -97,7 +97,7 @@ pub fn skip_cue(text: Str) -> Str? {
   is_abbreviation = code.size <= 4
     and atoms.is_all_capitals(code)
     and (cue.has(':') or not atoms.is_all_capitals(cue))
-  if has_numeral(code) or is_abbreviation { rest.trim_prefix(" ") } else { none }
+  if has_numeral(code) or is_abbreviation { rest.trim_start() } else { none }
 }
 
 // A script that has no capitals, such as Chinese, doesn't count.

@@ -4,10 +4,17 @@ import ./atoms
 import ./labels
 import ./tokens
 
-pub data Word { text: Str, line_number: Int, indent: Size, is_in_table: Bool, starts_block: Bool }
+pub data Word {
+  text: Str,
+  line: Str,
+  line_number: Int,
+  indent: Size,
+  is_in_table: Bool,
+  starts_block: Bool,
+}
 
 // `width` counts characters, including the indent.
-data Line { number: Int, words: List<Str>, indent: Size, width: Int, is_table_row: Bool }
+data Line { text: Str, number: Int, words: List<Str>, indent: Size, width: Int, is_table_row: Bool }
 
 // Nobody wraps text wider than this, so a longer line is a whole paragraph.
 const widest_wrap = 120
@@ -37,14 +44,35 @@ fn is_table_row(text: Str) -> Bool {
   text.has('|') or cells.size >= 3 or (cells.size == 2 and text.has('\t'))
 }
 
-fn read_line(number: Int, text: Str) -> Line {
+fn is_one_value(cell: Str) -> Bool {
+  tokens.tokenize(unicode.words(cell).join(" ")) is [only] and only.kind.is_value
+}
+
+// Blank cells can leave too little for `is_table_row` to go by. Such a row has as many tabs as the
+// row above it, or has a value in a cell of its own, and more tabs than a field or an item needs.
+fn is_sparse_row(text: Str, words: [Str], above: read Line?) -> Bool {
+  if not text.has('\t') { return false }
+  has_label = labels.size(words) > 0
+  continues_table =
+    above is some(row) and row.is_table_row and row.text.count("\t") == text.count("\t")
+  if continues_table and not has_label { return true }
+
+  cells = text.trim_start().split('\t').list()
+  unlabeled = if has_label { cells[1..] } else { cells[..] }
+  (cells.size > 2 or text.ends_with("\t")) and unlabeled.any(cell => is_one_value(cell))
+}
+
+fn read_line(number: Int, text: Str, above: read Line?) -> Line {
   (margin, content) = unicode.split_prefix_where(text, c => c.is_space())
+  words = unicode.words(content)
+  is_row = is_table_row(content) or is_sparse_row(text, words, above)
   Line {
+    text,
     number,
-    words: unicode.words(content),
+    words,
     indent: margin.size,
     width: text.trim_end().char_count(),
-    is_table_row: is_table_row(content),
+    is_table_row: is_row,
   }
 }
 
@@ -64,13 +92,7 @@ fn Line.starts_field(self) -> Bool { @words.first_items(3).any(word => word.ends
 // Whether a token, such as "12 SPI" or "10 - 12 mm", runs from one line into the next.
 fn shares_token(previous: Line, line: Line) -> Bool {
   tail = previous.words.last_items(4).join(" ")
-  var end = 0
-  for token in tokens.tokenize("{tail} {line.words.first_items(4).join(" ")}") {
-    end += token.text.size
-    if end >= tail.size { return end > tail.size }
-  }
-
-  false
+  tokens.across(tail, line.words.first_items(4).join(" ")) is not none
 }
 
 // The last position that each list has reached, by its indent and its style.
@@ -158,7 +180,7 @@ fn starts_block(
 pub fn read_words(text: Str) -> List<Word> {
   var lines = List<Line>()
   for line in text.lines() {
-    for part in line.split('\r') { lines.push(read_line(lines.size + 1, part)) }
+    for part in line.split('\r') { lines.push(read_line(lines.size + 1, part, lines.last())) }
   }
 
   usual_width = wrap_width(lines)
@@ -178,6 +200,7 @@ pub fn read_words(text: Str) -> List<Word> {
       for index, word in line.words {
         words.push(Word {
           text: word,
+          line: line.text,
           line_number: line.number,
           indent: line.indent,
           is_in_table: line.is_table_row,

@@ -2,6 +2,7 @@
 import unicode
 import ./atoms { word_set }
 import ./blocks { Block }
+import ./cells
 import ./pieces
 import ./tokens
 
@@ -16,11 +17,13 @@ pub data SearchKey { first: Int, second: Int? = none }
 // Texts are replaced by numbers, which are equal if the texts are. `shape` is the text with its
 // values left out. `features` is sorted, and has the words that carry meaning. `search_keys` has
 // the text, each feature and each two features in a row, and is for finding similar blocks.
+// `cells` is only for a row with bars or tabs, and has none for a cell with no word or number.
 pub data Profile {
   text: Int,
   shape: Int,
   features: List<Int>,
   search_keys: List<SearchKey>,
+  cells: List<Int?>,
   value_count: Int,
   is_heading: Bool,
 }
@@ -33,6 +36,15 @@ pub fn Vocabulary.new() -> Vocabulary { Vocabulary { ids: Map() } }
 fn Vocabulary.id(edit self, text: Str) -> Int {
   next = @ids.size
   @ids.get_or_insert(text, next)
+}
+
+fn Vocabulary.cell_ids(edit self, block: Block) -> List<Int?> {
+  if block.kind is not :row { return [] }
+  line = block.divided_line else return []
+  cells.split(line).map(cell => {
+    content = cell.cut('|').0.trim()
+    if atoms.has_numeral(content) or atoms.has_letter(content) { @id(content) } else { none }
+  })
 }
 
 pub fn Vocabulary.profile(edit self, block: Block) -> Profile {
@@ -57,6 +69,7 @@ pub fn Vocabulary.profile(edit self, block: Block) -> Profile {
     shape: @id(body.map(token => pieces.shape(token)).join("\n")),
     features,
     search_keys: Set.of(search_keys).keys(),
+    cells: @cell_ids(block),
     value_count: body.count(token => token.kind.is_value),
     is_heading: block.kind is :heading,
   }
@@ -81,13 +94,31 @@ fn Profile.size(self) -> Int { @features.size + @value_count }
 // Blocks that differ only in their values score at least this.
 pub const same_shape = 70
 
+// Rows with as many cells, of which one is the same, score at least this.
+pub const same_cell = 30
+
+fn share_cell(a: Profile, b: Profile) -> Bool {
+  // One of the two may have a frame, with an empty cell outside each end.
+  extra = b.cells.size - a.cells.size
+  if extra is not -2 | 0 | 2 { return false }
+  for at, cell in a.cells {
+    if cell is not none and b.cells.get(at + extra / 2) is some(other) and other == cell {
+      return true
+    }
+  }
+
+  false
+}
+
 // Returns 100 for the same text, and 0 for blocks that have nothing in common.
 pub fn score(a: Profile, b: Profile) -> Int {
   if a.text == b.text { return 100 }
   count = shared_features(a, b)
   cosine = if count == 0 { 0 } else { (count * 10_000 / a.size() * count / b.size()).isqrt() }
 
-  if a.shape == b.shape { same_shape + cosine / 4 } else { cosine * 95 / 100 }
+  if a.shape == b.shape { return same_shape + cosine / 4 }
+  by_words = cosine * 95 / 100
+  if by_words < same_cell and share_cell(a, b) { same_cell } else { by_words }
 }
 
 fn score_of(a: Str, b: Str) -> Int {
@@ -102,3 +133,6 @@ expect same_shape <= score_of("Chest | 52 | 54", "Chest | 53 | 55") < 95
 expect score_of("Press the seams flat.", "Press the seams open.") == 62
 expect score_of("Press all of the seams.", "Fold all of the shirts.") == 0
 expect score_of("Hem 2 cm.", "Pack 24 pcs.") == 0
+expect score_of("Navy | | | | | |", "Navy | 1 | 2 | 3 | 4 | 5 | 6") == same_cell
+expect score_of("| Navy | | | | |", "1 | Navy | 2 | 3 | 4 | 5 | 6") == same_cell
+expect score_of("| Navy | | | | | | |", "Navy\t1\t2\t3\t4\t5\t6") == same_cell

@@ -57,4 +57,14 @@ test "a moved and edited block shows both, and its measurement is highlighted" {
   )
 }
 
+test "a row that moved is compared cell by cell" {
+  others = "| Red | 1 | 2 | 3 |\n| Tan | 4 | 5 | 6 |\n"
+  page = page_of("| Navy | 100 | 200 | |\n{others}", "{others}| Navy | | 200 | 150 |")
+  expect page.count("<tr id=") == 2
+  expect page.contains("<td>Number removed</td><td><del>100</del></td><td></td>")
+  expect page.contains("<td>Number added</td><td></td><td><mark>150</mark></td>")
+  expect page.contains("Move 1 to here: </a>| Navy | <del><mark>100</mark> </del>")
+  expect page.contains("</a>| 200 | <ins><mark>150</mark> </ins>")
+}
+
 expect not page_of("", "# <script>\n\n<script> 5 cm").contains("<script>")

@@ -29,6 +29,33 @@ test "a block that was moved and edited shows both" {
     """
 }
 
+test "a tab at either end of a row sets off a cell" {
+  expect marked("Navy\t100\t200\t", "Navy\t\t200\t150") == "Navy [del: 100][!1] 200 [ins: 150][!2]"
+  expect marked("\t100\t\t200", "100\t\t\t200") == "[ins: 100][!1] [del: 100][!2] 200"
+  expect marked("S\tM\n100\t", "S\tM\n\t100") == "S M\n[del: 100][!1] [ins: 100][!2]"
+}
+
+test "a row can be renumbered, or change from bars to tabs" {
+  expect marked("1.\tNavy\t100\t", "2.\tNavy\t\t100")
+    == "2. [was 1.] Navy [del: 100][!1] [ins: 100][!2]"
+  expect marked("Navy\t100\t", "| Navy | | 100 |")
+    == "[ins: |] Navy [ins: |] [del: 100][ins: |][!1] [ins: 100 |][!2]"
+}
+
+test "a row is compared by its words if it gains a cell, or is lined up by spaces" {
+  expect marked("Navy\t100\t200", "Navy\t\t100\t200") == "Navy 100 200"
+  expect marked("Navy  100       200", "Navy       100  200") == "Navy 100 200"
+}
+
+test "a measurement or a color code changes as one piece, even with a tab in it" {
+  expect marked("Hem\t2\tcm", "Hem\t3\tcm") == "Hem [del: 2 cm][ins: 3 cm][!1]"
+  expect marked("Navy\t9\tpcs", "Navy\t9\tsets") == "Navy [del: 9 pcs][ins: 9 sets][!1]"
+  expect marked("PMS\t186\tC", "PMS\t187\tC") == "[del: PMS 186 C][ins: PMS 187 C][!1]"
+  expect marked("Color\t\tINK", "Color\t\tSKY") == "Color [del: INK][ins: SKY][!1]"
+  expect marked("Hem\t2\tcm", "Hem\t\tcm") == "Hem [del: 2][!1] cm"
+  expect marked("Navy\t100\tM", "Navy\t120\tM") == "Navy [del: 100][ins: 120][!1] M"
+}
+
 test "the buyer's text can't pass for a mark, or reach the terminal" {
   text = "[del: a] \\ \u{1b}"
   expect marked(text, text) == `\[del: a\] \\ \u001b`

@@ -15,7 +15,7 @@ pub data Pairing { pairs: Pairs, is_moved: List<Bool> }
 // The least scores for a pair. Blocks in the same place need less than blocks that are apart.
 const sure_score = likeness.same_shape
 const moved_score = 50
-const in_place_score = 30
+const in_place_score = likeness.same_cell
 
 // These limit how many others a block is scored against, so that a huge document stays quick.
 const min_reach = 50

@@ -113,14 +113,43 @@ fn find_cuts(before: [Token], after: [Token]) -> List<Cut> {
   cuts
 }
 
-// Cuts two blocks into pieces that correspond.
-pub fn compare(before: [Token], after: [Token]) -> List<Piece> {
+// Like `find_cuts`, but compares each cell with just the one in its place.
+fn find_cuts_by_cell(
+  before: [Token],
+  after: [Token],
+  old_ends: [Size],
+  new_ends: [Size],
+) -> List<Cut> {
+  require old_ends.size == new_ends.size
+
+  if old_ends.is_empty() { return find_cuts(before, after) }
+  var cuts = List<Cut>(), start = Cut { before: 0, after: 0 }
+  for at in 0..old_ends.size {
+    end = Cut { before: old_ends[at], after: new_ends[at] }
+    for cut in find_cuts(before[start.before..end.before], after[start.after..end.after]) {
+      cuts.push(Cut { before: start.before + cut.before, after: start.after + cut.after })
+    }
+
+    start = end
+  }
+
+  cuts
+}
+
+// Cuts two blocks into pieces that correspond. For rows whose cells line up, `old_ends` and
+// `new_ends` say where each cell ends.
+pub fn compare(
+  before: [Token],
+  after: [Token],
+  old_ends: [Size] = [],
+  new_ends: [Size] = [],
+) -> List<Piece> {
   // Every token of each block is in a piece, whole, once and in order.
   claim result.flat_map(piece => piece.before) == before
   claim result.flat_map(piece => piece.after) == after
 
   var pieces = List<Piece>(), from = Cut { before: 0, after: 0 }
-  for to in find_cuts(before, after) {
+  for to in find_cuts_by_cell(before, after, old_ends, new_ends) {
     invariant pieces.flat_map(piece => piece.before) == before[..from.before]
     invariant pieces.flat_map(piece => piece.after) == after[..from.after]
 

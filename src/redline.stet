@@ -48,8 +48,16 @@ pub fn Entry.list_indent(self) -> Int {
 // Enough of a block to recognize it by.
 pub fn opening_words(block: [Token]) -> Text {
   body = block[blocks.label_size(block)..]
-  text = tokens.join(body.first_items(opening_tokens))
-  if body.size > opening_tokens { "{text.trim()} …" } else { text }
+
+  // The space that a blank cell leaves doesn't count.
+  var count = 0
+  for at, token in body {
+    if token.kind is :space and (at == 0 or body[at - 1].kind is :space) { continue }
+    count += 1
+    if count > opening_tokens and token.kind is not :space { return "{tokens.quote(body[..at])} …" }
+  }
+
+  tokens.quote(body)
 }
 
 fn entry(role: Role, block: Block, take parts: List<Piece>) -> Entry {
@@ -60,6 +68,10 @@ fn entry(role: Role, block: Block, take parts: List<Piece>) -> Entry {
     indent: block.indent,
     pieces: parts,
   }
+}
+
+fn compare_blocks(before: Block, after: Block) -> List<Piece> {
+  pieces.compare(before.tokens, after.tokens, before.cell_ends, after.cell_ends)
 }
 
 // Numbers the moves from 1, by their old blocks.
@@ -109,18 +121,18 @@ fn merge(before: [Block], after: [Block], pairs: Pairs, moves: Map<Size, Int>) -
       entries.push(entry(:deleted, before[i], [Piece { before: before[i].tokens, after: [] }]))
       i += 1
     } else if moves.get(i) is some(number) and pairs.of_old[i] is some(partner) {
-      parts = pieces.compare(before[i].tokens, after[partner].tokens)
+      parts = compare_blocks(before[i], after[partner])
       entries.push(entry(:moved_away(number), before[i], parts))
       i += 1
     } else if pairs.of_new[j] is none {
       entries.push(entry(:inserted, after[j], [Piece { before: [], after: after[j].tokens }]))
       j += 1
     } else if pairs.of_new[j] is some(partner) and moves.get(partner) is some(number) {
-      parts = pieces.compare(before[partner].tokens, after[j].tokens)
+      parts = compare_blocks(before[partner], after[j])
       entries.push(entry(:moved_here(number), after[j], parts))
       j += 1
     } else {
-      entries.push(entry(:stayed, after[j], pieces.compare(before[i].tokens, after[j].tokens)))
+      entries.push(entry(:stayed, after[j], compare_blocks(before[i], after[j])))
       i += 1
       j += 1
     }
@@ -131,8 +143,12 @@ fn merge(before: [Block], after: [Block], pairs: Pairs, moves: Map<Size, Int>) -
 
 pub fn compare(old_text: Str, new_text: Str) -> List<Entry> {
   new_words = layout.read_words(new_text)
-  before = blocks.group(rewrapping.follow(layout.read_words(old_text), new_words))
-  after = blocks.group(new_words)
+  var before = blocks.group(rewrapping.follow(layout.read_words(old_text), new_words))
+  var after = blocks.group(new_words)
   found = pairing.pair(before, after)
+  for i, partner in found.pairs.of_old {
+    if partner is some(j) { blocks.line_up_cells(edit before[i], edit after[j]) }
+  }
+
   merge(before, after, found.pairs, number_moves(found.is_moved))
 }

@@ -36,8 +36,8 @@ fn excerpt(block: [Token], at: Size, is_row: Bool) -> Text {
   first = blocks.label_size(block)
   start = max(first, at - if is_row { row_tokens } else { tokens_before_value })
   end = min(block.size, at + 1 + if is_row { row_tokens } else { tokens_after_value })
-  text = tokens.join(block[start..end])
-  "{if start > first { "… " } else { "" }}{text.trim()}{if end < block.size { " …" } else { "" }}"
+  text = tokens.quote(block[start..end])
+  "{if start > first { "… " } else { "" }}{text}{if end < block.size { " …" } else { "" }}"
 }
 
 const label_signs = ascii_set("#:. ")

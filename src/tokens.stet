@@ -29,6 +29,9 @@ pub fn join(tokens: [Token]) -> Text {
   text
 }
 
+// Like `join`, for quoting one version, where a blank cell would leave an extra space.
+pub fn quote(tokens: [Token]) -> Text { join(tokens).words().list().join(" ") }
+
 // Whether the text's first word is a color code by itself. `measurement` is the other way to read
 // the start of the text.
 fn is_whole_code(word: Str, text: Str, measurement: Measurement?, is_in_color_list: Bool) -> Bool {
@@ -64,14 +67,16 @@ fn first_token(text: Str, is_table_row: Bool, is_in_color_list: Bool) -> (Kind, 
   (if atoms.has_letter(atom) { :word } else { :punctuation }, atom.size)
 }
 
-// The text's words have to be separated by single spaces.
-pub fn tokenize(text: Str, is_table_row: Bool = false) -> List<Token> {
+// The text's words have to be separated by single spaces, except at a blank cell. No token crosses
+// any of `cell_ends`, which are offsets in the text, in order.
+pub fn tokenize(text: Str, is_table_row: Bool = false, cell_ends: [Size] = []) -> List<Token> {
   claim spelled(result) == text.bytes
 
   var tokens = List<Token>(), at = 0, color_start: Int? = none
   var first_item: Int? = none, next_item: Int? = none
   while at < text.size {
-    (kind, size) = first_token(text[at..], is_table_row, first_item == at or next_item == at)
+    end = cell_ends.get(cell_ends.partition_point(offset => offset <= at)) else text.size
+    (kind, size) = first_token(text[at..end], is_table_row, first_item == at or next_item == at)
     is_cued_color =
       kind is :word | :number and color_start is some(start) and at <= start < at + size
 
@@ -96,4 +101,16 @@ pub fn tokenize(text: Str, is_table_row: Bool = false) -> List<Token> {
   }
 
   tokens
+}
+
+// If a token would run from one text into the next, returns the part of it that's in each.
+pub fn across(first: Str, second: Str) -> (Str, Str)? {
+  var start = 0
+  for token in tokenize("{first} {second}") {
+    end = start + token.text.size
+    if start < first.size < end { return (first[start..], second[..end - first.size - 1]) }
+    start = end
+  }
+
+  none
 }
