@@ -251,3 +251,51 @@ test "the list has just the values that changed in their own cells, from left to
     }
   }
 }
+
+type Order = blank | small | large
+type Sizes = [(Order, Order); 3]
+
+// No two rows have a quantity in common.
+fn Order.quantity(self, row: Int) -> Text {
+  if self is :blank { "" } else { "{row + 1}{Int(self)}0" }
+}
+
+test "wherever the blank cells are, each row is compared with its own other version" (
+  style: Style,
+  rows: [Sizes; 4],
+  is_reordered: Bool,
+) {
+  names: [Str; 2] = each(["Navy", "Black"], ["NVY", "BLK"], ["NVY/WHT", "BLK/WHT"])
+  var was = List<Text>(), now = List<Text>(), changes = List<List<Text>>()
+  for row, sizes in rows {
+    cells = sizes.map(pair => (pair.0.quantity(row), pair.1.quantity(row)))
+    name: List<Str> = [names[row % 2]]
+    was.push(style.row(name + cells.map(pair => pair.0[..])))
+    now.push(style.row(name + cells.map(pair => pair.1[..])))
+    changes.push(cells.filter(pair => pair.0 != pair.1).map(((from, to)) => {
+      if from.is_empty() { "+{to}" } else if to.is_empty() { "-{from}" } else { "{from}>{to}" }
+    }))
+  }
+
+  if is_reordered {
+    now.swap(0, 1)
+    changes.swap(0, 1)
+  }
+
+  header = style.row(["Color", "Small", "Medium", "Large"])
+  before = "SHIRTS\n\n{header}{was[0]}{was[1]}\nPANTS\n\n{header}{was[2]}{was[3]}"
+  after = "SHIRTS\n\n{header}{now[0]}{now[1]}\nPANTS\n\n{header}{now[2]}{now[3]}"
+  expect listed(before, after) == changes.flat_map(found => found)
+}
+
+test "a quantity that goes to the next row hasn't just been rewrapped" {
+  expect listed("S\tM\n100\t\n200\t300", "S\tM\n100\t200\n\t300") == ["+200", "-200"]
+  expect listed("| 10 | 20 | |\n| 30 | | |", "| 10 | | |\n| 20 | | 30 |") == ["-20", "30>20", "+30"]
+}
+
+test "rows aren't mixed up when each takes on the other's blank cell" {
+  expect listed(
+    "| NVY | 10 | 20 | |\n| BLK | | 50 | 60 |",
+    "| NVY | | 20 | 30 |\n| BLK | 40 | 50 | |",
+  ) == ["-10", "+30", "+40", "-60"]
+}
