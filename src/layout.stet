@@ -10,6 +10,7 @@ pub data Word {
   line_number: Int,
   indent: Size,
   is_in_table: Bool,
+  divider_count: Int,  // the tabs in its line, or the bars if it's in a framed table
   starts_block: Bool,
 }
 
@@ -85,6 +86,11 @@ fn Line.ends_sentence(self) -> Bool { ends_sentence(@last_word()) }
 fn Line.is_alone(self) -> Bool { @is_table_row or is_rule(@words) }
 
 fn Line.has_label(self) -> Bool { labels.size(@words) > 0 }
+
+// Whether the line has a bar at each end, and at least one between cells.
+fn Line.is_framed(self) -> Bool {
+  @first_word().starts_with("|") and @last_word().ends_with("|") and @text.count("|") > 2
+}
 
 // As in "Order quantity: 500".
 fn Line.starts_field(self) -> Bool { @words.first_items(3).any(word => word.ends_with(":")) }
@@ -187,6 +193,7 @@ pub fn read_words(text: Str) -> List<Word> {
   var words = List<Word>(), lists = Lists()
   for run in lines.split_where(line => line.words.is_empty()) {
     wrapping = wrapping_of(run, usual_width)
+    is_framed = run.all(line => not line.text.has('|') or line.is_framed())
     var opener = 0
     for at, line in run {
       is_start = at == 0 or starts_block(run[opener], run[at - 1], line, wrapping, lists)
@@ -197,6 +204,7 @@ pub fn read_words(text: Str) -> List<Word> {
         }
       }
 
+      divider_count = line.text.count(if is_framed and line.text.has('|') { "|" } else { "\t" })
       for index, word in line.words {
         words.push(Word {
           text: word,
@@ -204,6 +212,7 @@ pub fn read_words(text: Str) -> List<Word> {
           line_number: line.number,
           indent: line.indent,
           is_in_table: line.is_table_row,
+          divider_count,
           starts_block: is_start and index == 0,
         })
       }

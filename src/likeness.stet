@@ -17,13 +17,18 @@ pub data SearchKey { first: Int, second: Int? = none }
 // Texts are replaced by numbers, which are equal if the texts are. `shape` is the text with its
 // values left out. `features` is sorted, and has the words that carry meaning. `search_keys` has
 // the text, each feature and each two features in a row, and is for finding similar blocks.
-// `cells` is only for a row with bars or tabs, and has none for a cell with no word or number.
+//
+// Only a row with bars or tabs has `cells`, with none for each that has no word or number, and an
+// `outline`, which is like its shape but doesn't tell a value from a blank cell. `colorway` is the
+// color code that such a row starts with.
 pub data Profile {
   text: Int,
   shape: Int,
   features: List<Int>,
   search_keys: List<SearchKey>,
   cells: List<Int?>,
+  outline: Int?,
+  colorway: Int?,
   value_count: Int,
   is_heading: Bool,
 }
@@ -63,13 +68,24 @@ pub fn Vocabulary.profile(edit self, block: Block) -> Profile {
     if features.get(at + 1) is some(second) { search_keys.push(SearchKey { first, second }) }
   }
 
+  cell_ids = @cell_ids(block)
+  var outline: Int? = none, colorway: Int? = none
+  if not cell_ids.is_empty() {
+    wording = body.filter(token => token.kind is :word | :punctuation).map(token => token.text)
+    outline = @id("{cell_ids.size}\t{wording.join(" ")}")
+    first = body.first_where(token => token.kind is not :space | :punctuation)
+    if first is some(name) and name.kind is :color { colorway = @id(name.text) }
+  }
+
   features.sort()
   Profile {
     text,
     shape: @id(body.map(token => pieces.shape(token)).join("\n")),
     features,
     search_keys: Set.of(search_keys).keys(),
-    cells: @cell_ids(block),
+    cells: cell_ids,
+    outline,
+    colorway,
     value_count: body.count(token => token.kind.is_value),
     is_heading: block.kind is :heading,
   }
@@ -116,7 +132,8 @@ pub fn score(a: Profile, b: Profile) -> Int {
   count = shared_features(a, b)
   cosine = if count == 0 { 0 } else { (count * 10_000 / a.size() * count / b.size()).isqrt() }
 
-  if a.shape == b.shape { return same_shape + cosine / 4 }
+  has_same_outline = a.outline is not none and a.outline == b.outline
+  if a.shape == b.shape or has_same_outline { return same_shape + cosine / 4 }
   by_words = cosine * 95 / 100
   if by_words < same_cell and share_cell(a, b) { same_cell } else { by_words }
 }
@@ -133,6 +150,6 @@ expect same_shape <= score_of("Chest | 52 | 54", "Chest | 53 | 55") < 95
 expect score_of("Press the seams flat.", "Press the seams open.") == 62
 expect score_of("Press all of the seams.", "Fold all of the shirts.") == 0
 expect score_of("Hem 2 cm.", "Pack 24 pcs.") == 0
-expect score_of("Navy | | | | | |", "Navy | 1 | 2 | 3 | 4 | 5 | 6") == same_cell
-expect score_of("| Navy | | | | |", "1 | Navy | 2 | 3 | 4 | 5 | 6") == same_cell
+expect score_of("Navy | | | | | |", "Navy | 1 | 2 | 3 | 4 | 5 | 6") == 76
+expect score_of("| Navy | | | | |", "1 | Navy | 2 | 3 | 4 | 5 | late") == same_cell
 expect score_of("| Navy | | | | | | |", "Navy\t1\t2\t3\t4\t5\t6") == same_cell

@@ -102,22 +102,19 @@ fn Matcher.groups_in(self, context: Context) -> List<Group> {
   @groups(places(in_old, context), places(in_new, context))
 }
 
-// Rows such as "Size 10: 200 pcs" are told apart by their values, so one that's intact has kept its
-// identity even if the rows were sorted. Pairs those, and returns the rest of the group.
-fn Matcher.pair_intact_rows(edit self, group: Group) -> Group {
-  var by_text = Map<Int, Group>()
+// Pairs the blocks whose key occurs just once on each side of a group, and returns the rest of it.
+fn Matcher.pair_twins(edit self, group: Group, key: fn(Profile) -> Int?) -> Group {
+  var by_key = Map<Int, Group>()
   for i in group.before {
-    by_text.get_or_insert(@before[i].text, Group {}).before.push(i)
+    if key(@before[i]) is some(found) { by_key.get_or_insert(found, Group {}).before.push(i) }
   }
 
   for j in group.after {
-    by_text.get_or_insert(@after[j].text, Group {}).after.push(j)
+    if key(@after[j]) is some(found) { by_key.get_or_insert(found, Group {}).after.push(j) }
   }
 
-  for _, twins in by_text {
-    if twins.before is [i] and twins.after is [j] and @before[i].value_count > 1 {
-      @pairs.offer(i, j)
-    }
+  for _, twins in by_key {
+    if twins.before is [i] and twins.after is [j] { @pairs.offer(i, j) }
   }
 
   Group {
@@ -150,7 +147,11 @@ fn Matcher.pair_in_order(edit self, group: Group, min_score: Int) {
 
 fn Matcher.pair_in_place(edit self, context: Context, min_score: Int) {
   for group in @groups_in(context) {
-    rest = @pair_intact_rows(group)
+    // Rows such as "Size 10: 200 pcs" are told apart by their values, so one that's intact has kept
+    // its identity even if the rows were sorted. So has one that's named by the same color code.
+    changed =
+      @pair_twins(group, profile => if profile.value_count > 1 { profile.text } else { none })
+    rest = @pair_twins(changed, profile => profile.colorway)
     @pair_in_order(rest, min_score)
   }
 }
@@ -208,7 +209,7 @@ pub fn pair(before: [Block], after: [Block]) -> Pairing {
     pairs: Pairs(before.size, after.size),
   }
 
-  matcher.pair_unique(profile => profile.shape)
+  matcher.pair_unique(profile => profile.outline else profile.shape)
   matcher.pair_unique(profile => if profile.is_heading { profile.text } else { none })
   for context in Context.all { matcher.pair_in_place(context, sure_score) }
   matcher.pair_anywhere()

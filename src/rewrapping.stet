@@ -52,11 +52,19 @@ fn matching_gaps(before: [Word], after: [Word], any_numbers: Bool) -> List<(Size
   matches
 }
 
+// Between rows with as many cells, a word that's on another line is in another cell.
+fn are_in_like_rows(was: Word, now: Word) -> Bool {
+  (was.is_in_table or now.is_in_table)
+    and was.divider_count > 0
+    and was.divider_count == now.divider_count
+}
+
 // Returns the old version's words, laid out like the new version's.
 pub fn follow(take before: List<Word>, after: [Word]) -> List<Word> {
   // The exact comparison is surer, so it has the last word.
   for any_numbers in [true, false] {
     for (i, j) in matching_gaps(before, after, any_numbers) {
+      if are_in_like_rows(before[i], after[j]) { continue }
       before[i].starts_block = after[j].starts_block
       before[i].is_in_table = after[j].is_in_table
     }
