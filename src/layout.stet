@@ -10,7 +10,7 @@ pub data Word {
   line_number: Int,
   indent: Size,
   is_in_table: Bool,
-  divider_count: Int,  // the tabs in its line, or the bars if it's in a framed table
+  divider_count: Int,  // its line's bars or tabs, or 0 if the line may be wrapped text
   starts_block: Bool,
 }
 
@@ -54,11 +54,12 @@ fn is_one_value(cell: Str) -> Bool {
 fn is_sparse_row(text: Str, words: [Str], above: read Line?) -> Bool {
   if not text.has('\t') { return false }
   has_label = labels.size(words) > 0
+  cells = text.trim_start().split('\t').list()
+  is_indented_prose = cells is [only] and words.size > 1 and not is_one_value(only)
   continues_table =
     above is some(row) and row.is_table_row and row.text.count("\t") == text.count("\t")
-  if continues_table and not has_label { return true }
+  if continues_table and not has_label and not is_indented_prose { return true }
 
-  cells = text.trim_start().split('\t').list()
   unlabeled = if has_label { cells[1..] } else { cells[..] }
   (cells.size > 2 or text.ends_with("\t")) and unlabeled.any(cell => is_one_value(cell))
 }
@@ -90,6 +91,14 @@ fn Line.has_label(self) -> Bool { labels.size(@words) > 0 }
 // Whether the line has a bar at each end, and at least one between cells.
 fn Line.is_framed(self) -> Bool {
   @first_word().starts_with("|") and @last_word().ends_with("|") and @text.count("|") > 2
+}
+
+// Wrapped text can have bars and tabs too. So bars only count in a table whose rows are all framed,
+// and tabs only in a line where a value fills a cell.
+fn Line.divider_count(self, is_table_framed: Bool) -> Int {
+  if is_table_framed and @text.has('|') { return @text.count("|") }
+  tab_count = @text.count("\t")
+  if tab_count > 0 and @text.split('\t').any(cell => is_one_value(cell)) { tab_count } else { 0 }
 }
 
 // As in "Order quantity: 500".
@@ -204,7 +213,7 @@ pub fn read_words(text: Str) -> List<Word> {
         }
       }
 
-      divider_count = line.text.count(if is_framed and line.text.has('|') { "|" } else { "\t" })
+      divider_count = line.divider_count(is_framed)
       for index, word in line.words {
         words.push(Word {
           text: word,

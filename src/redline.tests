@@ -56,3 +56,10 @@ test "a quantity that's wrapped to the start of a line isn't taken for renumberi
   start = "3. The stitch count of every side seam has to be"
   expect edits("{start}\n12. Use a new needle.", "{start}\n14. Use a new needle.") == ["12>14"]
 }
+
+test "text that's indented by tabs can be rewrapped, even below a row" {
+  before = "Finish\tPress the seams\n\topen, and turn the hem up by\n\t2 cm"
+  after = "Finish\tPress the\n\tseams open, and turn\n\tthe hem up by 2 cm"
+  expect edits(before, after).is_empty() and edits(after, before).is_empty()
+  expect compare(after, after).map(found => found.kind) == [:row, :paragraph]
+}
