@@ -186,17 +186,18 @@ test "a joined word with a common abbreviation in it changes as one code, wherev
 }
 
 // Side by side, some of these read as one value, as "12 050", "12 1/2" and "12 - 100" do.
-table Cell | text: Str   | is_value: Bool {
-  blank    | ""          | false
-  dozen    | "12"        | true
-  hundred  | "100"       | true
-  padded   | "050"       | true
-  decimal  | "52.5"      | true
-  fraction | "1/2"       | true
-  count    | "200 pcs"   | true
-  code     | "NVY/WHT"   | true
-  dash     | "-"         | false
-  note     | "see note." | false
+table Cell  | text: Str   | is_value: Bool {
+  blank     | ""          | false
+  dozen     | "12"        | true
+  hundred   | "100"       | true
+  thousands | "1 200"     | true
+  padded    | "050"       | true
+  decimal   | "52.5"      | true
+  fraction  | "1/2"       | true
+  count     | "200 pcs"   | true
+  code      | "NVY/WHT"   | true
+  dash      | "-"         | false
+  note      | "see note." | false
 }
 
 table Style   | opening: Str | divider: Str | closing: Str {
@@ -298,4 +299,14 @@ test "rows aren't mixed up when each takes on the other's blank cell" {
     "| NVY | 10 | 20 | |\n| BLK | | 50 | 60 |",
     "| NVY | | 20 | 30 |\n| BLK | 40 | 50 | |",
   ) == ["-10", "+30", "+40", "-60"]
+}
+
+test "a number with a space in it changes whole in its cell" {
+  expect listed("| Navy | 1 200 | |", "| Navy | 1 300 | |") == ["1 200>1 300"]
+}
+
+test "the first value in a row of grading steps isn't an item's number" {
+  expect listed("Step\t2\t2\t", "Step\t3\t\t2") == ["2>3", "-2", "+2"]
+  expect listed("Step\t2\tSew", "Step\t3\tSew").is_empty()
+  expect listed("Step 2\t12 SPI", "Step 3\t12 SPI").is_empty()
 }
