@@ -65,6 +65,15 @@ fn is_lone_decimal(word: Str, styles: Map<Text, Int>) -> Bool {
   labels.is_ambiguous(word) and counter.position != 1 and styles.get(counter.style) == 1
 }
 
+// In the row "Step ⇥ 2 ⇥ 2", the first 2 is a value like the second, and doesn't number the row.
+fn is_named_row(words: [Word]) -> Bool {
+  [name, _, third, ..] = words else return false
+  name.is_in_table
+    and labels.is_counter_name(name.text)
+    and name.line.trim_start().cut('\t').0.trim() == name.text
+    and atoms.has_numeral(third.text)
+}
+
 fn split_at_starts(words: [Word]) -> List<[Word]> {
   var groups = List<[Word]>(), start = 0
   for end in 1..=words.size {
@@ -104,7 +113,8 @@ pub fn group(words: [Word]) -> List<Block> {
   for at, members in groups {
     first = members[0]
     parts = texts(members)
-    size = if is_lone_decimal(first.text, styles) { 0 } else { labels.size(parts) }
+    is_unlabeled = is_lone_decimal(first.text, styles) or is_named_row(members)
+    size = if is_unlabeled { 0 } else { labels.size(parts) }
     is_underlined = groups.get(at + 1) is some(next)
       and next[0].line_number == first.line_number + 1
       and layout.is_rule(texts(next))
@@ -129,7 +139,8 @@ pub fn group(words: [Word]) -> List<Block> {
 
 pub fn read(text: Str) -> List<Block> { group(layout.read_words(text)) }
 
-// Reads the tokens again, so that "12 ⇥ 050" is no longer one number.
+// Reads the tokens again, with no need to guess at the cells: "12 ⇥ 050" is two numbers, and a cell
+// that holds "1 200" is one.
 fn Block.cut_into(edit self, row: [Str]) {
   var text = "", offsets = List<Size>()
   for cell in row {
@@ -139,7 +150,7 @@ fn Block.cut_into(edit self, row: [Str]) {
 
   var count = label_size(@tokens), size = 0
   @tokens.truncate(count)
-  @tokens.append(tokens.tokenize(text, is_table_row: true, cell_ends: offsets))
+  @tokens.append(tokens.tokenize(text, cell_ends: offsets))
   for offset in offsets {
     while size < offset {
       size += @tokens[count].text.size

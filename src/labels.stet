@@ -11,6 +11,8 @@ pub data Counter { style: Text, position: Int }
 
 pub fn is_bullet(word: Str) -> Bool { bullets.has(word) }
 
+pub fn is_counter_name(word: Str) -> Bool { counter_names.has(word.lower_ascii()) }
+
 pub fn is_heading_sign(word: Str) -> Bool { 1 <= word.size <= 6 and word.bytes.all(b => b == '#') }
 
 fn small_number(digits: Str) -> Int? {
@@ -73,7 +75,7 @@ pub fn size(words: [Str]) -> Size {
     }
   }
 
-  if counter_names.has(first.lower_ascii()) and words.size > 2 {
+  if is_counter_name(first) and words.size > 2 {
     is_counted = counter(second) is not none or small_number(second.trim_suffix(":")) is not none
     return if is_counted { 2 } else { 0 }
   }
