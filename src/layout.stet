@@ -55,10 +55,11 @@ fn is_sparse_row(text: Str, words: [Str], above: read Line?) -> Bool {
   if not text.has('\t') { return false }
   has_label = labels.size(words) > 0
   cells = text.trim_start().split('\t').list()
+  is_item = has_label and cells.size <= 2
   is_indented_prose = cells is [only] and words.size > 1 and not is_one_value(only)
   continues_table =
     above is some(row) and row.is_table_row and row.text.count("\t") == text.count("\t")
-  if continues_table and not has_label and not is_indented_prose { return true }
+  if continues_table and not is_item and not is_indented_prose { return true }
 
   unlabeled = if has_label { cells[1..] } else { cells[..] }
   (cells.size > 2 or text.ends_with("\t")) and unlabeled.any(cell => is_one_value(cell))

@@ -72,7 +72,7 @@ pub fn Vocabulary.profile(edit self, block: Block) -> Profile {
   var outline: Int? = none, colorway: Int? = none
   if not cell_ids.is_empty() {
     wording = body.filter(token => token.kind is :word | :punctuation).map(token => token.text)
-    outline = @id("{cell_ids.size}\t{wording.join(" ")}")
+    outline = @id("\t{wording.join(" ")}")
     first = body.first_where(token => token.kind is not :space | :punctuation)
     if first is some(name) and name.kind is :color { colorway = @id(name.text) }
   }
@@ -132,7 +132,8 @@ pub fn score(a: Profile, b: Profile) -> Int {
   count = shared_features(a, b)
   cosine = if count == 0 { 0 } else { (count * 10_000 / a.size() * count / b.size()).isqrt() }
 
-  has_same_outline = a.outline is not none and a.outline == b.outline
+  has_same_outline =
+    a.outline is not none and a.outline == b.outline and a.cells.size == b.cells.size
   if a.shape == b.shape or has_same_outline { return same_shape + cosine / 4 }
   by_words = cosine * 95 / 100
   if by_words < same_cell and share_cell(a, b) { same_cell } else { by_words }

@@ -44,11 +44,11 @@ fn Matcher.groups<K: Key + Copy>(self, old_keys: [K], new_keys: [K]) -> List<Gro
   groups.values().filter(group => not group.after.is_empty())
 }
 
-// Pairs the blocks whose key occurs just once in each version.
+// Pairs the blocks whose key occurs just once in each version, if they're surely alike.
 fn Matcher.pair_unique(edit self, key: fn(Profile) -> Int?) {
   for group in @groups(@before.map(key), @after.map(key)) {
     if group.before is [i] and group.after is [j] and key(@before[i]) is not none {
-      @pairs.offer(i, j)
+      if likeness.score(@before[i], @after[j]) >= sure_score { @pairs.offer(i, j) }
     }
   }
 }

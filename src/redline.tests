@@ -38,6 +38,8 @@ test "however the same words are laid out, nothing is marked" (parts: List<Part>
   }
 }
 
+expect edits("mm|\n##\n2.1\n|", "\tmm|\n## 2.1 |").is_empty()
+
 test "splitting or joining a paragraph shows only its edit" {
   joined = "Turn the hem up by 2 cm. Press it with a cool iron."
   split = "Turn the hem up by 3 cm.\n\nPress it with a cool iron."

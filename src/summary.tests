@@ -310,3 +310,16 @@ test "the first value in a row of grading steps isn't an item's number" {
   expect listed("Step\t2\tSew", "Step\t3\tSew").is_empty()
   expect listed("Step 2\t12 SPI", "Step 3\t12 SPI").is_empty()
 }
+
+test "a row that gains a blank cell isn't taken for a row of a wider table" {
+  expect listed(
+    "SHIRTS\n\nNavy\t10\nPANTS\n\nNavy\t30\t40",
+    "SHIRTS\n\nNavy\t10\t\nPANTS\n\nNavy\t30\t40\t",
+  ).is_empty()
+}
+
+test "a row of dashes isn't a list item" {
+  header = "S\tM\tL\tColor\n"
+  expect listed("{header}-\t-\t-\tNavy", "{header}1 200\t1 200\t1 200\tNavy")
+    == ["+1 200", "+1 200", "+1 200"]
+}
