@@ -70,7 +70,7 @@ The text can't always tell a code from a name. These are marked but not listed: 
   never splits one of those units. Recognizing a number and its unit as one unit is only tested.
 - However the paragraphs are paired, the comparison holds each version's paragraphs whole, once and
   in order, and no paragraph has two partners. At a moved paragraph's new place, it holds both the
-  old wording and the new.
+  old wording and the new. That splitting a row into cells loses no word is checked on every run.
 - Text counts as unchanged only if it's the same, and only an item's label can count as renumbered.
   Telling a label from a quantity is only tested.
 - In a stretch of changed text, each recognized value is reported, unless the other version has it
@@ -81,5 +81,6 @@ The text can't always tell a code from a name. These are marked but not listed: 
 unless that gives the exact words of both versions.
 
 **Only tested:** finding where paragraphs start, pairing them and spotting moves, ignoring rewrapping,
-recognizing color codes, and the web page. The page's tests read its markup, and don't use a browser.
-A script runs 20,000 paragraphs that were all moved and edited, which takes a few seconds.
+comparing rows cell by cell, recognizing color codes, and the web page. Rows and codes are tested on
+generated cases too. The page's tests read its markup, and don't use a browser. A script runs 20,000
+paragraphs that were all moved and edited, and 20,000 edited rows, which takes a few seconds.

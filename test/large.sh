@@ -1,5 +1,6 @@
 #!/bin/sh
-# Runs the built program on 20,000 paragraphs, which are all moved, rewrapped and edited.
+# Runs the built program on 20,000 paragraphs, which are all moved, rewrapped and edited, and then
+# on a table of 20,000 rows.
 set -eu
 
 # Arguments: the step between paragraphs, the words on each line, and the unit.
@@ -38,3 +39,10 @@ words back | cmp - expected
 
 "$PROGRAM" compare v1 v2 --html -o marked.html
 test "$(grep -c '^<tr id=' marked.html)" = 20000
+
+# In each of 20,000 rows, a quantity goes to the blank cell beside it.
+awk 'BEGIN { for (n = 1; n <= 20000; n++) printf "Navy\t%d\t\t200\n", n }' > v1
+awk 'BEGIN { for (n = 1; n <= 20000; n++) printf "Navy\t\t%d\t200\n", n }' > v2
+"$PROGRAM" compare v1 v2 -o marked
+grep -q '^Paragraphs: 20000 edited, 0 added, 0 deleted, 0 moved' marked
+test "$(grep -c '^Navy \[del: \([0-9]*\)\]\[![0-9]*\] \[ins: \1\]\[![0-9]*\] 200$' marked)" = 20000
