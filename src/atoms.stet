@@ -49,6 +49,8 @@ fn is_connector(previous: Char?, c: Char, next: Char) -> Bool {
   before = previous else return c == '.' and is_numeral(next)
   match c {
     '.' | ',' | ':' | '–' | '\u{2044}' | '×' | '*' => is_numeral(before) and is_numeral(next)
+    '．' | '，' | '\u{ff0f}' | '～' | '·' | '—' | '\u{66b}' | '\u{66c}' =>
+      is_numeral(before) and is_numeral(next)
     '-' | '‑' | '/' | '\'' | '’' | '_' => is_word_char(next)
     else => false
   }

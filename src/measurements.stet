@@ -26,6 +26,14 @@ const counted_units = word_set("""
   pallet pallets roll rolls cone cones garment garments day days week weeks month months
   """)
 
+// After a digit these are always its unit, whatever that digit ends. Others may not be, as in
+// "Put 5 in each box" and "19-4052 thread".
+const sure_units = unmistakable_units.union(word_set("""
+  pc pcs pieces units sets pairs dozen doz cartons ctns boxes stitches
+  """))
+
+const unit_ends = ascii_set(" .,;:!?)|*")
+
 const number_words = word_set("""
   zero one two three four five six seven eight nine ten eleven twelve thirteen fourteen fifteen
   sixteen seventeen eighteen nineteen twenty thirty forty fifty sixty seventy eighty ninety
@@ -45,6 +53,12 @@ pub data Measurement { rest: Str, has_unit: Bool }
 pub fn is_measuring_unit(atom: Str) -> Bool { measuring_units.has(atom.lower_ascii()) }
 
 pub fn is_garment_size(atom: Str) -> Bool { atom is "S" | "M" | "L" }
+
+// A capital M or G may be a size or a grade.
+pub fn starts_with_sure_unit(text: Str) -> Bool {
+  word = text[..text.find_in(unit_ends) else text.size]
+  word is "m" | "g" or sure_units.has(word.lower_ascii())
+}
 
 // "g/m²" and "pcs/carton" are units because they start with one.
 fn is_unit(atom: Str) -> Bool {
@@ -121,6 +135,11 @@ fn skip_unit(number: Str, text: Str) -> Str? {
   following = atoms.next(rest).0
   if is_garment_size(unit) and (has_numeral(following) or following == ":") { return none }
   if text.starts_with(" \"") and has_letter(atoms.split(rest).0) { return none }
+
+  // In "14 stitches/3 cm", the first unit runs into a number that has a unit of its own.
+  if unit.cut('/').1 is some(count) and count.to_float() is not none {
+    return skip_one_of(rest, measuring_units) else rest
+  }
 
   if degree_signs.has(unit.lower_ascii()) {
     skip_one_of(rest, temperature_scales) else rest

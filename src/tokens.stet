@@ -47,13 +47,15 @@ fn is_whole_code(word: Str, text: Str, measurement: Measurement?, is_in_color_li
   if found.has_unit { atoms.has_numeral(tail) } else { not is_in_color_list }
 }
 
-// Returns the kind and the size of the first token.
-fn first_token(text: Str, is_table_row: Bool, is_in_color_list: Bool) -> (Kind, Int) {
+// Returns the kind and the size of what the text starts with.
+fn recognize(text: Str, is_table_row: Bool, is_in_color_list: Bool) -> (Kind, Int) {
   measurement = measurements.read(text, is_table_row)
 
   // "19-4052 thread" starts with a color, but "10-2000 pcs" is a range up to a round number.
-  atom = atoms.split(text).0
-  is_range = measurement is some(range) and range.has_unit and atom.ends_with("00")
+  (atom, after_atom) = atoms.split(text)
+  is_range = measurement is some(range)
+    and range.has_unit
+    and (atom.ends_with("00") or measurements.starts_with_sure_unit(after_atom.trim_start()))
   if not is_range and colors.skip_code(text) is some(rest) {
     return (:color, text.size - rest.size)
   }
@@ -65,6 +67,24 @@ fn first_token(text: Str, is_table_row: Bool, is_in_color_list: Bool) -> (Kind, 
 
   if atom == " " { return (:space, 1) }
   (if atoms.has_letter(atom) { :word } else { :punctuation }, atom.size)
+}
+
+fn is_before_unit(text: Str, at: Int) -> Bool {
+  text[..at].trim_suffix(" ").bytes.last() is some(last)
+    and last.is_digit()
+    and measurements.starts_with_sure_unit(text[at..].trim_prefix(" "))
+}
+
+// Like `recognize`, but whatever ends with a digit keeps a unit that follows, as "#100200 pcs"
+// does.
+fn first_token(text: Str, is_table_row: Bool, is_in_color_list: Bool) -> (Kind, Int) {
+  var (kind, size) = recognize(text, is_table_row, is_in_color_list)
+  while is_before_unit(text, size) {
+    kind = :quantity
+    size = text.size - atoms.next(text[size..]).1.size
+  }
+
+  (kind, size)
 }
 
 // The text's words have to be separated by single spaces, except at a blank cell. No token crosses

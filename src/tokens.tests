@@ -50,6 +50,15 @@ test "a measurement and its unit are one token" {
     "two hundred pcs",
     "1-inch",
     "１２ cm",
+    "1．5 cm",
+    "1·5 cm",
+    "١٫٥ cm",
+    "１，２００ pcs",
+    "3\u{ff0f}8 in",
+    "10—12 cm",
+    "10～12 cm",
+    "14 stitches/3 cm",
+    "12 sts/2.5 in",
   )
   expect tokenize("use ({measurement}), then").has(Token { text: measurement, kind: :quantity })
   expect values("Use {measurement} here.") == [measurement]
@@ -123,6 +132,11 @@ test color_codes {
 
 test "a quantity that's joined to a color keeps its unit" {
   expect values("NVY-100 pcs, BLK-200 pcs") == ["NVY-100 pcs", "BLK-200 pcs"]
+}
+
+test "a quantity that's shaped like a color code keeps its unit" {
+  quantity = each("50-1250 pcs", "20-1250 m", "20-1250 pcs per carton", "#100200 pcs", "RAL 50 kg")
+  expect tokenize("Use {quantity}.").has(Token { text: quantity, kind: :quantity })
 }
 
 table Fragment | text: Str {
