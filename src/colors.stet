@@ -20,6 +20,10 @@ const field_tails = word_set("code codes name names no number numbers ref is . #
 const field_openers = word_set("* \" “ (")
 
 const joints = ascii_set("/-")
+const channel_signs = ascii_set(",/-:")
+
+// The words of a code's name start with capitals, except that these needn't.
+const name_words = word_set("cool warm gray grey no")
 
 // The longest name is like "Warm Gray" or "Bright Reflex Blue".
 const max_name_words = 3
@@ -50,33 +54,41 @@ fn skip_textile_code(text: Str) -> Str? {
   if is_code { skip_one_of(rest, suffixes) else rest } else { none }
 }
 
-// Skips "Pantone 186 C", "PMS Cool Gray 11 U", "Pantone Black C" or "RAL 5013".
+// Skips "Pantone 186 C", "PMS Cool Gray 11 U", "Pantone Black C" or "RAL No. 5013".
 fn skip_named_code(text: Str) -> Str? {
   var rest = (try skip_one_of(text, systems)).trim_prefix("®").trim_prefix(":")
   for _ in 0..=max_name_words {
     (atom, after) = atoms.next(rest.trim_prefix(" #"))
     if has_numeral(atom) { return skip_one_of(after, suffixes) else after }
     if suffixes.has(atom.lower_ascii()) { return after }
-    if not atoms.starts_with_capital(atom) { break }
-    rest = after
+    if not atoms.starts_with_capital(atom) and not name_words.has(atom) { break }
+    rest = if atom.equals_no_case_ascii("no") { after.trim_prefix(".") } else { after }
   }
 
   none
 }
 
-// Skips "RGB(12, 34, 56)" or "CMYK 100/80/0/20".
+// Skips "RGB(12, 34, 56)", "RGB 12 34 56", "CMYK 100/80/0/20" or "CMYK 10%, 20%, 0%, 5%".
 fn skip_channels(text: Str) -> Str? {
   after_model = (try skip_one_of(text, models)).trim_prefix(":").trim_prefix(" ")
-  var (channel, rest) = atoms.split(after_model.trim_prefix("("))
-  if not has_numeral(channel) { return none }
-  while rest.strip_prefix(",") is some(after_comma) {
-    (atom, after) = atoms.next(after_comma)
+  (first, after_first) = atoms.split(after_model.trim_prefix("("))
+  if not has_numeral(first) { return none }
+
+  // The model's name has a letter for each channel. A number after the last one is something else.
+  is_enclosed = after_model.starts_with("(")
+  var missing = atoms.split(text).0.size - channel_count(first)
+  var rest = after_first.trim_prefix("%")
+  while missing > 0 or (is_enclosed and rest.starts_with(",")) {
+    (atom, after) = atoms.next(rest.trim_prefix(",").trim_prefix("/"))
     if not has_numeral(atom) { break }
-    rest = after
+    missing -= channel_count(atom)
+    rest = after.trim_prefix("%")
   }
 
-  if after_model.starts_with("(") { rest.trim_prefix(")") } else { rest }
+  if is_enclosed { rest.trim_prefix(")") } else { rest }
 }
+
+fn channel_count(atom: Str) -> Int { atom.split_in(channel_signs).size }
 
 // Skips a code that can be recognized wherever it stands.
 pub fn skip_code(text: Str) -> Str? {

@@ -102,6 +102,11 @@ test "a color code is one token" {
     "NVY",
     "RGB(12, 34, 56)",
     "CMYK 100/80/0/20",
+    "CMYK(10%, 20%, 0%, 5%)",
+    "CMYK 10%/20%/0%/5%",
+    "RGB 10 20 30",
+    "Pantone No. 186 U",
+    "Pantone cool gray 11 C",
   )
   expect color_codes("Dye it navy ({code}), then dry it.") == [code]
   expect values("Dye it {code} in the piece.") == [code]
@@ -113,6 +118,8 @@ expect color_codes("Color code: NV-402, colour #12, col. 7, shade MOS")
 expect color_codes("COLOR: INK. COLOR MUST MATCH") == ["INK"]
 expect color_codes("Order 10-2000 pcs of style #123, each color 50 pcs").is_empty()
 expect values("500 pcs - 19-4052 TCX, with 18-1664 thread") == ["500 pcs", "19-4052 TCX", "18-1664"]
+expect values("CMYK 100/80/0/20, 500 pcs") == ["CMYK 100/80/0/20", "500 pcs"]
+expect values("RGB 1, 2, 3, 500 rolls") == ["RGB 1, 2, 3", "500 rolls"]
 expect color_codes("Match the Pantone book").is_empty()
 
 test color_codes {
