@@ -141,24 +141,23 @@ pub fn read(text: Str) -> List<Block> { group(layout.read_words(text)) }
 
 // Reads the tokens again, with no need to guess at the cells: "12 ⇥ 050" is two numbers, and a cell
 // that holds "1 200" is one.
-fn Block.cut_into(edit self, row: [Str]) {
-  var text = "", offsets = List<Size>()
-  for cell in row {
-    text.add(cell)
-    offsets.push(text.size)
+fn Block.cut_into(edit self, row: [Text]) {
+  @tokens.truncate(label_size(@tokens))
+  @cell_ends.clear()
+  for cell in tokens.tokenize_cells(row) {
+    @tokens.append(cell)
+    @cell_ends.push(@tokens.size)
   }
+}
 
-  var count = label_size(@tokens), size = 0
-  @tokens.truncate(count)
-  @tokens.append(tokens.tokenize(text, cell_ends: offsets))
-  for offset in offsets {
-    while size < offset {
-      size += @tokens[count].text.size
-      count += 1
-    }
-
-    @cell_ends.push(count)
-  }
+// For a row that has no partner with as many cells. It's compared word by word, but its values
+// still end where its cells do.
+pub fn Block.read_own_cells(edit self) {
+  if @kind is not :row { return }
+  line = @divided_line else return
+  columns = cells.line_up(line, line) else panic("a row has as many cells as itself")
+  @cut_into(columns.map(column => column.before))
+  @cell_ends.clear()
 }
 
 // If two versions of a row have the same number of cells, has them compared cell by cell.
@@ -168,7 +167,11 @@ pub fn line_up_cells(edit before: Block, edit after: Block) {
   new_line = after.divided_line else return
   if old_line == new_line { return }
 
-  columns = cells.line_up(old_line, new_line) else return
-  before.cut_into(columns.map(column => column.before[..]))
-  after.cut_into(columns.map(column => column.after[..]))
+  if cells.line_up(old_line, new_line) is some(columns) {
+    before.cut_into(columns.map(column => column.before))
+    after.cut_into(columns.map(column => column.after))
+  } else if before.text() != after.text() {
+    before.read_own_cells()
+    after.read_own_cells()
+  }
 }

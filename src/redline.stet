@@ -147,7 +147,15 @@ pub fn compare(old_text: Str, new_text: Str) -> List<Entry> {
   var after = blocks.group(new_words)
   found = pairing.pair(before, after)
   for i, partner in found.pairs.of_old {
-    if partner is some(j) { blocks.line_up_cells(edit before[i], edit after[j]) }
+    if partner is some(j) {
+      blocks.line_up_cells(edit before[i], edit after[j])
+    } else {
+      before[i].read_own_cells()
+    }
+  }
+
+  for j, partner in found.pairs.of_new {
+    if partner is none { after[j].read_own_cells() }
   }
 
   merge(before, after, found.pairs, number_moves(found.is_moved))

@@ -306,6 +306,13 @@ test "a number with a space in it changes whole in its cell" {
   expect listed("| Navy | 1 200 | |", "| Navy | 1 300 | |") == ["1 200>1 300"]
 }
 
+test "values end where cells do in a row that's added, deleted or gains a cell" (style: Style) {
+  row = style.row(["Navy", "1 200", "12", "050"])
+  expect listed("", row) == ["+1 200", "+12", "+050"]
+  expect listed(row, "") == ["-1 200", "-12", "-050"]
+  expect listed(row, style.row(["Navy", "1 300", "12", "050", "late"])) == ["1 200>1 300"]
+}
+
 test "the first value in a row of grading steps isn't an item's number" {
   expect listed("Step\t2\t2\t", "Step\t3\t\t2") == ["2>3", "-2", "+2"]
   expect listed("Step\t2\tSew", "Step\t3\tSew").is_empty()

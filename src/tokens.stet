@@ -87,33 +87,50 @@ fn first_token(text: Str, is_table_row: Bool, is_in_color_list: Bool) -> (Kind, 
   (kind, size)
 }
 
-// The text's words have to be separated by single spaces, except at a blank cell. No token crosses
-// any of `cell_ends`, which are offsets in the text, in order.
-pub fn tokenize(text: Str, is_table_row: Bool = false, cell_ends: [Size] = []) -> List<Token> {
-  claim spelled(result) == text.bytes
+// Goes through a block's text, and remembers where words such as "Color:" say that a code will be.
+// The numbers are offsets in the text.
+type Reader {
+  text: Str,
+  at: Int = 0,
+  color_start: Int? = none,
+  first_item: Int? = none,
+  next_item: Int? = none,
+}
 
-  var tokens = List<Token>(), at = 0, color_start: Int? = none
-  var first_item: Int? = none, next_item: Int? = none
-  while at < text.size {
-    end = cell_ends.get(cell_ends.partition_point(offset => offset <= at)) else text.size
-    (kind, size) = first_token(text[at..end], is_table_row, first_item == at or next_item == at)
-    is_cued_color =
-      kind is :word | :number and color_start is some(start) and at <= start < at + size
+fn Reader.is_in_color_list(self) -> Bool { @first_item == @at or @next_item == @at }
 
-    // A list of colors has to start with a code, but a plain name further on doesn't end it.
-    is_first_item = first_item is some(start) and at <= start < at + size
-    is_item = next_item == at or (is_first_item and (kind is :color or is_cued_color))
-    if is_item and text[at + size..].trim_start().strip_prefix(",") is some(rest) {
-      next_item = text.size - rest.trim_start().size
-    }
+// Moves past a token, and returns whether the words before it make it a color code.
+fn Reader.pass(edit self, kind: Kind, size: Int) -> Bool {
+  (text, at) = (@text, @at)
+  is_cued_color =
+    kind is :word | :number and @color_start is some(start) and at <= start < at + size
 
-    if kind is :word | :color {
-      if colors.skip_cue(text[at..]) is some(rest) { color_start = text.size - rest.size }
-      if colors.skip_field_name(text[at..]) is some(rest) { first_item = text.size - rest.size }
-    }
+  // A list of colors has to start with a code, but a plain name further on doesn't end it.
+  is_first_item = @first_item is some(start) and at <= start < at + size
+  is_item = @next_item == at or (is_first_item and (kind is :color or is_cued_color))
+  if is_item and text[at + size..].trim_start().strip_prefix(",") is some(rest) {
+    @next_item = text.size - rest.trim_start().size
+  }
 
+  if kind is :word | :color {
+    if colors.skip_cue(text[at..]) is some(rest) { @color_start = text.size - rest.size }
+    if colors.skip_field_name(text[at..]) is some(rest) { @first_item = text.size - rest.size }
+  }
+
+  @at += size
+  is_cued_color
+}
+
+// `part` is the next stretch of the text.
+fn Reader.read(edit self, part: Str, is_table_row: Bool) -> List<Token> {
+  claim spelled(result) == part.bytes
+
+  var tokens = List<Token>(), at = 0
+  while at < part.size {
+    (kind, size) = first_token(part[at..], is_table_row, @is_in_color_list())
+    is_cued_color = @pass(kind, size)
     tokens.push(Token {
-      text: text[at..at + size],
+      text: part[at..at + size],
       kind: if is_cued_color { :color } else { kind },
     })
 
@@ -121,6 +138,24 @@ pub fn tokenize(text: Str, is_table_row: Bool = false, cell_ends: [Size] = []) -
   }
 
   tokens
+}
+
+// The text's words have to be separated by single spaces.
+pub fn tokenize(text: Str, is_table_row: Bool = false) -> List<Token> {
+  claim spelled(result) == text.bytes
+
+  var reader = Reader { text }
+  reader.read(text, is_table_row)
+}
+
+// Returns each cell's tokens. A word such as "Color:" also applies to the next cell.
+pub fn tokenize_cells(row: [Text]) -> List<List<Token>> {
+  claim result.size == row.size and every at, cell in result { spelled(cell) == row[at].bytes }
+
+  text = row.join("")
+  var reader = Reader { text }, found = List<List<Token>>()
+  for cell in row { found.push(reader.read(cell, is_table_row: false)) }
+  found
 }
 
 // If a token would run from one text into the next, returns the part of it that's in each.
