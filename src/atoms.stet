@@ -1,12 +1,15 @@
 // The smallest units of text, which are never cut: a word, a number, or one other character.
 import unicode
+import ./cuts
 
 // The digits of any script, and also ½ and ².
 pub fn is_numeral(c: Char) -> Bool {
+  if Int(c) < 128 { return c is '0'..='9' }
   unicode.is_digit(c) or c is '¼'..='¾' | '⅐'..='⅞' | '²' | '³' | '¹'
 }
 
 fn is_word_char(c: Char) -> Bool {
+  if Int(c) < 128 { return c is 'a'..='z' | 'A'..='Z' | '0'..='9' }
   is_combining_accent = c is '\u{300}'..='\u{36f}'
   unicode.is_letter(c) or is_numeral(c) or is_combining_accent
 }
@@ -22,6 +25,8 @@ pub fn last_char(text: Str) -> Char? {
 }
 
 pub fn has_numeral(text: Str) -> Bool {
+  claim if cuts.has_digit(text) { result }
+
   for c in text.chars {
     if is_numeral(c) { return true }
   }
@@ -58,8 +63,16 @@ fn is_connector(previous: Char?, c: Char, next: Char) -> Bool {
 
 // Returns the first atom and the text after it. The atom is empty only if the text is.
 pub fn split(text: Str) -> (Str, Str) {
+  claim result.0 + result.1 == text and result.0.is_empty() == text.is_empty()
+  claim if text.starts_with(" ") { result.0 == " " }
+  claim cuts.is_clean(text, result.1)
+
   var rest = text, size = 0, previous: Char? = none
   while rest.next_char() is some(c) {
+    invariant 0 <= size <= text.size and rest.bytes == text.bytes[size..]
+    invariant (previous is none) == (size == 0)
+    invariant if previous is some(last) and text[size - 1] < 128 { Int(last) == text[size - 1] }
+
     belongs =
       is_word_char(c) or (first_char(rest) is some(next) and is_connector(previous, c, next))
     if belongs or size == 0 { size += c.utf8_size() }
@@ -71,10 +84,16 @@ pub fn split(text: Str) -> (Str, Str) {
 }
 
 // Like `split`, but first passes over any spaces.
-pub fn next(text: Str) -> (Str, Str) { split(text.trim_start()) }
+pub fn next(text: Str) -> (Str, Str) {
+  claim cuts.is_clean(text, result.1)
+
+  split(text.trim_start())
+}
 
 // Returns the text after the next atom, if that atom is in `choices`, which are in lower case.
 pub fn skip_one_of(text: Str, choices: Set<Text>) -> Str? {
+  claim if result is some(rest) { cuts.is_clean(text, rest) }
+
   (atom, rest) = next(text)
   if choices.has(atom.lower_ascii()) { rest } else { none }
 }

@@ -2,6 +2,7 @@
 // or none if the text doesn't start with that.
 import unicode
 import ./atoms { has_numeral, skip_one_of, word_set }
+import ./cuts
 
 const systems = word_set("pantone pms ral")
 const models = word_set("rgb cmyk")
@@ -29,6 +30,8 @@ const name_words = word_set("cool warm gray grey no")
 const max_name_words = 3
 
 fn skip_hex(text: Str) -> Str? {
+  claim if result is some(rest) { cuts.is_clean(text, rest) }
+
   (digits, rest) = atoms.split(try text.strip_prefix("#"))
   is_hex = digits.bytes.all(b => b.to_digit(16) is not none)
 
@@ -42,6 +45,8 @@ fn skip_hex(text: Str) -> Str? {
 
 // Skips a Pantone textile code, such as "19-4052 TCX", without the word Pantone.
 fn skip_textile_code(text: Str) -> Str? {
+  claim if result is some(rest) { cuts.is_clean(text, rest) }
+
   (code, rest) = atoms.split(text)
   if not has_numeral(code) { return none }
   if skip_one_of(rest, textile_suffixes) is some(after) { return after }
@@ -56,6 +61,8 @@ fn skip_textile_code(text: Str) -> Str? {
 
 // Skips "Pantone 186 C", "PMS Cool Gray 11 U", "Pantone Black C" or "RAL No. 5013".
 fn skip_named_code(text: Str) -> Str? {
+  claim if result is some(rest) { cuts.is_clean(text, rest) }
+
   var rest = (try skip_one_of(text, systems)).trim_prefix("®").trim_prefix(":")
   for _ in 0..=max_name_words {
     (atom, after) = atoms.next(rest.trim_prefix(" #"))
@@ -70,6 +77,8 @@ fn skip_named_code(text: Str) -> Str? {
 
 // Skips "RGB(12, 34, 56)", "RGB 12 34 56", "CMYK 100/80/0/20" or "CMYK 10%, 20%, 0%, 5%".
 fn skip_channels(text: Str) -> Str? {
+  claim if result is some(rest) { cuts.is_clean(text, rest) }
+
   after_model = (try skip_one_of(text, models)).trim_prefix(":").trim_prefix(" ")
   (first, after_first) = atoms.split(after_model.trim_prefix("("))
   if not has_numeral(first) { return none }
@@ -92,6 +101,8 @@ fn channel_count(atom: Str) -> Int { atom.split_in(channel_signs).size }
 
 // Skips a code that can be recognized wherever it stands.
 pub fn skip_code(text: Str) -> Str? {
+  claim if result is some(rest) { cuts.is_clean(text, rest) }
+
   if text.starts_with(" ") { return none }
   (atom, rest) = atoms.split(text)
   if abbreviations.has(atom) { return rest }

@@ -56,6 +56,33 @@ test "a measurement or a color code changes as one piece, even with a tab in it"
   expect marked("Navy\t100\tM", "Navy\t120\tM") == "Navy [del: 100][ins: 120][!1] M"
 }
 
+table Amount | was: Str      | now: Str {
+  whole      | "12"          | "14"
+  decimal    | "1.25"        | "1.35"
+  thousands  | "1 200"       | "1 300"
+  fraction   | "1 1/2"       | "1 1/4"
+  range      | "10 to 12"    | "10 to 14"
+  wide_range | "50-1250"     | "50-1350"
+  size       | "60 x 40"     | "60 x 45"
+  tolerance  | "52 +/- 1"    | "52 +/- 2"
+  words      | "two hundred" | "six hundred"
+}
+
+test "a measurement is marked whole, whichever part changed and wherever its line ends" (
+  amount: Amount,
+  changes_unit: Bool,
+  is_wrapped: Bool,
+) {
+  unit = each("cm", "INCHES", "g", "pcs", "pcs per carton", "stitches/3 cm")
+  sentence = each("Use @ here.", "1. Use (@), then press.", "Dye RGB 1, 2, 3, @ in all.")
+  was = "{amount.was} {unit}"
+  now = if changes_unit { "{amount.was} mm" } else { "{amount.now} {unit}" }
+  expect marked(
+    sentence.replace("@", was),
+    sentence.replace("@", if is_wrapped { now.replace(" ", "\n") } else { now }),
+  ) == sentence.replace("@", "[del: {was}][ins: {now}][!1]")
+}
+
 test "the buyer's text can't pass for a mark, or reach the terminal" {
   text = "[del: a] \\ \u{1b}"
   expect marked(text, text) == `\[del: a\] \\ \u001b`

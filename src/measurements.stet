@@ -2,6 +2,7 @@
 // names, or none if the text doesn't start with that.
 import ./atoms { has_letter, has_numeral, is_numeral, skip_one_of, word_set }
 import ./colors
+import ./cuts
 
 // These mean a unit even with no number before them, as in "All measurements are in cm".
 const unmistakable_units = word_set("""
@@ -32,7 +33,7 @@ const sure_units = unmistakable_units.union(word_set("""
   pc pcs pieces units sets pairs dozen doz cartons ctns boxes stitches
   """))
 
-const unit_ends = ascii_set(" .,;:!?)|*")
+const unit_ends = ascii_set(" .,;:!?)|*/")
 
 const number_words = word_set("""
   zero one two three four five six seven eight nine ten eleven twelve thirteen fourteen fifteen
@@ -56,7 +57,10 @@ pub fn is_garment_size(atom: Str) -> Bool { atom is "S" | "M" | "L" }
 
 // A capital M or G may be a size or a grade.
 pub fn starts_with_sure_unit(text: Str) -> Bool {
+  claim if cuts.starts_with_unit(text) { result }
+
   word = text[..text.find_in(unit_ends) else text.size]
+  prove text.find_in(unit_ends) == text.bytes.find_where(b => cuts.ends_unit(b))
   word is "m" | "g" or sure_units.has(word.lower_ascii())
 }
 
@@ -84,6 +88,8 @@ fn is_thousands_group(atom: Str) -> Bool {
 }
 
 fn skip_prefix(text: Str) -> Str? {
+  claim if result is some(rest) { cuts.is_clean(text, rest) }
+
   for tolerance in ["+/-", "+/−", "-/+", "+-"] {
     if text.strip_prefix(tolerance) is some(rest) { return rest.trim_prefix(" ") }
   }
@@ -95,6 +101,8 @@ fn skip_prefix(text: Str) -> Str? {
 
 // Skips what continues a number after a space, as in "12 000", "1 1/2" and "two hundred".
 fn skip_number_tail(first: Str, text: Str, is_table_row: Bool) -> Str {
+  claim cuts.is_clean(text, result)
+
   var last = first, rest = text
   loop {
     (atom, after) = atoms.next(rest)
@@ -116,9 +124,11 @@ fn skip_number_tail(first: Str, text: Str, is_table_row: Bool) -> Str {
 }
 
 fn skip_unit(number: Str, text: Str) -> Str? {
+  claim if result is some(rest) { cuts.is_clean(text, rest) }
+
   if text.strip_prefix("''") is some(rest) { return rest }
   if text.trim_prefix(" ").first_bytes(5).equals_no_case_ascii("s.p.i") {
-    return text.trim_prefix(" ")[5..]
+    return atoms.split(text.trim_prefix(" ")[4..]).1
   }
 
   modified = skip_one_of(text, unit_modifiers)?.trim_prefix(".")
@@ -150,6 +160,8 @@ fn skip_unit(number: Str, text: Str) -> Str? {
 
 // Skips "per inch", "/ carton" or "per 3 cm".
 fn skip_rate(text: Str) -> Str? {
+  claim if result is some(rest) { cuts.is_clean(text, rest) }
+
   after_per = try skip_one_of(text, rate_words)
   (atom, rest) = atoms.next(after_per)
   if has_numeral(atom) and not is_unit(atom) {
@@ -161,9 +173,15 @@ fn skip_rate(text: Str) -> Str? {
 
 // Reads one number, with its sign and its unit.
 fn read_amount(text: Str, is_table_row: Bool) -> Measurement? {
-  unsigned = skip_prefix(text)
-  (number, after_number) = atoms.split(unsigned else text)
-  if not has_numeral(number) and not (unsigned is none and is_number_word(number)) { return none }
+  claim if result is some(found) { cuts.is_clean(text, found.rest) }
+  claim if result is some(found) and not text.is_empty() { found.rest.size < text.size }
+  claim if has_numeral(atoms.split(text).0) { result is not none }
+
+  var (number, after_number) = atoms.split(text)
+  if not has_numeral(number) and not is_number_word(number) {
+    (number, after_number) = atoms.split(try skip_prefix(text))
+    if not has_numeral(number) { return none }
+  }
 
   bare = skip_number_tail(number, after_number, is_table_row)
   tail = after_number[..after_number.size - bare.size]
@@ -180,6 +198,11 @@ fn read_amount(text: Str, is_table_row: Bool) -> Measurement? {
 
 // Returns the text from the next amount on, in "60 x 40", "10 to 12", "52 ± 1" or "2 and 1/2".
 fn skip_joiner(text: Str) -> Str? {
+  // In "60 x40" this stops inside a word, but the next amount takes the rest of it.
+  claim if result is some(rest) {
+    cuts.is_clean(text, rest) or (text.ends_with(rest) and cuts.is_in_word(rest, 0))
+  }
+
   after_space = text.trim_prefix(" ")
   if after_space.starts_with("±") or after_space.starts_with("+/") { return after_space }
 
@@ -206,6 +229,9 @@ fn skip_joiner(text: Str) -> Str? {
 
 // Reads the measurement, number or code with digits that the text starts with.
 pub fn read(text: Str, is_table_row: Bool) -> Measurement? {
+  claim if result is some(found) { cuts.is_clean(text, found.rest) }
+  claim if not text.starts_with(" ") and has_numeral(atoms.split(text).0) { result is not none }
+
   if text.starts_with(" ") { return none }
   var whole = read_amount(text, is_table_row)
     else return Measurement { rest: try skip_one_of(text, unmistakable_units), has_unit: true }

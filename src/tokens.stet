@@ -2,6 +2,7 @@
 // piece, such as a measurement and its unit, is one token.
 import ./atoms
 import ./colors
+import ./cuts
 import ./measurements { Measurement }
 
 // A :label is a list item's number or bullet. A :quantity has a unit. A :number has none, and may
@@ -19,6 +20,22 @@ pub table Kind | is_value: Bool {
 pub data Token { text: Text, kind: Kind }
 
 pub spec fn spelled(tokens: [Token]) -> [u8] { tokens.flat_map(token => token.text.bytes) }
+
+// Whether no token ends inside a word, a number or a code, or between a number and its unit.
+pub spec fn is_safely_cut(tokens: [Token]) -> Bool {
+  opaque
+
+  every count in 0..=tokens.size { cuts.is_safe(spelled(tokens), spelled(tokens[..count]).size) }
+}
+
+// Whether every digit is in a value, and none could be passed off as a word or a label.
+pub spec fn hides_no_digit(tokens: [Token]) -> Bool {
+  opaque
+
+  every token in tokens {
+    token.kind is not :label and (token.kind.is_value or not cuts.has_digit(token.text))
+  }
+}
 
 pub fn join(tokens: [Token]) -> Text {
   claim result.bytes == spelled(tokens)
@@ -49,6 +66,9 @@ fn is_whole_code(word: Str, text: Str, measurement: Measurement?, is_in_color_li
 
 // Returns the kind and the size of what the text starts with.
 fn recognize(text: Str, is_table_row: Bool, is_in_color_list: Bool) -> (Kind, Int) {
+  claim not cuts.splits_word(text, result.1)
+  claim result.0.is_value or not cuts.has_digit(text.bytes[..result.1])
+
   measurement = measurements.read(text, is_table_row)
 
   // "19-4052 thread" starts with a color, but "10-2000 pcs" is a range up to a round number.
@@ -66,10 +86,14 @@ fn recognize(text: Str, is_table_row: Bool, is_in_color_list: Bool) -> (Kind, In
   }
 
   if atom == " " { return (:space, 1) }
+  prove atom.bytes == text.bytes[..atom.size]
+  prove not text.starts_with(" ")
   (if atoms.has_letter(atom) { :word } else { :punctuation }, atom.size)
 }
 
 fn is_before_unit(text: Str, at: Int) -> Bool {
+  claim if cuts.is_space_before_unit(text, at) or cuts.is_space_before_unit(text, at - 1) { result }
+
   text[..at].trim_suffix(" ").bytes.last() is some(last)
     and last.is_digit()
     and measurements.starts_with_sure_unit(text[at..].trim_prefix(" "))
@@ -78,8 +102,14 @@ fn is_before_unit(text: Str, at: Int) -> Bool {
 // Like `recognize`, but whatever ends with a digit keeps a unit that follows, as "#100200 pcs"
 // does.
 fn first_token(text: Str, is_table_row: Bool, is_in_color_list: Bool) -> (Kind, Int) {
+  claim cuts.is_safe(text, result.1)
+  claim result.0 is not :label
+  claim result.0.is_value or not cuts.has_digit(text.bytes[..result.1])
+
   var (kind, size) = recognize(text, is_table_row, is_in_color_list)
   while is_before_unit(text, size) {
+    invariant not cuts.splits_word(text, size)
+
     kind = :quantity
     size = text.size - atoms.next(text[size..]).1.size
   }
@@ -124,9 +154,14 @@ fn Reader.pass(edit self, kind: Kind, size: Int) -> Bool {
 // `part` is the next stretch of the text.
 fn Reader.read(edit self, part: Str, is_table_row: Bool) -> List<Token> {
   claim spelled(result) == part.bytes
+  claim is_safely_cut(result) and hides_no_digit(result)
 
   var tokens = List<Token>(), at = 0
   while at < part.size {
+    invariant 0 <= at <= part.size and spelled(tokens) == part.bytes[..at]
+    invariant cuts.is_safe(part, at)
+    invariant every count in 0..tokens.size { cuts.is_safe(part, spelled(tokens[..count]).size) }
+
     (kind, size) = first_token(part[at..], is_table_row, @is_in_color_list())
     is_cued_color = @pass(kind, size)
     tokens.push(Token {
@@ -134,6 +169,7 @@ fn Reader.read(edit self, part: Str, is_table_row: Bool) -> List<Token> {
       kind: if is_cued_color { :color } else { kind },
     })
 
+    proof cuts.safe_cuts_add_up(part, at, size)
     at += size
   }
 
@@ -143,6 +179,7 @@ fn Reader.read(edit self, part: Str, is_table_row: Bool) -> List<Token> {
 // The text's words have to be separated by single spaces.
 pub fn tokenize(text: Str, is_table_row: Bool = false) -> List<Token> {
   claim spelled(result) == text.bytes
+  claim is_safely_cut(result) and hides_no_digit(result)
 
   var reader = Reader { text }
   reader.read(text, is_table_row)
@@ -151,6 +188,7 @@ pub fn tokenize(text: Str, is_table_row: Bool = false) -> List<Token> {
 // Returns each cell's tokens. A word such as "Color:" also applies to the next cell.
 pub fn tokenize_cells(row: [Text]) -> List<List<Token>> {
   claim result.size == row.size and every at, cell in result { spelled(cell) == row[at].bytes }
+  claim every cell in result { is_safely_cut(cell) and hides_no_digit(cell) }
 
   text = row.join("")
   var reader = Reader { text }, found = List<List<Token>>()

@@ -72,6 +72,7 @@ test "a number or a code with no unit is one token" {
 
 expect values("Put 5 in each box") == ["5"]
 expect values("Sew 1/2 in each side") == ["1/2 in"]
+expect values("Pack 50-1250 pcs/carton") == ["50-1250 pcs/carton"]
 expect values("Add 2 \"Made in\" labels") == ["2"]
 expect values("Chest - 52 cm, waist 40, 42") == ["52 cm", "40", "42"]
 expect values("S 100 M 200 L: 300 and 20 L buttons") == ["100", "200", "300", "20 L"]
