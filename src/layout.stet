@@ -3,6 +3,7 @@ import unicode
 import ./atoms
 import ./labels
 import ./tokens
+import ./wording
 
 pub data Word {
   text: Str,
@@ -66,8 +67,10 @@ fn is_sparse_row(text: Str, words: [Str], above: read Line?) -> Bool {
 }
 
 fn read_line(number: Int, text: Str, above: read Line?) -> Line {
+  claim wording.of_all(result.words) == wording.of(text)
+
   (margin, content) = unicode.split_prefix_where(text, c => c.is_space())
-  words = unicode.words(content)
+  words = wording.split(text)
   is_row = is_table_row(content) or is_sparse_row(text, words, above)
   Line {
     text,
@@ -192,20 +195,69 @@ fn starts_block(
   starts_paragraph(previous, line, wrapping)
 }
 
-// Returns every word of the text, in order. A line ends with LF, CR LF or CR.
-pub fn read_words(text: Str) -> List<Word> {
+pub spec fn wording_of(words: [Word]) -> [Int] { words.flat_map(word => wording.of(word.text)) }
+
+spec fn wording_of_lines(lines: [Line]) -> [Int] {
+  lines.flat_map(line => wording.of_all(line.words))
+}
+
+// A line ends with LF, CR LF or CR.
+fn read_lines(text: Str) -> List<Line> {
+  claim wording_of_lines(result) == wording.of(text)
+
   var lines = List<Line>()
-  for line in text.lines() {
-    for part in line.split('\r') { lines.push(read_line(lines.size + 1, part, lines.last())) }
+  proof wording.of_parts(text, '\n')
+  all = text.split('\n').list()
+  for at, line in all {
+    invariant wording_of_lines(lines) == wording.of_all(all[..at])
+
+    content = line.trim_suffix("\r")
+    proof wording.around_gap(content, '\r', [])
+    prove wording.of(content) == wording.of(line)
+    proof wording.of_parts(content, '\r')
+    parts = content.split('\r').list()
+    for index, part in parts {
+      invariant wording_of_lines(lines)
+        == wording.of_all(all[..at]) + wording.of_all(parts[..index])
+
+      lines.push(read_line(lines.size + 1, part, lines.last()))
+    }
   }
 
+  lines
+}
+
+proof fn blank_lines_have_no_words(lines: [Line]) {
+  claim lines.split_where(line => line.words.is_empty()).flat_map(run => wording_of_lines(run))
+    == wording_of_lines(lines)
+  decreases lines.size
+
+  if lines.find_where(line => line.words.is_empty()) is some(end) {
+    blank_lines_have_no_words(lines[end + 1..])
+    prove lines == lines[..end] + [lines[end]] + lines[end + 1..]
+  }
+}
+
+// Returns every word of the text, in order. A byte order mark isn't part of the first.
+pub fn read_words(text: Str) -> List<Word> {
+  claim wording_of(result) == wording.of(text.trim_prefix("\u{feff}"))
+
+  lines = read_lines(text.trim_prefix("\u{feff}"))
   usual_width = wrap_width(lines)
   var words = List<Word>(), lists = Lists()
-  for run in lines.split_where(line => line.words.is_empty()) {
+  runs = lines.split_where(line => line.words.is_empty())
+  proof blank_lines_have_no_words(lines)
+  for count, run in runs {
+    invariant wording_of(words) == runs[..count].flat_map(each => wording_of_lines(each))
+
+    spec above_run = wording_of(words)
     wrapping = wrapping_of(run, usual_width)
     is_framed = run.all(line => not line.text.has('|') or line.is_framed())
     var opener = 0
     for at, line in run {
+      invariant wording_of(words) == above_run + wording_of_lines(run[..at])
+
+      spec above_line = wording_of(words)
       is_start = at == 0 or starts_block(run[opener], run[at - 1], line, wrapping, lists)
       if is_start {
         opener = at
@@ -216,6 +268,8 @@ pub fn read_words(text: Str) -> List<Word> {
 
       divider_count = line.divider_count(is_framed)
       for index, word in line.words {
+        invariant wording_of(words) == above_line + wording.of_all(line.words[..index])
+
         words.push(Word {
           text: word,
           line: line.text,

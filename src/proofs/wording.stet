@@ -1,0 +1,87 @@
+// How the words of a text follow from the words of its parts.
+part of wording
+
+proof fn chars_after_gap(a: [Int], b: [Int]) {
+  require ended(collapsed(a)) == collapsed(a)
+  claim collapsed(a + b) == collapsed(a) + collapsed(b)
+  decreases b.size
+
+  if b.size > 0 {
+    chars_after_gap(a, b[..b.size - 1])
+    prove (a + b)[..(a + b).size - 1] == a + b[..b.size - 1]
+  }
+}
+
+// Text that follows white space starts a new word.
+pub proof fn after_gap(a: [u8], b: [u8]) {
+  require is_utf8(a), so_far(a) == of(a)
+  claim so_far(a + b) == of(a) + so_far(b) and of(a + b) == of(a) + of(b)
+
+  utf8_chars_join(a, b)
+  chars_after_gap(utf8_chars(a), utf8_chars(b))
+}
+
+proof fn cut_after_gap(text: [u8], start: Int, end: Int) {
+  require is_utf8(text), 0 <= start <= end <= text.size, text.is_boundary(start)
+  require so_far(text[..start]) == of(text[..start])
+  claim of(text[..end]) == of(text[..start]) + of(text[start..end])
+
+  utf8_chars_cut(text, start)
+  after_gap(text[..start], text[start..end])
+  prove text[..start] + text[start..end] == text[..end]
+}
+
+// `encoded` is the one character `c`.
+pub proof fn add_char(text: [u8], encoded: [u8], c: Int) {
+  require is_utf8(text), utf8_chars(encoded) == [c]
+  claim so_far(text + encoded) == if is_white(c) { of(text) } else { so_far(text) + [c] }
+
+  utf8_chars_join(text, encoded)
+}
+
+pub proof fn one_more_char(text: [u8], at: Int, next: Int, c: Int) {
+  require is_utf8(text), 0 <= at < text.size, text.is_boundary(at)
+  require utf8_whole(text[at..], 0), c == utf8_point(text[at..], 0)
+  require next == at + utf8_width(text[at]), next <= text.size
+  claim so_far(text[..next]) == if is_white(c) { of(text[..at]) } else { so_far(text[..at]) + [c] }
+
+  utf8_chars_cut(text, at)
+  add_char(text[..at], text[at..next], c)
+  prove text[..at] + text[at..next] == text[..next]
+}
+
+// A space, a tab or a line's end sets two texts' words apart.
+pub proof fn around_gap(a: [u8], gap: u8, b: [u8]) {
+  require is_utf8(a), gap is ' ' | '\t' | '\n' | '\r'
+  claim so_far(a + [gap]) == of(a) and of(a + [gap] + b) == of(a) + of(b)
+
+  add_char(a, [gap], Int(gap))
+  utf8_join(a, [gap])
+  after_gap(a + [gap], b)
+}
+
+pub proof fn of_parts(text: [u8], gap: u8) {
+  require is_utf8(text), gap is '\n' | '\r'
+  claim of_all(text.parts(gap)) == of(text)
+  decreases text.size
+
+  end = text.find_or_end(gap)
+  if end < text.size {
+    utf8_chars_cut(text, end)
+    around_gap(text[..end], gap, text[end + 1..])
+    of_parts(text[end + 1..], gap)
+    prove text == text[..end] + [gap] + text[end + 1..]
+  }
+}
+
+pub proof fn of_joined(words: [[u8]]) {
+  require every word in words { is_utf8(word) }
+  claim is_utf8(words.join(" ")) and of(words.join(" ")) == of_all(words)
+  decreases words.size
+
+  if words.size > 1 {
+    earlier = words[..words.size - 1]
+    of_joined(earlier)
+    around_gap(earlier.join(" "), ' ', words[words.size - 1])
+  }
+}

@@ -1,0 +1,60 @@
+// Says what a text's exact words are, and splits a text into them.
+part proofs/wording
+
+// Unicode's White_Space characters.
+pub spec fn is_white(c: Int) -> Bool {
+  c is 0x09..=0x0d | 0x20 | 0x85 | 0xa0 | 0x1680 | 0x2000..=0x200a
+    or c is 0x2028 | 0x2029 | 0x202f | 0x205f | 0x3000
+}
+
+// Puts a space after the last word, if it has none yet.
+pub spec fn ended(chars: [Int]) -> [Int] {
+  if chars.size == 0 or chars[chars.size - 1] == 0x20 { chars } else { chars + [0x20] }
+}
+
+// White space only ends the word before it.
+pub spec fn collapsed(chars: [Int]) -> [Int] {
+  last = chars.last() else return []
+  earlier = collapsed(chars[..chars.size - 1])
+  if is_white(last) { ended(earlier) } else { earlier + [last] }
+}
+
+// Like `of`, for a text that may go on in the middle of a word.
+pub spec fn so_far(text: [u8]) -> [Int] {
+  opaque
+
+  claim if text.size == 0 { result.size == 0 }
+
+  collapsed(utf8_chars(text))
+}
+
+// The characters of each word, followed by one space. Two texts have the same words, in the same
+// order, exactly if this is the same for both.
+pub spec fn of(text: [u8]) -> [Int] { ended(so_far(text)) }
+
+pub spec fn of_all(texts: [[u8]]) -> [Int] { texts.flat_map(text => of(text)) }
+
+pub fn split(text: Str) -> List<Str> {
+  claim of_all(result) == of(text)
+
+  var words = List<Str>(), rest = text, start = 0, end = 0
+  while rest.next_char() is some(c) {
+    invariant 0 <= start <= end <= text.size and rest.bytes == text.bytes[end..]
+    invariant text.is_boundary(start) and text.is_boundary(end)
+    invariant of_all(words) == of(text.bytes[..start]) == so_far(text.bytes[..start])
+
+    next = text.size - rest.size
+    if c.is_space() {
+      proof one_more_char(text, end, next, Int(c))
+      proof cut_after_gap(text, start, end)
+      if start < end { words.push(text[start..end]) }
+      start = next
+    }
+
+    end = next
+  }
+
+  proof cut_after_gap(text, start, end)
+  if start < end { words.push(text[start..end]) }
+  words
+}
