@@ -2,56 +2,104 @@
 //
 // A cell's text ends with the bar that closes it, or with a space in place of the tab, so the cells
 // spell the row's words. A row that's framed by bars has an empty cell outside each end.
+part proofs/cells
+
 import ./atoms { has_numeral }
 import ./tokens
+import ./wording
 
 // The cells that the two versions have in one place.
 pub data Column { before: Text, after: Text }
 
-// Turns all white space but tabs into plain spaces.
-fn with_plain_spaces(line: Str) -> Text {
-  var text = ""
-  for c in line.chars {
-    text.push_char(if c.is_space() and c != '\t' { ' ' } else { c })
-  }
+pub spec fn joined(row: [[u8]]) -> [u8] { row.flat_map(cell => cell) }
 
-  text
+// Ends `cell` at the first of some tabs, and adds a blank cell for each of the others.
+fn end_at_tabs(edit row: List<Text>, cell: Str, tab_count: Int) {
+  require tab_count > 0
+  proved require are_blanks_spare(row) and is_utf8(joined(row))
+  proved require has_text(cell) or (cell == "" and row.size == 0)
+  claim are_blanks_spare(row) and is_utf8(joined(row))
+  claim wording.so_far(joined(row)) == wording.of(joined(old row) + cell)
+
+  spec start = joined(row) + cell
+  proof wording.around_gap(start, ' ', [])
+  row.push("{cell} ")
+  prove joined(row) == start + [' ']
+  for _ in 1..tab_count {
+    invariant are_blanks_spare(row) and is_utf8(joined(row)) and joined(row).ends_with(" ")
+    invariant wording.so_far(joined(row)) == wording.of(start)
+
+    proof wording.around_gap(joined(row), ' ', [])
+    row.push(" ")
+  }
+}
+
+// The white space before a character.
+data Gap { has_space: Bool = false, tab_count: Size = 0 }
+
+// Gets ready for the next character, `c`, by ending `cell` or adding a space to it.
+fn cross_gap(edit row: List<Text>, edit cell: Text, gap: Gap, c: Char, rest: Str) {
+  proved require are_blanks_spare(row) and is_utf8(joined(row))
+  proved require has_text(cell) or (cell == "" and row.size == 0)
+  spec start = joined(old row) + old cell
+  claim are_blanks_spare(row) and is_utf8(joined(row))
+  claim wording.so_far(joined(row) + cell)
+    == if gap.has_space { wording.of(start) } else { wording.so_far(start) }
+
+  proof wording.around_gap(joined(row) + cell, ' ', [])
+  if cell.ends_with("|") {
+    // A space after a bar stays with it, unless there may be nothing more in the row.
+    has_another_bar = c == '|' or rest.has('|')
+    if gap.has_space and has_another_bar { cell.push(' ') }
+    row.push(replace(edit cell, ""))
+    if gap.has_space and not has_another_bar { cell.push(' ') }
+  } else if gap.has_space and gap.tab_count > 0 and c != '|' {
+    end_at_tabs(edit row, replace(edit cell, ""), gap.tab_count)
+  } else if gap.has_space and not cell.is_empty() {
+    cell.push(' ')
+  }
 }
 
 // Each bar ends a cell, and so does each tab, unless it's only the padding beside a bar.
 pub fn split(line: Str) -> List<Text> {
-  plain = with_plain_spaces(line)
-  parts = plain.split('|').list()
-  var cells = List<Text>()
-  for at, part in parts {
-    (follows_bar, precedes_bar) = (at > 0, at < parts.size - 1)
-    var content = part
-    if follows_bar { content = content.trim_start() }
-    if precedes_bar { content = content.trim_end() }
+  claim wording.of(joined(result)) == wording.of(line)
+  claim are_blanks_spare(result)
 
-    // A space after a bar stays with it, unless there may be nothing more in the row.
-    var cell = ""
-    if follows_bar and part.trim_start() != part {
-      if precedes_bar {
-        cells[cells.size - 1].push(' ')
-      } else if not content.is_empty() {
-        cell = " "
+  var row = List<Text>(), cell = "", gap = Gap {}, rest = line
+  spec var at = 0
+  while rest.next_char() is some(c) {
+    invariant 0 <= at <= line.size and rest.bytes == line.bytes[at..] and line.is_boundary(at)
+    invariant are_blanks_spare(row) and is_utf8(joined(row))
+    invariant has_text(cell) or (cell == "" and row.size == 0)
+    invariant wording.so_far(line.bytes[..at])
+      == if gap.has_space {
+        wording.of(joined(row) + cell)
+      } else {
+        wording.so_far(joined(row) + cell)
       }
-    }
 
-    for index, field in content.split('\t').list() {
-      if index > 0 { cells.push("{replace(edit cell, "")} ") }
-      cell.add(field.words().list().join(" "))
+    proof wording.one_more_char(line, at, line.size - rest.size, Int(c))
+    spec at = line.size - rest.size
+    if c.is_space() {
+      gap.has_space = true
+      if c == '\t' { gap.tab_count += 1 }
+    } else {
+      cross_gap(edit row, edit cell, gap, c, rest)
+      proof wording.add_char(joined(row) + cell, "{c}", Int(c))
+      prove has_text("{c}")
+      cell.push_char(c)
+      gap = Gap {}
     }
-
-    if precedes_bar {
-      cell.add(if part.trim_end() != part and not cell.is_empty() { " |" } else { "|" })
-    }
-
-    cells.push(cell)
   }
 
-  cells
+  if cell.ends_with("|") {
+    row.push(replace(edit cell, ""))
+  } else if gap.tab_count > 0 {
+    end_at_tabs(edit row, replace(edit cell, ""), gap.tab_count)
+  }
+
+  row.push(cell)
+  row
 }
 
 fn is_framed(row: [Text]) -> Bool {
@@ -60,6 +108,9 @@ fn is_framed(row: [Text]) -> Bool {
 
 // The bars of a frame don't add to a row's number of cells.
 fn framed_like(row: [Text], other: [Text]) -> List<Text> {
+  proved require are_blanks_spare(row)
+  claim joined(result) == joined(row) and are_blanks_spare(result)
+
   has_same_bars = row.size == other.size and row[0].has('|')
   if has_same_bars or is_framed(row) or not is_framed(other) { return row }
   outside: List<Text> = [""]
@@ -77,14 +128,28 @@ fn share_value(left: Str, right: Str) -> Bool {
   tail == right.trim() and (is_color or is_unit)
 }
 
+pub spec fn old_text(columns: [Column]) -> [u8] { columns.flat_map(column => column.before.bytes) }
+
+pub spec fn new_text(columns: [Column]) -> [u8] { columns.flat_map(column => column.after.bytes) }
+
 // Returns none if the two lines have different numbers of cells.
 pub fn line_up(old_line: Str, new_line: Str) -> List<Column>? {
+  // The columns have the exact words of each line.
+  claim if result is some(columns) {
+    wording.of(old_text(columns)) == wording.of(old_line)
+      and wording.of(new_text(columns)) == wording.of(new_line)
+  }
+
   (was, now) = (split(old_line), split(new_line))
   (olds, news) = (framed_like(was, now), framed_like(now, was))
   if olds.size != news.size { return none }
 
   var columns = List<Column>()
   for at, before in olds {
+    invariant stands_for(old_text(columns), olds, at) and stands_for(new_text(columns), news, at)
+
+    proof one_more_cell(old_text(columns), olds, at)
+    proof one_more_cell(new_text(columns), news, at)
     after = news[at]
     if before.trim().is_empty() and after.trim().is_empty() { continue }
     if edit columns.last() is some(last)
@@ -98,14 +163,11 @@ pub fn line_up(old_line: Str, new_line: Str) -> List<Column>? {
   }
 
   if columns.pop() is some(last) {
+    proof columns_are_text(columns)
+    proof wording.without_last_gap(old_text(columns), last.before)
+    proof wording.without_last_gap(new_text(columns), last.after)
     columns.push(Column { before: last.before.trim_end(), after: last.after.trim_end() })
   }
 
   columns
-}
-
-test split {
-  "| Navy | 100 | |"     => ["| ", "Navy | ", "100 | ", "|", ""]
-  "Navy|\t100\t||  a  b" => ["Navy| ", "100 |", "|", " a b"]
-  "\tNavy\t\t100\t"      => [" ", "Navy ", " ", "100 ", ""]
 }

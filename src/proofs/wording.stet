@@ -85,3 +85,45 @@ pub proof fn of_joined(words: [[u8]]) {
     around_gap(earlier.join(" "), ' ', words[words.size - 1])
   }
 }
+
+proof fn chars_with_same_start(a: [Int], b: [Int], more: [Int]) {
+  require collapsed(a) == collapsed(b)
+  claim collapsed(a + more) == collapsed(b + more)
+  decreases more.size
+
+  if more.size > 0 {
+    chars_with_same_start(a, b, more[..more.size - 1])
+    prove (a + more)[..(a + more).size - 1] == a + more[..more.size - 1]
+    prove (b + more)[..(b + more).size - 1] == b + more[..more.size - 1]
+  }
+}
+
+pub proof fn same_start(a: [u8], b: [u8], more: [u8]) {
+  require is_utf8(a), is_utf8(b), so_far(a) == so_far(b)
+  claim so_far(a + more) == so_far(b + more)
+
+  utf8_chars_join(a, more)
+  utf8_chars_join(b, more)
+  chars_with_same_start(utf8_chars(a), utf8_chars(b), utf8_chars(more))
+}
+
+proof fn with_last_gap(text: [u8], gap: [u8]) {
+  require is_utf8(text), every b in gap { b is ' ' | '\t' | '\n' | '\r' | 12 }
+  claim of(text + gap) == of(text)
+  decreases gap.size
+
+  if gap.size > 0 {
+    add_char(text, [gap[0]], Int(gap[0]))
+    with_last_gap(text + [gap[0]], gap[1..])
+    prove text + [gap[0]] + gap[1..] == text + gap
+  }
+}
+
+pub proof fn without_last_gap(start: [u8], end: Str) {
+  require is_utf8(start)
+  claim of(start + end.trim_end()) == of(start + end)
+
+  kept = end.trim_end()
+  with_last_gap(start + kept, end.bytes[kept.size..])
+  prove start + kept + end.bytes[kept.size..] == start + end
+}
