@@ -5,18 +5,36 @@ import ./cells
 import ./colors
 import ./labels
 import ./layout { Word }
-import ./tokens { Token }
+import ./tokens { Token, spelled }
+import ./wording
 
 pub type Kind = heading | item | row | paragraph
 
 // If the block has a label, that's its first token, along with the space after it.
-pub data Block {
-  kind: Kind,
-  line_number: Int,
-  indent: Size,
-  tokens: List<Token>,
-  divided_line: Text?,         // if it's one line with bars or tabs, that line without its label
-  cell_ends: List<Size> = [],  // positions in `tokens`, if it's to be compared cell by cell
+pub type Block {
+  pub readonly kind: Kind,
+  pub readonly line_number: Int,
+  pub readonly indent: Size,
+  pub readonly tokens: List<Token>,
+
+  // If it's one line with bars or tabs, that line without its label.
+  pub readonly divided_line: Text?,
+
+  // Positions in `tokens`, if it's to be compared cell by cell.
+  pub readonly cell_ends: List<Size> = [],
+}
+  claim wording.ends_between_words(spelled(label_of(@tokens)))
+  claim tokens.hides_no_digit(body_of(@tokens))
+  claim if @divided_line is some(line) { wording.of(line) == wording.of(spelled(body_of(@tokens))) }
+
+pub spec fn label_of(block: [Token]) -> [Token] {
+  if block.size > 0 and block[0].kind is :label { block[..1] } else { [] }
+}
+
+pub spec fn body_of(block: [Token]) -> [Token] { block[label_of(block).size..] }
+
+pub spec fn wording_of(blocks: [Block]) -> [Int] {
+  blocks.map(block => block.tokens).flat_map(block => tokens.wording_of(block))
 }
 
 const max_heading_words = 8
@@ -75,8 +93,14 @@ fn is_named_row(words: [Word]) -> Bool {
 }
 
 fn split_at_starts(words: [Word]) -> List<[Word]> {
+  claim result.flat_map(group => layout.wording_of(group)) == layout.wording_of(words)
+
   var groups = List<[Word]>(), start = 0
-  for end in 1..=words.size {
+  for end in 1..words.size + 1 {
+    invariant 0 <= start < end and if end > words.size { start == words.size }
+    invariant groups.flat_map(group => layout.wording_of(group))
+      == layout.wording_of(words[..start])
+
     if end == words.size or words[end].starts_block {
       groups.push(words[start..end])
       start = end
@@ -86,23 +110,64 @@ fn split_at_starts(words: [Word]) -> List<[Word]> {
   groups
 }
 
-fn texts(words: [Word]) -> List<Str> { words.map(word => word.text) }
+fn texts(words: [Word]) -> List<Str> {
+  claim wording.of_all(result) == layout.wording_of(words)
 
-fn divided_line(words: [Word], label_size: Size) -> Text? {
-  line = words[0].line
-  if not (line.has('|') or line.has('\t')) or unicode.words(line) != texts(words) { return none }
+  found = words.map(word => word.text)
+  proof flat_map_same(found, text => wording.of(text), words, word => wording.of(word.text))
+  found
+}
 
-  var gaps = "", rest = line
-  for word in words[..label_size] {
+fn divided_line(line: Str, label: [Str], body: [Str]) -> Text? {
+  claim if result is some(text) { wording.of(text) == wording.of_all(body) }
+
+  if not (line.has('|') or line.has('\t')) { return none }
+  var text = "", rest = line
+  for word in label {
     (gap, after_gap) = unicode.split_prefix_where(rest, c => c.is_space())
-    gaps.add(gap)
-    rest = after_gap[word.text.size..]
+    text.add(gap)
+    rest = try after_gap.strip_prefix(word)
   }
 
-  gaps + rest
+  text.add(rest)
+  if wording.split(text) == body { text } else { none }
+}
+
+// The first `size` words are the label.
+fn Block.new(words: [Word], size: Size, is_underlined: Bool) -> Block {
+  claim tokens.wording_of(result.tokens) == layout.wording_of(words)
+
+  first = words[0]
+  parts = texts(words)
+  (label, body) = (parts[..size], parts[size..])
+  proof wording.of_joined(label)
+  proof wording.of_joined(body)
+  proof wording.around_gap(label.join(" "), ' ', body.join(" "))
+  prove label + body == parts
+  prove wording.of_all(label) + wording.of_all(body) == layout.wording_of(words)
+
+  var all = List<Token>()
+  if size > 0 { all.push(Token { text: "{label.join(" ")} ", kind: :label }) }
+  found = tokens.tokenize(body.join(" "), first.is_in_table)
+  proof label_then_body(all, found)
+  Block {
+    kind: kind_of(parts, size, first.is_in_table, is_underlined),
+    line_number: first.line_number,
+    indent: first.indent,
+    tokens: all + found,
+    divided_line: divided_line(first.line, label, body),
+  }
+}
+
+proof fn label_then_body(label: [Token], body: [Token]) {
+  require label == label_of(label), tokens.hides_no_digit(body)
+  claim label_of(label + body) == label and body_of(label + body) == body
+  claim spelled(label + body) == spelled(label) + spelled(body)
 }
 
 pub fn group(words: [Word]) -> List<Block> {
+  claim wording_of(result) == layout.wording_of(words)
+
   groups = split_at_starts(words)
   var styles = Map<Text, Int>()
   for members in groups {
@@ -111,27 +176,16 @@ pub fn group(words: [Word]) -> List<Block> {
 
   var blocks = List<Block>()
   for at, members in groups {
+    invariant wording_of(blocks) == groups[..at].flat_map(each => layout.wording_of(each))
+
     first = members[0]
-    parts = texts(members)
     is_unlabeled = is_lone_decimal(first.text, styles) or is_named_row(members)
-    size = if is_unlabeled { 0 } else { labels.size(parts) }
+    size = if is_unlabeled { 0 } else { labels.size(texts(members)) }
     is_underlined = groups.get(at + 1) is some(next)
       and next[0].line_number == first.line_number + 1
       and layout.is_rule(texts(next))
 
-    var all = List<Token>()
-    if size > 0 {
-      all.push(Token { text: "{parts[..size].join(" ")} ", kind: :label })
-    }
-
-    all.append(tokens.tokenize(parts[size..].join(" "), first.is_in_table))
-    blocks.push(Block {
-      kind: kind_of(parts, size, first.is_in_table, is_underlined),
-      line_number: first.line_number,
-      indent: first.indent,
-      tokens: all,
-      divided_line: divided_line(members, size),
-    })
+    blocks.push(Block(members, size, is_underlined))
   }
 
   blocks
@@ -142,34 +196,64 @@ pub fn read(text: Str) -> List<Block> { group(layout.read_words(text)) }
 // Reads the tokens again, with no need to guess at the cells: "12 ⇥ 050" is two numbers, and a cell
 // that holds "1 200" is one.
 fn Block.cut_into(edit self, row: [Text]) {
+  proved require wording.of(cells.joined(row)) == tokens.wording_of(body_of(@tokens))
+  claim tokens.wording_of(@tokens) == tokens.wording_of(old @tokens)
+
+  spec label = label_of(@tokens)
+  prove label + body_of(@tokens) == @tokens
+  proof label_then_body(label, body_of(@tokens))
+  proof wording.after_gap(spelled(label), spelled(body_of(@tokens)))
+  proof wording.after_gap(spelled(label), cells.joined(row))
+
+  found = tokens.tokenize_cells(row)
+  body = found.flat_map(cell => cell)
+  proof cells_spell_row(found, row)
+  proof label_then_body(label, body)
   @tokens.truncate(label_size(@tokens))
-  @cell_ends.clear()
-  for cell in tokens.tokenize_cells(row) {
-    @tokens.append(cell)
-    @cell_ends.push(@tokens.size)
-  }
+  var end = @tokens.size
+  @cell_ends = found.map(cell => {
+    end += cell.size
+    Size(end)
+  })
+
+  @tokens.append(body)
+}
+
+proof fn cells_spell_row(found: [[Token]], row: [[u8]]) {
+  require found.size == row.size
+  require every at, cell in found { spelled(cell) == row[at] and tokens.hides_no_digit(cell) }
+
+  spec body = found.flat_map(cell => cell)
+  claim spelled(body) == cells.joined(row) and tokens.hides_no_digit(body)
+
+  if row.size > 0 { cells_spell_row(found[..row.size - 1], row[..row.size - 1]) }
 }
 
 // For a row that has no partner with as many cells. It's compared word by word, but its values
 // still end where its cells do.
 pub fn Block.read_own_cells(edit self) {
+  claim tokens.wording_of(@tokens) == tokens.wording_of(old @tokens)
+
   if @kind is not :row { return }
   line = @divided_line else return
   columns = cells.line_up(line, line) else panic("a row has as many cells as itself")
-  @cut_into(columns.map(column => column.before))
+  @cut_into(cells.old_cells(columns))
   @cell_ends.clear()
 }
 
 // If two versions of a row have the same number of cells, has them compared cell by cell.
 pub fn line_up_cells(edit before: Block, edit after: Block) {
+  claim tokens.wording_of(before.tokens) == tokens.wording_of(old before.tokens)
+  claim tokens.wording_of(after.tokens) == tokens.wording_of(old after.tokens)
+
   if before.kind is not :row and after.kind is not :row { return }
   old_line = before.divided_line else return
   new_line = after.divided_line else return
   if old_line == new_line { return }
 
   if cells.line_up(old_line, new_line) is some(columns) {
-    before.cut_into(columns.map(column => column.before))
-    after.cut_into(columns.map(column => column.after))
+    before.cut_into(cells.old_cells(columns))
+    after.cut_into(cells.new_cells(columns))
   } else if before.text() != after.text() {
     before.read_own_cells()
     after.read_own_cells()

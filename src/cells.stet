@@ -132,6 +132,22 @@ pub spec fn old_text(columns: [Column]) -> [u8] { columns.flat_map(column => col
 
 pub spec fn new_text(columns: [Column]) -> [u8] { columns.flat_map(column => column.after.bytes) }
 
+pub fn old_cells(columns: [Column]) -> List<Text> {
+  claim joined(result) == old_text(columns)
+
+  row = columns.map(column => column.before)
+  proof flat_map_same(row, cell => cell.bytes, columns, column => column.before.bytes)
+  row
+}
+
+pub fn new_cells(columns: [Column]) -> List<Text> {
+  claim joined(result) == new_text(columns)
+
+  row = columns.map(column => column.after)
+  proof flat_map_same(row, cell => cell.bytes, columns, column => column.after.bytes)
+  row
+}
+
 // Returns none if the two lines have different numbers of cells.
 pub fn line_up(old_line: Str, new_line: Str) -> List<Column>? {
   // The columns have the exact words of each line.

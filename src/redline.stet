@@ -7,6 +7,7 @@ import ./pairs { Pairs }
 import ./pieces { Piece }
 import ./rewrapping
 import ./tokens { Token }
+import ./wording
 
 const opening_tokens = 12
 const max_indent = 16
@@ -141,12 +142,10 @@ fn merge(before: [Block], after: [Block], pairs: Pairs, moves: Map<Size, Int>) -
   entries
 }
 
-pub fn compare(old_text: Str, new_text: Str) -> List<Entry> {
-  new_words = layout.read_words(new_text)
-  var before = blocks.group(rewrapping.follow(layout.read_words(old_text), new_words))
-  var after = blocks.group(new_words)
-  found = pairing.pair(before, after)
-  for i, partner in found.pairs.of_old {
+fn read_cells(edit before: List<Block>, edit after: List<Block>, pairs: Pairs) {
+  claim have_same_words(before, old before) and have_same_words(after, old after)
+
+  for i, partner in pairs.of_old {
     if partner is some(j) {
       blocks.line_up_cells(edit before[i], edit after[j])
     } else {
@@ -154,9 +153,32 @@ pub fn compare(old_text: Str, new_text: Str) -> List<Entry> {
     }
   }
 
-  for j, partner in found.pairs.of_new {
+  for j, partner in pairs.of_new {
     if partner is none { after[j].read_own_cells() }
   }
+}
 
+spec fn have_same_words(these: [Block], those: [Block]) -> Bool {
+  claim if result { blocks.wording_of(these) == blocks.wording_of(those) }
+
+  these.size == those.size and every at, block in these {
+    tokens.wording_of(block.tokens) == tokens.wording_of(those[at].tokens)
+  }
+}
+
+spec fn wording_in(entries: [Entry], version: Version) -> [Int] {
+  blocks_in(entries, version).flat_map(block => tokens.wording_of(block))
+}
+
+pub fn compare(old_text: Str, new_text: Str) -> List<Entry> {
+  // The entries have the exact words of each text, apart from a byte order mark.
+  claim wording_in(result, :before) == wording.of(old_text.trim_prefix("\u{feff}"))
+  claim wording_in(result, :after) == wording.of(new_text.trim_prefix("\u{feff}"))
+
+  new_words = layout.read_words(new_text)
+  var before = blocks.group(rewrapping.follow(layout.read_words(old_text), new_words))
+  var after = blocks.group(new_words)
+  found = pairing.pair(before, after)
+  read_cells(edit before, edit after, found.pairs)
   merge(before, after, found.pairs, number_moves(found.is_moved))
 }

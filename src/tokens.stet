@@ -4,6 +4,7 @@ import ./atoms
 import ./colors
 import ./cuts
 import ./measurements { Measurement }
+import ./wording
 
 // A :label is a list item's number or bullet. A :quantity has a unit. A :number has none, and may
 // be a code such as "PO-4471".
@@ -20,6 +21,8 @@ pub table Kind | is_value: Bool {
 pub data Token { text: Text, kind: Kind }
 
 pub spec fn spelled(tokens: [Token]) -> [u8] { tokens.flat_map(token => token.text.bytes) }
+
+pub spec fn wording_of(tokens: [Token]) -> [Int] { wording.of(spelled(tokens)) }
 
 // Whether no token ends inside a word, a number or a code, or between a number and its unit.
 pub spec fn is_safely_cut(tokens: [Token]) -> Bool {

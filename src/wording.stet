@@ -32,6 +32,8 @@ pub spec fn so_far(text: [u8]) -> [Int] {
 // order, exactly if this is the same for both.
 pub spec fn of(text: [u8]) -> [Int] { ended(so_far(text)) }
 
+pub spec fn ends_between_words(text: [u8]) -> Bool { is_utf8(text) and so_far(text) == of(text) }
+
 pub spec fn of_all(texts: [[u8]]) -> [Int] { texts.flat_map(text => of(text)) }
 
 pub fn split(text: Str) -> List<Str> {
