@@ -20,9 +20,21 @@ pub type Block {
   // If it's one line with bars or tabs, that line without its label.
   pub readonly divided_line: Text?,
 
-  // Positions in `tokens`, if it's to be compared cell by cell.
-  pub readonly cell_ends: List<Size> = [],
+  // The tokens after the label, if they've been read cell by cell.
+  pub readonly cells: List<List<Token>> = [],
+
+  // Whether each cell is to be compared with the one that the block's partner has in its place.
+  pub readonly is_lined_up: Bool = false,
 }
+  // No token ends inside a number or a code, or before a unit that's in the same cell.
+  claim if @cells.is_empty() {
+    tokens.is_safely_cut(body_of(@tokens))
+  } else {
+    every cell in @cells { tokens.is_safely_cut(cell) }
+  }
+  claim if @is_lined_up or not @cells.is_empty() {
+    @divided_line is not none and @cells.flat_map(cell => cell) == body_of(@tokens)
+  }
   claim wording.ends_between_words(spelled(label_of(@tokens)))
   claim tokens.hides_no_digit(body_of(@tokens))
   claim if @divided_line is some(line) { wording.of(line) == wording.of(spelled(body_of(@tokens))) }
@@ -44,7 +56,9 @@ pub fn label_size(tokens: [Token]) -> Size {
   if tokens.first() is some(first) and first.kind is :label { 1 } else { 0 }
 }
 
-pub fn Block.label(self) -> Text { tokens.join(@tokens[..label_size(@tokens)]) }
+pub fn Block.label_tokens(self) -> [Token] { @tokens[..label_size(@tokens)] }
+
+pub fn Block.label(self) -> Text { tokens.join(@label_tokens()) }
 
 pub fn Block.body(self) -> [Token] { @tokens[label_size(@tokens)..] }
 
@@ -195,8 +209,10 @@ pub fn read(text: Str) -> List<Block> { group(layout.read_words(text)) }
 
 // Reads the tokens again, with no need to guess at the cells: "12 ⇥ 050" is two numbers, and a cell
 // that holds "1 200" is one.
-fn Block.cut_into(edit self, row: [Text]) {
+fn Block.cut_into(edit self, row: [Text], is_lined_up: Bool) {
+  proved require @divided_line is not none
   proved require wording.of(cells.joined(row)) == tokens.wording_of(body_of(@tokens))
+  claim has_cells(self, row) and @is_lined_up == is_lined_up
   claim tokens.wording_of(@tokens) == tokens.wording_of(old @tokens)
 
   spec label = label_of(@tokens)
@@ -210,13 +226,13 @@ fn Block.cut_into(edit self, row: [Text]) {
   proof cells_spell_row(found, row)
   proof label_then_body(label, body)
   @tokens.truncate(label_size(@tokens))
-  var end = @tokens.size
-  @cell_ends = found.map(cell => {
-    end += cell.size
-    Size(end)
-  })
-
   @tokens.append(body)
+  @cells = found
+  @is_lined_up = is_lined_up
+}
+
+spec fn has_cells(block: Block, row: [Text]) -> Bool {
+  block.cells.size == row.size and every at, cell in block.cells { spelled(cell) == row[at].bytes }
 }
 
 proof fn cells_spell_row(found: [[Token]], row: [[u8]]) {
@@ -237,14 +253,23 @@ pub fn Block.read_own_cells(edit self) {
   if @kind is not :row { return }
   line = @divided_line else return
   columns = cells.line_up(line, line) else panic("a row has as many cells as itself")
-  @cut_into(cells.old_cells(columns))
-  @cell_ends.clear()
+  @cut_into(cells.old_cells(columns), is_lined_up: false)
 }
 
 // If two versions of a row have the same number of cells, has them compared cell by cell.
 pub fn line_up_cells(edit before: Block, edit after: Block) {
   claim tokens.wording_of(before.tokens) == tokens.wording_of(old before.tokens)
   claim tokens.wording_of(after.tokens) == tokens.wording_of(old after.tokens)
+  claim if (old before.kind is :row or old after.kind is :row)
+      and old before.divided_line is some(was)
+      and old after.divided_line is some(now)
+      and was != now
+      and cells.line_up(was, now) is some(columns) {
+    before.is_lined_up
+      and has_cells(before, cells.old_cells(columns))
+      and after.is_lined_up
+      and has_cells(after, cells.new_cells(columns))
+  }
 
   if before.kind is not :row and after.kind is not :row { return }
   old_line = before.divided_line else return
@@ -252,8 +277,8 @@ pub fn line_up_cells(edit before: Block, edit after: Block) {
   if old_line == new_line { return }
 
   if cells.line_up(old_line, new_line) is some(columns) {
-    before.cut_into(cells.old_cells(columns))
-    after.cut_into(cells.new_cells(columns))
+    before.cut_into(cells.old_cells(columns), is_lined_up: true)
+    after.cut_into(cells.new_cells(columns), is_lined_up: true)
   } else if before.text() != after.text() {
     before.read_own_cells()
     after.read_own_cells()

@@ -110,6 +110,7 @@ fn is_framed(row: [Text]) -> Bool {
 fn framed_like(row: [Text], other: [Text]) -> List<Text> {
   proved require are_blanks_spare(row)
   claim joined(result) == joined(row) and are_blanks_spare(result)
+  claim if is_framed(row) == is_framed(other) { result == row }
 
   has_same_bars = row.size == other.size and row[0].has('|')
   if has_same_bars or is_framed(row) or not is_framed(other) { return row }
@@ -119,6 +120,9 @@ fn framed_like(row: [Text], other: [Text]) -> List<Text> {
 
 // Whether a tab has cut one value in two, as in "52 ⇥ cm", "USD ⇥ 4" or "Pantone ⇥ 186 C".
 fn share_value(left: Str, right: Str) -> Bool {
+  claim if left.has('|') { not result }
+
+  if left.has('|') { return false }
   (head, tail) = tokens.across(left.trim(), right.trim()) else return false
   if has_numeral(tail) { return not has_numeral(head) and not head.has(' ') }
 
@@ -148,6 +152,75 @@ pub fn new_cells(columns: [Column]) -> List<Text> {
   row
 }
 
+// Each old cell with the new one in its place, unless both are blank.
+spec fn by_place(olds: [Text], news: [Text], count: Int) -> [Column] {
+  decreases count
+
+  if not (0 < count <= min(olds.size, news.size)) { return [] }
+  (before, after) = (olds[count - 1], news[count - 1])
+  earlier = by_place(olds, news, count - 1)
+  if has_text(before) or has_text(after) { earlier + [Column { before, after }] } else { earlier }
+}
+
+fn pair_by_place(olds: [Text], news: [Text]) -> List<Column> {
+  require olds.size == news.size
+  proved require are_blanks_spare(olds) and are_blanks_spare(news)
+  claim result == by_place(olds, news, olds.size)
+  claim stands_for(old_text(result), olds, olds.size)
+  claim stands_for(new_text(result), news, news.size)
+
+  var columns = List<Column>()
+  for at, before in olds {
+    invariant columns == by_place(olds, news, at)
+    invariant stands_for(old_text(columns), olds, at) and stands_for(new_text(columns), news, at)
+
+    proof one_more_cell(old_text(columns), olds, at)
+    proof one_more_cell(new_text(columns), news, at)
+    after = news[at]
+    prove before.trim().is_empty() != has_text(before)
+    prove after.trim().is_empty() != has_text(after)
+    if before.trim().is_empty() and after.trim().is_empty() { continue }
+    columns.push(Column { before, after })
+  }
+
+  columns
+}
+
+fn are_one_value(left: Column, right: Column) -> Bool {
+  share_value(left.before, right.before) and share_value(left.after, right.after)
+}
+
+fn join_split_values(columns: [Column]) -> List<Column> {
+  claim old_text(result) == old_text(columns) and new_text(result) == new_text(columns)
+  spec are_apart = every at in 1..columns.size {
+    are_one_value(columns[at - 1], columns[at]) returns false
+  }
+
+  claim if are_apart { result == columns }
+
+  var whole = List<Column>()
+  for at, column in columns {
+    invariant old_text(whole) == old_text(columns[..at])
+    invariant new_text(whole) == new_text(columns[..at])
+    invariant if are_apart { whole == columns[..at] }
+
+    if edit whole.last() is some(last) and are_one_value(last, column) {
+      last.before.add(column.before)
+      last.after.add(column.after)
+    } else {
+      whole.push(column)
+    }
+  }
+
+  whole
+}
+
+spec fn trimmed_at_end(columns: [Column]) -> [Column] {
+  last = columns.last() else return []
+  columns[..columns.size - 1]
+    + [Column { before: last.before.trim_end(), after: last.after.trim_end() }]
+}
+
 // Returns none if the two lines have different numbers of cells.
 pub fn line_up(old_line: Str, new_line: Str) -> List<Column>? {
   // The columns have the exact words of each line.
@@ -156,28 +229,21 @@ pub fn line_up(old_line: Str, new_line: Str) -> List<Column>? {
       and wording.of(new_text(columns)) == wording.of(new_line)
   }
 
+  // Each cell is beside the one in its own place, unless a tab has cut a value in two.
+  spec old_row = split(old_line)
+  spec new_row = split(new_line)
+  spec places = by_place(old_row, new_row, old_row.size)
+  claim if old_row.size == new_row.size
+      and is_framed(old_row) == is_framed(new_row)
+      and (every at in 1..places.size { are_one_value(places[at - 1], places[at]) returns false }) {
+    result is some(columns) and columns == trimmed_at_end(places)
+  }
+
   (was, now) = (split(old_line), split(new_line))
   (olds, news) = (framed_like(was, now), framed_like(now, was))
   if olds.size != news.size { return none }
 
-  var columns = List<Column>()
-  for at, before in olds {
-    invariant stands_for(old_text(columns), olds, at) and stands_for(new_text(columns), news, at)
-
-    proof one_more_cell(old_text(columns), olds, at)
-    proof one_more_cell(new_text(columns), news, at)
-    after = news[at]
-    if before.trim().is_empty() and after.trim().is_empty() { continue }
-    if edit columns.last() is some(last)
-        and share_value(last.before, before)
-        and share_value(last.after, after) {
-      last.before.add(before)
-      last.after.add(after)
-    } else {
-      columns.push(Column { before, after })
-    }
-  }
-
+  var columns = join_split_values(pair_by_place(olds, news))
   if columns.pop() is some(last) {
     proof columns_are_text(columns)
     proof wording.without_last_gap(old_text(columns), last.before)

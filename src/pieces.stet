@@ -1,7 +1,7 @@
 // Compares the words of two paired blocks.
 import diff
-import ./blocks { label_size }
-import ./tokens { Token }
+import ./blocks { Block, body_of, label_of, label_size }
+import ./tokens { Token, spelled }
 
 // A stretch of a block, as each version has it. Whether it changed is worked out from the two, so a
 // difference can't go unmarked.
@@ -9,13 +9,20 @@ pub data Piece { before: List<Token>, after: List<Token> }
 
 pub type Change = kept | renumbered | edited
 
+spec fn is_unmarked(piece: Piece) -> Bool {
+  spelled(piece.before) == spelled(piece.after)
+    or (piece.before == label_of(piece.before) and piece.after == label_of(piece.after))
+}
+
 pub fn Piece.change(self) -> Change {
   // Only text that's the same is kept, and only a label can be passed off as renumbering.
-  claim (result is :kept) == (tokens.spelled(@before) == tokens.spelled(@after))
+  claim (result is :kept) == (spelled(@before) == spelled(@after))
   claim if result is :renumbered {
     (every token in @before { token.kind is :label })
       and (every token in @after { token.kind is :label })
   }
+
+  claim (result is not :edited) == is_unmarked(self)
 
   if tokens.join(@before) == tokens.join(@after) { return :kept }
   are_labels = @before.size == label_size(@before) and @after.size == label_size(@after)
@@ -33,7 +40,7 @@ pub fn shape(token: Token) -> Str {
 fn comparable_positions(block: [Token]) -> List<Size> {
   var positions = List<Size>()
   for at, token in block {
-    if token.kind is not :space | :label { positions.push(at) }
+    if token.kind is not :space { positions.push(at) }
   }
 
   positions
@@ -90,12 +97,12 @@ fn both_have_text(start: Cut, end: Cut) -> Bool {
 
 fn are_spaces(a: Token, b: Token) -> Bool { a.kind is :space and b.kind is :space }
 
-// Returns cuts, in order, that set the labels and each change apart from the text around them.
+// Returns cuts, in order, that set each change apart from the text around it.
 fn find_cuts(before: [Token], after: [Token]) -> List<Cut> {
   matches = find_matches(before, after)
   end = Cut { before: before.size, after: after.size }
-  var from = Cut { before: label_size(before), after: label_size(after) }
-  var cuts: List<Cut> = [from], previous_end = from
+  var from = Cut { before: 0, after: 0 }
+  var cuts = List<Cut>(), previous_end = from
 
   for at, found in matches {
     past = Cut { before: found.before + 1, after: found.after + 1 }
@@ -113,43 +120,33 @@ fn find_cuts(before: [Token], after: [Token]) -> List<Cut> {
   cuts
 }
 
-// Like `find_cuts`, but compares each cell with just the one in its place.
-fn find_cuts_by_cell(
-  before: [Token],
-  after: [Token],
-  old_ends: [Size],
-  new_ends: [Size],
-) -> List<Cut> {
-  require old_ends.size == new_ends.size
-
-  if old_ends.is_empty() { return find_cuts(before, after) }
-  var cuts = List<Cut>(), start = Cut { before: 0, after: 0 }
-  for at in 0..old_ends.size {
-    end = Cut { before: old_ends[at], after: new_ends[at] }
-    for cut in find_cuts(before[start.before..end.before], after[start.after..end.after]) {
-      cuts.push(Cut { before: start.before + cut.before, after: start.after + cut.after })
-    }
-
-    start = end
-  }
-
-  cuts
+// Whether every token of each version is in a piece, whole, once and in order.
+pub spec fn cover(parts: [Piece], before: [Token], after: [Token]) -> Bool {
+  parts.flat_map(piece => piece.before) == before and parts.flat_map(piece => piece.after) == after
 }
 
-// Cuts two blocks into pieces that correspond. For rows whose cells line up, `old_ends` and
-// `new_ends` say where each cell ends.
-pub fn compare(
-  before: [Token],
-  after: [Token],
-  old_ends: [Size] = [],
-  new_ends: [Size] = [],
-) -> List<Piece> {
-  // Every token of each block is in a piece, whole, once and in order.
-  claim result.flat_map(piece => piece.before) == before
-  claim result.flat_map(piece => piece.after) == after
+// Whether the pieces compare just these two stretches, and find no change if their text is the
+// same.
+pub spec fn are_comparison(parts: [Piece], before: [Token], after: [Token]) -> Bool {
+  cover(parts, before, after)
+    and if spelled(before) == spelled(after) {
+      every piece in parts { spelled(piece.before) == spelled(piece.after) }
+    }
+}
+
+fn uncut(before: [Token], after: [Token]) -> List<Piece> {
+  if before.is_empty() and after.is_empty() { [] } else { [Piece { before, after }] }
+}
+
+// Compares two cells, or two blocks without their labels.
+fn compare_text(before: [Token], after: [Token]) -> List<Piece> {
+  claim are_comparison(result, before, after)
+
+  // The same text can be cut into other tokens, as when "Color:" is taken out of the cell before.
+  if tokens.join(before) == tokens.join(after) { return uncut(before, after) }
 
   var pieces = List<Piece>(), from = Cut { before: 0, after: 0 }
-  for to in find_cuts_by_cell(before, after, old_ends, new_ends) {
+  for to in find_cuts(before, after) {
     invariant pieces.flat_map(piece => piece.before) == before[..from.before]
     invariant pieces.flat_map(piece => piece.after) == after[..from.after]
 
@@ -167,4 +164,57 @@ pub fn compare(
   }
 
   pieces
+}
+
+// Whether the pieces are a comparison of the first cells, then one of the second cells, and so on.
+spec fn are_cell_by_cell(parts: [Piece], olds: [[Token]], news: [[Token]]) -> Bool {
+  decreases olds.size
+
+  if olds.size != news.size { return false }
+  if olds.size == 0 { return parts.size == 0 }
+  last = olds.size - 1
+  any count in 0..=parts.size {
+    are_cell_by_cell(parts[..count], olds[..last], news[..last])
+      and are_comparison(parts[count..], olds[last], news[last])
+  }
+}
+
+fn compare_cells(olds: [List<Token>], news: [List<Token>]) -> List<Piece> {
+  require olds.size == news.size
+  claim are_cell_by_cell(result, olds, news)
+  claim cover(result, olds.flat_map(cell => cell), news.flat_map(cell => cell))
+
+  var pieces = List<Piece>()
+  for at, before in olds {
+    invariant are_cell_by_cell(pieces, olds[..at], news[..at])
+    invariant cover(pieces, olds[..at].flat_map(cell => cell), news[..at].flat_map(cell => cell))
+
+    spec earlier = pieces
+    pieces.append(compare_text(before, news[at]))
+    prove pieces[..earlier.size] == earlier
+    prove are_comparison(pieces[earlier.size..], before, news[at])
+  }
+
+  pieces
+}
+
+// Cuts two blocks into pieces that correspond. If either has a label, the labels come first.
+pub fn compare(before: Block, after: Block) -> List<Piece> {
+  claim cover(result, before.tokens, after.tokens)
+
+  spec label_count = max(label_of(before.tokens).size, label_of(after.tokens).size)
+  claim if before.is_lined_up and after.is_lined_up {
+    label_count <= result.size
+      and are_cell_by_cell(result[label_count..], before.cells, after.cells)
+  }
+
+  labels = uncut(before.label_tokens(), after.label_tokens())
+  rest = if before.is_lined_up and after.is_lined_up {
+    compare_cells(before.cells, after.cells)
+  } else {
+    compare_text(before.body(), after.body())
+  }
+
+  prove (labels + rest)[label_count..] == rest
+  labels + rest
 }

@@ -1,8 +1,6 @@
-fn tokens_of(text: Str) -> List<Token> { blocks.read(text)[0].tokens }
-
 // Shows an edit as <old|new>, and a renumbering as (old|new).
 fn marked(before: Str, after: Str) -> Text {
-  shown = compare(tokens_of(before), tokens_of(after)).map(piece => {
+  shown = compare(blocks.read(before)[0], blocks.read(after)[0]).map(piece => {
     (was, now) = (tokens.join(piece.before), tokens.join(piece.after))
     match piece.change() {
       :kept => now
@@ -38,7 +36,7 @@ test "a rewritten phrase is one change" {
 }
 
 test "the pieces spell both blocks" (before: List<Token>, after: List<Token>) {
-  found = compare(before, after)
+  found = compare_text(before, after)
   expect found.flat_map(piece => piece.before) == before
   expect found.flat_map(piece => piece.after) == after
 }

@@ -71,10 +71,6 @@ fn entry(role: Role, block: Block, take parts: List<Piece>) -> Entry {
   }
 }
 
-fn compare_blocks(before: Block, after: Block) -> List<Piece> {
-  pieces.compare(before.tokens, after.tokens, before.cell_ends, after.cell_ends)
-}
-
 // Numbers the moves from 1, by their old blocks.
 fn number_moves(is_moved: [Bool]) -> Map<Size, Int> {
   var numbers = Map<Size, Int>()
@@ -122,18 +118,18 @@ fn merge(before: [Block], after: [Block], pairs: Pairs, moves: Map<Size, Int>) -
       entries.push(entry(:deleted, before[i], [Piece { before: before[i].tokens, after: [] }]))
       i += 1
     } else if moves.get(i) is some(number) and pairs.of_old[i] is some(partner) {
-      parts = compare_blocks(before[i], after[partner])
+      parts = pieces.compare(before[i], after[partner])
       entries.push(entry(:moved_away(number), before[i], parts))
       i += 1
     } else if pairs.of_new[j] is none {
       entries.push(entry(:inserted, after[j], [Piece { before: [], after: after[j].tokens }]))
       j += 1
     } else if pairs.of_new[j] is some(partner) and moves.get(partner) is some(number) {
-      parts = compare_blocks(before[partner], after[j])
+      parts = pieces.compare(before[partner], after[j])
       entries.push(entry(:moved_here(number), after[j], parts))
       j += 1
     } else {
-      entries.push(entry(:stayed, after[j], compare_blocks(before[i], after[j])))
+      entries.push(entry(:stayed, after[j], pieces.compare(before[i], after[j])))
       i += 1
       j += 1
     }

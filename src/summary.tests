@@ -313,6 +313,11 @@ test "values end where cells do in a row that's added, deleted or gains a cell" 
   expect listed(row, style.row(["Navy", "1 300", "12", "050", "late"])) == ["1 200>1 300"]
 }
 
+test "a cell that stayed the same isn't listed when the cell before it stops naming a color" {
+  cell = each("TAN", "DKNVY2 - 500 pcs", "A1 / B2", "RED, TAN, 402")
+  expect listed("| Color: | {cell} | 2 |", "| Trim: | {cell} | 3 |") == ["2>3"]
+}
+
 test "the first value in a row of grading steps isn't an item's number" {
   expect listed("Step\t2\t2\t", "Step\t3\t\t2") == ["2>3", "-2", "+2"]
   expect listed("Step\t2\tSew", "Step\t3\tSew").is_empty()
