@@ -37,7 +37,11 @@ pub type Block {
   }
   claim wording.ends_between_words(spelled(label_of(@tokens)))
   claim tokens.hides_no_digit(body_of(@tokens))
-  claim if @divided_line is some(line) { wording.of(line) == wording.of(spelled(body_of(@tokens))) }
+  claim if @divided_line is some(line) {
+    wording.of(line) == tokens.wording_of(body_of(@tokens))
+  } else {
+    wording.is_single_spaced(spelled(body_of(@tokens)))
+  }
 
 pub spec fn label_of(block: [Token]) -> [Token] {
   if block.size > 0 and block[0].kind is :label { block[..1] } else { [] }
@@ -108,6 +112,9 @@ fn is_named_row(words: [Word]) -> Bool {
 
 fn split_at_starts(words: [Word]) -> List<[Word]> {
   claim result.flat_map(group => layout.wording_of(group)) == layout.wording_of(words)
+  claim if layout.are_bare(words) {
+    every group in result { layout.are_bare(group) }
+  }
 
   var groups = List<[Word]>(), start = 0
   for end in 1..words.size + 1 {
@@ -149,6 +156,8 @@ fn divided_line(line: Str, label: [Str], body: [Str]) -> Text? {
 
 // The first `size` words are the label.
 fn Block.new(words: [Word], size: Size, is_underlined: Bool) -> Block {
+  require size < words.size
+  proved require layout.are_bare(words)
   claim tokens.wording_of(result.tokens) == layout.wording_of(words)
 
   first = words[0]
@@ -156,6 +165,7 @@ fn Block.new(words: [Word], size: Size, is_underlined: Bool) -> Block {
   (label, body) = (parts[..size], parts[size..])
   proof wording.of_joined(label)
   proof wording.of_joined(body)
+  proof wording.joined_is_single_spaced(body)
   proof wording.around_gap(label.join(" "), ' ', body.join(" "))
   prove label + body == parts
   prove wording.of_all(label) + wording.of_all(body) == layout.wording_of(words)
@@ -180,6 +190,7 @@ proof fn label_then_body(label: [Token], body: [Token]) {
 }
 
 pub fn group(words: [Word]) -> List<Block> {
+  proved require layout.are_bare(words)
   claim wording_of(result) == layout.wording_of(words)
 
   groups = split_at_starts(words)

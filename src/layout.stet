@@ -68,6 +68,7 @@ fn is_sparse_row(text: Str, words: [Str], above: read Line?) -> Bool {
 
 fn read_line(number: Int, text: Str, above: read Line?) -> Line {
   claim wording.of_all(result.words) == wording.of(text)
+  claim has_bare_words(result)
 
   (margin, content) = unicode.split_prefix_where(text, c => c.is_space())
   words = wording.split(text)
@@ -201,9 +202,19 @@ spec fn wording_of_lines(lines: [Line]) -> [Int] {
   lines.flat_map(line => wording.of_all(line.words))
 }
 
+// Whether no word holds any of the white space that it was laid out with.
+pub spec fn are_bare(words: [Word]) -> Bool {
+  every word in words { wording.is_single_spaced(word.text) }
+}
+
+spec fn has_bare_words(line: Line) -> Bool {
+  every word in line.words { wording.is_single_spaced(word) }
+}
+
 // A line ends with LF, CR LF or CR.
 fn read_lines(text: Str) -> List<Line> {
   claim wording_of_lines(result) == wording.of(text)
+  claim every line in result { has_bare_words(line) }
 
   var lines = List<Line>()
   proof wording.of_parts(text, '\n')
@@ -241,6 +252,7 @@ proof fn blank_lines_have_no_words(lines: [Line]) {
 // Returns every word of the text, in order. A byte order mark isn't part of the first.
 pub fn read_words(text: Str) -> List<Word> {
   claim wording_of(result) == wording.of(text.trim_prefix("\u{feff}"))
+  claim are_bare(result)
 
   lines = read_lines(text.trim_prefix("\u{feff}"))
   usual_width = wrap_width(lines)

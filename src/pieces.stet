@@ -2,6 +2,7 @@
 import diff
 import ./blocks { Block, body_of, label_of, label_size }
 import ./tokens { Token, spelled }
+import ./wording
 
 // A stretch of a block, as each version has it. Whether it changed is worked out from the two, so a
 // difference can't go unmarked.
@@ -202,10 +203,24 @@ fn compare_cells(olds: [List<Token>], news: [List<Token>]) -> List<Piece> {
 pub fn compare(before: Block, after: Block) -> List<Piece> {
   claim cover(result, before.tokens, after.tokens)
 
+  // However they're wrapped and numbered, the same words get no marks, unless they're in cells.
+  spec old_text = spelled(body_of(before.tokens))
+  spec new_text = spelled(body_of(after.tokens))
+  spec is_same_prose = before.divided_line is none
+    and after.divided_line is none
+    and wording.of(old_text) == wording.of(new_text)
+  claim if is_same_prose {
+    every piece in result { is_unmarked(piece) }
+  }
+
   spec label_count = max(label_of(before.tokens).size, label_of(after.tokens).size)
   claim if before.is_lined_up and after.is_lined_up {
     label_count <= result.size
       and are_cell_by_cell(result[label_count..], before.cells, after.cells)
+  }
+
+  prove if is_same_prose { old_text == new_text } by {
+    wording.same_words_same_text(old_text, new_text)
   }
 
   labels = uncut(before.label_tokens(), after.label_tokens())

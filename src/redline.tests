@@ -40,6 +40,62 @@ test "however the same words are laid out, nothing is marked" (parts: List<Part>
 
 expect edits("mm|\n##\n2.1\n|", "\tmm|\n## 2.1 |").is_empty()
 
+const operations: List<Text> = [
+  "Sew the side seams at 12 SPI.",
+  "Turn the hem up by 2 cm, and press it.",
+  "Turn the hem up by 3 cm, and press it.",
+  "24 pcs go in each carton.",
+  "Use NVY/WHT tape. Trim its ends.",
+]
+
+type Operation = Int where 0 <= it < 5
+type Operations = List<Operation> where 2 <= it.size <= 8
+type FirstNumber = Int where 1 <= it <= 18
+type WordsPerLine = Int where 1 <= it <= 12
+type Numbering = dotted | enclosed | nested | lettered | step | bullet
+
+fn Numbering.label(self, number: Int) -> Text {
+  match self {
+    :dotted => "{number}."
+    :enclosed => "({number})"
+    :nested => "2.{number}"
+    :lettered => "{Char(u8(Int('a') + number - 1))})"
+    :step => "Step {number}:"
+    :bullet => "•"
+  }
+}
+
+data ListStyle { numbering: Numbering, first: FirstNumber, words_per_line: WordsPerLine }
+
+fn ListStyle.write(self, items: [Operation], needs_capital: Bool) -> Text {
+  var text = ""
+  for at, item in items {
+    needs_verb = needs_capital and operations[item][0].is_digit()
+    sentence = "{if needs_verb { "Check: " } else { "" }}{operations[item]}"
+    lines = sentence.words().list().chunks(@words_per_line).map(line => line.join(" "))
+    text.add("{@numbering.label(@first + at)} {lines.join("\n   ")}\n")
+  }
+
+  text
+}
+
+test "a list that's renumbered and rewrapped at once has no edits and no moves" (
+  items: Operations,
+  old_style: ListStyle,
+  new_style: ListStyle,
+) {
+  // A decimal is only a label before a capital. The next test has the other case.
+  needs_capital = old_style.numbering is :nested or new_style.numbering is :nested
+  (before, after) = (old_style.write(items, needs_capital), new_style.write(items, needs_capital))
+  expect edits(before, after) == []
+  expect roles(before, after).all(role => role is :stayed)
+}
+
+test "a decimal with no capital after it may be a quantity, so its change is marked" {
+  text = each("24 pcs go in each carton.", "bobbins for each garment.")
+  expect edits("2.1 Sew.\n2.2 {text}", "3.1 Sew.\n3.2 {text}") == ["2.2>3.2"]
+}
+
 test "splitting or joining a paragraph shows only its edit" {
   joined = "Turn the hem up by 2 cm. Press it with a cool iron."
   split = "Turn the hem up by 3 cm.\n\nPress it with a cool iron."

@@ -62,6 +62,7 @@ fn are_in_like_rows(was: Word, now: Word) -> Bool {
 // Returns the old version's words, laid out like the new version's.
 pub fn follow(take before: List<Word>, after: [Word]) -> List<Word> {
   claim layout.wording_of(result) == layout.wording_of(old before)
+  claim if layout.are_bare(old before) { layout.are_bare(result) }
 
   // The exact comparison is surer, so it has the last word.
   for any_numbers in [true, false] {

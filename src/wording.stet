@@ -1,6 +1,8 @@
 // Says what a text's exact words are, and splits a text into them.
 part proofs/wording
 
+import unicode
+
 // Unicode's White_Space characters.
 pub spec fn is_white(c: Int) -> Bool {
   c is 0x09..=0x0d | 0x20 | 0x85 | 0xa0 | 0x1680 | 0x2000..=0x200a
@@ -34,18 +36,29 @@ pub spec fn of(text: [u8]) -> [Int] { ended(so_far(text)) }
 
 pub spec fn ends_between_words(text: [u8]) -> Bool { is_utf8(text) and so_far(text) == of(text) }
 
+// Whether the text is one or more words, with a single space between each two and none around them.
+pub spec fn is_single_spaced(text: [u8]) -> Bool {
+  opaque
+
+  is_utf8(text) and so_far(text) == utf8_chars(text) and of(text) == utf8_chars(text) + [0x20]
+}
+
 pub spec fn of_all(texts: [[u8]]) -> [Int] { texts.flat_map(text => of(text)) }
 
 pub fn split(text: Str) -> List<Str> {
   claim of_all(result) == of(text)
+  claim every word in result { is_single_spaced(word) }
 
   var words = List<Str>(), rest = text, start = 0, end = 0
   while rest.next_char() is some(c) {
     invariant 0 <= start <= end <= text.size and rest.bytes == text.bytes[end..]
     invariant text.is_boundary(start) and text.is_boundary(end)
     invariant of_all(words) == of(text.bytes[..start]) == so_far(text.bytes[..start])
+    invariant every word in words { is_single_spaced(word) }
+    invariant start == end or is_single_spaced(text.bytes[start..end])
 
     next = text.size - rest.size
+    proof word_goes_on(text, start, end, next, Int(c))
     if c.is_space() {
       proof one_more_char(text, end, next, Int(c))
       proof cut_after_gap(text, start, end)

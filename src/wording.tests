@@ -1,5 +1,3 @@
-import unicode
-
 expect split(" Hem\u{a0}2\t cm. ") == ["Hem", "2", "cm."]
 
 test "the words are those that the unicode library finds" (first: Text, second: Text) {

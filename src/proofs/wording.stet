@@ -127,3 +127,54 @@ pub proof fn without_last_gap(start: [u8], end: Str) {
   with_last_gap(start + kept, end.bytes[kept.size..])
   prove start + kept + end.bytes[kept.size..] == start + end
 }
+
+proof fn word_goes_on(text: [u8], start: Int, end: Int, next: Int, c: Int) {
+  require is_utf8(text), 0 <= start <= end < text.size
+  require text.is_boundary(start), text.is_boundary(end)
+  require utf8_whole(text[end..], 0), c == utf8_point(text[end..], 0)
+  require next == end + utf8_width(text[end]), next <= text.size
+  require start == end or is_single_spaced(text[start..end])
+  claim is_white(c) or is_single_spaced(text[start..next])
+
+  utf8_chars_cut(text, end)
+  utf8_chars_cut(text[..end], start)
+  prove is_utf8(text[end..next]) and utf8_chars(text[end..next]) == [c]
+  add_char(text[start..end], text[end..next], c)
+  utf8_chars_join(text[start..end], text[end..next])
+  utf8_join(text[start..end], text[end..next])
+  prove text[start..end] + text[end..next] == text[start..next]
+}
+
+proof fn spaced_pair(a: [u8], b: [u8]) {
+  require is_single_spaced(a), is_single_spaced(b)
+  claim is_single_spaced(a + [' '] + b)
+
+  around_gap(a, ' ', b)
+  utf8_join(a, [' '])
+  utf8_join(a + [' '], b)
+  after_gap(a + [' '], b)
+  utf8_chars_join(a, [' '])
+  utf8_chars_join(a + [' '], b)
+}
+
+pub proof fn joined_is_single_spaced(words: [[u8]]) {
+  require words.size > 0, every word in words { is_single_spaced(word) }
+  claim is_single_spaced(words.join(" "))
+  decreases words.size
+
+  if words.size > 1 {
+    earlier = words[..words.size - 1]
+    joined_is_single_spaced(earlier)
+    spaced_pair(earlier.join(" "), words[words.size - 1])
+  }
+}
+
+pub proof fn same_words_same_text(a: [u8], b: [u8]) {
+  require is_single_spaced(a), is_single_spaced(b), of(a) == of(b)
+  claim a == b
+
+  prove utf8_chars(a) == of(a)[..of(a).size - 1] == utf8_chars(b)
+
+  unicode.utf8_round_trips_text(a)
+  unicode.utf8_round_trips_text(b)
+}
