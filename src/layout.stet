@@ -2,6 +2,7 @@
 import unicode
 import ./atoms
 import ./labels
+import ./measurements
 import ./tokens
 import ./wording
 
@@ -180,6 +181,19 @@ fn starts_paragraph(previous: Line, line: Line, wrapping: Wrapping) -> Bool {
     or (line.starts_field() and (previous.starts_field() or previous.width < narrowest_wrap))
 }
 
+// Text that has tabs or wide gaps in it looks like a row, but may still be wrapped, as in
+// "Finish ⇥ Turn the hem up by 2 / cm and press it".
+fn wraps_before_unit(previous: Line, line: Line) -> Bool {
+  [.., word, number] = previous.words else return false
+  content = line.text.trim_start()
+  measurements.starts_with_sure_unit(line.first_word())
+    and not (previous.text.has('|') or content.has('|') or content.has('\t'))
+    and not line.words.first_items(2).any(each => atoms.has_numeral(each))
+    and not atoms.has_numeral(word)
+    and (previous.text.cut_last('\t').1 else previous.text).words().count() > 1
+    and tokens.across(number, line.first_word()) is not none
+}
+
 // `opener` is the first line of the block that `previous` is in.
 fn starts_block(
   opener: Line,
@@ -188,10 +202,8 @@ fn starts_block(
   wrapping: Wrapping,
   lists: Lists,
 ) -> Bool {
-  if previous.is_alone() or line.is_alone() or labels.is_heading_sign(previous.first_word()) {
-    return true
-  }
-
+  if labels.is_heading_sign(previous.first_word()) { return true }
+  if previous.is_alone() or line.is_alone() { return not wraps_before_unit(previous, line) }
   if line.has_label() { return starts_item(opener, previous, line, lists) }
   starts_paragraph(previous, line, wrapping)
 }

@@ -38,6 +38,8 @@ test "however the same words are laid out, nothing is marked" (parts: List<Part>
   }
 }
 
+expect edits("| | |\n\n||", "| |\n\n| ||").is_empty()
+expect edits("cm\t1.\t||\t1.\n\n|", "cm 1.\n|| 1. |").is_empty()
 expect edits("mm|\n##\n2.1\n|", "\tmm|\n## 2.1 |").is_empty()
 
 const operations: List<Text> = [
@@ -120,4 +122,17 @@ test "text that's indented by tabs can be rewrapped, even below a row" {
   after = "Finish\tPress the\n\tseams open, and turn\n\tthe hem up by 2 cm"
   expect edits(before, after).is_empty() and edits(after, before).is_empty()
   expect compare(after, after).map(found => found.kind) == [:row, :paragraph]
+}
+
+test "a unit that's wrapped to the next line stays with its number, even in text like a row" {
+  text = each(
+    "Finish\tTurn the hem up by @\n\tcm and press it",
+    "Turn  it  up  by  @\ncm  and  press  it",
+  )
+  expect edits(text.replace("@", "2"), text.replace("@", "3")) == ["2 cm>3 cm"]
+}
+
+test "a row that starts with a unit doesn't continue the row above it" {
+  text = each("Size  8  @\ncm  52  54", "Size\t@\ncm\t52", "Navy\t@\nPcs are counted by hand.")
+  expect edits(text.replace("@", "10"), text.replace("@", "12")) == ["10>12"]
 }

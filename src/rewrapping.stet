@@ -52,11 +52,13 @@ fn matching_gaps(before: [Word], after: [Word], any_numbers: Bool) -> List<(Size
   matches
 }
 
-// Between rows with as many cells, a word that's on another line is in another cell.
-fn are_in_like_rows(was: Word, now: Word) -> Bool {
+// Between rows with as many cells, a word that's on another line is in another cell. But bars are
+// words, so if the versions have the same words, only tabs can have put one in another cell.
+fn are_in_like_rows(was: Word, now: Word, has_same_words: Bool) -> Bool {
   (was.is_in_table or now.is_in_table)
     and was.divider_count > 0
     and was.divider_count == now.divider_count
+    and (not has_same_words or (was.line.has('\t') and now.line.has('\t')))
 }
 
 // Returns the old version's words, laid out like the new version's.
@@ -64,10 +66,13 @@ pub fn follow(take before: List<Word>, after: [Word]) -> List<Word> {
   claim layout.wording_of(result) == layout.wording_of(old before)
   claim if layout.are_bare(old before) { layout.are_bare(result) }
 
+  has_same_words =
+    before.size == after.size and before.map(word => word.text) == after.map(word => word.text)
+
   // The exact comparison is surer, so it has the last word.
   for any_numbers in [true, false] {
     for (i, j) in matching_gaps(before, after, any_numbers) {
-      if are_in_like_rows(before[i], after[j]) { continue }
+      if are_in_like_rows(before[i], after[j], has_same_words) { continue }
       before[i].starts_block = after[j].starts_block
       before[i].is_in_table = after[j].is_in_table
     }
