@@ -1,5 +1,6 @@
 // Compares the words of two paired blocks.
 import diff
+import ./atoms
 import ./blocks { Block, body_of, label_of, label_size }
 import ./tokens { Token, spelled }
 import ./wording
@@ -38,6 +39,17 @@ pub fn shape(token: Token) -> Str {
   if token.kind.is_value { "" } else { token.text }
 }
 
+// A value that's only respelled matches its old self. One with no digits goes by its text, as a
+// word does, since the TAN that's a code after "Color:" may be a word in the other version.
+fn match_key(token: Token, by_place: Bool) -> List<u8> {
+  if by_place { return shape(token).bytes }
+  if token.kind.is_value and atoms.has_numeral(token.text) {
+    tokens.spelling(token)
+  } else {
+    token.text.bytes
+  }
+}
+
 fn comparable_positions(block: [Token]) -> List<Size> {
   var positions = List<Size>()
   for at, token in block {
@@ -55,8 +67,8 @@ fn find_matches(before: [Token], after: [Token]) -> List<Cut> {
   by_place = before.count(token => token.kind.is_value) == after.count(token => token.kind.is_value)
   old_positions = comparable_positions(before)
   new_positions = comparable_positions(after)
-  old_keys = old_positions.map(at => if by_place { shape(before[at]) } else { before[at].text[..] })
-  new_keys = new_positions.map(at => if by_place { shape(after[at]) } else { after[at].text[..] })
+  old_keys = old_positions.map(at => match_key(before[at], by_place))
+  new_keys = new_positions.map(at => match_key(after[at], by_place))
 
   diff.items(old_keys, new_keys).filter_map(item => {
     :same(i, j) = item else return none

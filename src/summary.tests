@@ -23,6 +23,8 @@ expect listed("1. Hem 2 cm.", "2. Hem\n2 cm deep.").is_empty()
 
 test "a value that's only respelled isn't listed" {
   expect listed("Hem 2 cm.", "Hem 2CM.").is_empty()
+  expect listed("Use 180 g/m², 1 ½ in, 60 x40 cm.", "Use 180g/m², 1½ in, 60x40 cm.").is_empty()
+  expect listed("Hem 5 cm.", "Hem 5cm, 3 mm.") == ["+3 mm"]
   expect listed("Hem 1 1/2 in.", "Hem 11/2 in.") == ["1 1/2 in>11/2 in"]
 }
 

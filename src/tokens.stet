@@ -52,6 +52,40 @@ pub fn join(tokens: [Token]) -> Text {
 // Like `join`, for quoting one version, where a blank cell would leave an extra space.
 pub fn quote(tokens: [Token]) -> Text { join(tokens).words().list().join(" ") }
 
+pub spec fn without_case_or_spacing(text: [u8]) -> [u8] {
+  opaque
+
+  range_list(0, text.size)
+    .filter(at => matters(text, at))
+    .map(at => (text.get(at) else 0).lower_ascii())
+}
+
+// A space only matters between digits, since "1 1/2" isn't "11/2".
+spec fn matters(text: [u8], at: Int) -> Bool {
+  text.get(at) != ' '
+    or (text.get(at - 1) is some('0'..='9') and text.get(at + 1) is some('0'..='9'))
+}
+
+// "5 CM" and "5cm" are one value, and have the same spelling.
+pub fn spelling(value: Token) -> List<u8> {
+  claim result == without_case_or_spacing(value.text)
+
+  text = value.text.bytes
+  var kept = List<u8>()
+  for at, b in text {
+    invariant kept == range_list(0, at)
+      .filter(k => matters(text, k))
+      .map(k => (text.get(k) else 0).lower_ascii())
+
+    if b != ' '
+        or (0 < at < text.size - 1 and text[at - 1].is_digit() and text[at + 1].is_digit()) {
+      kept.push(b.lower_ascii())
+    }
+  }
+
+  kept
+}
+
 // Whether the text's first word is a color code by itself. `measurement` is the other way to read
 // the start of the text.
 fn is_whole_code(word: Str, text: Str, measurement: Measurement?, is_in_color_list: Bool) -> Bool {

@@ -1,23 +1,18 @@
 // Finds the quantities, numbers and color codes that changed in a piece.
-import ./atoms
 import ./pieces { Piece }
 import ./tokens { Token }
 
 pub type Difference = replaced(Token, Token) | removed(Token) | added(Token)
 
-// "5 CM" and "5cm" are one value. A space before a digit counts, since "1 1/2" isn't "11/2".
-fn spelling(value: Token) -> Text {
-  var text = ""
-  for word in value.text.lower_ascii().words() {
-    follows_digit = atoms.last_char(text) is some(last) and atoms.is_numeral(last)
-    if follows_digit and atoms.has_numeral(word) { text.push(' ') }
-    text.add(word)
-  }
+fn is_respelled(was: Token, now: Token) -> Bool {
+  claim result == is_same_value(was, now)
 
-  text
+  tokens.spelling(was) == tokens.spelling(now)
 }
 
-fn is_respelled(was: Token, now: Token) -> Bool { spelling(was) == spelling(now) }
+spec fn is_same_value(was: Token, now: Token) -> Bool {
+  tokens.without_case_or_spacing(was.text) == tokens.without_case_or_spacing(now.text)
+}
 
 // Values replace each other in order only if they line up, with a color for each color.
 fn line_up(before: [Token], after: [Token]) -> Bool {
