@@ -1,8 +1,8 @@
 // Writes the marked document as plain text, with one block on each line.
 import ./pieces { Piece }
 import ./redline { Entry }
-import ./summary { Summary }
-import ./tokens
+import ./summary { Summary, ValueChange }
+import ./tokens { Token }
 import ./values { Difference }
 
 // The line between the header and the marked instructions.
@@ -11,15 +11,30 @@ pub const divider = "======== MARKED INSTRUCTIONS ========"
 // What an old label's note says if there was no label.
 pub const no_label = "unnumbered"
 
+spec fn escaped_char(c: Char) -> [u8] {
+  if c is '[' | ']' | '\\' { return "\\{c}" }
+  if c.is_unsafe_to_print() { "\\u{Int(c).hex(4)}" } else { "{c}" }
+}
+
+spec fn escaped(text: Str) -> [u8] {
+  opaque
+
+  text.char_list().flat_map(c => escaped_char(c))
+}
+
 // Keeps the buyer's own brackets apart from the marks, and control characters off the terminal.
 fn escape(text: Str) -> Text {
-  var escaped = ""
+  claim result.bytes == escaped(text)
+
+  var output = ""
   for c in text.chars {
-    if c is '[' | ']' | '\\' { escaped.push('\\') }
-    if c.is_unsafe_to_print() { escaped.add("\\u{Int(c).hex(4)}") } else { escaped.push_char(c) }
+    invariant output.bytes + escaped(_rest) == escaped(text)
+
+    if c is '[' | ']' | '\\' { output.push('\\') }
+    if c.is_unsafe_to_print() { output.add("\\u{Int(c).hex(4)}") } else { output.push_char(c) }
   }
 
-  escaped
+  output
 }
 
 fn mark(name: Str, text: Str) -> Text {
@@ -72,35 +87,99 @@ fn entry_line(position: Size, entry: Entry, overview: Summary) -> Text {
   }
 }
 
-fn describe(difference: Difference) -> Text {
-  match difference {
-    :replaced(was, now) => "{was.text} → {now.text}"
-    :removed(value) | :added(value) => value.text
+spec fn noun(value: Token) -> [u8] {
+  if value.kind is :color {
+    "Color"
+  } else if value.kind is :quantity {
+    "Quantity"
+  } else {
+    "Number"
   }
 }
 
-fn header(overview: Summary, old_name: Str, new_name: Str) -> Text {
+spec fn described(difference: Difference) -> [u8] {
+  opaque
+
+  match difference {
+    :replaced(was, now) => noun(now) + " changed: " + escaped(was.text) + " → " + escaped(now.text)
+    :removed(was) => noun(was) + " removed: " + escaped(was.text)
+    :added(now) => noun(now) + " added: " + escaped(now.text)
+  }
+}
+
+// Each change has a numbered line that says what it is, and a line that says where.
+spec fn numbered_lines(changes: [ValueChange]) -> [u8] {
+  last = changes.last() else return []
+  numbered_lines(changes[..changes.size - 1])
+    + ("[!" + signed_decimal(changes.size) + "] " + described(last.difference) + "\n")
+    + ("     " + escaped(last.place) + ": " + escaped(last.excerpt) + "\n")
+}
+
+spec fn printed_list(changes: [ValueChange]) -> [u8] {
+  opaque
+
+  "CHANGED QUANTITIES AND COLOR CODES\n"
+    + if changes.size == 0 { "None.\n".bytes } else { numbered_lines(changes) }
+}
+
+// Whether the document starts with a list of exactly the changed values, ended by a blank line.
+pub spec fn is_headed_by_list(document: [u8], entries: [Entry]) -> Bool {
+  opaque
+
+  any changes: List<ValueChange> {
+    summary.differences_in(changes) == summary.owed(entries)
+      and document.starts_with(printed_list(changes) + "\n")
+  }
+}
+
+fn describe(difference: Difference) -> Text {
+  claim result.bytes == described(difference)
+
+  match difference {
+    :replaced(was, now) => "{difference.title()}: {escape(was.text)} → {escape(now.text)}"
+    :removed(value) | :added(value) => "{difference.title()}: {escape(value.text)}"
+  }
+}
+
+fn list_of(changes: [ValueChange]) -> Text {
+  claim result.bytes == printed_list(changes)
+
   var output = "CHANGED QUANTITIES AND COLOR CODES\n"
-  if overview.changes.is_empty() { output.add("None.\n") }
-  for at, change in overview.changes {
-    output.add("[!{at + 1}] {change.difference.title()}: {escape(describe(change.difference))}\n")
+  if changes.is_empty() { output.add("None.\n") }
+  spec heading = output.bytes
+  for at, change in changes {
+    invariant output.bytes == heading + numbered_lines(changes[..at])
+
+    output.add("[!{at + 1}] {describe(change.difference)}\n")
     output.add("     {escape(change.place)}: {escape(change.excerpt)}\n")
   }
 
-  if not overview.moves.is_empty() { output.add("\nMOVES\n") }
+  output
+}
+
+// What follows the list: the moves, the totals and the key.
+fn rest_of_header(overview: Summary, old_name: Str, new_name: Str) -> Text {
+  var output = ""
+  if not overview.moves.is_empty() { output.add("MOVES\n") }
   for at, move in overview.moves {
     output.add("[move {at + 1}] {escape(move.opening_words)}\n")
     output.add("     {escape(move.route())}\n")
   }
 
-  output.add("\nOld: {escape(old_name)}\nNew: {escape(new_name)}\n{overview.totals}\n")
+  if not overview.moves.is_empty() { output.push('\n') }
+  output.add("Old: {escape(old_name)}\nNew: {escape(new_name)}\n{overview.totals}\n")
   output + "Key: [del: deleted] [ins: inserted] [!1] is listed above, [was 3.] is only renumbered\n"
 }
 
 pub fn write(entries: [Entry], old_name: Str, new_name: Str) -> Text {
+  claim is_headed_by_list(result, entries)
+
   overview = summary.summarize(entries)
-  var output = "{header(overview, old_name, new_name)}\n{divider}\n"
+  var output = "{list_of(overview.changes)}\n"
+  output.add("{rest_of_header(overview, old_name, new_name)}\n{divider}\n")
   for at, entry in entries {
+    invariant output.bytes.starts_with(printed_list(overview.changes) + "\n")
+
     continues_list = at > 0 and entry.kind is :item | :row and entries[at - 1].kind == entry.kind
     if not continues_list { output.push('\n') }
     output.add("{" ".repeat(entry.list_indent())}{entry_line(at, entry, overview)}\n")

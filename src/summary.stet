@@ -1,5 +1,6 @@
 // Works out what heads the marked document: the changed values, the moves and some totals.
 import ./blocks
+import ./pieces { Piece }
 import ./redline { Entry, Version }
 import ./tokens { Token }
 import ./values { Difference }
@@ -69,14 +70,55 @@ fn Side.enter(edit self, entry: Entry, version: Version) {
   }
 }
 
+spec fn owed_for(parts: [Piece]) -> [Difference] { parts.flat_map(piece => values.owed(piece)) }
+
+// What the list has to say, in order. A moved block's changes are listed once, at its new place.
+pub spec fn owed(entries: [Entry]) -> [Difference] {
+  entries.flat_map(entry => if entry.role is :moved_away(_) { [] } else { owed_for(entry.pieces) })
+}
+
+pub spec fn differences_in(changes: [ValueChange]) -> [Difference] {
+  changes.map(change => change.difference)
+}
+
+pub proof fn no_change_is_left_out(entries: [Entry], entry: Entry, piece: Piece) {
+  require entries.has(entry), entry.role is not :moved_away(_), entry.pieces.has(piece)
+  claim values.misses_nothing(owed(entries), piece)
+
+  values.owed_is_the_whole_truth(piece)
+  prove every found in values.owed(piece) { owed_for(entry.pieces).has(found) }
+  prove every found in owed_for(entry.pieces) { owed(entries).has(found) }
+}
+
+pub proof fn nothing_unchanged_is_listed(entries: [Entry], found: Difference) {
+  require owed(entries).has(found)
+  claim any entry in entries {
+    any piece in entry.pieces { values.is_true_of(found, piece) }
+  }
+
+  if entries.first_where(each => owed_for(each.pieces).has(found)) is some(entry)
+      and entry.pieces.first_where(each => values.owed(each).has(found)) is some(piece) {
+    values.owed_is_the_whole_truth(piece)
+  }
+}
+
 fn Summary.add_changes(edit self, position: Size, entry: Entry, was: Side, now: Side) {
+  claim differences_in(@changes) == differences_in(old @changes) + owed_for(entry.pieces)
+
   place = if entry.role is :deleted { was.place(entry) } else { now.place(entry) }
 
   // Each value is looked for after the one before it, in its piece.
   var old_start = 0, new_start = 0
   for index, piece in entry.pieces {
+    invariant differences_in(@changes)
+      == differences_in(old @changes) + owed_for(entry.pieces[..index])
+
+    spec earlier = differences_in(@changes)
     var old_at = old_start, new_at = new_start
-    for difference in values.differences(piece) {
+    differences = values.differences(piece)
+    for count, difference in differences {
+      invariant differences_in(@changes) == earlier + differences[..count]
+
       is_row = entry.kind is :row
       text = if difference is :removed(value) {
         was.next_excerpt(value, edit old_at, is_row)
@@ -112,10 +154,14 @@ fn totals(entries: [Entry]) -> Text {
 }
 
 pub fn summarize(entries: [Entry]) -> Summary {
+  claim differences_in(result.changes) == owed(entries)
+
   moves = List.filled(entries.count(entry => entry.role is :moved_here(_)), Move {})
   var summary = Summary { changes: [], flags: Map(), moves, totals: totals(entries) }
   var was = Side { section: none, block: [] }, now = Side { section: none, block: [] }
   for position, entry in entries {
+    invariant differences_in(summary.changes) == owed(entries[..position])
+
     was.enter(entry, :before)
     now.enter(entry, :after)
     if entry.role is :moved_away(number) {

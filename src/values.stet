@@ -1,6 +1,6 @@
 // Finds the quantities, numbers and color codes that changed in a piece.
 import ./pieces { Piece }
-import ./tokens { Token }
+import ./tokens { Token, spelled }
 
 pub type Difference = replaced(Token, Token) | removed(Token) | added(Token)
 
@@ -21,7 +21,70 @@ fn line_up(before: [Token], after: [Token]) -> Bool {
 
 spec fn values_in(stretch: [Token]) -> [Token] { stretch.filter(token => token.kind.is_value) }
 
+// What the list has to say about a piece.
+pub spec fn owed(piece: Piece) -> [Difference] {
+  opaque
+
+  if spelled(piece.before) == spelled(piece.after) { return [] }
+  (olds, news) = (values_in(piece.before), values_in(piece.after))
+  if olds.map(value => value.kind is :color) == news.map(value => value.kind is :color) {
+    replacements(olds, news, olds.size)
+  } else {
+    olds.map(was => Difference.removed(was)) + news.map(now => Difference.added(now))
+  }
+}
+
+spec fn replacements(olds: [Token], news: [Token], count: Int) -> [Difference] {
+  decreases count
+  claim every found in result {
+    any at in 0..min(olds.size, news.size) {
+      found == :replaced(olds[at], news[at]) and not is_same_value(olds[at], news[at])
+    }
+  }
+
+  claim if count <= min(olds.size, news.size) {
+    every at in 0..count {
+      result.has(:replaced(olds[at], news[at])) or is_same_value(olds[at], news[at])
+    }
+  }
+
+  if not (0 < count <= min(olds.size, news.size)) { return [] }
+  (was, now) = (olds[count - 1], news[count - 1])
+  earlier = replacements(olds, news, count - 1)
+  if is_same_value(was, now) { earlier } else { earlier + [Difference.replaced(was, now)] }
+}
+
+// Whether the list has each of a piece's values that the other version doesn't have in its place.
+pub spec fn misses_nothing(list: [Difference], piece: Piece) -> Bool {
+  if spelled(piece.before) == spelled(piece.after) { return true }
+  (olds, news) = (values_in(piece.before), values_in(piece.after))
+  are_replaced = olds.size == news.size and every at, was in olds {
+    is_same_value(was, news[at]) or list.has(:replaced(was, news[at]))
+  }
+
+  are_replaced
+    or ((every was in olds { list.has(:removed(was)) })
+      and (every now in news { list.has(:added(now)) }))
+}
+
+// Whether an entry of the list is about values in changed text, and doesn't replace one by itself.
+pub spec fn is_true_of(found: Difference, piece: Piece) -> Bool {
+  (olds, news) = (values_in(piece.before), values_in(piece.after))
+  spelled(piece.before) != spelled(piece.after) and olds != news and match found {
+    :replaced(was, now) => olds.has(was) and news.has(now) and not is_same_value(was, now)
+    :removed(was) => olds.has(was)
+    :added(now) => news.has(now)
+  }
+}
+
+pub proof fn owed_is_the_whole_truth(piece: Piece) {
+  claim misses_nothing(owed(piece), piece)
+  claim every found in owed(piece) { is_true_of(found, piece) }
+}
+
 pub fn differences(piece: Piece) -> List<Difference> {
+  claim result == owed(piece)
+
   // Where the text changed, each value is listed, unless the other version has it in the same
   // place.
   spec olds = values_in(piece.before)
@@ -51,6 +114,7 @@ pub fn differences(piece: Piece) -> List<Difference> {
 
   var found = List<Difference>()
   for at, was in before {
+    invariant found == replacements(before, after, at)
     invariant every k in 0..at {
       found.has(:replaced(before[k], after[k])) or is_respelled(before[k], after[k])
     }
