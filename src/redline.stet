@@ -101,11 +101,67 @@ spec fn carries_old_wording(found: Entry, before: [Block], moves: Map<Size, Int>
   }
 }
 
+// Nothing in a deleted or inserted block can pass for unchanged.
+spec fn is_one_sided_if_unpaired(found: Entry) -> Bool {
+  (if found.role is :deleted { side(found.pieces, :after).size == 0 })
+    and (if found.role is :inserted { side(found.pieces, :before).size == 0 })
+}
+
+// Whether an entry is the new place of this move, and has the block's old wording.
+spec fn has_arrived(entries: [Entry], number: Int, old_tokens: [Token]) -> Bool {
+  any found in entries {
+    found.role == :moved_here(number) and side(found.pieces, :before) == old_tokens
+  }
+}
+
+// A block's old place isn't looked at for changed values, so its new place has to have them all.
+spec fn every_move_arrives(entries: [Entry]) -> Bool {
+  every found in entries {
+    if found.role is :moved_away(number) {
+      has_arrived(entries, number, side(found.pieces, :before))
+    }
+  }
+}
+
+// Whether the moves to the first `count` new blocks have arrived.
+spec fn moves_so_far(
+  entries: [Entry],
+  before: [Block],
+  pairs: Pairs,
+  moves: Map<Size, Int>,
+  count: Int,
+) -> Bool {
+  every j, partner in pairs.of_new {
+    if j < count and partner is some(i) and moves.get(i) is some(number) {
+      i < before.size and has_arrived(entries, number, before[i].tokens)
+    }
+  }
+}
+
+spec fn has_destination(
+  found: Entry,
+  before: [Block],
+  new_count: Int,
+  pairs: Pairs,
+  moves: Map<Size, Int>,
+) -> Bool {
+  :moved_away(number) = found.role else return true
+  any i, partner in pairs.of_old {
+    partner is some(j)
+      and j < new_count
+      and moves.get(i) == number
+      and i < before.size
+      and side(found.pieces, :before) == before[i].tokens
+  }
+}
+
 fn merge(before: [Block], after: [Block], pairs: Pairs, moves: Map<Size, Int>) -> List<Entry> {
   // However the blocks were paired, the entries have each version's blocks, once and in order.
   claim blocks_in(result, :before) == before.map(block => block.tokens)
   claim blocks_in(result, :after) == after.map(block => block.tokens)
   claim every found in result { carries_old_wording(found, before, moves) }
+  claim every_move_arrives(result)
+  claim every found in result { is_one_sided_if_unpaired(found) }
 
   var entries = List<Entry>(), i = 0, j = 0
   while i < before.size or j < after.size {
@@ -113,6 +169,9 @@ fn merge(before: [Block], after: [Block], pairs: Pairs, moves: Map<Size, Int>) -
     invariant blocks_in(entries, :before) == before[..i].map(block => block.tokens)
     invariant blocks_in(entries, :after) == after[..j].map(block => block.tokens)
     invariant every found in entries { carries_old_wording(found, before, moves) }
+    invariant every found in entries { has_destination(found, before, after.size, pairs, moves) }
+    invariant moves_so_far(entries, before, pairs, moves, j)
+    invariant every found in entries { is_one_sided_if_unpaired(found) }
 
     if i < before.size and pairs.of_old[i] is none {
       entries.push(entry(:deleted, before[i], [Piece { before: before[i].tokens, after: [] }]))
@@ -170,6 +229,7 @@ pub fn compare(old_text: Str, new_text: Str) -> List<Entry> {
   // The entries have the exact words of each text, apart from a byte order mark.
   claim wording_in(result, :before) == wording.of(old_text.trim_prefix("\u{feff}"))
   claim wording_in(result, :after) == wording.of(new_text.trim_prefix("\u{feff}"))
+  claim every_move_arrives(result)
 
   new_words = layout.read_words(new_text)
   var before = blocks.group(rewrapping.follow(layout.read_words(old_text), new_words))
