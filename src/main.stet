@@ -4,6 +4,7 @@ import io
 import system
 import ./marked_page
 import ./marked_text
+import ./page_views
 import ./recovery
 import ./redline { Version }
 
@@ -26,6 +27,10 @@ Output is cli.Cli { out as "-o --out FILE" }
 // Each case holds the message for the user.
 type Failure = bad_input(Text) | write_failed(Text)
 
+// There's no way to change a file but `write_text`, and each of its callers says when it may.
+claim never uses files except [files.read, write_text]
+claim never uses write_text except [compare, print_version]
+
 fn read_text(file: cli.File) -> Text {
   contents = io.read(file.path()) catch e { fail Failure.bad_input("{e}") }
   if contents.utf8() is some(text) and not text.has(0) { return text }
@@ -35,6 +40,8 @@ fn read_text(file: cli.File) -> Text {
 }
 
 fn write_text(out: cli.File?, text: Str) {
+  claim never uses files except [io.save_or_print]
+
   io.save_or_print(out?.path(), add => add(text)) catch e {
     fail Failure.write_failed("couldn't write the output: {e}")
   }
@@ -49,12 +56,50 @@ fn refuse_to_overwrite(out: cli.File, input: cli.File) {
   }
 }
 
+fn marked_document(old_text: Str, new_text: Str, old_name: Str, new_name: Str, html: Bool) -> Text {
+  claim yields(result, html, :before, old_text) and yields(result, html, :after, new_text)
+  claim if not html {
+    marked_text.is_headed_by_list(result, redline.compare(old_text, new_text))
+  }
+
+  entries = redline.compare(old_text, new_text)
+  document = if html {
+    marked_page.write(entries, old_name, new_name)
+  } else {
+    marked_text.write(entries, old_name, new_name)
+  }
+
+  if not yields(document, html, :before, old_text) or not yields(document, html, :after, new_text) {
+    panic("the marked document doesn't give back the words of both versions")
+  }
+
+  document
+}
+
+fn yields(document: Str, html: Bool, version: Version, original: Str) -> Bool {
+  if html {
+    page_views.yields(document, version, original)
+  } else {
+    recovery.yields(document, version, original)
+  }
+}
+
 fn compare(old_file: cli.File, new_file: cli.File, output: Output) {
   // Nothing is saved until it's known not to replace either version.
   claim before write_text(out, _) {
     if out is some(file) {
       refuse_to_overwrite(file, old_file) returned _
         and refuse_to_overwrite(file, new_file) returned _
+    }
+  }
+
+  // What's written is the checked document, made from what those two files held.
+  claim before write_text(_, text) {
+    any marked_document(was, now, _, _, html) returned document {
+      document == text
+        and html == output.html
+        and (any read_text(file) returned held { identical(file, old_file) and held == was })
+        and (any read_text(file) returned held { identical(file, new_file) and held == now })
     }
   }
 
@@ -65,21 +110,15 @@ fn compare(old_file: cli.File, new_file: cli.File, output: Output) {
     refuse_to_overwrite(out, new_file)
   }
 
-  entries = redline.compare(old_text, new_text)
-  document = marked_text.write(entries, old_file.text(), new_file.text())
-  if not recovery.yields(document, :before, old_text)
-      or not recovery.yields(document, :after, new_text) {
-    panic("the marked document doesn't give back the words of both versions")
-  }
-
-  if output.html {
-    write_text(output.out, marked_page.write(entries, old_file.text(), new_file.text()))
-  } else {
-    write_text(output.out, document)
-  }
+  write_text(
+    output.out,
+    marked_document(old_text, new_text, old_file.text(), new_file.text(), output.html),
+  )
 }
 
 fn print_version(marked_file: cli.File, version: Version) {
+  claim before write_text(out, _) { out is none }
+
   document = read_text(marked_file)
   text = recovery.recover(document, version) catch e {
     fail Failure.bad_input("\"{marked_file.text()}\": {e.message()}")

@@ -1,4 +1,5 @@
 import unicode
+import ./marked_text
 import ./samples { Part }
 
 fn page_of(before: Str, after: Str) -> Text { write(redline.compare(before, after), "v1", "v2") }
@@ -28,7 +29,8 @@ fn visible_words(page: Str, view: Str) -> List<Text> {
     if not open_elements.has(true) { shown.add(text else panic("an unclosed tag")) }
   }
 
-  plain = shown.replace("&lt;", "<").replace("&gt;", ">").replace("&amp;", "&")
+  quoted = shown.replace("&quot;", "\"").replace("&#39;", "'")
+  plain = quoted.replace("&lt;", "<").replace("&gt;", ">").replace("&amp;", "&")
   unicode.words(plain).map(word => "{word}")
 }
 
@@ -44,6 +46,38 @@ test "each version's view shows its exact words" (
   page = page_of(before, after)
   expect visible_words(page, "old") == unicode.words(before).map(word => "{word}")
   expect visible_words(page, "new") == unicode.words(after).map(word => "{word}")
+}
+
+test "the page lists the same changes as the text form, and flags each once" (
+  common: List<Part>,
+  removed: List<Part>,
+  added: List<Part>,
+) {
+  entries = redline.compare(
+    "Cut 2 cm.\n\n" + samples.document(common + removed),
+    "Cut 3 cm.\n\n" + samples.document(added + common),
+  )
+
+  page = write(entries, "v1", "v2")
+  var lines = List<Text>()
+  for at, row in page.split_text("<tr id=")[1..] {
+    plain = row
+      .replace("<del>", "")
+      .replace("<mark>", "")
+      .replace("&quot;", "\"")
+      .replace("&#39;", "'")
+      .replace("&gt;", ">")
+    [_, _, title, was, now, _] =
+      plain.split_text("<td>").map(cell => "{cell.cut('<').0}") else panic("a row has five cells")
+    lines.push(
+      "[!{at + 1}] {title}: {[was, now].filter(value => not value.is_empty()).join(" → ")}"
+    )
+    expect page.count("id='flag-{at + 1}'") == 1
+  }
+
+  text = marked_text.write(entries, "v1", "v2")
+  expect lines
+    == text.cut_text("\n\n").0.lines().filter(line => line.starts_with("[!")).map(line => "{line}")
 }
 
 test "a moved and edited block shows both, and its measurement is highlighted" {

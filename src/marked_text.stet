@@ -13,7 +13,7 @@ pub const no_label = "unnumbered"
 
 spec fn escaped_char(c: Char) -> [u8] {
   if c is '[' | ']' | '\\' { return "\\{c}" }
-  if c.is_unsafe_to_print() { "\\u{Int(c).hex(4)}" } else { "{c}" }
+  if c.is_unsafe_to_print() and Int(c) <= 0xffff { "\\u{Int(c).hex(4)}" } else { "{c}" }
 }
 
 spec fn escaped(text: Str) -> [u8] {
@@ -31,7 +31,13 @@ fn escape(text: Str) -> Text {
     invariant output.bytes + escaped(_rest) == escaped(text)
 
     if c is '[' | ']' | '\\' { output.push('\\') }
-    if c.is_unsafe_to_print() { output.add("\\u{Int(c).hex(4)}") } else { output.push_char(c) }
+
+    // An escape has four digits. Those that would need more are for private use, and are harmless.
+    if c.is_unsafe_to_print() and Int(c) <= 0xffff {
+      output.add("\\u{Int(c).hex(4)}")
+    } else {
+      output.push_char(c)
+    }
   }
 
   output

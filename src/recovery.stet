@@ -2,6 +2,7 @@
 import unicode
 import ./marked_text
 import ./redline { Role, Version }
+import ./wording
 
 pub type Unreadable = no_divider | bad_mark(line_number: Int) | broken_move(number: Int)
 
@@ -138,5 +139,5 @@ pub fn recover(document: Str, version: Version) -> Text {
 // Whether the document gives back exactly the words of `original`.
 pub fn yields(document: Str, version: Version, original: Str) -> Bool {
   recovered = recover(document, version) catch _ { return false }
-  unicode.words(recovered) == unicode.words(original.trim_prefix("\u{feff}"))
+  wording.gives_back(recovered, original)
 }

@@ -23,6 +23,8 @@ test "both versions come back from any two texts" (before: Text, after: Text) {
   expect_both_versions(before, after)
 }
 
+test "a character for private use comes back" { expect_both_versions("Sew \u{10fe80}.", "Sew.") }
+
 fn with_divider(body: Str) -> Text { "header\n{marked_text.divider}\n{body}" }
 
 test "a moved block goes back to its place, with its old label and words" {

@@ -23,6 +23,8 @@ pub table Part     | text: Str {
   mark             | "[del: a]"
   backslash        | "\\u"
   control          | "\u{1b}"
+  quotes           | "\"'"
+  nested_item      | "\n   a) "
   tag              | "<b>&amp;"
 }
 

@@ -73,3 +73,10 @@ pub fn split(text: Str) -> List<Str> {
   if start < end { words.push(text[start..end]) }
   words
 }
+
+// Whether the text has exactly the words of a file's text, which may start with a byte order mark.
+pub fn gives_back(text: Str, original: Str) -> Bool {
+  claim if result { of(text) == of(original.trim_prefix("\u{feff}")) }
+
+  split(text) == split(original.trim_prefix("\u{feff}"))
+}
