@@ -25,6 +25,9 @@ const widest_wrap = 120
 // A line that's shorter than this is unlikely to have been wrapped.
 const narrowest_wrap = 40
 
+// How many words on each side of a line's end are looked at for a token that it interrupts.
+const token_words = 4
+
 const sentence_ends = ascii_set(".!?:;")
 const closers = ascii_set(")\"'*")
 const rule_signs = ascii_set("-=_*~")
@@ -110,10 +113,21 @@ fn Line.divider_count(self, is_table_framed: Bool) -> Int {
 // As in "Order quantity: 500".
 fn Line.starts_field(self) -> Bool { @words.first_items(3).any(word => word.ends_with(":")) }
 
-// Whether a token, such as "12 SPI" or "10 - 12 mm", runs from one line into the next.
-fn shares_token(previous: Line, line: Line) -> Bool {
-  tail = previous.words.last_items(4).join(" ")
-  tokens.across(tail, line.words.first_items(4).join(" ")) is not none
+// The end of a line, with the lines of its block so far, and those that follow it.
+data LineBreak { above: [Line], below: [Line] }
+
+// Whether a token, such as "12 SPI" or "Pantone 186 C", runs on past the break. In a narrow column
+// it can take more than two lines.
+fn LineBreak.is_in_token(self) -> Bool {
+  tail = @above.last_items(token_words).flat_map(line => line.words)
+  var head = copy @below[0].words
+  for line in @below.first_items(token_words)[1..] {
+    if head.size >= token_words or line.has_label() or line.is_alone() { break }
+    head.extend(line.words)
+  }
+
+  tokens.across(tail.last_items(token_words).join(" "), head.first_items(token_words).join(" "))
+    is not none
 }
 
 // The last position that each list has reached, by its indent and its style.
@@ -121,13 +135,14 @@ type Lists = Map<(Size, Text), Int>
 
 // Whether a line that starts like a list item is one. Wrapping can also put a number there, as in
 // "The stitch count is / 12. Use a new needle."
-fn starts_item(opener: Line, previous: Line, line: Line, lists: Lists) -> Bool {
+fn LineBreak.starts_item(self, lists: Lists) -> Bool {
+  opener = @above[0]
+  previous = @above[@above.size - 1]
+  line = @below[0]
   follows_colon = previous.last_word().ends_with(":")
   if previous.ends_sentence() and not follows_colon { return true }
   if labels.is_bullet(line.first_word()) {
-    return follows_colon
-      or labels.is_bullet(opener.first_word())
-      or not shares_token(previous, line)
+    return follows_colon or labels.is_bullet(opener.first_word()) or not @is_in_token()
   }
 
   counter = labels.counter(line.first_word()) else return true
@@ -170,10 +185,10 @@ fn wrapping_of(run: [Line], usual_width: Int?) -> Wrapping {
 }
 
 // Whether the writer ended the previous line on purpose, and not because it was full.
-fn starts_paragraph(previous: Line, line: Line, wrapping: Wrapping) -> Bool {
-  if not atoms.starts_with_capital(line.first_word()) or shares_token(previous, line) {
-    return false
-  }
+fn LineBreak.starts_paragraph(self, wrapping: Wrapping) -> Bool {
+  previous = @above[@above.size - 1]
+  line = @below[0]
+  if not atoms.starts_with_capital(line.first_word()) or @is_in_token() { return false }
 
   had_room = is_short(previous.width + 1 + line.first_word().char_count(), wrapping.longest)
   had_room
@@ -194,18 +209,13 @@ fn wraps_before_unit(previous: Line, line: Line) -> Bool {
     and tokens.across(number, line.first_word()) is not none
 }
 
-// `opener` is the first line of the block that `previous` is in.
-fn starts_block(
-  opener: Line,
-  previous: Line,
-  line: Line,
-  wrapping: Wrapping,
-  lists: Lists,
-) -> Bool {
+fn LineBreak.starts_block(self, wrapping: Wrapping, lists: Lists) -> Bool {
+  previous = @above[@above.size - 1]
+  line = @below[0]
   if labels.is_heading_sign(previous.first_word()) { return true }
   if previous.is_alone() or line.is_alone() { return not wraps_before_unit(previous, line) }
-  if line.has_label() { return starts_item(opener, previous, line, lists) }
-  starts_paragraph(previous, line, wrapping)
+  if line.has_label() { return @starts_item(lists) }
+  @starts_paragraph(wrapping)
 }
 
 pub spec fn wording_of(words: [Word]) -> [Int] { words.flat_map(word => wording.of(word.text)) }
@@ -282,7 +292,8 @@ pub fn read_words(text: Str) -> List<Word> {
       invariant wording_of(words) == above_run + wording_of_lines(run[..at])
 
       spec above_line = wording_of(words)
-      is_start = at == 0 or starts_block(run[opener], run[at - 1], line, wrapping, lists)
+      is_start = at == 0
+        or LineBreak { above: run[opener..at], below: run[at..] }.starts_block(wrapping, lists)
       if is_start {
         opener = at
         if labels.counter(line.first_word()) is some(counter) {

@@ -83,6 +83,58 @@ test "a measurement is marked whole, whichever part changed and wherever its lin
   ) == sentence.replace("@", "[del: {was}][ins: {now}][!1]")
 }
 
+table Recoloring | was: Str                | now: Str {
+  suffix         | "Pantone 186 C"         | "Pantone 186 U"
+  numbered       | "Pantone No. 186 C"     | "Pantone No. 187 C"
+  named          | "PMS Cool Gray 11 U"    | "PMS Warm Gray 11 U"
+  system         | "PMS 5013"              | "RAL 5013"
+  textile        | "19-4052 TCX"           | "19-4052 TPX"
+  hex            | "#1A2B3C"               | "#1A2B3D"
+  enclosed       | "RGB(12, 34, 56)"       | "RGB(12, 35, 56)"
+  spaced         | "RGB 12 134 156"        | "RGB 12 134 157"
+  percents       | "CMYK 10%, 20%, 0%, 5%" | "CMYK 10%, 20%, 0%, 6%"
+}
+
+table Context | written: Str               | shown: Str                 | may_wrap: Bool {
+  sentence    | "Dye it @ and dry it."     | "Dye it @ and dry it."     | true
+  item        | "1. Use thread (@), 40 m." | "1. Use thread (@), 40 m." | true
+  field       | "Color: @, 500 pcs"        | "Color: @, 500 pcs"        | true
+  bars        | "| Tape | @ | 200 |"       | "| Tape | @ | 200 |"       | false
+  tabs        | "Tape\t12\t@\t200"         | "Tape 12 @ 200"            | false
+}
+
+test "a color code of several words is marked and listed whole, wherever its line ends" {
+  code = each(Recoloring.all)
+  context = each(Context.all)
+  before = context.written.replace("@", code.was)
+  gap = if context.may_wrap { each(" ", "\n") } else { " " }
+  after = context.written.replace("@", code.now.replace(" ", gap))
+  expect marked(before, after)
+    == context.shown.replace("@", "[del: {code.was}][ins: {code.now}][!1]")
+  expect write(redline.compare(before, after), "v1", "v2")
+    .contains("[!1] Color changed: {code.was} → {code.now}\n")
+}
+
+test "wherever an edited item is moved to, it shows the move and the edit" (amount: Amount) {
+  others: List<Text> = ["- Cut the cloth.", "- Sew the seams.", "- Press them flat.", "- Fold it."]
+  (from, to) = (each(0..5), each(0..5))
+
+  // When two neighbors swap, either may be the one that moved.
+  if (from - to).abs() < 2 { return }
+  var before = copy others, after = copy others, shown = copy others
+  before.insert(from, "- Trim the left tape to {amount.was} cm.")
+  after.insert(to, "- Trim the right tape to {amount.now} cm.")
+  shown.insert(
+    to,
+    "[move 1 to here] - Trim the [del: left][ins: right] tape to [del: {amount.was} cm][ins: {amount.now} cm][!1].",
+  )
+  shown.insert(
+    if to < from { from + 1 } else { from },
+    "[move 1 from here: Trim the right tape to {amount.now} cm.]",
+  )
+  expect marked(before.join("\n"), after.join("\n")) == shown.join("\n")
+}
+
 test "the buyer's text can't pass for a mark, or reach the terminal" {
   text = "[del: a] \\ \u{1b}"
   expect marked(text, text) == `\[del: a\] \\ \u001b`
