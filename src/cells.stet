@@ -5,6 +5,7 @@
 part proofs/cells
 
 import ./atoms { has_numeral }
+import ./measurements
 import ./tokens
 import ./wording
 
@@ -118,13 +119,19 @@ fn framed_like(row: [Text], other: [Text]) -> List<Text> {
   outside + row + outside
 }
 
+fn are_digits_facing(left: Str, right: Str) -> Bool {
+  left.trim_end().bytes.last() is some('0'..='9') and right.get(0) is some('0'..='9')
+}
+
 // Whether a tab has cut one value in two, as in "52 ⇥ cm", "USD ⇥ 4" or "Pantone ⇥ 186 C".
 fn share_value(left: Str, right: Str) -> Bool {
-  claim if left.has('|') { not result }
+  // Neither a bar, nor a tab between two digits, is ever inside a value.
+  claim if left.has('|') or are_digits_facing(left, right) { not result }
 
-  if left.has('|') { return false }
+  if left.has('|') or are_digits_facing(left, right) { return false }
   (head, tail) = tokens.across(left.trim(), right.trim()) else return false
   if has_numeral(tail) { return not has_numeral(head) and not head.has(' ') }
+  if measurements.starts_with_sure_unit(tail) and not has_numeral(right) { return true }
 
   // A letter after a number, as in "100 ⇥ M", is more often a size than a unit.
   is_color = tokens.tokenize("{head} {tail}")[0].kind is :color

@@ -49,6 +49,8 @@ test "a row is compared by its words if it gains a cell, or is lined up by space
 
 test "a measurement or a color code changes as one piece, even with a tab in it" {
   expect marked("Hem\t2\tcm", "Hem\t3\tcm") == "Hem [del: 2 cm][ins: 3 cm][!1]"
+  expect marked("Hem\t2\tcm deep", "Hem\t3\tcm deep") == "Hem [del: 2 cm][ins: 3 cm][!1] deep"
+  expect marked("Hem\ttwo\tcm", "Hem\tsix\tcm\t") == "Hem [del: two cm][ins: six cm][!1]"
   expect marked("Navy\t9\tpcs", "Navy\t9\tsets") == "Navy [del: 9 pcs][ins: 9 sets][!1]"
   expect marked("PMS\t186\tC", "PMS\t187\tC") == "[del: PMS 186 C][ins: PMS 187 C][!1]"
   expect marked("Color\t\tINK", "Color\t\tSKY") == "Color [del: INK][ins: SKY][!1]"
