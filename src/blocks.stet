@@ -168,7 +168,6 @@ fn Block.new(words: [Word], size: Size, is_underlined: Bool) -> Block {
   proof wording.joined_is_single_spaced(body)
   proof wording.around_gap(label.join(" "), ' ', body.join(" "))
   prove label + body == parts
-  prove wording.of_all(label) + wording.of_all(body) == layout.wording_of(words)
 
   var all = List<Token>()
   if size > 0 { all.push(Token { text: "{label.join(" ")} ", kind: :label }) }

@@ -70,8 +70,6 @@ pub fn split(line: Str) -> List<Text> {
   spec var at = 0
   while rest.next_char() is some(c) {
     invariant 0 <= at <= line.size and rest.bytes == line.bytes[at..] and line.is_boundary(at)
-    invariant are_blanks_spare(row) and is_utf8(joined(row))
-    invariant has_text(cell) or (cell == "" and row.size == 0)
     invariant wording.so_far(line.bytes[..at])
       == if gap.has_space {
         wording.of(joined(row) + cell)
@@ -87,7 +85,6 @@ pub fn split(line: Str) -> List<Text> {
     } else {
       cross_gap(edit row, edit cell, gap, c, rest)
       proof wording.add_char(joined(row) + cell, "{c}", Int(c))
-      prove has_text("{c}")
       cell.push_char(c)
       gap = Gap {}
     }
@@ -178,14 +175,11 @@ fn pair_by_place(olds: [Text], news: [Text]) -> List<Column> {
 
   var columns = List<Column>()
   for at, before in olds {
-    invariant columns == by_place(olds, news, at)
     invariant stands_for(old_text(columns), olds, at) and stands_for(new_text(columns), news, at)
 
     proof one_more_cell(old_text(columns), olds, at)
     proof one_more_cell(new_text(columns), news, at)
     after = news[at]
-    prove before.trim().is_empty() != has_text(before)
-    prove after.trim().is_empty() != has_text(after)
     if before.trim().is_empty() and after.trim().is_empty() { continue }
     columns.push(Column { before, after })
   }

@@ -65,8 +65,3 @@ pub proof fn clean_cuts_add_up(text: [u8], middle: [u8], rest: [u8]) {
 
   claim is_clean(text, rest)
 }
-
-pub proof fn safe_cuts_add_up(text: [u8], at: Int, size: Int) {
-  require 0 <= at <= at + size <= text.size, is_safe(text, at), is_safe(text[at..], size)
-  claim is_safe(text, at + size)
-}

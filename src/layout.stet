@@ -283,6 +283,7 @@ pub fn read_words(text: Str) -> List<Word> {
   proof blank_lines_have_no_words(lines)
   for count, run in runs {
     invariant wording_of(words) == runs[..count].flat_map(each => wording_of_lines(each))
+    invariant are_bare(words)
 
     spec above_run = wording_of(words)
     wrapping = wrapping_of(run, usual_width)
@@ -291,6 +292,7 @@ pub fn read_words(text: Str) -> List<Word> {
     for at, line in run {
       invariant wording_of(words) == above_run + wording_of_lines(run[..at])
 
+      prove has_bare_words(line)  // Without this step, the proof needs the longer search.
       spec above_line = wording_of(words)
       is_start = at == 0
         or LineBreak { above: run[opener..at], below: run[at..] }.starts_block(wrapping, lists)

@@ -184,8 +184,6 @@ pub fn write(entries: [Entry], old_name: Str, new_name: Str) -> Text {
   var output = "{list_of(overview.changes)}\n"
   output.add("{rest_of_header(overview, old_name, new_name)}\n{divider}\n")
   for at, entry in entries {
-    invariant output.bytes.starts_with(printed_list(overview.changes) + "\n")
-
     continues_list = at > 0 and entry.kind is :item | :row and entries[at - 1].kind == entry.kind
     if not continues_list { output.push('\n') }
     output.add("{" ".repeat(entry.list_indent())}{entry_line(at, entry, overview)}\n")

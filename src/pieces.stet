@@ -199,12 +199,8 @@ fn compare_cells(olds: [List<Token>], news: [List<Token>]) -> List<Piece> {
 
   var pieces = List<Piece>()
   for at, before in olds {
-    invariant are_cell_by_cell(pieces, olds[..at], news[..at])
-    invariant cover(pieces, olds[..at].flat_map(cell => cell), news[..at].flat_map(cell => cell))
-
     spec earlier = pieces
     pieces.append(compare_text(before, news[at]))
-    prove pieces[..earlier.size] == earlier
     prove are_comparison(pieces[earlier.size..], before, news[at])
   }
 

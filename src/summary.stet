@@ -110,9 +110,6 @@ fn Summary.add_changes(edit self, position: Size, entry: Entry, was: Side, now: 
   // Each value is looked for after the one before it, in its piece.
   var old_start = 0, new_start = 0
   for index, piece in entry.pieces {
-    invariant differences_in(@changes)
-      == differences_in(old @changes) + owed_for(entry.pieces[..index])
-
     spec earlier = differences_in(@changes)
     var old_at = old_start, new_at = new_start
     differences = values.differences(piece)

@@ -123,8 +123,6 @@ fn recognize(text: Str, is_table_row: Bool, is_in_color_list: Bool) -> (Kind, In
   }
 
   if atom == " " { return (:space, 1) }
-  prove atom.bytes == text.bytes[..atom.size]
-  prove not text.starts_with(" ")
   (if atoms.has_letter(atom) { :word } else { :punctuation }, atom.size)
 }
 
@@ -206,7 +204,6 @@ fn Reader.read(edit self, part: Str, is_table_row: Bool) -> List<Token> {
       kind: if is_cued_color { :color } else { kind },
     })
 
-    proof cuts.safe_cuts_add_up(part, at, size)
     at += size
   }
 

@@ -52,10 +52,7 @@ pub fn split(text: Str) -> List<Str> {
   var words = List<Str>(), rest = text, start = 0, end = 0
   while rest.next_char() is some(c) {
     invariant 0 <= start <= end <= text.size and rest.bytes == text.bytes[end..]
-    invariant text.is_boundary(start) and text.is_boundary(end)
     invariant of_all(words) == of(text.bytes[..start]) == so_far(text.bytes[..start])
-    invariant every word in words { is_single_spaced(word) }
-    invariant start == end or is_single_spaced(text.bytes[start..end])
 
     next = text.size - rest.size
     proof word_goes_on(text, start, end, next, Int(c))

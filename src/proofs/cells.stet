@@ -47,7 +47,5 @@ proof fn columns_are_text(columns: [Column]) {
     earlier = columns[..columns.size - 1]
     columns_are_text(earlier)
     utf8_join(old_text(earlier), last.before)
-    utf8_join(new_text(earlier), last.after)
-    prove columns == earlier + [last]
   }
 }

@@ -6,10 +6,7 @@ proof fn chars_after_gap(a: [Int], b: [Int]) {
   claim collapsed(a + b) == collapsed(a) + collapsed(b)
   decreases b.size
 
-  if b.size > 0 {
-    chars_after_gap(a, b[..b.size - 1])
-    prove (a + b)[..(a + b).size - 1] == a + b[..b.size - 1]
-  }
+  if b.size > 0 { chars_after_gap(a, b[..b.size - 1]) }
 }
 
 // Text that follows white space starts a new word.
@@ -17,7 +14,6 @@ pub proof fn after_gap(a: [u8], b: [u8]) {
   require is_utf8(a), so_far(a) == of(a)
   claim so_far(a + b) == of(a) + so_far(b) and of(a + b) == of(a) + of(b)
 
-  utf8_chars_join(a, b)
   chars_after_gap(utf8_chars(a), utf8_chars(b))
 }
 
@@ -26,17 +22,13 @@ proof fn cut_after_gap(text: [u8], start: Int, end: Int) {
   require so_far(text[..start]) == of(text[..start])
   claim of(text[..end]) == of(text[..start]) + of(text[start..end])
 
-  utf8_chars_cut(text, start)
   after_gap(text[..start], text[start..end])
-  prove text[..start] + text[start..end] == text[..end]
 }
 
 // `encoded` is the one character `c`.
 pub proof fn add_char(text: [u8], encoded: [u8], c: Int) {
   require is_utf8(text), utf8_chars(encoded) == [c]
   claim so_far(text + encoded) == if is_white(c) { of(text) } else { so_far(text) + [c] }
-
-  utf8_chars_join(text, encoded)
 }
 
 pub proof fn one_more_char(text: [u8], at: Int, next: Int, c: Int) {
@@ -45,9 +37,7 @@ pub proof fn one_more_char(text: [u8], at: Int, next: Int, c: Int) {
   require next == at + utf8_width(text[at]), next <= text.size
   claim so_far(text[..next]) == if is_white(c) { of(text[..at]) } else { so_far(text[..at]) + [c] }
 
-  utf8_chars_cut(text, at)
   add_char(text[..at], text[at..next], c)
-  prove text[..at] + text[at..next] == text[..next]
 }
 
 // A space, a tab or a line's end sets two texts' words apart.
@@ -55,7 +45,6 @@ pub proof fn around_gap(a: [u8], gap: u8, b: [u8]) {
   require is_utf8(a), gap is ' ' | '\t' | '\n' | '\r'
   claim so_far(a + [gap]) == of(a) and of(a + [gap] + b) == of(a) + of(b)
 
-  add_char(a, [gap], Int(gap))
   utf8_join(a, [gap])
   after_gap(a + [gap], b)
 }
@@ -67,10 +56,8 @@ pub proof fn of_parts(text: [u8], gap: u8) {
 
   end = text.find_or_end(gap)
   if end < text.size {
-    utf8_chars_cut(text, end)
     around_gap(text[..end], gap, text[end + 1..])
     of_parts(text[end + 1..], gap)
-    prove text == text[..end] + [gap] + text[end + 1..]
   }
 }
 
@@ -91,19 +78,13 @@ proof fn chars_with_same_start(a: [Int], b: [Int], more: [Int]) {
   claim collapsed(a + more) == collapsed(b + more)
   decreases more.size
 
-  if more.size > 0 {
-    chars_with_same_start(a, b, more[..more.size - 1])
-    prove (a + more)[..(a + more).size - 1] == a + more[..more.size - 1]
-    prove (b + more)[..(b + more).size - 1] == b + more[..more.size - 1]
-  }
+  if more.size > 0 { chars_with_same_start(a, b, more[..more.size - 1]) }
 }
 
 pub proof fn same_start(a: [u8], b: [u8], more: [u8]) {
   require is_utf8(a), is_utf8(b), so_far(a) == so_far(b)
   claim so_far(a + more) == so_far(b + more)
 
-  utf8_chars_join(a, more)
-  utf8_chars_join(b, more)
   chars_with_same_start(utf8_chars(a), utf8_chars(b), utf8_chars(more))
 }
 
@@ -115,7 +96,6 @@ proof fn with_last_gap(text: [u8], gap: [u8]) {
   if gap.size > 0 {
     add_char(text, [gap[0]], Int(gap[0]))
     with_last_gap(text + [gap[0]], gap[1..])
-    prove text + [gap[0]] + gap[1..] == text + gap
   }
 }
 
@@ -125,7 +105,6 @@ pub proof fn without_last_gap(start: [u8], end: Str) {
 
   kept = end.trim_end()
   with_last_gap(start + kept, end.bytes[kept.size..])
-  prove start + kept + end.bytes[kept.size..] == start + end
 }
 
 proof fn word_goes_on(text: [u8], start: Int, end: Int, next: Int, c: Int) {
@@ -136,13 +115,8 @@ proof fn word_goes_on(text: [u8], start: Int, end: Int, next: Int, c: Int) {
   require start == end or is_single_spaced(text[start..end])
   claim is_white(c) or is_single_spaced(text[start..next])
 
-  utf8_chars_cut(text, end)
-  utf8_chars_cut(text[..end], start)
-  prove is_utf8(text[end..next]) and utf8_chars(text[end..next]) == [c]
   add_char(text[start..end], text[end..next], c)
-  utf8_chars_join(text[start..end], text[end..next])
   utf8_join(text[start..end], text[end..next])
-  prove text[start..end] + text[end..next] == text[start..next]
 }
 
 proof fn spaced_pair(a: [u8], b: [u8]) {
@@ -150,11 +124,8 @@ proof fn spaced_pair(a: [u8], b: [u8]) {
   claim is_single_spaced(a + [' '] + b)
 
   around_gap(a, ' ', b)
-  utf8_join(a, [' '])
   utf8_join(a + [' '], b)
   after_gap(a + [' '], b)
-  utf8_chars_join(a, [' '])
-  utf8_chars_join(a + [' '], b)
 }
 
 pub proof fn joined_is_single_spaced(words: [[u8]]) {
@@ -172,8 +143,6 @@ pub proof fn joined_is_single_spaced(words: [[u8]]) {
 pub proof fn same_words_same_text(a: [u8], b: [u8]) {
   require is_single_spaced(a), is_single_spaced(b), of(a) == of(b)
   claim a == b
-
-  prove utf8_chars(a) == of(a)[..of(a).size - 1] == utf8_chars(b)
 
   unicode.utf8_round_trips_text(a)
   unicode.utf8_round_trips_text(b)
