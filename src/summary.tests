@@ -119,6 +119,34 @@ test "one changed value is the whole list, however the items are moved and rewra
   expect listed(before, after) == ["{revision.was}>{revision.now}"]
 }
 
+type Fate = kept | reworded | respelled | value_changed | dropped | added
+
+// Returns a clause as each version has it, and what the list should say about it.
+fn Fate.clause(self, verb: Str, number: Int) -> (Text, Text, List<Text>) {
+  was = "{verb} it by {number} cm,"
+  match self {
+    :kept => (was, was, [])
+    :reworded => (was, "{verb} each piece just {number} cm or so,", [])
+    :respelled => (was, "{verb} it by {number}CM,", [])
+    :value_changed => (was, "{verb} it by {number} mm,", ["{number} cm>{number} mm"])
+    :dropped => (was, "{verb} it,", ["-{number} cm"])
+    :added => ("{verb} it,", was, ["+{number} cm"])
+  }
+}
+
+test "in an edited sentence, the list has the values that changed and no others" {
+  var before = "Before the finished shirt goes to the packing room,", after = copy before
+  var expected = List<Text>()
+  for at, verb in ["cut", "hem", "fold"] {
+    (was, now, entries) = each(Fate.all).clause(verb, at + 2)
+    before.add(" {was}")
+    after.add(" {now}")
+    expected.append(entries)
+  }
+
+  expect listed(before, after) == expected
+}
+
 // Only the first two are common abbreviations.
 table CodePart | text: Str {
   navy         | "NVY"
