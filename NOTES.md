@@ -10,6 +10,10 @@
 - **Is a unit in the next cell part of the measurement?** Comparing cell by cell would mark the 2 in
   "2 ⇥ cm" without its unit, which rule 2 forbids. So where both versions have a number, a tab and a
   unit, they are one value, and so is "Pantone ⇥ 186 C". A bar always separates values.
+- **Is a number at the start of a paragraph a label or a quantity?** Rule 3 wants a quantity listed,
+  and rule 5 wants a label ignored, but the text can't always tell. "500. Ship it" has a label, so a
+  change to 600 only gets a quiet note, and so does the 52.5 in "52.5 ⇥ Navy" above "52.7 ⇥ Red". A
+  decimal with no capital after it is a quantity, so renumbering "2.2 24 pcs in each" is listed.
 
 ## Rules that must always hold
 1. I can get the exact words of either version back from the marked document.
@@ -27,6 +31,7 @@
   each line, with single spaces, so wrapping and a table's alignment aren't restored.
 - A change of case, punctuation or spacing ("5 cm" to "5cm") is marked. A value whose case or spacing
   alone changed isn't listed.
+- A value that goes elsewhere in its sentence may be listed as removed and added.
 - Values aren't converted, so "1 cm" to "10 mm" is listed.
 - A range, a size or a rate is one measurement: "10-12 SPI", "60 x 40 x 30 cm", "24 pcs per carton".
   Numbers in words count too. The units are in src/measurements.stet. With an unknown unit, the
@@ -34,17 +39,21 @@
 - Color codes are Pantone, PMS, RAL, hex, RGB and CMYK codes, common abbreviations such as NVY, and a
   code that follows a word such as "color". README.md has the rules for words in capitals. A color's
   plain name is marked, but isn't listed.
+- A code that ends with a digit is a quantity if a word follows that can only be a unit, as in
+  "50-1250 pcs".
 - The values in an added or deleted paragraph are listed as added or removed. Those in a paragraph
   that only moved aren't, but the move is listed, with the sections that it left and entered.
 - Labels are numbers, letters, Roman numerals, bullets, Markdown's # signs, and "Step 3" or
-  "Section 3". The sizes S, M and L aren't labels, and neither is a decimal with a unit after it.
+  "Section 3". The sizes S, M and L aren't labels, and neither is a decimal, unless a word with a
+  capital follows that isn't a unit.
 - Splitting or joining paragraphs is rewrapping, and the new version's layout is shown. That needs
   the three words on each side of the break to be the same, apart from their numbers. Otherwise the
   split-off text may show as deleted and inserted.
 - A paragraph has moved if about half of its meaningful words are the same. With fewer, it shows as
   deleted and inserted. Each paragraph of a moved section is a move of its own.
 - A row that isn't compared cell by cell (see README.md) is compared as a paragraph, and its values
-  by their places if there are as many as before.
+  by their places if there are as many as before. If it was added, deleted or changed its number of
+  cells, its values still end where its cells do.
 - A line with tabs but little text is a row if it has as many tabs as the row above it, or if a value
   fills a cell and the line ends with a tab or has two after its first word.
 - In the text form, a control character is written as `\u` and four hex digits.

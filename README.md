@@ -65,22 +65,59 @@ The text can't always tell a code from a name. These are marked but not listed: 
 
 ## How sure it is
 
-**Proved**
-- Cutting a paragraph into words, measurements and punctuation loses nothing, and the comparison
-  never splits one of those units. Recognizing a number and its unit as one unit is only tested.
-- However the paragraphs are paired, the comparison holds each version's paragraphs whole, once and
-  in order, and no paragraph has two partners. At a moved paragraph's new place, it holds both the
-  old wording and the new. That splitting a row into cells loses no word is checked on every run.
-- Text counts as unchanged only if it's the same, and only an item's label can count as renumbered.
-  Telling a label from a quantity is only tested.
-- In a stretch of changed text, each recognized value is reported, unless the other version has it
-  in the same place. Ignoring its case and spacing there, and printing the list, are only tested.
-- Nothing is saved until a check has shown that the output file is neither of the two versions.
+The numbers are those of the rules in [NOTES.md](NOTES.md). The proofs are about runs that finish:
+none says that the program can't crash.
 
-**Checked on every run.** Before it writes anything, `compare` reads the text form back, and stops
-unless that gives the exact words of both versions.
+**1. The exact words**
+- *Proved:* the comparison has each text's exact words, once and in order, from the text that was
+  read through its paragraphs and cells, however those are paired.
+- *Checked on every run:* `compare` reads back the text form or the web page, whichever it's about to
+  write, and stops unless that gives the exact words of both versions. It's proved to write nothing
+  but that checked document. The page is read by its markup and its rules for hiding things, and not
+  by a browser.
 
-**Only tested:** finding where paragraphs start, pairing them and spotting moves, ignoring rewrapping,
-comparing rows cell by cell, recognizing color codes, and the web page. Rows and codes are tested on
-generated cases too. The page's tests read its markup, and don't use a browser. A script runs 20,000
-paragraphs that were all moved and edited, and 20,000 edited rows, which takes a few seconds.
+**2 and 8. Whole measurements and color codes**
+- *Proved:* within a paragraph or a cell, no change starts or ends inside a word, a number such as
+  `1,200.5`, `3/8` or `5cm`, or a code such as `NVY/WHT` or `19-4052`, as long as that's in ASCII.
+  Nor does one come between a digit and the word mm, cm, inch, inches, yds, kg, oz, gsm, SPI, pcs or
+  cartons after it. src/cuts.stet has the exact rule.
+- *Only tested:* other units and scripts, values with spaces in them such as `1 200`, `60 x 40 cm` and
+  `Pantone 186 C`, the `#` of a hex code, and telling a color code from a word. So is finding where a
+  label, a paragraph or a cell ends, and writing each mark where its change is.
+
+**3. The list**
+- *Proved:* every digit from 0 to 9 is part of a value, unless it's in an item's label. The text form
+  starts with a list of each value in every stretch of changed text, whole, once and in order. That
+  includes added, deleted and moved paragraphs. A value is only left out if the other version has it
+  in the same place, apart from case and spacing. Nothing is listed from text that's the same, or
+  from a stretch whose values are the same, and no value is listed as changing to itself.
+- *Only tested:* telling a label from a quantity, recognizing values with no digits, the place that an
+  entry names, and that the web page has the same list. So is keeping the changed stretches short,
+  which is what keeps an untouched value out of them.
+
+**4. Moves**
+- *Proved:* no paragraph has two partners. A paragraph that moved away has a new place, where the
+  comparison holds both its old wording and its new.
+- *Only tested:* pairing paragraphs, spotting moves, and writing the marks for them.
+
+**5. Rewrapping and renumbering**
+- *Proved:* two paired paragraphs with the same words after their labels have no edits, however
+  they're wrapped or numbered. That leaves out a single line with bars or tabs, which may be a row.
+  Text counts as unchanged only if it's the same, and only a label can count as renumbered.
+- *Only tested:* that both versions get the same paragraphs and labels, and that those are paired.
+
+**6. The buyer's files**
+- *Proved:* only `compare` can change a file, and it saves nothing until a check has shown that the
+  output file is neither of the two versions.
+- *Only tested:* that the check sees through links and other spellings of a path.
+
+**7. Cells**
+- *Proved:* when two versions of a row have as many cells, and both or neither are framed by bars,
+  each cell is compared with just the one in its own place. A cell whose text and padding are the same
+  has no change, and so no entry in the list. That leaves out rows where a tab cuts a value in two, as
+  in `2 ⇥ cm`. A bar never counts as doing that, and nor does a tab between two digits.
+- *Only tested:* those rows, a row that gains or loses its frame, recognizing a line as a row, and
+  giving each row its own other version to be compared with.
+
+Most of what's tested is tried on generated cases too. A script runs 20,000 paragraphs that were all
+moved and edited, and 20,000 edited rows, which takes a few seconds.
