@@ -72,8 +72,8 @@ none says that the program can't crash.
 - *Proved:* the comparison has each text's exact words, once and in order, from the text that was
   read through its paragraphs and cells, however those are paired.
 - *Checked on every run:* `compare` reads back the text form or the web page, whichever it's about to
-  write, and stops unless that gives the exact words of both versions. It's proved to write nothing
-  but that checked document. The page is read by its markup and its rules for hiding things, and not
+  write, and stops unless that gives the exact words of both versions. It's proved that what it then
+  writes is that document. The page is read by its markup and its rules for hiding things, and not
   by a browser.
 
 **2 and 8. Whole measurements and color codes**

@@ -41,6 +41,7 @@ fn read_text(file: cli.File) -> Text {
 
 fn write_text(out: cli.File?, text: Str) {
   claim never uses files except [io.save_or_print]
+  claim before io.save_or_print(path, _) { identical(path, out?.path()) }
 
   io.save_or_print(out?.path(), add => add(text)) catch e {
     fail Failure.write_failed("couldn't write the output: {e}")

@@ -207,28 +207,36 @@ fn compare_cells(olds: [List<Token>], news: [List<Token>]) -> List<Piece> {
   pieces
 }
 
+spec fn body_text(block: Block) -> [u8] { spelled(body_of(block.tokens)) }
+
+spec fn are_same_prose(before: Block, after: Block) -> Bool {
+  before.divided_line is none
+    and after.divided_line is none
+    and wording.of(body_text(before)) == wording.of(body_text(after))
+}
+
+// Whether the same words get no marks, however they're wrapped and numbered, and rows that are
+// lined up are compared cell by cell.
+pub spec fn are_fair_to(parts: [Piece], before: Block, after: Block) -> Bool {
+  opaque
+
+  label_count = max(label_of(before.tokens).size, label_of(after.tokens).size)
+  (if are_same_prose(before, after) {
+    every piece in parts { is_unmarked(piece) }
+  })
+    and (if before.is_lined_up and after.is_lined_up {
+      label_count <= parts.size
+        and are_cell_by_cell(parts[label_count..], before.cells, after.cells)
+    })
+}
+
 // Cuts two blocks into pieces that correspond. If either has a label, the labels come first.
 pub fn compare(before: Block, after: Block) -> List<Piece> {
   claim cover(result, before.tokens, after.tokens)
+  claim are_fair_to(result, before, after)
 
-  // However they're wrapped and numbered, the same words get no marks, unless they're in cells.
-  spec old_text = spelled(body_of(before.tokens))
-  spec new_text = spelled(body_of(after.tokens))
-  spec is_same_prose = before.divided_line is none
-    and after.divided_line is none
-    and wording.of(old_text) == wording.of(new_text)
-  claim if is_same_prose {
-    every piece in result { is_unmarked(piece) }
-  }
-
-  spec label_count = max(label_of(before.tokens).size, label_of(after.tokens).size)
-  claim if before.is_lined_up and after.is_lined_up {
-    label_count <= result.size
-      and are_cell_by_cell(result[label_count..], before.cells, after.cells)
-  }
-
-  prove if is_same_prose { old_text == new_text } by {
-    wording.same_words_same_text(old_text, new_text)
+  prove if are_same_prose(before, after) { body_text(before) == body_text(after) } by {
+    wording.same_words_same_text(body_text(before), body_text(after))
   }
 
   labels = uncut(before.label_tokens(), after.label_tokens())
@@ -238,6 +246,6 @@ pub fn compare(before: Block, after: Block) -> List<Piece> {
     compare_text(before.body(), after.body())
   }
 
-  prove (labels + rest)[label_count..] == rest
+  prove (labels + rest)[labels.size..] == rest
   labels + rest
 }

@@ -101,6 +101,15 @@ spec fn carries_old_wording(found: Entry, before: [Block], moves: Map<Size, Int>
   }
 }
 
+spec fn is_compared_fairly(found: Entry, before: [Block], after: [Block]) -> Bool {
+  found.role is :deleted | :inserted or any was in before {
+    any now in after {
+      pieces.cover(found.pieces, was.tokens, now.tokens)
+        and pieces.are_fair_to(found.pieces, was, now)
+    }
+  }
+}
+
 // Nothing in a deleted or inserted block can pass for unchanged.
 spec fn is_one_sided_if_unpaired(found: Entry) -> Bool {
   (if found.role is :deleted { side(found.pieces, :after).size == 0 })
@@ -162,6 +171,7 @@ fn merge(before: [Block], after: [Block], pairs: Pairs, moves: Map<Size, Int>) -
   claim every found in result { carries_old_wording(found, before, moves) }
   claim every_move_arrives(result)
   claim every found in result { is_one_sided_if_unpaired(found) }
+  claim every found in result { is_compared_fairly(found, before, after) }
 
   var entries = List<Entry>(), i = 0, j = 0
   while i < before.size or j < after.size {
@@ -172,6 +182,7 @@ fn merge(before: [Block], after: [Block], pairs: Pairs, moves: Map<Size, Int>) -
     invariant every found in entries { has_destination(found, before, after.size, pairs, moves) }
     invariant moves_so_far(entries, before, pairs, moves, j)
     invariant every found in entries { is_one_sided_if_unpaired(found) }
+    invariant every found in entries { is_compared_fairly(found, before, after) }
 
     if i < before.size and pairs.of_old[i] is none {
       entries.push(entry(:deleted, before[i], [Piece { before: before[i].tokens, after: [] }]))
@@ -230,6 +241,11 @@ pub fn compare(old_text: Str, new_text: Str) -> List<Entry> {
   claim wording_in(result, :before) == wording.of(old_text.trim_prefix("\u{feff}"))
   claim wording_in(result, :after) == wording.of(new_text.trim_prefix("\u{feff}"))
   claim every_move_arrives(result)
+
+  // The tokens are still those of a Block, so its claims about numbers, units and codes apply.
+  claim every found in blocks_in(result, :before) + blocks_in(result, :after) {
+    any block: Block { block.tokens == found }
+  }
 
   new_words = layout.read_words(new_text)
   var before = blocks.group(rewrapping.follow(layout.read_words(old_text), new_words))
