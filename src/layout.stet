@@ -239,7 +239,7 @@ fn read_lines(text: Str) -> List<Line> {
   claim every line in result { has_bare_words(line) }
 
   var lines = List<Line>()
-  proof wording.of_parts(text, '\n')
+  proof wording.of_parts(text, '\n')  // No word runs from one line into the next.
   all = text.split('\n').list()
   for at, line in all {
     invariant wording_of_lines(lines) == wording.of_all(all[..at])

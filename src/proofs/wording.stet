@@ -116,7 +116,6 @@ proof fn word_goes_on(text: [u8], start: Int, end: Int, next: Int, c: Int) {
   claim is_white(c) or is_single_spaced(text[start..next])
 
   add_char(text[start..end], text[end..next], c)
-  utf8_join(text[start..end], text[end..next])
 }
 
 proof fn spaced_pair(a: [u8], b: [u8]) {
