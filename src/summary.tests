@@ -366,3 +366,23 @@ test "a row of dashes isn't a list item" {
   expect listed("{header}-\t-\t-\tNavy", "{header}1 200\t1 200\t1 200\tNavy")
     == ["+1 200", "+1 200", "+1 200"]
 }
+
+test "a quantity that starts a paragraph isn't taken for an item's number" {
+  expect listed("Step 2 cm in from the edge.", "Step 3 cm in from the edge.") == ["2 cm>3 cm"]
+  expect listed("Step\t2 cm\t2 cm", "Step\t3 cm\t2 cm") == ["2 cm>3 cm"]
+  expect listed("(24) pcs per carton", "(36) pcs per carton") == ["24>36"]
+  expect listed("3.1 X 4.5 CM LABEL", "4.1 X 4.5 CM LABEL") == ["3.1 X 4.5 CM>4.1 X 4.5 CM"]
+}
+
+test "a decimal or a date that's out of sequence isn't taken for an item's number" {
+  expect listed("52.5\tNavy\n52.7\tRed", "52.9\tNavy\n52.7\tRed") == ["52.5>52.9"]
+  expect listed("12.01.27 Ship by sea", "19.01.27 Ship by sea") == ["12.01.27>19.01.27"]
+}
+
+test "a number that's wrapped to the start of a line isn't taken for an item's number" {
+  text = each(
+    "Sew the side seams with needle No.\n@. Then press them.",
+    "Fold the shirt in the way that's shown in\nstep @ and put it in the bag.",
+  )
+  expect listed(text.replace("@", "12"), text.replace("@", "14")) == ["12>14"]
+}
