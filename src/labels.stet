@@ -1,6 +1,7 @@
 // Recognizes the label that starts a heading or a list item, such as "3.", "(b)", "•" or "## 2.1".
 // A change of label is only renumbering, so a quantity or a size must not be taken for one.
 import ./atoms { word_set }
+import ./cuts
 import ./measurements
 
 const bullets = word_set("- * • ◦ ▪ ■ ● ○ · ‣ – — \u{f0b7}")
@@ -64,8 +65,20 @@ fn reads_as_quantity(following: Str) -> Bool {
     or (measurements.is_measuring_unit(atom) and atom.lower_ascii() != "in")
 }
 
+// Whether the two words are like "2 cm". With a capital, "2.1 Cartons" may be a section's title.
+spec fn are_measurement(number: [u8], unit: [u8]) -> Bool {
+  number.last() is some('0'..='9')
+    and cuts.starts_with_unit(unit)
+    and not (unit.starts_with("Cartons") or unit.starts_with("CARTONS"))
+}
+
 // Returns how many of a block's first words are its label. A label always has text after it.
 pub fn size(words: [Str]) -> Size {
+  // A label never takes a number away from its unit.
+  claim if result > 0 {
+    result < words.size and not are_measurement(words[result - 1], words[result])
+  }
+
   [first, second, ..] = words else return 0
   if is_heading_sign(first) {
     return if words.size > 2 and counter(second) is not none and size(words[1..3]) == 1 {

@@ -386,3 +386,29 @@ test "a number that's wrapped to the start of a line isn't taken for an item's n
   )
   expect listed(text.replace("@", "12"), text.replace("@", "14")) == ["12>14"]
 }
+
+table Lead     | text: Str {
+  verb         | "has to be"
+  colon        | "is as follows:"
+  number_sign  | "needs needle No."
+  abbreviation | "is approx."
+  limit        | "is MAX."
+  step         | "is as in step"
+  section      | "is given in Section"
+}
+
+type Count = Int where 2 <= it <= 999
+
+test "wherever a sentence is wrapped, a number that changed in it is listed" (
+  lead: Lead,
+  was: Count,
+  now: Count,
+) {
+  if was == now { return }
+  ending = each(". Then press it flat.", " for all of the sizes.", " mm from the edge.")
+  sentence = "On every shirt in this order, the seam of the collar {lead.text} @{ending}"
+  words = sentence.words().list()
+  cut = each(10..words.size)
+  text = "{words[..cut].join(" ")}\n{words[cut..].join(" ")}"
+  expect not listed(text.replace("@", "{was}"), text.replace("@", "{now}")).is_empty()
+}
