@@ -12,7 +12,7 @@
   unit, they are one value, and so is "Pantone ⇥ 186 C". A bar always separates values.
 - **Is a number at the start of a paragraph a label or a quantity?** Rule 3 wants a quantity listed,
   and rule 5 wants a label ignored, but the text can't always tell. "500. Ship it" has a label, so a
-  change to 600 only gets a quiet note, and so does the 52.5 in "52.5 ⇥ Navy" above "52.7 ⇥ Red". A
+  change to 600 only gets a quiet note, and so does the 2 in "(2) spare buttons". A
   decimal with no capital after it is a quantity, so renumbering "2.2 24 pcs in each" is listed.
 
 ## Rules that must always hold
@@ -44,8 +44,11 @@
 - The values in an added or deleted paragraph are listed as added or removed. Those in a paragraph
   that only moved aren't, but the move is listed, with the sections that it left and entered.
 - Labels are numbers, letters, Roman numerals, bullets, Markdown's # signs, and "Step 3" or
-  "Section 3". The sizes S, M and L aren't labels, and neither is a decimal, unless a word with a
-  capital follows that isn't a unit.
+  "Section 3". The sizes S, M and L aren't labels, and nor is a number with its unit: "Step 2 cm".
+- A decimal such as 2.5 is only a label if a word with a capital follows that isn't a unit, and
+  another paragraph starts with 2.1, 2.4 or 2.6. A number like a date needs such a neighbor too.
+- A number or a "Step 4" that starts a line in mid-sentence, or after an abbreviation such as "No.",
+  is only a label if it starts or continues a list.
 - Splitting or joining paragraphs is rewrapping, and the new version's layout is shown. That needs
   the three words on each side of the break to be the same, apart from their numbers. Otherwise the
   split-off text may show as deleted and inserted.

@@ -3,7 +3,7 @@ import unicode
 import ./atoms
 import ./cells
 import ./colors
-import ./labels
+import ./labels { Counter }
 import ./layout { Word }
 import ./tokens { Token, spelled }
 import ./wording
@@ -94,11 +94,15 @@ fn kind_of(words: [Str], label_size: Size, is_in_table: Bool, is_underlined: Boo
   if label_size > 0 { :item } else { :paragraph }
 }
 
-// "2.5 Cotton tape" is numbered only if another block starts with a number such as 2.4. `styles`
-// counts the blocks that start with each style of counter.
-fn is_lone_decimal(word: Str, styles: Map<Text, Int>) -> Bool {
+// "2.5 Cotton tape" is numbered only if another block starts with 2.1, 2.4 or 2.6. `counters` has
+// those that the document's blocks start with.
+fn is_out_of_sequence(word: Str, counters: Set<Counter>) -> Bool {
   counter = labels.counter(word) else return false
-  labels.is_ambiguous(word) and counter.position != 1 and styles.get(counter.style) == 1
+  (labels.is_ambiguous(word) or labels.is_like_date(word))
+    and [1, counter.position - 1, counter.position + 1].all(position => not counters.has(Counter {
+      ..counter,
+      position,
+    }))
 }
 
 // In the row "Step ⇥ 2 ⇥ 2", the first 2 is a value like the second, and doesn't number the row.
@@ -193,17 +197,14 @@ pub fn group(words: [Word]) -> List<Block> {
   claim wording_of(result) == layout.wording_of(words)
 
   groups = split_at_starts(words)
-  var styles = Map<Text, Int>()
-  for members in groups {
-    if labels.counter(members[0].text) is some(counter) { styles.increment(counter.style) }
-  }
+  counters = Set.of(groups.filter_map(members => labels.counter(members[0].text)))
 
   var blocks = List<Block>()
   for at, members in groups {
     invariant wording_of(blocks) == groups[..at].flat_map(each => layout.wording_of(each))
 
     first = members[0]
-    is_unlabeled = is_lone_decimal(first.text, styles) or is_named_row(members)
+    is_unlabeled = is_out_of_sequence(first.text, counters) or is_named_row(members)
     size = if is_unlabeled { 0 } else { labels.size(texts(members)) }
     is_underlined = groups.get(at + 1) is some(next)
       and next[0].line_number == first.line_number + 1

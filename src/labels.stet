@@ -7,6 +7,11 @@ import ./measurements
 const bullets = word_set("- * • ◦ ▪ ■ ● ○ · ‣ – — \u{f0b7}")
 const counter_names = word_set("step section")
 
+// These are units, but with a capital they may start a title, as in "2.1 Cartons".
+const titles = word_set("""
+  Cartons CARTONS Boxes BOXES Pieces PIECES Units UNITS Sets SETS Pairs PAIRS Stitches STITCHES
+  """)
+
 // `style` is the label's shape, such as "(a)" or "2.1.#", which the items of one list share.
 pub data Counter { style: Text, position: Int }
 
@@ -53,23 +58,56 @@ pub fn counter(word: Str) -> Counter? {
   Counter { style, position: try roman_number(core) }
 }
 
+// Reads the counter that a line starts with, which may be named, as in "Step 3:".
+pub fn leading_counter(words: [Str]) -> Counter? {
+  if not is_counter_name(words[0]) { return counter(words[0]) }
+  number = try words.get(1)
+  found = try (counter(number) else counter("{number.trim_suffix(":")}."))
+  Counter { ..found, style: "{words[0]} {found.style}" }
+}
+
+// Whether the word is like "12.01.27", which may be a section's number or a date.
+pub fn is_like_date(word: Str) -> Bool {
+  word.split('.').list() is [_, _, year] and year.size == 2 and small_number(year) is not none
+}
+
 // Whether the word is like "2.5", which may be a section's number or a decimal.
 pub fn is_ambiguous(word: Str) -> Bool {
   word.count(".") == 1 and word.to_float() is not none and not word.ends_with(".")
 }
 
-// Whether the word after a number makes it a measurement, as in "2.5 cm" and "2.5 CM".
+// Whether the word makes a measurement of any number before it, even that of "Step 2 cm".
+fn is_plainly_unit(word: Str) -> Bool {
+  claim if is_common_unit(word) { result }
+
+  atom = atoms.split(word).0
+  if measurements.starts_with_sure_unit(word) { return not titles.has(atom) }
+  word.get(0) is some('a'..='z') and measurements.is_measuring_unit(atom)
+}
+
+// Whether the word after a decimal makes it a quantity, as in "2.5 rolls" and "2.5 X 4 CM".
 fn reads_as_quantity(following: Str) -> Bool {
   atom = atoms.split(following).0
   not atoms.starts_with_capital(atom)
+    or atom == "X"
     or (measurements.is_measuring_unit(atom) and atom.lower_ascii() != "in")
 }
 
-// Whether the two words are like "2 cm". With a capital, "2.1 Cartons" may be a section's title.
+// With a capital, "2.1 Cartons" may be a section's title.
+spec fn is_common_unit(word: [u8]) -> Bool {
+  cuts.starts_with_unit(word) and not (word.starts_with("Cartons") or word.starts_with("CARTONS"))
+}
+
 spec fn are_measurement(number: [u8], unit: [u8]) -> Bool {
-  number.last() is some('0'..='9')
-    and cuts.starts_with_unit(unit)
-    and not (unit.starts_with("Cartons") or unit.starts_with("CARTONS"))
+  number.last() is some('0'..='9') and is_common_unit(unit)
+}
+
+// Whether the two words are like "2 cm" or "(24) pcs".
+fn has_unit(number: Str, following: Str) -> Bool {
+  claim if are_measurement(number, following) { result }
+
+  bare = if number.starts_with("(") { number.trim_suffix(")") } else { number }
+  bare.bytes.last() is some('0'..='9') and is_plainly_unit(following)
 }
 
 // Returns how many of a block's first words are its label. A label always has text after it.
@@ -90,10 +128,10 @@ pub fn size(words: [Str]) -> Size {
 
   if is_counter_name(first) and words.size > 2 {
     is_counted = counter(second) is not none or small_number(second.trim_suffix(":")) is not none
-    return if is_counted { 2 } else { 0 }
+    return if is_counted and not has_unit(second, words[2]) { 2 } else { 0 }
   }
 
-  if is_ambiguous(first) and reads_as_quantity(second) { return 0 }
+  if has_unit(first, second) or (is_ambiguous(first) and reads_as_quantity(second)) { return 0 }
   if is_bullet(first) or counter(first) is not none { 1 } else { 0 }
 }
 

@@ -32,6 +32,9 @@ const sentence_ends = ascii_set(".!?:;")
 const closers = ascii_set(")\"'*")
 const rule_signs = ascii_set("-=_*~")
 
+// These come before a number, so their full stop needn't end a sentence.
+const abbreviations = atoms.word_set("no. nos. nr. approx. ca. max. min. qty. col. ref. fig. art.")
+
 pub fn ends_sentence(word: Str) -> Bool {
   word.trim_end_chars(closers).bytes.last() is some(b) and sentence_ends.has(b)
 }
@@ -113,6 +116,12 @@ fn Line.divider_count(self, is_table_framed: Bool) -> Int {
 // As in "Order quantity: 500".
 fn Line.starts_field(self) -> Bool { @words.first_items(3).any(word => word.ends_with(":")) }
 
+// As in "Use needle No.", and not "Press for 2 min." or "Hem 2 cm max."
+fn Line.awaits_number(self) -> Bool {
+  abbreviations.has(@last_word().trim_prefix("(").lower_ascii())
+    and not @words.last_items(3).any(word => atoms.has_numeral(word))
+}
+
 // The end of a line, with the lines of its block so far, and those that follow it.
 data LineBreak { above: [Line], below: [Line] }
 
@@ -135,19 +144,23 @@ type Lists = Map<(Size, Text), Int>
 
 // Whether a line that starts like a list item is one. Wrapping can also put a number there, as in
 // "The stitch count is / 12. Use a new needle."
-fn LineBreak.starts_item(self, lists: Lists) -> Bool {
+fn LineBreak.starts_item(self, wrapping: Wrapping, lists: Lists) -> Bool {
   opener = @above[0]
   previous = @above[@above.size - 1]
   line = @below[0]
   follows_colon = previous.last_word().ends_with(":")
-  if previous.ends_sentence() and not follows_colon { return true }
+  expects_value = follows_colon or previous.awaits_number()
+  if previous.ends_sentence() and not expects_value { return true }
   if labels.is_bullet(line.first_word()) {
     return follows_colon or labels.is_bullet(opener.first_word()) or not @is_in_token()
   }
 
-  counter = labels.counter(line.first_word()) else return true
+  is_named = labels.is_counter_name(line.first_word())
+  if is_named and (previous.ends_sentence() or @starts_paragraph(wrapping)) { return true }
+
+  counter = labels.leading_counter(line.words) else return true
   follows_short_item =
-    previous.has_label() and not follows_colon and previous.width < narrowest_wrap
+    previous.has_label() and not expects_value and previous.width < narrowest_wrap
 
   // Sewing operations are often numbered in tens.
   starts_list = counter.position == 1 or (follows_colon and counter.position == 10)
@@ -214,7 +227,7 @@ fn LineBreak.starts_block(self, wrapping: Wrapping, lists: Lists) -> Bool {
   line = @below[0]
   if labels.is_heading_sign(previous.first_word()) { return true }
   if previous.is_alone() or line.is_alone() { return not wraps_before_unit(previous, line) }
-  if line.has_label() { return @starts_item(lists) }
+  if line.has_label() { return @starts_item(wrapping, lists) }
   @starts_paragraph(wrapping)
 }
 
@@ -298,7 +311,7 @@ pub fn read_words(text: Str) -> List<Word> {
         or LineBreak { above: run[opener..at], below: run[at..] }.starts_block(wrapping, lists)
       if is_start {
         opener = at
-        if labels.counter(line.first_word()) is some(counter) {
+        if labels.leading_counter(line.words) is some(counter) {
           lists[(line.indent, counter.style)] = counter.position
         }
       }
