@@ -412,3 +412,17 @@ test "wherever a sentence is wrapped, a number that changed in it is listed" (
   text = "{words[..cut].join(" ")}\n{words[cut..].join(" ")}"
   expect not listed(text.replace("@", "{was}"), text.replace("@", "{now}")).is_empty()
 }
+
+test "a change to just a measurement's unit or sign is listed" {
+  (was, now) = each(
+    ("2 cm-wide", "2 mm-wide"),
+    ("5 oz/sq yd", "5 oz/sq m"),
+    ("20 pcs. per inner box", "20 pcs. per master carton"),
+    ("2 dozen pcs", "2 dozen pairs"),
+    ("**20** pcs", "**20** sets"),
+    ("40 ºC", "40 ºF"),
+    ("<=3%", ">=3%"),
+    ("–2 cm", "2 cm"),
+  )
+  expect listed("Use {was} here.", "Use {now} here.") == ["{was}>{now}"]
+}
