@@ -22,9 +22,7 @@ pub spec fn splits_word(text: [u8], at: Int) -> Bool {
   is_in_word(text, at - 1) and is_in_word(text, at)
 }
 
-pub spec fn ends_unit(b: u8) -> Bool {
-  b is ' ' | '.' | ',' | ';' | ':' | '!' | '?' | ')' | '|' | '*' | '/'
-}
+pub spec fn ends_unit(b: u8) -> Bool { b is not 'a'..='z' | 'A'..='Z' }
 
 // The commonest units, in any case. The program knows many more, which are tested.
 pub spec fn starts_with_unit(text: [u8]) -> Bool {

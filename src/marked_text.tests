@@ -85,6 +85,44 @@ test "a measurement is marked whole, whichever part changed and wherever its lin
   ) == sentence.replace("@", "[del: {was}][ins: {now}][!1]")
 }
 
+// Each form has a # for its number, and an @ for another part that can change.
+table Spelling | form: Str         | was: Str  | now: Str {
+  adjective    | "# @-wide"        | "cm"      | "inch"
+  range        | "# @-90 cm"       | "cm"      | "mm"
+  size         | "# @x40 cm"       | "cm"      | "mm"
+  per_area     | "# oz/sq @"       | "yd"      | "m"
+  abbreviated  | "# oz./sq. @"     | "yd"      | "m"
+  tight        | "# g/sq.@"        | "m"       | "yd"
+  rate         | "# pcs. per @"    | "carton"  | "bag"
+  container    | "# pcs per @ box" | "inner"   | "master"
+  dozens       | "# dozen @"       | "pcs"     | "pairs"
+  scaled       | "# @ pcs"         | "million" | "thousand"
+  days         | "# @ days"        | "working" | "calendar"
+  ordinal_sign | "# º@"            | "C"       | "F"
+  ring         | "#˚@"             | "C"       | "F"
+  feet         | "#@"              | "'"       | "’’"
+  bold_number  | "**#** @"         | "pcs"     | "rolls"
+  italic       | "_#_ @"           | "m"       | "ft"
+  bold_unit    | "# **@**"         | "pcs"     | "sets"
+  aside        | "(#) @"           | "pcs"     | "sets"
+  unit_aside   | "60 x # (@)"      | "cm"      | "in"
+  dash         | "@# cm"           | "–"       | "+"
+  limit        | "@ #%"            | "<="      | "≧"
+  currency     | "@#"              | "US$"     | "HK$"
+  currency_too | "@ #"             | "RMB"     | "₹"
+}
+
+test "however a measurement is spelled, any change to it is marked and listed whole" {
+  spelling = each(Spelling.all)
+  (old_number, new_number) = each(("12", "14"), ("1.5", "1.6"), ("1,200", "1,300"))
+  (number, part) = each((new_number, spelling.was), (old_number, spelling.now))
+  was = spelling.form.replace("#", old_number).replace("@", spelling.was)
+  now = spelling.form.replace("#", number).replace("@", part)
+  sentence = each("Use @ here.", "1. Use (@), then press.", "| Tape | @ | 200 |")
+  expect marked(sentence.replace("@", was), sentence.replace("@", now))
+    == sentence.replace("@", "[del: {was}][ins: {now}][!1]")
+}
+
 table Recoloring | was: Str                | now: Str {
   suffix         | "Pantone 186 C"         | "Pantone 186 U"
   numbered       | "Pantone No. 186 C"     | "Pantone No. 187 C"

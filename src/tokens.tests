@@ -59,6 +59,10 @@ test "a measurement and its unit are one token" {
     "10～12 cm",
     "14 stitches/3 cm",
     "12 sts/2.5 in",
+    "10\u{2010}12 cm",
+    "10−12 cm",
+    "one hundred and fifty pcs",
+    "half an inch",
   )
   expect tokenize("use ({measurement}), then").has(Token { text: measurement, kind: :quantity })
   expect values("Use {measurement} here.") == [measurement]
