@@ -34,6 +34,7 @@
 - A value that goes elsewhere in its sentence may be listed as removed and added.
 - Values aren't converted, so "1 cm" to "10 mm" is listed.
 - A range, a size or a rate is one measurement: "10-12 SPI", "60 x 40 x 30 cm", "24 pcs per carton".
+  Its sign or currency is part of it, and so are the signs in `**20** pcs` and `60 x 40 (cm)`.
   Numbers in words count too. The units are in src/measurements.stet. With an unknown unit, the
   number is marked and listed by itself.
 - Color codes are Pantone, PMS, RAL, hex, RGB and CMYK codes, common abbreviations such as NVY, and a

@@ -56,6 +56,7 @@ fn is_connector(previous: Char?, c: Char, next: Char) -> Bool {
     '.' | ',' | ':' | '–' | '\u{2044}' | '×' | '*' => is_numeral(before) and is_numeral(next)
     '．' | '，' | '\u{ff0f}' | '～' | '·' | '—' | '\u{66b}' | '\u{66c}' =>
       is_numeral(before) and is_numeral(next)
+    '\u{2010}' | '\u{2012}' | '−' | '\u{ff0d}' => is_numeral(before) and is_numeral(next)
     '-' | '‑' | '/' | '\'' | '’' | '_' => is_word_char(next)
     else => false
   }

@@ -17,7 +17,7 @@ const measuring_units = unmistakable_units.union(word_set("""
   s sec secs second seconds min mins minute minutes h hr hrs hour hours
   n newton newtons kgf lbf bar bars psi kpa mpa rpm c f deg degree degrees percent pct
   spc tpi tex dtex den denier d ne nm gg gauge ligne pt usd eur gbp cents dozen dozens doz dz gross
-  % ‰ ° º ℃ ℉ " ” \u{2033} ′ € £ $ ¥ ㎝ ㎜ ㎏
+  % ‰ ° º ˚ ºc ºf ℃ ℉ " ” \u{2033} ′ € £ $ ¥ ㎝ ㎜ ㎏
   """))
 
 const counted_units = word_set("""
@@ -33,20 +33,42 @@ const sure_units = unmistakable_units.union(word_set("""
   pc pcs pieces units sets pairs dozen doz cartons ctns boxes stitches
   """))
 
-const unit_ends = ascii_set(" .,;:!?)|*/")
+// These mean feet or inches if they touch the number.
+const length_marks: List<Text> = ["''", "’’", "'", "’"]
+
+// A number or its unit may be set off by these, as in "**20** pcs" and "60 x 40 (cm)".
+const enclosures: List<(Text, Text)> = [
+  ("**", "**"),
+  ("*", "*"),
+  ("__", "__"),
+  ("_", "_"),
+  ("(", ")"),
+]
 
 const number_words = word_set("""
   zero one two three four five six seven eight nine ten eleven twelve thirteen fourteen fifteen
   sixteen seventeen eighteen nineteen twenty thirty forty fifty sixty seventy eighty ninety
-  hundred thousand dozen half quarter once twice
+  hundred thousand lakh million dozen half quarter once twice
   """)
 
-const prefixes = word_set("± + ~ < > ≤ ≥ # $ € £ ¥ usd eur gbp tex tkt ne nm")
+const scale_words = word_set("hundred thousand lakh million")
+
+const prefixes = word_set("""
+  ± + ~ ≈ < > ≤ ≥ ≦ ≧ # $ € £ ¥ ₹ ₩ ₫ ₺ ৳ usd eur gbp rmb cny hkd inr bdt tex tkt ne nm
+  """)
+
+const long_prefixes: List<Text> = ["+/-", "+/−", "+/–", "-/+", "+-", "<=", ">=", "US$", "HK$"]
+const minus_signs: List<Text> = ["-", "−", "–"]
 const joiners = word_set("x × * - – ~ / to by")
 const rate_words = word_set("per /")
-const degree_signs = word_set("° º deg degree degrees")
+const degree_signs = word_set("° º ˚ deg degree degrees")
 const temperature_scales = word_set("c f celsius fahrenheit")
-const unit_modifiers = word_set("sq square cu cubic fl linear")
+const short_modifiers = word_set("sq cu fl")
+const unit_modifiers = word_set("""
+  square cubic linear running inner outer master export working business calendar
+  """)
+
+const dozens = word_set("dozen doz dz")
 const determiners = word_set("a an the each every all any one total this that these those")
 
 pub data Measurement { rest: Str, has_unit: Bool }
@@ -59,9 +81,13 @@ pub fn is_garment_size(atom: Str) -> Bool { atom is "S" | "M" | "L" }
 pub fn starts_with_sure_unit(text: Str) -> Bool {
   claim if cuts.starts_with_unit(text) { result }
 
-  word = text[..text.find_in(unit_ends) else text.size]
-  prove text.find_in(unit_ends) == text.bytes.find_where(b => cuts.ends_unit(b))
-  word is "m" | "g" or sure_units.has(word.lower_ascii())
+  end = text.bytes.find_where(b => not b.is_letter())
+  prove end == text.bytes.find_where(b => cuts.ends_unit(b))
+  word = text[..end else text.size]
+  name = word.lower_ascii()
+
+  // In "60 cmx40 cm", the x is a sign.
+  word is "m" | "g" or sure_units.has(name) or name is "cmx" | "mmx"
 }
 
 // "g/m²" and "pcs/carton" are units because they start with one.
@@ -90,22 +116,26 @@ fn is_thousands_group(atom: Str) -> Bool {
 fn skip_prefix(text: Str) -> Str? {
   claim if result is some(rest) { cuts.is_clean(text, rest) }
 
-  for tolerance in ["+/-", "+/−", "-/+", "+-"] {
-    if text.strip_prefix(tolerance) is some(rest) { return rest.trim_prefix(" ") }
+  for prefix in long_prefixes {
+    if text.strip_prefix(prefix) is some(rest) { return rest.trim_prefix(" ") }
   }
 
   // A dash is a minus sign only if it touches the number. "Chest - 52 cm" has none.
-  if (text.strip_prefix("-") else text.strip_prefix("−")) is some(rest) { return rest }
+  for sign in minus_signs {
+    if text.strip_prefix(sign) is some(rest) { return rest }
+  }
+
   (try skip_one_of(text, prefixes)).trim_prefix(" ")
 }
 
-// Skips what continues a number after a space, as in "12 000", "1 1/2" and "two hundred".
+// Skips what continues a number after a space, as in "12 000", "1 1/2" and "1.5 million".
 fn skip_number_tail(first: Str, text: Str, is_table_row: Bool) -> Str {
   claim cuts.is_clean(text, result)
 
   var last = first, rest = text
   loop {
-    (atom, after) = atoms.next(rest)
+    after_and = if scale_words.has(last.lower_ascii()) { rest.strip_prefix(" and ") } else { none }
+    (atom, after) = atoms.next(after_and else rest)
 
     // In a table, "98 104 110" is three cells.
     is_grouped = last.size <= 3
@@ -117,23 +147,62 @@ fn skip_number_tail(first: Str, text: Str, is_table_row: Bool) -> Str {
       is_number_word(last) and is_number_word(atom)
     }
 
-    if not continues { return rest }
+    if not continues and not scale_words.has(atom.lower_ascii()) { return rest }
     last = atom
     rest = after
   }
 }
 
+// Skips "(cm)" or "**pcs**". The M in "100 (M)" is a size.
+fn skip_enclosed_unit(text: Str) -> Str? {
+  claim if result is some(rest) { cuts.is_clean(text, rest) }
+
+  for (opening, closing) in enclosures {
+    (unit, rest) = atoms.split(text.trim_prefix(" ").strip_prefix(opening) else continue)
+    if starts_with_sure_unit(unit) or (unit.size > 1 and is_measuring_unit(unit)) {
+      return rest.strip_prefix(closing)
+    }
+  }
+
+  none
+}
+
+// Skips "sq. ft" or "inner boxes".
+fn skip_modified_unit(text: Str) -> Str? {
+  claim if result is some(rest) { cuts.is_clean(text, rest) }
+
+  after_modifier =
+    skip_one_of(text, short_modifiers)?.trim_prefix(".") else skip_one_of(text, unit_modifiers)
+  skip_unit_name(try after_modifier)
+}
+
+fn skip_unit_name(text: Str) -> Str? {
+  claim if result is some(rest) { cuts.is_clean(text, rest) }
+
+  (unit, rest) = atoms.next(text)
+  if is_unit(unit) { rest } else { none }
+}
+
 fn skip_unit(number: Str, text: Str) -> Str? {
   claim if result is some(rest) { cuts.is_clean(text, rest) }
 
-  if text.strip_prefix("''") is some(rest) { return rest }
+  for mark in length_marks {
+    if text.strip_prefix(mark) is some(rest) { return rest }
+  }
+
   if text.trim_prefix(" ").first_bytes(5).equals_no_case_ascii("s.p.i") {
     return atoms.split(text.trim_prefix(" ")[4..]).1
   }
 
-  modified = skip_one_of(text, unit_modifiers)?.trim_prefix(".")
-  (unit, rest) = atoms.next(modified else text)
-  if not is_unit(unit) { return none }
+  if number.equals_no_case_ascii("half")
+      and (text.strip_prefix(" an ") else text.strip_prefix(" a ")) is some(name) {
+    return skip_unit_name(name)
+  }
+
+  (unit, rest) = atoms.next(text)
+  if not is_unit(unit) {
+    return skip_modified_unit(text) else skip_enclosed_unit(text)
+  }
 
   // "Put 5 in each box" has no inches, and the quote in `2 "Made in" labels` opens a quotation.
   is_whole = is_digits(number) or is_number_word(number)
@@ -151,6 +220,10 @@ fn skip_unit(number: Str, text: Str) -> Str? {
     return skip_one_of(rest, measuring_units) else rest
   }
 
+  // These go on with another unit, as in "5 oz/sq yd" and "2 dozen pairs".
+  if unit.lower_ascii().ends_with("/sq") { return skip_unit_name(rest.trim_prefix(".")) else rest }
+  if dozens.has(unit.lower_ascii()) { return skip_one_of(rest, counted_units) else rest }
+
   if degree_signs.has(unit.lower_ascii()) {
     skip_one_of(rest, temperature_scales) else rest
   } else {
@@ -162,7 +235,9 @@ fn skip_unit(number: Str, text: Str) -> Str? {
 fn skip_rate(text: Str) -> Str? {
   claim if result is some(rest) { cuts.is_clean(text, rest) }
 
-  after_per = try skip_one_of(text, rate_words)
+  // The unit before it may be abbreviated, as in "20 pcs. per carton".
+  has_stop = text.starts_with("./") or text.starts_with(". /") or text.starts_with(". per ")
+  after_per = try skip_one_of(if has_stop { text.trim_prefix(".") } else { text }, rate_words)
   (atom, rest) = atoms.next(after_per)
   if has_numeral(atom) and not is_unit(atom) {
     skip_unit(atom, rest)
@@ -171,11 +246,31 @@ fn skip_rate(text: Str) -> Str? {
   }
 }
 
+// Skips "**20** pcs" or "(24) pcs", but not "(1) thread the needle".
+fn skip_enclosed_amount(text: Str) -> Str? {
+  claim if result is some(rest) { cuts.is_clean(text, rest) and rest.size < text.size }
+
+  for (opening, closing) in enclosures {
+    inside = text.strip_prefix(opening) else continue
+    (number, after_number) = atoms.split(inside)
+    if not has_numeral(number) or colors.skip_code(inside) is not none { return none }
+    rest = try skip_number_tail(number, after_number, is_table_row: false).strip_prefix(closing)
+    if opening == "(" and not starts_with_sure_unit(rest.trim_start()) { return none }
+    return skip_unit(number, rest)
+  }
+
+  none
+}
+
 // Reads one number, with its sign and its unit.
 fn read_amount(text: Str, is_table_row: Bool) -> Measurement? {
   claim if result is some(found) { cuts.is_clean(text, found.rest) }
   claim if result is some(found) and not text.is_empty() { found.rest.size < text.size }
   claim if has_numeral(atoms.split(text).0) { result is not none }
+
+  if skip_enclosed_amount(text) is some(rest) {
+    return Measurement { rest: skip_rate(rest) else rest, has_unit: true }
+  }
 
   var (number, after_number) = atoms.split(text)
   if not has_numeral(number) and not is_number_word(number) {

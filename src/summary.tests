@@ -370,7 +370,8 @@ test "a row of dashes isn't a list item" {
 test "a quantity that starts a paragraph isn't taken for an item's number" {
   expect listed("Step 2 cm in from the edge.", "Step 3 cm in from the edge.") == ["2 cm>3 cm"]
   expect listed("Step\t2 cm\t2 cm", "Step\t3 cm\t2 cm") == ["2 cm>3 cm"]
-  expect listed("(24) pcs per carton", "(36) pcs per carton") == ["24>36"]
+  expect listed("(24) pcs per carton", "(36) pcs per carton")
+    == ["(24) pcs per carton>(36) pcs per carton"]
   expect listed("3.1 X 4.5 CM LABEL", "4.1 X 4.5 CM LABEL") == ["3.1 X 4.5 CM>4.1 X 4.5 CM"]
 }
 
