@@ -427,3 +427,17 @@ test "a change to just a measurement's unit or sign is listed" {
   )
   expect listed("Use {was} here.", "Use {now} here.") == ["{was}>{now}"]
 }
+
+test "quantities that trade places between sections have changed, and haven't just moved" {
+  expect listed(
+    "SHIRT\n\nQuantity 500\n\nPANTS\n\nQuantity 600",
+    "SHIRT\n\nQuantity 600\n\nPANTS\n\nQuantity 500",
+  ) == ["500>600", "600>500"]
+}
+
+test "breakdowns that trade places between colors have changed, and haven't just moved" {
+  expect listed(
+    "Color: NVY\n\nS 100, M 200\n\nColor: BLK\n\nS 300, M 400",
+    "Color: NVY\n\nS 300, M 400\n\nColor: BLK\n\nS 100, M 200",
+  ) == ["100>300", "200>400", "300>100", "400>200"]
+}
