@@ -441,3 +441,45 @@ test "breakdowns that trade places between colors have changed, and haven't just
     "Color: NVY\n\nS 300, M 400\n\nColor: BLK\n\nS 100, M 200",
   ) == ["100>300", "200>400", "300>100", "400>200"]
 }
+
+// The line that says what the lines below it are for.
+table Caption | text: Str {
+  heading     | "SHIRT @"
+  numbered    | "Style 10@"
+  color       | "Color: NVY/@"
+  order       | "PO: 447@"
+  field       | "PO:\t447@"
+  two_values  | "Order 447@, color BLK/@:"
+}
+
+// Each @ is a quantity.
+table Breakdown | text: Str {
+  like_heading  | "Quantity @"
+  sentence      | "Pack @ pcs."
+  sizes         | "S @, M @"
+  with_total    | "Qty: @\n\nS @, M @"
+  with_note     | "Chest @\n\nMeasure it flat."
+  items         | "- Size 8: @ pcs\n- Size 10: @ pcs"
+  grid          | "| S | M |\n| @ | @ |"
+}
+
+type Lot = Int where 1 <= it <= 4
+
+// The quantity in each section, as the old and the new version have it.
+type Lots = List<(Lot, Lot)> where 2 <= it.size <= 12
+
+test "a quantity that changed in its section is listed, whatever the other sections had" (
+  caption: Caption,
+  breakdown: Breakdown,
+  lots: Lots,
+) {
+  var before = "", after = "", expected = List<Text>()
+  for at, (was, now) in lots {
+    name = caption.text.replace("@", "{Char(u8(Int('A') + at))}")
+    before.add("{name}\n\n{breakdown.text.replace("@", "{was}0")}\n\n")
+    after.add("{name}\n\n{breakdown.text.replace("@", "{now}0")}\n\n")
+    if was != now { expected.grow_by(breakdown.text.count("@"), "{was}0>{now}0") }
+  }
+
+  expect listed(before, after).map(entry => entry.replace(" pcs", "")) == expected
+}
