@@ -44,6 +44,9 @@
   "50-1250 pcs".
 - The values in an added or deleted paragraph are listed as added or removed. Those in a paragraph
   that only moved aren't, but the move is listed, with the sections that it left and entered.
+- Values that trade places between sections have changed. That goes for the lines under "Color: NVY"
+  and "Color: BLK" too. Sections that differ only in their values can be reordered without being
+  listed if their headings start with a # or a word such as "Style", or have no number after a word.
 - Labels are numbers, letters, Roman numerals, bullets, Markdown's # signs, and "Step 3" or
   "Section 3". The sizes S, M and L aren't labels, and nor is a number with its unit: "Step 2 cm".
 - A decimal such as 2.5 is only a label if a word with a capital follows that isn't a unit, and

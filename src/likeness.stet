@@ -12,6 +12,12 @@ const filler = word_set("""
   must should shall will please all each every
   """)
 
+// A number after one of these is a name, as in "Style 2".
+const section_names = word_set("""
+  style model article art item po lot batch part step section chapter annex appendix table option
+  phase stage drop delivery shipment size color colour colorway colourway
+  """)
+
 pub data SearchKey { first: Int, second: Int? = none }
 
 // Texts are replaced by numbers, which are equal if the texts are. `shape` is the text with its
@@ -52,6 +58,16 @@ fn Vocabulary.cell_ids(edit self, block: Block) -> List<Int?> {
   })
 }
 
+// "Quantity 500" and "Tape NVY/WHT" look like headings, but they give a value, which may change.
+fn names_section(block: Block) -> Bool {
+  body = block.body()
+  block.kind is :heading
+    and (block.label().starts_with("#")
+      or section_names.has(body[0].text.lower_ascii())
+      or (body.any(token => token.kind is :word)
+        and body[1..].all(token => not token.kind.is_value)))
+}
+
 pub fn Vocabulary.profile(edit self, block: Block) -> Profile {
   body = block.body()
   var features = List<Int>()
@@ -87,7 +103,7 @@ pub fn Vocabulary.profile(edit self, block: Block) -> Profile {
     outline,
     colorway,
     value_count: body.count(token => token.kind.is_value),
-    is_heading: block.kind is :heading,
+    is_heading: names_section(block),
   }
 }
 

@@ -102,8 +102,8 @@ fn Matcher.groups_in(self, context: Context) -> List<Group> {
   @groups(places(in_old, context), places(in_new, context))
 }
 
-// Pairs the blocks whose key occurs just once on each side of a group, and returns the rest of it.
-fn Matcher.pair_twins(edit self, group: Group, key: fn(Profile) -> Int?) -> Group {
+// Splits a group by a key, leaving out the blocks that have none.
+fn Matcher.split(self, group: Group, key: fn(Profile) -> Int?) -> List<Group> {
   var by_key = Map<Int, Group>()
   for i in group.before {
     if key(@before[i]) is some(found) { by_key.get_or_insert(found, Group {}).before.push(i) }
@@ -113,8 +113,54 @@ fn Matcher.pair_twins(edit self, group: Group, key: fn(Profile) -> Int?) -> Grou
     if key(@after[j]) is some(found) { by_key.get_or_insert(found, Group {}).after.push(j) }
   }
 
-  for _, twins in by_key {
-    if twins.before is [i] and twins.after is [j] { @pairs.offer(i, j) }
+  by_key.values()
+}
+
+// Returns the blocks whose key occurs just once on each side of a group, in their old order.
+fn Matcher.twins(self, group: Group, key: fn(Profile) -> Int?) -> List<(Size, Size)> {
+  @split(group, key).filter_map(alike => {
+    if alike.before is [i] and alike.after is [j] { (i, j) } else { none }
+  })
+}
+
+// Captions are lines such as "Color: NVY" and "Color: BLK", which say what the lines below them are
+// for. Given blocks of one shape, returns the intact ones, if they stand apart and in their old
+// order.
+fn Matcher.captions(self, alike: Group) -> List<(Size, Size)> {
+  found = @twins(alike, profile => if profile.cells.size > 2 { none } else { profile.text })
+  for at in 1..found.size {
+    (above, below) = (found[at - 1], found[at])
+    if below.0 <= above.0 + 1 or below.1 <= above.1 + 1 { return [] }
+  }
+
+  found
+}
+
+// Pairs a series of captions if nothing in it has changed. One that opens its group may have gained
+// or lost some, but any other might be quantities that have all shifted along.
+fn Matcher.pair_captions(edit self) {
+  for group in @groups_in(:same_neighbors) {
+    for alike in @split(group, profile => profile.shape) {
+      found = @captions(alike)
+      if found.size < 2 { continue }
+      sizes = [alike.before.size, alike.after.size]
+      opens_group = found[0] == (group.before[0], group.after[0])
+      if sizes.all(size => size == found.size) or (opens_group and sizes.has(found.size)) {
+        for (i, j) in found { @pairs.offer(i, j) }
+      }
+    }
+  }
+}
+
+// Pairs a group's twins, unless they have passed a caption, and returns the rest of it.
+fn Matcher.pair_twins(edit self, group: Group, key: fn(Profile) -> Int?) -> Group {
+  captions = @split(group, profile => profile.shape).flat_map(alike => @captions(alike))
+  old_places = captions.map(caption => caption.0).sorted()
+  new_places = captions.map(caption => caption.1).sorted()
+  for (i, j) in @twins(group, key) {
+    if old_places.partition_point(at => at < i) == new_places.partition_point(at => at < j) {
+      @pairs.offer(i, j)
+    }
   }
 
   Group {
@@ -138,6 +184,12 @@ fn Matcher.pair_in_order(edit self, group: Group, min_score: Int) {
       weight = likeness.score(@before[i], @after[group.after[y]])
       if weight >= min_score { links.push(Link { before: x, after: y, weight }) }
     }
+  }
+
+  // Between equals, a block takes the one that's as far down the group.
+  for edit link in links {
+    link.weight *= group.before.size + 1
+    if link.before == link.after { link.weight += 1 }
   }
 
   for link in chain.heaviest(links) {
@@ -211,6 +263,7 @@ pub fn pair(before: [Block], after: [Block]) -> Pairing {
 
   matcher.pair_unique(profile => profile.outline else profile.shape)
   matcher.pair_unique(profile => if profile.is_heading { profile.text } else { none })
+  matcher.pair_captions()
   for context in Context.all { matcher.pair_in_place(context, sure_score) }
   matcher.pair_anywhere()
   matcher.pair_in_place(:same_neighbors, in_place_score)

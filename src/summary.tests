@@ -483,3 +483,10 @@ test "a quantity that changed in its section is listed, whatever the other secti
 
   expect listed(before, after).map(entry => entry.replace(" pcs", "")) == expected
 }
+
+test "breakdowns that trade places are listed when a color is added too" {
+  expect listed(
+    "Color: NVY\n\nS 10, M 20\n\nColor: BLK\n\nS 30, M 40",
+    "Color: NVY\n\nS 30, M 40\n\nColor: BLK\n\nS 10, M 20\n\nColor: WHT\n\nS 5, M 6",
+  ) == ["10>30", "20>40", "30>10", "40>20", "+WHT", "+5", "+6"]
+}
