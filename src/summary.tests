@@ -490,3 +490,15 @@ test "breakdowns that trade places are listed when a color is added too" {
     "Color: NVY\n\nS 30, M 40\n\nColor: BLK\n\nS 10, M 20\n\nColor: WHT\n\nS 5, M 6",
   ) == ["10>30", "20>40", "30>10", "40>20", "+WHT", "+5", "+6"]
 }
+
+test "a Pantone code is listed if just its suffix or its name changed" {
+  expect listed("Use Pantone code 186 U.", "Use Pantone code 186 CP.")
+    == ["Pantone code 186 U>Pantone code 186 CP"]
+  expect listed("Use Pantone Reflex Blue.", "Use Pantone Process Blue.")
+    == ["Pantone Reflex Blue>Pantone Process Blue"]
+}
+
+test "a code in a list of colors is listed if it's in bold, or on the next line" {
+  text = each("Colors: **RED**, **@**", "All of the shirts are to be dyed in one lot.\nColor:\n@")
+  expect listed(text.replace("@", "DKNVY"), text.replace("@", "LTGRY")) == ["DKNVY>LTGRY"]
+}
