@@ -204,6 +204,31 @@ test "any word in capitals in a list of colors changes as one code" (
   expect_one_color_change("{field.text}{start}@{end}", was.written(), now.written())
 }
 
+test "a list of colors is read the same, however its codes are set off and its lines end" (
+  was: Code,
+  now: Code,
+) {
+  (opening, closing) = each(("", ""), ("**", "**"), ("\"", "\""), ("“", "”"), ("`", "`"))
+  start = each("Color:", "Color\u{ff1a}", "Colors: {opening}RED{closing},")
+  item = "{each(" ", "\n")}{opening}@{closing}"
+  expect_one_color_change(
+    "All of the shirts in this order are to be dyed in one lot.\n{start}{item}",
+    was.written(),
+    now.written(),
+  )
+}
+
+test "a Pantone code is listed whole, whatever leads up to its number" {
+  lead = each("Pantone", "PANTONE™", "Pantone code", "Pantone color no.", "PMS ref.:", "PMS =")
+  (was, now) = each(
+    ("186 U", "186 CP"),
+    ("19 4052 TCX", "18 4052 TCX"),
+    ("19 - 4052", "19 - 4053"),
+    ("Warm Red", "Rubine Red"),
+  )
+  expect_one_color_change(each("Dye it @.", "| Tape | @ | 20 |"), "{lead} {was}", "{lead} {now}")
+}
+
 test "a joined word with a common abbreviation in it changes as one code, wherever it is" (
   was: Code,
   now: Code,

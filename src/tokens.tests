@@ -112,6 +112,9 @@ test "a color code is one token" {
     "RGB 10 20 30",
     "Pantone No. 186 U",
     "Pantone cool gray 11 C",
+    "19 4052 TCX",
+    "RGB = 10, 20, 30",
+    "#ffffffaa",
   )
   expect color_codes("Dye it navy ({code}), then dry it.") == [code]
   expect values("Dye it {code} in the piece.") == [code]
