@@ -18,13 +18,23 @@ const cue_tails = word_set("code no number ref is to . : # = -")
 // A field such as "**Color name(s):**" is a surer sign, so it may be worded in more ways.
 const field_names = cues.union(word_set("colorways colourways shades"))
 const field_tails = word_set("code codes name names no number numbers ref is . # ( s ) *")
-const field_openers = word_set("* \" “ (")
+const colons = word_set(": \u{ff1a}")
+const item_openers = word_set("* \" “ ` (")
+const item_closers = word_set("* \" ” `")
 
+// What may stand between "Pantone" or "RGB" and its number.
+const leads = word_set("® ™ : \u{ff1a} = # * code color colour number")
+const short_leads = word_set("no ref")
+
+const dashes = word_set("- –")
 const joints = ascii_set("/-")
 const channel_signs = ascii_set(",/-:")
 
 // The words of a code's name start with capitals, except that these needn't.
-const name_words = word_set("cool warm gray grey no")
+const name_words = word_set("cool warm gray grey")
+
+// A name that ends with one of these needs no number, as in "Pantone Reflex Blue".
+const inks = word_set("black blue cyan green magenta orange pink purple red violet yellow")
 
 // The longest name is like "Warm Gray" or "Bright Reflex Blue".
 const max_name_words = 3
@@ -36,11 +46,20 @@ fn skip_hex(text: Str) -> Str? {
   is_hex = digits.bytes.all(b => b.to_digit(16) is not none)
 
   // "#123" is more often a style's number.
-  if is_hex and (digits.size == 6 or (digits.size == 3 and atoms.has_letter(digits))) {
+  if is_hex and (digits.size is 6 | 8 or (digits.size == 3 and atoms.has_letter(digits))) {
     rest
   } else {
     none
   }
+}
+
+// Skips what follows the 19 in "19 4052" or "19 - 4052", if `first` starts such a number.
+fn skip_second_half(first: Str, text: Str) -> Str {
+  claim cuts.is_clean(text, result)
+
+  if first.size != 2 { return text }
+  (second, rest) = atoms.next(skip_one_of(text, dashes) else text)
+  if second.size == 4 and "{first}{second}".bytes.all(b => b.is_digit()) { rest } else { text }
 }
 
 // Skips a Pantone textile code, such as "19-4052 TCX", without the word Pantone.
@@ -49,7 +68,7 @@ fn skip_textile_code(text: Str) -> Str? {
 
   (code, rest) = atoms.split(text)
   if not has_numeral(code) { return none }
-  if skip_one_of(rest, textile_suffixes) is some(after) { return after }
+  if skip_one_of(skip_second_half(code, rest), textile_suffixes) is some(after) { return after }
 
   (lightness, some(tail)) = code.cut('-') else return none
   suffix = (try tail.slice(4, tail.size)).trim_prefix("-").lower_ascii()
@@ -59,27 +78,45 @@ fn skip_textile_code(text: Str) -> Str? {
   if is_code { skip_one_of(rest, suffixes) else rest } else { none }
 }
 
+fn skip_leads(text: Str) -> Str {
+  claim cuts.is_clean(text, result)
+
+  var rest = text
+  loop {
+    rest = skip_one_of(rest, leads)
+      else skip_one_of(rest, short_leads)?.trim_prefix(".")
+      else return rest
+  }
+}
+
 // Skips "Pantone 186 C", "PMS Cool Gray 11 U", "Pantone Black C" or "RAL No. 5013".
 fn skip_named_code(text: Str) -> Str? {
   claim if result is some(rest) { cuts.is_clean(text, rest) }
 
-  var rest = (try skip_one_of(text, systems)).trim_prefix("®").trim_prefix(":")
+  var rest = skip_leads(try skip_one_of(text, systems)), after_ink: Str? = none
   for _ in 0..=max_name_words {
-    (atom, after) = atoms.next(rest.trim_prefix(" #"))
-    if has_numeral(atom) { return skip_one_of(after, suffixes) else after }
+    (atom, after) = atoms.next(rest)
+    if has_numeral(atom) {
+      after_number = skip_second_half(atom, after)
+      return skip_one_of(after_number, suffixes) else after_number
+    }
+
     if suffixes.has(atom.lower_ascii()) { return after }
     if not atoms.starts_with_capital(atom) and not name_words.has(atom) { break }
-    rest = if atom.equals_no_case_ascii("no") { after.trim_prefix(".") } else { after }
+    if inks.has(atom.lower_ascii()) { after_ink = after }
+
+    // The 20 in "Pantone Black: 20 rolls" isn't part of the code.
+    rest = if after.starts_with(":") { after } else { skip_leads(after) }
   }
 
-  none
+  after_ink
 }
 
 // Skips "RGB(12, 34, 56)", "RGB 12 34 56", "CMYK 100/80/0/20" or "CMYK 10%, 20%, 0%, 5%".
 fn skip_channels(text: Str) -> Str? {
   claim if result is some(rest) { cuts.is_clean(text, rest) }
 
-  after_model = (try skip_one_of(text, models)).trim_prefix(":").trim_prefix(" ")
+  after_model = skip_leads(try skip_one_of(text, models)).trim_prefix(" ")
   (first, after_first) = atoms.split(after_model.trim_prefix("("))
   if not has_numeral(first) { return none }
 
@@ -145,11 +182,17 @@ fn skip_all_of(text: Str, choices: Set<Text>) -> Str {
 // of the list that follows, which may be in a table's next cell.
 pub fn skip_field_name(text: Str) -> Str? {
   after_name = skip_all_of(try skip_one_of(text, field_names), field_tails)
-  after_colon = try after_name.trim_start().strip_prefix(":")
-  list = skip_all_of(after_colon, field_openers).trim_prefix(" |").trim_start()
+  after_colon = try skip_one_of(after_name, colons)
+  list = skip_all_of(after_colon, item_openers).trim_prefix(" |").trim_start()
 
   // The code is 12 in "COLOR: NO. 12".
   later = skip_all_of(list, cue_tails).trim_start()
   code = atoms.split(later).0
   if has_numeral(code) or is_in_capitals(code) { later } else { list }
+}
+
+// Given what follows an item in a list of colors, returns the text from the next item on.
+pub fn skip_comma(text: Str) -> Str? {
+  after_comma = try skip_all_of(text, item_closers).trim_start().strip_prefix(",")
+  skip_all_of(after_comma, item_openers).trim_start()
 }

@@ -1,6 +1,7 @@
 // Splits a document into words, and decides where each heading, list item and paragraph starts.
 import unicode
 import ./atoms
+import ./colors
 import ./labels
 import ./measurements
 import ./tokens
@@ -139,6 +140,22 @@ fn LineBreak.is_in_token(self) -> Bool {
     is not none
 }
 
+// Whether the line starts with a code that the "Color:" above it calls for. A line such as
+// "BODY: NVY" or "ALL PARTS MUST MATCH" stands by itself.
+fn LineBreak.is_in_color_list(self) -> Bool {
+  line = @below[0]
+  is_phrase = line.words is [first, second, ..]
+    and atoms.last_char(first) is some(c)
+    and unicode.is_letter(c)
+    and colors.is_in_capitals(atoms.split(second).0)
+  if is_phrase or line.starts_field() or not colors.is_in_capitals(line.first_word()) {
+    return false
+  }
+
+  tail = @above.last_items(token_words).flat_map(each => each.words).join(" ")
+  tokens.awaits_color(tail)
+}
+
 // The last position that each list has reached, by its indent and its style.
 type Lists = Map<(Size, Text), Int>
 
@@ -192,7 +209,9 @@ fn wrap_width(lines: [Line]) -> Int? {
 // `usual_width` is where the rest of the document is wrapped.
 fn wrapping_of(run: [Line], usual_width: Int?) -> Wrapping {
   longest = run.filter_map(line => if line.is_alone() { none } else { line.width }).max() else 0
-  cuts_sentences = run.any(line => not is_short(line.width, longest) and not line.ends_sentence())
+  continued = if run.is_empty() { run } else { run[..run.size - 1] }
+  cuts_sentences =
+    continued.any(line => not is_short(line.width, longest) and not line.ends_sentence())
   fills_lines = usual_width is some(width) and longest <= width and not is_short(longest, width)
   Wrapping { longest, is_wrapped: longest <= widest_wrap and (cuts_sentences or fills_lines) }
 }
@@ -202,6 +221,7 @@ fn LineBreak.starts_paragraph(self, wrapping: Wrapping) -> Bool {
   previous = @above[@above.size - 1]
   line = @below[0]
   if not atoms.starts_with_capital(line.first_word()) or @is_in_token() { return false }
+  if @is_in_color_list() { return false }
 
   had_room = is_short(previous.width + 1 + line.first_word().char_count(), wrapping.longest)
   had_room

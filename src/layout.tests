@@ -50,6 +50,10 @@ test "in text that isn't wrapped, each line is a paragraph" {
   expect outline("Press the seams.\nFold the shirt.") == "Press the seams. ¶ Fold the shirt."
 }
 
+test "a last line with no full stop doesn't show that the text is wrapped" {
+  expect outline("Dye all of it in one lot.\nColors: RED, ÉCRU/NVY/WHT").count("¶") == 1
+}
+
 test "in wrapped text, a sentence that ends with its line doesn't end the paragraph" {
   expect outline("Cut the cloth and\nsew it.\n\nPress the seams.\nFold the shirt.").count("¶") == 1
 }

@@ -95,7 +95,8 @@ fn is_whole_code(word: Str, text: Str, measurement: Measurement?, is_in_color_li
 
   found = measurement else return true
   tail = text[word.size..text.size - found.rest.size]
-  if tail.is_empty() or tail.equals_no_case_ascii(" thread") { return true }
+  is_closing_quote = tail is "\"" | "”" | "'" | "’"
+  if tail.is_empty() or is_closing_quote or tail.equals_no_case_ascii(" thread") { return true }
 
   // "NVY-100 pcs" has to keep its unit, and the code in "Color: A1 / B2" is longer than one word.
   if found.has_unit { atoms.has_numeral(tail) } else { not is_in_color_list }
@@ -173,8 +174,8 @@ fn Reader.pass(edit self, kind: Kind, size: Int) -> Bool {
   // A list of colors has to start with a code, but a plain name further on doesn't end it.
   is_first_item = @first_item is some(start) and at <= start < at + size
   is_item = @next_item == at or (is_first_item and (kind is :color or is_cued_color))
-  if is_item and text[at + size..].trim_start().strip_prefix(",") is some(rest) {
-    @next_item = text.size - rest.trim_start().size
+  if is_item and colors.skip_comma(text[at + size..]) is some(rest) {
+    @next_item = text.size - rest.size
   }
 
   if kind is :word | :color {
@@ -217,6 +218,13 @@ pub fn tokenize(text: Str, is_table_row: Bool = false) -> List<Token> {
 
   var reader = Reader { text }
   reader.read(text, is_table_row)
+}
+
+// Whether the text ends where a list of colors has its next code, as "Colors: RED," does.
+pub fn awaits_color(text: Str) -> Bool {
+  var reader = Reader { text }
+  _ = reader.read(text, is_table_row: false)
+  reader.is_in_color_list()
 }
 
 // Returns each cell's tokens. A word such as "Color:" also applies to the next cell.

@@ -128,6 +128,7 @@ expect color_codes("Order 10-2000 pcs of style #123, each color 50 pcs").is_empt
 expect values("500 pcs - 19-4052 TCX, with 18-1664 thread") == ["500 pcs", "19-4052 TCX", "18-1664"]
 expect values("CMYK 100/80/0/20, 500 pcs") == ["CMYK 100/80/0/20", "500 pcs"]
 expect values("RGB 1, 2, 3, 500 rolls") == ["RGB 1, 2, 3", "500 rolls"]
+expect color_codes("Use \"NVY-B2\" tape") == ["NVY-B2"]
 expect color_codes("Match the Pantone book").is_empty()
 
 test color_codes {
