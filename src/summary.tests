@@ -527,3 +527,7 @@ test "a code in a list of colors is listed if it's in bold, or on the next line"
   text = each("Colors: **RED**, **@**", "All of the shirts are to be dyed in one lot.\nColor:\n@")
   expect listed(text.replace("@", "DKNVY"), text.replace("@", "LTGRY")) == ["DKNVY>LTGRY"]
 }
+
+test "a unit that changed in the cell after its number is listed" {
+  expect listed("| Tape | 20 | m |", "| Tape | 20 | yd |") == ["m>yd"]
+}
