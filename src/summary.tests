@@ -531,3 +531,15 @@ test "a code in a list of colors is listed if it's in bold, or on the next line"
 test "a unit that changed in the cell after its number is listed" {
   expect listed("| Tape | 20 | m |", "| Tape | 20 | yd |") == ["m>yd"]
 }
+
+test "in any style of table, a change of unit gets one entry" (style: Style, has_note: Bool) {
+  units: [Str; 7] = ["m", "yd", "cm", "pcs", "SETS", "pair", "rolls"]
+  (was, now) = (each(units), each(units))
+  note: List<Str> = if has_note { ["see note."] } else { [] }
+  start: List<Str> = ["Tape", "20"]
+  found = listed(style.row(start + [was] + note), style.row(start + [now] + note))
+  number = if style is :tabs { "20 " } else { "" }
+  expect found == if was == now { [] } else { ["{number}{was}>{number}{now}"] }
+}
+
+expect listed("| 1 | Thread | 100 | M |", "| 1 | Needles | 100 | L |").is_empty()
