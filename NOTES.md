@@ -9,7 +9,8 @@
   changed number is listed, even a date, an order number or a reference such as "see step 4".
 - **Is a unit in the next cell part of the measurement?** Comparing cell by cell would mark the 2 in
   "2 ⇥ cm" without its unit, which rule 2 forbids. So where both versions have a number, a tab and a
-  unit, they are one value, and so is "Pantone ⇥ 186 C". A bar always separates values.
+  unit, they are one value, and so is "Pantone ⇥ 186 C". A bar always separates values, so in
+  "| 20 | m |" the number and the unit are each listed when they change, but apart.
 - **Is a number at the start of a paragraph a label or a quantity?** Rule 3 wants a quantity listed,
   and rule 5 wants a label ignored, but the text can't always tell. "500. Ship it" has a label, so a
   change to 600 only gets a quiet note, and so does the 2 in "(2) spare buttons". A

@@ -96,6 +96,11 @@ fn is_unit(atom: Str) -> Bool {
   measuring_units.has(name) or counted_units.has(name)
 }
 
+// With a capital, a cell such as "Thread" or "M" more often names a part or a size.
+pub fn is_unit_in_cell(atom: Str) -> Bool {
+  starts_with_sure_unit(atom) or (is_unit(atom) and not atoms.starts_with_capital(atom))
+}
+
 // "twenty-four" and "half-inch" count too.
 fn is_number_word(atom: Str) -> Bool { number_words.has(atom.cut('-').0.lower_ascii()) }
 

@@ -165,9 +165,21 @@ type Reader {
 
 fn Reader.is_in_color_list(self) -> Bool { @first_item == @at or @next_item == @at }
 
-// Moves past a token, and returns whether the words before it make it a color code.
-fn Reader.pass(edit self, kind: Kind, size: Int) -> Bool {
+// Whether the next word is like the unit in "| 20 | pcs |".
+fn Reader.is_at_unit_cell(self, size: Int) -> Bool {
+  earlier_cells = @text[..@at].trim_end().strip_suffix("|") else return false
+  rest = @text[@at + size..].trim_prefix(".").trim_start()
+  earlier_cells.trim_end().bytes.last() is some('0'..='9')
+    and (rest.is_empty() or rest.starts_with("|"))
+    and measurements.is_unit_in_cell(@text[@at..@at + size])
+}
+
+// Moves past a token, and returns its kind, now that the words before it are taken into account.
+fn Reader.pass(edit self, kind: Kind, size: Int) -> Kind {
+  claim result == kind or result is :color | :quantity
+
   (text, at) = (@text, @at)
+  is_unit = kind is :word and @is_at_unit_cell(size)
   is_cued_color =
     kind is :word | :number and @color_start is some(start) and at <= start < at + size
 
@@ -184,7 +196,7 @@ fn Reader.pass(edit self, kind: Kind, size: Int) -> Bool {
   }
 
   @at += size
-  is_cued_color
+  if is_cued_color { :color } else if is_unit { :quantity } else { kind }
 }
 
 // `part` is the next stretch of the text.
@@ -199,12 +211,7 @@ fn Reader.read(edit self, part: Str, is_table_row: Bool) -> List<Token> {
     invariant every count in 0..tokens.size { cuts.is_safe(part, spelled(tokens[..count]).size) }
 
     (kind, size) = first_token(part[at..], is_table_row, @is_in_color_list())
-    is_cued_color = @pass(kind, size)
-    tokens.push(Token {
-      text: part[at..at + size],
-      kind: if is_cued_color { :color } else { kind },
-    })
-
+    tokens.push(Token { text: part[at..at + size], kind: @pass(kind, size) })
     at += size
   }
 
