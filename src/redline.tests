@@ -136,3 +136,13 @@ test "a row that starts with a unit doesn't continue the row above it" {
   text = each("Size  8  @\ncm  52  54", "Size\t@\ncm\t52", "Navy\t@\nPcs are counted by hand.")
   expect edits(text.replace("@", "10"), text.replace("@", "12")) == ["10>12"]
 }
+
+test "a list is only renumbered if its labels are in bold, in headings or in tens" {
+  text = each(
+    "**@. Sewing**",
+    "## Step @: Sewing",
+    "@a. Sew the seams.",
+    "SEWING\n10. Cut.\n\n20. Sew.\n\nPACKING\n@0. Fold.",
+  )
+  expect edits(text.replace("@", "3"), text.replace("20. ", "30. ").replace("@", "4")) == []
+}
