@@ -146,3 +146,33 @@ test "a list is only renumbered if its labels are in bold, in headings or in ten
   )
   expect edits(text.replace("@", "3"), text.replace("20. ", "30. ").replace("@", "4")) == []
 }
+
+table Dress     | form: Str      | step: Int | width: Int {
+  plain         | "@. "          | 1         | 0
+  right_aligned | "@. "          | 1         | 2
+  in_tens       | "@. "          | 10        | 0
+  bold          | "**@.** "      | 1         | 0
+  bold_step     | "**Step @:** " | 1         | 0
+  heading_step  | "## Step @: "  | 1         | 0
+  plus          | "+ "           | 1         | 0
+}
+
+fn Dress.write(self, items: [Text], ending: Str) -> Text {
+  var text = "SEWING\n"
+  for at, item in items {
+    number = "{(at + 1) * @step}".pad_start(@width)
+    text.add("{@form.replace("@", number)}{item}{ending}\n")
+  }
+
+  text
+}
+
+test "when an item is dropped from a list, nothing else is marked, however it's numbered" {
+  parts = "collar cuff yoke placket hem pocket sleeve vent dart label loop tab".words()
+  items = parts.map(part => "Sew the {part} with the machine that the buyer has approved")
+  (dress, ending, dropped) = (each(Dress.all), each("", "."), each(0, 5, 9))
+  var rest = copy items
+  _ = rest.remove(dropped)
+  (before, after) = (dress.write(items, ending), dress.write(rest, ending))
+  expect edits(before, after) == ["{before.lines()[dropped + 1].trim()}>"]
+}
