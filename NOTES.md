@@ -48,8 +48,9 @@
 - Values that trade places between sections have changed. That goes for the lines under "Color: NVY"
   and "Color: BLK" too. Sections that differ only in their values can be reordered without being
   listed if their headings start with a # or a word such as "Style", or have no number after a word.
-- Labels are numbers, letters, Roman numerals, bullets, Markdown's # signs, and "Step 3" or
-  "Section 3". The sizes S, M and L aren't labels, and nor is a number with its unit: "Step 2 cm".
+- Labels are numbers, letters, Roman numerals, bullets, Markdown's # signs, "3a." to "3f.", and
+  "Step 3" or "Section 3", and may be in bold. The sizes S, M and L aren't labels, and nor is a
+  number with its unit, as in "Step 2 cm".
 - A decimal such as 2.5 is only a label if a word with a capital follows that isn't a unit, and
   another paragraph starts with 2.1, 2.4 or 2.6. A number like a date needs such a neighbor too.
 - A number or a "Step 4" that starts a line in mid-sentence, or after an abbreviation such as "No.",

@@ -4,7 +4,7 @@ import ./atoms { word_set }
 import ./cuts
 import ./measurements
 
-const bullets = word_set("- * • ◦ ▪ ■ ● ○ · ‣ – — \u{f0b7}")
+const bullets = word_set("- + * • ◦ ▪ ■ ● ○ · ‣ – — \u{f0b7}")
 const counter_names = word_set("step section")
 
 // These are units, but with a capital they may start a title, as in "2.1 Cartons".
@@ -17,7 +17,9 @@ pub data Counter { style: Text, position: Int }
 
 pub fn is_bullet(word: Str) -> Bool { bullets.has(word) }
 
-pub fn is_counter_name(word: Str) -> Bool { counter_names.has(word.lower_ascii()) }
+fn without_bold(word: Str) -> Str { word.trim_prefix("**").trim_suffix("**") }
+
+pub fn is_counter_name(word: Str) -> Bool { counter_names.has(without_bold(word).lower_ascii()) }
 
 pub fn is_heading_sign(word: Str) -> Bool { 1 <= word.size <= 6 and word.bytes.all(b => b == '#') }
 
@@ -33,8 +35,11 @@ fn roman_number(letters: Str) -> Int? {
   if lower.is_empty() { none } else { 10 * (lower.size - ones.size) + digit }
 }
 
-// Reads "3.", "2.1", "(b)" or "iv)". A number with no punctuation isn't a counter.
-pub fn counter(word: Str) -> Counter? {
+fn letter_position(letter: u8) -> Int { Int(letter.lower_ascii()) - Int('a') + 1 }
+
+// Reads "3.", "2.1", "3a.", "(b)" or "iv)". A number with no punctuation isn't a counter.
+pub fn counter(written: Str) -> Counter? {
+  word = without_bold(written)
   is_closed = word.ends_with(")") or word.ends_with(".")
   opening = if word.starts_with("(") and word.ends_with(")") { "(" } else { "" }
   closing = if is_closed { word.last_bytes(1) } else { "" }
@@ -49,30 +54,49 @@ pub fn counter(word: Str) -> Counter? {
   }
 
   if not is_closed or measurements.is_garment_size(core) { return none }
+
+  // A later letter is more often a unit, as in "5g." and "2m."
+  if core.bytes.last() is some(letter) and letter is 'a'..='f' and core.size <= 3 {
+    number = core[..core.size - 1]
+    if small_number(number) is not none {
+      return Counter { style: "{opening}{number}a{closing}", position: letter_position(letter) }
+    }
+  }
+
   letter_case = if atoms.is_all_capitals(core) { "A" } else { "a" }
   style = "{opening}{letter_case}{closing}"
   if core.size == 1 and core[0].is_letter() and core.lower_ascii() != "i" {
-    return Counter { style, position: Int(core[0].lower_ascii()) - Int('a') + 1 }
+    return Counter { style, position: letter_position(core[0]) }
   }
 
   Counter { style, position: try roman_number(core) }
 }
 
+// Reads the word after "Step", which needs no punctuation.
+fn step_counter(word: Str) -> Counter? {
+  counter(word) else Counter {
+    style: "#.",
+    position: try small_number(without_bold(word.trim_suffix(":")).trim_suffix(":")),
+  }
+}
+
 // Reads the counter that a line starts with, which may be named, as in "Step 3:".
 pub fn leading_counter(words: [Str]) -> Counter? {
   if not is_counter_name(words[0]) { return counter(words[0]) }
-  number = try words.get(1)
-  found = try (counter(number) else counter("{number.trim_suffix(":")}."))
+  found = try step_counter(try words.get(1))
   Counter { ..found, style: "{words[0]} {found.style}" }
 }
 
 // Whether the word is like "12.01.27", which may be a section's number or a date.
 pub fn is_like_date(word: Str) -> Bool {
-  word.split('.').list() is [_, _, year] and year.size == 2 and small_number(year) is not none
+  without_bold(word).split('.').list() is [_, _, year]
+    and year.size == 2
+    and small_number(year) is not none
 }
 
 // Whether the word is like "2.5", which may be a section's number or a decimal.
-pub fn is_ambiguous(word: Str) -> Bool {
+pub fn is_ambiguous(written: Str) -> Bool {
+  word = without_bold(written)
   word.count(".") == 1 and word.to_float() is not none and not word.ends_with(".")
 }
 
@@ -106,8 +130,16 @@ spec fn are_measurement(number: [u8], unit: [u8]) -> Bool {
 fn has_unit(number: Str, following: Str) -> Bool {
   claim if are_measurement(number, following) { result }
 
-  bare = if number.starts_with("(") { number.trim_suffix(")") } else { number }
+  bare = number.trim_suffix(if number.starts_with("(") { ")" } else { "**" })
   bare.bytes.last() is some('0'..='9') and is_plainly_unit(following)
+}
+
+// Whether the words start like "Step 3: Fold".
+fn starts_with_step(words: [Str]) -> Bool {
+  claim if result { words.size > 2 and not are_measurement(words[1], words[2]) }
+
+  [name, number, following, ..] = words else return false
+  is_counter_name(name) and step_counter(number) is not none and not has_unit(number, following)
 }
 
 // Returns how many of a block's first words are its label. A label always has text after it.
@@ -119,6 +151,7 @@ pub fn size(words: [Str]) -> Size {
 
   [first, second, ..] = words else return 0
   if is_heading_sign(first) {
+    if starts_with_step(words[1..]) { return 3 }
     return if words.size > 2 and counter(second) is not none and size(words[1..3]) == 1 {
       2
     } else {
@@ -126,11 +159,8 @@ pub fn size(words: [Str]) -> Size {
     }
   }
 
-  if is_counter_name(first) and words.size > 2 {
-    is_counted = counter(second) is not none or small_number(second.trim_suffix(":")) is not none
-    return if is_counted and not has_unit(second, words[2]) { 2 } else { 0 }
-  }
-
+  if starts_with_step(words) { return 2 }
+  if first == "+" and not atoms.starts_with_capital(second) { return 0 }
   if has_unit(first, second) or (is_ambiguous(first) and reads_as_quantity(second)) { return 0 }
   if is_bullet(first) or counter(first) is not none { 1 } else { 0 }
 }
@@ -170,9 +200,12 @@ test "a quantity or a size isn't a label" {
     "1200. Then",
     "M) 200 pcs",
     "+ 1 cm",
+    "+ or - 1 cm",
     "(2.5) Hem",
     "3.",
     "Step down 1 cm",
+    "**2.5** cm hem",
+    "5g. Then",
   )
   expect label_of(line) == ""
 }

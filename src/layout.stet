@@ -159,6 +159,17 @@ fn LineBreak.is_in_color_list(self) -> Bool {
 // The last position that each list has reached, by its indent and its style.
 type Lists = Map<(Size, Text), Int>
 
+fn continues_list(lists: Lists, indent: Size, counter: labels.Counter) -> Bool {
+  // If the numbers are lined up on the right, 9 is indented further than 10.
+  outdent = if counter.position is 10 | 100 { 1 } else { 0 }
+  for last_indent in indent..=indent + outdent {
+    step = counter.position - (lists.get((Size(last_indent), counter.style)) else continue)
+    if step == 1 or (step == 10 and counter.position % 10 == 0) { return true }
+  }
+
+  false
+}
+
 // Whether a line that starts like a list item is one. Wrapping can also put a number there, as in
 // "The stitch count is / 12. Use a new needle."
 fn LineBreak.starts_item(self, wrapping: Wrapping, lists: Lists) -> Bool {
@@ -180,9 +191,14 @@ fn LineBreak.starts_item(self, wrapping: Wrapping, lists: Lists) -> Bool {
     previous.has_label() and not expects_value and previous.width < narrowest_wrap
 
   // Sewing operations are often numbered in tens.
-  starts_list = counter.position == 1 or (follows_colon and counter.position == 10)
+  follows_title = @above.size == 1
+    and previous.width < narrowest_wrap
+    and atoms.is_all_capitals(previous.text)
+    and not expects_value
+  starts_list =
+    counter.position == 1 or ((follows_colon or follows_title) and counter.position == 10)
   starts_list
-    or lists.get((line.indent, counter.style)) == counter.position - 1
+    or continues_list(lists, line.indent, counter)
     or (follows_short_item and previous.indent == line.indent)
 }
 

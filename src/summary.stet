@@ -41,7 +41,7 @@ fn excerpt(block: [Token], at: Size, is_row: Bool) -> Text {
   "{if start > first { "… " } else { "" }}{text}{if end < block.size { " …" } else { "" }}"
 }
 
-const label_signs = ascii_set("#:. ")
+const label_signs = ascii_set("#*:. ")
 
 // The label, if it's more than a bullet or a heading's # signs.
 fn counter_of(block: [Token]) -> Text? {
