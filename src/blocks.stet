@@ -177,12 +177,13 @@ fn Block.new(words: [Word], size: Size, is_underlined: Bool) -> Block {
   if size > 0 { all.push(Token { text: "{label.join(" ")} ", kind: :label }) }
   found = tokens.tokenize(body.join(" "), first.is_in_table)
   proof label_then_body(all, found)
+  is_whole_line = words.size == first.line_word_count
   Block {
     kind: kind_of(parts, size, first.is_in_table, is_underlined),
     line_number: first.line_number,
     indent: first.indent,
     tokens: all + found,
-    divided_line: divided_line(first.line, label, body),
+    divided_line: if is_whole_line { divided_line(first.line, label, body) } else { none },
   }
 }
 

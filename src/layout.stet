@@ -10,6 +10,7 @@ import ./wording
 pub data Word {
   text: Str,
   line: Str,
+  line_word_count: Size,
   line_number: Int,
   indent: Size,
   is_in_table: Bool,
@@ -359,6 +360,7 @@ pub fn read_words(text: Str) -> List<Word> {
         words.push(Word {
           text: word,
           line: line.text,
+          line_word_count: line.words.size,
           line_number: line.number,
           indent: line.indent,
           is_in_table: line.is_table_row,
