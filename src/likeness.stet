@@ -107,15 +107,26 @@ pub fn Vocabulary.profile(edit self, block: Block) -> Profile {
   }
 }
 
+// This searches, so that a short block is scored quickly even against a huge one.
+fn skip_below(features: [Int], from: Int, limit: Int) -> Int {
+  from + features[from..].partition_point(feature => feature < limit)
+}
+
 // Counts the features that both have. A value that has changed still counts for something, but only
 // between blocks that have something else in common.
 pub fn shared_features(a: Profile, b: Profile) -> Int {
   var i = 0, j = 0, count = 0
   while i < a.features.size and j < b.features.size {
     (x, y) = (a.features[i], b.features[j])
-    if x == y { count += 1 }
-    if x <= y { i += 1 }
-    if y <= x { j += 1 }
+    if x < y {
+      i = skip_below(a.features, i + 1, y)
+    } else if y < x {
+      j = skip_below(b.features, j + 1, x)
+    } else {
+      count += 1
+      i += 1
+      j += 1
+    }
   }
 
   if count == 0 { 0 } else { count + min(a.value_count, b.value_count) }
