@@ -13,8 +13,18 @@
   "| 20 | m |" the number and the unit are each listed when they change, but apart.
 - **Is a number at the start of a paragraph a label or a quantity?** Rule 3 wants a quantity listed,
   and rule 5 wants a label ignored, but the text can't always tell. "500. Ship it" has a label, so a
-  change to 600 only gets a quiet note, and so does the 2 in "(2) spare buttons". A
-  decimal with no capital after it is a quantity, so renumbering "2.2 24 pcs in each" is listed.
+  change to 600 only gets a quiet note, and so does the 2 in "(2) spare buttons". If that's
+  all, the header says "The wording hasn't changed." Should it count the renumbered items too? A
+  decimal with no capital after it is a quantity, so renumbering "2.2 24 pcs in each" is listed. So
+  is renumbering "2.2 Bar tack", "2 Sew", "2.Sew" or "| 2 | Sew |".
+- **Does a value change when the words that name it do?** These are marked but not listed: "max 3%"
+  to "min 3%", "Qty (pcs): 20" to "Qty (sets): 20", and column headings that trade places. The
+  alternative is to list every value in an edited paragraph, or below an edited heading.
+- **Should a heading make color codes of the words below it?** INK to SKY is marked but not listed in
+  a column headed "Color", or in bullets under "Colors:". Any word in capitals there could be listed.
+- **Is it rewrapping if the words change with it?** A line that's broken at a hyphen, or the > that
+  starts each line of a quoted e-mail, is marked, and may get a value listed. Ignoring those would
+  need a new kind of note, since rule 1 wants them back.
 
 ## Rules that must always hold
 1. I can get the exact words of either version back from the marked document.

@@ -80,7 +80,8 @@ none says that the program can't crash.
 - *Proved:* within a paragraph or a cell, no change starts or ends inside a word, a number such as
   `1,200.5`, `3/8` or `5cm`, or a code such as `NVY/WHT` or `19-4052`, as long as that's in ASCII.
   Nor does one come between a digit and the word mm, cm, inch, inches, yds, kg, oz, gsm, SPI, pcs or
-  cartons after it. src/cuts.stet has the exact rule.
+  cartons after it, even in `2 cm-wide`. src/cuts.stet has the exact rule. A number before one of those
+  words is never read as an item's label, except before `Cartons` or `CARTONS`, which may be a title.
 - *Only tested:* other units and scripts, values with spaces in them such as `1 200`, `60 x 40 cm` and
   `Pantone 186 C`, the `#` of a hex code, and telling a color code from a word. So is finding where a
   label, a paragraph or a cell ends, and writing each mark where its change is.
@@ -93,7 +94,8 @@ none says that the program can't crash.
   from a stretch whose values are the same, and no value is listed as changing to itself.
 - *Only tested:* telling a label from a quantity, recognizing values with no digits, the place that an
   entry names, and that the web page has the same list. So is keeping the changed stretches short,
-  which is what keeps an untouched value out of them.
+  which is what keeps an untouched value out of them. So is pairing a line with its own other version:
+  if it's paired with the same words from another section, it shows as moved, and isn't listed.
 
 **4. Moves**
 - *Proved:* no paragraph has two partners. A paragraph that moved away has a new place, where the
@@ -117,7 +119,8 @@ none says that the program can't crash.
   has no change, and so no entry in the list. That leaves out rows where a tab cuts a value in two, as
   in `2 ⇥ cm`. A bar never counts as doing that, and nor does a tab between two digits.
 - *Only tested:* those rows, a row that gains or loses its frame, recognizing a line as a row, and
-  giving each row its own other version to be compared with.
+  that each row is handed to that comparison, along with its own other version.
 
 Most of what's tested is tried on generated cases too. A script runs 20,000 paragraphs that were all
-moved and edited, and 20,000 edited rows, which takes a few seconds.
+moved and edited, and 20,000 edited rows, which takes a few seconds. Another runs 40,000 paragraphs on
+one line.
