@@ -16,6 +16,7 @@ expect listed("Hem 2 cm in PMS 186 C.", "Hem 2 mm in PMS 187 C.")
   == ["2 cm>2 mm", "PMS 186 C>PMS 187 C"]
 
 expect listed("Order 50-1250 pcs.", "Order 50-1250 sets.") == ["50-1250 pcs>50-1250 sets"]
+expect listed("## 2.1 mm19-4052 TCX", "") == ["-2.1 mm19-4052 TCX"]
 expect listed("Sew on two buttons.", "Sew on three buttons.") == ["two>three"]
 expect listed("Sew.\n\nHem 2 cm.", "Sew.\n\nPack 24 pcs.") == ["-2 cm", "+24 pcs"]
 expect listed("The trim is 2 cm.", "The trim is #000080.") == ["-2 cm", "+#000080"]

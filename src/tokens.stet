@@ -135,6 +135,13 @@ fn is_before_unit(text: Str, at: Int) -> Bool {
     and measurements.starts_with_sure_unit(text[at..].trim_prefix(" "))
 }
 
+// A unit may run into a color code, as in "pcs-19-4052 TCX", which has to stay whole too.
+fn skip_unit_word(text: Str) -> Str {
+  claim cuts.is_clean(text, result)
+
+  colors.skip_code(text.trim_prefix(" ")) else atoms.next(text).1
+}
+
 // Like `recognize`, but whatever ends with a digit keeps a unit that follows, as "#100200 pcs"
 // does.
 fn first_token(text: Str, is_table_row: Bool, is_in_color_list: Bool) -> (Kind, Int) {
@@ -147,7 +154,7 @@ fn first_token(text: Str, is_table_row: Bool, is_in_color_list: Bool) -> (Kind, 
     invariant not cuts.splits_word(text, size)
 
     kind = :quantity
-    size = text.size - atoms.next(text[size..]).1.size
+    size = text.size - skip_unit_word(text[size..]).size
   }
 
   (kind, size)
