@@ -376,3 +376,26 @@ test "a row that gains a cell is compared by its words" {
 
     """
 }
+
+test "a number that's taken for a label is counted in the header when it changes" {
+  before = "Each polybag holds:\n\n(2) spare buttons\n(1) hangtag\n"
+  after = "Each polybag holds:\n\n(3) spare buttons\n(1) hangtag\n"
+  expect write(redline.compare(before, after), "old.txt", "new.txt") == """
+    CHANGED QUANTITIES AND COLOR CODES
+    None.
+
+    Old: old.txt
+    New: new.txt
+    The wording hasn't changed.
+    Renumbered: 1.
+    Key: [del: deleted] [ins: inserted] [!1] is listed above, [was 3.] is only renumbered
+
+    ======== MARKED INSTRUCTIONS ========
+
+    Each polybag holds:
+
+    (3) [was (2)] spare buttons
+    (1) hangtag
+
+    """
+}
