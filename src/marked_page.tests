@@ -102,3 +102,24 @@ test "a row that moved is compared cell by cell" {
 }
 
 expect not page_of("", "# <script>\n\n<script> 5 cm").contains("<script>")
+
+test "both headers count the notes of old labels, if there are any" (
+  start: List<Part>,
+  moved: List<Part>,
+  passed: List<Part>,
+) {
+  before = samples.document(start + moved + passed)
+  after = samples.document(start + passed + moved).replace("\n1. ", each("\n1. ", "\n(7) ", "\n\n"))
+  entries = redline.compare(before, after)
+  (header, some(body)) =
+    marked_text.write(entries, "v1", "v2").cut_text(marked_text.divider) else panic("no divider")
+  page_header = write(entries, "v1", "v2").cut_text("</header>").0
+
+  count = body.count("[was ")
+  if count == 0 {
+    expect not header.contains("Renumbered") and not page_header.contains("Renumbered")
+  } else {
+    expect header.contains("\nRenumbered: {count}.\nKey: ")
+    expect page_header.contains("<br>Renumbered: {count}.<")
+  }
+}
