@@ -1,30 +1,7 @@
 # Notes
 
 ## Open questions about the spec
-- **What form do the instructions come in?** The spec doesn't say. They are read as UTF-8 plain
-  text or Markdown, in English. Word and PDF files have to be saved as text first.
-- **Renumbering is ignored, yet the exact words of either version have to come back.** An item's old
-  number is kept in a quiet note beside its new one, and doesn't count as a change.
-- **Which numbers are quantities?** Leaving one out costs more than listing one too many, so every
-  changed number is listed, even a date, an order number or a reference such as "see step 4".
-- **Is a unit in the next cell part of the measurement?** Comparing cell by cell would mark the 2 in
-  "2 ⇥ cm" without its unit, which rule 2 forbids. So where both versions have a number, a tab and a
-  unit, they are one value, and so is "Pantone ⇥ 186 C". A bar always separates values, so in
-  "| 20 | m |" the number and the unit are each listed when they change, but apart.
-- **Is a number at the start of a paragraph a label or a quantity?** Rule 3 wants a quantity listed,
-  and rule 5 wants a label ignored, but the text can't always tell. "500. Ship it" has a label, so a
-  change to 600 only gets a quiet note, and so does the 2 in "(2) spare buttons". If that's
-  all, the header says "The wording hasn't changed." Should it count the renumbered items too? A
-  decimal with no capital after it is a quantity, so renumbering "2.2 24 pcs in each" is listed. So
-  is renumbering "2.2 Bar tack", "2 Sew", "2.Sew" or "| 2 | Sew |".
-- **Does a value change when the words that name it do?** These are marked but not listed: "max 3%"
-  to "min 3%", "Qty (pcs): 20" to "Qty (sets): 20", and column headings that trade places. The
-  alternative is to list every value in an edited paragraph, or below an edited heading.
-- **Should a heading make color codes of the words below it?** INK to SKY is marked but not listed in
-  a column headed "Color", or in bullets under "Colors:". Any word in capitals there could be listed.
-- **Is it rewrapping if the words change with it?** A line that's broken at a hyphen, or the > that
-  starts each line of a quoted e-mail, is marked, and may get a value listed. Ignoring those would
-  need a new kind of note, since rule 1 wants them back.
+None.
 
 ## Rules that must always hold
 1. I can get the exact words of either version back from the marked document.
@@ -36,8 +13,18 @@
 7. In a row that keeps its number of cells, the list has every value that changed in its cell, and
    none from a cell that stayed the same.
 8. A color code that changed is listed whole, and no mark falls inside it.
+9. The header counts every change that was passed over as renumbering.
 
 ## Other rules that a user would notice
+- The instructions are read as UTF-8 plain text or Markdown, in English.
+- An item's old number is kept in a quiet note beside its new one, and doesn't count as an edit.
+- Every changed number that isn't a label is listed, even a date, an order number or a reference
+  such as "see step 4".
+- Where both versions have a number, a tab and a unit, they are one value, and so is
+  "Pantone ⇥ 186 C". A bar always separates values.
+- A value doesn't change when only the words that name it do.
+- A column's heading makes no color codes.
+- It's only rewrapping if the words stay the same.
 - A word is whatever stands between white space. The versions that come back have one paragraph on
   each line, with single spaces, so wrapping and a table's alignment aren't restored.
 - A change of case, punctuation or spacing ("5 cm" to "5cm") is marked. A value whose case or spacing

@@ -7,6 +7,7 @@ and renumbering don't count as changes.
 ## Running it
 
 Build it with `stet release -o out/redline`. Save both versions as UTF-8 plain text or Markdown.
+Word and PDF files aren't read, and only English words are recognized.
 
     out/redline compare examples/old.txt examples/new.txt                      # print it
     out/redline compare examples/old.txt examples/new.txt -o marked.txt        # save it
@@ -25,7 +26,7 @@ Build it with `stet release -o out/redline`. Save both versions as UTF-8 plain t
 | `[!3]` | This change is number 3 in the list at the top |
 | `[move 1 from here: Attach the …]` | A paragraph has left this place |
 | `[move 1 to here]` | It's here now, with any edits marked |
-| `2. [was 1.]` | An item was only renumbered |
+| `2. [was 1.]` | An item was only renumbered. The header counts these: `Renumbered: 3.` |
 | `\[`, `\]`, `\\` | The buyer's own brackets and backslashes |
 
 The web page shows the same in color, with the changed values highlighted, and has buttons that show
@@ -33,6 +34,23 @@ either version by itself. `old` and `new` read only the text form.
 
 The exit code is 0 whether or not the versions differ, 2 for a wrong option or unreadable input, and
 3 if the output couldn't be written.
+
+## What's listed
+
+Every changed number is listed, even a date or "see step 4", unless it's an item's label.
+
+The limits:
+- A value doesn't change when only the words that name it do. These are marked but not listed:
+  `max 3%` to `min 3%`, `Qty (pcs): 20` to `Qty (sets): 20`, and column headings that trade places.
+- A line that's broken at a hyphen, and the `>` that starts each line of a quoted e-mail, change the
+  words. So rewrapping those is marked, and may get a value listed.
+
+## Item numbers
+
+The text can't always tell an item's label from a quantity. The limits:
+- `500. Ship it` and `(2) spare buttons` have labels. A change to either number isn't listed, and is
+  only counted as renumbering.
+- Renumbering `2 Sew`, `2.2 sew` or `| 2 | Sew |` is listed.
 
 ## Tables
 
@@ -48,7 +66,8 @@ The limits:
 - A tab is shown as a space, so the marked row doesn't show a cell that's blank in both versions.
 - A first cell that reads as an item's label, such as `3.` or `2.1`, can only be renumbered, unless
   the row starts with a bar.
-- A number with its unit after a tab is still one measurement.
+- A number with its unit after a tab is still one measurement. In `| 20 | m |` the number and the
+  unit are each listed when they change, but apart.
 
 ## Color codes
 
@@ -61,7 +80,8 @@ Besides Pantone and similar codes, these are listed, each as one piece:
 The text can't always tell a code from a name. These are marked but not listed: `Navy`, `RED/TAN` or
 `DKNVY` with no "Color:" before it, the second word of `Color: DARK OLIVE`, and the TAN in
 `Colors: RED and TAN` or `Colors: Navy, TAN`. The SEE in `Color: SEE CHART` is taken for a code.
-`NVY-100 pcs` is listed as a quantity, so that it keeps its unit.
+`NVY-100 pcs` is listed as a quantity, so that it keeps its unit. A column's heading makes no codes,
+so INK to SKY in a column headed "Color" isn't listed.
 
 ## How sure it is
 
@@ -120,6 +140,11 @@ none says that the program can't crash.
   in `2 ⇥ cm`. A bar never counts as doing that, and nor does a tab between two digits.
 - *Only tested:* those rows, a row that gains or loses its frame, recognizing a line as a row, and
   that each row is handed to that comparison, along with its own other version.
+
+**9. The count of renumbered items**
+- *Proved:* the count takes in each stretch of text that changed but isn't marked as an edit, once,
+  even in a paragraph that moved.
+- *Only tested:* that both headers show that count, and that each of those stretches has its note.
 
 Most of what's tested is tried on generated cases too. A script runs 20,000 paragraphs that were all
 moved and edited, and 20,000 edited rows, which takes a few seconds. Another runs 40,000 paragraphs on

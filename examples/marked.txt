@@ -23,6 +23,7 @@ MOVES
 Old: examples/old.txt
 New: examples/new.txt
 Paragraphs: 6 edited, 1 added, 1 deleted, 1 moved.
+Renumbered: 3.
 Key: [del: deleted] [ins: inserted] [!1] is listed above, [was 3.] is only renumbered
 
 ======== MARKED INSTRUCTIONS ========

@@ -132,6 +132,12 @@ pub fn write(entries: [Entry], old_name: Str, new_name: Str) -> Text {
   var body = List<Html>()
   for at, entry in entries { body.push(entry_html(at, entry, overview)) }
 
+  renumbered: Html = if overview.renumbered > 0 {
+    "<br>Renumbered: {overview.renumbered}."
+  } else {
+    ""
+  }
+
   page: Html = """
     <!doctype html>
     <html lang='en'>
@@ -143,7 +149,7 @@ pub fn write(entries: [Entry], old_name: Str, new_name: Str) -> Text {
     <h1>Changed quantities and color codes</h1>
     {changes_html(overview)}
     {moves_html(overview)}
-    <p><small>Old: {old_name}<br>New: {new_name}<br>{overview.totals}</small></p>
+    <p><small>Old: {old_name}<br>New: {new_name}<br>{overview.totals}{renumbered}</small></p>
     </header>
     <input type='radio' name='view' id='marked' checked><label for='marked'>Marked</label>
     <input type='radio' name='view' id='old'><label for='old'>Old version</label>

@@ -174,6 +174,7 @@ fn rest_of_header(overview: Summary, old_name: Str, new_name: Str) -> Text {
 
   if not overview.moves.is_empty() { output.push('\n') }
   output.add("Old: {escape(old_name)}\nNew: {escape(new_name)}\n{overview.totals}\n")
+  if overview.renumbered > 0 { output.add("Renumbered: {overview.renumbered}.\n") }
   output + "Key: [del: deleted] [ins: inserted] [!1] is listed above, [was 3.] is only renumbered\n"
 }
 

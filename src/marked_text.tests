@@ -199,6 +199,7 @@ test "the document is headed by the changed values, which are flagged in it" {
     Old: v1
     New: v2\\u000a
     Paragraphs: 2 edited, 0 added, 0 deleted, 1 moved.
+    Renumbered: 3.
     Key: [del: deleted] [ins: inserted] [!1] is listed above, [was 3.] is only renumbered
 
     ======== MARKED INSTRUCTIONS ========

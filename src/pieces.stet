@@ -11,7 +11,7 @@ pub data Piece { before: List<Token>, after: List<Token> }
 
 pub type Change = kept | renumbered | edited
 
-spec fn is_unmarked(piece: Piece) -> Bool {
+pub spec fn is_unmarked(piece: Piece) -> Bool {
   spelled(piece.before) == spelled(piece.after)
     or (piece.before == label_of(piece.before) and piece.after == label_of(piece.after))
 }

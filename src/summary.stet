@@ -17,6 +17,7 @@ pub data Summary {
   flags: Map<(Size, Size), List<Int>>,
   moves: List<Move>,
   totals: Text,
+  renumbered: Int,
 }
 
 pub fn Summary.flags_at(self, entry: Size, piece: Size) -> List<Int> {
@@ -150,11 +151,41 @@ fn totals(entries: [Entry]) -> Text {
   "Paragraphs: {edited} edited, {added} added, {deleted} deleted, {moved} moved."
 }
 
+// The pieces whose text changed, but that aren't marked as edits. A moved block counts once.
+spec fn passed_over(entry: Entry) -> Int {
+  if entry.role is :moved_away(_) { return 0 }
+  entry.pieces.count(piece => {
+    tokens.spelled(piece.before) != tokens.spelled(piece.after) and pieces.is_unmarked(piece)
+  })
+}
+
+fn count_renumbered(entries: [Entry]) -> Int {
+  claim result == entries.sum(entry => passed_over(entry))
+
+  var count = 0
+  for entry in entries {
+    if entry.role is :moved_away(_) { continue }
+    for piece in entry.pieces {
+      if piece.change() is :renumbered { count += 1 }
+    }
+  }
+
+  count
+}
+
 pub fn summarize(entries: [Entry]) -> Summary {
   claim differences_in(result.changes) == owed(entries)
+  claim result.renumbered == entries.sum(entry => passed_over(entry))
 
   moves = List.filled(entries.count(entry => entry.role is :moved_here(_)), Move {})
-  var summary = Summary { changes: [], flags: Map(), moves, totals: totals(entries) }
+  var summary = Summary {
+    changes: [],
+    flags: Map(),
+    moves,
+    totals: totals(entries),
+    renumbered: count_renumbered(entries),
+  }
+
   var was = Side { section: none, block: [] }, now = Side { section: none, block: [] }
   for position, entry in entries {
     invariant differences_in(summary.changes) == owed(entries[..position])
