@@ -400,3 +400,38 @@ test "a number that's taken for a label is counted in the header when it changes
 
     """
 }
+
+test "two orders that trade places have moved, and aren't listed" {
+  before = "Order 4471\n\nShip 500 pcs.\n\nOrder 4472\n\nShip 600 pcs.\n"
+  after = "Order 4472\n\nShip 600 pcs.\n\nOrder 4471\n\nShip 500 pcs.\n"
+  expect write(redline.compare(before, after), "old.txt", "new.txt") == """
+    CHANGED QUANTITIES AND COLOR CODES
+    None.
+
+    MOVES
+    [move 1] Order 4472
+         Moved. From Order 4472, old line 5. To Order 4472, line 1.
+    [move 2] Ship 600 pcs.
+         Moved. From Order 4472, old line 7. To Order 4472, line 3.
+
+    Old: old.txt
+    New: new.txt
+    Paragraphs: 0 edited, 0 added, 0 deleted, 2 moved.
+    Key: [del: deleted] [ins: inserted] [!1] is listed above, [was 3.] is only renumbered
+
+    ======== MARKED INSTRUCTIONS ========
+
+    [move 1 to here] Order 4472
+
+    [move 2 to here] Ship 600 pcs.
+
+    Order 4471
+
+    Ship 500 pcs.
+
+    [move 1 from here: Order 4472]
+
+    [move 2 from here: Ship 600 pcs.]
+
+    """
+}
