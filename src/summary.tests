@@ -544,3 +544,30 @@ test "in any style of table, a change of unit gets one entry" (style: Style, has
 }
 
 expect listed("| 1 | Thread | 100 | M |", "| 1 | Needles | 100 | L |").is_empty()
+
+test "sections named for an order or a season are paired like those named for a style" (
+  lots: Lots,
+  swapped: (Size, Size),
+) {
+  name = each("Order", "ORDER", "Spring", "Summer", "Fall", "Autumn", "Winter")
+  heading = each("@ 20#", "@ 20#:")
+  var was = List<Text>(), now = List<Text>(), expected = List<List<Text>>()
+  for at, (from, to) in lots {
+    start = heading.replace("#", "{27 + at}")
+    was.push("{start}\n\nShip {from}0 pcs.")
+    now.push("{start}\n\nShip {to}0 pcs.")
+    expected.push(if from == to { [] } else { ["{from}0 pcs>{to}0 pcs"] })
+  }
+
+  now.swap(swapped.0 % lots.size, swapped.1 % lots.size)
+  expected.swap(swapped.0 % lots.size, swapped.1 % lots.size)
+  expect listed(was.join("\n\n").replace("@", name), now.join("\n\n").replace("@", name))
+    == expected.flat_map(entries => entries)
+}
+
+test "a line that has more than an order or a season and its number gives a value" {
+  line = each("Order quantity @", "Order @ Shirts", "Spring length @")
+  (first, second) = (line.replace("@", "50"), line.replace("@", "60"))
+  expect listed("SHIRT\n\n{first}\n\nPANTS\n\n{second}", "SHIRT\n\n{second}\n\nPANTS\n\n{first}")
+    == ["50>60", "60>50"]
+}
