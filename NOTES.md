@@ -45,6 +45,8 @@ None.
 - Values that trade places between sections have changed. That goes for the lines under "Color: NVY"
   and "Color: BLK" too. Sections that differ only in their values can be reordered without being
   listed if their headings start with a # or a word such as "Style", or have no number after a word.
+  So can those headed by just Order, Spring, Summer, Fall, Autumn or Winter and a number, with or
+  without a colon after it.
 - Labels are numbers, letters, Roman numerals, bullets, Markdown's # signs, "3a." to "3f.", and
   "Step 3" or "Section 3", and may be in bold. The sizes S, M and L aren't labels, and nor is a
   number with its unit, as in "Step 2 cm".

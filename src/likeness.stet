@@ -4,7 +4,7 @@ import ./atoms { word_set }
 import ./blocks { Block }
 import ./cells
 import ./pieces
-import ./tokens
+import ./tokens { Token }
 
 // Any two paragraphs share these.
 const filler = word_set("""
@@ -17,6 +17,9 @@ const section_names = word_set("""
   style model article art item po lot batch part step section chapter annex appendix table option
   phase stage drop delivery shipment size color colour colorway colourway
   """)
+
+// These may also start a line such as "Order quantity 500", so they only count by themselves.
+const lone_section_names = word_set("order spring summer fall autumn winter")
 
 pub data SearchKey { first: Int, second: Int? = none }
 
@@ -58,12 +61,21 @@ fn Vocabulary.cell_ids(edit self, block: Block) -> List<Int?> {
   })
 }
 
+// Whether the title is like "Order 4471" or "Spring 2027:".
+fn is_name_and_number(title: [Token]) -> Bool {
+  [name, _, number, ..] = title else return false
+  lone_section_names.has(name.text.lower_ascii())
+    and number.kind is :number
+    and title[3..].all(token => token.text == ":")
+}
+
 // "Quantity 500" and "Tape NVY/WHT" look like headings, but they give a value, which may change.
 fn names_section(block: Block) -> Bool {
   body = block.body()
   block.kind is :heading
     and (block.label().starts_with("#")
       or section_names.has(body[0].text.lower_ascii())
+      or is_name_and_number(body)
       or (body.any(token => token.kind is :word)
         and body[1..].all(token => not token.kind.is_value)))
 }
