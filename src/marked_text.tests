@@ -435,3 +435,48 @@ test "two orders that trade places have moved, and aren't listed" {
 
     """
 }
+
+test "deleting an item doesn't get its neighbors' numbers listed" {
+  before = "2.4 Join the shoulders.\n\n2.5 Attach the sleeves flat.\n\n2.6 Close the side seams.\n"
+  after = "2.4 Join the shoulders.\n\n2.6 Close the side seams.\n"
+  expect write(redline.compare(before, after), "old.txt", "new.txt") == """
+    CHANGED QUANTITIES AND COLOR CODES
+    None.
+
+    Old: old.txt
+    New: new.txt
+    Paragraphs: 0 edited, 0 added, 1 deleted, 0 moved.
+    Key: [del: deleted] [ins: inserted] [!1] is listed above, [was 3.] is only renumbered
+
+    ======== MARKED INSTRUCTIONS ========
+
+    2.4 Join the shoulders.
+
+    [del: 2.5 Attach the sleeves flat.]
+
+    2.6 Close the side seams.
+
+    """
+}
+
+test "changing a row's first number doesn't get the next row's listed" {
+  before = "Yards\tPart\tFabric\n1.3\tShell\tTwill\n1.5\tLining\tTaffeta\n"
+  after = "Yards\tPart\tFabric\n1.4\tShell\tTwill\n1.5\tLining\tTaffeta\n"
+  expect write(redline.compare(before, after), "old.txt", "new.txt") == """
+    CHANGED QUANTITIES AND COLOR CODES
+    [!1] Number changed: 1.3 → 1.4
+         line 2: 1.4 Shell Twill
+
+    Old: old.txt
+    New: new.txt
+    Paragraphs: 1 edited, 0 added, 0 deleted, 0 moved.
+    Key: [del: deleted] [ins: inserted] [!1] is listed above, [was 3.] is only renumbered
+
+    ======== MARKED INSTRUCTIONS ========
+
+    Yards Part Fabric
+    [del: 1.3][ins: 1.4][!1] Shell Twill
+    1.5 Lining Taffeta
+
+    """
+}
