@@ -571,3 +571,61 @@ test "a line that has more than an order or a season and its number gives a valu
   expect listed("SHIRT\n\n{first}\n\nPANTS\n\n{second}", "SHIRT\n\n{second}\n\nPANTS\n\n{first}")
     == ["50>60", "60>50"]
 }
+
+// Which versions have a line.
+type Presence = both | old_only | new_only | neither
+
+const garment_parts: List<Text> = ["Collar", "Cuff", "Yoke", "Placket", "Hem", "Pocket", "Vent"]
+
+test "an untouched line has no edit, whichever decimals come and go around it" (
+  lines: [Presence; 7],
+) {
+  number = each("2.#", "**2.#**", "12.01.2#")
+  form = each(" Sew the @.\n", " @\n\n", " Press.\n", " All\n\n", "\t@\tTwill\n", "\tNavy\t20\n")
+  var before = "", after = "", untouched = List<Text>()
+  for at, presence in lines {
+    line = "{number}{form}".replace("#", "{at + 1}").replace("@", garment_parts[at])
+    if presence is :both | :old_only { before.add(line) }
+    if presence is :both | :new_only { after.add(line) }
+    if presence is :both { untouched.push(line.words().list().join(" ")) }
+  }
+
+  for entry in redline.compare(before, after) {
+    if Version.all.any(version => untouched.has(tokens.quote(entry.tokens(version)))) {
+      // Of items that differ only in their labels, any may be the one that came or went.
+      is_spare = not form.has('@') and entry.role is :deleted | :inserted
+      expect is_spare or not is_edited(entry)
+    }
+  }
+}
+
+type Tenth = Int where 2 <= it <= 9
+
+test "a changed decimal is listed as one change, unless both versions have it in a sequence" (
+  tenths: [(Tenth, Tenth); 4],
+  is_reversed: Bool,
+) {
+  form = each(" Sew the @.\n", " @\n\n", "\t@\tTwill\n")
+  var was = List<Text>(), now = List<Text>(), expected = List<Text>()
+  for at, (from, to) in tenths {
+    rest = form.replace("@", garment_parts[at])
+    was.push("1.{from}{rest}")
+    now.push("1.{to}{rest}")
+    is_label = tenths.any(other => (other.0 - from).abs() == 1)
+      and tenths.any(other => (other.1 - to).abs() == 1)
+    if from != to and not is_label { expected.push("1.{from}>1.{to}") }
+  }
+
+  if is_reversed {
+    now.reverse()
+    expected.reverse()
+  }
+
+  expect listed(was.join(""), now.join("")) == expected
+}
+
+test "a decimal that the words after it make a label in only one version isn't listed" {
+  other = each("2.2 fold it flat.", "2.2: Fold it flat.")
+  (labeled, unlabeled) = ("2.1 Cut.\n\n2.2 Fold it flat.", "2.1 Cut.\n\n{other}")
+  expect listed(labeled, unlabeled).is_empty() and listed(unlabeled, labeled).is_empty()
+}
