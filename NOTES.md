@@ -14,6 +14,8 @@ None.
    none from a cell that stayed the same.
 8. A color code that changed is listed whole, and no mark falls inside it.
 9. The header counts every change that was passed over as renumbering.
+10. A paragraph that's the same in both versions has no edit and no entry, whatever became of the
+    numbers around it.
 
 ## Other rules that a user would notice
 - The instructions are read as UTF-8 plain text or Markdown, in English.
@@ -52,6 +54,8 @@ None.
   number with its unit, as in "Step 2 cm".
 - A decimal such as 2.5 is only a label if a word with a capital follows that isn't a unit, and
   another paragraph starts with 2.1, 2.4 or 2.6. A number like a date needs such a neighbor too.
+- When both versions of a paragraph or row start with a decimal, or a number like a date, it's a
+  label in both or in neither. If only one version would take it for a label, neither does.
 - A number or a "Step 4" that starts a line in mid-sentence, or after an abbreviation such as "No.",
   is only a label if it starts or continues a list.
 - Splitting or joining paragraphs is rewrapping, and the new version's layout is shown. That needs

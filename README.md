@@ -51,6 +51,8 @@ The text can't always tell an item's label from a quantity. The limits:
 - `500. Ship it` and `(2) spare buttons` have labels. A change to either number isn't listed, and is
   only counted as renumbering.
 - Renumbering `2 Sew`, `2.2 sew` or `| 2 | Sew |` is listed.
+- A decimal such as 2.5 needs a 2.1, 2.4 or 2.6 to make it a label. If either version has none,
+  renumbering it is listed.
 
 ## Tables
 

@@ -10,12 +10,17 @@ import ./wording
 
 pub type Kind = heading | item | row | paragraph
 
+// What a block's words don't say about how to read them. `line` is the line that the block fills,
+// if that has bars or tabs.
+data Setting { is_in_table: Bool, is_underlined: Bool, line: Text? }
+
 // If the block has a label, that's its first token, along with the space after it.
 pub type Block {
   pub readonly kind: Kind,
   pub readonly line_number: Int,
   pub readonly indent: Size,
   pub readonly tokens: List<Token>,
+  setting: Setting,
 
   // If it's one line with bars or tabs, that line without its label.
   pub readonly divided_line: Text?,
@@ -54,6 +59,7 @@ pub spec fn wording_of(blocks: [Block]) -> [Int] {
 }
 
 const max_heading_words = 8
+const opening_tokens = 12
 
 // The number of tokens in the label, which is 0 or 1.
 pub fn label_size(tokens: [Token]) -> Size {
@@ -67,6 +73,20 @@ pub fn Block.label(self) -> Text { tokens.join(@label_tokens()) }
 pub fn Block.body(self) -> [Token] { @tokens[label_size(@tokens)..] }
 
 pub fn Block.text(self) -> Text { tokens.join(@tokens) }
+
+// The block's first few words, which are enough to find a label by.
+fn Block.opening(self) -> Text { tokens.join(@tokens.first_items(opening_tokens)) }
+
+pub fn Block.has_decimal_label(self) -> Bool { labels.starts_with_decimal(@label()) }
+
+pub fn Block.starts_with_decimal_value(self) -> Bool {
+  @tokens[0].kind is not :label | :word and labels.starts_with_decimal(@opening())
+}
+
+// Whether it's like "2.5 Cotton tape", and only lacks the neighbors that would make 2.5 a label.
+pub fn Block.may_be_numbered(self) -> Bool {
+  @starts_with_decimal_value() and labels.size(@opening().words().list()) > 0
+}
 
 // A title is short, and isn't a sentence.
 fn is_title(words: [Str], is_numbered: Bool) -> Bool {
@@ -86,9 +106,9 @@ fn is_title(words: [Str], is_numbered: Bool) -> Bool {
     and (is_title_case or not is_numbered)
 }
 
-fn kind_of(words: [Str], label_size: Size, is_in_table: Bool, is_underlined: Bool) -> Kind {
-  if is_in_table { return :row }
-  if is_underlined or labels.is_heading_sign(words[0]) { return :heading }
+fn kind_of(words: [Str], label_size: Size, setting: Setting) -> Kind {
+  if setting.is_in_table { return :row }
+  if setting.is_underlined or labels.is_heading_sign(words[0]) { return :heading }
   if labels.is_bullet(words[0]) { return :item }
   if is_title(words[label_size..], label_size > 0) { return :heading }
   if label_size > 0 { :item } else { :paragraph }
@@ -137,6 +157,9 @@ fn split_at_starts(words: [Word]) -> List<[Word]> {
 
 fn texts(words: [Word]) -> List<Str> {
   claim wording.of_all(result) == layout.wording_of(words)
+  claim if layout.are_bare(words) {
+    every text in result { wording.is_single_spaced(text) }
+  }
 
   found = words.map(word => word.text)
   proof flat_map_same(found, text => wording.of(text), words, word => wording.of(word.text))
@@ -146,7 +169,6 @@ fn texts(words: [Word]) -> List<Str> {
 fn divided_line(line: Str, label: [Str], body: [Str]) -> Text? {
   claim if result is some(text) { wording.of(text) == wording.of_all(body) }
 
-  if not (line.has('|') or line.has('\t')) { return none }
   var text = "", rest = line
   for word in label {
     (gap, after_gap) = unicode.split_prefix_where(rest, c => c.is_space())
@@ -158,14 +180,28 @@ fn divided_line(line: Str, label: [Str], body: [Str]) -> Text? {
   if wording.split(text) == body { text } else { none }
 }
 
-// The first `size` words are the label.
-fn Block.new(words: [Word], size: Size, is_underlined: Bool) -> Block {
-  require size < words.size
-  proved require layout.are_bare(words)
-  claim tokens.wording_of(result.tokens) == layout.wording_of(words)
-
+fn Setting.new(words: [Word], is_underlined: Bool) -> Setting {
   first = words[0]
-  parts = texts(words)
+  is_divided = words.size == first.line_word_count and (first.line.has('|') or first.line.has('\t'))
+  Setting {
+    is_in_table: first.is_in_table,
+    is_underlined,
+    line: if is_divided { first.line } else { none },
+  }
+}
+
+// The first `size` words are the label.
+fn Block.new(
+  parts: [Str],
+  size: Size,
+  line_number: Int,
+  indent: Size,
+  take setting: Setting,
+) -> Block {
+  require size < parts.size
+  proved require every part in parts { wording.is_single_spaced(part) }
+  claim tokens.wording_of(result.tokens) == wording.of_all(parts)
+
   (label, body) = (parts[..size], parts[size..])
   proof wording.of_joined(label)
   proof wording.of_joined(body)
@@ -175,16 +211,36 @@ fn Block.new(words: [Word], size: Size, is_underlined: Bool) -> Block {
 
   var all = List<Token>()
   if size > 0 { all.push(Token { text: "{label.join(" ")} ", kind: :label }) }
-  found = tokens.tokenize(body.join(" "), first.is_in_table)
+  found = tokens.tokenize(body.join(" "), setting.is_in_table)
   proof label_then_body(all, found)
-  is_whole_line = words.size == first.line_word_count
   Block {
-    kind: kind_of(parts, size, first.is_in_table, is_underlined),
-    line_number: first.line_number,
-    indent: first.indent,
+    kind: kind_of(parts, size, setting),
+    line_number,
+    indent,
     tokens: all + found,
-    divided_line: if is_whole_line { divided_line(first.line, label, body) } else { none },
+    divided_line: if setting.line is some(line) { divided_line(line, label, body) } else { none },
+    setting,
   }
+}
+
+// Reads the block again, with its label as part of its text.
+pub fn Block.unlabeled(self) -> Block {
+  claim tokens.wording_of(result.tokens) == tokens.wording_of(@tokens)
+
+  text = @text()
+  Block(wording.split(text), 0, @line_number, @indent, @setting)
+}
+
+// A decimal that starts both versions of a block is a label in both, or in neither.
+pub fn agree_on_labels(edit before: Block, edit after: Block) {
+  claim tokens.wording_of(before.tokens) == tokens.wording_of(old before.tokens)
+  claim tokens.wording_of(after.tokens) == tokens.wording_of(old after.tokens)
+
+  if before.has_decimal_label() and after.starts_with_decimal_value() {
+    before = before.unlabeled()
+  }
+
+  if after.has_decimal_label() and before.starts_with_decimal_value() { after = after.unlabeled() }
 }
 
 proof fn label_then_body(label: [Token], body: [Token]) {
@@ -206,12 +262,15 @@ pub fn group(words: [Word]) -> List<Block> {
 
     first = members[0]
     is_unlabeled = is_out_of_sequence(first.text, counters) or is_named_row(members)
-    size = if is_unlabeled { 0 } else { labels.size(texts(members)) }
+    parts = texts(members)
+    size = if is_unlabeled { 0 } else { labels.size(parts) }
     is_underlined = groups.get(at + 1) is some(next)
       and next[0].line_number == first.line_number + 1
       and layout.is_rule(texts(next))
 
-    blocks.push(Block(members, size, is_underlined))
+    blocks.push(
+      Block(parts, size, first.line_number, first.indent, Setting(members, is_underlined))
+    )
   }
 
   blocks

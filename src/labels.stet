@@ -6,6 +6,7 @@ import ./measurements
 
 const bullets = word_set("- + * • ◦ ▪ ■ ● ○ · ‣ – — \u{f0b7}")
 const counter_names = word_set("step section")
+const decimal_signs = ascii_set("0123456789.")
 
 // These are units, but with a capital they may start a title, as in "2.1 Cartons".
 const titles = word_set("""
@@ -98,6 +99,13 @@ pub fn is_like_date(word: Str) -> Bool {
 pub fn is_ambiguous(written: Str) -> Bool {
   word = without_bold(written)
   word.count(".") == 1 and word.to_float() is not none and not word.ends_with(".")
+}
+
+// Whether the text starts like "2.5" or "12.01.27", whatever follows that.
+pub fn starts_with_decimal(text: Str) -> Bool {
+  plain = text.trim_prefix("**")
+  number = plain[..plain.skip(0, decimal_signs)].trim_suffix(".")
+  number.has('.') and (is_ambiguous(number) or is_like_date(number))
 }
 
 // Whether the word makes a measurement of any number before it, even that of "Step 2 cm".

@@ -30,6 +30,9 @@ pub data SearchKey { first: Int, second: Int? = none }
 // Only a row with bars or tabs has `cells`, with none for each that has no word or number, and an
 // `outline`, which is like its shape but doesn't tell a value from a blank cell. `colorway` is the
 // color code that such a row starts with.
+//
+// `is_known_by_values` says that its values are what tell it from other blocks of its shape.
+// `unlabeled` is how a block with a decimal label reads beside one that `starts_with_decimal`.
 pub data Profile {
   text: Int,
   shape: Int,
@@ -40,6 +43,9 @@ pub data Profile {
   colorway: Int?,
   value_count: Int,
   is_heading: Bool,
+  is_known_by_values: Bool,
+  starts_with_decimal: Bool,
+  unlabeled: Box<Profile>? = none,
 }
 
 // Gives each text its number. Only profiles from one Vocabulary can be compared.
@@ -80,7 +86,7 @@ fn names_section(block: Block) -> Bool {
         and body[1..].all(token => not token.kind.is_value)))
 }
 
-pub fn Vocabulary.profile(edit self, block: Block) -> Profile {
+fn Vocabulary.profile(edit self, block: Block) -> Profile {
   body = block.body()
   var features = List<Int>()
   for token in body {
@@ -106,6 +112,7 @@ pub fn Vocabulary.profile(edit self, block: Block) -> Profile {
   }
 
   features.sort()
+  value_count = body.count(token => token.kind.is_value)
   Profile {
     text,
     shape: @id(body.map(token => pieces.shape(token)).join("\n")),
@@ -114,9 +121,37 @@ pub fn Vocabulary.profile(edit self, block: Block) -> Profile {
     cells: cell_ids,
     outline,
     colorway,
-    value_count: body.count(token => token.kind.is_value),
+    value_count,
     is_heading: names_section(block),
+    is_known_by_values: value_count > 1 or block.may_be_numbered(),
+    starts_with_decimal: block.starts_with_decimal_value(),
   }
+}
+
+// Profiles one version's blocks. A decimal label counts as a value if the other version has the
+// same words with no label.
+pub fn Vocabulary.profiles(edit self, version: [Block], other: [Block]) -> List<Profile> {
+  rivals = Set.of(other.filter_map(block => {
+    if block.starts_with_decimal_value() { block.text() } else { none }
+  }))
+
+  version.map(block => {
+    if rivals.is_empty() or not block.has_decimal_label() { return @profile(block) }
+    unlabeled = @profile(block.unlabeled())
+    if rivals.has(block.text()) { return unlabeled }
+    Profile { ..@profile(block), unlabeled: Box.of(unlabeled) }
+  })
+}
+
+// How the block would read if it were paired with the other.
+fn Profile.beside(self, other_starts_with_decimal: Bool) -> read Profile {
+  if other_starts_with_decimal and @unlabeled is some(profile) { profile.value } else { self }
+}
+
+// Its outline or shape beside a block whose decimal isn't a label, if it starts with a decimal too.
+pub fn Profile.decimal_shape(self) -> Int? {
+  profile = @beside(other_starts_with_decimal: true)
+  if profile.starts_with_decimal { profile.outline else profile.shape } else { none }
 }
 
 // This searches, so that a short block is scored quickly even against a huge one.
@@ -126,7 +161,9 @@ fn skip_below(features: [Int], from: Int, limit: Int) -> Int {
 
 // Counts the features that both have. A value that has changed still counts for something, but only
 // between blocks that have something else in common.
-pub fn shared_features(a: Profile, b: Profile) -> Int {
+pub fn shared_features(was: Profile, now: Profile) -> Int {
+  a = was.beside(now.starts_with_decimal)
+  b = now.beside(was.starts_with_decimal)
   var i = 0, j = 0, count = 0
   while i < a.features.size and j < b.features.size {
     (x, y) = (a.features[i], b.features[j])
@@ -166,7 +203,9 @@ fn share_cell(a: Profile, b: Profile) -> Bool {
 }
 
 // Returns 100 for the same text, and 0 for blocks that have nothing in common.
-pub fn score(a: Profile, b: Profile) -> Int {
+pub fn score(was: Profile, now: Profile) -> Int {
+  a = was.beside(now.starts_with_decimal)
+  b = now.beside(was.starts_with_decimal)
   if a.text == b.text { return 100 }
   count = shared_features(a, b)
   cosine = if count == 0 { 0 } else { (count * 10_000 / a.size() * count / b.size()).isqrt() }

@@ -202,7 +202,7 @@ fn Matcher.pair_in_place(edit self, context: Context, min_score: Int) {
     // Rows such as "Size 10: 200 pcs" are told apart by their values, so one that's intact has kept
     // its identity even if the rows were sorted. So has one that's named by the same color code.
     changed =
-      @pair_twins(group, profile => if profile.value_count > 1 { profile.text } else { none })
+      @pair_twins(group, profile => if profile.is_known_by_values { profile.text } else { none })
     rest = @pair_twins(changed, profile => profile.colorway)
     @pair_in_order(rest, min_score)
   }
@@ -256,12 +256,13 @@ fn Matcher.pair_renamed_headings(edit self) {
 pub fn pair(before: [Block], after: [Block]) -> Pairing {
   var vocabulary = Vocabulary()
   var matcher = Matcher {
-    before: before.map(block => vocabulary.profile(block)),
-    after: after.map(block => vocabulary.profile(block)),
+    before: vocabulary.profiles(before, after),
+    after: vocabulary.profiles(after, before),
     pairs: Pairs(before.size, after.size),
   }
 
   matcher.pair_unique(profile => profile.outline else profile.shape)
+  matcher.pair_unique(profile => profile.decimal_shape())
   matcher.pair_unique(profile => if profile.is_heading { profile.text } else { none })
   matcher.pair_captions()
   for context in Context.all { matcher.pair_in_place(context, sure_score) }

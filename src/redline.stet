@@ -208,11 +208,13 @@ fn merge(before: [Block], after: [Block], pairs: Pairs, moves: Map<Size, Int>) -
   entries
 }
 
-fn read_cells(edit before: List<Block>, edit after: List<Block>, pairs: Pairs) {
+// Settles the labels and the cells, which depend on a block's partner.
+fn read_as_pairs(edit before: List<Block>, edit after: List<Block>, pairs: Pairs) {
   claim have_same_words(before, old before) and have_same_words(after, old after)
 
   for i, partner in pairs.of_old {
     if partner is some(j) {
+      blocks.agree_on_labels(edit before[i], edit after[j])
       blocks.line_up_cells(edit before[i], edit after[j])
     } else {
       before[i].read_own_cells()
@@ -251,6 +253,6 @@ pub fn compare(old_text: Str, new_text: Str) -> List<Entry> {
   var before = blocks.group(rewrapping.follow(layout.read_words(old_text), new_words))
   var after = blocks.group(new_words)
   found = pairing.pair(before, after)
-  read_cells(edit before, edit after, found.pairs)
+  read_as_pairs(edit before, edit after, found.pairs)
   merge(before, after, found.pairs, number_moves(found.is_moved))
 }

@@ -592,9 +592,11 @@ test "an untouched line has no edit, whichever decimals come and go around it" (
 
   for entry in redline.compare(before, after) {
     if Version.all.any(version => untouched.has(tokens.quote(entry.tokens(version)))) {
-      // Of items that differ only in their labels, any may be the one that came or went.
-      is_spare = not form.has('@') and entry.role is :deleted | :inserted
-      expect is_spare or not is_edited(entry)
+      // Of items that differ only in their labels, any may be the one that came or went. If some
+      // came and others went, all may have been renumbered.
+      may_be_another = not form.has('@')
+        and (entry.role is :deleted | :inserted or (lines.has(:old_only) and lines.has(:new_only)))
+      expect may_be_another or not is_edited(entry)
     }
   }
 }
@@ -629,3 +631,12 @@ test "a decimal that the words after it make a label in only one version isn't l
   (labeled, unlabeled) = ("2.1 Cut.\n\n2.2 Fold it flat.", "2.1 Cut.\n\n{other}")
   expect listed(labeled, unlabeled).is_empty() and listed(unlabeled, labeled).is_empty()
 }
+
+test "a line whose decimal changed isn't paired with another that took its number" {
+  expect listed(
+    "1.2 Sew the collar.\n1.4 Sew the cuff.\n1.4 Sew the yoke.\n1.2 Sew the hem.",
+    "1.3 Sew the hem.\n1.2 Sew the yoke.\n1.2 Sew the cuff.\n1.2 Sew the collar.",
+  ) == ["1.2>1.3", "1.4>1.2", "1.4>1.2"]
+}
+
+expect listed("2.2 Press.\n2.4 Press.", "2.4 Press.\n2.6 Press.") == ["2.2>2.6"]
