@@ -480,3 +480,48 @@ test "changing a row's first number doesn't get the next row's listed" {
 
     """
 }
+
+test "a bar tack and an item that starts with a quantity are only renumbered" {
+  before = "2.1 Cut the panels.\n2.2 Bar tack the loops.\n2.3 24 pcs go in each carton.\n"
+  after = "2.1 Cut the panels.\n2.2 Fuse the collar.\n2.3 Bar tack the loops.\n2.4 24 pcs go in each carton.\n"
+  expect write(redline.compare(before, after), "old.txt", "new.txt") == """
+    CHANGED QUANTITIES AND COLOR CODES
+    None.
+
+    Old: old.txt
+    New: new.txt
+    Paragraphs: 0 edited, 1 added, 0 deleted, 0 moved.
+    Renumbered: 2.
+    Key: [del: deleted] [ins: inserted] [!1] is listed above, [was 3.] is only renumbered
+
+    ======== MARKED INSTRUCTIONS ========
+
+    2.1 Cut the panels.
+    [ins: 2.2 Fuse the collar.]
+    2.3 [was 2.2] Bar tack the loops.
+    2.4 [was 2.3] 24 pcs go in each carton.
+
+    """
+}
+
+test "a pressure that starts a paragraph is a quantity" {
+  before = "2.1 Fuse the collar.\n\n2.2 bar is enough.\n"
+  after = "2.1 Fuse the collar.\n\n2.3 bar is enough.\n"
+  expect write(redline.compare(before, after), "old.txt", "new.txt") == """
+    CHANGED QUANTITIES AND COLOR CODES
+    [!1] Quantity changed: 2.2 bar → 2.3 bar
+         line 3: 2.3 bar is enough.
+
+    Old: old.txt
+    New: new.txt
+    Paragraphs: 1 edited, 0 added, 0 deleted, 0 moved.
+    Key: [del: deleted] [ins: inserted] [!1] is listed above, [was 3.] is only renumbered
+
+    ======== MARKED INSTRUCTIONS ========
+
+    2.1 Fuse the collar.
+
+    [del: 2.2 bar][ins: 2.3 bar][!1] is enough.
+
+    """
+}
