@@ -48,9 +48,14 @@ const operations: List<Text> = [
   "Turn the hem up by 3 cm, and press it.",
   "24 pcs go in each carton.",
   "Use NVY/WHT tape. Trim its ends.",
+  "Bar tack the loops.",
+  "BAR TACKS go on each pocket.",
+  "1,200 pcs are for the first drop.",
+  "5cm of tape goes on each cuff.",
+  "3% is the most that may be short.",
 ]
 
-type Operation = Int where 0 <= it < 5
+type Operation = Int where 0 <= it < 10
 type Operations = List<Operation> where 2 <= it.size <= 8
 type FirstNumber = Int where 1 <= it <= 18
 type WordsPerLine = Int where 1 <= it <= 12
@@ -69,12 +74,10 @@ fn Numbering.label(self, number: Int) -> Text {
 
 data ListStyle { numbering: Numbering, first: FirstNumber, words_per_line: WordsPerLine }
 
-fn ListStyle.write(self, items: [Operation], needs_capital: Bool) -> Text {
+fn ListStyle.write(self, items: [Operation]) -> Text {
   var text = ""
   for at, item in items {
-    needs_verb = needs_capital and operations[item][0].is_digit()
-    sentence = "{if needs_verb { "Check: " } else { "" }}{operations[item]}"
-    lines = sentence.words().list().chunks(@words_per_line).map(line => line.join(" "))
+    lines = operations[item].words().list().chunks(@words_per_line).map(line => line.join(" "))
     text.add("{@numbering.label(@first + at)} {lines.join("\n   ")}\n")
   }
 
@@ -86,15 +89,13 @@ test "a list that's renumbered and rewrapped at once has no edits and no moves" 
   old_style: ListStyle,
   new_style: ListStyle,
 ) {
-  // A decimal is only a label before a capital. The next test has the other case.
-  needs_capital = old_style.numbering is :nested or new_style.numbering is :nested
-  (before, after) = (old_style.write(items, needs_capital), new_style.write(items, needs_capital))
+  (before, after) = (old_style.write(items), new_style.write(items))
   expect edits(before, after) == []
   expect roles(before, after).all(role => role is :stayed)
 }
 
-test "a decimal with no capital after it may be a quantity, so its change is marked" {
-  text = each("24 pcs go in each carton.", "bobbins for each garment.")
+test "a decimal that may be a quantity has its change marked" {
+  text = each("bobbins for each garment.", "sew it.", "24 Navy", "1.5 cm deep.")
   expect edits("2.1 Sew.\n2.2 {text}", "3.1 Sew.\n3.2 {text}") == ["2.2>3.2"]
 }
 
@@ -175,4 +176,37 @@ test "when an item is dropped from a list, nothing else is marked, however it's 
   _ = rest.remove(dropped)
   (before, after) = (dress.write(items, ending), dress.write(rest, ending))
   expect edits(before, after) == ["{before.lines()[dropped + 1].trim()}>"]
+}
+
+test "outside a table, a bar tack or a whole quantity has a label wherever a verb has" {
+  start = each("Bar tack", "Bar\nTacking", "24 pcs", "24\npcs", "1 200 pcs", "7-inch", "3 rolls")
+  text = each(
+    "2.1 Cut\n2.2 @ here\n2.3 Sew",
+    "2.2 @ here.\n\n2.3 @ there.",
+    "2.1\tCut.\n2.2\t@ here.",
+    "2.1\t\tCut.\n2.2\t\t@ here.",
+    "**2.1** Cut.\n**2.2** @ here.",
+    "## 2.2 @ here",
+    "2.7 @ here.",
+    "2.1 Cut.\n\nThe width of the tape has to be\n2.7 @ here.",
+  )
+
+  // A heading or a cell ends with its line.
+  words = if text.has('#') or text.has('\t') { start.replace("\n", " ") } else { "{start}" }
+  expect blocks.read(text.replace("@", words)).map(block => block.label())
+    == blocks.read(text.replace("@", "Fold")).map(block => block.label())
+}
+
+test "in a table, a decimal before a quantity or a bar tack is a value" {
+  text = each(
+    "Yards\tOrder\n1.1\t#\n@\t#",
+    "1.1\t#\tNavy\n@\t#\tRed",
+    "1.1 # | Navy\n@ # | Red",
+    "Yards  Order  Color\n1.1  #  Navy\n@  #  Red",
+  ).replace("#", each("24 pcs", "Bar tack"))
+  for number in ["1.1", "@"] {
+    (before, after) = (text.replace("@", "1.2"), text.replace(number, "1.3").replace("@", "1.2"))
+    expect edits(before, after).map(found => found.replace(" Bar", ""))
+      == ["{number.replace("@", "1.2")}>1.3"]
+  }
 }
