@@ -52,8 +52,10 @@ None.
 - Labels are numbers, letters, Roman numerals, bullets, Markdown's # signs, "3a." to "3f.", and
   "Step 3" or "Section 3", and may be in bold. The sizes S, M and L aren't labels, and nor is a
   number with its unit, as in "Step 2 cm".
-- A decimal such as 2.5 is only a label if a word with a capital follows that isn't a unit, and
-  another paragraph starts with 2.1, 2.4 or 2.6. A number like a date needs such a neighbor too.
+- A decimal such as 2.5 is only a label if another paragraph starts with 2.1, 2.4 or 2.6. A number
+  like a date needs such a neighbor too. After the decimal has to come a word with a capital that
+  isn't a unit or, outside a table, "Bar tack" or a whole number with its unit. "Bar tacks" and
+  "BAR TACKING" count too. Three columns set apart by spaces are a table, with the decimal as one.
 - When both versions of a paragraph or row start with a decimal, or a number like a date, it's a
   label in both or in neither. If only one version would take it for a label, neither does.
 - A number or a "Step 4" that starts a line in mid-sentence, or after an abbreviation such as "No.",

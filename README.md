@@ -51,6 +51,8 @@ The text can't always tell an item's label from a quantity. The limits:
 - `500. Ship it` and `(2) spare buttons` have labels. A change to either number isn't listed, and is
   only counted as renumbering.
 - Renumbering `2 Sew`, `2.2 sew` or `| 2 | Sew |` is listed.
+- Outside a table, `2.2 Bar tack` and `2.3 24 pcs` have labels. `2.2 cm`, `2.2 bar`, `2.3 1.5 cm` and
+  `2.3 10-12 SPI` don't.
 - A decimal such as 2.5 needs a 2.1, 2.4 or 2.6 to make it a label. If either version has none,
   renumbering it is listed.
 

@@ -263,7 +263,7 @@ pub fn group(words: [Word]) -> List<Block> {
     first = members[0]
     is_unlabeled = is_out_of_sequence(first.text, counters) or is_named_row(members)
     parts = texts(members)
-    size = if is_unlabeled { 0 } else { labels.size(parts) }
+    size = if is_unlabeled { 0 } else { labels.size(parts, first.is_in_columns) }
     is_underlined = groups.get(at + 1) is some(next)
       and next[0].line_number == first.line_number + 1
       and layout.is_rule(texts(next))

@@ -7,6 +7,10 @@ import ./measurements
 const bullets = word_set("- + * • ◦ ▪ ■ ● ○ · ‣ – — \u{f0b7}")
 const counter_names = word_set("step section")
 const decimal_signs = ascii_set("0123456789.")
+const tacks = word_set("tack tacks tacked tacking")
+
+// Enough to recognize "1 200 inner boxes".
+const amount_words = 4
 
 // These are units, but with a capital they may start a title, as in "2.1 Cartons".
 const titles = word_set("""
@@ -117,9 +121,20 @@ fn is_plainly_unit(word: Str) -> Bool {
   word.get(0) is some('a'..='z') and measurements.is_measuring_unit(atom)
 }
 
-// Whether the word after a decimal makes it a quantity, as in "2.5 rolls" and "2.5 X 4 CM".
-fn reads_as_quantity(following: Str) -> Bool {
-  atom = atoms.split(following).0
+// A bar tack is a stitch, though a bar is a unit.
+fn starts_with_bar_tack(words: [Str]) -> Bool {
+  words is ["Bar" | "BAR", second, ..] and tacks.has(atoms.split(second).0.lower_ascii())
+}
+
+// Whether the words after a decimal make it a quantity, as in "2.5 rolls" and "2.5 X 4 CM".
+fn reads_as_quantity(following: [Str], is_in_table: Bool) -> Bool {
+  if not is_in_table
+      and (starts_with_bar_tack(following)
+        or measurements.starts_with_whole_amount(following.first_items(amount_words).join(" "))) {
+    return false
+  }
+
+  atom = atoms.split(following[0]).0
   not atoms.starts_with_capital(atom)
     or atom == "X"
     or (measurements.is_measuring_unit(atom) and atom.lower_ascii() != "in")
@@ -151,7 +166,7 @@ fn starts_with_step(words: [Str]) -> Bool {
 }
 
 // Returns how many of a block's first words are its label. A label always has text after it.
-pub fn size(words: [Str]) -> Size {
+pub fn size(words: [Str], is_in_table: Bool = false) -> Size {
   // A label never takes a number away from its unit.
   claim if result > 0 {
     result < words.size and not are_measurement(words[result - 1], words[result])
@@ -160,7 +175,9 @@ pub fn size(words: [Str]) -> Size {
   [first, second, ..] = words else return 0
   if is_heading_sign(first) {
     if starts_with_step(words[1..]) { return 3 }
-    return if words.size > 2 and counter(second) is not none and size(words[1..3]) == 1 {
+    return if words.size > 2
+        and counter(second) is not none
+        and size(words[1..], is_in_table) == 1 {
       2
     } else {
       1
@@ -169,7 +186,11 @@ pub fn size(words: [Str]) -> Size {
 
   if starts_with_step(words) { return 2 }
   if first == "+" and not atoms.starts_with_capital(second) { return 0 }
-  if has_unit(first, second) or (is_ambiguous(first) and reads_as_quantity(second)) { return 0 }
+  if has_unit(first, second)
+      or (is_ambiguous(first) and reads_as_quantity(words[1..], is_in_table)) {
+    return 0
+  }
+
   if is_bullet(first) or counter(first) is not none { 1 } else { 0 }
 }
 

@@ -14,12 +14,21 @@ pub data Word {
   line_number: Int,
   indent: Size,
   is_in_table: Bool,
-  divider_count: Int,  // its line's bars or tabs, or 0 if the line may be wrapped text
+  is_in_columns: Bool,  // like `is_in_table`, but counting a label as a cell
+  divider_count: Int,   // its line's bars or tabs, or 0 if the line may be wrapped text
   starts_block: Bool,
 }
 
 // `width` counts characters, including the indent.
-data Line { text: Str, number: Int, words: List<Str>, indent: Size, width: Int, is_table_row: Bool }
+data Line {
+  text: Str,
+  number: Int,
+  words: List<Str>,
+  indent: Size,
+  width: Int,
+  is_table_row: Bool,
+  has_columns: Bool,
+}
 
 // Nobody wraps text wider than this, so a longer line is a whole paragraph.
 const widest_wrap = 120
@@ -46,13 +55,18 @@ pub fn is_rule(words: [Str]) -> Bool {
   words is [only] and only.size >= 3 and only.trim_chars(rule_signs).is_empty()
 }
 
-// A row has cells that are set apart by bars, tabs or wide gaps.
-fn is_table_row(text: Str) -> Bool {
-  cells = text.replace("\t", "  ").split_text("  ").map(cell => "{cell.trim()}").filter(cell => {
-    not cell.is_empty() and not ends_sentence(cell) and labels.size([cell[..], "Text"]) == 0
-  })
+// What stands between a line's tabs or wide gaps, apart from sentences.
+fn columns_of(text: Str) -> List<Text> {
+  text.replace("\t", "  ")
+    .split_text("  ")
+    .map(cell => "{cell.trim()}")
+    .filter(cell => { not cell.is_empty() and not ends_sentence(cell) })
+}
 
-  text.has('|') or cells.size >= 3 or (cells.size == 2 and text.has('\t'))
+// A row has cells that are set apart by bars, tabs or wide gaps.
+fn is_table_row(text: Str, columns: [Text]) -> Bool {
+  cell_count = columns.count(cell => labels.size([cell[..], "Text"]) == 0)
+  text.has('|') or cell_count >= 3 or (cell_count == 2 and text.has('\t'))
 }
 
 fn is_one_value(cell: Str) -> Bool {
@@ -65,7 +79,7 @@ fn is_sparse_row(text: Str, words: [Str], above: read Line?) -> Bool {
   if not text.has('\t') { return false }
   has_label = labels.size(words) > 0
   cells = text.trim_start().split('\t').list()
-  is_item = has_label and cells.size <= 2
+  is_item = labels.size(words, is_in_table: true) > 0 and cells.size <= 2
   is_indented_prose = cells is [only] and words.size > 1 and not is_one_value(only)
   continues_table =
     above is some(row) and row.is_table_row and row.text.count("\t") == text.count("\t")
@@ -81,7 +95,8 @@ fn read_line(number: Int, text: Str, above: read Line?) -> Line {
 
   (margin, content) = unicode.split_prefix_where(text, c => c.is_space())
   words = wording.split(text)
-  is_row = is_table_row(content) or is_sparse_row(text, words, above)
+  columns = columns_of(content)
+  is_row = is_table_row(content, columns) or is_sparse_row(text, words, above)
   Line {
     text,
     number,
@@ -89,6 +104,7 @@ fn read_line(number: Int, text: Str, above: read Line?) -> Line {
     indent: margin.size,
     width: text.trim_end().char_count(),
     is_table_row: is_row,
+    has_columns: is_row or columns.size >= 3,
   }
 }
 
@@ -100,7 +116,7 @@ fn Line.ends_sentence(self) -> Bool { ends_sentence(@last_word()) }
 
 fn Line.is_alone(self) -> Bool { @is_table_row or is_rule(@words) }
 
-fn Line.has_label(self) -> Bool { labels.size(@words) > 0 }
+fn Line.has_label(self) -> Bool { labels.size(@words, @has_columns) > 0 }
 
 // Whether the line has a bar at each end, and at least one between cells.
 fn Line.is_framed(self) -> Bool {
@@ -127,18 +143,30 @@ fn Line.awaits_number(self) -> Bool {
 // The end of a line, with the lines of its block so far, and those that follow it.
 data LineBreak { above: [Line], below: [Line] }
 
-// Whether a token, such as "12 SPI" or "Pantone 186 C", runs on past the break. In a narrow column
-// it can take more than two lines.
-fn LineBreak.is_in_token(self) -> Bool {
-  tail = @above.last_items(token_words).flat_map(line => line.words)
-  var head = copy @below[0].words
+// The first words after the break. In a narrow column they can take several lines.
+fn LineBreak.head(self) -> List<Str> {
+  var head = copy @below[0].words.first_items(token_words)
   for line in @below.first_items(token_words)[1..] {
     if head.size >= token_words or line.has_label() or line.is_alone() { break }
-    head.extend(line.words)
+    head.extend(line.words.first_items(token_words - head.size))
   }
 
-  tokens.across(tail.last_items(token_words).join(" "), head.first_items(token_words).join(" "))
-    is not none
+  head
+}
+
+// What shows that a decimal is a label may be on the next line, as in "2.3 24 / pcs".
+fn LineBreak.is_before_label(self) -> Bool {
+  line = @below[0]
+  line.has_label()
+    or (line.words.size > 1
+      and labels.is_ambiguous(line.first_word())
+      and labels.size(@head(), line.has_columns) > 0)
+}
+
+// Whether a token, such as "12 SPI" or "Pantone 186 C", runs on past the break.
+fn LineBreak.is_in_token(self) -> Bool {
+  tail = @above.last_items(token_words).flat_map(line => line.words)
+  tokens.across(tail.last_items(token_words).join(" "), @head().join(" ")) is not none
 }
 
 // Whether the line starts with a code that the "Color:" above it calls for. A line such as
@@ -264,7 +292,7 @@ fn LineBreak.starts_block(self, wrapping: Wrapping, lists: Lists) -> Bool {
   line = @below[0]
   if labels.is_heading_sign(previous.first_word()) { return true }
   if previous.is_alone() or line.is_alone() { return not wraps_before_unit(previous, line) }
-  if line.has_label() { return @starts_item(wrapping, lists) }
+  if @is_before_label() { return @starts_item(wrapping, lists) }
   @starts_paragraph(wrapping)
 }
 
@@ -364,6 +392,7 @@ pub fn read_words(text: Str) -> List<Word> {
           line_number: line.number,
           indent: line.indent,
           is_in_table: line.is_table_row,
+          is_in_columns: line.has_columns,
           divider_count,
           starts_block: is_start and index == 0,
         })

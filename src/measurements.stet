@@ -236,6 +236,15 @@ fn skip_unit(number: Str, text: Str) -> Str? {
   }
 }
 
+// Whether the text starts like "24 pcs", "1,200 pcs", "5cm" or "7-inch".
+pub fn starts_with_whole_amount(text: Str) -> Bool {
+  number = text[..text.bytes.find_where(b => not b.is_digit()) else text.size]
+  if number.is_empty() { return false }
+  var rest = text[number.size..]
+  while rest.get(0) is some(',' | ' ') and is_thousands_group(rest[1..]) { rest = rest[4..] }
+  skip_unit(number, rest.trim_prefix("-")) is not none
+}
+
 // Skips "per inch", "/ carton" or "per 3 cm".
 fn skip_rate(text: Str) -> Str? {
   claim if result is some(rest) { cuts.is_clean(text, rest) }

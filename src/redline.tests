@@ -193,8 +193,9 @@ test "outside a table, a bar tack or a whole quantity has a label wherever a ver
 
   // A heading or a cell ends with its line.
   words = if text.has('#') or text.has('\t') { start.replace("\n", " ") } else { "{start}" }
+  with_verb = "Fold{words.trim_prefix(unicode.words(words)[0])}"
   expect blocks.read(text.replace("@", words)).map(block => block.label())
-    == blocks.read(text.replace("@", "Fold")).map(block => block.label())
+    == blocks.read(text.replace("@", with_verb)).map(block => block.label())
 }
 
 test "in a table, a decimal before a quantity or a bar tack is a value" {

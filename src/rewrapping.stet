@@ -75,6 +75,7 @@ pub fn follow(take before: List<Word>, after: [Word]) -> List<Word> {
       if are_in_like_rows(before[i], after[j], has_same_words) { continue }
       before[i].starts_block = after[j].starts_block
       before[i].is_in_table = after[j].is_in_table
+      before[i].is_in_columns = after[j].is_in_columns
     }
   }
 
