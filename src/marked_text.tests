@@ -525,3 +525,27 @@ test "a pressure that starts a paragraph is a quantity" {
 
     """
 }
+
+test "a list typed with no space after its numbers is renumbered" {
+  before = "1.Cut the panels.\n2.Sew a 2 cm hem.\n3.Press it flat.\n"
+  after = "1.Cut the panels.\n2.Fuse the collar.\n3.Sew a 3 cm hem.\n4.Press it flat.\n"
+  expect write(redline.compare(before, after), "old.txt", "new.txt") == """
+    CHANGED QUANTITIES AND COLOR CODES
+    [!1] Quantity changed: 2 cm → 3 cm
+         item 3, line 3: Sew a 3 cm hem.
+
+    Old: old.txt
+    New: new.txt
+    Paragraphs: 1 edited, 1 added, 0 deleted, 0 moved.
+    Renumbered: 2.
+    Key: [del: deleted] [ins: inserted] [!1] is listed above, [was 3.] is only renumbered
+
+    ======== MARKED INSTRUCTIONS ========
+
+    1.Cut the panels.
+    [ins: 2.Fuse the collar.]
+    3.[was 2.]Sew a [del: 2 cm][ins: 3 cm][!1] hem.
+    4.[was 3.]Press it flat.
+
+    """
+}
