@@ -1,3 +1,5 @@
+import ./marked_page
+import ./page_views
 import ./samples { Part }
 
 fn expect_both_versions(before: Str, after: Str) {
@@ -53,4 +55,21 @@ test "a move needs both of its ends, once each" {
 
 test "no text makes the reader panic" (body: Text) {
   _ = recover(with_divider(body), :before) catch _ { "" }
+}
+
+test "both versions come back from the text and the page, however an item's number is typed" {
+  starts: List<Str> = ["", "2.", "2. ", "3)", "\t2.", "x\t2.", "| 2.", "- "]
+  (was, now) = each(
+    ("Sew the hem.", "Sew the hem."),
+    ("Sew the hem.", "Now Sew the hem."),
+    ("Now Sew the hem.", "Sew the hem."),
+    ("Sew the hem flat.", "Pin the hem flat."),
+    ("Navy\t100\t200", "Navy\t\t200"),
+    ("Navy\t100\t200", "\t100\t200"),
+  )
+
+  (before, after) = ("{each(starts)}{was}", "{each(starts)}{now}")
+  expect_both_versions(before, after)
+  page = marked_page.write(redline.compare(before, after), "v1", "v2")
+  expect page_views.yields(page, :before, before) and page_views.yields(page, :after, after)
 }

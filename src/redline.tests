@@ -151,6 +151,8 @@ test "a list is only renumbered if its labels are in bold, in headings or in ten
 table Dress     | form: Str      | step: Int | width: Int {
   plain         | "@. "          | 1         | 0
   right_aligned | "@. "          | 1         | 2
+  tight         | "@."           | 1         | 0
+  tight_tens    | "@)"           | 10        | 0
   in_tens       | "@. "          | 10        | 0
   bold          | "**@.** "      | 1         | 0
   bold_step     | "**Step @:** " | 1         | 0
@@ -210,4 +212,36 @@ test "in a table, a decimal before a quantity or a bar tack is a value" {
     expect edits(before, after).map(found => found.replace(" Bar", ""))
       == ["{number.replace("@", "1.2")}>1.3"]
   }
+}
+
+// Each block's kind, label and text, without spaces.
+fn reading(text: Str) -> List<(blocks.Kind, Text, Text)> {
+  blocks.read(text).map(
+    block => (block.kind, "{block.label().trim()}", tokens.join(block.body()).replace(" ", ""))
+  )
+}
+
+table Opening | text: Str {
+  sentence    | "Sew the hem."
+  one_word    | "Sew"
+  small       | "sew it"
+  accented    | "Étiqueter"
+  chinese     | "缝合"
+  unit        | "pcs"
+  field       | "Sew the hem: flat"
+  colon       | "Quantity:"
+  number_sign | "Use needle No."
+  unfinished  | "The stitch count of every side seam has to be"
+  row         | "Navy\t100\t200"
+  sparse_row  | "Navy\t"
+}
+
+type ItemNumber = Int where 1 <= it <= 12
+
+test "a number with a letter straight after it is a label wherever it would be with a space" (
+  lines: List<(ItemNumber, Opening)>,
+) {
+  sign = each(".", ")")
+  text = lines.map(((number, opening)) => "{number}{sign}@{opening.text}\n").join("")
+  expect reading(text.replace("@", "")) == reading(text.replace("@", " "))
 }

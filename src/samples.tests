@@ -9,6 +9,8 @@ pub table Part     | text: Str {
   markdown_heading | "\n## 2.1 "
   first_item       | "\n1. "
   second_item      | "\n2. "
+  tight_item       | "\n2."
+  tight_row        | "\n\t3)Sew\t"
   bullet           | "\n- "
   press            | "Press the seams flat. "
   press_open       | "Press the side seams open. "
