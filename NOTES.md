@@ -4,7 +4,8 @@
 None.
 
 ## Rules that must always hold
-1. I can get the exact words of either version back from the marked document.
+1. I can get the exact words of either version back from the marked document, as text or as a page,
+   however an item's number is typed.
 2. A measurement and its unit change as one piece. No mark falls inside a number.
 3. Every quantity or color code that changed is in the list at the top.
 4. A paragraph that was moved and edited shows both the move and the edit.
@@ -52,6 +53,9 @@ None.
 - Labels are numbers, letters, Roman numerals, bullets, Markdown's # signs, "3a." to "3f.", and
   "Step 3" or "Section 3", and may be in bold. The sizes S, M and L aren't labels, and nor is a
   number with its unit, as in "Step 2 cm".
+- "2." or "2)" at a line's start, with a letter straight after it, is a label wherever it would be
+  with a space between. Adding or dropping that space counts as renumbering. The exception is a row
+  like "⇥ 2.Sew" whose other version fills the blank cell, where rule 7 comes first.
 - A decimal such as 2.5 is only a label if another paragraph starts with 2.1, 2.4 or 2.6. A number
   like a date needs such a neighbor too. After the decimal has to come a word with a capital that
   isn't a unit or, outside a table, "Bar tack" or a whole number with its unit. "Bar tacks" and

@@ -27,6 +27,7 @@ Word and PDF files aren't read, and only English words are recognized.
 | `[move 1 from here: Attach the …]` | A paragraph has left this place |
 | `[move 1 to here]` | It's here now, with any edits marked |
 | `2. [was 1.]` | An item was only renumbered. The header counts these: `Renumbered: 3.` |
+| `3.[was 2.]Sew` | The same, typed with no space. In `3.[was 2. ]Sew`, only the old version had one |
 | `\[`, `\]`, `\\` | The buyer's own brackets and backslashes |
 
 The web page shows the same in color, with the changed values highlighted, and has buttons that show
@@ -51,6 +52,8 @@ The text can't always tell an item's label from a quantity. The limits:
 - `500. Ship it` and `(2) spare buttons` have labels. A change to either number isn't listed, and is
   only counted as renumbering.
 - Renumbering `2 Sew`, `2.2 sew` or `| 2 | Sew |` is listed.
+- `2.Sew` and `2)Sew` have labels. `2.1Sew`, `(2)Sew`, `b)Sew`, `**2.Sew**` and `## 2.Sew` don't have
+  their numbers taken for labels.
 - Outside a table, `2.2 Bar tack` and `2.3 24 pcs` have labels. `2.2 cm`, `2.2 bar`, `2.3 1.5 cm` and
   `2.3 10-12 SPI` don't.
 - A decimal such as 2.5 needs a 2.1, 2.4 or 2.6 to make it a label. If either version has none,
@@ -98,7 +101,8 @@ none says that the program can't crash.
 - *Checked on every run:* `compare` reads back the text form or the web page, whichever it's about to
   write, and stops unless that gives the exact words of both versions. It's proved that what it then
   writes is that document. The page is read by its markup and its rules for hiding things, and not
-  by a browser.
+  by a browser. It also stops if a blank cell would split a word like `2.Sew`, and the proof above
+  relies on that.
 
 **2 and 8. Whole measurements and color codes**
 - *Proved:* within a paragraph or a cell, no change starts or ends inside a word, a number such as

@@ -14,7 +14,7 @@ pub type Kind = heading | item | row | paragraph
 // if that has bars or tabs.
 data Setting { is_in_table: Bool, is_underlined: Bool, line: Text? }
 
-// If the block has a label, that's its first token, along with the space after it.
+// If the block has a label, that's its first token, along with any space after it.
 pub type Block {
   pub readonly kind: Kind,
   pub readonly line_number: Int,
@@ -40,7 +40,8 @@ pub type Block {
   claim if @is_lined_up or not @cells.is_empty() {
     @divided_line is not none and @cells.flat_map(cell => cell) == body_of(@tokens)
   }
-  claim wording.ends_between_words(spelled(label_of(@tokens)))
+  claim tokens.wording_of(@tokens)
+    == wording.so_far(spelled(label_of(@tokens))) + tokens.wording_of(body_of(@tokens))
   claim tokens.hides_no_digit(body_of(@tokens))
   claim if @divided_line is some(line) {
     wording.of(line) == tokens.wording_of(body_of(@tokens))
@@ -106,12 +107,13 @@ fn is_title(words: [Str], is_numbered: Bool) -> Bool {
     and (is_title_case or not is_numbered)
 }
 
-fn kind_of(words: [Str], label_size: Size, setting: Setting) -> Kind {
+fn kind_of(label: Str, body: [Str], setting: Setting) -> Kind {
+  first = label.words().first() else body[0]
   if setting.is_in_table { return :row }
-  if setting.is_underlined or labels.is_heading_sign(words[0]) { return :heading }
-  if labels.is_bullet(words[0]) { return :item }
-  if is_title(words[label_size..], label_size > 0) { return :heading }
-  if label_size > 0 { :item } else { :paragraph }
+  if setting.is_underlined or labels.is_heading_sign(first) { return :heading }
+  if labels.is_bullet(first) { return :item }
+  if is_title(body, not label.is_empty()) { return :heading }
+  if label.is_empty() { :paragraph } else { :item }
 }
 
 // "2.5 Cotton tape" is numbered only if another block starts with 2.1, 2.4 or 2.6. `counters` has
@@ -166,11 +168,11 @@ fn texts(words: [Word]) -> List<Str> {
   found
 }
 
-fn divided_line(line: Str, label: [Str], body: [Str]) -> Text? {
+fn divided_line(line: Str, label: Str, body: [Str]) -> Text? {
   claim if result is some(text) { wording.of(text) == wording.of_all(body) }
 
   var text = "", rest = line
-  for word in label {
+  for word in label.words() {
     (gap, after_gap) = unicode.split_prefix_where(rest, c => c.is_space())
     text.add(gap)
     rest = try after_gap.strip_prefix(word)
@@ -190,31 +192,47 @@ fn Setting.new(words: [Word], is_underlined: Bool) -> Setting {
   }
 }
 
-// The first `size` words are the label.
+// Returns a block's label, with any space after it, and the words that follow.
+fn split_label(words: [Str], is_in_table: Bool) -> (Text, List<Str>) {
+  proved require every word in words { wording.is_single_spaced(word) }
+  claim wording.so_far(result.0) + wording.of_all(result.1) == wording.of_all(words)
+  claim every word in result.1 { wording.is_single_spaced(word) }
+
+  if labels.cut_number(words[0]) is some((number, rest)) {
+    prove [words[0]] + words[1..] == words
+    return (number, wording.split(rest) + words[1..])
+  }
+
+  size = labels.size(words, is_in_table)
+  if size == 0 { return ("", words) }
+  (label, body) = (words[..size], words[size..])
+  proof wording.of_joined(label)
+  proof wording.around_gap(label.join(" "), ' ', [])
+  prove label + body == words
+  ("{label.join(" ")} ", body)
+}
+
 fn Block.new(
-  parts: [Str],
-  size: Size,
+  label: Str,
+  body: [Str],
   line_number: Int,
   indent: Size,
   take setting: Setting,
 ) -> Block {
-  require size < parts.size
-  proved require every part in parts { wording.is_single_spaced(part) }
-  claim tokens.wording_of(result.tokens) == wording.of_all(parts)
+  require body.size > 0
+  proved require every word in body { wording.is_single_spaced(word) }
+  claim tokens.wording_of(result.tokens) == wording.so_far(label) + wording.of_all(body)
 
-  (label, body) = (parts[..size], parts[size..])
-  proof wording.of_joined(label)
   proof wording.of_joined(body)
   proof wording.joined_is_single_spaced(body)
-  proof wording.around_gap(label.join(" "), ' ', body.join(" "))
-  prove label + body == parts
+  proof wording.before_single_spaced(label, body.join(" "))
 
   var all = List<Token>()
-  if size > 0 { all.push(Token { text: "{label.join(" ")} ", kind: :label }) }
+  if not label.is_empty() { all.push(Token { text: label, kind: :label }) }
   found = tokens.tokenize(body.join(" "), setting.is_in_table)
   proof label_then_body(all, found)
   Block {
-    kind: kind_of(parts, size, setting),
+    kind: kind_of(label, body, setting),
     line_number,
     indent,
     tokens: all + found,
@@ -228,19 +246,31 @@ pub fn Block.unlabeled(self) -> Block {
   claim tokens.wording_of(result.tokens) == tokens.wording_of(@tokens)
 
   text = @text()
-  Block(wording.split(text), 0, @line_number, @indent, @setting)
+  Block("", wording.split(text), @line_number, @indent, @setting)
+}
+
+// Whether this is a row like "⇥ 2.Sew", whose partner fills the blank cell. A label comes before
+// all of the cells, so that one would split the word.
+fn Block.has_cell_before_number(self, partner: Block) -> Bool {
+  if @kind is not :row and partner.kind is not :row { return false }
+  if wording.add_up(@label(), " ") { return false }
+  @divided_line is some(line)
+    and partner.divided_line is some(other)
+    and cells.line_up(line, other) is some(columns)
+    and cells.old_cells(columns).join("").starts_with(" ")
 }
 
 // A decimal that starts both versions of a block is a label in both, or in neither.
+fn Block.loses_label(self, partner: Block) -> Bool {
+  (@has_decimal_label() and partner.starts_with_decimal_value()) or @has_cell_before_number(partner)
+}
+
 pub fn agree_on_labels(edit before: Block, edit after: Block) {
   claim tokens.wording_of(before.tokens) == tokens.wording_of(old before.tokens)
   claim tokens.wording_of(after.tokens) == tokens.wording_of(old after.tokens)
 
-  if before.has_decimal_label() and after.starts_with_decimal_value() {
-    before = before.unlabeled()
-  }
-
-  if after.has_decimal_label() and before.starts_with_decimal_value() { after = after.unlabeled() }
+  if before.loses_label(after) { before = before.unlabeled() }
+  if after.loses_label(before) { after = after.unlabeled() }
 }
 
 proof fn label_then_body(label: [Token], body: [Token]) {
@@ -263,13 +293,13 @@ pub fn group(words: [Word]) -> List<Block> {
     first = members[0]
     is_unlabeled = is_out_of_sequence(first.text, counters) or is_named_row(members)
     parts = texts(members)
-    size = if is_unlabeled { 0 } else { labels.size(parts, first.is_in_columns) }
+    (label, body) = if is_unlabeled { ("", parts) } else { split_label(parts, first.is_in_columns) }
     is_underlined = groups.get(at + 1) is some(next)
       and next[0].line_number == first.line_number + 1
       and layout.is_rule(texts(next))
 
     blocks.push(
-      Block(parts, size, first.line_number, first.indent, Setting(members, is_underlined))
+      Block(label, body, first.line_number, first.indent, Setting(members, is_underlined))
     )
   }
 
@@ -289,13 +319,15 @@ fn Block.cut_into(edit self, row: [Text], is_lined_up: Bool) {
   spec label = label_of(@tokens)
   prove label + body_of(@tokens) == @tokens
   proof label_then_body(label, body_of(@tokens))
-  proof wording.after_gap(spelled(label), spelled(body_of(@tokens)))
-  proof wording.after_gap(spelled(label), cells.joined(row))
 
   found = tokens.tokenize_cells(row)
   body = found.flat_map(cell => cell)
   proof cells_spell_row(found, row)
   proof label_then_body(label, body)
+  if not wording.add_up(@label(), tokens.join(body)) {
+    panic("a blank cell splits a word like 2.Sew")
+  }
+
   @tokens.truncate(label_size(@tokens))
   @tokens.append(body)
   @cells = found

@@ -1,8 +1,10 @@
 // Recognizes the label that starts a heading or a list item, such as "3.", "(b)", "•" or "## 2.1".
 // A change of label is only renumbering, so a quantity or a size must not be taken for one.
+import unicode
 import ./atoms { word_set }
 import ./cuts
 import ./measurements
+import ./wording
 
 const bullets = word_set("- + * • ◦ ▪ ■ ● ○ · ‣ – — \u{f0b7}")
 const counter_names = word_set("step section")
@@ -75,6 +77,26 @@ pub fn counter(written: Str) -> Counter? {
   }
 
   Counter { style, position: try roman_number(core) }
+}
+
+// Cuts a word like "2.Sew" or "2)Sew" before its first letter.
+pub fn cut_number(word: Str) -> (Str, Str)? {
+  claim if result is some((number, rest)) {
+    wording.of(word) == wording.so_far(number) + wording.of(rest)
+  }
+
+  sign = try word.bytes.find_where(b => not b.is_digit())
+  if word[sign] is not '.' | ')' or small_number(word[..sign]) is none { return none }
+  (number, rest) = (word[..sign + 1], word[sign + 1..])
+  if not unicode.is_letter(try atoms.first_char(rest)) { return none }
+  if wording.add_up(number, rest) { (number, rest) } else { none }
+}
+
+// Returns the words as they would be with a space in a leading "2.Sew".
+pub fn spaced(words: [Str]) -> List<Str> {
+  (number, rest) = cut_number(words.first() else return []) else return words
+  start: List<Str> = [number, rest]
+  start + words[1..]
 }
 
 // Reads the word after "Step", which needs no punctuation.

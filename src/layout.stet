@@ -19,11 +19,13 @@ pub data Word {
   starts_block: Bool,
 }
 
-// `width` counts characters, including the indent.
+// `width` counts characters, including the indent. `parts` is like `words`, but has a leading
+// "2.Sew" as two.
 data Line {
   text: Str,
   number: Int,
   words: List<Str>,
+  parts: List<Str>,
   indent: Size,
   width: Int,
   is_table_row: Bool,
@@ -95,12 +97,14 @@ fn read_line(number: Int, text: Str, above: read Line?) -> Line {
 
   (margin, content) = unicode.split_prefix_where(text, c => c.is_space())
   words = wording.split(text)
+  parts = labels.spaced(words)
   columns = columns_of(content)
-  is_row = is_table_row(content, columns) or is_sparse_row(text, words, above)
+  is_row = is_table_row(content, columns) or is_sparse_row(text, parts, above)
   Line {
     text,
     number,
     words,
+    parts,
     indent: margin.size,
     width: text.trim_end().char_count(),
     is_table_row: is_row,
@@ -108,15 +112,15 @@ fn read_line(number: Int, text: Str, above: read Line?) -> Line {
   }
 }
 
-fn Line.first_word(self) -> Str { @words[0] }
+fn Line.first_word(self) -> Str { @parts[0] }
 
-fn Line.last_word(self) -> Str { @words[@words.size - 1] }
+fn Line.last_word(self) -> Str { @parts[@parts.size - 1] }
 
 fn Line.ends_sentence(self) -> Bool { ends_sentence(@last_word()) }
 
 fn Line.is_alone(self) -> Bool { @is_table_row or is_rule(@words) }
 
-fn Line.has_label(self) -> Bool { labels.size(@words, @has_columns) > 0 }
+fn Line.has_label(self) -> Bool { labels.size(@parts, @has_columns) > 0 }
 
 // Whether the line has a bar at each end, and at least one between cells.
 fn Line.is_framed(self) -> Bool {
@@ -132,12 +136,12 @@ fn Line.divider_count(self, is_table_framed: Bool) -> Int {
 }
 
 // As in "Order quantity: 500".
-fn Line.starts_field(self) -> Bool { @words.first_items(3).any(word => word.ends_with(":")) }
+fn Line.starts_field(self) -> Bool { @parts.first_items(3).any(word => word.ends_with(":")) }
 
 // As in "Use needle No.", and not "Press for 2 min." or "Hem 2 cm max."
 fn Line.awaits_number(self) -> Bool {
   abbreviations.has(@last_word().trim_prefix("(").lower_ascii())
-    and not @words.last_items(3).any(word => atoms.has_numeral(word))
+    and not @parts.last_items(3).any(word => atoms.has_numeral(word))
 }
 
 // The end of a line, with the lines of its block so far, and those that follow it.
@@ -215,7 +219,7 @@ fn LineBreak.starts_item(self, wrapping: Wrapping, lists: Lists) -> Bool {
   is_named = labels.is_counter_name(line.first_word())
   if is_named and (previous.ends_sentence() or @starts_paragraph(wrapping)) { return true }
 
-  counter = labels.leading_counter(line.words) else return true
+  counter = labels.leading_counter(line.parts) else return true
   follows_short_item =
     previous.has_label() and not expects_value and previous.width < narrowest_wrap
 
@@ -277,7 +281,7 @@ fn LineBreak.starts_paragraph(self, wrapping: Wrapping) -> Bool {
 // Text that has tabs or wide gaps in it looks like a row, but may still be wrapped, as in
 // "Finish ⇥ Turn the hem up by 2 / cm and press it".
 fn wraps_before_unit(previous: Line, line: Line) -> Bool {
-  [.., word, number] = previous.words else return false
+  [.., word, number] = previous.parts else return false
   content = line.text.trim_start()
   measurements.starts_with_sure_unit(line.first_word())
     and not (previous.text.has('|') or content.has('|') or content.has('\t'))
@@ -376,7 +380,7 @@ pub fn read_words(text: Str) -> List<Word> {
         or LineBreak { above: run[opener..at], below: run[at..] }.starts_block(wrapping, lists)
       if is_start {
         opener = at
-        if labels.leading_counter(line.words) is some(counter) {
+        if labels.leading_counter(line.parts) is some(counter) {
           lists[(line.indent, counter.style)] = counter.position
         }
       }

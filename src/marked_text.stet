@@ -66,13 +66,21 @@ fn add_edit(edit line: Text, was: Str, now: Str, flags: Str, is_last: Bool) {
   }
 }
 
+// A space after the note is in both versions. So if either has none, as in "2.Sew", each label
+// keeps its own.
+fn renumbering(was: Str, now: Str) -> Text {
+  note = if was.is_empty() { no_label } else { was }
+  are_spaced = [was, now].all(label => label.is_empty() or label.ends_with(" "))
+  if are_spaced { "{now}[was {note.trim()}] " } else { "{now}[was {note}]" }
+}
+
 fn marked_line(position: Size, parts: [Piece], overview: Summary) -> Text {
   var line = ""
   for at, piece in parts {
     (was, now) = (tokens.join(piece.before), tokens.join(piece.after))
     match piece.change() {
       :kept => line.add(escape(now))
-      :renumbered => line.add("{now}[was {if was.is_empty() { no_label } else { was.trim() }}] ")
+      :renumbered => line.add(renumbering(was, now))
       :edited => {
         flags = overview.flags_at(position, at).map(number => "[!{number}]").join("")
         add_edit(edit line, was, now, flags, is_last: at == parts.size - 1)

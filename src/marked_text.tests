@@ -15,6 +15,8 @@ test "renumbering is a note, and not a change" {
     == "[ins: 1. Cut.]\n2. [was 1.] Sew.\n3. [was 2.] Press."
   expect marked("Sew.", "1. Sew.") == "1. [was unnumbered] Sew."
   expect marked("1. Sew.", "Sew.") == "[was 1.] Sew."
+  expect marked("2.Sew.", "3. Sew.") == "3. [was 2.]Sew."
+  expect marked("2. Sew.", "3)Sew.") == "3)[was 2. ]Sew."
 }
 
 test "a block that was moved and edited shows both" {

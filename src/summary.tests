@@ -640,3 +640,7 @@ test "a line whose decimal changed isn't paired with another that took its numbe
 }
 
 expect listed("2.2 Press.\n2.4 Press.", "2.4 Press.\n2.6 Press.") == ["2.2>2.6"]
+
+test "a cell such as 2.Sew isn't listed when the blank cell before it is filled" {
+  expect listed("\t2.Sew\t100", "40\t2.Sew\t100") == ["+40"]
+}

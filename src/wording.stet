@@ -34,8 +34,6 @@ pub spec fn so_far(text: [u8]) -> [Int] {
 // order, exactly if this is the same for both.
 pub spec fn of(text: [u8]) -> [Int] { ended(so_far(text)) }
 
-pub spec fn ends_between_words(text: [u8]) -> Bool { is_utf8(text) and so_far(text) == of(text) }
-
 // Whether the text is one or more words, with a single space between each two and none around them.
 pub spec fn is_single_spaced(text: [u8]) -> Bool {
   opaque
@@ -69,6 +67,21 @@ pub fn split(text: Str) -> List<Str> {
   proof cut_after_gap(text, start, end)
   if start < end { words.push(text[start..end]) }
   words
+}
+
+// Returns false if the words of `start + rest` depend on white space that `rest` starts with.
+pub fn add_up(start: Str, rest: Str) -> Bool {
+  claim if result { of(start.bytes + rest.bytes) == so_far(start) + of(rest) }
+
+  if start.is_empty() or start.ends_with(" ") {
+    proof after_space(start, rest)
+    return true
+  }
+
+  var unread = rest
+  if (unread.next_char() else return false).is_space() { return false }
+  proof before_word(start, rest)
+  true
 }
 
 // Whether the text has exactly the words of a file's text, which may start with a byte order mark.

@@ -17,6 +17,49 @@ pub proof fn after_gap(a: [u8], b: [u8]) {
   chars_after_gap(utf8_chars(a), utf8_chars(b))
 }
 
+proof fn after_space(a: [u8], b: [u8]) {
+  require is_utf8(a), a.size == 0 or a.ends_with(" ")
+  claim of(a + b) == so_far(a) + of(b)
+
+  if a.size > 0 {
+    around_gap(a[..a.size - 1], ' ', [])
+    prove a[..a.size - 1] + [' '] == a
+  }
+
+  after_gap(a, b)
+}
+
+proof fn chars_before_word(a: [Int], b: [Int]) {
+  require b.size > 0, not is_white(b[0])
+  claim collapsed(a + b) == collapsed(a) + collapsed(b) and collapsed(b).size > 0
+  decreases b.size
+
+  if b.size > 1 { chars_before_word(a, b[..b.size - 1]) }
+}
+
+// Text that doesn't start with white space goes on from wherever the text before it stopped.
+proof fn before_word(a: [u8], b: [u8]) {
+  require is_utf8(a), utf8_chars(b).size > 0, not is_white(utf8_chars(b)[0])
+  claim of(a + b) == so_far(a) + of(b)
+
+  chars_before_word(utf8_chars(a), utf8_chars(b))
+}
+
+proof fn no_gap_at_start(chars: [Int]) {
+  claim if collapsed(chars).size > 0 { not is_white(collapsed(chars)[0]) }
+  decreases chars.size
+
+  if chars.size > 0 { no_gap_at_start(chars[..chars.size - 1]) }
+}
+
+pub proof fn before_single_spaced(a: [u8], b: [u8]) {
+  require is_utf8(a), is_single_spaced(b)
+  claim of(a + b) == so_far(a) + of(b)
+
+  no_gap_at_start(utf8_chars(b))
+  before_word(a, b)
+}
+
 proof fn cut_after_gap(text: [u8], start: Int, end: Int) {
   require is_utf8(text), 0 <= start <= end <= text.size, text.is_boundary(start)
   require so_far(text[..start]) == of(text[..start])
