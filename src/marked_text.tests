@@ -551,3 +551,30 @@ test "a list typed with no space after its numbers is renumbered" {
 
     """
 }
+
+test "a color code in a bullet under Colors is listed, and a word under Notes isn't" {
+  before = "Colors:\n- DKNVY for the body\n- TAN for the trim\n\nNotes:\n- DO wash the body\n"
+  after = "Colors:\n- LTGRY for the body\n- TAN for the trim\n\nNotes:\n- NEVER wash the body\n"
+  expect write(redline.compare(before, after), "old.txt", "new.txt") == """
+    CHANGED QUANTITIES AND COLOR CODES
+    [!1] Color changed: DKNVY → LTGRY
+         Colors:, line 2: LTGRY for the body
+
+    Old: old.txt
+    New: new.txt
+    Paragraphs: 2 edited, 0 added, 0 deleted, 0 moved.
+    Key: [del: deleted] [ins: inserted] [!1] is listed above, [was 3.] is only renumbered
+
+    ======== MARKED INSTRUCTIONS ========
+
+    Colors:
+
+    - [del: DKNVY][ins: LTGRY][!1] for the body
+    - TAN for the trim
+
+    Notes:
+
+    - [del: DO][ins: NEVER] wash the body
+
+    """
+}
