@@ -41,6 +41,9 @@ None.
 - Color codes are Pantone, PMS, RAL, hex, RGB and CMYK codes, common abbreviations such as NVY, and a
   code that follows a word such as "color". README.md has the rules for words in capitals. A color's
   plain name is marked, but isn't listed.
+- When a list comes directly after a line that ends with a word such as "color" and a colon, each
+  item's first word is read as if it followed that colon. The list ends at the first paragraph,
+  heading or row that isn't one of its items. Reordering its items shows only as moves.
 - A code that ends with a digit is a quantity if a word follows that can only be a unit, as in
   "50-1250 pcs".
 - The values in an added or deleted paragraph are listed as added or removed. Those in a paragraph

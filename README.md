@@ -81,6 +81,9 @@ The limits:
 Besides Pantone and similar codes, these are listed, each as one piece:
 - A word in capitals after a word such as "color" and a colon: `Colorway: DKNVY`, `Color: BLACK`.
 - Each further word in capitals that continues that list after a comma: `Colors: RED, TAN`.
+- The same at the start of each item of a list that comes directly after such a colon, with or
+  without blank lines: `- DKNVY for the body` under `Colors:`. Nested items count too. The list ends at
+  anything else, such as an item with another style of label, or one whose number goes back.
 - Anywhere, a word in capitals with slashes or hyphens, if one part is a common abbreviation:
   `NVY/WHT`, `DK-NVY`. The abbreviations are in src/colors.stet.
 
@@ -88,7 +91,8 @@ The text can't always tell a code from a name. These are marked but not listed: 
 `DKNVY` with no "Color:" before it, the second word of `Color: DARK OLIVE`, and the TAN in
 `Colors: RED and TAN` or `Colors: Navy, TAN`. The SEE in `Color: SEE CHART` is taken for a code.
 `NVY-100 pcs` is listed as a quantity, so that it keeps its unit. A column's heading makes no codes,
-so INK to SKY in a column headed "Color" isn't listed.
+so INK to SKY in a column headed "Color" isn't listed. A heading such as `3. PACKING` is taken for a
+color if it comes straight after color number 2.
 
 ## How sure it is
 

@@ -2,6 +2,7 @@
 import unicode
 import ./atoms
 import ./cells
+import ./color_lists { ColorList }
 import ./colors
 import ./labels { Counter }
 import ./layout { Word }
@@ -11,8 +12,8 @@ import ./wording
 pub type Kind = heading | item | row | paragraph
 
 // What a block's words don't say about how to read them. `line` is the line that the block fills,
-// if that has bars or tabs.
-data Setting { is_in_table: Bool, is_underlined: Bool, line: Text? }
+// if that has bars or tabs. `color_field` is the "Colors:" above the list that it's an item of.
+data Setting { is_in_table: Bool, is_underlined: Bool, line: Text?, color_field: Text = "" }
 
 // If the block has a label, that's its first token, along with any space after it.
 pub type Block {
@@ -89,8 +90,10 @@ pub fn Block.may_be_numbered(self) -> Bool {
   @starts_with_decimal_value() and labels.size(@opening().words().list()) > 0
 }
 
+pub fn Block.is_in_color_list(self) -> Bool { not @setting.color_field.is_empty() }
+
 // A title is short, and isn't a sentence.
-fn is_title(words: [Str], is_numbered: Bool) -> Bool {
+fn is_title(words: [Str], is_numbered: Bool, color_field: Str) -> Bool {
   last = words[words.size - 1]
   if words.size > max_heading_words or layout.ends_sentence(last.trim_suffix(":")) { return false }
   if words[..words.size - 1].any(word => word.ends_with(":")) { return false }
@@ -101,7 +104,8 @@ fn is_title(words: [Str], is_numbered: Bool) -> Bool {
   )
 
   // A title has no values, except that a section may be named for a colorway: "NVY/WHT TRIMS".
-  values = tokens.tokenize(text).filter(token => token.kind is :quantity | :color)
+  values =
+    tokens.tokenize(text, field: color_field).filter(token => token.kind is :quantity | :color)
   values.all(value => is_title_case and value.kind is :color and colors.is_joined_code(value.text))
     and atoms.starts_with_capital(text)
     and (is_title_case or not is_numbered)
@@ -112,7 +116,7 @@ fn kind_of(label: Str, body: [Str], setting: Setting) -> Kind {
   if setting.is_in_table { return :row }
   if setting.is_underlined or labels.is_heading_sign(first) { return :heading }
   if labels.is_bullet(first) { return :item }
-  if is_title(body, not label.is_empty()) { return :heading }
+  if is_title(body, not label.is_empty(), setting.color_field) { return :heading }
   if label.is_empty() { :paragraph } else { :item }
 }
 
@@ -229,7 +233,7 @@ fn Block.new(
 
   var all = List<Token>()
   if not label.is_empty() { all.push(Token { text: label, kind: :label }) }
-  found = tokens.tokenize(body.join(" "), setting.is_in_table)
+  found = tokens.tokenize(body.join(" "), setting.is_in_table, setting.color_field)
   proof label_then_body(all, found)
   Block {
     kind: kind_of(label, body, setting),
@@ -246,7 +250,7 @@ pub fn Block.unlabeled(self) -> Block {
   claim tokens.wording_of(result.tokens) == tokens.wording_of(@tokens)
 
   text = @text()
-  Block("", wording.split(text), @line_number, @indent, @setting)
+  Block("", wording.split(text), @line_number, @indent, Setting { ..@setting, color_field: "" })
 }
 
 // Whether this is a row like "⇥ 2.Sew", whose partner fills the blank cell. A label comes before
@@ -286,7 +290,7 @@ pub fn group(words: [Word]) -> List<Block> {
   groups = split_at_starts(words)
   counters = Set.of(groups.filter_map(members => labels.counter(members[0].text)))
 
-  var blocks = List<Block>()
+  var blocks = List<Block>(), color_list: ColorList? = none
   for at, members in groups {
     invariant wording_of(blocks) == groups[..at].flat_map(each => layout.wording_of(each))
 
@@ -298,9 +302,14 @@ pub fn group(words: [Word]) -> List<Block> {
       and next[0].line_number == first.line_number + 1
       and layout.is_rule(texts(next))
 
-    blocks.push(
-      Block(label, body, first.line_number, first.indent, Setting(members, is_underlined))
-    )
+    var block = Block(label, body, first.line_number, first.indent, Setting(members, is_underlined))
+    if blocks.last() is some(above) { color_list = color_lists.list_of(block, above, color_list) }
+    if color_list is some(list) {
+      setting = Setting { ..block.setting, color_field: list.field }
+      block = Block(label, body, first.line_number, first.indent, setting)
+    }
+
+    blocks.push(block)
   }
 
   blocks
@@ -320,7 +329,7 @@ fn Block.cut_into(edit self, row: [Text], is_lined_up: Bool) {
   prove label + body_of(@tokens) == @tokens
   proof label_then_body(label, body_of(@tokens))
 
-  found = tokens.tokenize_cells(row)
+  found = tokens.tokenize_cells(row, @setting.color_field)
   body = found.flat_map(cell => cell)
   proof cells_spell_row(found, row)
   proof label_then_body(label, body)

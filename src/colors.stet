@@ -172,6 +172,8 @@ pub fn is_joined_code(atom: Str) -> Bool {
   parts.split_in(joints).any(part => abbreviations.has(part)) and is_in_capitals(atom)
 }
 
+pub fn is_colon(atom: Str) -> Bool { colons.has(atom) }
+
 fn skip_all_of(text: Str, choices: Set<Text>) -> Str {
   var rest = text
   while skip_one_of(rest, choices) is some(after) { rest = after }

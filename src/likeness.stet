@@ -123,7 +123,7 @@ fn Vocabulary.profile(edit self, block: Block) -> Profile {
     colorway,
     value_count,
     is_heading: names_section(block),
-    is_known_by_values: value_count > 1 or block.may_be_numbered(),
+    is_known_by_values: value_count > 1 or block.may_be_numbered() or block.is_in_color_list(),
     starts_with_decimal: block.starts_with_decimal_value(),
   }
 }

@@ -225,12 +225,21 @@ fn Reader.read(edit self, part: Str, is_table_row: Bool) -> List<Token> {
   tokens
 }
 
-// The text's words have to be separated by single spaces.
-pub fn tokenize(text: Str, is_table_row: Bool = false) -> List<Token> {
+// Returns a reader that has passed the `field` that the text starts with.
+fn Reader.past(field: Str, text: Str) -> Reader {
+  var reader = Reader { text }
+  _ = reader.read(field, is_table_row: false)
+  reader
+}
+
+// The text's words have to be separated by single spaces. They're read as if they followed `field`,
+// which is like "Colors:".
+pub fn tokenize(text: Str, is_table_row: Bool = false, field: Str = "") -> List<Token> {
   claim spelled(result) == text.bytes
   claim is_safely_cut(result) and hides_no_digit(result)
 
-  var reader = Reader { text }
+  whole = field + text
+  var reader = Reader.past(field, whole)
   reader.read(text, is_table_row)
 }
 
@@ -242,12 +251,12 @@ pub fn awaits_color(text: Str) -> Bool {
 }
 
 // Returns each cell's tokens. A word such as "Color:" also applies to the next cell.
-pub fn tokenize_cells(row: [Text]) -> List<List<Token>> {
+pub fn tokenize_cells(row: [Text], field: Str = "") -> List<List<Token>> {
   claim result.size == row.size and every at, cell in result { spelled(cell) == row[at].bytes }
   claim every cell in result { is_safely_cut(cell) and hides_no_digit(cell) }
 
-  text = row.join("")
-  var reader = Reader { text }, found = List<List<Token>>()
+  whole = field + row.join("")
+  var reader = Reader.past(field, whole), found = List<List<Token>>()
   for cell in row { found.push(reader.read(cell, is_table_row: false)) }
   found
 }
