@@ -718,3 +718,11 @@ test "a color that's still in its list isn't listed, unless it has traded places
     text.replace("@", "TAN").replace("#", "RED"),
   ) == ["RED>TAN", "TAN>RED"]
 }
+
+test "an untouched item with no full stop above it isn't listed when the one before it goes" {
+  expect listed("SEWING\n2.1 Cut.\n2.2 Sew.", "SEWING\n2.2 Sew.").is_empty()
+
+  first = "1. Join the shoulders with a four-needle overlock\n"
+  last = "3. Close the side seams"
+  expect listed("{first}2. Attach the sleeves\n{last}", "{first}{last}").is_empty()
+}
