@@ -726,3 +726,31 @@ test "an untouched item with no full stop above it isn't listed when the one bef
   last = "3. Close the side seams"
   expect listed("{first}2. Attach the sleeves\n{last}", "{first}{last}").is_empty()
 }
+
+test "whichever items are dropped without renumbering, the rest have no edits" (
+  is_dropped: [Bool; 7],
+) {
+  label = each("#. ", "#)", "2.# ", "(#) ")
+  gap = each(" ", "\n   ")
+  var whole = "{each("", "SEWING\n", "Steps:\n")}", rest = copy whole
+  for at, part in garment_parts {
+    item = "{label.replace("#", "{at + 1}")}{part} seams are to be sewn with the machine{gap}that the buyer has approved\n"
+    whole.add(item)
+    if not is_dropped[at] { rest.add(item) }
+  }
+
+  for (before, after) in [(whole, rest), (rest, whole)] {
+    entries = redline.compare(before, after)
+    expect entries.all(entry => entry.role is :deleted | :inserted or not is_edited(entry))
+    expect entries.count(entry => entry.role is not :stayed) == is_dropped.count(is_gone => is_gone)
+  }
+}
+
+test "a changed number is still listed if the line above it is intact, but calls for a value" {
+  text = each(
+    "3. Quantity:\n@. Ship them by sea.",
+    "3. Sew it with needle No.\n@. Then press it.",
+    "3. Cut.\n\nThe stitch count has to be\n@. Use a new needle.",
+  )
+  expect listed(text.replace("@", "4"), text.replace("@", "6")).has("+6")
+}
