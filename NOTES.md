@@ -66,7 +66,8 @@ None.
 - When both versions of a paragraph or row start with a decimal, or a number like a date, it's a
   label in both or in neither. If only one version would take it for a label, neither does.
 - A number or a "Step 4" that starts a line in mid-sentence, or after an abbreviation such as "No.",
-  is only a label if it starts or continues a list.
+  is only a label if it starts or continues a list, or if the other version has the same item, word
+  for word. It's also one if the other version has both that label and the paragraph above it.
 - Splitting or joining paragraphs is rewrapping, and the new version's layout is shown. That needs
   the three words on each side of the break to be the same, apart from their numbers. Otherwise the
   split-off text may show as deleted and inserted.

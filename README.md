@@ -58,6 +58,9 @@ The text can't always tell an item's label from a quantity. The limits:
   `2.3 10-12 SPI` don't.
 - A decimal such as 2.5 needs a 2.1, 2.4 or 2.6 to make it a label. If either version has none,
   renumbering it is listed.
+- A numbered line that doesn't continue its list, and has no blank line or full stop above it, may be
+  wrapped text. It's read as part of the paragraph above, unless the other version has that number,
+  and has one of the two paragraphs word for word. So if the number changed, it's listed.
 
 ## Tables
 
@@ -157,6 +160,10 @@ none says that the program can't crash.
 - *Proved:* the count takes in each stretch of text that changed but isn't marked as an edit, once,
   even in a paragraph that moved.
 - *Only tested:* that both headers show that count, and that each of those stretches has its note.
+
+**10. Untouched paragraphs**
+- *Only tested:* that a decimal is a label in both versions or in neither, and that an untouched
+  paragraph keeps its bounds and its partner when the numbers around it change.
 
 Most of what's tested is tried on generated cases too. A script runs 20,000 paragraphs that were all
 moved and edited, and 20,000 edited rows, which takes a few seconds. Another runs 40,000 paragraphs on

@@ -14,6 +14,9 @@ const tacks = word_set("tack tacks tacked tacking")
 // Enough to recognize "1 200 inner boxes".
 const amount_words = 4
 
+// No more of a block's words than this have a say in its label.
+pub const deciding_words = 2 + amount_words
+
 // These are units, but with a capital they may start a title, as in "2.1 Cartons".
 const titles = word_set("""
   Cartons CARTONS Boxes BOXES Pieces PIECES Units UNITS Sets SETS Pairs PAIRS Stitches STITCHES

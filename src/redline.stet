@@ -6,6 +6,7 @@ import ./pairing
 import ./pairs { Pairs }
 import ./pieces { Piece }
 import ./rewrapping
+import ./run_ins
 import ./tokens { Token }
 import ./wording
 
@@ -249,8 +250,9 @@ pub fn compare(old_text: Str, new_text: Str) -> List<Entry> {
     any block: Block { block.tokens == found }
   }
 
-  new_words = layout.read_words(new_text)
-  var before = blocks.group(rewrapping.follow(layout.read_words(old_text), new_words))
+  var old_words = layout.read_words(old_text), new_words = layout.read_words(new_text)
+  run_ins.set_apart(edit old_words, edit new_words)
+  var before = blocks.group(rewrapping.follow(old_words, new_words))
   var after = blocks.group(new_words)
   found = pairing.pair(before, after)
   read_as_pairs(edit before, edit after, found.pairs)

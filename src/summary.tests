@@ -721,6 +721,7 @@ test "a color that's still in its list isn't listed, unless it has traded places
 
 test "an untouched item with no full stop above it isn't listed when the one before it goes" {
   expect listed("SEWING\n2.1 Cut.\n2.2 Sew.", "SEWING\n2.2 Sew.").is_empty()
+  expect listed("SEWING\n1. Cut.\n2. Sew 2 cm.", "SEWING\n2. Sew 3 cm.") == ["2 cm>3 cm"]
 
   first = "1. Join the shoulders with a four-needle overlock\n"
   last = "3. Close the side seams"
@@ -750,7 +751,15 @@ test "a changed number is still listed if the line above it is intact, but calls
   text = each(
     "3. Quantity:\n@. Ship them by sea.",
     "3. Sew it with needle No.\n@. Then press it.",
+    "3. The stitch count of every side seam has to be\n@. Use a new needle.",
     "3. Cut.\n\nThe stitch count has to be\n@. Use a new needle.",
   )
   expect listed(text.replace("@", "4"), text.replace("@", "6")).has("+6")
+}
+
+test "an untouched item isn't listed if it's out of sequence in both versions" {
+  ending = "with the machine that the buyer has approved"
+  short = "1. Cut {ending}\n4. Press it"
+  long = "1. Cut {ending}\n2. Sew {ending} for it\n4. Press it"
+  expect listed(short, long).is_empty() and listed(long, short).is_empty()
 }
