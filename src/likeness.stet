@@ -128,13 +128,17 @@ fn Vocabulary.profile(edit self, block: Block) -> Profile {
   }
 }
 
+// The text of each block that starts with a decimal that isn't a label.
+fn unlabeled_decimals(version: [Block]) -> Set<Text> {
+  Set.of(version.filter_map(block => {
+    if block.starts_with_decimal_value() { block.text() } else { none }
+  }))
+}
+
 // Profiles one version's blocks. A decimal label counts as a value if the other version has the
 // same words with no label.
 pub fn Vocabulary.profiles(edit self, version: [Block], other: [Block]) -> List<Profile> {
-  rivals = Set.of(other.filter_map(block => {
-    if block.starts_with_decimal_value() { block.text() } else { none }
-  }))
-
+  rivals = unlabeled_decimals(other).difference(unlabeled_decimals(version))
   version.map(block => {
     if rivals.is_empty() or not block.has_decimal_label() { return @profile(block) }
     unlabeled = @profile(block.unlabeled())
