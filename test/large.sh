@@ -1,6 +1,6 @@
 #!/bin/sh
 # Runs the built program on 20,000 paragraphs, which are all moved, rewrapped and edited, and then
-# on a table of 20,000 rows.
+# on a table of 20,000 rows and a list of 20,000 colors.
 set -eu
 
 # Arguments: the step between paragraphs, the words on each line, and the unit.
@@ -46,3 +46,10 @@ awk 'BEGIN { for (n = 1; n <= 20000; n++) printf "Navy\t\t%d\t200\n", n }' > v2
 "$PROGRAM" compare v1 v2 -o marked
 grep -q '^Paragraphs: 20000 edited, 0 added, 0 deleted, 0 moved' marked
 test "$(grep -c '^Navy \[del: \([0-9]*\)\]\[![0-9]*\] \[ins: \1\]\[![0-9]*\] 200$' marked)" = 20000
+
+# Each of 20,000 colors, in a list typed like "1.RED", is changed and renumbered.
+awk 'BEGIN { print "Colors:"; for (n = 1; n <= 20000; n++) printf "1.RED for lot %d\n", n }' > v1
+sed 's/^1\.RED/1)TAN/' v1 > v2
+"$PROGRAM" compare v1 v2 -o marked
+grep -q '^Renumbered: 20000\.$' marked
+test "$(grep -c '^\[![0-9]*\] Color changed: RED → TAN$' marked)" = 20000
