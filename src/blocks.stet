@@ -212,7 +212,6 @@ fn split_label(words: [Str], is_in_table: Bool) -> (Text, List<Str>) {
   (label, body) = (words[..size], words[size..])
   proof wording.of_joined(label)
   proof wording.around_gap(label.join(" "), ' ', [])
-  prove label + body == words
   ("{label.join(" ")} ", body)
 }
 

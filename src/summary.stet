@@ -188,6 +188,7 @@ pub fn summarize(entries: [Entry]) -> Summary {
 
   var was = Side { section: none, block: [] }, now = Side { section: none, block: [] }
   for position, entry in entries {
+    // The list has what's owed for the entries so far.
     invariant differences_in(summary.changes) == owed(entries[..position])
 
     was.enter(entry, :before)

@@ -21,10 +21,7 @@ proof fn after_space(a: [u8], b: [u8]) {
   require is_utf8(a), a.size == 0 or a.ends_with(" ")
   claim of(a + b) == so_far(a) + of(b)
 
-  if a.size > 0 {
-    around_gap(a[..a.size - 1], ' ', [])
-    prove a[..a.size - 1] + [' '] == a
-  }
+  if a.size > 0 { around_gap(a[..a.size - 1], ' ', []) }
 
   after_gap(a, b)
 }
@@ -45,18 +42,10 @@ proof fn before_word(a: [u8], b: [u8]) {
   chars_before_word(utf8_chars(a), utf8_chars(b))
 }
 
-proof fn no_gap_at_start(chars: [Int]) {
-  claim if collapsed(chars).size > 0 { not is_white(collapsed(chars)[0]) }
-  decreases chars.size
-
-  if chars.size > 0 { no_gap_at_start(chars[..chars.size - 1]) }
-}
-
 pub proof fn before_single_spaced(a: [u8], b: [u8]) {
   require is_utf8(a), is_single_spaced(b)
   claim of(a + b) == so_far(a) + of(b)
 
-  no_gap_at_start(utf8_chars(b))
   before_word(a, b)
 }
 
