@@ -115,8 +115,9 @@ none says that the program can't crash.
 - *Proved:* within a paragraph or a cell, no change starts or ends inside a word, a number such as
   `1,200.5`, `3/8` or `5cm`, or a code such as `NVY/WHT` or `19-4052`, as long as that's in ASCII.
   Nor does one come between a digit and the word mm, cm, inch, inches, yds, kg, oz, gsm, SPI, pcs or
-  cartons after it, even in `2 cm-wide`. src/cuts.stet has the exact rule. A number before one of those
-  words is never read as an item's label, except before `Cartons` or `CARTONS`, which may be a title.
+  cartons after it, even in `2 cm-wide`. src/cuts.stet has the exact rule. A number right before one of
+  those words, with no `.` or `)` between, is never read as an item's label, except before `Cartons` or
+  `CARTONS`, which may be a title.
 - *Only tested:* other units and scripts, values with spaces in them such as `1 200`, `60 x 40 cm` and
   `Pantone 186 C`, the `#` of a hex code, and telling a color code from a word. So is finding where a
   label, a paragraph or a cell ends, and writing each mark where its change is.
@@ -166,5 +167,5 @@ none says that the program can't crash.
   paragraph keeps its bounds and its partner when the numbers around it change.
 
 Most of what's tested is tried on generated cases too. A script runs 20,000 paragraphs that were all
-moved and edited, and 20,000 edited rows, which takes a few seconds. Another runs 40,000 paragraphs on
-one line.
+moved and edited, 20,000 edited rows and 20,000 colors, which takes a few seconds. Another runs 40,000
+paragraphs on one line.

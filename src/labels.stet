@@ -88,6 +88,9 @@ pub fn cut_number(word: Str) -> (Str, Str)? {
     wording.of(word) == wording.so_far(number) + wording.of(rest)
   }
 
+  // A label never takes a number away from its unit.
+  claim if result is some((number, rest)) { not are_measurement(number, rest) }
+
   sign = try word.bytes.find_where(b => not b.is_digit())
   if word[sign] is not '.' | ')' or small_number(word[..sign]) is none { return none }
   (number, rest) = (word[..sign + 1], word[sign + 1..])
