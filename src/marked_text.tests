@@ -578,3 +578,142 @@ test "a color code in a bullet under Colors is listed, and a word under Notes is
 
     """
 }
+
+test "a size that's added to a breakdown is only marked" {
+  before = "Color\tS\tM\tL\nNavy\t100\t200\t300\n"
+  after = "Color\tXS\tS\tM\tL\nNavy\t50\t100\t200\t300\n"
+  expect write(redline.compare(before, after), "old.txt", "new.txt") == """
+    CHANGED QUANTITIES AND COLOR CODES
+    [!1] Number added: 50
+         line 2: Navy 50 100 200 300
+
+    Old: old.txt
+    New: new.txt
+    Paragraphs: 2 edited, 0 added, 0 deleted, 0 moved.
+    Key: [del: deleted] [ins: inserted] [!1] is listed above, [was 3.] is only renumbered
+
+    ======== MARKED INSTRUCTIONS ========
+
+    Color [ins: XS] S M L
+    Navy [ins: 50][!1] 100 200 300
+
+    """
+}
+
+test "a breakdown that's added has no colors in its heading" {
+  before = "Pack flat.\n"
+  after = "Pack flat.\n\nColour code\tS\tM\nNavy\t100\t200\n"
+  expect write(redline.compare(before, after), "old.txt", "new.txt") == """
+    CHANGED QUANTITIES AND COLOR CODES
+    [!1] Number added: 100
+         line 4: Navy 100 200
+    [!2] Number added: 200
+         line 4: Navy 100 200
+
+    Old: old.txt
+    New: new.txt
+    Paragraphs: 0 edited, 2 added, 0 deleted, 0 moved.
+    Key: [del: deleted] [ins: inserted] [!1] is listed above, [was 3.] is only renumbered
+
+    ======== MARKED INSTRUCTIONS ========
+
+    Pack flat.
+
+    [ins: Colour code S M]
+    [ins: Navy 100 200][!1][!2]
+
+    """
+}
+
+test "a quantity or a size after \"Solid color\" isn't a color" {
+  before = "Pack\tS\tM\nSolid color\t100\t200\n\nPack\tSize\tQty\nSelf color\tXL\t24\n"
+  after = "Pack\tS\tM\nSolid color\t150\t200\n\nPack\tSize\tQty\nSelf color\tXXL\t24\n"
+  expect write(redline.compare(before, after), "old.txt", "new.txt") == """
+    CHANGED QUANTITIES AND COLOR CODES
+    [!1] Number changed: 100 → 150
+         line 2: Solid color 150 200
+
+    Old: old.txt
+    New: new.txt
+    Paragraphs: 2 edited, 0 added, 0 deleted, 0 moved.
+    Key: [del: deleted] [ins: inserted] [!1] is listed above, [was 3.] is only renumbered
+
+    ======== MARKED INSTRUCTIONS ========
+
+    Pack S M
+    Solid color [del: 100][ins: 150][!1] 200
+    Pack Size Qty
+    Self color [del: XL][ins: XXL] 24
+
+    """
+}
+
+test "a size that's dropped from a breakdown lined up by spaces is only marked" {
+  before = "Color    XS   S    M\nNavy     50   100  200\n"
+  after = "Color    S    M\nNavy     100  200\n"
+  expect write(redline.compare(before, after), "old.txt", "new.txt") == """
+    CHANGED QUANTITIES AND COLOR CODES
+    [!1] Number removed: 50
+         line 2: Navy 50 100 200
+
+    Old: old.txt
+    New: new.txt
+    Paragraphs: 2 edited, 0 added, 0 deleted, 0 moved.
+    Key: [del: deleted] [ins: inserted] [!1] is listed above, [was 3.] is only renumbered
+
+    ======== MARKED INSTRUCTIONS ========
+
+    Color [del: XS] S M
+    Navy [del: 50][!1] 100 200
+
+    """
+}
+
+test "a size in figures that's added to a breakdown is a number" {
+  before = "Color\t28\t30\nNavy\t100\t200\n"
+  after = "Color\t26\t28\t30\nNavy\t50\t100\t200\n"
+  expect write(redline.compare(before, after), "old.txt", "new.txt") == """
+    CHANGED QUANTITIES AND COLOR CODES
+    [!1] Number added: 26
+         line 1: Color 26 28 30
+    [!2] Number added: 50
+         line 2: Navy 50 100 200
+
+    Old: old.txt
+    New: new.txt
+    Paragraphs: 2 edited, 0 added, 0 deleted, 0 moved.
+    Key: [del: deleted] [ins: inserted] [!1] is listed above, [was 3.] is only renumbered
+
+    ======== MARKED INSTRUCTIONS ========
+
+    Color [ins: 26][!1] 28 30
+    Navy [ins: 50][!2] 100 200
+
+    """
+}
+
+test "a color is still listed in a row of two cells, after a colon, or if it's another code" {
+  before = "Color\t402\nColor:\t510\tNavy\nStyle\t4471\tColor\tINK\n"
+  after = "Color\t405\nColor:\t512\tNavy\nStyle\t4471\tColor\tSKY\n"
+  expect write(redline.compare(before, after), "old.txt", "new.txt") == """
+    CHANGED QUANTITIES AND COLOR CODES
+    [!1] Color changed: 402 → 405
+         line 1: Color 405
+    [!2] Color changed: 510 → 512
+         line 2: Color: 512 Navy
+    [!3] Color changed: INK → SKY
+         line 3: Style 4471 Color SKY
+
+    Old: old.txt
+    New: new.txt
+    Paragraphs: 3 edited, 0 added, 0 deleted, 0 moved.
+    Key: [del: deleted] [ins: inserted] [!1] is listed above, [was 3.] is only renumbered
+
+    ======== MARKED INSTRUCTIONS ========
+
+    Color [del: 402][ins: 405][!1]
+    Color: [del: 510][ins: 512][!2] Navy
+    Style 4471 Color [del: INK][ins: SKY][!3]
+
+    """
+}
