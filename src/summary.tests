@@ -763,3 +763,139 @@ test "an untouched item isn't listed if it's out of sequence in both versions" {
   long = "1. Cut {ending}\n2. Sew {ending} for it\n4. Press it"
   expect listed(short, long).is_empty() and listed(long, short).is_empty()
 }
+
+// What the list calls its entries.
+fn titles(before: Str, after: Str) -> List<Text> {
+  summary_of(before, after).changes.map(change => change.difference.title())
+}
+
+table ColorWords | text: Str {
+  plain          | "Color"
+  capitals       | "COLOUR"
+  code           | "Color code"
+  solid          | "Solid color"
+  short          | "Col."
+  number         | "Shade no."
+  sign           | "Colorway #"
+}
+
+table Plain | text: Str | is_number: Bool {
+  small     | "S"       | false
+  medium    | "M"       | false
+  large     | "L"       | false
+  extra     | "XS"      | false
+  largest   | "XXXL"    | false
+  waist     | "28"      | true
+  hundreds  | "402"     | true
+  thousands | "1,200"   | true
+  spaced    | "1 200"   | true
+  decimal   | "52.5"    | true
+  collar    | "15 1/2"  | true
+  negative  | "-5"      | true
+}
+
+table Divider | text: Str {
+  tab         | "\t"
+  padded_tab  | " \t "
+  two_spaces  | "  "
+  wide_gap    | "      "
+}
+
+// The cells before and after the two that matter.
+table Neighbors | start: Str     | end: Str {
+  note_after    | ""             | "~see note."
+  dash_after    | ""             | "~-"
+  code_after    | ""             | "~TAN"
+  name_before   | "Shell~"       | ""
+  label_before  | "1.~"          | ""
+  both_sides    | "Style~Shell~" | "~Twill~late"
+}
+
+test "in a row of three cells, a size or a number after any word for color isn't called one" (
+  words: ColorWords,
+  was: Plain,
+  now: Plain,
+  divider: Divider,
+  neighbors: Neighbors,
+) {
+  row = "{neighbors.start}{words.text}~@{neighbors.end}".replace("~", divider.text)
+  (before, after) = (row.replace("@", was.text), row.replace("@", now.text))
+  expected: List<Text> = if was == now {
+    []
+  } else if was.is_number and now.is_number {
+    ["Number changed"]
+  } else if was.is_number {
+    ["Number removed"]
+  } else if now.is_number {
+    ["Number added"]
+  } else {
+    []
+  }
+
+  expect titles(before, after) == expected
+  expect titles("", after) == if now.is_number { ["Number added"] } else { [] }
+  expect titles(before, "") == if was.is_number { ["Number removed"] } else { [] }
+}
+
+type Plains = List<Plain> where 2 <= it.size <= 6
+
+test "a breakdown is marked and listed the same, whether or not its first cell says color" (
+  was: Plains,
+  now: Plains,
+  divider: Divider,
+) {
+  (before, after) = (was.map(cell => cell.text), now.map(cell => cell.text))
+  documents = ["Color", "Dyelot"].map(name => {
+    start = "{name}{divider.text}"
+    entries = redline.compare(start + before.join(divider.text), start + after.join(divider.text))
+    marked_text.write(entries, "v1", "v2").replace(name, "@")
+  })
+
+  expect documents[0] == documents[1]
+}
+
+test "a blank cell or a dash doesn't make a color of the number beside it" {
+  row = each("Solid color\t@\t", "\tSolid color\t@", "Solid color\t\t@", "Solid color  -  @")
+  expect titles(row.replace("@", "100"), row.replace("@", "150")) == ["Number changed"]
+}
+
+test "tabs or spaces set cells apart beside each other, and tabs beside bars" {
+  row = each("Color\t@   M   L", "Color   @\tM", "Color\t@ | M", "| Pack | Color\t@|")
+  expect titles(row.replace("@", "S"), row.replace("@", "XS")).is_empty()
+}
+
+test "a size or a number is still a color in two cells, in the same cell or after a colon" (
+  divider: Divider,
+) {
+  (was, now) = each(("402", "405"), ("S", "XL"))
+  row = each(
+    "Color~@",
+    "   Color code~@  ",
+    "| Color~@ |",
+    "Color:~@~Navy",
+    "Color no.:~@~Navy",
+    "Color~:~@",
+    "Color @~Navy~Twill",
+    "Color~@ for the body~Twill",
+    "Colors:\n- @~Shell~Twill",
+    "Dye it.  Use color @  for the body.",
+  )
+  expect_one_color_change(row.replace("~", divider.text), was, now)
+}
+
+test "any other code is still a color in a row of three cells" (divider: Divider) {
+  code = each("INK", "SKU", "XM", "SL", "S/M", "NV-402", "#12", "402-1", "402/403", "19-4052")
+  row = each("Color~@~Twill", "Style~4471~Color~@", "Color~S~Trim color~@")
+  expect_one_color_change(row.replace("~", divider.text), code, "SKY")
+}
+
+test "a size that stays isn't listed when its row of two cells gains or loses some" (
+  size: Plain,
+  added: Plains,
+  divider: Divider,
+) {
+  if size.is_number { return }
+  short = "Self color{divider.text}{size.text}"
+  long = short + divider.text + added.map(cell => cell.text).join(divider.text)
+  expect (titles(short, long) + titles(long, short)).all(title => not title.starts_with("Color"))
+}
