@@ -17,6 +17,9 @@ None.
 9. The header counts every change that was passed over as renumbering.
 10. A paragraph that's the same in both versions has no edit and no entry, whatever became of the
     numbers around it.
+11. In a row of three or more cells, a size or a plain number that fills its cell is never listed as
+    a color just because the cell before it says "color" with no colon.
+12. A number that changed is still in the list, whatever it's called there.
 
 ## Other rules that a user would notice
 - The instructions are read as UTF-8 plain text or Markdown, in English.
@@ -39,8 +42,11 @@ None.
   Numbers in words count too. The units are in src/measurements.stet. With an unknown unit, the
   number is marked and listed by itself.
 - Color codes are Pantone, PMS, RAL, hex, RGB and CMYK codes, common abbreviations such as NVY, and a
-  code that follows a word such as "color". README.md has the rules for words in capitals. A color's
-  plain name is marked, but isn't listed.
+  code that follows a word such as "color". README.md has the rules for words in capitals, and
+  for sizes and numbers in a row. A color's plain name is marked, but isn't listed.
+- A size or a number that stays the same isn't listed when its row goes from two cells to more, or
+  back. If it changes too, each version goes by its own cells: "Color ⇥ 402" to "Color ⇥ 405 ⇥ Navy"
+  is a color removed and a number added.
 - When a list comes directly after a line that ends with a word such as "color" and a colon, each
   item's first word is read as if it followed that colon. The list ends at the first paragraph,
   heading or row that isn't one of its items. Reordering its items shows only as moves.

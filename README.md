@@ -97,6 +97,32 @@ The text can't always tell a code from a name. These are marked but not listed: 
 so INK to SKY in a column headed "Color" isn't listed. A heading such as `3. PACKING` is taken for a
 color if it comes straight after color number 2.
 
+### Sizes and quantities in a row
+
+The text can't always tell a heading from a field's name, so there's one rule. In a row of three or
+more cells, set apart by tabs or lined up by spaces, words such as "color" or "color code" with no
+colon never make a color code of a size or a plain number that fills the next cell. The size is only
+marked, as in `Color ⇥ S ⇥ M` (⇥ is a tab). The number is listed as a number, as in
+`Solid color ⇥ 100 ⇥ 200`.
+
+The sizes are S, M, L, and S or L after any number of X's. Plain numbers are like `100`, `1,200`,
+`52.5`, `-5` and `15 1/2`.
+
+These are still listed as colors:
+- A row of two cells: `Color ⇥ 402`.
+- Anything that's a code after a colon: `Color: ⇥ 402 ⇥ Navy`.
+- Other codes: `Style ⇥ 4471 ⇥ Color ⇥ INK`, and `#12`, `402-1` or `402/403` in the place of INK.
+- A code that shares its cell: `Color 402 ⇥ Navy ⇥ 100` and `Color ⇥ 402 Navy ⇥ 100`.
+
+The limits:
+- The heading SKU in `Color ⇥ SKU ⇥ Qty` is taken for a code. So are sizes written in other ways, such
+  as `S/M`, `10-12` and `S (36)`, and the only size in `Color ⇥ S`.
+- A real code is listed as a number in `Color ⇥ 402 ⇥ Navy` and `Pantone color ⇥ 186 ⇥ Red`, and isn't
+  listed at all if it's spelled like a size. A colon after "color" makes it a code again.
+- A blank cell between tabs or at either end counts, and so does an item's label in a cell of its own.
+  So `Color ⇥ ⇥ 402` and `1. ⇥ Color ⇥ 402` have three cells.
+- For this rule, any two spaces set cells apart, even in a sentence, unless the line has a bar.
+
 ## How sure it is
 
 The numbers are those of the rules in [NOTES.md](NOTES.md). The proofs are about runs that finish:
@@ -165,6 +191,10 @@ none says that the program can't crash.
 **10. Untouched paragraphs**
 - *Only tested:* that a decimal is a label in both versions or in neither, and that an untouched
   paragraph keeps its bounds and its partner when the numbers around it change.
+
+**11 and 12. Sizes and quantities after "color"**
+- *Proved:* what rule 3 says of digits and of the list, which holds for a number and a color alike.
+- *Only tested:* counting a row's cells, and that its size or plain number isn't called a color.
 
 Most of what's tested is tried on generated cases too. A script runs 20,000 paragraphs that were all
 moved and edited, 20,000 edited rows and 20,000 colors, which takes a few seconds. Another runs 40,000

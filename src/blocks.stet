@@ -13,7 +13,14 @@ pub type Kind = heading | item | row | paragraph
 
 // What a block's words don't say about how to read them. `line` is the line that the block fills,
 // if that has bars or tabs. `color_field` is the "Colors:" above the list that it's an item of.
-data Setting { is_in_table: Bool, is_underlined: Bool, line: Text?, color_field: Text = "" }
+// `starts_plain_cell` has an item for each word, including the label's.
+data Setting {
+  is_in_table: Bool,
+  is_underlined: Bool,
+  line: Text?,
+  starts_plain_cell: List<Bool>,
+  color_field: Text = "",
+}
 
 // If the block has a label, that's its first token, along with any space after it.
 pub type Block {
@@ -104,6 +111,7 @@ fn is_title(words: [Str], is_numbered: Bool, color_field: Str) -> Bool {
   )
 
   // A title has no values, except that a section may be named for a colorway: "NVY/WHT TRIMS".
+  // The cells are ignored here, so that "Color no.  S  M" doesn't pass for a title.
   values =
     tokens.tokenize(text, field: color_field).filter(token => token.kind is :quantity | :color)
   values.all(value => is_title_case and value.kind is :color and colors.is_joined_code(value.text))
@@ -193,6 +201,7 @@ fn Setting.new(words: [Word], is_underlined: Bool) -> Setting {
     is_in_table: first.is_in_table,
     is_underlined,
     line: if is_divided { first.line } else { none },
+    starts_plain_cell: words.map(word => word.starts_plain_cell),
   }
 }
 
@@ -232,7 +241,12 @@ fn Block.new(
 
   var all = List<Token>()
   if not label.is_empty() { all.push(Token { text: label, kind: :label }) }
-  found = tokens.tokenize(body.join(" "), setting.is_in_table, setting.color_field)
+  found = tokens.tokenize(
+    body.join(" "),
+    setting.is_in_table,
+    setting.color_field,
+    setting.starts_plain_cell,
+  )
   proof label_then_body(all, found)
   Block {
     kind: kind_of(label, body, setting),
@@ -249,7 +263,10 @@ pub fn Block.unlabeled(self) -> Block {
   claim tokens.wording_of(result.tokens) == tokens.wording_of(@tokens)
 
   text = @text()
-  Block("", wording.split(text), @line_number, @indent, Setting { ..@setting, color_field: "" })
+  Block("", wording.split(text), @line_number, @indent, Setting {
+    ..copy @setting,
+    color_field: "",
+  })
 }
 
 // Whether this is a row like "⇥ 2.Sew", whose partner fills the blank cell. A label comes before
@@ -328,7 +345,7 @@ fn Block.cut_into(edit self, row: [Text], is_lined_up: Bool) {
   prove label + body_of(@tokens) == @tokens
   proof label_then_body(label, body_of(@tokens))
 
-  found = tokens.tokenize_cells(row, @setting.color_field)
+  found = tokens.tokenize_cells(row, @setting.color_field, @setting.starts_plain_cell)
   body = found.flat_map(cell => cell)
   proof cells_spell_row(found, row)
   proof label_then_body(label, body)

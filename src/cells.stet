@@ -104,6 +104,12 @@ fn is_framed(row: [Text]) -> Bool {
   row is [first, .., inner, last] and first.starts_with("|") and inner.has('|') and last.is_empty()
 }
 
+// Blank cells count, but not those outside a frame.
+pub fn count(line: Str) -> Int {
+  row = split(line)
+  if is_framed(row) { row.size - 2 } else { row.size }
+}
+
 // The bars of a frame don't add to a row's number of cells.
 fn framed_like(row: [Text], other: [Text]) -> List<Text> {
   proved require are_blanks_spare(row)

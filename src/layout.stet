@@ -4,6 +4,7 @@ import ./atoms
 import ./colors
 import ./labels
 import ./measurements
+import ./plain_cells
 import ./tokens
 import ./wording
 
@@ -16,6 +17,7 @@ pub data Word {
   is_in_table: Bool,
   is_in_columns: Bool,  // like `is_in_table`, but counting a label as a cell
   divider_count: Int,   // its line's bars or tabs, or 0 if the line may be wrapped text
+  starts_plain_cell: Bool,
   starts_block: Bool,
 }
 
@@ -386,6 +388,7 @@ pub fn read_words(text: Str) -> List<Word> {
       }
 
       divider_count = line.divider_count(is_framed)
+      plain_starts = plain_cells.starts(line.text)
       for index, word in line.words {
         invariant wording_of(words) == above_line + wording.of_all(line.words[..index])
 
@@ -398,6 +401,7 @@ pub fn read_words(text: Str) -> List<Word> {
           is_in_table: line.is_table_row,
           is_in_columns: line.has_columns,
           divider_count,
+          starts_plain_cell: plain_starts.has(index),
           starts_block: is_start and index == 0,
         })
       }

@@ -2,6 +2,7 @@
 import diff
 import ./atoms
 import ./blocks { Block, body_of, label_of, label_size }
+import ./plain_cells
 import ./tokens { Token, spelled }
 import ./wording
 
@@ -59,12 +60,25 @@ fn comparable_positions(block: [Token]) -> List<Size> {
   positions
 }
 
+fn sizes_read_as(kind: tokens.Kind, block: [Token]) -> Set<Text> {
+  Set.of(block.filter_map(token => {
+    if token.kind == kind and plain_cells.is_size(token.text) { token.text } else { none }
+  }))
+}
+
+// The XL in "Self color ⇥ XL" is a code, but is only a word once the row has a third cell.
+fn loses_code(block: [Token], other: [Token]) -> Bool {
+  lost = sizes_read_as(:color, block).difference(sizes_read_as(:color, other))
+  not lost.is_empty() and lost.has_any(sizes_read_as(:word, other))
+}
+
 // Returns the cut before each pair of tokens that correspond. They differ only if one value has
 // replaced another.
 fn find_matches(before: [Token], after: [Token]) -> List<Cut> {
   // When the row "52 54 56" becomes "54 56 58", each size has changed, although a shorter story is
   // that 52 went and 58 came. So values match by their places if there are as many as before.
   by_place = before.count(token => token.kind.is_value) == after.count(token => token.kind.is_value)
+    and not (loses_code(before, after) or loses_code(after, before))
   old_positions = comparable_positions(before)
   new_positions = comparable_positions(after)
   old_keys = old_positions.map(at => match_key(before[at], by_place))

@@ -799,6 +799,7 @@ table Divider | text: Str {
   padded_tab  | " \t "
   two_spaces  | "  "
   wide_gap    | "      "
+  no_break    | "\u{a0} \u{a0}"
 }
 
 // The cells before and after the two that matter.
@@ -820,6 +821,14 @@ test "in a row of three cells, a size or a number after any word for color isn't
 ) {
   row = "{neighbors.start}{words.text}~@{neighbors.end}".replace("~", divider.text)
   (before, after) = (row.replace("@", was.text), row.replace("@", now.text))
+
+  // Without tabs, "1 200" may be read as two numbers, whatever comes before it.
+  if [was, now].has(:spaced) and not divider.text.has('\t') {
+    found = titles(before, after)
+    expect found.is_empty() == (was == now) and found.all(title => title.starts_with("Number"))
+    return
+  }
+
   expected: List<Text> = if was == now {
     []
   } else if was.is_number and now.is_number {
@@ -839,15 +848,24 @@ test "in a row of three cells, a size or a number after any word for color isn't
 
 type Plains = List<Plain> where 2 <= it.size <= 6
 
+fn Divider.row(self, start: Str, cells: [Plain]) -> Text {
+  "{start}{@text}{cells.map(cell => cell.text).join(@text)}"
+}
+
 test "a breakdown is marked and listed the same, whether or not its first cell says color" (
   was: Plains,
   now: Plains,
   divider: Divider,
 ) {
-  (before, after) = (was.map(cell => cell.text), now.map(cell => cell.text))
+  (before, after) = (divider.row("@", was), divider.row("@", now))
+
+  // "Dyelot  L  52.5" looks like a title, which "Color  L  52.5" never does.
+  if [before, after].any(row => blocks.read(row.replace("@", "Dyelot"))[0].kind is :heading) {
+    return
+  }
+
   documents = ["Color", "Dyelot"].map(name => {
-    start = "{name}{divider.text}"
-    entries = redline.compare(start + before.join(divider.text), start + after.join(divider.text))
+    entries = redline.compare(before.replace("@", name), after.replace("@", name))
     marked_text.write(entries, "v1", "v2").replace(name, "@")
   })
 
@@ -896,6 +914,6 @@ test "a size that stays isn't listed when its row of two cells gains or loses so
 ) {
   if size.is_number { return }
   short = "Self color{divider.text}{size.text}"
-  long = short + divider.text + added.map(cell => cell.text).join(divider.text)
+  long = divider.row(short, added)
   expect (titles(short, long) + titles(long, short)).all(title => not title.starts_with("Color"))
 }

@@ -161,9 +161,10 @@ fn first_token(text: Str, is_table_row: Bool, is_in_color_list: Bool) -> (Kind, 
 }
 
 // Goes through a block's text, and remembers where words such as "Color:" say that a code will be.
-// The numbers are offsets in the text.
+// The numbers are offsets in the text. `plain_ends` is where each plain cell's first word ends.
 type Reader {
   text: Str,
+  plain_ends: Set<Int> = Set(),
   at: Int = 0,
   color_start: Int? = none,
   first_item: Int? = none,
@@ -179,6 +180,13 @@ fn Reader.is_at_unit_cell(self, size: Int) -> Bool {
   earlier_cells.trim_end().bytes.last() is some('0'..='9')
     and (rest.is_empty() or rest.starts_with("|"))
     and measurements.is_unit_in_cell(@text[@at..@at + size])
+}
+
+// Whether words such as "Color", from here to `start`, only head a size or a plain number there.
+fn Reader.is_at_heading(self, start: Int) -> Bool {
+  not @plain_ends.is_empty()
+    and not @text[@at..start].has(':')
+    and @plain_ends.has(start + @text[start..].find_or_end(' '))
 }
 
 // Moves past a token, and returns its kind, now that the words before it are taken into account.
@@ -198,7 +206,10 @@ fn Reader.pass(edit self, kind: Kind, size: Int) -> Kind {
   }
 
   if kind is :word | :color {
-    if colors.skip_cue(text[at..]) is some(rest) { @color_start = text.size - rest.size }
+    if colors.skip_cue(text[at..]) is some(rest) and not @is_at_heading(text.size - rest.size) {
+      @color_start = text.size - rest.size
+    }
+
     if colors.skip_field_name(text[at..]) is some(rest) { @first_item = text.size - rest.size }
   }
 
@@ -225,21 +236,37 @@ fn Reader.read(edit self, part: Str, is_table_row: Bool) -> List<Token> {
   tokens
 }
 
+// Returns where the chosen words end. `is_chosen` is matched with the words from the last one back.
+fn word_ends(text: Str, is_chosen: [Bool]) -> Set<Int> {
+  var ends = Set<Int>(), rest = text.trim_end()
+  for is_wanted in reverse is_chosen {
+    if is_wanted { ends.add(rest.size) }
+    rest = rest[..rest.find_last(' ') else break].trim_end()
+  }
+
+  ends
+}
+
 // Returns a reader that has passed the `field` that the text starts with.
-fn Reader.past(field: Str, text: Str) -> Reader {
-  var reader = Reader { text }
+fn Reader.past(field: Str, text: Str, starts_plain_cell: [Bool]) -> Reader {
+  var reader = Reader { text, plain_ends: word_ends(text, starts_plain_cell) }
   _ = reader.read(field, is_table_row: false)
   reader
 }
 
 // The text's words have to be separated by single spaces. They're read as if they followed `field`,
-// which is like "Colors:".
-pub fn tokenize(text: Str, is_table_row: Bool = false, field: Str = "") -> List<Token> {
+// which is like "Colors:". `starts_plain_cell` is about the text's last words, if it's from a row.
+pub fn tokenize(
+  text: Str,
+  is_table_row: Bool = false,
+  field: Str = "",
+  starts_plain_cell: [Bool] = [],
+) -> List<Token> {
   claim spelled(result) == text.bytes
   claim is_safely_cut(result) and hides_no_digit(result)
 
   whole = field + text
-  var reader = Reader.past(field, whole)
+  var reader = Reader.past(field, whole, starts_plain_cell)
   reader.read(text, is_table_row)
 }
 
@@ -251,12 +278,12 @@ pub fn awaits_color(text: Str) -> Bool {
 }
 
 // Returns each cell's tokens. A word such as "Color:" also applies to the next cell.
-pub fn tokenize_cells(row: [Text], field: Str = "") -> List<List<Token>> {
+pub fn tokenize_cells(row: [Text], field: Str, starts_plain_cell: [Bool]) -> List<List<Token>> {
   claim result.size == row.size and every at, cell in result { spelled(cell) == row[at].bytes }
   claim every cell in result { is_safely_cut(cell) and hides_no_digit(cell) }
 
   whole = field + row.join("")
-  var reader = Reader.past(field, whole), found = List<List<Token>>()
+  var reader = Reader.past(field, whole, starts_plain_cell), found = List<List<Token>>()
   for cell in row { found.push(reader.read(cell, is_table_row: false)) }
   found
 }
