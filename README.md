@@ -197,5 +197,5 @@ none says that the program can't crash.
 - *Only tested:* counting a row's cells, and that its size or plain number isn't called a color.
 
 Most of what's tested is tried on generated cases too. A script runs 20,000 paragraphs that were all
-moved and edited, 20,000 edited rows and 20,000 colors, which takes a few seconds. Another runs 40,000
-paragraphs on one line.
+moved and edited, tables of 20,000 edited rows and 20,000 colors, which takes a few seconds. Another
+runs 40,000 paragraphs on one line.

@@ -1,6 +1,6 @@
 #!/bin/sh
 # Runs the built program on 20,000 paragraphs, which are all moved, rewrapped and edited, and then
-# on a table of 20,000 rows and a list of 20,000 colors.
+# on tables of 20,000 rows and a list of 20,000 colors.
 set -eu
 
 # Arguments: the step between paragraphs, the words on each line, and the unit.
@@ -53,3 +53,12 @@ sed 's/^1\.RED/1)TAN/' v1 > v2
 "$PROGRAM" compare v1 v2 -o marked
 grep -q '^Renumbered: 20000\.$' marked
 test "$(grep -c '^\[![0-9]*\] Color changed: RED → TAN$' marked)" = 20000
+
+# A quantity changes after each of 20,000 "Solid color" cells, set apart by tabs and then by spaces.
+for gap in '\t' '   '; do
+  awk -v gap="$gap" 'BEGIN { for (n = 1; n <= 20000; n++) print "Solid color" gap 10 gap n }' > v1
+  sed 's/10/15/' v1 > v2
+  "$PROGRAM" compare v1 v2 -o marked
+  test "$(grep -c '^\[![0-9]*\] ' marked)" = 20000
+  test "$(grep -c '^\[![0-9]*\] Number changed: 10 → 15$' marked)" = 20000
+done
