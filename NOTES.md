@@ -6,30 +6,36 @@ None.
 ## Rules that must always hold
 1. I can get the exact words of either version back from the marked document, as text or as a page,
    however an item's number is typed.
-2. A measurement and its unit change as one piece. No mark falls inside a number.
+2. A measurement and its unit change as one piece, unless they're in two cells of a chart, or have a
+   bar between them. No mark falls inside a number.
 3. Every quantity or color code that changed is in the list at the top.
 4. A paragraph that was moved and edited shows both the move and the edit.
 5. Text that was only rewrapped or renumbered isn't marked as changed.
 6. The buyer's files are never overwritten.
-7. In a row that keeps its number of cells, the list has every value that changed in its cell, and
-   none from a cell that stayed the same.
+7. Outside a chart, in a row that keeps its number of cells, the list has every value that changed in
+   its cell, and none from a cell that stayed the same.
 8. A color code that changed is listed whole, and no mark falls inside it.
 9. The header counts every change that was passed over as renumbering.
 10. A paragraph that's the same in both versions has no edit and no entry, whatever became of the
-    numbers around it.
+    numbers around it. A chart's row may have both, if the headings above it changed.
 11. In a row of three or more cells, a size or a plain number that fills its cell is never listed as
     a color just because the cell before it says "color" with no colon.
-12. A number that changed is still in the list, whatever it's called there.
+12. A number that changed is still in the list, whatever it's called there. Those in a chart's added
+    or dropped column share one entry, and a size that's only respelled hasn't changed.
+13. In a chart, the list has every value that changed for its row and column, once, and none that
+    stayed the same, wherever the column stands.
 
 ## Other rules that a user would notice
 - The instructions are read as UTF-8 plain text or Markdown, in English.
 - An item's old number is kept in a quiet note beside its new one, and doesn't count as an edit.
 - Every changed number that isn't a label is listed, even a date, an order number or a reference
   such as "see step 4".
-- Where both versions have a number, a tab and a unit, they are one value, and so is
+- Outside a chart, where both versions have a number, a tab and a unit, they are one value, and so is
   "Pantone ⇥ 186 C". A bar always separates values.
-- A value doesn't change when only the words that name it do.
-- A column's heading makes no color codes.
+- Outside a chart, a value doesn't change when only the words that name it do.
+- A chart's columns match by their headings, and its rows by their names. README.md has the rules.
+- In a table of three or more columns, a cell under "Color" or "Color code" is read as if it followed
+  "Color:", unless it says TOTAL. That has no say in which rows are paired.
 - It's only rewrapping if the words stay the same.
 - A word is whatever stands between white space. The versions that come back have one paragraph on
   each line, with single spaces, so wrapping and a table's alignment aren't restored.
