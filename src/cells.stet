@@ -100,7 +100,7 @@ pub fn split(line: Str) -> List<Text> {
   row
 }
 
-fn is_framed(row: [Text]) -> Bool {
+pub fn is_framed(row: [Text]) -> Bool {
   row is [first, .., inner, last] and first.starts_with("|") and inner.has('|') and last.is_empty()
 }
 

@@ -1,0 +1,64 @@
+// Reads the headings of a table's columns.
+import unicode
+
+const digits = ascii_set("0123456789")
+const tolerance_starts: List<Text> = ["TOL", "±", "+/-"]
+
+// A tolerance after the first size is one of the `other` columns.
+pub type Kind = name | tolerance | size | other
+
+// Two versions of a column have the same `key`.
+pub data Heading { text: Text, key: Text, kind: Kind }
+
+pub fn Heading.is_before_sizes(self) -> Bool { @kind is :name | :tolerance }
+
+pub fn Heading.is_color(self) -> Bool { @key == "COLOR" or @key == "COLOR CODE" }
+
+fn without_bold(cell: Str) -> Text { cell.replace("**", "").replace("__", "").trim() }
+
+fn plain(cell: Str) -> Text { unicode.upper(without_bold(cell)).replace("COLOUR", "COLOR") }
+
+// Whether a row that starts with this cell may have sizes such as 28.
+fn allows_numbers(first_cell: Str) -> Bool {
+  plain(first_cell) is "SIZE" | "POM" | "POINT OF MEASURE" | "COLOR"
+}
+
+// Spells XXL as 2XL. Returns none if the name, which is in capitals, isn't a size.
+fn size_key(name: Str, may_be_number: Bool) -> Text? {
+  if name is "S" | "M" | "L" { return name }
+  letter = name.trim_start_chars("X")
+  if letter is "S" | "L" { return "{name.size - 1}X{letter}" }
+
+  suffix = name.trim_start_chars(digits)
+  is_size = suffix is "XS" | "XL" | "T" | "M" | "Y" or (may_be_number and suffix.is_empty())
+  if is_size and suffix.size < name.size { name } else { none }
+}
+
+// Whether the row has two or more sizes. A row like "Tape | 6m | 8m" has lengths.
+pub fn has_sizes(row: [Text]) -> Bool {
+  may_be_number = allows_numbers(row[0])
+  row.count(cell => {
+    size_key(plain(cell), may_be_number) is not none
+      and (may_be_number or not without_bold(cell).ends_with("m"))
+  }) >= 2
+}
+
+pub fn read(row: [Text]) -> List<Heading> {
+  may_be_number = allows_numbers(row[0])
+  var found = List<Heading>(), is_past_size = false
+  for text in row {
+    name = plain(text)
+    if size_key(name, may_be_number) is some(key) {
+      found.push(Heading { text, key, kind: :size })
+      is_past_size = true
+    } else if is_past_size {
+      // A blank heading here isn't the one that a chart may have above its rows' names.
+      found.push(Heading { text, key: if name.is_empty() { " " } else { name }, kind: :other })
+    } else {
+      is_tolerance = tolerance_starts.any(start => name.starts_with(start))
+      found.push(Heading { text, key: name, kind: if is_tolerance { :tolerance } else { :name } })
+    }
+  }
+
+  found
+}

@@ -1,0 +1,75 @@
+// Finds a document's tables, which are unbroken runs of lines with bars or tabs, and their
+// headings.
+import ./cells
+import ./headings { Heading }
+
+const line_ends = ascii_set("\r\n")
+const rule_signs = ascii_set("|-:+= \t")
+
+// `cells` has no bars or padding. A frame's bars make no cells.
+pub data Row { line_number: Int, cells: List<Text>, is_framed: Bool }
+
+// `rows` has the heading row, and then each row that has as many cells.
+pub data Table { headings: List<Heading>, rows: List<Row>, last_line: Int, is_chart: Bool }
+
+// `parts` is the line as `cells.split` cuts it.
+data Line { number: Int, parts: List<Text> }
+
+fn is_rule(line: Str) -> Bool {
+  line.has('|') and line.has('-') and line.trim_chars(rule_signs).is_empty()
+}
+
+pub fn contents(parts: [Text], is_framed: Bool) -> List<Text> {
+  inner = if is_framed { parts[1..parts.size - 1] } else { parts }
+  inner.map(cell => "{cell.cut('|').0.trim()}")
+}
+
+fn Line.row(self, is_framed: Bool) -> Row {
+  Row { line_number: @number, cells: contents(@parts, is_framed), is_framed }
+}
+
+fn Line.own_row(self) -> Row { @row(cells.is_framed(@parts)) }
+
+fn Table.new(lines: [Line], last_line: Int, is_chart: Bool) -> Table {
+  top = lines[0].own_row()
+  has_inner_bars = not top.is_framed and lines[0].parts[0].has('|')
+  rows = lines.map(line => {
+    // Below "POM | S | M", the row " | 52 | " has blank cells, and not a frame.
+    if has_inner_bars and line.parts.size == top.cells.size {
+      line.row(false)
+    } else {
+      line.own_row()
+    }
+  })
+
+  Table {
+    headings: headings.read(top.cells),
+    rows: rows.filter(row => row.cells.size == top.cells.size),
+    last_line,
+    is_chart,
+  }
+}
+
+// The lines above a chart's heading row are a table of their own.
+fn tables_in(run: [(Int, Str)]) -> List<Table> {
+  lines = run.filter_map(((number, text)) => {
+    if text.is_blank() or is_rule(text) { none } else { Line { number, parts: cells.split(text) } }
+  })
+
+  if lines.size < 2 { return [] }
+  last_line = run[run.size - 1].0
+  start = lines[..lines.size - 1].find_where(line => headings.has_sizes(line.own_row().cells))
+    else return [Table(lines, last_line, is_chart: false)]
+  chart = Table(lines[start..], last_line, is_chart: true)
+  if start == 0 { return [chart] }
+  [Table(lines[..start], lines[start].number - 1, is_chart: false), chart]
+}
+
+pub fn read(text: Str) -> List<Table> {
+  unix_text = text.trim_prefix("\u{feff}").replace("\r\n", "\n")
+  var lines = List<(Int, Str)>()
+  for line in unix_text.split_in(line_ends) { lines.push((lines.size + 1, line)) }
+
+  runs = lines.split_where(((_, line)) => not line.has('|') and not line.has('\t'))
+  runs.flat_map(run => tables_in(run))
+}
