@@ -6,20 +6,22 @@ import ./color_lists { ColorList }
 import ./colors
 import ./labels { Counter }
 import ./layout { Word }
-import ./tokens { Token, spelled }
+import ./tokens { ColorCell, Token, spelled }
 import ./wording
 
 pub type Kind = heading | item | row | paragraph
 
 // What a block's words don't say about how to read them. `line` is the line that the block fills,
 // if that has bars or tabs. `color_field` is the "Colors:" above the list that it's an item of.
-// `starts_plain_cell` has an item for each word, including the label's.
+// `starts_plain_cell` has an item for each word, including the label's. `color_places` has the
+// positions of its cells that are under a "Color" heading.
 data Setting {
   is_in_table: Bool,
   is_underlined: Bool,
   line: Text?,
   starts_plain_cell: List<Bool>,
   color_field: Text = "",
+  color_places: List<Size> = [],
 }
 
 // If the block has a label, that's its first token, along with any space after it.
@@ -67,6 +69,14 @@ pub spec fn wording_of(blocks: [Block]) -> [Int] {
   blocks.map(block => block.tokens).flat_map(block => tokens.wording_of(block))
 }
 
+pub spec fn have_same_words(these: [Block], those: [Block]) -> Bool {
+  claim if result { wording_of(these) == wording_of(those) }
+
+  these.size == those.size and every at, block in these {
+    tokens.wording_of(block.tokens) == tokens.wording_of(those[at].tokens)
+  }
+}
+
 const max_heading_words = 8
 const opening_tokens = 12
 
@@ -98,6 +108,30 @@ pub fn Block.may_be_numbered(self) -> Bool {
 }
 
 pub fn Block.is_in_color_list(self) -> Bool { not @setting.color_field.is_empty() }
+
+pub fn Block.has_color_column(self) -> Bool { not @setting.color_places.is_empty() }
+
+// This only takes effect once the row is read cell by cell, so it has no say in the pairing.
+pub fn Block.set_color_places(edit self, places: [Size]) {
+  claim @tokens == old @tokens
+
+  if @divided_line is not none { @setting.color_places = places }
+}
+
+// From the last one back.
+fn Block.color_cells(self) -> List<ColorCell> {
+  if not @has_color_column() { return [] }
+  places = Set.of(@setting.color_places)
+  var found = List<ColorCell>(), distance = 0
+  for at, cell in reverse cells.split(@divided_line else panic("only a row has color places")) {
+    distance += cells.printed_size(cell)
+    if places.has(at) and not cell.is_blank() {
+      found.push(ColorCell { text: cells.content(cell), distance })
+    }
+  }
+
+  found
+}
 
 // A title is short, and isn't a sentence.
 fn is_title(words: [Str], is_numbered: Bool, color_field: Str) -> Bool {
@@ -345,7 +379,8 @@ fn Block.cut_into(edit self, row: [Text], is_lined_up: Bool) {
   prove label + body_of(@tokens) == @tokens
   proof label_then_body(label, body_of(@tokens))
 
-  found = tokens.tokenize_cells(row, @setting.color_field, @setting.starts_plain_cell)
+  found =
+    tokens.tokenize_cells(row, @setting.color_field, @setting.starts_plain_cell, @color_cells())
   body = found.flat_map(cell => cell)
   proof cells_spell_row(found, row)
   proof label_then_body(label, body)
@@ -400,8 +435,12 @@ pub fn line_up_cells(edit before: Block, edit after: Block) {
   }
 
   if before.kind is not :row and after.kind is not :row { return }
-  old_line = before.divided_line else return
-  new_line = after.divided_line else return
+  (some(old_line), some(new_line)) = (before.divided_line, after.divided_line) else {
+    if before.has_color_column() { before.read_own_cells() }
+    if after.has_color_column() { after.read_own_cells() }
+    return
+  }
+
   if old_line == new_line { return }
 
   if cells.line_up(old_line, new_line) is some(columns) {

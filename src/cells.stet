@@ -110,6 +110,12 @@ pub fn count(line: Str) -> Int {
   if is_framed(row) { row.size - 2 } else { row.size }
 }
 
+// A cell's text, without its bar or padding.
+pub fn content(cell: Str) -> Str { cell.cut('|').0.trim() }
+
+// The bytes other than spaces, which are the same however a row is cut up.
+pub fn printed_size(text: Str) -> Int { text.bytes.count(b => b != ' ') }
+
 // The bars of a frame don't add to a row's number of cells.
 fn framed_like(row: [Text], other: [Text]) -> List<Text> {
   proved require are_blanks_spare(row)

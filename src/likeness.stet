@@ -62,7 +62,7 @@ fn Vocabulary.cell_ids(edit self, block: Block) -> List<Int?> {
   if block.kind is not :row { return [] }
   line = block.divided_line else return []
   cells.split(line).map(cell => {
-    content = cell.cut('|').0.trim()
+    content = cells.content(cell)
     if atoms.has_numeral(content) or atoms.has_letter(content) { @id(content) } else { none }
   })
 }

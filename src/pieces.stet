@@ -60,25 +60,26 @@ fn comparable_positions(block: [Token]) -> List<Size> {
   positions
 }
 
-fn sizes_read_as(kind: tokens.Kind, block: [Token]) -> Set<Text> {
-  Set.of(block.filter_map(token => {
-    if token.kind == kind and plain_cells.is_size(token.text) { token.text } else { none }
-  }))
+fn texts_read_as(kind: tokens.Kind, block: [Token]) -> Set<Text> {
+  Set.of(block.filter_map(token => if token.kind == kind { token.text } else { none }))
 }
 
-// The XL in "Self color ⇥ XL" is a code, but is only a word once the row has a third cell.
-fn loses_code(block: [Token], other: [Token]) -> Bool {
-  lost = sizes_read_as(:color, block).difference(sizes_read_as(:color, other))
-  not lost.is_empty() and lost.has_any(sizes_read_as(:word, other))
+// The XL in "Self color ⇥ XL" is a code, but is only a word once the row has a third cell. Any code
+// under a "Color" heading is only a word once its row has more cells than there are headings.
+fn loses_code(block: [Token], other: [Token], has_color_column: Bool) -> Bool {
+  var lost = texts_read_as(:color, block).difference(texts_read_as(:color, other))
+  lost.retain(code => has_color_column or plain_cells.is_size(code))
+  not lost.is_empty() and lost.has_any(texts_read_as(:word, other))
 }
 
 // Returns the cut before each pair of tokens that correspond. They differ only if one value has
 // replaced another.
-fn find_matches(before: [Token], after: [Token]) -> List<Cut> {
+fn find_matches(before: [Token], after: [Token], has_color_column: Bool) -> List<Cut> {
   // When the row "52 54 56" becomes "54 56 58", each size has changed, although a shorter story is
   // that 52 went and 58 came. So values match by their places if there are as many as before.
   by_place = before.count(token => token.kind.is_value) == after.count(token => token.kind.is_value)
-    and not (loses_code(before, after) or loses_code(after, before))
+    and not loses_code(before, after, has_color_column)
+    and not loses_code(after, before, has_color_column)
   old_positions = comparable_positions(before)
   new_positions = comparable_positions(after)
   old_keys = old_positions.map(at => match_key(before[at], by_place))
@@ -125,8 +126,8 @@ fn both_have_text(start: Cut, end: Cut) -> Bool {
 fn are_spaces(a: Token, b: Token) -> Bool { a.kind is :space and b.kind is :space }
 
 // Returns cuts, in order, that set each change apart from the text around it.
-fn find_cuts(before: [Token], after: [Token]) -> List<Cut> {
-  matches = find_matches(before, after)
+fn find_cuts(before: [Token], after: [Token], has_color_column: Bool) -> List<Cut> {
+  matches = find_matches(before, after, has_color_column)
   end = Cut { before: before.size, after: after.size }
   var from = Cut { before: 0, after: 0 }
   var cuts = List<Cut>(), previous_end = from
@@ -166,14 +167,14 @@ fn uncut(before: [Token], after: [Token]) -> List<Piece> {
 }
 
 // Compares two cells, or two blocks without their labels.
-fn compare_text(before: [Token], after: [Token]) -> List<Piece> {
+fn compare_text(before: [Token], after: [Token], has_color_column: Bool = false) -> List<Piece> {
   claim are_comparison(result, before, after)
 
   // The same text can be cut into other tokens, as when "Color:" is taken out of the cell before.
   if tokens.join(before) == tokens.join(after) { return uncut(before, after) }
 
   var pieces = List<Piece>(), from = Cut { before: 0, after: 0 }
-  for to in find_cuts(before, after) {
+  for to in find_cuts(before, after, has_color_column) {
     invariant pieces.flat_map(piece => piece.before) == before[..from.before]
     invariant pieces.flat_map(piece => piece.after) == after[..from.after]
 
@@ -257,7 +258,7 @@ pub fn compare(before: Block, after: Block) -> List<Piece> {
   rest = if before.is_lined_up and after.is_lined_up {
     compare_cells(before.cells, after.cells)
   } else {
-    compare_text(before.body(), after.body())
+    compare_text(before.body(), after.body(), before.has_color_column() or after.has_color_column())
   }
 
   prove (labels + rest)[labels.size..] == rest

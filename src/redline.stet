@@ -1,12 +1,13 @@
 // Merges two versions into one sequence of entries, which is the marked document before it's
 // written out.
-import ./blocks { Block }
+import ./blocks { Block, have_same_words }
 import ./layout
 import ./pairing
 import ./pairs { Pairs }
 import ./pieces { Piece }
 import ./rewrapping
 import ./run_ins
+import ./tables
 import ./tokens { Token }
 import ./wording
 
@@ -227,14 +228,6 @@ fn read_as_pairs(edit before: List<Block>, edit after: List<Block>, pairs: Pairs
   }
 }
 
-spec fn have_same_words(these: [Block], those: [Block]) -> Bool {
-  claim if result { blocks.wording_of(these) == blocks.wording_of(those) }
-
-  these.size == those.size and every at, block in these {
-    tokens.wording_of(block.tokens) == tokens.wording_of(those[at].tokens)
-  }
-}
-
 spec fn wording_in(entries: [Entry], version: Version) -> [Int] {
   blocks_in(entries, version).flat_map(block => tokens.wording_of(block))
 }
@@ -254,6 +247,8 @@ pub fn compare(old_text: Str, new_text: Str) -> List<Entry> {
   run_ins.set_apart(edit old_words, edit new_words)
   var before = blocks.group(rewrapping.follow(old_words, new_words))
   var after = blocks.group(new_words)
+  tables.mark_color_cells(edit before, tables.read(old_text))
+  tables.mark_color_cells(edit after, tables.read(new_text))
   found = pairing.pair(before, after)
   read_as_pairs(edit before, edit after, found.pairs)
   merge(before, after, found.pairs, number_moves(found.is_moved))

@@ -917,3 +917,64 @@ test "a size that stays isn't listed when its row of two cells gains or loses so
   long = divider.row(short, added)
   expect (titles(short, long) + titles(long, short)).all(title => not title.starts_with("Color"))
 }
+
+fn Style.table(self, rows: Str) -> Text {
+  rows.split(';').map(row => @row(row.split('~').list())).join("")
+}
+
+test "a cell under Color is listed as it would be after the word and a colon" (style: Style) {
+  heading = each("Color", "COLOR", "Colour code", "**Color**")
+  (was, now) = each(
+    ("ECRU", "SAND"),
+    ("402", "405"),
+    ("Navy", "Olive"),
+    ("RED, TAN", "RED, DKNVY"),
+    ("**DKNVY**", "**LTGRY**"),
+    ("20 pcs", "30 pcs"),
+    ("DARK OLIVE", "DARK GREEN"),
+    ("", "SAND"),
+  )
+  text =
+    style.table(each("Item~#~Qty;Button~@~4", "#~Qty~Item;@~4~Button", "Item~Qty~#;Button~4~@"))
+  (before, after) = (text.replace("@", was), text.replace("@", now))
+  expect summary_of(before.replace("#", heading), after.replace("#", heading)).changes
+      .map(change => change.difference)
+    == summary_of("Color: {was}", "Color: {now}").changes.map(change => change.difference)
+}
+
+test "no other cell is read as a color" (style: Style) {
+  text = style.table(
+    each(
+      "Item~Color;Button~@",
+      "Item~Shade~Qty;Button~@~4",
+      "Item~Color~Note;Button~~@",
+      "Item~Color~Qty;Button~@~4~late",
+      "Item~Part~Qty;Tape~Color~Note;Button~@~4",
+    )
+  )
+  expect listed(text.replace("@", "DKNVY"), text.replace("@", "LTGRY")).is_empty()
+}
+
+test "a total isn't a color" (style: Style) {
+  text = style.table("Color~Item~Qty;ECRU~Button~4")
+  total = style.row([each("TOTAL", "**TOTAL**", "TOTAL:", "GRAND TOTAL"), "", "4"])
+  expect listed(text, text + total) == ["+4"]
+  expect listed(text, text + style.row(["SAND", "", "4"])) == ["+SAND", "+4"]
+}
+
+test "a color that stays isn't listed when its row or its table changes shape" (style: Style) {
+  before = style.table("Item~Color~Qty;Button~ECRU~4")
+  after = style.table(
+    each(
+      "Item~Color~Qty;Button~ECRU~4~5",
+      "Item~Shade~Qty~Spare;Button~ECRU~4~5",
+      "Item~Color~Qty~Spare;Button~ECRU~4~5",
+    )
+  )
+  expect listed(before, after) == ["+5"] and listed(after, before) == ["-5"]
+}
+
+expect listed("Item  Color  Qty\nButton  Navy  4", "Item\tColor\tQty\nButton\tSAND\t4") == ["+SAND"]
+
+expect listed("Color\tItem\tQty\n1. ECRU\tTape\t4", "Color\tItem\tQty\n2. SAND\tTape\t4")
+  == ["ECRU>SAND"]

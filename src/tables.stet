@@ -1,7 +1,11 @@
 // Finds a document's tables, which are unbroken runs of lines with bars or tabs, and their
 // headings.
+import ./blocks { Block }
 import ./cells
 import ./headings { Heading }
+
+// With fewer, a table is more likely a list of fields and their values.
+const min_columns_for_color = 3
 
 const line_ends = ascii_set("\r\n")
 const rule_signs = ascii_set("|-:+= \t")
@@ -21,7 +25,7 @@ fn is_rule(line: Str) -> Bool {
 
 pub fn contents(parts: [Text], is_framed: Bool) -> List<Text> {
   inner = if is_framed { parts[1..parts.size - 1] } else { parts }
-  inner.map(cell => "{cell.cut('|').0.trim()}")
+  inner.map(cell => "{cells.content(cell)}")
 }
 
 fn Line.row(self, is_framed: Bool) -> Row {
@@ -72,4 +76,34 @@ pub fn read(text: Str) -> List<Table> {
 
   runs = lines.split_where(((_, line)) => not line.has('|') and not line.has('\t'))
   runs.flat_map(run => tables_in(run))
+}
+
+fn says_total(cell: Str) -> Bool {
+  cell.upper_ascii().bytes.split_where(b => not b.is_letter()).any(word => word == "TOTAL".bytes)
+}
+
+// The positions of the cells to read as colors, among those that `cells.split` gives for each line.
+fn color_places(found: [Table]) -> Map<Int, List<Size>> {
+  var places = Map<Int, List<Size>>()
+  for each in found {
+    if each.headings.size < min_columns_for_color { continue }
+    for column, heading in each.headings {
+      if not heading.is_color() { continue }
+      for row in each.rows[1..] {
+        if says_total(row.cells[column]) { continue }
+        places.get_or_insert(row.line_number, []).push(column + if row.is_framed { 1 } else { 0 })
+      }
+    }
+  }
+
+  places
+}
+
+pub fn mark_color_cells(edit version: List<Block>, found: [Table]) {
+  claim blocks.have_same_words(version, old version)
+
+  places = color_places(found)
+  for at in 0..version.size {
+    if places.get(version[at].line_number) is some(own) { version[at].set_color_places(own) }
+  }
 }

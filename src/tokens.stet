@@ -161,10 +161,12 @@ fn first_token(text: Str, is_table_row: Bool, is_in_color_list: Bool) -> (Kind, 
 }
 
 // Goes through a block's text, and remembers where words such as "Color:" say that a code will be.
-// The numbers are offsets in the text. `plain_ends` is where each plain cell's first word ends.
+// The numbers are offsets in the text. `plain_ends` is where each plain cell's first word ends, and
+// `color_cells` has the text of each cell under a "Color" heading, by where it starts.
 type Reader {
   text: Str,
   plain_ends: Set<Int> = Set(),
+  color_cells: Map<Int, Text> = Map(),
   at: Int = 0,
   color_start: Int? = none,
   first_item: Int? = none,
@@ -217,6 +219,16 @@ fn Reader.pass(edit self, kind: Kind, size: Int) -> Kind {
   if is_cued_color { :color } else if is_unit { :quantity } else { kind }
 }
 
+// Reads a cell that starts here as if it followed "Color:", if its heading calls for that.
+fn Reader.enter_color_cell(edit self) {
+  cell = @color_cells.get(@at) else return
+  (field, end) = ("Color: {cell}", @at + cell.size)
+  if colors.skip_cue(field) is some(rest) { @color_start = end - rest.size }
+  if colors.skip_field_name(field) is some(rest) and not rest.is_empty() {
+    @first_item = end - rest.size
+  }
+}
+
 // `part` is the next stretch of the text.
 fn Reader.read(edit self, part: Str, is_table_row: Bool) -> List<Token> {
   claim spelled(result) == part.bytes
@@ -228,6 +240,7 @@ fn Reader.read(edit self, part: Str, is_table_row: Bool) -> List<Token> {
     invariant cuts.is_safe(part, at)
     invariant every count in 0..tokens.size { cuts.is_safe(part, spelled(tokens[..count]).size) }
 
+    if not @color_cells.is_empty() { @enter_color_cell() }
     (kind, size) = first_token(part[at..], is_table_row, @is_in_color_list())
     tokens.push(Token { text: part[at..at + size], kind: @pass(kind, size) })
     at += size
@@ -277,13 +290,38 @@ pub fn awaits_color(text: Str) -> Bool {
   reader.is_in_color_list()
 }
 
+// A cell under a "Color" heading. Cells may be joined or spaced in other ways before they're read,
+// so it's found by its `distance` from the row's end, which is in bytes other than spaces.
+pub data ColorCell { text: Text, distance: Int }
+
+// `color_cells` has to be in order, from the last one back.
+fn starts_of(color_cells: [ColorCell], text: Str) -> Map<Int, Text> {
+  var starts = Map<Int, Text>(), at = text.size, distance = 0
+  for cell in color_cells {
+    while distance < cell.distance {
+      at -= 1
+      if text[at] != ' ' { distance += 1 }
+    }
+
+    starts[at] = cell.text
+  }
+
+  starts
+}
+
 // Returns each cell's tokens. A word such as "Color:" also applies to the next cell.
-pub fn tokenize_cells(row: [Text], field: Str, starts_plain_cell: [Bool]) -> List<List<Token>> {
+pub fn tokenize_cells(
+  row: [Text],
+  field: Str,
+  starts_plain_cell: [Bool],
+  color_cells: [ColorCell],
+) -> List<List<Token>> {
   claim result.size == row.size and every at, cell in result { spelled(cell) == row[at].bytes }
   claim every cell in result { is_safely_cut(cell) and hides_no_digit(cell) }
 
   whole = field + row.join("")
   var reader = Reader.past(field, whole, starts_plain_cell), found = List<List<Token>>()
+  reader.color_cells = starts_of(color_cells, whole)
   for cell in row { found.push(reader.read(cell, is_table_row: false)) }
   found
 }
