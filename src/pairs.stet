@@ -1,4 +1,4 @@
-// Records which old block became which new one.
+// Records which old block, row or column became which new one.
 
 // Each list has the position of a block's partner in the other version.
 pub type Pairs { pub readonly of_old: List<Size?>, pub readonly of_new: List<Size?> }
@@ -20,4 +20,15 @@ pub fn Pairs.offer(edit self, before: Size, after: Size) {
   if @of_old[before] is not none or @of_new[after] is not none { return }
   @of_old[before] = after
   @of_new[after] = before
+}
+
+// Pairs the items that have the same key, in order if a key repeats.
+pub fn by_key(old_keys: [Text], new_keys: [Text]) -> Pairs {
+  var found = Pairs(old_keys.size, new_keys.size), waiting = Map<Str, List<Size>>()
+  for j, key in reverse new_keys { waiting.get_or_insert(key, []).push(j) }
+  for i, key in old_keys {
+    if edit waiting.get(key) is some(rest) and rest.pop() is some(j) { found.offer(i, j) }
+  }
+
+  found
 }
