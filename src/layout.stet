@@ -19,6 +19,7 @@ pub data Word {
   divider_count: Int,   // its line's bars or tabs, or 0 if the line may be wrapped text
   starts_plain_cell: Bool,
   starts_block: Bool,
+  is_under_headings: Bool = false,  // whether its line has a cell for each of a chart's headings
 }
 
 // `width` counts characters, including the indent. `parts` is like `words`, but has a leading

@@ -4,6 +4,7 @@ import ./atoms { word_set }
 import ./blocks { Block }
 import ./cells
 import ./pieces
+import ./plain_cells
 import ./tokens { Token }
 
 // Any two paragraphs share these.
@@ -45,6 +46,7 @@ pub data Profile {
   is_heading: Bool,
   is_known_by_values: Bool,
   starts_with_decimal: Bool,
+  is_chart: Bool = false,
   unlabeled: Box<Profile>? = none,
 }
 
@@ -147,6 +149,29 @@ pub fn Vocabulary.profiles(edit self, version: [Block], other: [Block]) -> List<
   })
 }
 
+// Profiles a whole chart as one paragraph, given its blocks and their profiles. Its sizes are left
+// out of its shape, as its values are.
+pub fn Vocabulary.chart_profile(edit self, rows: [Block], profiles: [Profile]) -> Profile {
+  words = rows.flat_map(row => row.body().filter_map(token => {
+    if token.kind is :word and not plain_cells.is_size(token.text) { token.text } else { none }
+  }))
+
+  Profile {
+    text: @id("\r{profiles.map(row => "{row.text}").join(" ")}"),
+    shape: @id("\r\r{words.join(" ")}"),
+    features: profiles.flat_map(row => row.features).sorted(),
+    search_keys: Set.of(profiles.flat_map(row => row.search_keys)).keys(),
+    cells: [],
+    outline: none,
+    colorway: none,
+    value_count: profiles.sum(row => row.value_count),
+    is_heading: false,
+    is_known_by_values: true,
+    starts_with_decimal: false,
+    is_chart: true,
+  }
+}
+
 // How the block would read if it were paired with the other.
 fn Profile.beside(self, other_starts_with_decimal: Bool) -> read Profile {
   if other_starts_with_decimal and @unlabeled is some(profile) { profile.value } else { self }
@@ -211,6 +236,7 @@ pub fn score(was: Profile, now: Profile) -> Int {
   a = was.beside(now.starts_with_decimal)
   b = now.beside(was.starts_with_decimal)
   if a.text == b.text { return 100 }
+  if a.is_chart != b.is_chart { return 0 }
   count = shared_features(a, b)
   cosine = if count == 0 { 0 } else { (count * 10_000 / a.size() * count / b.size()).isqrt() }
 

@@ -6,11 +6,12 @@
 import diff
 import ./blocks { Block }
 import ./chain { Link }
+import ./charts { Chart }
 import ./likeness { Profile, SearchKey, Vocabulary }
 import ./pairs { Pairs }
 
 // `is_moved` has an item for each old block.
-pub data Pairing { pairs: Pairs, is_moved: List<Bool> }
+pub data Pairing { pairs: Pairs, is_moved: List<Bool>, charts: Pairs }
 
 // The least scores for a pair. Blocks in the same place need less than blocks that are apart.
 const sure_score = likeness.same_shape
@@ -253,25 +254,90 @@ fn Matcher.pair_renamed_headings(edit self) {
   }
 }
 
-pub fn pair(before: [Block], after: [Block]) -> Pairing {
-  var vocabulary = Vocabulary()
-  var matcher = Matcher {
-    before: vocabulary.profiles(before, after),
-    after: vocabulary.profiles(after, before),
-    pairs: Pairs(before.size, after.size),
+fn Matcher.new(take before: List<Profile>, take after: List<Profile>) -> Matcher {
+  Matcher { pairs: Pairs(before.size, after.size), before, after }
+}
+
+fn Matcher.pair_unique_shapes(edit self) {
+  @pair_unique(profile => profile.outline else profile.shape)
+}
+
+fn Matcher.pair_the_rest(edit self) {
+  @pair_unique(profile => profile.decimal_shape())
+  @pair_unique(profile => if profile.is_heading { profile.text } else { none })
+  @pair_captions()
+  for context in Context.all { @pair_in_place(context, sure_score) }
+  @pair_anywhere()
+  @pair_in_place(:same_neighbors, in_place_score)
+  @pair_in_place(:same_unmoved_neighbors, in_place_score)
+  @pair_renamed_headings()
+}
+
+// Returns a version's profiles with just one for each chart, and the positions of those.
+fn with_whole_charts(
+  edit vocabulary: Vocabulary,
+  version: [Block],
+  profiles: [Profile],
+  found: [Chart],
+) -> (List<Profile>, List<Size>) {
+  var units = List<Profile>(), positions = List<Size>(), done = 0
+  for chart in found {
+    (start, end) = (chart.start(), chart.end)
+    units.extend(profiles[done..start])
+    positions.push(units.size)
+    units.push(vocabulary.chart_profile(version[start..end], profiles[start..end]))
+    done = end
   }
 
-  matcher.pair_unique(profile => profile.outline else profile.shape)
-  matcher.pair_unique(profile => profile.decimal_shape())
-  matcher.pair_unique(profile => if profile.is_heading { profile.text } else { none })
-  matcher.pair_captions()
-  for context in Context.all { matcher.pair_in_place(context, sure_score) }
-  matcher.pair_anywhere()
-  matcher.pair_in_place(:same_neighbors, in_place_score)
-  matcher.pair_in_place(:same_unmoved_neighbors, in_place_score)
-  matcher.pair_renamed_headings()
+  units.extend(profiles[done..])
+  (units, positions)
+}
+
+// Pairs the charts as if each were a paragraph. Each version is what `with_whole_charts` returns.
+fn pair_charts(
+  take before: (List<Profile>, List<Size>),
+  take after: (List<Profile>, List<Size>),
+) -> Pairs {
+  ((old_units, olds), (new_units, news)) = (take before, take after)
+  var matcher = Matcher(old_units, new_units)
+  matcher.pair_unique_shapes()
+  if olds.any(i => matcher.pairs.of_old[i] is none)
+      and news.any(j => matcher.pairs.of_new[j] is none) {
+    matcher.pair_the_rest()
+  }
+
+  var found = Pairs(olds.size, news.size)
+  for chart, i in olds {
+    if matcher.pairs.of_old[i] is some(j) { found.offer(chart, news.partition_point(at => at < j)) }
+  }
+
+  found
+}
+
+pub fn pair(
+  before: [Block],
+  after: [Block],
+  old_charts: [Chart] = [],
+  new_charts: [Chart] = [],
+) -> Pairing {
+  var vocabulary = Vocabulary()
+  var matcher = Matcher(vocabulary.profiles(before, after), vocabulary.profiles(after, before))
+  chart_pairs = if old_charts.is_empty() or new_charts.is_empty() {
+    Pairs(old_charts.size, new_charts.size)
+  } else {
+    olds = with_whole_charts(edit vocabulary, before, matcher.before, old_charts)
+    pair_charts(olds, with_whole_charts(edit vocabulary, after, matcher.after, new_charts))
+  }
+
+  for at, partner in chart_pairs.of_old {
+    now = new_charts[partner else continue]
+    for (i, j) in charts.partner_rows(old_charts[at], now) { matcher.pairs.offer(i, j) }
+  }
+
+  matcher.pair_unique_shapes()
+  matcher.pair_the_rest()
 
   var is_moved = matcher.pairs.of_old.map(partner => partner is not none)
   for link in matcher.unmoved() { is_moved[link.before] = false }
-  Pairing { pairs: matcher.pairs, is_moved }
+  Pairing { pairs: matcher.pairs, is_moved, charts: chart_pairs }
 }

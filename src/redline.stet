@@ -1,6 +1,7 @@
 // Merges two versions into one sequence of entries, which is the marked document before it's
 // written out.
 import ./blocks { Block, have_same_words }
+import ./charts
 import ./layout
 import ./pairing
 import ./pairs { Pairs }
@@ -244,12 +245,16 @@ pub fn compare(old_text: Str, new_text: Str) -> List<Entry> {
   }
 
   var old_words = layout.read_words(old_text), new_words = layout.read_words(new_text)
+  (old_tables, new_tables) = (tables.read(old_text), tables.read(new_text))
+  tables.set_rows_apart(edit old_words, old_tables)
+  tables.set_rows_apart(edit new_words, new_tables)
   run_ins.set_apart(edit old_words, edit new_words)
   var before = blocks.group(rewrapping.follow(old_words, new_words))
   var after = blocks.group(new_words)
-  tables.mark_color_cells(edit before, tables.read(old_text))
-  tables.mark_color_cells(edit after, tables.read(new_text))
-  found = pairing.pair(before, after)
+  tables.mark_color_cells(edit before, old_tables)
+  tables.mark_color_cells(edit after, new_tables)
+  (old_charts, new_charts) = (charts.find(before, old_tables), charts.find(after, new_tables))
+  found = pairing.pair(before, after, old_charts, new_charts)
   read_as_pairs(edit before, edit after, found.pairs)
   merge(before, after, found.pairs, number_moves(found.is_moved))
 }

@@ -52,12 +52,14 @@ fn matching_gaps(before: [Word], after: [Word], any_numbers: Bool) -> List<(Size
   matches
 }
 
-// Between rows with as many cells, a word that's on another line is in another cell. But bars are
-// words, so if the versions have the same words, only tabs can have put one in another cell.
+// Between rows with as many cells, or in charts, a word that's on another line is in another cell.
+// But bars are words, so if the versions have the same words, only tabs can have put one in another
+// cell.
 fn are_in_like_rows(was: Word, now: Word, has_same_words: Bool) -> Bool {
-  (was.is_in_table or now.is_in_table)
+  has_same_cells = (was.is_in_table or now.is_in_table)
     and was.divider_count > 0
     and was.divider_count == now.divider_count
+  (has_same_cells or (was.is_under_headings and now.is_under_headings))
     and (not has_same_words or (was.line.has('\t') and now.line.has('\t')))
 }
 

@@ -3,6 +3,7 @@
 import ./blocks { Block }
 import ./cells
 import ./headings { Heading }
+import ./layout { Word }
 
 // With fewer, a table is more likely a list of fields and their values.
 const min_columns_for_color = 3
@@ -76,6 +77,38 @@ pub fn read(text: Str) -> List<Table> {
 
   runs = lines.split_where(((_, line)) => not line.has('|') and not line.has('\t'))
   runs.flat_map(run => tables_in(run))
+}
+
+// The layout can take a row with many blank cells for text, so this makes a block of each of a
+// chart's rows. A line that only starts with tabs may still be wrapped text.
+pub fn set_rows_apart(edit words: List<Word>, found: [Table]) {
+  claim layout.wording_of(words) == layout.wording_of(old words)
+  claim if layout.are_bare(old words) { layout.are_bare(words) }
+
+  lines = chart_lines(found)
+  if lines.is_empty() { return }
+  var previous_line = 0, was_text = false
+  for at in 0..words.size {
+    word = words[at]
+    is_row = lines.has(word.line_number) and (word.is_in_table or word.line.trim_start().has('\t'))
+    is_text = is_row and not word.is_in_table
+    starts_block = word.line_number != previous_line and (is_text or was_text)
+    (previous_line, was_text) = (word.line_number, is_text)
+    if starts_block { words[at].starts_block = true }
+    if is_row {
+      words[at].is_in_table = true
+      words[at].is_in_columns = true
+      words[at].is_under_headings = true
+    }
+  }
+}
+
+fn chart_lines(found: [Table]) -> Set<Int> {
+  Set.of(found.flat_map(each => if each.is_chart {
+    each.rows.map(row => row.line_number)
+  } else {
+    []
+  }))
 }
 
 fn says_total(cell: Str) -> Bool {
