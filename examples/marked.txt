@@ -6,11 +6,11 @@ CHANGED QUANTITIES AND COLOR CODES
 [!3] Quantity changed: 1 cm → 1.2 cm
      SEWING, item 2, line 10: Sew all side seams with a 1.2 cm seam allowance at 12 stitches per inch …
 [!4] Number changed: 52 → 54
-     MEASUREMENTS, line 20: | Chest | 54 | 56 | 58 | ±1 |
+     MEASUREMENTS, line 20: Chest, S
 [!5] Number changed: 54 → 56
-     MEASUREMENTS, line 20: | Chest | 54 | 56 | 58 | ±1 |
+     MEASUREMENTS, line 20: Chest, M
 [!6] Number changed: 56 → 58
-     MEASUREMENTS, line 20: | Chest | 54 | 56 | 58 | ±1 |
+     MEASUREMENTS, line 20: Chest, L
 [!7] Quantity changed: 10 cm → 12 cm
      PACKING, line 25: … hangtag to the third button with a 12 cm cotton string. Do …
 [!8] Quantity changed: 24 pcs per carton → 20 pcs per carton

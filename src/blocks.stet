@@ -4,8 +4,10 @@ import ./atoms
 import ./cells
 import ./color_lists { ColorList }
 import ./colors
+import ./grid { GridRow }
 import ./labels { Counter }
 import ./layout { Word }
+import ./slots { Slot }
 import ./tokens { ColorCell, Token, spelled }
 import ./wording
 
@@ -22,6 +24,7 @@ data Setting {
   starts_plain_cell: List<Bool>,
   color_field: Text = "",
   color_places: List<Size> = [],
+  grid_row: GridRow? = none,
 }
 
 // If the block has a label, that's its first token, along with any space after it.
@@ -40,6 +43,11 @@ pub type Block {
 
   // Whether each cell is to be compared with the one that the block's partner has in its place.
   pub readonly is_lined_up: Bool = false,
+
+  // Only a row that's read by its chart's headings has a name. If it has a partner, it also has a
+  // slot for each cell.
+  pub readonly row_name: Text? = none,
+  pub readonly slots: List<Slot> = [],
 }
   // No token ends inside a number or a code, or before a unit that's in the same cell.
   claim if @cells.is_empty() {
@@ -67,6 +75,16 @@ pub spec fn body_of(block: [Token]) -> [Token] { block[label_of(block).size..] }
 
 pub spec fn wording_of(blocks: [Block]) -> [Int] {
   blocks.map(block => block.tokens).flat_map(block => tokens.wording_of(block))
+}
+
+pub spec fn has_words_of(block: Block, other: Block) -> Bool {
+  tokens.wording_of(block.tokens) == tokens.wording_of(other.tokens)
+}
+
+// Whether the cells have the words of a block that's one line with bars or tabs.
+pub spec fn is_spelled_by(block: Block, row: [Text]) -> Bool {
+  block.divided_line is not none
+    and wording.of(cells.joined(row)) == tokens.wording_of(body_of(block.tokens))
 }
 
 pub spec fn have_same_words(these: [Block], those: [Block]) -> Bool {
@@ -116,6 +134,14 @@ pub fn Block.set_color_places(edit self, places: [Size]) {
   claim @tokens == old @tokens
 
   if @divided_line is not none { @setting.color_places = places }
+}
+
+pub fn Block.grid_row(self) -> GridRow? { @setting.grid_row }
+
+pub fn Block.set_grid_row(edit self, take row: GridRow) {
+  claim @tokens == old @tokens
+
+  @setting.grid_row = row
 }
 
 // From the last one back.
@@ -370,8 +396,7 @@ pub fn read(text: Str) -> List<Block> { group(layout.read_words(text)) }
 // Reads the tokens again, with no need to guess at the cells: "12 ⇥ 050" is two numbers, and a cell
 // that holds "1 200" is one.
 fn Block.cut_into(edit self, row: [Text], is_lined_up: Bool) {
-  proved require @divided_line is not none
-  proved require wording.of(cells.joined(row)) == tokens.wording_of(body_of(@tokens))
+  proved require is_spelled_by(self, row)
   claim has_cells(self, row) and @is_lined_up == is_lined_up
   claim tokens.wording_of(@tokens) == tokens.wording_of(old @tokens)
 
@@ -379,8 +404,13 @@ fn Block.cut_into(edit self, row: [Text], is_lined_up: Bool) {
   prove label + body_of(@tokens) == @tokens
   proof label_then_body(label, body_of(@tokens))
 
-  found =
-    tokens.tokenize_cells(row, @setting.color_field, @setting.starts_plain_cell, @color_cells())
+  found = tokens.tokenize_cells(
+    row,
+    @setting.color_field,
+    @setting.starts_plain_cell,
+    @color_cells(),
+    is_in_chart: @row_name is not none,
+  )
   body = found.flat_map(cell => cell)
   proof cells_spell_row(found, row)
   proof label_then_body(label, body)
@@ -392,6 +422,15 @@ fn Block.cut_into(edit self, row: [Text], is_lined_up: Bool) {
   @tokens.append(body)
   @cells = found
   @is_lined_up = is_lined_up
+}
+
+pub fn Block.cut_by_headings(edit self, row: [Text], name: Str, plan: [Slot]) {
+  proved require is_spelled_by(self, row)
+  claim has_cells(self, row) and has_words_of(self, old self)
+
+  @row_name = name
+  @slots = plan
+  @cut_into(row, is_lined_up: not plan.is_empty())
 }
 
 spec fn has_cells(block: Block, row: [Text]) -> Bool {

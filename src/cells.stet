@@ -266,3 +266,87 @@ pub fn line_up(old_line: Str, new_line: Str) -> List<Column>? {
 
   columns
 }
+
+// Empties the blank cells, and gives each space to the cell before it.
+fn tidied(row: [Text]) -> List<Text> {
+  proved require are_blanks_spare(row)
+  claim stands_for(joined(result), row, row.size)
+
+  var found = List<Text>()
+  for at, cell in row {
+    invariant stands_for(joined(found), row, at)
+
+    proof one_more_cell(joined(found), row, at)
+    if cell.trim().is_empty() {
+      found.push("")
+    } else if cell.strip_prefix(" ") is some(rest) and found.pop() is some(last) {
+      found.push("{last} ")
+      found.push(rest)
+    } else {
+      found.push(cell)
+    }
+  }
+
+  found
+}
+
+fn fill_to(edit row: List<Text>, size: Int) {
+  claim joined(row) == joined(old row)
+
+  while row.size < size { row.push("") }
+}
+
+// Returns `size` cells, with the line's own at the positions given, and empty ones between.
+pub fn spread(line: Str, positions: [Size], size: Size) -> List<Text> {
+  claim wording.of(joined(result)) == wording.of(line)
+
+  own = tidied(split(line))
+  var row = List<Text>()
+  for at, cell in own {
+    invariant joined(row) == joined(own[..at])
+
+    fill_to(edit row, positions[at])
+    row.push(cell)
+  }
+
+  fill_to(edit row, size)
+  row
+}
+
+// Whether the row's last text should have a space after it, like the cell beside it in the other
+// version, or else like the one before it.
+fn needs_padding(row: [Text], other: [Text]) -> Bool {
+  at = row.find_last_where(cell => not cell.is_empty()) else return false
+  if row[at].ends_with(" ") { return false }
+  if other[at].is_empty() {
+    return row[..at].last_where(cell => not cell.is_empty())?.ends_with(" ") else true
+  }
+
+  other[at].ends_with(" ") or other[at + 1..].all(cell => cell.is_empty())
+}
+
+fn pad(edit row: List<Text>) {
+  claim wording.of(joined(row)) == wording.of(joined(old row))
+
+  size = row.size
+  while row.pop() is some(last) {
+    invariant joined(row) == joined(old row)
+
+    if last.is_empty() { continue }
+    proof wording.around_gap(joined(old row), ' ', [])
+    row.push("{last} ")
+    break
+  }
+
+  fill_to(edit row, size)
+}
+
+// A cell that's last in only one version would otherwise differ from its partner by a space.
+pub fn pad_alike(edit olds: List<Text>, edit news: List<Text>) {
+  claim wording.of(joined(olds)) == wording.of(joined(old olds))
+  claim wording.of(joined(news)) == wording.of(joined(old news))
+
+  (pads_old, pads_new) = (needs_padding(olds, news), needs_padding(news, olds))
+  if pads_old { pad(edit olds) }
+  if pads_new { pad(edit news) }
+}

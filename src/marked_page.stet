@@ -96,6 +96,9 @@ fn value_cells(difference: Difference) -> Html {
     :replaced(was, now) => "<td><del>{was.text}</del></td><td><mark>{now.text}</mark></td>"
     :removed(was) => "<td><del>{was.text}</del></td><td></td>"
     :added(now) => "<td></td><td><mark>{now.text}</mark></td>"
+    :column(change) if change.value.is_added =>
+      "<td></td><td><mark>{change.value.heading}</mark></td>"
+    :column(change) => "<td><del>{change.value.heading}</del></td><td></td>"
   }
 }
 

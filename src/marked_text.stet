@@ -74,15 +74,26 @@ fn renumbering(was: Str, now: Str) -> Text {
   if are_spaced { "{now}[was {note.trim()}] " } else { "{now}[was {note}]" }
 }
 
+fn flags_at(position: Size, piece: Size, overview: Summary) -> Text {
+  overview.flags_at(position, piece).map(number => "[!{number}]").join("")
+}
+
+// A chart's blank cell has no mark, but may have flags.
+fn add_lone_flags(edit line: Text, flags: Str) {
+  is_spaced = not flags.is_empty() and (line.is_empty() or line.ends_with(" "))
+  line.add(if is_spaced { "{flags} " } else { "{flags}" })
+}
+
 fn marked_line(position: Size, parts: [Piece], overview: Summary) -> Text {
   var line = ""
   for at, piece in parts {
     (was, now) = (tokens.join(piece.before), tokens.join(piece.after))
     match piece.change() {
+      :kept if now.is_empty() => add_lone_flags(edit line, flags_at(position, at, overview))
       :kept => line.add(escape(now))
       :renumbered => line.add(renumbering(was, now))
       :edited => {
-        flags = overview.flags_at(position, at).map(number => "[!{number}]").join("")
+        flags = flags_at(position, at, overview)
         add_edit(edit line, was, now, flags, is_last: at == parts.size - 1)
       }
     }
@@ -118,6 +129,9 @@ spec fn described(difference: Difference) -> [u8] {
     :replaced(was, now) => noun(now) + " changed: " + escaped(was.text) + " → " + escaped(now.text)
     :removed(was) => noun(was) + " removed: " + escaped(was.text)
     :added(now) => noun(now) + " added: " + escaped(now.text)
+    :column(change) => (if change.value.is_size { "Size".bytes } else { "Column".bytes })
+      + (if change.value.is_added { " added: ".bytes } else { " removed: ".bytes })
+      + escaped(change.value.heading)
   }
 }
 
@@ -152,6 +166,7 @@ fn describe(difference: Difference) -> Text {
   match difference {
     :replaced(was, now) => "{difference.title()}: {escape(was.text)} → {escape(now.text)}"
     :removed(value) | :added(value) => "{difference.title()}: {escape(value.text)}"
+    :column(change) => "{difference.title()}: {escape(change.value.heading)}"
   }
 }
 
@@ -195,7 +210,11 @@ pub fn write(entries: [Entry], old_name: Str, new_name: Str) -> Text {
   for at, entry in entries {
     continues_list = at > 0 and entry.kind is :item | :row and entries[at - 1].kind == entry.kind
     if not continues_list { output.push('\n') }
-    output.add("{" ".repeat(entry.list_indent())}{entry_line(at, entry, overview)}\n")
+
+    // In a chart, even the last cell may have a space after it.
+    line = entry_line(at, entry, overview)
+    output.add(" ".repeat(entry.list_indent()))
+    output.add("{if entry.row_name is none { line[..] } else { line.trim_end() }}\n")
   }
 
   output

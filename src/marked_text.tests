@@ -294,9 +294,9 @@ test "a cell that was emptied and one that was filled are listed as such" {
   expect write(redline.compare(before, after), "old.txt", "new.txt") == """
     CHANGED QUANTITIES AND COLOR CODES
     [!1] Number removed: 100
-         line 2: | Navy | 100 | 200 | |
+         line 2: Navy, S
     [!2] Number added: 150
-         line 2: | Navy | | 200 | 150 |
+         line 2: Navy, L
 
     Old: old.txt
     New: new.txt
@@ -317,11 +317,11 @@ test "a filled cell doesn't shift the others" {
   expect write(redline.compare(before, after), "old.txt", "new.txt") == """
     CHANGED QUANTITIES AND COLOR CODES
     [!1] Number added: 100
-         line 2: | Navy | 100 | 200 | 300 |
+         line 2: Navy, S
     [!2] Number changed: 100 → 200
-         line 2: | Navy | 100 | 200 | 300 |
+         line 2: Navy, M
     [!3] Number changed: 200 → 300
-         line 2: | Navy | 100 | 200 | 300 |
+         line 2: Navy, L
 
     Old: old.txt
     New: new.txt
@@ -342,9 +342,9 @@ test "a quantity that goes to a blank cell between tabs is listed" {
   expect write(redline.compare(before, after), "old.txt", "new.txt") == """
     CHANGED QUANTITIES AND COLOR CODES
     [!1] Number removed: 100
-         line 2: Navy 100 200
+         line 2: Navy, S
     [!2] Number added: 100
-         line 2: Navy 100 200
+         line 2: Navy, M
 
     Old: old.txt
     New: new.txt
@@ -359,13 +359,13 @@ test "a quantity that goes to a blank cell between tabs is listed" {
     """
 }
 
-test "a row that gains a cell is compared by its words" {
+test "a size that's added to a chart is one entry" {
   before = "| Point | S | M | L |\n| Chest | 52 | 54 | 56 |\n"
   after = "| Point | XS | S | M | L |\n| Chest | 50 | 52 | 54 | 56 |\n"
   expect write(redline.compare(before, after), "old.txt", "new.txt") == """
     CHANGED QUANTITIES AND COLOR CODES
-    [!1] Number added: 50
-         line 2: | Chest | 50 | 52 | 54 | 56 |
+    [!1] Size added: XS
+         line 1: Chest = 50
 
     Old: old.txt
     New: new.txt
@@ -374,8 +374,8 @@ test "a row that gains a cell is compared by its words" {
 
     ======== MARKED INSTRUCTIONS ========
 
-    | Point | [ins: XS |] S | M | L |
-    | Chest | [ins: 50 |][!1] 52 | 54 | 56 |
+    | Point | [ins: XS |][!1] S | M | L |
+    | Chest | [ins: 50 |] 52 | 54 | 56 |
 
     """
 }
@@ -579,13 +579,13 @@ test "a color code in a bullet under Colors is listed, and a word under Notes is
     """
 }
 
-test "a size that's added to a breakdown is only marked" {
+test "a size that's added to a breakdown isn't a color" {
   before = "Color\tS\tM\tL\nNavy\t100\t200\t300\n"
   after = "Color\tXS\tS\tM\tL\nNavy\t50\t100\t200\t300\n"
   expect write(redline.compare(before, after), "old.txt", "new.txt") == """
     CHANGED QUANTITIES AND COLOR CODES
-    [!1] Number added: 50
-         line 2: Navy 50 100 200 300
+    [!1] Size added: XS
+         line 1: Navy = 50
 
     Old: old.txt
     New: new.txt
@@ -594,8 +594,8 @@ test "a size that's added to a breakdown is only marked" {
 
     ======== MARKED INSTRUCTIONS ========
 
-    Color [ins: XS] S M L
-    Navy [ins: 50][!1] 100 200 300
+    Color [ins: XS][!1] S M L
+    Navy [ins: 50] 100 200 300
 
     """
 }
@@ -631,7 +631,7 @@ test "a quantity or a size after \"Solid color\" isn't a color" {
   expect write(redline.compare(before, after), "old.txt", "new.txt") == """
     CHANGED QUANTITIES AND COLOR CODES
     [!1] Number changed: 100 → 150
-         line 2: Solid color 150 200
+         line 2: Solid color, S
 
     Old: old.txt
     New: new.txt
@@ -669,15 +669,13 @@ test "a size that's dropped from a breakdown lined up by spaces is only marked" 
     """
 }
 
-test "a size in figures that's added to a breakdown is a number" {
+test "a size in figures that's added to a breakdown is a size" {
   before = "Color\t28\t30\nNavy\t100\t200\n"
   after = "Color\t26\t28\t30\nNavy\t50\t100\t200\n"
   expect write(redline.compare(before, after), "old.txt", "new.txt") == """
     CHANGED QUANTITIES AND COLOR CODES
-    [!1] Number added: 26
-         line 1: Color 26 28 30
-    [!2] Number added: 50
-         line 2: Navy 50 100 200
+    [!1] Size added: 26
+         line 1: Navy = 50
 
     Old: old.txt
     New: new.txt
@@ -687,7 +685,7 @@ test "a size in figures that's added to a breakdown is a number" {
     ======== MARKED INSTRUCTIONS ========
 
     Color [ins: 26][!1] 28 30
-    Navy [ins: 50][!2] 100 200
+    Navy [ins: 50] 100 200
 
     """
 }

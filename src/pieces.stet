@@ -3,12 +3,25 @@ import diff
 import ./atoms
 import ./blocks { Block, body_of, label_of, label_size }
 import ./plain_cells
+import ./slots { Cell, ColumnChange, Slot }
 import ./tokens { Token, spelled }
 import ./wording
 
 // A stretch of a block, as each version has it. Whether it changed is worked out from the two, so a
-// difference can't go unmarked.
-pub data Piece { before: List<Token>, after: List<Token> }
+// difference can't go unmarked. It has a `cell` if its row is compared by a chart's headings.
+pub data Piece {
+  before: List<Token>,
+  after: List<Token>,
+  cell: Cell? = none,
+  listing: Listing = :own,
+}
+
+// What the list has to say at a piece. Outside a chart, that's always its own changed values.
+pub type Listing =
+  | own
+  | nothing
+  | moved(List<Piece>)  // the changes between a moved column's old cell and its new one
+  | column(Box<ColumnChange>)
 
 pub type Change = kept | renumbered | edited
 
@@ -222,6 +235,35 @@ fn compare_cells(olds: [List<Token>], news: [List<Token>]) -> List<Piece> {
   pieces
 }
 
+// Compares what the two versions of a chart's row have in one slot.
+fn compare_slot(olds: [List<Token>], news: [List<Token>], at: Size, slot: Slot) -> List<Piece> {
+  claim cover(result, olds[at], news[at])
+
+  (before, after) = (olds[at], news[at])
+  listing: Listing = match slot.role {
+    :compared => return in_cell(compare_text(before, after), slot.cell, :own)
+    :quiet => return in_cell(compare_text(before, after), slot.cell, :nothing)
+    :moved_from(source) => :moved(compare_text(olds[source], after))
+    :heads(change) => :column(change)
+  }
+
+  // Even a blank cell needs a piece for its flags.
+  [Piece { before, after, cell: slot.cell, listing }]
+}
+
+fn in_cell(parts: [Piece], cell: Cell, listing: Listing) -> List<Piece> {
+  parts.map(piece => Piece { before: piece.before, after: piece.after, cell, listing })
+}
+
+fn compare_slots(olds: [List<Token>], news: [List<Token>], plan: [Slot]) -> List<Piece> {
+  require olds.size == plan.size and news.size == plan.size
+  claim cover(result, olds.flat_map(cell => cell), news.flat_map(cell => cell))
+
+  var pieces = List<Piece>()
+  for at, slot in plan { pieces.append(compare_slot(olds, news, at, slot)) }
+  pieces
+}
+
 spec fn body_text(block: Block) -> [u8] { spelled(body_of(block.tokens)) }
 
 spec fn are_same_prose(before: Block, after: Block) -> Bool {
@@ -256,7 +298,11 @@ pub fn compare(before: Block, after: Block) -> List<Piece> {
 
   labels = uncut(before.label_tokens(), after.label_tokens())
   rest = if before.is_lined_up and after.is_lined_up {
-    compare_cells(before.cells, after.cells)
+    if after.slots.is_empty() {
+      compare_cells(before.cells, after.cells)
+    } else {
+      compare_slots(before.cells, after.cells, after.slots)
+    }
   } else {
     compare_text(before.body(), after.body(), before.has_color_column() or after.has_color_column())
   }

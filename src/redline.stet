@@ -1,7 +1,9 @@
 // Merges two versions into one sequence of entries, which is the marked document before it's
 // written out.
 import ./blocks { Block, have_same_words }
+import ./chart_rows
 import ./charts
+import ./grid { GridRow }
 import ./layout
 import ./pairing
 import ./pairs { Pairs }
@@ -28,12 +30,14 @@ pub table is_in(role: Role, version: Version) -> Bool {
   _                           | _       => false
 }
 
-// The kind, line and indent are the new version's, if it has a block here.
+// All but the role and the pieces are the new version's, if it has a block here.
 pub data Entry {
   role: Role,
   kind: blocks.Kind,
   line_number: Int,
   indent: Size,
+  row_name: Text?,
+  grid_row: GridRow?,
   pieces: List<Piece>,
 }
 
@@ -70,6 +74,8 @@ fn entry(role: Role, block: Block, take parts: List<Piece>) -> Entry {
     kind: block.kind,
     line_number: block.line_number,
     indent: block.indent,
+    row_name: block.row_name,
+    grid_row: block.grid_row(),
     pieces: parts,
   }
 }
@@ -211,11 +217,13 @@ fn merge(before: [Block], after: [Block], pairs: Pairs, moves: Map<Size, Int>) -
   entries
 }
 
-// Settles the labels and the cells, which depend on a block's partner.
+// Settles the labels and the cells, which depend on a block's partner. A chart's are settled
+// already.
 fn read_as_pairs(edit before: List<Block>, edit after: List<Block>, pairs: Pairs) {
   claim have_same_words(before, old before) and have_same_words(after, old after)
 
   for i, partner in pairs.of_old {
+    if before[i].row_name is not none { continue }
     if partner is some(j) {
       blocks.agree_on_labels(edit before[i], edit after[j])
       blocks.line_up_cells(edit before[i], edit after[j])
@@ -225,7 +233,7 @@ fn read_as_pairs(edit before: List<Block>, edit after: List<Block>, pairs: Pairs
   }
 
   for j, partner in pairs.of_new {
-    if partner is none { after[j].read_own_cells() }
+    if partner is none and after[j].row_name is none { after[j].read_own_cells() }
   }
 }
 
@@ -255,6 +263,8 @@ pub fn compare(old_text: Str, new_text: Str) -> List<Entry> {
   tables.mark_color_cells(edit after, new_tables)
   (old_charts, new_charts) = (charts.find(before, old_tables), charts.find(after, new_tables))
   found = pairing.pair(before, after, old_charts, new_charts)
+  grid.lay_out(edit before, edit after, old_charts, new_charts, found.charts)
+  chart_rows.read(edit before, edit after, old_charts, new_charts, found)
   read_as_pairs(edit before, edit after, found.pairs)
   merge(before, after, found.pairs, number_moves(found.is_moved))
 }

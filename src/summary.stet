@@ -1,11 +1,13 @@
 // Works out what heads the marked document: the changed values, the moves and some totals.
 import ./blocks
+import ./cells
 import ./pieces { Piece }
 import ./redline { Entry, Version }
 import ./tokens { Token }
 import ./values { Difference }
 
-// `place` is like "SEWING, item 3, line 12", and `excerpt` is the text around the value.
+// `place` is like "SEWING, item 3, line 12", and `excerpt` is the text around the value, or in a
+// chart its row and column.
 pub data ValueChange { difference: Difference, place: Text, excerpt: Text }
 
 pub data Move { opening_words: Text = "", from: Text = "", to: Text = "", is_edited: Bool = false }
@@ -51,8 +53,9 @@ fn counter_of(block: [Token]) -> Text? {
   if label.bytes.any(b => b.is_digit() or b.is_letter()) { label } else { none }
 }
 
-// One version's side of an entry, and the heading that it's under.
-data Side { section: Text?, block: List<Token> }
+// One version's side of an entry, and the heading that it's under. In a chart, `offsets` has the
+// printed size before each token.
+data Side { section: Text?, block: List<Token>, offsets: List<Int> = [] }
 
 fn Side.place(self, entry: Entry) -> Text {
   var parts = List<Text>()
@@ -65,13 +68,18 @@ fn Side.place(self, entry: Entry) -> Text {
 
 fn Side.enter(edit self, entry: Entry, version: Version) {
   @block = entry.tokens(version)
+  if entry.row_name is not none {
+    @offsets = [0]
+    for at, token in @block { @offsets.push(@offsets[at] + cells.printed_size(token.text)) }
+  }
+
   if entry.kind is :heading and redline.is_in(entry.role, version) {
     title = redline.opening_words(@block)
     @section = if counter_of(@block) is some(counter) { "{counter} {title}" } else { title }
   }
 }
 
-spec fn owed_for(parts: [Piece]) -> [Difference] { parts.flat_map(piece => values.owed(piece)) }
+spec fn owed_for(parts: [Piece]) -> [Difference] { parts.flat_map(piece => values.owed_at(piece)) }
 
 // What the list has to say, in order. A moved block's changes are listed once, at its new place.
 pub spec fn owed(entries: [Entry]) -> [Difference] {
@@ -113,15 +121,15 @@ fn Summary.add_changes(edit self, position: Size, entry: Entry, was: Side, now: 
   for index, piece in entry.pieces {
     spec earlier = differences_in(@changes)
     var old_at = old_start, new_at = new_start
-    differences = values.differences(piece)
+    differences = values.listed_at(piece)
     for count, difference in differences {
       invariant differences_in(@changes) == earlier + differences[..count]
 
-      is_row = entry.kind is :row
-      text = if difference is :removed(value) {
-        was.next_excerpt(value, edit old_at, is_row)
-      } else {
-        now.next_excerpt(difference.latest(), edit new_at, is_row)
+      text = match difference {
+        :column(change) => change.value.cells
+        _ if piece.cell is some(cell) => cell_title(entry, cell.heading)
+        :removed(value) => was.next_excerpt(value, edit old_at, entry)
+        :replaced(_, value) | :added(value) => now.next_excerpt(value, edit new_at, entry)
       }
 
       @changes.push(ValueChange { difference, place, excerpt: text })
@@ -133,11 +141,21 @@ fn Summary.add_changes(edit self, position: Size, entry: Entry, was: Side, now: 
   }
 }
 
-// Returns the text around the first such value from `at` on, and moves `at` past it.
-fn Side.next_excerpt(self, value: Token, edit at: Int, is_row: Bool) -> Text {
+// Like "Chest, M".
+fn cell_title(entry: Entry, heading: Str) -> Text {
+  name = entry.row_name else panic("only a chart's row has headings")
+  if name.is_empty() or heading.is_empty() { "{name}{heading}" } else { "{name}, {heading}" }
+}
+
+// Returns what shows where the first such value from `at` on is, and moves `at` past it.
+fn Side.next_excerpt(self, value: Token, edit at: Int, entry: Entry) -> Text {
   found = at + (@block[at..].find(value) else panic("a piece's values are in its block"))
   at = found + 1
-  excerpt(@block, found, is_row)
+  if entry.row_name is not none and entry.grid_row is some(row) {
+    return cell_title(entry, row.cell_at(@offsets[found]).heading)
+  }
+
+  excerpt(@block, found, is_row: entry.kind is :row)
 }
 
 fn is_edited(entry: Entry) -> Bool { entry.pieces.any(piece => piece.change() is :edited) }

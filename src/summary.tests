@@ -9,6 +9,7 @@ fn listed(before: Str, after: Str) -> List<Text> {
     :replaced(was, now) => "{was.text}>{now.text}"
     :removed(was) => "-{was.text}"
     :added(now) => "+{now.text}"
+    :column(column) => "{change.difference.title()}: {column.value.heading}: {change.excerpt}"
   })
 }
 

@@ -11,8 +11,9 @@ const min_columns_for_color = 3
 const line_ends = ascii_set("\r\n")
 const rule_signs = ascii_set("|-:+= \t")
 
-// `cells` has no bars or padding. A frame's bars make no cells.
-pub data Row { line_number: Int, cells: List<Text>, is_framed: Bool }
+// `cells` has no bars or padding. A frame's bars make no cells. `ends` has the line's printed size
+// up to each cell's end.
+pub data Row { line_number: Int, cells: List<Text>, ends: List<Int>, is_framed: Bool }
 
 // `rows` has the heading row, and then each row that has as many cells.
 pub data Table { headings: List<Heading>, rows: List<Row>, last_line: Int, is_chart: Bool }
@@ -30,7 +31,14 @@ pub fn contents(parts: [Text], is_framed: Bool) -> List<Text> {
 }
 
 fn Line.row(self, is_framed: Bool) -> Row {
-  Row { line_number: @number, cells: contents(@parts, is_framed), is_framed }
+  var ends = List<Int>()
+  for part in @parts { ends.push((ends.last() else 0) + cells.printed_size(part)) }
+  Row {
+    line_number: @number,
+    cells: contents(@parts, is_framed),
+    ends: if is_framed { ends[1..ends.size - 1] } else { ends },
+    is_framed,
+  }
 }
 
 fn Line.own_row(self) -> Row { @row(cells.is_framed(@parts)) }

@@ -167,6 +167,7 @@ type Reader {
   text: Str,
   plain_ends: Set<Int> = Set(),
   color_cells: Map<Int, Text> = Map(),
+  chart_cell: (Int, Int)? = none,  // where the cell that's being read starts and ends, in a chart
   at: Int = 0,
   color_start: Int? = none,
   first_item: Int? = none,
@@ -175,10 +176,12 @@ type Reader {
 
 fn Reader.is_in_color_list(self) -> Bool { @first_item == @at or @next_item == @at }
 
-// Whether the next word is like the unit in "| 20 | pcs |".
+// Whether the next word is like the unit in "| 20 | pcs |", or in a chart's "20 ⇥ pcs".
 fn Reader.is_at_unit_cell(self, size: Int) -> Bool {
-  earlier_cells = @text[..@at].trim_end().strip_suffix("|") else return false
-  rest = @text[@at + size..].trim_prefix(".").trim_start()
+  (start, end) = @chart_cell else (-1, @text.size)
+  before = @text[..@at].trim_end()
+  earlier_cells = before.strip_suffix("|") else if start == @at { before } else { return false }
+  rest = @text[@at + size..end].trim_prefix(".").trim_start()
   earlier_cells.trim_end().bytes.last() is some('0'..='9')
     and (rest.is_empty() or rest.starts_with("|"))
     and measurements.is_unit_in_cell(@text[@at..@at + size])
@@ -315,6 +318,7 @@ pub fn tokenize_cells(
   field: Str,
   starts_plain_cell: [Bool],
   color_cells: [ColorCell],
+  is_in_chart: Bool,
 ) -> List<List<Token>> {
   claim result.size == row.size and every at, cell in result { spelled(cell) == row[at].bytes }
   claim every cell in result { is_safely_cut(cell) and hides_no_digit(cell) }
@@ -322,7 +326,11 @@ pub fn tokenize_cells(
   whole = field + row.join("")
   var reader = Reader.past(field, whole, starts_plain_cell), found = List<List<Token>>()
   reader.color_cells = starts_of(color_cells, whole)
-  for cell in row { found.push(reader.read(cell, is_table_row: false)) }
+  for cell in row {
+    if is_in_chart { reader.chart_cell = (reader.at, reader.at + cell.size) }
+    found.push(reader.read(cell, is_table_row: false))
+  }
+
   found
 }
 

@@ -1,8 +1,13 @@
 // Finds the quantities, numbers and color codes that changed in a piece.
 import ./pieces { Piece }
+import ./slots { ColumnChange }
 import ./tokens { Token, spelled }
 
-pub type Difference = replaced(Token, Token) | removed(Token) | added(Token)
+pub type Difference =
+  | replaced(Token, Token)
+  | removed(Token)
+  | added(Token)
+  | column(Box<ColumnChange>)
 
 fn is_respelled(was: Token, now: Token) -> Bool {
   claim result == is_same_value(was, now)
@@ -74,6 +79,7 @@ pub spec fn is_true_of(found: Difference, piece: Piece) -> Bool {
     :replaced(was, now) => olds.has(was) and news.has(now) and not is_same_value(was, now)
     :removed(was) => olds.has(was)
     :added(now) => news.has(now)
+    :column(_) => false
   }
 }
 
@@ -125,23 +131,43 @@ pub fn differences(piece: Piece) -> List<Difference> {
   found
 }
 
-// The value that the marked document ends up with, or else the one that went.
-pub fn Difference.latest(self) -> Token {
-  match self {
-    :replaced(_, value) | :removed(value) | :added(value) => value
+// What the list has to say at a piece, which in a chart may not be about its own text.
+pub spec fn owed_at(piece: Piece) -> [Difference] {
+  match piece.listing {
+    :own => owed(piece)
+    :nothing => []
+    :moved(parts) => parts.flat_map(part => owed(part))
+    :column(change) => [Difference.column(change)]
   }
 }
 
-pub fn Difference.title(self) -> Text {
-  noun = match @latest().kind {
+pub fn listed_at(piece: Piece) -> List<Difference> {
+  claim result == owed_at(piece)
+
+  match piece.listing {
+    :own => differences(piece)
+    :nothing => []
+    :moved(parts) => parts.flat_map(part => differences(part))
+    :column(change) => [Difference.column(change)]
+  }
+}
+
+fn noun(value: Token) -> Str {
+  match value.kind {
     :color => "Color"
     :quantity => "Quantity"
     else => "Number"
   }
+}
 
+pub fn Difference.title(self) -> Text {
   match self {
-    :replaced(_, _) => "{noun} changed"
-    :removed(_) => "{noun} removed"
-    :added(_) => "{noun} added"
+    :replaced(_, now) => "{noun(now)} changed"
+    :removed(was) => "{noun(was)} removed"
+    :added(now) => "{noun(now)} added"
+    :column(change) => {
+      what = if change.value.is_size { "Size" } else { "Column" }
+      "{what} {if change.value.is_added { "added" } else { "removed" }}"
+    }
   }
 }

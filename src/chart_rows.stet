@@ -1,0 +1,187 @@
+// Cuts the rows of paired charts into cells, so that each is compared by its heading.
+import ./blocks { Block, have_same_words }
+import ./cells
+import ./charts { Chart, Row }
+import ./columns { Alignment }
+import ./headings { Heading }
+import ./pairing { Pairing }
+import ./slots { Slot }
+
+// The slot for each part that `cells.split` cuts the row into.
+fn slots_of(row: Row, places: [Size], width: Size) -> List<Size> {
+  inner = places.map(place => slots.of_place(place))
+  if not row.line.is_framed { return inner }
+  (first, last): (List<Size>, List<Size>) = ([0], [slots.of_place(width)])
+  first + inner + last
+}
+
+fn spread(block: Block, row: Row, places: [Size], width: Size) -> List<Text> {
+  claim blocks.is_spelled_by(block, result)
+
+  line = block.divided_line else panic("a chart's row is one line")
+  cells.spread(line, slots_of(row, places, width), slots.of_place(width) + 1)
+}
+
+// The columns that the row's label is written in, starting with the first that has any text.
+fn label_columns(block: Block, row: Row) -> List<Size> {
+  size = cells.printed_size(block.label())
+  first = row.line.ends.partition_point(end => end == 0)
+  List.filled_by(
+    row.line.ends.partition_point(end => end < size) + 1 - first,
+    at => Size(first + at),
+  )
+}
+
+// A label is compared apart from the cells, and before them. So it's only one in a column that
+// names the row and stays in its place, with none of the other version's text before it.
+fn settle_label(edit block: Block, row: Row, titles: [Heading], is_steady: fn(Size) -> Bool) {
+  claim blocks.has_words_of(block, old block)
+
+  if block.label_tokens().is_empty() { return }
+  if not label_columns(block, row).all(at => titles[at].kind is :name and is_steady(at)) {
+    block = block.unlabeled()
+  }
+}
+
+// One version of a row.
+data Side { row: read Row, headings: [Heading], places: [Size] }
+
+fn Side.is_steady(self, column: Size, other: Side) -> Bool {
+  place = @places[column]
+  earlier = other.places.partition_point(at => at < place)
+  other.places.get(earlier) == place
+    and not other.row.line.is_framed
+    and (earlier == 0 or other.row.line.ends[earlier - 1] == 0)
+}
+
+fn read_pair(edit before: Block, edit after: Block, was: Side, now: Side, plan: [Slot]) {
+  claim blocks.has_words_of(before, old before) and blocks.has_words_of(after, old after)
+
+  blocks.agree_on_labels(edit before, edit after)
+  settle_label(edit before, was.row, was.headings, column => was.is_steady(column, now))
+  settle_label(edit after, now.row, now.headings, column => now.is_steady(column, was))
+
+  width = Size(plan.size - 2)
+  var olds = spread(before, was.row, was.places, width)
+  var news = spread(after, now.row, now.places, width)
+  cells.pad_alike(edit olds, edit news)
+  before.cut_by_headings(olds, was.row.name, plan)
+  after.cut_by_headings(news, now.row.name, plan)
+}
+
+// For a row that was added or deleted.
+fn read_alone(edit block: Block, row: Row, titles: [Heading]) {
+  claim blocks.has_words_of(block, old block)
+
+  settle_label(edit block, row, titles, _ => true)
+  places = List.filled_by(titles.size, at => Size(at))
+  block.cut_by_headings(spread(block, row, places, Size(titles.size)), row.name, [])
+}
+
+fn read_unpaired(edit version: List<Block>, chart: Chart, partners: [Size?]) {
+  claim have_same_words(version, old version)
+
+  for row in chart.rows {
+    if partners[row.block] is none { read_alone(edit version[row.block], row, chart.headings) }
+  }
+}
+
+// An old row's chart, and its position in that.
+data Origin { chart: Size, row: Size }
+
+// By their blocks, the rows of the old charts that have partners.
+fn origins_of(olds: [Chart], found: Pairing) -> Map<Size, Origin> {
+  var origins = Map<Size, Origin>()
+  for chart, partner in found.charts.of_old {
+    if partner is none { continue }
+    for row, each in olds[chart].rows { origins[each.block] = Origin { chart, row } }
+  }
+
+  origins
+}
+
+// Two rows to compare. The alignment is of their own charts' columns.
+data Match { origin: Origin, row: Size, alignment: Frozen<Alignment>, plan: Frozen<List<Slot>> }
+
+// Returns a match for each of a new chart's rows whose partner is in a paired chart.
+fn matches_in(
+  now: Chart,
+  olds: [Chart],
+  partner: Size,
+  origins: Map<Size, Origin>,
+  old_blocks: [Size?],
+) -> List<Match> {
+  was = olds[partner]
+  alignment = Frozen.of(columns.align(was.headings, now.headings))
+  plan = Frozen.of(slots.of_row(was.headings, now.headings, alignment))
+  var found = List<Match>(), kept = List<(Row, Row)>()
+  for row in 1..now.rows.size {
+    origin = origins.get(old_blocks[now.rows[row].block] else continue) else continue
+    if origin.chart == partner {
+      kept.push((was.rows[origin.row], now.rows[row]))
+      found.push(Match { origin, row, alignment, plan })
+    } else {
+      titles = olds[origin.chart].headings
+      own = columns.align(titles, now.headings)
+      own_plan = slots.of_moved_row(titles, now.headings, own, alignment.new_places)
+      found.push(Match { origin, row, alignment: Frozen.of(own), plan: Frozen.of(own_plan) })
+    }
+  }
+
+  top = slots.of_heading_row(was.headings, now.headings, alignment, kept)
+  found.push(Match {
+    origin: Origin { chart: partner, row: 0 },
+    row: 0,
+    alignment,
+    plan: Frozen.of(top),
+  })
+
+  found
+}
+
+fn read_matches(
+  edit before: List<Block>,
+  edit after: List<Block>,
+  olds: [Chart],
+  chart: Chart,
+  matches: [Match],
+) {
+  claim have_same_words(before, old before) and have_same_words(after, old after)
+
+  for found in matches {
+    source = olds[found.origin.chart]
+    was = Side {
+      row: source.rows[found.origin.row],
+      headings: source.headings,
+      places: found.alignment.old_places,
+    }
+
+    now = Side {
+      row: chart.rows[found.row],
+      headings: chart.headings,
+      places: found.alignment.new_places,
+    }
+
+    read_pair(edit before[was.row.block], edit after[now.row.block], was, now, found.plan)
+  }
+}
+
+// A row whose partner isn't a row of a paired chart is left to be compared like any other.
+pub fn read(
+  edit before: List<Block>,
+  edit after: List<Block>,
+  olds: [Chart],
+  news: [Chart],
+  found: Pairing,
+) {
+  claim have_same_words(before, old before) and have_same_words(after, old after)
+
+  origins = origins_of(olds, found)
+  for at, chart in news {
+    partner = found.charts.of_new[at] else continue
+    matches = matches_in(chart, olds, partner, origins, found.pairs.of_new)
+    read_matches(edit before, edit after, olds, chart, matches)
+    read_unpaired(edit before, olds[partner], found.pairs.of_old)
+    read_unpaired(edit after, chart, found.pairs.of_new)
+  }
+}
