@@ -1,5 +1,7 @@
 // Writes the marked document as a web page, which can also show either version by itself. The
 // classes that style.html hides for each view are what make that work.
+part chart_page
+
 import markup
 import ./pieces { Piece }
 import ./redline { Entry }
@@ -22,9 +24,8 @@ fn highlighted(stretch: [Token], has_changed_value: Bool) -> Html {
   html
 }
 
-fn edit_html(piece: Piece, flags: [Int]) -> Html {
+fn edit_html(piece: Piece, is_flagged: Bool) -> Html {
   var html: Html = ""
-  is_flagged = not flags.is_empty()
   if not piece.before.is_empty() {
     html.add("<del>{highlighted(piece.before, is_flagged)}</del>")
   }
@@ -33,6 +34,11 @@ fn edit_html(piece: Piece, flags: [Int]) -> Html {
     html.add("<ins>{highlighted(piece.after, is_flagged)}</ins>")
   }
 
+  html
+}
+
+fn flags_html(flags: [Int]) -> Html {
+  var html: Html = ""
   for number in flags {
     html.add("<a class='note flag' id='flag-{number}' href='#change-{number}'>{number}</a>")
   }
@@ -51,11 +57,26 @@ fn marked_html(position: Size, parts: [Piece], overview: Summary) -> Html {
     match piece.change() {
       :kept => html.add("{tokens.join(piece.after)}")
       :renumbered => html.add(renumbering_html(tokens.join(piece.before), tokens.join(piece.after)))
-      :edited => html.add(edit_html(piece, overview.flags_at(position, at)))
+      :edited => {
+        flags = overview.flags_at(position, at)
+        html.add("{edit_html(piece, not flags.is_empty())}{flags_html(flags)}")
+      }
     }
   }
 
   html
+}
+
+fn move_note(entry: Entry) -> Html {
+  match entry.role {
+    :moved_away(number) => {
+      opening = redline.opening_words(entry.tokens(:after))
+      "<a class='note move' id='from-{number}' href='#to-{number}'>Move {number} from here: {opening}</a>"
+    }
+    :moved_here(number) =>
+      "<a class='note move' id='to-{number}' href='#from-{number}'>Move {number} to here: </a>"
+    :stayed | :deleted | :inserted => ""
+  }
 }
 
 fn entry_html(position: Size, entry: Entry, overview: Summary) -> Html {
@@ -64,19 +85,10 @@ fn entry_html(position: Size, entry: Entry, overview: Summary) -> Html {
     html.add("<span class='indent'>{" ".repeat(entry.list_indent())}</span>")
   }
 
-  if entry.role is :moved_away(number) {
-    opening = redline.opening_words(entry.tokens(:after))
-    html.add(
-      "<a class='note move' id='from-{number}' href='#to-{number}'>Move {number} from here: {opening}</a>"
-    )
+  html.add(move_note(entry))
+  if entry.role is :moved_away(_) {
     html.add("<span class='old-only'>{tokens.join(entry.tokens(:before))}</span>")
   } else {
-    if entry.role is :moved_here(number) {
-      html.add(
-        "<a class='note move' id='to-{number}' href='#from-{number}'>Move {number} to here: </a>"
-      )
-    }
-
     html.add(marked_html(position, entry.pieces, overview))
   }
 
@@ -132,9 +144,7 @@ fn moves_html(overview: Summary) -> Html {
 
 pub fn write(entries: [Entry], old_name: Str, new_name: Str) -> Text {
   overview = summary.summarize(entries)
-  var body = List<Html>()
-  for at, entry in entries { body.push(entry_html(at, entry, overview)) }
-
+  body = body_html(entries, 0, overview)
   renumbered: Html = if overview.renumbered > 0 {
     "<br>Renumbered: {overview.renumbered}."
   } else {

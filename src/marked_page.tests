@@ -1,5 +1,6 @@
 import unicode
 import ./marked_text
+import ./page_views
 import ./samples { Part }
 
 fn page_of(before: Str, after: Str) -> Text { write(redline.compare(before, after), "v1", "v2") }
@@ -122,4 +123,86 @@ test "both headers count the notes of old labels, if there are any" (
     expect header.contains("\nRenumbered: {count}.\nKey: ")
     expect page_header.contains("<br>Renumbered: {count}.<")
   }
+}
+
+// The text of each cell in the page's charts, with - and + before what was deleted and inserted.
+fn drawn(before: Str, after: Str) -> List<Text> {
+  page = page_of(before, after)
+  expect page_views.yields(page, :before, before) and page_views.yields(page, :after, after)
+  rows = (page.cut_text("<main>").1 else panic("no main")).split_text("<tr")[1..]
+  rows.map(row => {
+    var text = ""
+    for part in row.cut_text("</tr>").0
+        .replace("<span class='bar'>|", "<span>")
+        .split_text("<")[1..] {
+      (tag, content) = part.cut('>')
+      if tag is "/td" | "/th" { text = "{text.trim_end()};" }
+      if tag == "del" { text.push('-') }
+      if tag == "ins" { text.push('+') }
+      if tag.contains("flag") { text = "{text.trim_end()}!" }
+      text.add(content else "")
+    }
+
+    text.replace("; ", ";").trim()
+  })
+}
+
+test "a chart is drawn with each cell under its heading" {
+  expect drawn(
+    "Size\t28\t30\t32\nWaist\t71\t76\t81\nKnee\t\t41\t42\nInseam\t\t80\t82",
+    "Size\t30\t32\t34\nWaist\t77\t81\t86\nInseam\t\t82\t\nHem\t\t9\t10",
+  )
+    == [
+      "Size;-28!1;30;32;+34!2;",
+      "Waist;-71;-76+77!3;81;+86;",
+      "-Knee;;-41!4;-42!5;;",
+      "Inseam;;-80!6;82;;",
+      "+Hem;;;+9!7;+10!8;",
+    ]
+}
+
+test "a line that isn't under the headings spans the chart, and doesn't end it" {
+  before = "| POM | S | M |\n| Note |\n| Chest | 1 | 2 |\n\nWash it."
+  after = "| POM | S | M |\n| Note |\n| Chest | 1 | 2 |\n| Hem | | 3 |"
+  expect drawn(before, after)
+    == ["POM;S;M;", "| Note |;", "Chest;1;2;", "-Wash it.;", "+| Hem |;+|;+3 |!1;"]
+  page = page_of(before, after)
+  expect page.count("<table class='chart'>") == 1 and page.count("colspan='3'") == 2
+}
+
+test "a chart with no partner is drawn too" {
+  chart = "POM\tS\tM\tUnit\n1. Chest\t\t54\tcm"
+  expect drawn("", chart) == ["+POM;+S;+M;+Unit;", "+1. Chest;;+54!1;+cm;"]
+  expect drawn("POM  S  M  Unit\n2. Chest  53  cm", chart)
+    == ["POM;S;M;Unit;", "2. 1. (was 2.) Chest;;-53 cm+54;+cm!1;"]
+}
+
+test "a row that moved is drawn under the headings at both of its places" {
+  expect drawn("POM\tS\tM\nA\t1\t2\nB\t3\t4\nC\t5\t6", "POM\tM\tL\nB\t4\t\nC\t6\t\nA\t7\t8") == [
+    "POM;-S!1;M;+L!2;",
+    "Move 1 from here: A 7 8A;1;2;;",
+    "B;-3;4;;",
+    "C;-5;6;;",
+    "Move 1 to here: A;-1;-2+7!3;+8;",
+  ]
+}
+
+test "a moved cell that was emptied is flagged at its new place" {
+  expect drawn("POM\tTol\tS\tM\nA\t1\t2\t3", "POM\tS\tM\tTol\nA\t2\t3\t")
+    == ["POM;-Tol;S;M;+Tol;", "A;-1;2;3;!1;"]
+}
+
+test "a version's view doesn't cut a word like |52|54| into cells" {
+  chart = "|POM|S|M|\n| Chest | 52 | 54 |"
+  expect page_of(chart, chart).count(" tight'>") == 1
+}
+
+test "the page's list has a chart's columns" {
+  page = page_of("POM\tS\tM\nChest\t1\t2", "POM\tM\tL\tGrade\nChest\t2\t3\t")
+  expect page.contains(
+    "<td>Size removed</td><td><del>S</del></td><td></td>\n<td>line 1<br><small>Chest = 1<"
+  )
+  expect page.contains(
+    "<td>Column added</td><td></td><td><mark>Grade</mark></td>\n<td>line 1<br><small>blank<"
+  )
 }

@@ -20,7 +20,12 @@
   main > .heading { font-size: 1.1em; font-weight: 700; margin-top: 1.4em; }
   main > .item, main > .row { margin: .25em 0; }
   main > .row { font-family: ui-monospace, monospace; }
-  main > .moved_away, main > .moved_here { border-left: 3px solid #1a4fa0; padding-left: .6em; }
+  main .moved_away, main .moved_here { border-left: 3px solid #1a4fa0; padding-left: .6em; }
+  .chart { width: auto; margin: .7em 0; }
+  .chart th, .chart td { border: 1px solid #ddd; }
+  .chart .wide { border: 0; padding: 0 .6em; }
+  .chart .move { display: block; }
+  #marked:checked ~ main .bar { display: none; }
   .indent { white-space: pre; }
   label { margin-right: 1.2em; }
 
@@ -29,6 +34,8 @@
   #old:checked ~ main :is(ins, .note, .new-only, .inserted, .moved_here) { display: none; }
   #new:checked ~ main :is(del, .note, .old-only, .deleted, .moved_away) { display: none; }
   #marked:not(:checked) ~ main :is(del, ins) { color: inherit; text-decoration: none; margin: 0; }
-  #marked:not(:checked) ~ main > div { border: 0; padding: 0; }
+  #marked:not(:checked) ~ main :is(div, tr) { border: 0; padding: 0; }
+  /* Cells would split a word such as |52|54|, so a version's view has that row as a line. */
+  #marked:not(:checked) ~ main .tight > * { display: inline; border: 0; padding: 0; }
   @media print { input, label { display: none; } }
 </style>
