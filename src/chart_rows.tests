@@ -1,5 +1,9 @@
+import ./marked_page
 import ./marked_text
+import ./page_views
+import ./recovery
 import ./redline
+import ./summary
 
 fn document(before: Str, after: Str) -> Text {
   marked_text.write(redline.compare(before, after), "old.txt", "new.txt")
@@ -234,4 +238,232 @@ test "a cell under Color is a color in any table" {
     Tape [del: Navy][ins: Olive] [del: 2][ins: 3][!3]
 
     """
+}
+
+fn marked(before: Str, after: Str) -> Text {
+  document(before, after).cut_text("{marked_text.divider}\n").1?.trim() else panic("no divider")
+}
+
+// Each entry of the list, without its number or its line's.
+fn listed(before: Str, after: Str) -> List<Text> {
+  summary.summarize(redline.compare(before, after)).changes.map(change => {
+    what = match change.difference {
+      :replaced(was, now) => "{was.text}>{now.text}"
+      :removed(was) => "-{was.text}"
+      :added(now) => "+{now.text}"
+      :column(column) => "{change.difference.title()}: {column.value.heading}"
+    }
+
+    "{what} @ {change.excerpt}"
+  })
+}
+
+fn expect_both_versions_back(before: Str, after: Str) {
+  text = document(before, after)
+  expect recovery.yields(text, :before, before) and recovery.yields(text, :after, after)
+  page = marked_page.write(redline.compare(before, after), "v1", "v2")
+  expect page_views.yields(page, :before, before) and page_views.yields(page, :after, after)
+}
+
+test "a cell's end ends a value, and a unit in a cell of its own is still listed" {
+  text = "POM\tS\tM\tUnit\nTape\t12\t@\t#"
+  expect listed(
+    text.replace("@", "050").replace("#", "m"),
+    text.replace("@", "060").replace("#", "yd"),
+  ) == ["050>060 @ Tape, M", "m>yd @ Tape, Unit"]
+}
+
+test "a column that's added at the end leaves no mark on the cell before it" {
+  expect marked("|S|M|\n|1|2|", "|S|M|L|\n|1|2|3|") == "|S|M|[ins: L|][!1]\n|1|2|[ins: 3|]"
+  expect marked("| S | M |\n|| 2 |", "| S | M | L |\n|| 2 | 3 |")
+    == "| S | M | [ins: L |][!1]\n|| 2 | [ins: 3 |]"
+}
+
+test "a moved cell that was emptied is flagged at its new place" {
+  expect marked("POM\tTol\tS\tM\tL\nA\t1\t2\t3\t4", "POM\tS\tM\tTol\tL\nA\t2\t3\t\t4")
+    == "POM [del: Tol] S M [ins: Tol] L\nA [del: 1] 2 3 [!1] 4"
+}
+
+test "a renamed column's values are compared, and so is its heading's unit" {
+  expect listed("Tol (cm)\tPOM\tS\tM\n1\tA\t2\t3", "± mm\tPOM\tS\tM\n10\tA\t2\t3")
+    == ["cm>mm @ POM, ± mm", "1>10 @ A, ± mm"]
+}
+
+test "a tab at the end of each line changes nothing" {
+  expect document("S\tM\n1\t2", "S\tM\t\n1\t2\t") == document("S\tM\n1\t2", "S\tM\n1\t2")
+}
+
+test "a row can be renumbered, but a number under a size or a tolerance is no label" {
+  text = "No.\tPOM\tS\tM\n@\tChest\t1\t2"
+  expect marked(text.replace("@", "1."), text.replace("@", "2.")).ends_with("2. [was 1.] Chest 1 2")
+
+  other = each("Tol\tPOM\tS\tM\n@\tChest\t1\t2", "S\tM\n@\t4")
+  expect listed(other.replace("@", "(1)"), other.replace("@", "(2)"))[0].starts_with("1>2 @ ")
+}
+
+test "a label isn't listed when a column comes before it" {
+  expect listed("POM\tS\tM\n1. Chest\t1\t2", "Code\tPOM\tS\tM\nA\t1. Chest\t1\t2")
+    == ["Column added: Code @ A 1. Chest = A"]
+}
+
+test "a row with more or fewer cells has its values listed once, by its words" {
+  expect listed("POM\tS\tM\nA\t1\t2\nHem\t4", "POM\tS\tM\tL\nA\t1\t2\t3\nHem\t4\t\t5")
+    == ["Size added: L @ A = 3", "+5 @ Hem 4 5"]
+}
+
+test "a row that goes to another chart is compared by the headings of both" {
+  (shirt, pants) = ("SHIRT\n\nPOM\tS\tM\nChest\t1\t2\n", "\nPANTS\n\nPOM\tM\tL\nWaist\t3\t4\n")
+  (before, after) = ("{shirt}Hem width\t5\t6\n{pants}", "{shirt}{pants}Hem width\t6\t7\n")
+  expect listed(before, after) == ["-5 @ Hem width, S", "+7 @ Hem width, L"]
+  expect_both_versions_back(before, after)
+}
+
+test "a value that goes to the next row hasn't just been rewrapped, even if a size is added" {
+  expect listed("S\tM\n1\t2\n3\t4", "S\tM\tL\n1\t2\t3\n4\t\t")
+    == ["Size added: L @ 3", "3>4 @ S", "-4 @ M"]
+}
+
+table Style   | opening: Str | divider: Str | closing: Str {
+  tabs        | ""           | "\t"         | ""
+  bars        | "| "         | " | "        | " |"
+  tight_bars  | "|"          | "|"          | "|"
+  padded_bars | "|\t"        | "\t| "       | "\t|"
+  inner_bars  | ""           | " | "        | ""
+}
+
+fn Style.row(self, row: [Str]) -> Text { "{@opening}{row.join(@divider)}{@closing}\n" }
+
+// The two spellings are the old version's and the new one's.
+table Column | was: Str | now: Str | is_size: Bool {
+  tolerance  | "Tol"    | "TOL"    | false
+  small      | "S"      | "**S**"  | true
+  medium     | "M"      | "M"      | true
+  large      | "L"      | "l"      | true
+  largest    | "XXL"    | "2XL"    | true
+  toddler    | "2T"     | "2T"     | true
+  waist      | "28"     | "28"     | true
+}
+
+table Value | text: Str {
+  blank     | ""
+  twelve    | "12"
+  fifty     | "050"
+  decimal   | "52.5"
+  spaced    | "1 200"
+  length    | "52 cm"
+}
+
+const points: [Str; 4] = ["Chest", "Body length", "Sleeve", "Hem"]
+
+// The columns and the rows are sorted by their ranks, and left out if they have none.
+data Draft { style: Style, column_ranks: [u8?; 7], row_ranks: [u8; 4], values: [[Value; 7]; 4] }
+
+// There are always two sizes.
+fn Draft.columns(self) -> List<Column> {
+  present =
+    Column.all.filter(each => each is :medium | :largest or @column_ranks[Int(each)] is not none)
+  present.sorted_by(each => @column_ranks[Int(each)] else 128)
+}
+
+fn Draft.rows(self, count: Int) -> List<Int> {
+  List.filled_by(count, at => at).sorted_by(at => @row_ranks[at])
+}
+
+fn Draft.cell(self, row: Int, column: Column) -> Str { @values[row][Int(column)].text }
+
+fn Draft.write(self, row_count: Int, is_new: Bool) -> Text {
+  start: List<Str> = ["POM"]
+  var text = @style.row(start + @columns().map(each => if is_new { each.now } else { each.was }))
+  for row in @rows(row_count) {
+    name: List<Str> = [points[row]]
+    text.add(@style.row(name + @columns().map(column => @cell(row, column))))
+  }
+
+  // However else they differ, the two charts have enough words in common to be paired.
+  text + "| {"Measure garment flat. ".repeat(30)}|"
+}
+
+fn column_entry(draft: Draft, column: Column, rows: [Int], verb: Str, heading: Str) -> Text {
+  filled = rows.filter(row => draft.cell(row, column) != "")
+  list = filled.map(row => "{points[row]} = {draft.cell(row, column)}").join("; ")
+  noun = if column.is_size { "Size" } else { "Column" }
+  "{noun} {verb}: {heading} @ {if filled.is_empty() { "blank" } else { list[..] }}"
+}
+
+// The list, as the rules give it, in any order.
+fn model(was: Draft, old_count: Int, now: Draft, new_count: Int) -> List<Text> {
+  var entries = List<Text>()
+  kept_rows = now.rows(new_count).filter(row => row < old_count)
+  for column in Column.all {
+    (is_old, is_new) = (was.columns().has(column), now.columns().has(column))
+    if is_old and not is_new {
+      entries.push(column_entry(was, column, kept_rows, "removed", column.was))
+    }
+
+    if is_new and not is_old {
+      entries.push(column_entry(now, column, kept_rows, "added", column.now))
+    }
+
+    for row in 0..max(old_count, new_count) {
+      if kept_rows.has(row) and is_old != is_new { continue }
+      from = if is_old and row < old_count { was.cell(row, column) } else { "" }
+      to = if is_new and row < new_count { now.cell(row, column) } else { "" }
+      if from == to { continue }
+      what = if from == "" { "+{to}" } else if to == "" { "-{from}" } else { "{from}>{to}" }
+      entries.push(
+        "{what} @ {points[row]}, {if row < new_count { column.now } else { column.was }}"
+      )
+    }
+  }
+
+  entries
+}
+
+type RowCount = Int where 1 <= it <= 4
+
+test "the list has each value that changed for its row and column, once, and no other" (
+  was: Draft,
+  old_count: RowCount,
+  now: Draft,
+  new_count: RowCount,
+) {
+  (before, after) = (was.write(old_count, is_new: false), now.write(new_count, is_new: true))
+  expect listed(before, after).sorted() == model(was, old_count, now, new_count).sorted()
+  expect_both_versions_back(before, after)
+}
+
+table Oddity | text: Str {
+  blank      | ""
+  size       | "XL"
+  color      | "Color"
+  tolerance  | "Tol"
+  number     | "52"
+  unit       | "cm"
+  label      | "1."
+  tight      | "2.Sew"
+  dash       | "-"
+  code       | "ECRU"
+  bar        | "|"
+  tag        | "<td>[!1]"
+}
+
+data Sheet { style: Style, top: [Oddity; 2], rows: List<(Style?, [Oddity; 4])> }
+
+fn Sheet.write(self) -> Text {
+  var text = @style.row([@top[0].text, "S", @top[1].text, "M"])
+  for (style, row) in @rows {
+    text.add((style else @style).row(row.map(cell => cell.text)))
+  }
+
+  text
+}
+
+test "whatever a chart's cells hold, both versions come back, as text or as a page" (
+  was: Sheet,
+  now: Sheet,
+) {
+  (before, after) = (was.write(), now.write())
+  expect_both_versions_back(before, after)
+  expect_both_versions_back(before, Sheet { ..now, rows: was.rows }.write())
+  expect listed(before, before).is_empty()
 }
