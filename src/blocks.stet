@@ -24,7 +24,7 @@ data Setting {
   starts_plain_cell: List<Bool>,
   color_field: Text = "",
   color_places: List<Size> = [],
-  grid_row: GridRow? = none,
+  grid_row: Frozen<GridRow>? = none,
 }
 
 // If the block has a label, that's its first token, along with any space after it.
@@ -136,12 +136,12 @@ pub fn Block.set_color_places(edit self, places: [Size]) {
   if @divided_line is not none { @setting.color_places = places }
 }
 
-pub fn Block.grid_row(self) -> GridRow? { @setting.grid_row }
+pub fn Block.grid_row(self) -> Frozen<GridRow>? { @setting.grid_row }
 
 pub fn Block.set_grid_row(edit self, take row: GridRow) {
   claim @tokens == old @tokens
 
-  @setting.grid_row = row
+  @setting.grid_row = Frozen.of(row)
 }
 
 // From the last one back.

@@ -2,6 +2,8 @@
 import unicode
 
 const digits = ascii_set("0123456789")
+const dividers = ascii_set("|\t")
+const size_endings = ascii_set("SMLTYsmlty")
 const tolerance_starts: List<Text> = ["TOL", "±", "+/-"]
 
 // A tolerance after the first size is one of the `other` columns.
@@ -32,6 +34,16 @@ fn size_key(name: Str, may_be_number: Bool) -> Text? {
   suffix = name.trim_start_chars(digits)
   is_size = suffix is "XS" | "XL" | "T" | "M" | "Y" or (may_be_number and suffix.is_empty())
   if is_size and suffix.size < name.size { name } else { none }
+}
+
+// A quick look at a row's line, which spares most rows from being cut into cells for `has_sizes`.
+pub fn may_have_sizes(line: Str) -> Bool {
+  filled = line.split_in(dividers).filter(cell => not unicode.trim(cell).is_empty())
+  endings = filled.count(cell => {
+    cell.bytes.last_where(b => b.is_letter() or b.is_digit()) is some(b) and size_endings.has(b)
+  })
+
+  endings >= 2 or (filled.first() is some(first) and allows_numbers(unicode.words(first).join(" ")))
 }
 
 // Whether the row has two or more sizes. A row like "Tape | 6m | 8m" has lengths.

@@ -37,7 +37,7 @@ pub data Entry {
   line_number: Int,
   indent: Size,
   row_name: Text?,
-  grid_row: GridRow?,
+  grid_row: Frozen<GridRow>?,
   pieces: List<Piece>,
 }
 

@@ -18,72 +18,80 @@ pub data Row { line_number: Int, cells: List<Text>, ends: List<Int>, is_framed: 
 // `rows` has the heading row, and then each row that has as many cells.
 pub data Table { headings: List<Heading>, rows: List<Row>, last_line: Int, is_chart: Bool }
 
-// `parts` is the line as `cells.split` cuts it.
-data Line { number: Int, parts: List<Text> }
+data Line { number: Int, text: Str }
 
-fn is_rule(line: Str) -> Bool {
-  line.has('|') and line.has('-') and line.trim_chars(rule_signs).is_empty()
+fn Line.is_rule(self) -> Bool {
+  @text.has('|') and @text.has('-') and @text.trim_chars(rule_signs).is_empty()
 }
 
+// `parts` is a line as `cells.split` cuts it.
 pub fn contents(parts: [Text], is_framed: Bool) -> List<Text> {
   inner = if is_framed { parts[1..parts.size - 1] } else { parts }
   inner.map(cell => "{cells.content(cell)}")
 }
 
-fn Line.row(self, is_framed: Bool) -> Row {
+fn Line.cells(self) -> List<Text> {
+  parts = cells.split(@text)
+  contents(parts, cells.is_framed(parts))
+}
+
+// `unframed_size` is the number of headings, if they have bars only between them. Below
+// "POM | S | M", the row " | 52 | " has blank cells, and not a frame.
+fn Line.row(self, unframed_size: Int?) -> Row {
+  parts = cells.split(@text)
+  is_framed = cells.is_framed(parts) and unframed_size != parts.size
   var ends = List<Int>()
-  for part in @parts { ends.push((ends.last() else 0) + cells.printed_size(part)) }
+  for part in parts { ends.push((ends.last() else 0) + cells.printed_size(part)) }
   Row {
     line_number: @number,
-    cells: contents(@parts, is_framed),
+    cells: contents(parts, is_framed),
     ends: if is_framed { ends[1..ends.size - 1] } else { ends },
     is_framed,
   }
 }
 
-fn Line.own_row(self) -> Row { @row(cells.is_framed(@parts)) }
+// Returns none if the headings have no say in how the table is read.
+fn read_table(lines: [Line], last_line: Int, is_chart: Bool) -> Table? {
+  top = (try lines.first()).row(unframed_size: none)
+  titles = headings.read(top.cells)
+  if not is_chart and not titles.any(heading => heading.is_color()) { return none }
 
-fn Table.new(lines: [Line], last_line: Int, is_chart: Bool) -> Table {
-  top = lines[0].own_row()
-  has_inner_bars = not top.is_framed and lines[0].parts[0].has('|')
-  rows = lines.map(line => {
-    // Below "POM | S | M", the row " | 52 | " has blank cells, and not a frame.
-    if has_inner_bars and line.parts.size == top.cells.size {
-      line.row(false)
-    } else {
-      line.own_row()
-    }
-  })
-
+  has_inner_bars = not top.is_framed and lines[0].text.has('|')
+  rows = lines.map(line => line.row(if has_inner_bars { titles.size } else { none }))
   Table {
-    headings: headings.read(top.cells),
-    rows: rows.filter(row => row.cells.size == top.cells.size),
+    rows: rows.filter(row => row.cells.size == titles.size),
+    headings: titles,
     last_line,
     is_chart,
   }
 }
 
 // The lines above a chart's heading row are a table of their own.
-fn tables_in(run: [(Int, Str)]) -> List<Table> {
-  lines = run.filter_map(((number, text)) => {
-    if text.is_blank() or is_rule(text) { none } else { Line { number, parts: cells.split(text) } }
-  })
-
+fn tables_in(run: [Line]) -> List<Table> {
+  lines = run.filter(line => not line.text.is_blank() and not line.is_rule())
   if lines.size < 2 { return [] }
-  last_line = run[run.size - 1].0
-  start = lines[..lines.size - 1].find_where(line => headings.has_sizes(line.own_row().cells))
-    else return [Table(lines, last_line, is_chart: false)]
-  chart = Table(lines[start..], last_line, is_chart: true)
-  if start == 0 { return [chart] }
-  [Table(lines[..start], lines[start].number - 1, is_chart: false), chart]
+
+  last_line = run[run.size - 1].number
+  start = lines[..lines.size - 1].find_where(line => {
+    headings.may_have_sizes(line.text) and headings.has_sizes(line.cells())
+  }) else lines.size
+
+  above_end = if lines.get(start) is some(top) { top.number - 1 } else { last_line }
+  [
+    read_table(lines[..start], above_end, is_chart: false),
+    read_table(lines[start..], last_line, is_chart: true),
+  ].filter_map(found => found)
 }
 
+// Returns the charts, and the other tables that have a column of colors.
 pub fn read(text: Str) -> List<Table> {
   unix_text = text.trim_prefix("\u{feff}").replace("\r\n", "\n")
-  var lines = List<(Int, Str)>()
-  for line in unix_text.split_in(line_ends) { lines.push((lines.size + 1, line)) }
+  var lines = List<Line>()
+  for line in unix_text.split_in(line_ends) {
+    lines.push(Line { number: lines.size + 1, text: line })
+  }
 
-  runs = lines.split_where(((_, line)) => not line.has('|') and not line.has('\t'))
+  runs = lines.split_where(line => not line.text.has('|') and not line.text.has('\t'))
   runs.flat_map(run => tables_in(run))
 }
 

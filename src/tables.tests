@@ -27,3 +27,8 @@ test "a rule, or a row with more or fewer cells, isn't under the headings" {
 test "a row's blank first and last cells aren't taken for a frame" {
   expect read("POM | S | M\n | 52 | ")[0].rows[1].cells == ["", "52", ""]
 }
+
+test "a heading row is found however its cells are dressed" {
+  top = each("Point  of measure|28|30", "|\u{a0}**Size** |28|30|", "\t**s** \t__2T__\u{a0}")
+  expect charts("{top}\nChest|1|2") == [[1, 2]]
+}
