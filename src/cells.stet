@@ -328,6 +328,7 @@ fn needs_padding(row: [Text], other: [Text]) -> Bool {
 fn pad(edit row: List<Text>) {
   claim wording.of(joined(row)) == wording.of(joined(old row))
 
+  proof row_is_text(row)
   size = row.size
   while row.pop() is some(last) {
     invariant joined(row) == joined(old row)

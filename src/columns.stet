@@ -6,10 +6,25 @@ import ./pairs { Pairs }
 // Each column has a place, from 0 up to `width`. Partners share one, unless they have moved.
 pub data Alignment { pairs: Pairs, old_places: List<Size>, new_places: List<Size>, width: Size }
 
+// From the first size on, a column is never compared with one that has another heading.
+spec fn are_alike(found: Pairs, olds: [Heading], news: [Heading]) -> Bool {
+  found.of_old.size == olds.size
+    and found.of_new.size == news.size
+    and every i, partner in found.of_old {
+      if partner is some(j) {
+        olds[i].key == news[j].key or (olds[i].is_before_sizes() and news[j].is_before_sizes())
+      }
+    }
+}
+
 fn match_headings(olds: [Heading], news: [Heading]) -> Pairs {
+  claim are_alike(result, olds, news)
+
   var found = pairs.by_key(olds.map(heading => heading.key), news.map(heading => heading.key))
   renamed = leftovers(news, found.of_new)
   for at, i in leftovers(olds, found.of_old) {
+    invariant are_alike(found, olds, news)
+
     if renamed.get(at) is some(j) { found.offer(i, j) }
   }
 
@@ -18,6 +33,8 @@ fn match_headings(olds: [Heading], news: [Heading]) -> Pairs {
 
 // The columns before the first size that have no partner.
 fn leftovers(version: [Heading], partners: [Size?]) -> List<Size> {
+  claim every at in result { at < version.size and version[at].is_before_sizes() }
+
   var found = List<Size>()
   for at, heading in version {
     if heading.is_before_sizes() and partners[at] is none { found.push(at) }
@@ -50,6 +67,8 @@ fn Alignment.place_apart(edit self, old_end: Size, new_end: Size) {
 }
 
 pub fn align(olds: [Heading], news: [Heading]) -> Alignment {
+  claim are_alike(result.pairs, olds, news)
+
   var found = Alignment {
     pairs: match_headings(olds, news),
     old_places: [],

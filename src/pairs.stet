@@ -22,11 +22,33 @@ pub fn Pairs.offer(edit self, before: Size, after: Size) {
   @of_new[after] = before
 }
 
+spec fn have_their_keys(positions: Map<Text, List<Size>>, keys: [Text]) -> Bool {
+  every key, found in positions {
+    every at in found { at < keys.size and keys[at] == key }
+  }
+}
+
 // Pairs the items that have the same key, in order if a key repeats.
 pub fn by_key(old_keys: [Text], new_keys: [Text]) -> Pairs {
-  var found = Pairs(old_keys.size, new_keys.size), waiting = Map<Str, List<Size>>()
-  for j, key in reverse new_keys { waiting.get_or_insert(key, []).push(j) }
+  claim result.of_old.size == old_keys.size and result.of_new.size == new_keys.size
+  claim every i, partner in result.of_old {
+    if partner is some(j) { old_keys[i] == new_keys[j] }
+  }
+
+  var found = Pairs(old_keys.size, new_keys.size), waiting = Map<Text, List<Size>>()
+  for j, key in reverse new_keys {
+    invariant have_their_keys(waiting, new_keys)
+
+    waiting.get_or_insert(key, []).push(j)
+  }
+
   for i, key in old_keys {
+    invariant have_their_keys(waiting, new_keys)
+    invariant found.of_old.size == old_keys.size and found.of_new.size == new_keys.size
+    invariant every k, partner in found.of_old {
+      if partner is some(j) { old_keys[k] == new_keys[j] }
+    }
+
     if edit waiting.get(key) is some(rest) and rest.pop() is some(j) { found.offer(i, j) }
   }
 

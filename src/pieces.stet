@@ -3,7 +3,7 @@ import diff
 import ./atoms
 import ./blocks { Block, body_of, label_of, label_size }
 import ./plain_cells
-import ./slots { Cell, ColumnChange, Slot }
+import ./slots { Cell, ColumnChange, Role, Slot }
 import ./tokens { Token, spelled }
 import ./wording
 
@@ -175,13 +175,18 @@ pub spec fn are_comparison(parts: [Piece], before: [Token], after: [Token]) -> B
     }
 }
 
+// Whether the list goes by each piece's own text.
+pub spec fn are_own(parts: [Piece]) -> Bool {
+  every piece in parts { piece.listing is :own }
+}
+
 fn uncut(before: [Token], after: [Token]) -> List<Piece> {
   if before.is_empty() and after.is_empty() { [] } else { [Piece { before, after }] }
 }
 
 // Compares two cells, or two blocks without their labels.
 fn compare_text(before: [Token], after: [Token], has_color_column: Bool = false) -> List<Piece> {
-  claim are_comparison(result, before, after)
+  claim are_comparison(result, before, after) and are_own(result)
 
   // The same text can be cut into other tokens, as when "Color:" is taken out of the cell before.
   if tokens.join(before) == tokens.join(after) { return uncut(before, after) }
@@ -222,7 +227,7 @@ spec fn are_cell_by_cell(parts: [Piece], olds: [[Token]], news: [[Token]]) -> Bo
 
 fn compare_cells(olds: [List<Token>], news: [List<Token>]) -> List<Piece> {
   require olds.size == news.size
-  claim are_cell_by_cell(result, olds, news)
+  claim are_cell_by_cell(result, olds, news) and are_own(result)
   claim cover(result, olds.flat_map(cell => cell), news.flat_map(cell => cell))
 
   var pieces = List<Piece>()
@@ -235,9 +240,40 @@ fn compare_cells(olds: [List<Token>], news: [List<Token>]) -> List<Piece> {
   pieces
 }
 
+// Whether the pieces of one slot give the list what its role calls for. A cell's values are listed
+// from a comparison of just that cell with the old one of its column.
+spec fn fill_role(parts: [Piece], olds: [[Token]], after: [Token], role: Role) -> Bool {
+  opaque
+
+  match role {
+    :compared => are_own(parts)
+    :quiet => every piece in parts { piece.listing is :nothing }
+    :moved_from(source) => parts is [piece]
+      and piece.listing is :moved(inner)
+      and source < olds.size
+      and are_comparison(inner, olds[source], after)
+    :heads(change) => parts is [piece] and piece.listing is :column(listed) and listed == change
+  }
+}
+
+// Whether the pieces are a comparison of the first slot that fills its role, then of the second,
+// and so on.
+spec fn are_slot_by_slot(parts: [Piece], olds: [[Token]], news: [[Token]], plan: [Slot]) -> Bool {
+  decreases plan.size
+
+  if plan.size > min(olds.size, news.size) { return false }
+  if plan.size == 0 { return parts.size == 0 }
+  last = plan.size - 1
+  any count in 0..=parts.size {
+    are_slot_by_slot(parts[..count], olds, news, plan[..last])
+      and are_comparison(parts[count..], olds[last], news[last])
+      and fill_role(parts[count..], olds, news[last], plan[last].role)
+  }
+}
+
 // Compares what the two versions of a chart's row have in one slot.
 fn compare_slot(olds: [List<Token>], news: [List<Token>], at: Size, slot: Slot) -> List<Piece> {
-  claim cover(result, olds[at], news[at])
+  claim are_comparison(result, olds[at], news[at]) and fill_role(result, olds, news[at], slot.role)
 
   (before, after) = (olds[at], news[at])
   listing: Listing = match slot.role {
@@ -252,15 +288,34 @@ fn compare_slot(olds: [List<Token>], news: [List<Token>], at: Size, slot: Slot) 
 }
 
 fn in_cell(parts: [Piece], cell: Cell, listing: Listing) -> List<Piece> {
-  parts.map(piece => Piece { before: piece.before, after: piece.after, cell, listing })
+  claim result.size == parts.size and every at, piece in result {
+    piece.before == parts[at].before and piece.after == parts[at].after and piece.listing == listing
+  }
+
+  claim cover(result, parts.flat_map(piece => piece.before), parts.flat_map(piece => piece.after))
+
+  found = parts.map(piece => Piece { before: piece.before, after: piece.after, cell, listing })
+  proof flat_map_same(found, piece => piece.before, parts, piece => piece.before)
+  proof flat_map_same(found, piece => piece.after, parts, piece => piece.after)
+  found
 }
 
 fn compare_slots(olds: [List<Token>], news: [List<Token>], plan: [Slot]) -> List<Piece> {
   require olds.size == plan.size and news.size == plan.size
+  claim are_slot_by_slot(result, olds, news, plan)
   claim cover(result, olds.flat_map(cell => cell), news.flat_map(cell => cell))
 
   var pieces = List<Piece>()
-  for at, slot in plan { pieces.append(compare_slot(olds, news, at, slot)) }
+  for at, slot in plan {
+    invariant are_slot_by_slot(pieces, olds, news, plan[..at])
+    invariant cover(pieces, olds[..at].flat_map(cell => cell), news[..at].flat_map(cell => cell))
+
+    spec earlier = pieces
+    pieces.append(compare_slot(olds, news, at, slot))
+    prove are_comparison(pieces[earlier.size..], olds[at], news[at])
+    prove fill_role(pieces[earlier.size..], olds, news[at], slot.role)
+  }
+
   pieces
 }
 
@@ -273,7 +328,8 @@ spec fn are_same_prose(before: Block, after: Block) -> Bool {
 }
 
 // Whether the same words get no marks, however they're wrapped and numbered, and rows that are
-// lined up are compared cell by cell.
+// lined up are compared cell by cell. Only a chart's row has pieces that aren't listed as their
+// own.
 pub spec fn are_fair_to(parts: [Piece], before: Block, after: Block) -> Bool {
   opaque
 
@@ -283,8 +339,13 @@ pub spec fn are_fair_to(parts: [Piece], before: Block, after: Block) -> Bool {
   })
     and (if before.is_lined_up and after.is_lined_up {
       label_count <= parts.size
-        and are_cell_by_cell(parts[label_count..], before.cells, after.cells)
+        and if after.slots.size == 0 {
+          are_cell_by_cell(parts[label_count..], before.cells, after.cells)
+        } else {
+          are_slot_by_slot(parts[label_count..], before.cells, after.cells, after.slots)
+        }
     })
+    and (if after.slots.size == 0 { are_own(parts) })
 }
 
 // Cuts two blocks into pieces that correspond. If either has a label, the labels come first.

@@ -119,9 +119,10 @@ spec fn is_compared_fairly(found: Entry, before: [Block], after: [Block]) -> Boo
   }
 }
 
-// Nothing in a deleted or inserted block can pass for unchanged.
+// Nothing in a deleted or inserted block can pass for unchanged, or be kept off the list.
 spec fn is_one_sided_if_unpaired(found: Entry) -> Bool {
-  (if found.role is :deleted { side(found.pieces, :after).size == 0 })
+  (if found.role is :deleted | :inserted { pieces.are_own(found.pieces) })
+    and (if found.role is :deleted { side(found.pieces, :after).size == 0 })
     and (if found.role is :inserted { side(found.pieces, :before).size == 0 })
 }
 

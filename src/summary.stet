@@ -90,24 +90,30 @@ pub spec fn differences_in(changes: [ValueChange]) -> [Difference] {
   changes.map(change => change.difference)
 }
 
-pub proof fn no_change_is_left_out(entries: [Entry], entry: Entry, piece: Piece) {
+pub proof fn no_change_is_left_out(entries: [Entry], entry: Entry, piece: Piece, part: Piece) {
   require entries.has(entry), entry.role is not :moved_away(_), entry.pieces.has(piece)
-  claim values.misses_nothing(owed(entries), piece)
+  require values.compared_at(piece).has(part)
+  claim values.misses_nothing(owed(entries), part)
 
-  values.owed_is_the_whole_truth(piece)
-  prove every found in values.owed(piece) { owed_for(entry.pieces).has(found) }
+  values.owed_is_the_whole_truth(part)
+  prove every found in values.owed(part) { values.owed_at(piece).has(found) }
+  prove every found in values.owed_at(piece) { owed_for(entry.pieces).has(found) }
   prove every found in owed_for(entry.pieces) { owed(entries).has(found) }
 }
 
 pub proof fn nothing_unchanged_is_listed(entries: [Entry], found: Difference) {
-  require owed(entries).has(found)
+  require owed(entries).has(found), found is not :column(_)
   claim any entry in entries {
-    any piece in entry.pieces { values.is_true_of(found, piece) }
+    any piece in entry.pieces {
+      any part in values.compared_at(piece) { values.is_true_of(found, part) }
+    }
   }
 
   if entries.first_where(each => owed_for(each.pieces).has(found)) is some(entry)
-      and entry.pieces.first_where(each => values.owed(each).has(found)) is some(piece) {
-    values.owed_is_the_whole_truth(piece)
+      and entry.pieces.first_where(each => values.owed_at(each).has(found)) is some(piece)
+      and values.compared_at(piece).first_where(each => values.owed(each).has(found))
+        is some(part) {
+    values.owed_is_the_whole_truth(part)
   }
 }
 

@@ -131,6 +131,15 @@ pub fn differences(piece: Piece) -> List<Difference> {
   found
 }
 
+// The pieces whose changed values are listed at this one.
+pub spec fn compared_at(piece: Piece) -> [Piece] {
+  match piece.listing {
+    :own => [piece]
+    :moved(parts) => parts
+    :nothing | :column(_) => []
+  }
+}
+
 // What the list has to say at a piece, which in a chart may not be about its own text.
 pub spec fn owed_at(piece: Piece) -> [Difference] {
   match piece.listing {

@@ -49,3 +49,14 @@ proof fn columns_are_text(columns: [Column]) {
     utf8_join(old_text(earlier), last.before)
   }
 }
+
+proof fn row_is_text(row: [Text]) {
+  claim is_utf8(joined(row))
+  decreases row.size
+
+  if row.last() is some(last) {
+    earlier = row[..row.size - 1]
+    row_is_text(earlier)
+    utf8_join(joined(earlier), last)
+  }
+}
