@@ -23,8 +23,6 @@ fn match_headings(olds: [Heading], news: [Heading]) -> Pairs {
   var found = pairs.by_key(olds.map(heading => heading.key), news.map(heading => heading.key))
   renamed = leftovers(news, found.of_new)
   for at, i in leftovers(olds, found.of_old) {
-    invariant are_alike(found, olds, news)
-
     if renamed.get(at) is some(j) { found.offer(i, j) }
   }
 

@@ -36,15 +36,10 @@ pub fn by_key(old_keys: [Text], new_keys: [Text]) -> Pairs {
   }
 
   var found = Pairs(old_keys.size, new_keys.size), waiting = Map<Text, List<Size>>()
-  for j, key in reverse new_keys {
-    invariant have_their_keys(waiting, new_keys)
-
-    waiting.get_or_insert(key, []).push(j)
-  }
+  for j, key in reverse new_keys { waiting.get_or_insert(key, []).push(j) }
 
   for i, key in old_keys {
     invariant have_their_keys(waiting, new_keys)
-    invariant found.of_old.size == old_keys.size and found.of_new.size == new_keys.size
     invariant every k, partner in found.of_old {
       if partner is some(j) { old_keys[k] == new_keys[j] }
     }

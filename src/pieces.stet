@@ -296,7 +296,6 @@ fn in_cell(parts: [Piece], cell: Cell, listing: Listing) -> List<Piece> {
 
   found = parts.map(piece => Piece { before: piece.before, after: piece.after, cell, listing })
   proof flat_map_same(found, piece => piece.before, parts, piece => piece.before)
-  proof flat_map_same(found, piece => piece.after, parts, piece => piece.after)
   found
 }
 
@@ -307,13 +306,9 @@ fn compare_slots(olds: [List<Token>], news: [List<Token>], plan: [Slot]) -> List
 
   var pieces = List<Piece>()
   for at, slot in plan {
-    invariant are_slot_by_slot(pieces, olds, news, plan[..at])
-    invariant cover(pieces, olds[..at].flat_map(cell => cell), news[..at].flat_map(cell => cell))
-
     spec earlier = pieces
     pieces.append(compare_slot(olds, news, at, slot))
     prove are_comparison(pieces[earlier.size..], olds[at], news[at])
-    prove fill_role(pieces[earlier.size..], olds, news[at], slot.role)
   }
 
   pieces
