@@ -1,7 +1,8 @@
 # Notes
 
 ## Open questions about the spec
-None.
+- Should a line of just tabs, which is a spreadsheet's empty row, end a table? For now it doesn't, so
+  a spacer row keeps a chart whole, but two charts with only such a line between them are read as one.
 
 ## Rules that must always hold
 1. I can get the exact words of either version back from the marked document, as text or as a page,

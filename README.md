@@ -38,11 +38,13 @@ The exit code is 0 whether or not the versions differ, 2 for a wrong option or u
 
 ## What's listed
 
-Every changed number is listed, even a date or "see step 4", unless it's an item's label.
+Every changed number is listed, even a date or "see step 4", unless it's an item's label. In a size
+chart, those of an added or dropped column share one entry.
 
 The limits:
 - A value doesn't change when only the words that name it do. These are marked but not listed:
-  `max 3%` to `min 3%`, `Qty (pcs): 20` to `Qty (sets): 20`, and column headings that trade places.
+  `max 3%` to `min 3%`, `Qty (pcs): 20` to `Qty (sets): 20`, and column headings that trade places
+  outside a size chart.
 - A line that's broken at a hyphen, and the `>` that starts each line of a quoted e-mail, change the
   words. So rewrapping those is marked, and may get a value listed.
 
@@ -62,7 +64,55 @@ The text can't always tell an item's label from a quantity. The limits:
   wrapped text. It's read as part of the paragraph above, unless the other version has that number,
   and has one of the two paragraphs word for word. So if the number changed, it's listed.
 
-## Tables
+## Size charts
+
+A table is an unbroken run of lines with bars or tabs. Its first row with two or more sizes is a
+chart's heading row, if rows follow. Sizes are S, M, L, S or L after X's, and a number followed by XS,
+XL, T, M or Y. So are whole numbers, if the row's first cell is Size, POM, Point of measure or Color.
+Case and bold don't matter, and "Colour" is "Color". A chart's two versions pair by their words and
+sections, as paragraphs do.
+
+    [!1] Size removed: S
+         MEASUREMENTS, line 3: Chest = 46; Body length = 62
+    [!2] Number changed: 68 → 69
+         MEASUREMENTS, line 5: Body length, XL
+
+- **Columns** match by heading, in order if a heading repeats. XXL is 2XL, and so on, so respelling a
+  size is marked but not listed. Leftover columns before the first size match in order, as renamed.
+  Any others were added or dropped.
+- **Rows** of the same name are partners, in order, whatever their values. A row's name is its cells
+  before the first size, without its label or a tolerance column (headed Tol…, ± or +/-). Other rows
+  pair by their words.
+- **Each cell** is compared with the one for the same row and column, and its end always ends a value.
+  An entry gives the row's name and the heading as the new version has them, unless the row was deleted.
+- **An added or dropped column** is one entry, flagged on its heading. It gives all the filled cells,
+  or "blank". An added or deleted row's values are left out there, and listed one by one with that row.
+- **The marks.** Each cell of such a column is its own mark, with the bar after it. A dropped column
+  stands where it stood, before any added there. As few columns as possible count as moved. Those are
+  marked deleted and inserted, and only their changed values are listed, at the new place.
+- **The web page** draws a chart as a table, with each cell under its heading.
+
+The limits:
+- These are compared like other tables: a chart with no partner, a `|---|` line, a row with more or
+  fewer cells than its heading row, and the other version of such a row. Their cells are left out of
+  a column's entry. On the page, a `|---|` line or a row that doesn't fit spans the table.
+- A chart that has grown or shrunk to about ten times its size may have no partner.
+- A chart that's lined up only by spaces isn't one. `S/M`, `2X`, `0-3M` and `S (36)` aren't sizes. With
+  a small m, `6m` and `m` don't make a heading row, unless its first cell would allow whole numbers.
+- A line of just tabs, as a spreadsheet's empty row gives, doesn't end a table. A second heading row
+  in the same table is read as an ordinary row, so put an empty line between two charts.
+- Names have to be the same, even in case. A renamed row that shares few words or values with its old
+  self shows as deleted and added. Rows with no name pair in order only if there are as many as before.
+- A row that went to another chart shows as moved. It's compared by heading, and a value in a column
+  that only one of the two charts has is listed by itself.
+- A label is read as part of its cell if its column isn't one of the name's, or was added, dropped or
+  moved, or if the other version has text before it. Then renumbering is listed.
+- A column with no heading and no filled cell isn't listed. In a row set apart by tabs, a blank cell
+  has no mark, so its flag stands alone.
+- In a row like `|52|54|`, one word runs through the cells. The page's old and new views show such a
+  row as a line.
+
+## Other tables
 
 If both versions of a row have the same number of cells, set apart by bars or tabs, each cell is
 compared with the one in its own place. A blank cell counts: a value is listed as removed from a cell
@@ -93,9 +143,21 @@ Besides Pantone and similar codes, these are listed, each as one piece:
 The text can't always tell a code from a name. These are marked but not listed: `Navy`, `RED/TAN` or
 `DKNVY` with no "Color:" before it, the second word of `Color: DARK OLIVE`, and the TAN in
 `Colors: RED and TAN` or `Colors: Navy, TAN`. The SEE in `Color: SEE CHART` is taken for a code.
-`NVY-100 pcs` is listed as a quantity, so that it keeps its unit. A column's heading makes no codes,
-so INK to SKY in a column headed "Color" isn't listed. A heading such as `3. PACKING` is taken for a
-color if it comes straight after color number 2.
+`NVY-100 pcs` is listed as a quantity, so that it keeps its unit. A heading such as `3. PACKING` is
+taken for a color if it comes straight after color number 2.
+
+### A column of colors
+
+In any table of three or more columns, a cell under "Color" or "Color code" is read as if it followed
+"Color:", unless it has the word TOTAL. So ECRU to SAND and 402 to 405 are listed as colors, and Navy
+to Olive is only marked. Outside a chart, the first row has the headings.
+
+The limits:
+- Other headings, such as "Shade" or "Body color", make no codes. Nor does "Color" in a table that's
+  lined up by spaces, or for a row with more or fewer cells than there are headings.
+- Rows are paired before this is applied. So if a row's code and all its quantities change, it may
+  show as deleted and added.
+- Outside a chart, a number with a unit in the next cell is still a quantity, as in `402 ⇥ pcs`.
 
 ### Sizes and quantities in a row
 
@@ -151,7 +213,8 @@ none says that the program can't crash.
 **3. The list**
 - *Proved:* every digit from 0 to 9 is part of a value, unless it's in an item's label. The text form
   starts with a list of each value in every stretch of changed text, whole, once and in order. That
-  includes added, deleted and moved paragraphs. A value is only left out if the other version has it
+  includes added, deleted and moved paragraphs, but rule 13 says how it goes for a chart's paired
+  rows. A value is only left out if the other version has it
   in the same place, apart from case and spacing. Nothing is listed from text that's the same, or
   from a stretch whose values are the same, and no value is listed as changing to itself.
 - *Only tested:* telling a label from a quantity, recognizing values with no digits, the place that an
@@ -175,7 +238,7 @@ none says that the program can't crash.
   output file is neither of the two versions.
 - *Only tested:* that the check sees through links and other spellings of a path.
 
-**7. Cells**
+**7. Cells outside a chart**
 - *Proved:* when two versions of a row have as many cells, and both or neither are framed by bars,
   each cell is compared with just the one in its own place. A cell whose text and padding are the same
   has no change, and so no entry in the list. That leaves out rows where a tab cuts a value in two, as
@@ -196,6 +259,17 @@ none says that the program can't crash.
 - *Proved:* what rule 3 says of digits and of the list, which holds for a number and a color alike.
 - *Only tested:* counting a row's cells, and that its size or plain number isn't called a color.
 
+**13. Size charts**
+- *Proved:* no column has two partners, and two columns are only partners if their headings match, or
+  both come before the first size. Once a row's cells have been put in their places, and each has been
+  told what it is (kept, moved, added or dropped), the text form's list has the changed values of each
+  kept or moved cell, once, and nothing from one whose text is the same. A heading that's told to
+  stand for a column gets that one entry.
+- *Only tested:* that the cells get the right places and are told the right thing, and so rule 13 as a
+  whole. It's checked against a plain model, on generated charts. Also only tested are finding and
+  pairing charts and rows, which headings match, moving the fewest columns, the names and cells that
+  an entry gives, the page's table, and columns of colors.
+
 Most of what's tested is tried on generated cases too. A script runs 20,000 paragraphs that were all
 moved and edited, tables of 20,000 edited rows and 20,000 colors, which takes a few seconds. Another
-runs 40,000 paragraphs on one line.
+runs 40,000 paragraphs on one line, and a third a chart of 20,000 rows, 2,000 charts and 5,000 sizes.
