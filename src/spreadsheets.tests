@@ -1,0 +1,150 @@
+// Compares whole spreadsheets, saved with tabs, that have several tables.
+import ./marked_text
+import ./redline
+
+fn document(before: Str, after: Str) -> Text {
+  marked_text.write(redline.compare(before, after), "old.txt", "new.txt")
+}
+
+test "a breakdown below a chart is read by its own headings" {
+  before = "MEASUREMENTS\t\t\t\t\nPOM\tTol\tS\tM\tL\nChest\t1\t52\t54\t56\n\t\t\t\t\nORDER\t\t\t\t\nColor\tS\tM\tL\tTotal\nECRU\t100\t200\t100\t400\n"
+  after = "MEASUREMENTS\t\t\t\t\nPOM\tTol\tS\tM\tL\nChest\t1\t52\t54\t56\n\t\t\t\t\nORDER\t\t\t\t\nColor\tS\tM\tL\tTotal\nSAND\t100\t250\t100\t450\n"
+  expect document(before, after) == """
+    CHANGED QUANTITIES AND COLOR CODES
+    [!1] Color changed: ECRU → SAND
+         ORDER, line 7: SAND, Color
+    [!2] Number changed: 200 → 250
+         ORDER, line 7: SAND, M
+    [!3] Number changed: 400 → 450
+         ORDER, line 7: SAND, Total
+
+    Old: old.txt
+    New: new.txt
+    Paragraphs: 1 edited, 0 added, 0 deleted, 0 moved.
+    Key: [del: deleted] [ins: inserted] [!1] is listed above, [was 3.] is only renumbered
+
+    ======== MARKED INSTRUCTIONS ========
+
+    MEASUREMENTS
+
+    POM Tol S M L
+    Chest 1 52 54 56
+
+    ORDER
+
+    Color S M L Total
+    [del: ECRU][ins: SAND][!1] 100 [del: 200][ins: 250][!2] 100 [del: 400][ins: 450][!3]
+
+    """
+}
+
+test "a second chart has its own sizes" {
+  before = "MEN\t\t\t\nPOM\tS\tM\tL\nChest\t52\t54\t56\nLength\t70\t72\t74\n\t\t\t\nWOMEN\t\t\t\nPOM\tS\tM\tL\nChest\t46\t48\t50\nLength\t62\t64\t66\n"
+  after = "MEN\t\t\t\nPOM\tS\tM\tL\nChest\t52\t54\t56\nLength\t70\t72\t74\n\t\t\t\nWOMEN\t\t\t\nPOM\tM\tL\tXL\nChest\t48\t51\t52\nLength\t64\t66\t68\n"
+  expect document(before, after) == """
+    CHANGED QUANTITIES AND COLOR CODES
+    [!1] Size removed: S
+         WOMEN, line 7: Chest = 46; Length = 62
+    [!2] Size added: XL
+         WOMEN, line 7: Chest = 52; Length = 68
+    [!3] Number changed: 50 → 51
+         WOMEN, line 8: Chest, L
+
+    Old: old.txt
+    New: new.txt
+    Paragraphs: 3 edited, 0 added, 0 deleted, 0 moved.
+    Key: [del: deleted] [ins: inserted] [!1] is listed above, [was 3.] is only renumbered
+
+    ======== MARKED INSTRUCTIONS ========
+
+    MEN
+
+    POM S M L
+    Chest 52 54 56
+    Length 70 72 74
+
+    WOMEN
+
+    POM [del: S][!1] M L [ins: XL][!2]
+    Chest [del: 46] 48 [del: 50][ins: 51][!3] [ins: 52]
+    Length [del: 62] 64 66 [ins: 68]
+
+    """
+}
+
+test "a spacer keeps a chart whole, and an empty row ends it" {
+  before = "MEASUREMENTS\t\t\t\nPOM\tS\tM\tL\nChest\t52\t54\t56\n\t\t\t\nSleeve\t20\t21\t22\n\t\t\t\nPACKING\t\t\t\nPack 24 pcs per carton.\t\t\t\nCarton size\t60 x 40 x 30 cm\t\t\n"
+  after = "MEASUREMENTS\t\t\t\nPOM\tM\tL\tXL\nChest\t54\t56\t58\n\t\t\t\nSleeve\t21\t22.5\t23\n\t\t\t\nPACKING\t\t\t\nPack 20 pcs per carton.\t\t\t\nCarton size\t60 x 40 x 35 cm\t\t\n"
+  expect document(before, after) == """
+    CHANGED QUANTITIES AND COLOR CODES
+    [!1] Size removed: S
+         MEASUREMENTS, line 2: Chest = 52; Sleeve = 20
+    [!2] Size added: XL
+         MEASUREMENTS, line 2: Chest = 58; Sleeve = 23
+    [!3] Number changed: 22 → 22.5
+         MEASUREMENTS, line 5: Sleeve, L
+    [!4] Quantity changed: 24 pcs per carton → 20 pcs per carton
+         PACKING, line 8: Pack 20 pcs per carton.
+    [!5] Quantity changed: 60 x 40 x 30 cm → 60 x 40 x 35 cm
+         PACKING, line 9: Carton size 60 x 40 x 35 cm
+
+    Old: old.txt
+    New: new.txt
+    Paragraphs: 5 edited, 0 added, 0 deleted, 0 moved.
+    Key: [del: deleted] [ins: inserted] [!1] is listed above, [was 3.] is only renumbered
+
+    ======== MARKED INSTRUCTIONS ========
+
+    MEASUREMENTS
+
+    POM [del: S][!1] M L [ins: XL][!2]
+    Chest [del: 52] 54 56 [ins: 58]
+    Sleeve [del: 20] 21 [del: 22][ins: 22.5][!3] [ins: 23]
+
+    PACKING
+
+    Pack [del: 24 pcs per carton][ins: 20 pcs per carton][!4].
+
+    Carton size [del: 60 x 40 x 30 cm][ins: 60 x 40 x 35 cm][!5]
+
+    """
+}
+
+test "each title below an empty row names a section" {
+  before = "Style\t4471\t\t\nSeason\tSS27\t\t\n\t\t\t\nMEASUREMENTS\t\t\t\nPOM\tS\tM\tL\nChest\t52\t54\t56\n\t\t\t\nTRIMS\t\t\t\nItem\tPlacement\tColor\tQty\nButton\tPlacket\tECRU\t3\n\t\t\t\nSEWING\t\t\t\nSew a 1 cm hem.\t\t\t\n"
+  after = "Style\t4471\t\t\nSeason\tSS27\t\t\n\t\t\t\nMEASUREMENTS\t\t\t\nPOM\tS\tM\tL\nChest\t52\t55\t56\n\t\t\t\nTRIMS\t\t\t\nItem\tPlacement\tColor\tQty\nButton\tPlacket\tSAND\t3\n\t\t\t\nSEWING\t\t\t\nSew a 2 cm hem.\t\t\t\n"
+  expect document(before, after) == """
+    CHANGED QUANTITIES AND COLOR CODES
+    [!1] Number changed: 54 → 55
+         MEASUREMENTS, line 6: Chest, M
+    [!2] Color changed: ECRU → SAND
+         TRIMS, line 10: Button Placket SAND 3
+    [!3] Quantity changed: 1 cm → 2 cm
+         SEWING, line 13: Sew a 2 cm hem.
+
+    Old: old.txt
+    New: new.txt
+    Paragraphs: 3 edited, 0 added, 0 deleted, 0 moved.
+    Key: [del: deleted] [ins: inserted] [!1] is listed above, [was 3.] is only renumbered
+
+    ======== MARKED INSTRUCTIONS ========
+
+    Style 4471
+    Season SS27
+
+    MEASUREMENTS
+
+    POM S M L
+    Chest 52 [del: 54][ins: 55][!1] 56
+
+    TRIMS
+
+    Item Placement Color Qty
+    Button Placket [del: ECRU][ins: SAND][!2] 3
+
+    SEWING
+
+    Sew a [del: 1 cm][ins: 2 cm][!3] hem.
+
+    """
+}
