@@ -1,6 +1,10 @@
 // Compares whole spreadsheets, saved with tabs, that have several tables.
+import ./marked_page
 import ./marked_text
+import ./page_views
+import ./recovery
 import ./redline
+import ./summary
 
 fn document(before: Str, after: Str) -> Text {
   marked_text.write(redline.compare(before, after), "old.txt", "new.txt")
@@ -147,4 +151,138 @@ test "each title below an empty row names a section" {
     Sew a [del: 1 cm][ins: 2 cm][!3] hem.
 
     """
+}
+
+// Each entry of the list, without its values or its line's number.
+fn listed(before: Str, after: Str) -> List<Text> {
+  summary.summarize(redline.compare(before, after)).changes.map(change => {
+    "{change.difference.title()} @ {change.place.cut(',').0}: {change.excerpt}"
+  })
+}
+
+// A ~ is a tab. In `row`, # is a name and @ is the value that changes. `entry` is how it's listed.
+table Section | top: Str                 | row: Str       | entry: Str {
+  shirt       | "POM~Tol~S~M~L"          | "#~1~52~@~56"  | "Number changed @ SHIRT: #, M"
+  pants       | "Size~28~30~32~"         | "#~~@~81~"     | "Number changed @ PANTS: #, 30"
+  order       | "Item~L~XL~Total~"       | "#~100~@~400~" | "Number changed @ ORDER: #, XL"
+  trims       | "Item~Place~Color~Qty~"  | "#~Cuff~@~3~"  | "Color changed @ TRIMS: # Cuff 55 3"
+  labels      | "Item~Colour code~Qty~~" | "#~@~1~~"      | "Color changed @ LABELS: # 55 1"
+}
+
+type EmptyRowCount = Int where 0 <= it <= 2
+
+// The sections are sorted by their ranks, and left out if they have none. `spacers` has the number
+// of empty rows above each row.
+data Placement { rank: u8?, extra_rows_below: EmptyRowCount, spacers: [EmptyRowCount; 3] }
+
+const empty_row = "~~~~\n"
+const row_names: [Str; 3] = ["Front", "Back", "Side"]
+
+test "each table is read by its own headings, from its first row to its last" (
+  placements: [Placement; 5],
+) {
+  present = Section.all.filter(section => placements[Int(section)].rank is not none)
+  var text = "", expected = List<Text>()
+  for section in present.sorted_by(section => placements[Int(section)].rank else 0) {
+    placement = placements[Int(section)]
+    text.add("{section.name.upper_ascii()}~~~~\n{empty_row}{section.top}\n")
+    for at, count in placement.spacers {
+      name = "{row_names[at]} {section.name}"
+      text.add("{empty_row.repeat(count)}{section.row.replace("#", name)}\n")
+      expected.push(section.entry.replace("#", name))
+    }
+
+    text.add(empty_row.repeat(1 + placement.extra_rows_below))
+  }
+
+  sheet = text.replace("~", "\t")
+  expect listed(sheet.replace("@", "54"), sheet.replace("@", "55")) == expected
+}
+
+// `cells` has a letter for each cell: a size, "Color", a digit, other text, or - for a blank.
+table Row     | text: Str            | cells: Str {
+  empty       | "~~~"                | "----"
+  also_empty  | "~ ~"                | "---"
+  empty_line  | ""                   | ""
+  prose       | "Press it for @ s."  | ""
+  title       | "ORDER~~~"           | "t---"
+  lone_value  | "~~@~"               | "--d-"
+  sizes       | "POM~S~M~L"          | "tsss"
+  later_sizes | "POM~Tol~M~L"        | "ttss"
+  colors      | "Item~Color~Qty~"    | "tct-"
+  values      | "Chest~@~60~62"      | "tddd"
+  two_values  | "Sleeve~@~22~"       | "tdd-"
+  short_row   | "Hem~2~@ cm"         | "tdd"
+  field       | "Carton~@ x 40 cm~~" | "td--"
+  words       | "Button~ECRU~Horn~@" | "tttd"
+  barred      | "| Cuff | | @ | 9 |" | "t-dd"
+}
+
+fn Row.is_empty_row(self) -> Bool { self is :empty | :also_empty }
+
+fn Row.has_sizes(self) -> Bool { @cells.count("s") >= 2 }
+
+// The numbers of the lines that end a table, as the rules give them.
+fn model_ends(rows: [Row]) -> List<Int> {
+  var ends = List<Int>(), start = 0
+  for at, row in rows {
+    if row.cells == "" { start = at + 1 }
+    if not row.is_empty_row() { continue }
+
+    run = rows[at..].split_where(each => each.cells == "")[0]
+    chart = rows[start..at].first_where(each => each.has_sizes())
+    is_end = match run.first_where(each => each.cells.replace("-", "").size >= 2) {
+      none => true
+      some(next) => next.has_sizes()
+        or next.cells.has('c')
+        or (chart is some(top)
+          and [0, 1, 2, 3].count(k => top.cells[k] == 's' and next.cells.get(k) == 'd') < 2)
+    }
+
+    if is_end {
+      ends.push(at + 1)
+      start = at + 1
+    }
+  }
+
+  ends
+}
+
+fn sheet_of(rows: [Row], value: Str) -> Text {
+  rows.map(row => row.text).join("\n").replace("~", "\t").replace("@", value)
+}
+
+fn with_empty_lines(rows: [Row]) -> List<Row> {
+  ends = model_ends(rows)
+  List.filled_by(rows.size, at => if ends.has(at + 1) { Row.empty_line } else { rows[at] })
+}
+
+fn page(before: Str, after: Str) -> Text {
+  marked_page.write(redline.compare(before, after), "old.txt", "new.txt")
+}
+
+// Each row, with any empty row above it.
+fn spaced_out(drawn: [(Bool, Row)]) -> List<Row> {
+  var rows = List<Row>()
+  for (is_below_empty_row, row) in drawn {
+    if is_below_empty_row { rows.push(:empty) }
+    rows.push(row)
+  }
+
+  rows
+}
+
+test "an empty row that ends a table gives the same answer as an empty line" (
+  start: List<(Bool, Row)>,
+  removed: List<(Bool, Row)>,
+  added: List<(Bool, Row)>,
+) {
+  (olds, news) = (spaced_out(start + removed), spaced_out(start + added))
+  (before, after) = (sheet_of(olds, "54"), sheet_of(news, "55"))
+  (was, now) = (sheet_of(with_empty_lines(olds), "54"), sheet_of(with_empty_lines(news), "55"))
+  (text, html) = (document(before, after), page(before, after))
+  expect text == document(was, now)
+  expect html == page(was, now)
+  expect recovery.yields(text, :before, before) and recovery.yields(text, :after, after)
+  expect page_views.yields(html, :before, before) and page_views.yields(html, :after, after)
 }
