@@ -1,8 +1,9 @@
 # Notes
 
 ## Open questions about the spec
-- Should a line of just tabs, which is a spreadsheet's empty row, end a table? For now it doesn't, so
-  a spacer row keeps a chart whole, but two charts with only such a line between them are read as one.
+- Should a title end a table that isn't a chart? For now an empty row and a title such as PACKING
+  don't, unless the next row has sizes or "Color", or there's none. So that title names no section,
+  and a row below it may be read by the "Color" heading above it.
 
 ## Rules that must always hold
 1. I can get the exact words of either version back from the marked document, as text or as a page,
@@ -25,6 +26,9 @@
     or dropped column share one entry, and a size that's only respelled hasn't changed.
 13. In a chart, the list has every value that changed for its row and column, once, and none that
     stayed the same, wherever the column stands.
+14. Where an empty row ends a table, no entry below it names that table's headings, and I get the
+    same answer as with an empty line there.
+15. A spacer never cuts a chart or a column of colors short.
 
 ## Other rules that a user would notice
 - The instructions are read as UTF-8 plain text or Markdown, in English.

@@ -64,13 +64,35 @@ The text can't always tell an item's label from a quantity. The limits:
   wrapped text. It's read as part of the paragraph above, unless the other version has that number,
   and has one of the two paragraphs word for word. So if the number changed, it's listed.
 
+## Spreadsheets
+
+A table is an unbroken run of lines with bars or tabs. A spreadsheet that's saved with tabs has its
+empty rows as lines of just tabs, and one of those may end a table. That goes by the next row with two
+or more filled cells, in the same run of lines. The empty row ends the table if:
+- there's no such row;
+- that row could be a chart's heading row, or has a cell that's just "Color" or "Color code"; or
+- the table is a chart, and that row has digits under fewer than two of its sizes.
+
+It then counts as an empty line in every way, so a title below it names a section. Any other empty row
+is a spacer, and its table goes on.
+
+The limits:
+- Two tables with no empty row between them are one. A second heading row is read as an ordinary row.
+- A table with neither sizes nor "Color" in its first row is taken for more of the table above, unless
+  that's a chart. Below a chart, so is one whose first row has digits under two of the sizes. A title
+  between the two is then a row, and names no section. An empty line always ends a table.
+- An empty row ends a chart if the next row is like `Collar ⇥ 40 ⇥ - ⇥ -`, even straight below the
+  heading row. The rows from there on are compared like other tables.
+- Each version goes by its own rows, so an empty row may end a table in only one of them.
+- A row with more or fewer cells than the heading row has them counted from the left.
+- Spaces among the tabs don't matter, but `| | | |` is an ordinary row. A `|---|` line is passed over.
+
 ## Size charts
 
-A table is an unbroken run of lines with bars or tabs. Its first row with two or more sizes is a
-chart's heading row, if rows follow. Sizes are S, M, L, S or L after X's, and a number followed by XS,
-XL, T, M or Y. So are whole numbers, if the row's first cell is Size, POM, Point of measure or Color.
-Case and bold don't matter, and "Colour" is "Color". A chart's two versions pair by their words and
-sections, as paragraphs do.
+A table's first row with two or more sizes is a chart's heading row, if rows follow. Sizes are S, M, L,
+S or L after X's, and a number followed by XS, XL, T, M or Y. So are whole numbers, if the row's first
+cell is Size, POM, Point of measure or Color. Case and bold don't matter, and "Colour" is "Color". A
+chart's two versions pair by their words and sections, as paragraphs do.
 
     [!1] Size removed: S
          MEASUREMENTS, line 3: Chest = 46; Body length = 62
@@ -99,8 +121,6 @@ The limits:
 - A chart that has grown or shrunk to about ten times its size may have no partner.
 - A chart that's lined up only by spaces isn't one. `S/M`, `2X`, `0-3M` and `S (36)` aren't sizes. With
   a small m, `6m` and `m` don't make a heading row, unless its first cell would allow whole numbers.
-- A line of just tabs, as a spreadsheet's empty row gives, doesn't end a table. A second heading row
-  in the same table is read as an ordinary row, so put an empty line between two charts.
 - Names have to be the same, even in case. A renamed row that shares few words or values with its old
   self shows as deleted and added. Rows with no name pair in order only if there are as many as before.
 - A row that went to another chart shows as moved. It's compared by heading, and a value in a column
@@ -269,6 +289,10 @@ none says that the program can't crash.
   whole. It's checked against a plain model, on generated charts. Also only tested are finding and
   pairing charts and rows, which headings match, moving the fewest columns, the names and cells that
   an entry gives, the page's table, and columns of colors.
+
+**14 and 15. Empty rows**
+- *Only tested:* which empty rows end a table, against a plain model. So is that the text and the page
+  are then the same as with empty lines, and that each table keeps its headings past its spacers.
 
 Most of what's tested is tried on generated cases too. A script runs 20,000 paragraphs that were all
 moved and edited, tables of 20,000 edited rows and 20,000 colors, which takes a few seconds. Another

@@ -1,7 +1,7 @@
 import ./pairing
 import ./redline
 
-fn charts_in(text: Str) -> List<Chart> { find(blocks.read(text), tables.read(text)) }
+fn charts_in(text: Str) -> List<Chart> { find(blocks.read(text), tables.read(text).tables) }
 
 fn paired(before: Str, after: Str) -> pairing.Pairing {
   pairing.pair(blocks.read(before), blocks.read(after), charts_in(before), charts_in(after))
@@ -42,7 +42,7 @@ test "a chart has no partner in a paragraph, or in a chart with none of its word
 }
 
 test "a chart's row is a block of its own, however few of its cells are filled" {
-  text = "POM\tS\tM\nChest\t1\t2\n\t\t\nTops\t\t\nhem\t\t\nand so on"
+  text = "POM\tS\tM\nChest\t1\t2\n\t\t\nTops\t\t\nhem\t\t\nCuff\t1\t2\nyoke\t\t\nand so on"
   expect redline.compare(text, text).map(entry => entry.kind)
-    == [:row, :row, :row, :row, :paragraph]
+    == [:row, :row, :row, :row, :row, :row, :paragraph]
 }

@@ -36,9 +36,13 @@ fn size_key(name: Str, may_be_number: Bool) -> Text? {
   if is_size and suffix.size < name.size { name } else { none }
 }
 
+pub fn filled_cells(line: Str) -> List<Str> {
+  line.split_in(dividers).filter(cell => not unicode.trim(cell).is_empty())
+}
+
 // A quick look at a row's line, which spares most rows from being cut into cells for `has_sizes`.
 pub fn may_have_sizes(line: Str) -> Bool {
-  filled = line.split_in(dividers).filter(cell => not unicode.trim(cell).is_empty())
+  filled = filled_cells(line)
   endings = filled.count(cell => {
     cell.bytes.last_where(b => b.is_letter() or b.is_digit()) is some(b) and size_endings.has(b)
   })

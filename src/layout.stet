@@ -319,7 +319,7 @@ spec fn has_bare_words(line: Line) -> Bool {
 }
 
 // A line ends with LF, CR LF or CR.
-fn read_lines(text: Str) -> List<Line> {
+fn read_lines(text: Str, table_ends: Set<Int>) -> List<Line> {
   claim wording_of_lines(result) == wording.of(text)
   claim every line in result { has_bare_words(line) }
 
@@ -338,7 +338,8 @@ fn read_lines(text: Str) -> List<Line> {
       invariant wording_of_lines(lines)
         == wording.of_all(all[..at]) + wording.of_all(parts[..index])
 
-      lines.push(read_line(lines.size + 1, part, lines.last()))
+      above = if table_ends.has(lines.size) { none } else { lines.last() }
+      lines.push(read_line(lines.size + 1, part, above))
     }
   }
 
@@ -357,11 +358,12 @@ proof fn blank_lines_have_no_words(lines: [Line]) {
 }
 
 // Returns every word of the text, in order. A byte order mark isn't part of the first.
-pub fn read_words(text: Str) -> List<Word> {
+// `table_ends` has the numbers of the lines of just tabs that count as empty lines.
+pub fn read_words(text: Str, table_ends: Set<Int> = Set()) -> List<Word> {
   claim wording_of(result) == wording.of(text.trim_prefix("\u{feff}"))
   claim are_bare(result)
 
-  lines = read_lines(text.trim_prefix("\u{feff}"))
+  lines = read_lines(text.trim_prefix("\u{feff}"), table_ends)
   usual_width = wrap_width(lines)
   var words = List<Word>(), lists = Lists()
   runs = lines.split_where(line => line.words.is_empty())

@@ -5,6 +5,7 @@ import ./page_views
 import ./recovery
 import ./redline
 import ./summary
+import ./tables
 
 fn document(before: Str, after: Str) -> Text {
   marked_text.write(redline.compare(before, after), "old.txt", "new.txt")
@@ -270,6 +271,11 @@ fn spaced_out(drawn: [(Bool, Row)]) -> List<Row> {
   }
 
   rows
+}
+
+test "just the empty rows that the rules name end a table" (drawn: List<(Bool, Row)>) {
+  rows = spaced_out(drawn)
+  expect tables.read(sheet_of(rows, "54")).ends == Set.of(model_ends(rows))
 }
 
 test "an empty row that ends a table gives the same answer as an empty line" (

@@ -1,5 +1,6 @@
-// Finds a document's tables, which are unbroken runs of lines with bars or tabs, and their
-// headings.
+// Finds a document's tables and their headings. A table is a run of lines with bars or tabs, which
+// a spreadsheet's empty row may end.
+import ./atoms
 import ./blocks { Block }
 import ./cells
 import ./headings { Heading }
@@ -18,7 +19,20 @@ pub data Row { line_number: Int, cells: List<Text>, ends: List<Int>, is_framed: 
 // `rows` has the heading row, and then each row that has as many cells.
 pub data Table { headings: List<Heading>, rows: List<Row>, last_line: Int, is_chart: Bool }
 
+// `tables` has the charts, and the other tables that have a column of colors. `ends` has the line
+// numbers of the empty rows that count as empty lines.
+pub data Outline { tables: List<Table>, ends: Set<Int> }
+
 data Line { number: Int, text: Str }
+
+// A line with fewer is a title or a note, and says little about its table.
+fn Line.has_two_filled_cells(self) -> Bool {
+  not @is_rule() and headings.filled_cells(@text).size >= 2
+}
+
+fn Line.has_sizes(self) -> Bool {
+  headings.may_have_sizes(@text) and headings.has_sizes(@cells())
+}
 
 fn Line.is_rule(self) -> Bool {
   @text.has('|') and @text.has('-') and @text.trim_chars(rule_signs).is_empty()
@@ -50,17 +64,66 @@ fn Line.row(self, unframed_size: Int?) -> Row {
   }
 }
 
+// A line, read as a table's heading row.
+data Top { headings: List<Heading>, unframed_size: Int? }
+
+fn Top.new(line: Line) -> Top {
+  row = line.row(unframed_size: none)
+  has_inner_bars = not row.is_framed and line.text.has('|')
+  Top {
+    headings: headings.read(row.cells),
+    unframed_size: if has_inner_bars { row.cells.size } else { none },
+  }
+}
+
+fn Top.has_color(self) -> Bool { @headings.any(heading => heading.is_color()) }
+
+// How many sizes the line has digits under. Its cells go by their places, however many it has.
+fn Top.filled_sizes(self, line: Line) -> Int {
+  var count = 0
+  for at, cell in line.row(@unframed_size).cells {
+    if @headings.get(at)?.kind == :size and atoms.has_numeral(cell) { count += 1 }
+  }
+
+  count
+}
+
+// Returns the line numbers of the empty rows that end a table. The others are spacers.
+fn ends_in(run: [Line]) -> List<Int> {
+  if not run.any(line => line.text.is_blank()) { return [] }
+
+  var ends = List<Int>(), undecided = List<Int>(), chart: Top? = none
+  for line in run {
+    if line.text.is_blank() {
+      undecided.push(line.number)
+    } else if not undecided.is_empty() and line.has_two_filled_cells() {
+      if line.has_sizes() or Top(line).has_color() {
+        ends.extend(undecided)
+        chart = none
+      } else if chart is some(top) and top.filled_sizes(line) < 2 {
+        // Once the first has ended the chart, the others aren't in one.
+        ends.push(undecided[0])
+        chart = none
+      }
+
+      undecided.clear()
+    }
+
+    if chart is none and line.has_sizes() { chart = Top(line) }
+  }
+
+  ends + undecided
+}
+
 // Returns none if the headings have no say in how the table is read.
 fn read_table(lines: [Line], last_line: Int, is_chart: Bool) -> Table? {
-  top = (try lines.first()).row(unframed_size: none)
-  titles = headings.read(top.cells)
-  if not is_chart and not titles.any(heading => heading.is_color()) { return none }
+  top = Top(try lines.first())
+  if not is_chart and not top.has_color() { return none }
 
-  has_inner_bars = not top.is_framed and lines[0].text.has('|')
-  rows = lines.map(line => line.row(if has_inner_bars { titles.size } else { none }))
+  rows = lines.map(line => line.row(top.unframed_size))
   Table {
-    rows: rows.filter(row => row.cells.size == titles.size),
-    headings: titles,
+    rows: rows.filter(row => row.cells.size == top.headings.size),
+    headings: top.headings,
     last_line,
     is_chart,
   }
@@ -72,9 +135,7 @@ fn tables_in(run: [Line]) -> List<Table> {
   if lines.size < 2 { return [] }
 
   last_line = run[run.size - 1].number
-  start = lines[..lines.size - 1].find_where(line => {
-    headings.may_have_sizes(line.text) and headings.has_sizes(line.cells())
-  }) else lines.size
+  start = lines[..lines.size - 1].find_where(line => line.has_sizes()) else lines.size
 
   above_end = if lines.get(start) is some(top) { top.number - 1 } else { last_line }
   [
@@ -83,8 +144,7 @@ fn tables_in(run: [Line]) -> List<Table> {
   ].filter_map(found => found)
 }
 
-// Returns the charts, and the other tables that have a column of colors.
-pub fn read(text: Str) -> List<Table> {
+pub fn read(text: Str) -> Outline {
   unix_text = text.trim_prefix("\u{feff}").replace("\r\n", "\n")
   var lines = List<Line>()
   for line in unix_text.split_in(line_ends) {
@@ -92,7 +152,9 @@ pub fn read(text: Str) -> List<Table> {
   }
 
   runs = lines.split_where(line => not line.text.has('|') and not line.text.has('\t'))
-  runs.flat_map(run => tables_in(run))
+  ends = Set.of(runs.flat_map(run => ends_in(run)))
+  parts = runs.flat_map(run => run.split_where(line => ends.has(line.number)))
+  Outline { tables: parts.flat_map(part => tables_in(part)), ends }
 }
 
 // The layout can take a row with many blank cells for text, so this makes a block of each of a
