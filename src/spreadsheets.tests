@@ -154,6 +154,32 @@ test "each title below an empty row names a section" {
     """
 }
 
+test "a title doesn't hide a column of colors" {
+  before = "TRIMS\t\t\t\nItem\tPlacement\tColor\tQty\nButton\tPlacket\tECRU\t3\n\t\t\t\nThread\tAll seams\tECRU\t120 m\n"
+  after = "TRIMS\t\t\t\nItem\tPlacement\tColor\tQty\nButton\tPlacket\tSAND\t3\n\t\t\t\nThread\tAll seams\tSAND\t120 m\n"
+  expect document(before, after) == """
+    CHANGED QUANTITIES AND COLOR CODES
+    [!1] Color changed: ECRU → SAND
+         TRIMS, line 3: Button Placket SAND 3
+    [!2] Color changed: ECRU → SAND
+         TRIMS, line 5: Thread All seams SAND 120 m
+
+    Old: old.txt
+    New: new.txt
+    Paragraphs: 2 edited, 0 added, 0 deleted, 0 moved.
+    Key: [del: deleted] [ins: inserted] [!1] is listed above, [was 3.] is only renumbered
+
+    ======== MARKED INSTRUCTIONS ========
+
+    TRIMS
+
+    Item Placement Color Qty
+    Button Placket [del: ECRU][ins: SAND][!1] 3
+    Thread All seams [del: ECRU][ins: SAND][!2] 120 m
+
+    """
+}
+
 // Each entry of the list, without its values or its line's number.
 fn listed(before: Str, after: Str) -> List<Text> {
   summary.summarize(redline.compare(before, after)).changes.map(change => {
