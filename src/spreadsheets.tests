@@ -200,7 +200,12 @@ type EmptyRowCount = Int where 0 <= it <= 2
 
 // The sections are sorted by their ranks, and left out if they have none. `spacers` has the number
 // of empty rows above each row.
-data Placement { rank: u8?, extra_rows_below: EmptyRowCount, spacers: [EmptyRowCount; 3] }
+data Placement {
+  rank: u8?,
+  rows_below_title: EmptyRowCount,
+  spacers: [EmptyRowCount; 3],
+  extra_rows_below: EmptyRowCount,
+}
 
 const empty_row = "~~~~\n"
 const row_names: [Str; 3] = ["Front", "Back", "Side"]
@@ -212,7 +217,8 @@ test "each table is read by its own headings, from its first row to its last" (
   var text = "", expected = List<Text>()
   for section in present.sorted_by(section => placements[Int(section)].rank else 0) {
     placement = placements[Int(section)]
-    text.add("{section.name.upper_ascii()}~~~~\n{empty_row}{section.top}\n")
+    text.add("{section.name.upper_ascii()}~~~~\n")
+    text.add("{empty_row.repeat(placement.rows_below_title)}{section.top}\n")
     for at, count in placement.spacers {
       name = "{row_names[at]} {section.name}"
       text.add("{empty_row.repeat(count)}{section.row.replace("#", name)}\n")

@@ -943,6 +943,26 @@ test "a cell under Color is listed as it would be after the word and a colon" (s
     == summary_of("Color: {was}", "Color: {now}").changes.map(change => change.difference)
 }
 
+// A line above a table's headings, with at most one filled cell.
+table Title | cells: Str {
+  first     | "TRIMS~~"
+  centered  | "~Trims for style 4471~"
+  wider     | "TRIMS~~~~"
+  color     | "~~Color"
+  blank     | "~~"
+}
+
+test "whatever titles stand above a table, its list is the same" (
+  style: Style,
+  above: List<Title>,
+) {
+  text =
+    style.table(each("Item~Color~Qty;Button~@~4", "Color~S~M;@~4~5", "Item~Shade~Qty;Tape~4~@"))
+  titled = above.map(title => style.table(title.cells)).join("") + text
+  expect listed(titled.replace("@", "ECRU"), titled.replace("@", "SAND"))
+    == listed(text.replace("@", "ECRU"), text.replace("@", "SAND"))
+}
+
 test "no other cell is read as a color" (style: Style) {
   text = style.table(
     each(
