@@ -66,9 +66,9 @@ The text can't always tell an item's label from a quantity. The limits:
 
 ## Spreadsheets
 
-A table is an unbroken run of lines with bars or tabs. A spreadsheet that's saved with tabs has its
-empty rows as lines of just tabs, and one of those may end a table. That goes by the next row with two
-or more filled cells, in the same run of lines. The empty row ends the table if:
+A table is an unbroken run of lines with bars or tabs. A spreadsheet that's saved with tabs (⇥) has
+its empty rows as lines of just tabs, and one of those may end a table. That goes by the next row with
+two or more filled cells, in the same run of lines. The empty row ends the table if:
 - there's no such row;
 - that row could be a chart's heading row, or has a cell that's just "Color" or "Color code"; or
 - the table is a chart, and that row has digits under fewer than two of its sizes.
@@ -170,9 +170,12 @@ taken for a color if it comes straight after color number 2.
 
 In any table of three or more columns, a cell under "Color" or "Color code" is read as if it followed
 "Color:", unless it has the word TOTAL. So ECRU to SAND and 402 to 405 are listed as colors, and Navy
-to Olive is only marked. Outside a chart, the first row has the headings.
+to Olive is only marked. Outside a chart, the headings are in the table's first row with two or more
+filled cells, so a title such as `TRIMS ⇥ ⇥ ⇥` may stand above them.
 
 The limits:
+- A title with two filled cells, such as `TRIMS ⇥ Rev 2 ⇥ ⇥`, is taken for the headings, unless an empty
+  row follows it. A row whose only filled cell is "Color" is taken for a title.
 - Other headings, such as "Shade" or "Body color", make no codes. Nor does "Color" in a table that's
   lined up by spaces, or for a row with more or fewer cells than there are headings.
 - Rows are paired before this is applied. So if a row's code and all its quantities change, it may
@@ -184,7 +187,7 @@ The limits:
 The text can't always tell a heading from a field's name, so there's one rule. In a row of three or
 more cells, set apart by tabs or lined up by spaces, words such as "color" or "color code" with no
 colon never make a color code of a size or a plain number that fills the next cell. The size is only
-marked, as in `Color ⇥ S ⇥ M` (⇥ is a tab). The number is listed as a number, as in
+marked, as in `Color ⇥ S ⇥ M`. The number is listed as a number, as in
 `Solid color ⇥ 100 ⇥ 200`.
 
 The sizes are S, M, L, and S or L after any number of X's. Plain numbers are like `100`, `1,200`,

@@ -117,10 +117,11 @@ fn ends_in(run: [Line]) -> List<Int> {
 
 // Returns none if the headings have no say in how the table is read.
 fn read_table(lines: [Line], last_line: Int, is_chart: Bool) -> Table? {
-  top = Top(try lines.first())
+  start = try lines.find_where(line => line.has_two_filled_cells())
+  top = Top(lines[start])
   if not is_chart and not top.has_color() { return none }
 
-  rows = lines.map(line => line.row(top.unframed_size))
+  rows = lines[start..].map(line => line.row(top.unframed_size))
   Table {
     rows: rows.filter(row => row.cells.size == top.headings.size),
     headings: top.headings,
