@@ -324,3 +324,14 @@ test "an empty row that ends a table gives the same answer as an empty line" (
   expect recovery.yields(text, :before, before) and recovery.yields(text, :after, after)
   expect page_views.yields(html, :before, before) and page_views.yields(html, :after, after)
 }
+
+test "a lone color is still listed below a spacer with fewer tabs" {
+  before = "Item\tColor\tQty\nButton\tECRU\t3\n\t\n\t\t\nTape\tECRU\t1"
+  after = "Item\tColor\tQty\nButton\tECRU\t3\n\t\n\tSAND\t\nTape\tECRU\t1"
+  expect listed(before, after) == ["Color added @ line 4: SAND"]
+}
+
+test "a lone value still names its size below a spacer with fewer tabs" {
+  text = "POM\tS\tM\nChest\t1\t2\n\t\n\t\t@\nHem\t3\t4"
+  expect listed(text.replace("@", "54"), text.replace("@", "55")) == ["Number changed @ line 4: M"]
+}
