@@ -335,3 +335,30 @@ test "a lone value still names its size below a spacer with fewer tabs" {
   text = "POM\tS\tM\nChest\t1\t2\n\t\n\t\t@\nHem\t3\t4"
   expect listed(text.replace("@", "54"), text.replace("@", "55")) == ["Number changed @ line 4: M"]
 }
+
+type TabCount = Int where 1 <= it <= 5
+
+test "spacers of any width change nothing in a chart or a column of colors" (
+  rows: List<(List<TabCount>, u8)>,
+) {
+  top = each("POM~S~M~L", "Item~Color~Qty~Spare", "Color~Item~Qty~Spare", "Item~Qty~Spare~Color")
+  (was, now) = each(("54", "55"), ("ECRU", "SAND"))
+  forms: List<Str> = ["@~~~", "~@~~", "~~@~", "~~~@", "@~1~2~3"]
+  var plain = "SHIRT\n\n{top}\n"
+  var spaced = copy plain
+  for (spacers, choice) in rows {
+    for count in spacers { spaced.add("{"~".repeat(count)}\n") }
+    row = "{forms[choice % forms.size]}\n"
+    plain.add(row)
+    spaced.add(row)
+  }
+
+  answers = [plain, spaced].map(text => {
+    sheet = "{text}9~9~9~9".replace("~", "\t")
+    (before, after) = (sheet.replace("@", was), sheet.replace("@", now))
+    marked = document(before, after).cut_text(marked_text.divider).1 else panic("no divider")
+    (listed(before, after), "{marked}")
+  })
+
+  expect answers[1] == answers[0]
+}
