@@ -74,7 +74,7 @@ two or more filled cells, in the same run of lines. The empty row ends the table
 - the table is a chart, and that row has digits under fewer than two of its sizes.
 
 It then counts as an empty line in every way, so a title below it names a section. Any other empty row
-is a spacer, and its table goes on.
+is a spacer, and its table goes on. In a chart or a column of colors, it may have any number of tabs.
 
 The limits:
 - Two tables with no empty row between them are one. A second heading row is read as an ordinary row.
@@ -295,7 +295,8 @@ none says that the program can't crash.
 
 **14 and 15. Empty rows**
 - *Only tested:* which empty rows end a table, against a plain model. So is that the text and the page
-  are then the same as with empty lines, and that each table keeps its headings past its spacers.
+  are then the same as with empty lines, and that spacers change nothing in a chart or a column of
+  colors.
 
 Most of what's tested is tried on generated cases too. A script runs 20,000 paragraphs that were all
 moved and edited, tables of 20,000 edited rows and 20,000 colors, which takes a few seconds. Another

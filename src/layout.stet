@@ -22,6 +22,10 @@ pub data Word {
   is_under_headings: Bool = false,  // whether its line has a cell for each of a chart's headings
 }
 
+// Lines of just tabs, by their numbers. The `ends` count as empty lines. The `spacers` are those in
+// a chart or a table with a column of colors, whose rows go on as if they weren't there.
+pub data EmptyRows { ends: Set<Int> = Set(), spacers: Set<Int> = Set() }
+
 // `width` counts characters, including the indent. `parts` is like `words`, but has a leading
 // "2.Sew" as two.
 data Line {
@@ -319,11 +323,11 @@ spec fn has_bare_words(line: Line) -> Bool {
 }
 
 // A line ends with LF, CR LF or CR.
-fn read_lines(text: Str, table_ends: Set<Int>) -> List<Line> {
+fn read_lines(text: Str, empty_rows: EmptyRows) -> List<Line> {
   claim wording_of_lines(result) == wording.of(text)
   claim every line in result { has_bare_words(line) }
 
-  var lines = List<Line>()
+  var lines = List<Line>(), above: Int? = none
   proof wording.of_parts(text, '\n')  // No word runs from one line into the next.
   all = text.split('\n').list()
   for at, line in all {
@@ -338,8 +342,13 @@ fn read_lines(text: Str, table_ends: Set<Int>) -> List<Line> {
       invariant wording_of_lines(lines)
         == wording.of_all(all[..at]) + wording.of_all(parts[..index])
 
-      above = if table_ends.has(lines.size) { none } else { lines.last() }
-      lines.push(read_line(lines.size + 1, part, above))
+      number = lines.size + 1
+      lines.push(read_line(number, part, if above is some(row) { lines[row] } else { none }))
+      if empty_rows.ends.has(number) {
+        above = none
+      } else if not empty_rows.spacers.has(number) {
+        above = number - 1
+      }
     }
   }
 
@@ -358,12 +367,11 @@ proof fn blank_lines_have_no_words(lines: [Line]) {
 }
 
 // Returns every word of the text, in order. A byte order mark isn't part of the first.
-// `table_ends` has the numbers of the lines of just tabs that count as empty lines.
-pub fn read_words(text: Str, table_ends: Set<Int> = Set()) -> List<Word> {
+pub fn read_words(text: Str, empty_rows: EmptyRows = EmptyRows {}) -> List<Word> {
   claim wording_of(result) == wording.of(text.trim_prefix("\u{feff}"))
   claim are_bare(result)
 
-  lines = read_lines(text.trim_prefix("\u{feff}"), table_ends)
+  lines = read_lines(text.trim_prefix("\u{feff}"), empty_rows)
   usual_width = wrap_width(lines)
   var words = List<Word>(), lists = Lists()
   runs = lines.split_where(line => line.words.is_empty())

@@ -255,8 +255,8 @@ pub fn compare(old_text: Str, new_text: Str) -> List<Entry> {
 
   (old_outline, new_outline) = (tables.read(old_text), tables.read(new_text))
   (old_tables, new_tables) = (old_outline.tables, new_outline.tables)
-  var old_words = layout.read_words(old_text, old_outline.ends)
-  var new_words = layout.read_words(new_text, new_outline.ends)
+  var old_words = layout.read_words(old_text, old_outline.empty_rows)
+  var new_words = layout.read_words(new_text, new_outline.empty_rows)
   tables.set_rows_apart(edit old_words, old_tables)
   tables.set_rows_apart(edit new_words, new_tables)
   run_ins.set_apart(edit old_words, edit new_words)

@@ -307,7 +307,7 @@ fn spaced_out(drawn: [(Bool, Row)]) -> List<Row> {
 
 test "just the empty rows that the rules name end a table" (drawn: List<(Bool, Row)>) {
   rows = spaced_out(drawn)
-  expect tables.read(sheet_of(rows, "54")).ends == Set.of(model_ends(rows))
+  expect tables.read(sheet_of(rows, "54")).empty_rows.ends == Set.of(model_ends(rows))
 }
 
 test "an empty row that ends a table gives the same answer as an empty line" (

@@ -4,7 +4,7 @@ import ./atoms
 import ./blocks { Block }
 import ./cells
 import ./headings { Heading }
-import ./layout { Word }
+import ./layout { EmptyRows, Word }
 
 // With fewer, a table is more likely a list of fields and their values.
 const min_columns_for_color = 3
@@ -19,9 +19,8 @@ pub data Row { line_number: Int, cells: List<Text>, ends: List<Int>, is_framed: 
 // `rows` has the heading row, and then each row that has as many cells.
 pub data Table { headings: List<Heading>, rows: List<Row>, last_line: Int, is_chart: Bool }
 
-// `tables` has the charts, and the other tables that have a column of colors. `ends` has the line
-// numbers of the empty rows that count as empty lines.
-pub data Outline { tables: List<Table>, ends: Set<Int> }
+// `tables` has the charts, and the other tables that have a column of colors.
+pub data Outline { tables: List<Table>, empty_rows: EmptyRows }
 
 data Line { number: Int, text: Str }
 
@@ -155,7 +154,13 @@ pub fn read(text: Str) -> Outline {
   runs = lines.split_where(line => not line.text.has('|') and not line.text.has('\t'))
   ends = Set.of(runs.flat_map(run => ends_in(run)))
   parts = runs.flat_map(run => run.split_where(line => ends.has(line.number)))
-  Outline { tables: parts.flat_map(part => tables_in(part)), ends }
+  tables = parts.flat_map(part => tables_in(part))
+  spacers = tables.flat_map(each => {
+    body = lines[each.rows[0].line_number..each.last_line]
+    body.filter_map(line => if line.text.is_blank() { line.number } else { none })
+  })
+
+  Outline { tables, empty_rows: EmptyRows { ends, spacers: Set.of(spacers) } }
 }
 
 // The layout can take a row with many blank cells for text, so this makes a block of each of a

@@ -32,7 +32,7 @@ test "a row with more or fewer cells has its digits counted by their places" {
 test "an empty row ends a table before any row that could have headings, however lines end" {
   top = each("Size\t28\t30", "\t2T\t3T", "No.\t**COLOUR**", "| 1 | Color code |")
   text = "\u{feff}{each("POM\tS\tM", "Item\tPart\tQty")}\nA\t1\t2\n\t\t\n{top}\n"
-  expect read(text.replace("\n", each("\n", "\r\n", "\r"))).ends.keys() == [3]
+  expect read(text.replace("\n", each("\n", "\r\n", "\r"))).empty_rows.ends.keys() == [3]
 }
 
 test "sizes with no row of values below their empty row make no chart" {
