@@ -715,3 +715,33 @@ test "a color is still listed in a row of two cells, after a colon, or if it's a
 
     """
 }
+
+test "a row of decimals, lined up by spaces, isn't a section's heading" {
+  before = "SIZES\n\nPOM      S     M     L\nChest    50.5  52.5  54.5\nLength   70    72    74\n\nSew a 1 cm hem.\n"
+  after = "SIZES\n\nPOM      S     M     L\nChest    50.5  53.5  54.5\nLength   70    73    74\n\nSew a 2 cm hem.\n"
+  expect write(redline.compare(before, after), "old.txt", "new.txt") == """
+    CHANGED QUANTITIES AND COLOR CODES
+    [!1] Number changed: 52.5 → 53.5
+         SIZES, line 4: Chest 50.5 53.5 54.5
+    [!2] Number changed: 72 → 73
+         SIZES, line 5: Length 70 73 74
+    [!3] Quantity changed: 1 cm → 2 cm
+         SIZES, line 7: Sew a 2 cm hem.
+
+    Old: old.txt
+    New: new.txt
+    Paragraphs: 3 edited, 0 added, 0 deleted, 0 moved.
+    Key: [del: deleted] [ins: inserted] [!1] is listed above, [was 3.] is only renumbered
+
+    ======== MARKED INSTRUCTIONS ========
+
+    SIZES
+
+    POM S M L
+    Chest 50.5 [del: 52.5][ins: 53.5][!1] 54.5
+    Length 70 [del: 72][ins: 73][!2] 74
+
+    Sew a [del: 1 cm][ins: 2 cm][!3] hem.
+
+    """
+}
