@@ -860,8 +860,9 @@ test "a breakdown is marked and listed the same, whether or not its first cell s
 ) {
   (before, after) = (divider.row("@", was), divider.row("@", now))
 
-  // "Dyelot  L  52.5" looks like a title, which "Color  L  52.5" never does.
-  if [before, after].any(row => blocks.read(row.replace("@", "Dyelot"))[0].kind is :heading) {
+  // The layout sees no gap in no-break spaces, so "Dyelot  L  52" may look like a title.
+  if divider is :no_break
+      and [before, after].any(row => blocks.read(row.replace("@", "Dyelot"))[0].kind is :heading) {
     return
   }
 
@@ -999,3 +1000,47 @@ expect listed("Item  Color  Qty\nButton  Navy  4", "Item\tColor\tQty\nButton\tSA
 
 expect listed("Color\tItem\tQty\n1. ECRU\tTape\t4", "Color\tItem\tQty\n2. SAND\tTape\t4")
   == ["ECRU>SAND"]
+
+// `whole` is the same cell with no decimals.
+table Measure | text: Str  | whole: Str {
+  decimal     | "50.5"     | "50"
+  quarter     | "2.25"     | "2"
+  bold        | "**7.5**"  | "**7**"
+  date        | "12.01.27" | "12"
+  integer     | "70"       | "70"
+  with_unit   | "3.5 cm"   | "3 cm"
+  dash        | "-"        | "-"
+}
+
+type Measures = List<Measure> where 1 <= it.size <= 4
+
+fn kinds_in(text: Str) -> List<blocks.Kind> { blocks.read(text).map(block => block.kind) }
+
+fn chart_with(start: Str, row: [Str], divider: Divider) -> Text {
+  text = "SIZES\n\nPOM~S~M\n{start}~{row.join("~")}\nLength~70~99\n\nSew a 99 cm hem."
+  text.replace("~", divider.text)
+}
+
+test "a row of decimals is laid out like a row of whole numbers" (row: Measures, divider: Divider) {
+  start = each("Chest", "Body length", "1. Chest", "2.1~Chest", "Tol.", "Step", "#~#")
+  decimals = chart_with(start.replace("#", "1.5"), row.map(cell => cell.text), divider)
+  wholes = chart_with(start.replace("#", "1"), row.map(cell => cell.whole), divider)
+
+  // With too few cells, neither is a row.
+  if kinds_in(wholes)[2] is not :row { return }
+  expect kinds_in(decimals) == kinds_in(wholes)
+  changes = summary_of(decimals, decimals.replace("99", "98")).changes
+  expect changes.map(change => change.place) == ["SIZES, line 5", "SIZES, line 7"]
+}
+
+test "a decimal that numbers its line isn't a cell" (divider: Divider) {
+  (line, kind) = each(
+    ("2.2~Sew the hem and\npress it.", blocks.Kind.item),
+    ("2.2~24 pcs go in each\ncarton.", blocks.Kind.item),
+    ("2.2~1.5 cm is the depth of\nthe hem.", blocks.Kind.paragraph),
+    ("2.2~Sewing", blocks.Kind.heading),
+  )
+  expect kinds_in("2.1 Cut it.\n\n{line.replace("~", divider.text)}") == [:item, kind]
+}
+
+expect kinds_in("Section  2.1  Sewing\n\n##  2.2  Sewing  rules") == [:heading, :heading]
