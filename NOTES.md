@@ -93,6 +93,9 @@
 - A row that isn't compared cell by cell (see README.md) is compared as a paragraph, and its values
   by their places if there are as many as before. If it was added, deleted or changed its number of
   cells, its values still end where its cells do.
+- Three cells set apart by wide gaps make a row, and so do two with a tab. A row never names a section.
+  A label or a lone dash isn't a cell. A decimal is one, unless it starts the line or ends its label,
+  and the next cell has a letter, as in "2.1 ⇥ Hem".
 - A line with tabs but little text is a row if it has as many tabs as the row above it, or if a value
   fills a cell and the line ends with a tab or has two after its first word.
 - In the text form, a control character is written as `\u` and four hex digits.

@@ -119,8 +119,10 @@ The limits:
   fewer cells than its heading row, and the other version of such a row. Their cells are left out of
   a column's entry. On the page, a `|---|` line or a row that doesn't fit spans the table.
 - A chart that has grown or shrunk to about ten times its size may have no partner.
-- A chart that's lined up only by spaces isn't one. `S/M`, `2X`, `0-3M` and `S (36)` aren't sizes. With
-  a small m, `6m` and `m` don't make a heading row, unless its first cell would allow whole numbers.
+- A chart that's lined up only by spaces isn't one. Its rows stay together, with or without decimals,
+  if they have three cells besides labels and dashes. `Chest  50.5` may be taken for a section's heading.
+- `S/M`, `2X`, `0-3M` and `S (36)` aren't sizes. With a small m, `6m` and `m` don't make a heading row,
+  unless its first cell would allow whole numbers.
 - Names have to be the same, even in case. A renamed row that shares few words or values with its old
   self shows as deleted and added. Rows with no name pair in order only if there are as many as before.
 - A row that went to another chart shows as moved. It's compared by heading, and a value in a column

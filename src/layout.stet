@@ -72,9 +72,25 @@ fn columns_of(text: Str) -> List<Text> {
     .filter(cell => { not cell.is_empty() and not ends_sentence(cell) })
 }
 
+// A label or a dash isn't a cell. A decimal is one, unless it may number the line, as it does
+// before the text in "2.1  Hem" and "Section  2.1  Hems".
+fn is_cell(columns: [Text], at: Int, words: [Str]) -> Bool {
+  column = columns[at]
+  if labels.size([column[..], "Text"]) == 0 { return true }
+  if not labels.is_ambiguous(column) and not labels.is_like_date(column) { return false }
+
+  opening = words.first_items(max(1, labels.size(words)))
+  may_number_line = at < opening.size and opening.has(column)
+  not may_number_line or (columns.get(at + 1) is some(next) and not atoms.has_letter(next))
+}
+
 // A row has cells that are set apart by bars, tabs or wide gaps.
-fn is_table_row(text: Str, columns: [Text]) -> Bool {
-  cell_count = columns.count(cell => labels.size([cell[..], "Text"]) == 0)
+fn is_table_row(text: Str, columns: [Text], words: [Str]) -> Bool {
+  var cell_count = 0
+  for at in 0..columns.size {
+    if is_cell(columns, at, words) { cell_count += 1 }
+  }
+
   text.has('|') or cell_count >= 3 or (cell_count == 2 and text.has('\t'))
 }
 
@@ -106,7 +122,7 @@ fn read_line(number: Int, text: Str, above: read Line?) -> Line {
   words = wording.split(text)
   parts = labels.spaced(words)
   columns = columns_of(content)
-  is_row = is_table_row(content, columns) or is_sparse_row(text, parts, above)
+  is_row = is_table_row(content, columns, parts) or is_sparse_row(text, parts, above)
   Line {
     text,
     number,
