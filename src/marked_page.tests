@@ -170,6 +170,14 @@ test "a line that isn't under the headings spans the chart, and doesn't end it" 
   expect page.count("<table class='chart'>") == 1 and page.count("colspan='3'") == 2
 }
 
+test "each chart of a spreadsheet is drawn as its own table, with its title above it" {
+  text = "POM\tS\tM\nA\t1\t2\n\t\t\nB\t3\t4\n\t\t\nWOMEN\t\t\nPOM\tM\tL\nA\t@\t6\n\t\t"
+  (before, after) = (text.replace("@", "5"), text.replace("@", "7"))
+  expect drawn(before, after) == ["POM;S;M;", "A;1;2;", "B;3;4;", "POM;M;L;", "A;-5+7!1;6;"]
+  expect page_of(before, after)
+    .contains("</table>\n<div class='heading stayed'>WOMEN</div>\n<table")
+}
+
 test "a chart with no partner is drawn too" {
   chart = "POM\tS\tM\tUnit\n1. Chest\t\t54\tcm"
   expect drawn("", chart) == ["+POM;+S;+M;+Unit;", "+1. Chest;;+54!1;+cm;"]
