@@ -303,3 +303,4 @@ none says that the program can't crash.
 Most of what's tested is tried on generated cases too. A script runs 20,000 paragraphs that were all
 moved and edited, tables of 20,000 edited rows and 20,000 colors, which takes a few seconds. Another
 runs 40,000 paragraphs on one line, and a third a chart of 20,000 rows, 2,000 charts and 5,000 sizes.
+A fourth runs a spreadsheet of 4,000 tables, and a chart with 60,000 spacers.
