@@ -95,7 +95,7 @@
   cells, its values still end where its cells do.
 - Three cells set apart by wide gaps make a row, and so do two with a tab. A row never names a section.
   A label or a lone dash isn't a cell. A decimal is one, unless it starts the line or ends its label,
-  and the next cell has a letter, as in "2.1 ⇥ Hem".
+  and the next cell has a letter, as in "2.1 ⇥ Hem". The unit of another decimal doesn't count for that.
 - A line with tabs but little text is a row if it has as many tabs as the row above it, or if a value
   fills a cell and the line ends with a tab or has two after its first word.
 - In the text form, a control character is written as `\u` and four hex digits.

@@ -80,8 +80,9 @@ fn is_cell(columns: [Text], at: Int, words: [Str]) -> Bool {
   if not labels.is_ambiguous(column) and not labels.is_like_date(column) { return false }
 
   opening = words.first_items(max(1, labels.size(words)))
-  may_number_line = at < opening.size and opening.has(column)
-  not may_number_line or (columns.get(at + 1) is some(next) and not atoms.has_letter(next))
+  if at >= opening.size or not opening.has(column) { return true }
+  next = columns.get(at + 1) else return false
+  not atoms.has_letter(next) or (labels.starts_with_decimal(next) and is_one_value(next))
 }
 
 // A row has cells that are set apart by bars, tabs or wide gaps.

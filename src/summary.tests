@@ -1033,6 +1033,8 @@ test "a row of decimals is laid out like a row of whole numbers" (row: Measures,
   expect changes.map(change => change.place) == ["SIZES, line 5", "SIZES, line 7"]
 }
 
+expect kinds_in("Step  1.5  3.5 cm\n\n1.5  2.5 cm  3.5 cm") == [:row, :row]
+
 test "a decimal that numbers its line isn't a cell" (divider: Divider) {
   (line, kind) = each(
     ("2.2~Sew the hem and\npress it.", blocks.Kind.item),
