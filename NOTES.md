@@ -1,16 +1,16 @@
 # Notes
 
 ## Open questions about the spec
-- Should a title end a table that isn't a chart? For now an empty row and a title such as PACKING
-  don't, unless the next row has sizes or "Color", or there's none. So that title names no section,
-  and a row below it may be read by the "Color" heading above it.
+- Should a measurement or a color code in a footer be listed? For now nothing in a footer is. So with
+  no full stop, `Hem 2 cm as on page 2 of 5` is a footer, and a change to its 2 cm is only marked.
 
 ## Rules that must always hold
 1. I can get the exact words of either version back from the marked document, as text or as a page,
    however an item's number is typed.
 2. A measurement and its unit change as one piece, unless they're in two cells of a chart, or have a
    bar between them. No mark falls inside a number.
-3. Every quantity or color code that changed is in the list at the top.
+3. Every quantity or color code that changed is in the list at the top, unless it's in a page footer.
+   Rules 7, 8, 12 and 13 have the same exception.
 4. A paragraph that was moved and edited shows both the move and the edit.
 5. Text that was only rewrapped or renumbered isn't marked as changed.
 6. The buyer's files are never overwritten.
@@ -29,12 +29,16 @@
 14. Where an empty row ends a table, no entry below it names that table's headings, and I get the
     same answer as with an empty line there.
 15. A spacer never cuts a chart or a column of colors short.
+16. If only the page numbers and print dates in the footers changed, the list says "None."
+17. No entry or move gives a footer as its section.
 
 ## Other rules that a user would notice
 - The instructions are read as UTF-8 plain text or Markdown, in English.
 - An item's old number is kept in a quiet note beside its new one, and doesn't count as an edit.
-- Every changed number that isn't a label is listed, even a date, an order number or a reference
-  such as "see step 4".
+- Every changed number that isn't a label or in a footer is listed, even a date, an order number or a
+  reference such as "see step 4".
+- A footer is a line that ends with "Page N of M" and stands by itself. Its changes are marked and
+  counted, but only listed if it's a footer in just one of its two versions. README.md has the limits.
 - Outside a chart, where both versions have a number, a tab and a unit, they are one value, and so is
   "Pantone ⇥ 186 C". A bar always separates values.
 - Outside a chart, a value doesn't change when only the words that name it do.
