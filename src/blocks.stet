@@ -20,6 +20,7 @@ pub type Kind = heading | item | row | paragraph
 data Setting {
   is_in_table: Bool,
   is_underlined: Bool,
+  is_footer: Bool,
   line: Text?,
   starts_plain_cell: List<Bool>,
   color_field: Text = "",
@@ -125,6 +126,8 @@ pub fn Block.may_be_numbered(self) -> Bool {
   @starts_with_decimal_value() and labels.size(@opening().words().list()) > 0
 }
 
+pub fn Block.is_footer(self) -> Bool { @setting.is_footer }
+
 pub fn Block.is_in_color_list(self) -> Bool { not @setting.color_field.is_empty() }
 
 pub fn Block.has_color_column(self) -> Bool { not @setting.color_places.is_empty() }
@@ -182,9 +185,11 @@ fn is_title(words: [Str], is_numbered: Bool, color_field: Str) -> Bool {
 fn kind_of(label: Str, body: [Str], setting: Setting) -> Kind {
   first = label.words().first() else body[0]
   if setting.is_in_table { return :row }
-  if setting.is_underlined or labels.is_heading_sign(first) { return :heading }
+
+  title: Kind = if setting.is_footer { :paragraph } else { :heading }
+  if setting.is_underlined or labels.is_heading_sign(first) { return title }
   if labels.is_bullet(first) { return :item }
-  if is_title(body, not label.is_empty(), setting.color_field) { return :heading }
+  if is_title(body, not label.is_empty(), setting.color_field) { return title }
   if label.is_empty() { :paragraph } else { :item }
 }
 
@@ -260,6 +265,7 @@ fn Setting.new(words: [Word], is_underlined: Bool) -> Setting {
   Setting {
     is_in_table: first.is_in_table,
     is_underlined,
+    is_footer: words.all(word => word.is_in_footer),
     line: if is_divided { first.line } else { none },
     starts_plain_cell: words.map(word => word.starts_plain_cell),
   }

@@ -2,6 +2,7 @@
 import unicode
 import ./atoms
 import ./colors
+import ./footers
 import ./labels
 import ./measurements
 import ./plain_cells
@@ -19,6 +20,7 @@ pub data Word {
   divider_count: Int,   // its line's bars or tabs, or 0 if the line may be wrapped text
   starts_plain_cell: Bool,
   starts_block: Bool,
+  is_in_footer: Bool,
   is_under_headings: Bool = false,  // whether its line has a cell for each of a chart's headings
 }
 
@@ -400,6 +402,7 @@ pub fn read_words(text: Str, empty_rows: EmptyRows = EmptyRows {}) -> List<Word>
     spec above_run = wording_of(words)
     wrapping = wrapping_of(run, usual_width)
     is_framed = run.all(line => not line.text.has('|') or line.is_framed())
+    is_footer = run is [only] and footers.ends_with_page_count(only.words)
     var opener = 0
     for at, line in run {
       invariant wording_of(words) == above_run + wording_of_lines(run[..at])
@@ -431,6 +434,7 @@ pub fn read_words(text: Str, empty_rows: EmptyRows = EmptyRows {}) -> List<Word>
           divider_count,
           starts_plain_cell: plain_starts.has(index),
           starts_block: is_start and index == 0,
+          is_in_footer: is_footer,
         })
       }
     }

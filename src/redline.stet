@@ -30,7 +30,7 @@ pub table is_in(role: Role, version: Version) -> Bool {
   _                           | _       => false
 }
 
-// All but the role and the pieces are the new version's, if it has a block here.
+// The fields from `kind` to `grid_row` are the new version's, if it has a block here.
 pub data Entry {
   role: Role,
   kind: blocks.Kind,
@@ -38,6 +38,7 @@ pub data Entry {
   indent: Size,
   row_name: Text?,
   grid_row: Frozen<GridRow>?,
+  was_heading: Bool,
   pieces: List<Piece>,
 }
 
@@ -45,6 +46,13 @@ pub fn Entry.tokens(self, version: Version) -> List<Token> {
   match version {
     :before => @pieces.flat_map(piece => piece.before)
     :after => @pieces.flat_map(piece => piece.after)
+  }
+}
+
+pub fn Entry.names_section(self, version: Version) -> Bool {
+  is_in(@role, version) and match version {
+    :before => @was_heading
+    :after => @kind is :heading
   }
 }
 
@@ -68,7 +76,12 @@ pub fn opening_words(block: [Token]) -> Text {
   tokens.quote(body)
 }
 
-fn entry(role: Role, block: Block, take parts: List<Piece>) -> Entry {
+// A block with no partner is given as both `was` and `now`.
+fn entry(role: Role, was: Block, now: Block, take parts: List<Piece>) -> Entry {
+  block = if is_in(role, :after) { now } else { was }
+
+  // Beside a footer, the new version doesn't say what the old block was.
+  old_kind = if was.is_footer() or now.is_footer() { was.kind } else { block.kind }
   Entry {
     role,
     kind: block.kind,
@@ -76,6 +89,7 @@ fn entry(role: Role, block: Block, take parts: List<Piece>) -> Entry {
     indent: block.indent,
     row_name: block.row_name,
     grid_row: block.grid_row(),
+    was_heading: old_kind is :heading,
     pieces: parts,
   }
 }
@@ -195,21 +209,25 @@ fn merge(before: [Block], after: [Block], pairs: Pairs, moves: Map<Size, Int>) -
     invariant every found in entries { is_compared_fairly(found, before, after) }
 
     if i < before.size and pairs.of_old[i] is none {
-      entries.push(entry(:deleted, before[i], [Piece { before: before[i].tokens, after: [] }]))
+      entries.push(entry(:deleted, before[i], before[i], [
+        Piece { before: before[i].tokens, after: [] },
+      ]))
       i += 1
     } else if moves.get(i) is some(number) and pairs.of_old[i] is some(partner) {
       parts = pieces.compare(before[i], after[partner])
-      entries.push(entry(:moved_away(number), before[i], parts))
+      entries.push(entry(:moved_away(number), before[i], after[partner], parts))
       i += 1
     } else if pairs.of_new[j] is none {
-      entries.push(entry(:inserted, after[j], [Piece { before: [], after: after[j].tokens }]))
+      entries.push(entry(:inserted, after[j], after[j], [
+        Piece { before: [], after: after[j].tokens },
+      ]))
       j += 1
     } else if pairs.of_new[j] is some(partner) and moves.get(partner) is some(number) {
       parts = pieces.compare(before[partner], after[j])
-      entries.push(entry(:moved_here(number), after[j], parts))
+      entries.push(entry(:moved_here(number), before[partner], after[j], parts))
       j += 1
     } else {
-      entries.push(entry(:stayed, after[j], pieces.compare(before[i], after[j])))
+      entries.push(entry(:stayed, before[i], after[j], pieces.compare(before[i], after[j])))
       i += 1
       j += 1
     }

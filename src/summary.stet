@@ -73,7 +73,7 @@ fn Side.enter(edit self, entry: Entry, version: Version) {
     for at, token in @block { @offsets.push(@offsets[at] + cells.printed_size(token.text)) }
   }
 
-  if entry.kind is :heading and redline.is_in(entry.role, version) {
+  if entry.names_section(version) {
     title = redline.opening_words(@block)
     @section = if counter_of(@block) is some(counter) { "{counter} {title}" } else { title }
   }
