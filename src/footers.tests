@@ -1,6 +1,8 @@
 // Compares whole documents that have page footers.
 import ./blocks
 import ./marked_page
+import ./marked_text
+import ./recovery
 import ./redline
 import ./summary { Summary }
 
@@ -84,4 +86,232 @@ test "an old heading still names its section if its new version is a footer" {
 test "the page doesn't draw a footer as a heading" {
   page = marked_page.write(redline.compare("Page 1 of 2", "Page 1 of 2"), "v1", "v2")
   expect page.contains("<div class='paragraph stayed'>Page 1 of 2</div>")
+}
+
+fn document(before: Str, after: Str) -> Text {
+  marked_text.write(redline.compare(before, after), "old.txt", "new.txt")
+}
+
+test "a page more adds nothing to the list" {
+  before = "SEWING\n\nSew the side seams with a 1 cm allowance.\n\nPage 1 of 2\n\nTurn the hem up by 2 cm.\n\nPACKING\n\nPack 24 pcs per carton.\n\nPage 2 of 2\n"
+  after = "SEWING\n\nSew the side seams with a 1 cm allowance.\n\nPage 1 of 3\n\nTurn the hem up by 3 cm.\n\nPACKING\n\nPack 24 pcs per carton.\n\nPage 2 of 3\n\nTape each carton shut.\n\nPage 3 of 3\n"
+  expect document(before, after) == """
+    CHANGED QUANTITIES AND COLOR CODES
+    [!1] Quantity changed: 2 cm → 3 cm
+         SEWING, line 7: Turn the hem up by 3 cm.
+
+    Old: old.txt
+    New: new.txt
+    Paragraphs: 3 edited, 2 added, 0 deleted, 0 moved.
+    Key: [del: deleted] [ins: inserted] [!1] is listed above, [was 3.] is only renumbered
+
+    ======== MARKED INSTRUCTIONS ========
+
+    SEWING
+
+    Sew the side seams with a 1 cm allowance.
+
+    Page 1 of [del: 2][ins: 3]
+
+    Turn the hem up by [del: 2 cm][ins: 3 cm][!1].
+
+    PACKING
+
+    Pack 24 pcs per carton.
+
+    Page 2 of [del: 2][ins: 3]
+
+    [ins: Tape each carton shut.]
+
+    [ins: Page 3 of 3]
+
+    """
+  expect recovery.recover(document(before, after), :before) == before
+}
+
+test "a new print date isn't listed" {
+  before = "SEWING\n\nSew the side seams with a 1 cm allowance.\n\nPrinted 2026-11-02, page 1 of 2\n\nPACKING\n\nPack 24 pcs per carton.\n\nPrinted 2026-11-02, page 2 of 2\n"
+  after = "SEWING\n\nSew the side seams with a 1 cm allowance.\n\nPrinted 2027-01-05, page 1 of 2\n\nPACKING\n\nPack 24 pcs per carton.\n\nPrinted 2027-01-05, page 2 of 2\n"
+  expect document(before, after) == """
+    CHANGED QUANTITIES AND COLOR CODES
+    None.
+
+    Old: old.txt
+    New: new.txt
+    Paragraphs: 2 edited, 0 added, 0 deleted, 0 moved.
+    Key: [del: deleted] [ins: inserted] [!1] is listed above, [was 3.] is only renumbered
+
+    ======== MARKED INSTRUCTIONS ========
+
+    SEWING
+
+    Sew the side seams with a 1 cm allowance.
+
+    Printed [del: 2026-11-02][ins: 2027-01-05], page 1 of 2
+
+    PACKING
+
+    Pack 24 pcs per carton.
+
+    Printed [del: 2026-11-02][ins: 2027-01-05], page 2 of 2
+
+    """
+}
+
+test "a footer that's spaced like a row isn't listed" {
+  before = "PACKING\n\nFold each shirt.\n\nTech pack      Rev 2      Page 1 of 2\n\nPack 24 pcs per carton.\n\nTech pack      Rev 2      Page 2 of 2\n"
+  after = "PACKING\n\nFold each shirt.\n\nTech pack      Rev 3      Page 1 of 2\n\nPack 20 pcs per carton.\n\nTech pack      Rev 3      Page 2 of 2\n"
+  expect document(before, after) == """
+    CHANGED QUANTITIES AND COLOR CODES
+    [!1] Quantity changed: 24 pcs per carton → 20 pcs per carton
+         PACKING, line 7: Pack 20 pcs per carton.
+
+    Old: old.txt
+    New: new.txt
+    Paragraphs: 3 edited, 0 added, 0 deleted, 0 moved.
+    Key: [del: deleted] [ins: inserted] [!1] is listed above, [was 3.] is only renumbered
+
+    ======== MARKED INSTRUCTIONS ========
+
+    PACKING
+
+    Fold each shirt.
+
+    Tech pack Rev [del: 2][ins: 3] Page 1 of 2
+
+    Pack [del: 24 pcs per carton][ins: 20 pcs per carton][!1].
+
+    Tech pack Rev [del: 2][ins: 3] Page 2 of 2
+
+    """
+}
+
+test "a deleted footer isn't listed" {
+  before = "SEWING\n\nSew the side seams with a 1 cm allowance.\n\nPAGE 1 OF 2\n\u{c}\nTurn the hem up by 2 cm.\n\nPAGE 2 OF 2\n\u{c}"
+  after = "SEWING\n\nSew the side seams with a 1 cm allowance.\n\nTurn the hem up by 3 cm.\n"
+  expect document(before, after) == """
+    CHANGED QUANTITIES AND COLOR CODES
+    [!1] Quantity changed: 2 cm → 3 cm
+         SEWING, line 5: Turn the hem up by 3 cm.
+
+    Old: old.txt
+    New: new.txt
+    Paragraphs: 1 edited, 0 added, 2 deleted, 0 moved.
+    Key: [del: deleted] [ins: inserted] [!1] is listed above, [was 3.] is only renumbered
+
+    ======== MARKED INSTRUCTIONS ========
+
+    SEWING
+
+    Sew the side seams with a 1 cm allowance.
+
+    [del: PAGE 1 OF 2]
+
+    Turn the hem up by [del: 2 cm][ins: 3 cm][!1].
+
+    [del: PAGE 2 OF 2]
+
+    """
+}
+
+test "a sentence that names a page is still listed" {
+  before = "PACKING\n\nFold as on page 2 of 5.\n\nPage 1 of 4\n"
+  after = "PACKING\n\nFold as on page 3 of 5.\n\nPage 1 of 6\n"
+  expect document(before, after) == """
+    CHANGED QUANTITIES AND COLOR CODES
+    [!1] Number changed: 2 → 3
+         PACKING, line 3: Fold as on page 3 of 5.
+
+    Old: old.txt
+    New: new.txt
+    Paragraphs: 2 edited, 0 added, 0 deleted, 0 moved.
+    Key: [del: deleted] [ins: inserted] [!1] is listed above, [was 3.] is only renumbered
+
+    ======== MARKED INSTRUCTIONS ========
+
+    PACKING
+
+    Fold as on page [del: 2][ins: 3][!1] of 5.
+
+    Page 1 of [del: 4][ins: 6]
+
+    """
+}
+
+test "a move names the sections above the footers" {
+  before = "SEWING\n\nSew the side seams with a 1 cm allowance.\n\nPage 1 of 2\n\nAttach the hangtag with string.\n\nPress the collar flat.\n\nPACKING\n\nFold each shirt.\n\nPage 2 of 2\n"
+  after = "SEWING\n\nSew the side seams with a 1 cm allowance.\n\nPage 1 of 2\n\nPress the collar flat.\n\nPACKING\n\nFold each shirt.\n\nAttach the hangtag with string.\n\nPage 2 of 2\n"
+  expect document(before, after) == """
+    CHANGED QUANTITIES AND COLOR CODES
+    None.
+
+    MOVES
+    [move 1] Attach the hangtag with string.
+         Moved. From SEWING, old line 7. To PACKING, line 13.
+
+    Old: old.txt
+    New: new.txt
+    Paragraphs: 0 edited, 0 added, 0 deleted, 1 moved.
+    Key: [del: deleted] [ins: inserted] [!1] is listed above, [was 3.] is only renumbered
+
+    ======== MARKED INSTRUCTIONS ========
+
+    SEWING
+
+    Sew the side seams with a 1 cm allowance.
+
+    Page 1 of 2
+
+    [move 1 from here: Attach the hangtag with string.]
+
+    Press the collar flat.
+
+    PACKING
+
+    Fold each shirt.
+
+    [move 1 to here] Attach the hangtag with string.
+
+    Page 2 of 2
+
+    """
+}
+
+// Each entry of the list, without its line's number.
+fn listed(before: Str, after: Str) -> List<Text> {
+  summary_of(before, after).changes.map(change => {
+    "{change.difference.title()} @ {change.place.cut(',').0}: {change.excerpt}"
+  })
+}
+
+test "a paragraph that's a footer in only one version is listed" {
+  expect listed("SEWING / Page 1 of 2", "SEWING / Page 1 of 3.")
+    == ["Number changed @ SEWING: Page 1 of 3."]
+  expect listed("SEWING / Sew.\nPage 1 of 2", "SEWING / Sew. / Page 1 of 3")
+    == ["Number changed @ SEWING: Page 1 of 3"]
+}
+
+test "text that's joined to a footer is listed" {
+  expect listed("SEWING / Hem it by 2 cm. / Page 1 of 2", "SEWING / Hem it by 3 cm. Page 1 of 2")
+    == ["Quantity changed @ SEWING: Hem it by 3 cm. Page 1 of …"]
+}
+
+test "a footer that moved and changed is marked, but isn't listed" {
+  found = summary_of(
+    "SEWING / Page 1 of 2 / Sew. / Press. / PACKING",
+    "SEWING / Sew. / Press. / PACKING / Page 1 of 3",
+  )
+  expect found.changes.is_empty() and found.flags.is_empty()
+  expect found.moves.map(move => move.route())
+    == ["Moved and edited. From SEWING, old line 3. To PACKING, line 9."]
+}
+
+test "the page marks a footer's changes, but only lists and flags the others" {
+  before = text_of("SEWING / Page 1 of 2 / Hem 2 cm.")
+  entries = redline.compare(before, text_of("SEWING / Page 1 of 3 / Hem 3 cm."))
+  page = marked_page.write(entries, "v1", "v2")
+  expect page.contains(">Page 1 of <del>2</del><ins>3</ins></div>")
+  expect page.count("<tr id='change-") == 1 and page.contains("<td>SEWING, line 5<br>")
+  expect page.count("id='flag-") == 1 and page.contains("</ins><a class='note flag' id='flag-1'")
+  expect page.contains("Paragraphs: 2 edited, 0 added, 0 deleted, 0 moved.")
 }

@@ -39,6 +39,7 @@ pub data Entry {
   row_name: Text?,
   grid_row: Frozen<GridRow>?,
   was_heading: Bool,
+  is_footer: Bool,  // in each version that has the block
   pieces: List<Piece>,
 }
 
@@ -90,6 +91,7 @@ fn entry(role: Role, was: Block, now: Block, take parts: List<Piece>) -> Entry {
     row_name: block.row_name,
     grid_row: block.grid_row(),
     was_heading: old_kind is :heading,
+    is_footer: was.is_footer() and now.is_footer(),
     pieces: parts,
   }
 }
@@ -133,7 +135,21 @@ spec fn is_compared_fairly(found: Entry, before: [Block], after: [Block]) -> Boo
   }
 }
 
-// Nothing in a deleted or inserted block can pass for unchanged, or be kept off the list.
+// Whether the entry has just a footer from this version, or nothing.
+spec fn has_only_footer(found: Entry, all: [Block], version: Version) -> Bool {
+  text = side(found.pieces, version)
+  text.size == 0 or any block in all { block.is_footer() and block.tokens == text }
+}
+
+// No other block can pass for a footer, and so be kept off the list.
+spec fn is_true_footer(found: Entry, before: [Block], after: [Block]) -> Bool {
+  if found.is_footer {
+    has_only_footer(found, before, :before) and has_only_footer(found, after, :after)
+  }
+}
+
+// Nothing in a deleted or inserted block can pass for unchanged, or be passed over as a chart's
+// cell.
 spec fn is_one_sided_if_unpaired(found: Entry) -> Bool {
   (if found.role is :deleted | :inserted { pieces.are_own(found.pieces) })
     and (if found.role is :deleted { side(found.pieces, :after).size == 0 })
@@ -196,6 +212,7 @@ fn merge(before: [Block], after: [Block], pairs: Pairs, moves: Map<Size, Int>) -
   claim every_move_arrives(result)
   claim every found in result { is_one_sided_if_unpaired(found) }
   claim every found in result { is_compared_fairly(found, before, after) }
+  claim every found in result { is_true_footer(found, before, after) }
 
   var entries = List<Entry>(), i = 0, j = 0
   while i < before.size or j < after.size {
@@ -207,6 +224,7 @@ fn merge(before: [Block], after: [Block], pairs: Pairs, moves: Map<Size, Int>) -
     invariant moves_so_far(entries, before, pairs, moves, j)
     invariant every found in entries { is_one_sided_if_unpaired(found) }
     invariant every found in entries { is_compared_fairly(found, before, after) }
+    invariant every found in entries { is_true_footer(found, before, after) }
 
     if i < before.size and pairs.of_old[i] is none {
       entries.push(entry(:deleted, before[i], before[i], [

@@ -81,9 +81,14 @@ fn Side.enter(edit self, entry: Entry, version: Version) {
 
 spec fn owed_for(parts: [Piece]) -> [Difference] { parts.flat_map(piece => values.owed_at(piece)) }
 
-// What the list has to say, in order. A moved block's changes are listed once, at its new place.
+// What the list has to say, in order. A moved block's changes are listed once, at its new place,
+// and a footer's aren't listed.
 pub spec fn owed(entries: [Entry]) -> [Difference] {
-  entries.flat_map(entry => if entry.role is :moved_away(_) { [] } else { owed_for(entry.pieces) })
+  entries.flat_map(entry => if entry.role is :moved_away(_) or entry.is_footer {
+    []
+  } else {
+    owed_for(entry.pieces)
+  })
 }
 
 pub spec fn differences_in(changes: [ValueChange]) -> [Difference] {
@@ -91,8 +96,8 @@ pub spec fn differences_in(changes: [ValueChange]) -> [Difference] {
 }
 
 pub proof fn no_change_is_left_out(entries: [Entry], entry: Entry, piece: Piece, part: Piece) {
-  require entries.has(entry), entry.role is not :moved_away(_), entry.pieces.has(piece)
-  require values.compared_at(piece).has(part)
+  require entries.has(entry), entry.role is not :moved_away(_), not entry.is_footer
+  require entry.pieces.has(piece), values.compared_at(piece).has(part)
   claim values.misses_nothing(owed(entries), part)
 
   values.owed_is_the_whole_truth(part)
@@ -229,7 +234,7 @@ pub fn summarize(entries: [Entry]) -> Summary {
       move.is_edited = is_edited(entry)
     }
 
-    summary.add_changes(position, entry, was, now)
+    if not entry.is_footer { summary.add_changes(position, entry, was, now) }
   }
 
   summary
