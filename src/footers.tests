@@ -315,3 +315,103 @@ test "the page marks a footer's changes, but only lists and flags the others" {
   expect page.count("id='flag-") == 1 and page.contains("</ins><a class='note flag' id='flag-1'")
   expect page.contains("Paragraphs: 2 edited, 0 added, 0 deleted, 0 moved.")
 }
+
+test "renumbered pages don't pair a line with the next page's" {
+  pages = "Hem 2 cm. / Page A of 5 / Hem 3 cm. / Page B of 5 / Hem 4 cm. / Page C of 5"
+  before = pages.replace("A", "1").replace("B", "2").replace("C", "3")
+  found = summary_of(before, pages.replace("A", "2").replace("B", "3").replace("C", "4"))
+  expect found.changes.is_empty()
+  expect found.totals == "Paragraphs: 3 edited, 0 added, 0 deleted, 0 moved."
+}
+
+test "a footer that's like another page's doesn't make the colors trade places" {
+  before = [
+    "Color: BLK / Style 4471 2027-01-05 Page 3 of 12",
+    "Color: NVY / Style 4471 05.01.27 Page 1 of 12",
+    "Color: BLK / Style 4471 2 Nov 2026 Page 1 of 12",
+  ]
+  after = [
+    "Color: BLK / Style 4471 2 Nov 2026 Page 1 of 12",
+    "Color: NVY / Style 4471 2 Nov 2026 Page 2 of 12",
+    "Color: BLK / Style 4471 05.01.27 Page 3 of 12",
+  ]
+  expect listed(before.join(" / "), after.join(" / ")) == []
+}
+
+// The @ is a value that may change. The last two only look like footers.
+table Paragraph | text: Str {
+  sewing        | "SEWING"
+  packing       | "## Packing"
+  hem           | "Hem @ cm."
+  deep_hem      | "Hem 3 cm."
+  deeper_hem    | "Hem 4 cm."
+  count         | "Size 8: @ pcs"
+  other_count   | "Size 10: 200 pcs"
+  navy          | "Color: NVY"
+  black         | "Color: BLK"
+  items         | "1. Sew at @ SPI.\n2. Press it."
+  chart         | "POM\tS\tM\nChest\t@\t54"
+  reference     | "Fold as on page 2 of 5."
+  run_in        | "Press it.\nPage 2 of 5"
+}
+
+// The @ is the print date.
+table Style | text: Str {
+  bare      | "Page"
+  printed   | "Printed @, page"
+  dated     | "@ PAGE"
+  named     | "Style 4471 @ Page"
+  spaced    | "Tech pack      @      Page"
+  tabbed    | "Tech pack\t@\tPage"
+}
+
+table PrintDate | text: Str {
+  iso           | "2027-01-05"
+  earlier_iso   | "2026-11-02"
+  dotted        | "05.01.27"
+  ordinal       | "5. January 2027"
+  worded        | "2 Nov 2026"
+}
+
+type PageNumber = Int where 1 <= it <= 5
+
+data Footer { date: PrintDate, page: PageNumber, has_five_pages: Bool }
+
+fn Footer.text(self, style: Style) -> Text {
+  "{style.text.replace("@", @date.text)} {@page} of {if @has_five_pages { 5 } else { 12 }}"
+}
+
+// Each paragraph, with any footer below it.
+fn paged(body: [(Paragraph, Footer?)], style: Style, value: Str) -> Text {
+  var text = "# Shirt\n\n"
+  for (paragraph, below) in body {
+    text.add("{paragraph.text.replace("@", value)}\n\n")
+    if below is some(footer) { text.add("{footer.text(style)}\n\u{c}\n") }
+  }
+
+  text
+}
+
+test "if only page numbers and print dates changed, the list says None" (
+  body: List<(Paragraph, (Footer, Footer)?)>,
+  style: Style,
+) {
+  before = paged(body.map(((text, footers)) => (text, footers?.0)), style, "2")
+  after = paged(body.map(((text, footers)) => (text, footers?.1)), style, "2")
+  expect document(before, after).starts_with("CHANGED QUANTITIES AND COLOR CODES\nNone.\n")
+}
+
+test "wherever the pages end, the list is the one that there'd be with no footers" (
+  body: List<(Paragraph, Footer?, Footer?)>,
+  style: Style,
+) {
+  // A footer may be the other version of text that looks like one.
+  drawn = body.map(each => {
+    (if each.0 is :reference | :run_in { Paragraph.hem } else { each.0 }, each.1, each.2)
+  })
+
+  before = paged(drawn.map(each => (each.0, each.1)), style, "2")
+  after = paged(drawn.map(each => (each.0, each.2)), style, "7")
+  plain = "# Shirt / {drawn.map(each => each.0.text).join(" / ")}"
+  expect listed(before, after) == listed(plain.replace("@", "2"), plain.replace("@", "7"))
+}

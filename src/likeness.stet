@@ -47,6 +47,7 @@ pub data Profile {
   is_known_by_values: Bool,
   starts_with_decimal: Bool,
   is_chart: Bool = false,
+  is_footer: Bool = false,
   unlabeled: Box<Profile>? = none,
 }
 
@@ -127,6 +128,7 @@ fn Vocabulary.profile(edit self, block: Block) -> Profile {
     is_heading: names_section(block),
     is_known_by_values: value_count > 1 or block.may_be_numbered() or block.is_in_color_list(),
     starts_with_decimal: block.starts_with_decimal_value(),
+    is_footer: block.is_footer(),
   }
 }
 

@@ -23,8 +23,9 @@ const min_reach = 50
 const scores_per_group = 250_000
 const max_distant_candidates = 200
 
-// The ways in which two blocks can be in the same place.
-type Context = same_neighbors | same_section | same_unmoved_neighbors
+// The ways in which two blocks can be in the same place. `across_pages` is like `same_neighbors`,
+// but as if there were no footers. A page may end anywhere, so that comes first.
+type Context = across_pages | same_neighbors | same_section | same_unmoved_neighbors
 
 // Positions of blocks in the two versions, each in order.
 data Group { before: List<Size> = [], after: List<Size> = [] }
@@ -74,7 +75,8 @@ fn Matcher.landmarks(self, context: Context) -> List<(Size, Size)> {
   var found = List<(Size, Size)>()
   for i, partner in @pairs.of_old {
     j = partner else continue
-    if context is :same_neighbors or @after[j].is_heading { found.push((i, j)) }
+    if context is :across_pages and (@before[i].is_footer or @after[j].is_footer) { continue }
+    if context is not :same_section or @after[j].is_heading { found.push((i, j)) }
   }
 
   found
@@ -100,7 +102,15 @@ fn Matcher.groups_in(self, context: Context) -> List<Group> {
     in_new[j] = i
   }
 
-  @groups(places(in_old, context), places(in_new, context))
+  var found = @groups(places(in_old, context), places(in_new, context))
+  if context is :across_pages {
+    for edit group in found {
+      group.before.retain(i => not @before[i].is_footer)
+      group.after.retain(j => not @after[j].is_footer)
+    }
+  }
+
+  found
 }
 
 // Splits a group by a key, leaving out the blocks that have none.
@@ -128,7 +138,12 @@ fn Matcher.twins(self, group: Group, key: fn(Profile) -> Int?) -> List<(Size, Si
 // for. Given blocks of one shape, returns the intact ones, if they stand apart and in their old
 // order.
 fn Matcher.captions(self, alike: Group) -> List<(Size, Size)> {
-  found = @twins(alike, profile => if profile.cells.size > 2 { none } else { profile.text })
+  found = @twins(alike, profile => if profile.cells.size > 2 or profile.is_footer {
+    none
+  } else {
+    profile.text
+  })
+
   for at in 1..found.size {
     (above, below) = (found[at - 1], found[at])
     if below.0 <= above.0 + 1 or below.1 <= above.1 + 1 { return [] }
@@ -140,7 +155,7 @@ fn Matcher.captions(self, alike: Group) -> List<(Size, Size)> {
 // Pairs a series of captions if nothing in it has changed. One that opens its group may have gained
 // or lost some, but any other might be quantities that have all shifted along.
 fn Matcher.pair_captions(edit self) {
-  for group in @groups_in(:same_neighbors) {
+  for group in @groups_in(:across_pages) {
     for alike in @split(group, profile => profile.shape) {
       found = @captions(alike)
       if found.size < 2 { continue }
@@ -266,7 +281,11 @@ fn Matcher.pair_the_rest(edit self) {
   @pair_unique(profile => profile.decimal_shape())
   @pair_unique(profile => if profile.is_heading { profile.text } else { none })
   @pair_captions()
-  for context in Context.all { @pair_in_place(context, sure_score) }
+  has_footers = @before.any(each => each.is_footer) or @after.any(each => each.is_footer)
+  for context in Context.all {
+    if has_footers or context is not :across_pages { @pair_in_place(context, sure_score) }
+  }
+
   @pair_anywhere()
   @pair_in_place(:same_neighbors, in_place_score)
   @pair_in_place(:same_unmoved_neighbors, in_place_score)
