@@ -39,6 +39,8 @@
   reference such as "see step 4".
 - A footer is a line that ends with "Page N of M" and stands by itself. Its changes are marked and
   counted, but only listed if it's a footer in just one of its two versions. README.md has the limits.
+- If a footer is also a chart's heading row, an added or dropped column with filled cells is still
+  listed, since rule 13 comes first for the rows below it.
 - Outside a chart, where both versions have a number, a tab and a unit, they are one value, and so is
   "Pantone ⇥ 186 C". A bar always separates values.
 - Outside a chart, a value doesn't change when only the words that name it do.

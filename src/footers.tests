@@ -415,3 +415,16 @@ test "wherever the pages end, the list is the one that there'd be with no footer
   plain = "# Shirt / {drawn.map(each => each.0.text).join(" / ")}"
   expect listed(before, after) == listed(plain.replace("@", "2"), plain.replace("@", "7"))
 }
+
+test "a chart's heading row that's a footer still speaks for the rows below it" {
+  before = "SHIRT / POM\tS\tM\tPage 1 of 2\n\t\t\t\nChest\t52\t54\t"
+  expect listed(before, "SHIRT / POM\tM\tL\tPage 1 of 3\n\t\t\t\nChest\t54\t56\t")
+    == ["Size removed @ SHIRT: Chest = 52", "Size added @ SHIRT: Chest = 56"]
+  expect listed(before, before.replace("of 2", "of 3")) == []
+}
+
+test "a footer between a chart's spacers isn't listed, and doesn't end the chart" {
+  sheet = "SHIRT / POM\tS\tM\nChest\t52\t54\n\t\t\nPrinted @\tRev @\tPage 1 of @\n\t\t\nHem\t50\t@"
+  expect listed(sheet.replace("@", "2"), sheet.replace("@", "3"))
+    == ["Number changed @ SHIRT: Hem, M"]
+}

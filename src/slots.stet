@@ -7,7 +7,7 @@ import ./headings { Heading }
 pub data Cell { place: Size, heading: Text }
 
 // `cells` is like "Chest = 58; Length = 76".
-pub data ColumnChange { heading: Text, is_size: Bool, is_added: Bool, cells: Text }
+pub data ColumnChange { heading: Text, is_size: Bool, is_added: Bool, is_blank: Bool, cells: Text }
 
 pub type Role =
   | compared                  // its changed values are listed
@@ -82,6 +82,7 @@ fn column_role(heading: Heading, is_added: Bool, cells: [(Str, Str)]) -> Role {
     heading: heading.text,
     is_size: heading.kind is :size,
     is_added,
+    is_blank: filled.is_empty(),
     cells: if filled.is_empty() { "blank" } else { filled.join("; ") },
   }))
 }

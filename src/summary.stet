@@ -79,16 +79,26 @@ fn Side.enter(edit self, entry: Entry, version: Version) {
   }
 }
 
-spec fn owed_for(parts: [Piece]) -> [Difference] { parts.flat_map(piece => values.owed_at(piece)) }
+// A footer's changes aren't listed. But it may be a chart's heading row, where a column's entry is
+// all that the list has for the cells below.
+fn is_listed(piece: Piece, is_in_footer: Bool) -> Bool {
+  not is_in_footer or (piece.listing is :column(change) and not change.value.is_blank)
+}
 
-// What the list has to say, in order. A moved block's changes are listed once, at its new place,
-// and a footer's aren't listed.
-pub spec fn owed(entries: [Entry]) -> [Difference] {
-  entries.flat_map(entry => if entry.role is :moved_away(_) or entry.is_footer {
-    []
-  } else {
-    owed_for(entry.pieces)
+spec fn owed_in_footer(piece: Piece) -> [Difference] {
+  :column(change) = piece.listing else return []
+  if change.value.is_blank { [] } else { [Difference.column(change)] }
+}
+
+spec fn owed_for(entry: Entry) -> [Difference] {
+  entry.pieces.flat_map(piece => {
+    if entry.is_footer { owed_in_footer(piece) } else { values.owed_at(piece) }
   })
+}
+
+// What the list has to say, in order. A moved block's changes are listed once, at its new place.
+pub spec fn owed(entries: [Entry]) -> [Difference] {
+  entries.flat_map(entry => if entry.role is :moved_away(_) { [] } else { owed_for(entry) })
 }
 
 pub spec fn differences_in(changes: [ValueChange]) -> [Difference] {
@@ -102,8 +112,8 @@ pub proof fn no_change_is_left_out(entries: [Entry], entry: Entry, piece: Piece,
 
   values.owed_is_the_whole_truth(part)
   prove every found in values.owed(part) { values.owed_at(piece).has(found) }
-  prove every found in values.owed_at(piece) { owed_for(entry.pieces).has(found) }
-  prove every found in owed_for(entry.pieces) { owed(entries).has(found) }
+  prove every found in values.owed_at(piece) { owed_for(entry).has(found) }
+  prove every found in owed_for(entry) { owed(entries).has(found) }
 }
 
 pub proof fn nothing_unchanged_is_listed(entries: [Entry], found: Difference) {
@@ -114,7 +124,7 @@ pub proof fn nothing_unchanged_is_listed(entries: [Entry], found: Difference) {
     }
   }
 
-  if entries.first_where(each => owed_for(each.pieces).has(found)) is some(entry)
+  if entries.first_where(each => owed_for(each).has(found)) is some(entry)
       and entry.pieces.first_where(each => values.owed_at(each).has(found)) is some(piece)
       and values.compared_at(piece).first_where(each => values.owed(each).has(found))
         is some(part) {
@@ -123,7 +133,7 @@ pub proof fn nothing_unchanged_is_listed(entries: [Entry], found: Difference) {
 }
 
 fn Summary.add_changes(edit self, position: Size, entry: Entry, was: Side, now: Side) {
-  claim differences_in(@changes) == differences_in(old @changes) + owed_for(entry.pieces)
+  claim differences_in(@changes) == differences_in(old @changes) + owed_for(entry)
 
   place = if entry.role is :deleted { was.place(entry) } else { now.place(entry) }
 
@@ -132,7 +142,7 @@ fn Summary.add_changes(edit self, position: Size, entry: Entry, was: Side, now: 
   for index, piece in entry.pieces {
     spec earlier = differences_in(@changes)
     var old_at = old_start, new_at = new_start
-    differences = values.listed_at(piece)
+    differences = if is_listed(piece, entry.is_footer) { values.listed_at(piece) } else { [] }
     for count, difference in differences {
       invariant differences_in(@changes) == earlier + differences[..count]
 
@@ -234,7 +244,7 @@ pub fn summarize(entries: [Entry]) -> Summary {
       move.is_edited = is_edited(entry)
     }
 
-    if not entry.is_footer { summary.add_changes(position, entry, was, now) }
+    summary.add_changes(position, entry, was, now)
   }
 
   summary
