@@ -7,7 +7,7 @@ and renumbering don't count as changes.
 ## Running it
 
 Build it with `stet release -o out/redline`. Save both versions as UTF-8 plain text or Markdown.
-Word and PDF files aren't read, and only English words are recognized.
+Word and PDF files aren't read until they're saved as text, and only English words are recognized.
 
     out/redline compare examples/old.txt examples/new.txt                      # print it
     out/redline compare examples/old.txt examples/new.txt -o marked.txt        # save it
@@ -38,8 +38,8 @@ The exit code is 0 whether or not the versions differ, 2 for a wrong option or u
 
 ## What's listed
 
-Every changed number is listed, even a date or "see step 4", unless it's an item's label. In a size
-chart, those of an added or dropped column share one entry.
+Every changed number is listed, even a date or "see step 4", unless it's an item's label or in a page
+footer. In a size chart, those of an added or dropped column share one entry.
 
 The limits:
 - A value doesn't change when only the words that name it do. These are marked but not listed:
@@ -47,6 +47,31 @@ The limits:
   outside a size chart.
 - A line that's broken at a hyphen, and the `>` that starts each line of a quoted e-mail, change the
   words. So rewrapping those is marked, and may get a value listed.
+
+## Page footers
+
+A footer is a line that ends with "Page N of M", in any case, such as `Printed 2027-01-05, Page 3 of 13`.
+N and M are whole numbers, and only white space may follow M. It has an empty line, or the file's start
+or end, above and below it. A line of just white space, such as a form feed or tabs, counts as empty.
+
+- Its changes are marked, and counted under "Paragraphs:", but they aren't listed and have no flag. The
+  same goes for a footer that was added or deleted.
+- A paragraph that's a footer in only one of its two versions is listed like any other.
+- A footer never names a section. What follows it stays in the section above it.
+
+The limits:
+- These are read like other text: `Page 1/3`, `Page 3`, `Page one of two`, `Page 1 of 1,200`,
+  `Webpage 1 of 2`, `Fold as on page 2 of 5.` and a page's header. So is `Page 1 of 2` with text on the
+  line above or below it, even after a form feed. They may be listed, and may name a section.
+- Nothing in a footer is listed, not even a measurement or a color code. With no full stop,
+  `Hem 2 cm as on page 2 of 5` is a footer if it stands by itself, and so is such a row between spacers.
+- If a footer is also a chart's heading row, an added or dropped column is still listed, unless it's
+  blank.
+- When a page ends in another place, its footer or the text that passed it shows as moved.
+- A footer still ends a paragraph or a list of colors, and the empty lines around it end a table. So if
+  a page ends in the middle of one in just one version, values that stayed the same may be listed.
+- A deleted footer may be taken for the old version of a similar line that was added, or the other way
+  around. Then it's a footer in only one version.
 
 ## Item numbers
 
@@ -80,7 +105,8 @@ The limits:
 - Two tables with no empty row between them are one. A second heading row is read as an ordinary row.
 - A table with neither sizes nor "Color" in its first row is taken for more of the table above, unless
   that's a chart. Below a chart, so is one whose first row has digits under two of the sizes. A title
-  between the two is then a row, and names no section. An empty line always ends a table.
+  between the two is then a row, and names no section, since trim lists have subtitles. An empty
+  line always ends a table.
 - An empty row ends a chart if the next row is like `Collar ⇥ 40 ⇥ - ⇥ -`, even straight below the
   heading row. The rows from there on are compared like other tables.
 - Each version goes by its own rows, so an empty row may end a table in only one of them.
@@ -239,7 +265,7 @@ none says that the program can't crash.
 - *Proved:* every digit from 0 to 9 is part of a value, unless it's in an item's label. The text form
   starts with a list of each value in every stretch of changed text, whole, once and in order. That
   includes added, deleted and moved paragraphs, but rule 13 says how it goes for a chart's paired
-  rows. A value is only left out if the other version has it
+  rows. A value is only left out if it's in a footer (see rule 16), or if the other version has it
   in the same place, apart from case and spacing. Nothing is listed from text that's the same, or
   from a stretch whose values are the same, and no value is listed as changing to itself.
 - *Only tested:* telling a label from a quantity, recognizing values with no digits, the place that an
@@ -300,7 +326,15 @@ none says that the program can't crash.
   are then the same as with empty lines, and that spacers change nothing in a chart or a column of
   colors.
 
+**16 and 17. Page footers**
+- *Proved:* a paragraph is only left out of the text form's list as a footer if it was found to be one
+  in each version that has it. Once it's told that it's a footer, it adds nothing to that list but a
+  chart's column entries.
+- *Only tested:* finding the footers, that each is told so, and that none names a section. So is that
+  the other paragraphs keep their partners when the footers change, and so rule 16 as a whole.
+
 Most of what's tested is tried on generated cases too. A script runs 20,000 paragraphs that were all
 moved and edited, tables of 20,000 edited rows and 20,000 colors, which takes a few seconds. Another
 runs 40,000 paragraphs on one line, and a third a chart of 20,000 rows, 2,000 charts and 5,000 sizes.
-A fourth runs a spreadsheet of 4,000 tables, and a chart with 60,000 spacers.
+A fourth runs a spreadsheet of 4,000 tables, and a chart with 60,000 spacers. A fifth runs 20,000
+pages with footers.
