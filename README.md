@@ -315,7 +315,7 @@ none says that the program can't crash.
   both come before the first size. Once a row's cells have been put in their places, and each has been
   told what it is (kept, moved, added or dropped), the text form's list has the changed values of each
   kept or moved cell, once, and nothing from one whose text is the same. A heading that's told to
-  stand for a column gets that one entry.
+  stand for a column gets that one entry. For a row that's a footer, see rule 16.
 - *Only tested:* that the cells get the right places and are told the right thing, and so rule 13 as a
   whole. It's checked against a plain model, on generated charts. Also only tested are finding and
   pairing charts and rows, which headings match, moving the fewest columns, the names and cells that
@@ -327,9 +327,9 @@ none says that the program can't crash.
   colors.
 
 **16 and 17. Page footers**
-- *Proved:* a paragraph is only left out of the text form's list as a footer if it was found to be one
-  in each version that has it. Once it's told that it's a footer, it adds nothing to that list but a
-  chart's column entries.
+- *Proved:* a paragraph is only left out of the text form's list as a footer if, in each version that
+  has it, a footer was found with just its words. Once it's told that it's a footer, it adds nothing to
+  that list but a chart's column entries.
 - *Only tested:* finding the footers, that each is told so, and that none names a section. So is that
   the other paragraphs keep their partners when the footers change, and so rule 16 as a whole.
 
