@@ -241,6 +241,19 @@ The limits:
 The numbers are those of the rules in [NOTES.md](NOTES.md). The proofs are about runs that finish:
 none says that the program can't crash.
 
+Rules 1 and 6 hold however the program reads the two versions. The other proofs start from that
+reading, and share three gaps. Each of these is only tested:
+- **What's a label, a chart or a footer.** If a number is mistaken for an item's label, its change only
+  counts as renumbering. If a row is mistaken for a chart's headings, or a line for a footer, its
+  changes may be missing from the list. Where a paragraph or a cell ends is only tested too.
+- **Which old paragraph, row or chart became which new one.** If one is paired with the same words from
+  another section, its changed values aren't listed. It shows as moved or, if a section beside it was
+  added or dropped, it may have no mark at all.
+- **The marks and the web page.** What's proved of the list is about the text form. It isn't proved that
+  the web page has the same list, or that each mark is written where its change is.
+
+[REVIEWS.md](REVIEWS.md) has cases where the first two go wrong.
+
 **1. The exact words**
 - *Proved:* the comparison has each text's exact words, once and in order, from the text that was
   read through its paragraphs and cells, however those are paired.
@@ -254,29 +267,26 @@ none says that the program can't crash.
 - *Proved:* within a paragraph or a cell, no change starts or ends inside a word, a number such as
   `1,200.5`, `3/8` or `5cm`, or a code such as `NVY/WHT` or `19-4052`, as long as that's in ASCII.
   Nor does one come between a digit and the word mm, cm, inch, inches, yds, kg, oz, gsm, SPI, pcs or
-  cartons after it, even in `2 cm-wide`. src/cuts.stet has the exact rule. A number right before one of
-  those words, with no `.` or `)` between, is never read as an item's label, except before `Cartons` or
-  `CARTONS`, which may be a title.
+  cartons after it, even in `2 cm-wide`. src/cuts.stet has the exact rule.
+- *Proved:* the rule for labels never takes the number right before one of those units. It may take
+  `2.` or `2)`, and a number before `Cartons` or `CARTONS`, which may be a title.
 - *Only tested:* other units and scripts, values with spaces in them such as `1 200`, `60 x 40 cm` and
-  `Pantone 186 C`, the `#` of a hex code, and telling a color code from a word. So is finding where a
-  label, a paragraph or a cell ends, and writing each mark where its change is.
+  `Pantone 186 C`, the `#` of a hex code, and telling a color code from a word.
 
 **3. The list**
-- *Proved:* every digit from 0 to 9 is part of a value, unless it's in an item's label. The text form
-  starts with a list of each value in every stretch of changed text, whole, once and in order. That
-  includes added, deleted and moved paragraphs, but rule 13 says how it goes for a chart's paired
-  rows. A value is only left out if it's in a footer (see rule 16), or if the other version has it
-  in the same place, apart from case and spacing. Nothing is listed from text that's the same, or
-  from a stretch whose values are the same, and no value is listed as changing to itself.
-- *Only tested:* telling a label from a quantity, recognizing values with no digits, the place that an
-  entry names, and that the web page has the same list. So is keeping the changed stretches short,
-  which is what keeps an untouched value out of them. So is pairing a line with its own other version:
-  if it's paired with the same words from another section, it shows as moved, and isn't listed.
+- *Proved:* every digit from 0 to 9 is part of a value, unless it's in an item's label. The list has
+  each value in the changed text, whole, once and in order, even in an added, deleted or moved
+  paragraph. It only leaves one out if the other version has it in the same place, apart from case and
+  spacing. Less is proved for charts and footers: see rules 13 and 16.
+- *Proved:* nothing is listed from unchanged text, or from a change that leaves its values the same.
+  No entry says that a value changed to itself.
+- *Only tested:* recognizing values with no digits, and the place that an entry names. So is keeping
+  each change short: an untouched value that's caught up in one may be listed as removed and added.
 
 **4. Moves**
 - *Proved:* no paragraph has two partners. A paragraph that moved away has a new place, where the
   comparison holds both its old wording and its new.
-- *Only tested:* pairing paragraphs, spotting moves, and writing the marks for them.
+- *Only tested:* spotting which paragraphs moved.
 
 **5. Rewrapping and renumbering**
 - *Proved:* two paired paragraphs with the same words after their labels have no edits, however
@@ -311,15 +321,14 @@ none says that the program can't crash.
 - *Only tested:* counting a row's cells, and that its size or plain number isn't called a color.
 
 **13. Size charts**
-- *Proved:* no column has two partners, and two columns are only partners if their headings match, or
-  both come before the first size. Once a row's cells have been put in their places, and each has been
-  told what it is (kept, moved, added or dropped), the text form's list has the changed values of each
-  kept or moved cell, once, and nothing from one whose text is the same. A heading that's told to
-  stand for a column gets that one entry. For a row that's a footer, see rule 16.
-- *Only tested:* that the cells get the right places and are told the right thing, and so rule 13 as a
-  whole. It's checked against a plain model, on generated charts. Also only tested are finding and
-  pairing charts and rows, which headings match, moving the fewest columns, the names and cells that
-  an entry gives, the page's table, and columns of colors.
+- *Proved:* no column has two partners. Two columns are only partners if their headings match, or both
+  come before the first size.
+- *Proved:* for each old and new cell that the program picks to check, the list has their changed values
+  once, and nothing if their text is the same. A column that it reports as added or dropped is one entry.
+- *Only tested:* that it picks every cell that it should, with the right partner, and reports the right
+  columns. So rule 13 as a whole is only tested, against a plain model on generated charts.
+- *Only tested:* which headings are sizes and which match, moving the fewest columns, the names and
+  cells that an entry gives, the page's table, and columns of colors.
 
 **14 and 15. Empty rows**
 - *Only tested:* which empty rows end a table, against a plain model. So is that the text and the page
@@ -327,11 +336,10 @@ none says that the program can't crash.
   colors.
 
 **16 and 17. Page footers**
-- *Proved:* a paragraph is only left out of the text form's list as a footer if, in each version that
-  has it, a footer was found with just its words. Once it's told that it's a footer, it adds nothing to
-  that list but a chart's column entries.
-- *Only tested:* finding the footers, that each is told so, and that none names a section. So is that
-  the other paragraphs keep their partners when the footers change, and so rule 16 as a whole.
+- *Proved:* a paragraph is only kept off the list as a footer if each version that has it has a footer
+  with the same words. Once kept off, it has no entry, except for a chart's added or dropped column.
+- *Only tested:* that every footer is kept off the list, that none names a section, and that a change
+  to the footers gets nothing else listed. So neither rule is proved as a whole.
 
 Most of what's tested is tried on generated cases too. A script runs 20,000 paragraphs that were all
 moved and edited, tables of 20,000 edited rows and 20,000 colors, which takes a few seconds. Another
