@@ -95,3 +95,136 @@ These follow a rule or a limit in README.md or NOTES.md, but could hurt. The wor
    - `Hem 2 cm.` under BOYS trading places with `Turn the hem 3 cm.` under GIRLS, which shows as two moves.
 7. **Should `old` and `new` notice a marked document that was cut short?** If it ends at a line's end,
    with no move left open, they print what's there and exit with 0.
+
+## 2027-01-08, of a7b5835
+
+The code is the same as in the review above, so its bugs still stand, and aren't repeated here. The
+inputs are written the same way, and all were run through the built program.
+
+### What I tried
+- About 100 cases by hand: several values in one paragraph, narrow columns, dates, Markdown headings,
+  typeset fractions, headings that trade places, and charts with subtitles or repeated sizes.
+- 30,000 documents that were rewrapped while items were also edited, added, deleted, copied or moved.
+  Every new or lost value was listed, but some untouched ones were too. This found bug 6.
+- 60,000 documents whose values were changed, swapped or copied between sections, under 20 kinds of
+  heading. The list was exact, except under a heading that's a row (question 3).
+- 30,000 pairs of charts. Every entry had its flag, every link on the page had its target, and the
+  page's old and new views had each cell under its own heading.
+- 17 large inputs, such as a rewritten paragraph of 60,000 words, a 2 MB inline image and a million
+  empty rows. The slowest took 2.1 seconds.
+- `-o` naming an input by a hard link or behind /dev/stdin, which is refused. Empty files, and `old`
+  on a marked document with Windows line ends, which work.
+
+The page still hasn't been seen in a browser, since I had none.
+
+### Bugs
+
+**1. When a paragraph gains or loses a value, its other changed values can go unlisted and unmarked.**
+
+    Old: Chest: S 50 cm, M 52 cm, L 54 cm, XL 56 cm.
+    New: Chest: S 52 cm, M 54 cm, L 56 cm.
+
+- *Right:* S, M and L each grew by 2 cm, and XL was dropped (rule 3). If the new version ends with
+  `XL 58 cm`, the program does list each size's change.
+- *Got:* one entry, `Quantity removed: 50 cm`. The 52, 54 and 56 cm have no mark:
+  `S [del: 50 cm, M][!1] 52 cm, [del: L][ins: M] 54 cm, [del: XL][ins: L] 56 cm.`
+
+It takes a new value that stood elsewhere in the old paragraph, as graded sizes often do. Also:
+
+    Old: Fuse at 150 °C. Press at 120 °C.
+    New: Fuse at 120 °C.
+
+- *Right:* `150 °C → 120 °C`, and the pressing's 120 °C removed. The program does say that if the old
+  sentences are two paragraphs.
+- *Got:* only `Quantity removed: 150 °C`. The new fusing temperature is neither listed nor marked.
+
+Going from `Fuse at 150 °C.` to `Fuse at 120 °C. Press at 150 °C.` gives only `Quantity added: 120 °C`.
+This is like the first review's bug 1, but needs no sections, and happens inside one paragraph.
+
+**2. In a narrow list item, a value that wraps to the second line is passed off as renumbering.**
+
+    Old: - The number of pieces per carton is ↵ 24. Seal each carton with tape.
+    New: - The number of pieces per carton is ↵ 36. Seal each carton with tape.
+
+- *Right:* `Number changed: 24 → 36`, as it is without the bullet. README.md says of a numbered line that
+  doesn't continue its list, with no full stop above it: "if the number changed, it's listed."
+- *Got:* "None.", "The wording hasn't changed." and "Renumbered: 1."
+
+The same goes for color codes: 402 to 405 in `1. Sew the seams with thread color ↵ 402. Press them`, and
+C to U in `1. Print the logo in Pantone 186 ↵ C. Cure it for 30 seconds.` It takes an item whose first
+line is under 40 characters.
+
+**3. A date or a decimal with no numbered neighbor can be passed off as renumbering.**
+
+| Old | New |
+|-|-|
+| `## 15.03.27 Ex-factory` | `## 26.04.27 Ex-factory` |
+| `## 2.5 AQL for major defects` | `## 1.5 AQL for major defects` |
+| `SHIP DATES ¶ 15.01 Ex-factory` | `SHIP DATES ¶ 29.01 Ex-factory` |
+| `Width ⇥ Item ↵ 1.1 ⇥ Elastic` | `Width ⇥ Item ↵ 2.1 ⇥ Elastic` |
+
+- *Right:* `Number changed`. By NOTES.md, such a number is only a label if *another* paragraph starts
+  with a neighboring one, and here none does. The first two are listed without the `##`, and the third
+  is listed for dates in February.
+- *Got:* "None.", "The wording hasn't changed." and "Renumbered: 1."
+
+**4. A typeset fraction such as ⁵⁄₁₆ isn't listed, and is cut by the mark.**
+
+    Old: Turn the hem up by 1⁵⁄₁₆ inch.
+    New: Turn the hem up by 1⁷⁄₁₆ inch.
+
+- *Right:* one changed quantity, marked whole (rules 2 and 3), as `⅝"` to `⅞"` is. Sixteenths have no
+  single character, so this is how they're typeset.
+- *Got:* "None.", and `1[del: ⁵][ins: ⁷]⁄₁₆ inch`. The same goes for `³⁄₁₆"` to `³⁄₃₂"`, and in a chart.
+
+**5. When two headings trade places, a paragraph can change its section with no move or mark.**
+
+    Old: BOYS ¶ Hem 2 cm. ¶ GIRLS ¶ Pack 30 pcs.
+    New: GIRLS ¶ Hem 2 cm. ¶ BOYS ¶ Pack 30 pcs.
+
+- *Right:* the packing went from GIRLS to BOYS, as the hem went the other way. NOTES.md says that a move
+  is listed with the sections that it left and entered.
+- *Got:* moves for the hem and for the heading ("From GIRLS … To GIRLS"). Nothing mentions
+  `Pack 30 pcs.`, and it stands unmarked under BOYS.
+
+**6. An item that was only rewrapped is marked and listed, if a similar item is added.**
+
+    Old: 1. Topstitch the collar 6 mm from the edge. Press the seam at 120 °C.
+    New: 1. Topstitch the collar 6 mm from the edge. ↵ Press the seam at 120 °C. ↵
+         2. Topstitch the cuffs 8 mm from the edge. ↵ Press the seam open.
+
+- *Right:* item 1 has no marks, and only the 8 mm is listed (rule 5). The three words on each side of
+  the break are the same, as NOTES.md asks. Without item 2, the wording "hasn't changed".
+- *Got:* item 1's second sentence is deleted and inserted, and its 120 °C is listed as removed and added.
+
+**7. An entry can name the wrong style.** This one is small, since the line number is right.
+
+    Old: Style 4471 ¶ Pack 24 pcs. ¶ STYLE 4472: BOYS ¶ Hem 2 cm.
+    New: the same, with 3 cm
+
+- *Right:* the change is under STYLE 4472, or at least not under another style. The title in
+  examples/old.txt has this form.
+- *Got:* `Style 4471, line 7: Hem 3 cm.`
+
+### For the owner to decide
+These follow a rule or a limit in README.md or NOTES.md, but could hurt. The worst come first.
+
+1. **Should a chart's repeated names match in order, whatever stands above them?**
+   - Take `POM ⇥ S ⇥ M ⇥ L ↵ FRONT ⇥ ⇥ ⇥ ↵ Length ⇥ 60 ⇥ 62 ⇥ 64 ↵ BACK ⇥ ⇥ ⇥ ↵ Length ⇥ 70 ⇥ 72 ⇥ 74`.
+     Drop the two FRONT rows, and the back length is listed as changed from 60 to 70, though it wasn't.
+     If it does change to 60, 62 and 64, those are neither listed nor marked.
+   - With two size runs side by side, `S ⇥ M ⇥ L ⇥ S ⇥ M ⇥ L`, dropping the first S reports the second
+     one's values as removed, and a change from the first one's to the second one's.
+2. **Should a chart go on past a cell with a line break in it?** A spreadsheet saves that as
+   `"Waist ↵ relaxed" ⇥ 40 ⇥ 42 ⇥ 44`, which ends the chart. If S, M, L then become M, L, XL, no change
+   is listed or marked from that row down.
+3. **Should a row such as `Style ⇥ 4471 ⇥ PO ⇥ 9001` name a section?** If the charts or the packing
+   quantities under two such rows trade places, the list says "None.", and they only show as moves.
+4. **Should a second heading row start a new chart?** With `POM ⇥ 4Y ⇥ 6Y ⇥ 8Y` straight below an S, M, L
+   chart, a change to the chest of 6Y is listed as "Chest, M".
+5. **Should a sentence that starts with a reference have a label?** `Section 4 of the vendor manual
+   applies to all cartons.` to `Section 7 …` gives "The wording hasn't changed."
+6. **Should these be listed?** Each is marked, but gives "None.":
+   - `Ship by 15 March 2027.` to `15 April 2027`.
+   - `Pantone 186 Coated` to `Uncoated`, and `Hex: FFFFFF` to `Hex: EEEEEE`.
+   - `CAD 4.50` to `AUD 4.50`, and `| Thread | 20 | Cones |` to `| Thread | 20 | Rolls |`.
