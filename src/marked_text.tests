@@ -745,3 +745,34 @@ test "a row of decimals, lined up by spaces, isn't a section's heading" {
 
     """
 }
+
+test "a typeset fraction is marked and listed whole" {
+  before = "SEWING\n\nTurn the hem up by 1⁵\u{2044}₁₆ inch.\n\nTopstitch at ³\u{2044}₁₆\".\n\nPOM\tS\tM\nCuff\t3⁵\u{2044}₁₆\t4\n"
+  after = "SEWING\n\nTurn the hem up by 1⁷\u{2044}₁₆ inch.\n\nTopstitch at ³\u{2044}₃₂\".\n\nPOM\tS\tM\nCuff\t3⁷\u{2044}₁₆\t4\n"
+  expect write(redline.compare(before, after), "old.txt", "new.txt") == """
+    CHANGED QUANTITIES AND COLOR CODES
+    [!1] Quantity changed: 1⁵\u{2044}₁₆ inch → 1⁷\u{2044}₁₆ inch
+         SEWING, line 3: Turn the hem up by 1⁷\u{2044}₁₆ inch.
+    [!2] Quantity changed: ³\u{2044}₁₆" → ³\u{2044}₃₂"
+         SEWING, line 5: Topstitch at ³\u{2044}₃₂".
+    [!3] Number changed: 3⁵\u{2044}₁₆ → 3⁷\u{2044}₁₆
+         SEWING, line 8: Cuff, S
+
+    Old: old.txt
+    New: new.txt
+    Paragraphs: 3 edited, 0 added, 0 deleted, 0 moved.
+    Key: [del: deleted] [ins: inserted] [!1] is listed above, [was 3.] is only renumbered
+
+    ======== MARKED INSTRUCTIONS ========
+
+    SEWING
+
+    Turn the hem up by [del: 1⁵\u{2044}₁₆ inch][ins: 1⁷\u{2044}₁₆ inch][!1].
+
+    Topstitch at [del: ³\u{2044}₁₆"][ins: ³\u{2044}₃₂"][!2].
+
+    POM S M
+    Cuff [del: 3⁵\u{2044}₁₆][ins: 3⁷\u{2044}₁₆][!3] 4
+
+    """
+}
