@@ -776,3 +776,57 @@ test "a typeset fraction is marked and listed whole" {
 
     """
 }
+
+// The ten digits, from 0 up.
+table Figures | digits: Str {
+  plain       | "0123456789"
+  raised      | "⁰¹²³⁴⁵⁶⁷⁸⁹"
+  lowered     | "₀₁₂₃₄₅₆₇₈₉"
+  wide        | "０１２３４５６７８９"
+}
+
+fn Figures.write(self, number: Int) -> Text {
+  "{number}".bytes.map(b => "{@digits.char_list()[Int(b) - Int('0')]}").join("")
+}
+
+table Slash | text: Str {
+  fraction  | "\u{2044}"
+  division  | "\u{2215}"
+  plain     | "/"
+  wide      | "\u{ff0f}"
+}
+
+table WholePart | text: Str {
+  absent        | ""
+  tight         | "1"
+  spaced        | "1 "
+  wide          | "１ "
+  hyphenated    | "1-"
+  zero_width    | "1\u{200b}"
+  joined        | "1\u{2060}"
+  added         | "1\u{2064}"
+}
+
+type Term = Int where 1 <= it <= 64
+data Typesetting { whole: WholePart, top: Figures, slash: Slash, bottom: Figures }
+
+fn Typesetting.write(self, terms: (Term, Term)) -> Text {
+  "{@whole.text}{@top.write(terms.0)}{@slash.text}{@bottom.write(terms.1)}"
+}
+
+test "however a fraction is typeset, a change to either figure is marked and listed whole" (
+  style: Typesetting,
+  terms: (Term, Term),
+  other: Term,
+) {
+  unit = each("", " inch", "\"")
+  was = style.write(terms) + unit
+  now = style.write(each((other, terms.1), (terms.0, other))) + unit
+  if was == now { return }
+  text = each("Turn it up by @.", "| Tape | @ | 200 |", "| POM | S | M |\n| Cuff | @ | 4 |")
+  (before, after) = (text.replace("@", was), text.replace("@", now))
+  expect marked(before, after) == text.replace("@", "[del: {escape(was)}][ins: {escape(now)}][!1]")
+  expect summary.summarize(redline.compare(before, after)).changes
+      .map(each => each.difference.title())
+    == [if unit.is_empty() { "Number changed" } else { "Quantity changed" }]
+}
