@@ -8,7 +8,7 @@
 1. I can get the exact words of either version back from the marked document, as text or as a page,
    however an item's number is typed.
 2. A measurement and its unit change as one piece, unless they're in two cells of a chart, or have a
-   bar between them. No mark falls inside a number.
+   bar between them. No mark falls inside a number, however it's typeset.
 3. Every quantity or color code that changed is in the list at the top, unless it's in a page footer.
    Rules 7, 8, 12 and 13 have the same exception.
 4. A paragraph that was moved and edited shows both the move and the edit.

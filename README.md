@@ -39,7 +39,9 @@ The exit code is 0 whether or not the versions differ, 2 for a wrong option or u
 ## What's listed
 
 Every changed number is listed, even a date or "see step 4", unless it's an item's label or in a page
-footer. In a size chart, those of an added or dropped column share one entry.
+footer. In a size chart, those of an added or dropped column share one entry. A fraction is one value
+with its whole number, however it's typeset: `1 5/16`, `1⅝`, `1⁵⁄₁₆` or `1 ⁵/₁₆`. Raised and lowered
+figures are digits wherever they stand, so a changed footnote mark is listed too.
 
 The limits:
 - A value doesn't change when only the words that name it do. These are marked but not listed:
@@ -270,7 +272,7 @@ reading, and share three gaps. Each of these is only tested:
   cartons after it, even in `2 cm-wide`. src/cuts.stet has the exact rule.
 - *Proved:* the rule for labels never takes the number right before one of those units. It may take
   `2.` or `2)`, and a number before `Cartons` or `CARTONS`, which may be a title.
-- *Only tested:* other units and scripts, values with spaces in them such as `1 200`, `60 x 40 cm` and
+- *Only tested:* other units and scripts, typeset fractions, values with spaces in them such as `1 200`, `60 x 40 cm` and
   `Pantone 186 C`, the `#` of a hex code, and telling a color code from a word.
 
 **3. The list**

@@ -2,11 +2,17 @@
 import unicode
 import ./cuts
 
-// The digits of any script, and also ½ and ².
+pub fn is_fraction_char(c: Char) -> Bool { c is '¼'..='¾' | '⅐'..='⅟' | '↉' }
+
+// The digits of any script, raised and lowered ones, and fractions such as ½.
 pub fn is_numeral(c: Char) -> Bool {
   if Int(c) < 128 { return c is '0'..='9' }
-  unicode.is_digit(c) or c is '¼'..='¾' | '⅐'..='⅞' | '²' | '³' | '¹'
+  is_raised_or_lowered = c is '⁰' | '¹' | '²' | '³' | '⁴'..='⁹' | '₀'..='₉'
+  unicode.is_digit(c) or is_raised_or_lowered or is_fraction_char(c)
 }
+
+// The ways to typeset a fraction's bar.
+pub fn is_slash(c: Char) -> Bool { c is '/' | '\u{2044}' | '\u{2215}' | '\u{ff0f}' }
 
 fn is_word_char(c: Char) -> Bool {
   if Int(c) < 128 { return c is 'a'..='z' | 'A'..='Z' | '0'..='9' }
@@ -53,12 +59,14 @@ pub fn is_all_capitals(text: Str) -> Bool { has_letter(text) and unicode.upper(t
 fn is_connector(previous: Char?, c: Char, next: Char) -> Bool {
   before = previous else return c == '.' and is_numeral(next)
   match c {
-    '.' | ',' | ':' | '–' | '\u{2044}' | '×' | '*' => is_numeral(before) and is_numeral(next)
-    '．' | '，' | '\u{ff0f}' | '～' | '·' | '—' | '\u{66b}' | '\u{66c}' =>
+    '.' | ',' | ':' | '–' | '×' | '*' | '⁻' => is_numeral(before) and is_numeral(next)
+    '．' | '，' | '～' | '·' | '—' | '\u{66b}' | '\u{66c}' =>
       is_numeral(before) and is_numeral(next)
     '\u{2010}' | '\u{2012}' | '−' | '\u{ff0d}' => is_numeral(before) and is_numeral(next)
     '-' | '‑' | '/' | '\'' | '’' | '_' => is_word_char(next)
-    else => false
+    // These take no room, and keep a whole number from running into its fraction.
+    '\u{200b}'..='\u{200d}' | '\u{2060}' | '\u{2064}' => is_numeral(before) and is_numeral(next)
+    else => is_slash(c) and is_numeral(before) and is_numeral(next)
   }
 }
 

@@ -1,5 +1,6 @@
 // Finds where a measurement ends. Each `skip_` function returns the text that follows what it
 // names, or none if the text doesn't start with that.
+import unicode
 import ./atoms { has_letter, has_numeral, is_numeral, skip_one_of, word_set }
 import ./colors
 import ./cuts
@@ -59,7 +60,7 @@ const prefixes = word_set("""
 
 const long_prefixes: List<Text> = ["+/-", "+/−", "+/–", "-/+", "+-", "<=", ">=", "US$", "HK$"]
 const minus_signs: List<Text> = ["-", "−", "–"]
-const joiners = word_set("x × * - – ~ / to by")
+const joiners = word_set("x × * - – ~ / \u{2044} \u{2215} to by")
 const rate_words = word_set("per /")
 const degree_signs = word_set("° º ˚ deg degree degrees")
 const temperature_scales = word_set("c f celsius fahrenheit")
@@ -107,9 +108,13 @@ fn is_number_word(atom: Str) -> Bool { number_words.has(atom.cut('-').0.lower_as
 fn is_digits(text: Str) -> Bool { not text.is_empty() and text.bytes.all(b => b.is_digit()) }
 
 fn is_fraction(atom: Str) -> Bool {
-  if atoms.first_char(atom) is some(c) and c is '¼'..='¾' | '⅐'..='⅞' { return true }
-  (top, some(bottom)) = atom.replace("\u{2044}", "/").cut('/') else return false
-  is_digits(top) and bottom.get(0) is some(b) and b.is_digit()
+  if atoms.first_char(atom) is some(c) and atoms.is_fraction_char(c) { return true }
+  var (top, rest) = unicode.split_prefix_where(atom, c => is_numeral(c))
+  not top.is_empty()
+    and rest.next_char() is some(bar)
+    and atoms.is_slash(bar)
+    and atoms.first_char(rest) is some(bottom)
+    and is_numeral(bottom)
 }
 
 // Whether this could follow the space in "1 200" or "1 200,50".
@@ -148,6 +153,8 @@ fn skip_number_tail(first: Str, text: Str, is_table_row: Bool) -> Str {
       and (not is_table_row or atom.starts_with("0") or is_unit(atoms.next(after).0))
     continues = if is_digits(last) {
       is_grouped or is_fraction(atom)
+    } else if last.chars.all(c => unicode.is_digit(c)) {
+      is_fraction(atom)
     } else {
       is_number_word(last) and is_number_word(atom)
     }

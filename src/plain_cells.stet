@@ -11,12 +11,13 @@ pub fn is_size(word: Str) -> Bool {
   measurements.is_garment_size(word) or word.trim_start_chars("X") is "S" | "L"
 }
 
-// "1,200", "52.5" and "1/2" are, but "402/403" and "402-1" may be codes.
+// "1,200", "52.5", "1/2" and "1⁵/₁₆" are, but "402/403" and "402-1" may be codes.
 fn is_plain_number(word: Str) -> Bool {
   digits = if word.get(1) == '/' and word[0].is_digit() { word[2..] } else { word }
-  atoms.last_char(digits) is some(last)
-    and is_numeral(last)
-    and digits.chars.all(c => is_numeral(c) or c is '.' | ',' | '\'' | '’' | '．' | '，')
+  is_typeset = not word.is_ascii()
+  atoms.last_char(digits) is some(last) and is_numeral(last) and digits.chars.all(c => {
+    is_numeral(c) or c is '.' | ',' | '\'' | '’' | '．' | '，' or (is_typeset and atoms.is_slash(c))
+  })
 }
 
 // A number may take several words, as "1 200" and "15 1/2" do.

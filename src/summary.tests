@@ -780,19 +780,20 @@ table ColorWords | text: Str {
   sign           | "Colorway #"
 }
 
-table Plain | text: Str | is_number: Bool {
-  small     | "S"       | false
-  medium    | "M"       | false
-  large     | "L"       | false
-  extra     | "XS"      | false
-  largest   | "XXXL"    | false
-  waist     | "28"      | true
-  hundreds  | "402"     | true
-  thousands | "1,200"   | true
-  spaced    | "1 200"   | true
-  decimal   | "52.5"    | true
-  collar    | "15 1/2"  | true
-  negative  | "-5"      | true
+table Plain | text: Str      | is_number: Bool {
+  small     | "S"            | false
+  medium    | "M"            | false
+  large     | "L"            | false
+  extra     | "XS"           | false
+  largest   | "XXXL"         | false
+  waist     | "28"           | true
+  hundreds  | "402"          | true
+  thousands | "1,200"        | true
+  spaced    | "1 200"        | true
+  decimal   | "52.5"         | true
+  collar    | "15 1/2"       | true
+  typeset   | "1⁵\u{2044}₁₆" | true
+  negative  | "-5"           | true
 }
 
 table Divider | text: Str {
