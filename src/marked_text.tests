@@ -830,3 +830,31 @@ test "however a fraction is typeset, a change to either figure is marked and lis
       .map(each => each.difference.title())
     == [if unit.is_empty() { "Number changed" } else { "Quantity changed" }]
 }
+
+test "a value that wraps in a narrow item is listed" {
+  before = "PACKING\n\n- The number of pieces per carton is\n24. Seal each carton with tape.\n\nSEWING\n\n1. Sew the seams with thread color\n402. Press them flat.\n"
+  after = "PACKING\n\n- The number of pieces per carton is\n36. Seal each carton with tape.\n\nSEWING\n\n1. Sew the seams with thread color\n405. Press them flat.\n"
+  expect write(redline.compare(before, after), "old.txt", "new.txt") == """
+    CHANGED QUANTITIES AND COLOR CODES
+    [!1] Number changed: 24 → 36
+         PACKING, line 3: The number of pieces per carton is 36. Seal each carton …
+    [!2] Color changed: 402 → 405
+         SEWING, item 1, line 8: Sew the seams with thread color 405. Press them flat.
+
+    Old: old.txt
+    New: new.txt
+    Paragraphs: 2 edited, 0 added, 0 deleted, 0 moved.
+    Key: [del: deleted] [ins: inserted] [!1] is listed above, [was 3.] is only renumbered
+
+    ======== MARKED INSTRUCTIONS ========
+
+    PACKING
+
+    - The number of pieces per carton is [del: 24][ins: 36][!1]. Seal each carton with tape.
+
+    SEWING
+
+    1. Sew the seams with thread color [del: 402][ins: 405][!2]. Press them flat.
+
+    """
+}
