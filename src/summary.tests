@@ -1047,3 +1047,46 @@ test "a decimal that numbers its line isn't a cell" (divider: Divider) {
 }
 
 expect kinds_in("Section  2.1  Sewing\n\n##  2.2  Sewing  rules") == [:heading, :heading]
+
+// An item, with an @ for the value that starts its second line.
+table Wrapped | text: Str                         | is_letter: Bool {
+  count       | "The count is\n@. Seal it."       | false
+  named       | "Pieces per carton\n@. Seal it."  | false
+  unfinished  | "The count is\n@. Seal it"        | false
+  terse       | "Pieces per carton\n@. Seal it"   | false
+  capitals    | "PIECES PER CARTON\n@. SEAL IT."  | false
+  enclosed    | "Tape it (width\n@) and seal it." | false
+  thread      | "Use thread color\n@. Press it"   | false
+  pantone     | "Print Pantone 186\n@. Cure it"   | true
+}
+
+table ItemLabel | first: Str | second: Str {
+  bullet        | "-"        | "-"
+  dotted        | "1."       | "2."
+  closed        | "1)"       | "2)"
+  lettered      | "A."       | "B."
+  step          | "Step 1:"  | "Step 2:"
+}
+
+// A 1 would start a list, and a 2 would continue it.
+type WrappedNumber = Int where 3 <= it <= 999
+type Padding = Int where 0 <= it <= 12
+
+test "however wide an item is, a value that wraps in it is listed as it is on one line" (
+  item: Wrapped,
+  label: ItemLabel,
+  padding: Padding,
+  numbers: (WrappedNumber, WrappedNumber),
+) {
+  (was, now) = if item.is_letter { ("C", "U") } else { ("{numbers.0}", "{numbers.1}") }
+  start = "PACKING\n\n{label.first} {"NOW ".repeat(padding)}"
+  end = each("", "\n{label.second} Ship it.")
+  (wrapped, whole) = (start + item.text + end, start + item.text.replace("\n", " ") + end)
+  for old_value in [was, "10"] {
+    if item.is_letter and old_value != was { continue }
+    expect listed(wrapped.replace("@", old_value), wrapped.replace("@", now))
+      == listed(whole.replace("@", old_value), whole.replace("@", now))
+  }
+
+  expect listed("PACKING", wrapped.replace("@", now)) == listed("PACKING", whole.replace("@", now))
+}
