@@ -91,6 +91,8 @@
 - A number or a "Step 4" that starts a line in mid-sentence, or after an abbreviation such as "No.",
   is only a label if it starts or continues a list, or if the other version has the same item, word
   for word. It's also one if the other version has both that label and the paragraph above it.
+  A list with no full stops may skip a number, which is a label as long as it doesn't change.
+  An item's width has no say in any of this.
 - Splitting or joining paragraphs is rewrapping, and the new version's layout is shown. That needs
   the three words on each side of the break to be the same, apart from their numbers. Otherwise the
   split-off text may show as deleted and inserted.

@@ -89,7 +89,13 @@ The text can't always tell an item's label from a quantity. The limits:
   renumbering it is listed.
 - A numbered line that doesn't continue its list, and has no blank line or full stop above it, may be
   wrapped text. It's read as part of the paragraph above, unless the other version has that number,
-  and has one of the two paragraphs word for word. So if the number changed, it's listed.
+  and has one of the two paragraphs word for word. So if the number changed, it's listed. The width
+  of the item above makes no difference.
+- Below an item, such a line is shown as an item too if the next one continues from its number, or if
+  it's numbered in the same style and has no full stop, as in `1. Cut` and `3. Sew`. That isn't so after
+  a word such as "is" or "color". Its number is still listed if it changed, or was added or deleted,
+  unless the item has a code in a list of colors.
+- A wrapped number that's 1, or that happens to continue the list, is taken for a label.
 
 ## Spreadsheets
 

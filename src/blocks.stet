@@ -21,6 +21,7 @@ data Setting {
   is_in_table: Bool,
   is_underlined: Bool,
   is_footer: Bool,
+  has_doubtful_label: Bool,
   line: Text?,
   starts_plain_cell: List<Bool>,
   color_field: Text = "",
@@ -189,7 +190,8 @@ fn kind_of(label: Str, body: [Str], setting: Setting) -> Kind {
   title: Kind = if setting.is_footer { :paragraph } else { :heading }
   if setting.is_underlined or labels.is_heading_sign(first) { return title }
   if labels.is_bullet(first) { return :item }
-  if is_title(body, not label.is_empty(), setting.color_field) { return title }
+  parts = body.first_items(max_heading_words + 1).flat_map(word => labels.spaced([word]))
+  if is_title(parts, not label.is_empty(), setting.color_field) { return title }
   if label.is_empty() { :paragraph } else { :item }
 }
 
@@ -266,6 +268,7 @@ fn Setting.new(words: [Word], is_underlined: Bool) -> Setting {
     is_in_table: first.is_in_table,
     is_underlined,
     is_footer: words.all(word => word.is_in_footer),
+    has_doubtful_label: first.has_doubtful_label,
     line: if is_divided { first.line } else { none },
     starts_plain_cell: words.map(word => word.starts_plain_cell),
   }
@@ -346,9 +349,27 @@ fn Block.has_cell_before_number(self, partner: Block) -> Bool {
     and cells.old_cells(columns).join("").starts_with(" ")
 }
 
-// A decimal that starts both versions of a block is a label in both, or in neither.
+// Whether its number may be a value that wrapped from the item above. A color's code settles that.
+fn Block.has_doubtful_label(self) -> Bool {
+  @setting.has_doubtful_label
+    and not (@is_in_color_list() and @body().any(token => token.kind is :color))
+}
+
+// A decimal that starts both versions of a block is a label in both, or in neither. A doubtful
+// label is only one if it hasn't changed.
 fn Block.loses_label(self, partner: Block) -> Bool {
-  (@has_decimal_label() and partner.starts_with_decimal_value()) or @has_cell_before_number(partner)
+  is_doubtful = @has_doubtful_label() or partner.has_doubtful_label()
+  (@has_decimal_label() and partner.starts_with_decimal_value())
+    or @has_cell_before_number(partner)
+    or (is_doubtful and @label().trim() != partner.label().trim())
+}
+
+// For a block that was added or deleted.
+pub fn Block.read_alone(edit self) {
+  claim tokens.wording_of(@tokens) == tokens.wording_of(old @tokens)
+
+  if @has_doubtful_label() { self = @unlabeled() }
+  @read_own_cells()
 }
 
 pub fn agree_on_labels(edit before: Block, edit after: Block) {
@@ -455,7 +476,7 @@ proof fn cells_spell_row(found: [[Token]], row: [[u8]]) {
 
 // For a row that has no partner with as many cells. It's compared word by word, but its values
 // still end where its cells do.
-pub fn Block.read_own_cells(edit self) {
+fn Block.read_own_cells(edit self) {
   claim tokens.wording_of(@tokens) == tokens.wording_of(old @tokens)
 
   if @kind is not :row { return }

@@ -30,7 +30,7 @@ fn Item.can_follow(self, last: Item) -> Bool {
   if now.style != was.style { return false }
 
   // Letters have no sure order, since "i" may be a Roman numeral.
-  if not now.style.has('#') { return true }
+  if not now.is_number() { return true }
 
   // Numbers may be missing, but "4. PACKING" doesn't follow "1. RED for the body".
   step = now.position - was.position

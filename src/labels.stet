@@ -25,6 +25,8 @@ const titles = word_set("""
 // `style` is the label's shape, such as "(a)" or "2.1.#", which the items of one list share.
 pub data Counter { style: Text, position: Int }
 
+pub fn Counter.is_number(self) -> Bool { @style.has('#') }
+
 pub fn is_bullet(word: Str) -> Bool { bullets.has(word) }
 
 fn without_bold(word: Str) -> Str { word.trim_prefix("**").trim_suffix("**") }

@@ -20,6 +20,7 @@ pub data Word {
   divider_count: Int,   // its line's bars or tabs, or 0 if the line may be wrapped text
   starts_plain_cell: Bool,
   starts_block: Bool,
+  has_doubtful_label: Bool,  // whether its line starts an item with a number that may be a value
   is_in_footer: Bool,
   is_under_headings: Bool = false,  // whether its line has a cell for each of a chart's headings
 }
@@ -56,6 +57,11 @@ const rule_signs = ascii_set("-=_*~")
 
 // These come before a number, so their full stop needn't end a sentence.
 const abbreviations = atoms.word_set("no. nos. nr. approx. ca. max. min. qty. col. ref. fig. art.")
+
+// An item doesn't end with one of these, so what's on the next line belongs to it.
+const open_endings = atoms.word_set("""
+  is are be of to at by with than and or per number code color colour colorway colourway shade
+  """)
 
 pub fn ends_sentence(word: Str) -> Bool {
   word.trim_end_chars(closers).bytes.last() is some(b) and sentence_ends.has(b)
@@ -170,6 +176,20 @@ fn Line.awaits_number(self) -> Bool {
     and not @parts.last_items(3).any(word => atoms.has_numeral(word))
 }
 
+fn Line.is_unfinished(self) -> Bool {
+  last = @last_word()
+  last.ends_with(":")
+    or last.ends_with(",")
+    or open_endings.has(last.lower_ascii())
+    or @awaits_number()
+}
+
+// Whether the words after its label are like "DKNVY for the trim", and not like "SEAL THE BAG".
+fn Line.has_code_after_label(self) -> Bool {
+  body = @parts[labels.size(@parts, @has_columns)..]
+  colors.is_in_capitals(body[0]) and not (body.get(1) is some(next) and colors.is_in_capitals(next))
+}
+
 // The end of a line, with the lines of its block so far, and those that follow it.
 data LineBreak { above: [Line], below: [Line] }
 
@@ -218,12 +238,16 @@ fn LineBreak.is_in_color_list(self) -> Bool {
 // The last position that each list has reached, by its indent and its style.
 type Lists = Map<(Size, Text), Int>
 
+fn comes_after(position: Int, last: Int) -> Bool {
+  position - last == 1 or (position - last == 10 and position % 10 == 0)
+}
+
 fn continues_list(lists: Lists, indent: Size, counter: labels.Counter) -> Bool {
   // If the numbers are lined up on the right, 9 is indented further than 10.
   outdent = if counter.position is 10 | 100 { 1 } else { 0 }
   for last_indent in indent..=indent + outdent {
-    step = counter.position - (lists.get((Size(last_indent), counter.style)) else continue)
-    if step == 1 or (step == 10 and counter.position % 10 == 0) { return true }
+    last = lists.get((Size(last_indent), counter.style)) else continue
+    if comes_after(counter.position, last) { return true }
   }
 
   false
@@ -246,19 +270,38 @@ fn LineBreak.starts_item(self, wrapping: Wrapping, lists: Lists) -> Bool {
   if is_named and (previous.ends_sentence() or @starts_paragraph(wrapping)) { return true }
 
   counter = labels.leading_counter(line.parts) else return true
-  follows_short_item =
-    previous.has_label() and not expects_value and previous.width < narrowest_wrap
 
   // Sewing operations are often numbered in tens.
   follows_title = @above.size == 1
+    and not previous.has_label()
     and previous.width < narrowest_wrap
     and atoms.is_all_capitals(previous.text)
     and not expects_value
   starts_list =
     counter.position == 1 or ((follows_colon or follows_title) and counter.position == 10)
-  starts_list
-    or continues_list(lists, line.indent, counter)
-    or (follows_short_item and previous.indent == line.indent)
+  starts_list or continues_list(lists, line.indent, counter)
+}
+
+// A list with no full stops may skip a number, as in "1. Cut / 3. Sew". If the line looks like such
+// an item, returns its counter.
+fn LineBreak.skipping_counter(self, lists: Lists) -> labels.Counter? {
+  (opener, line) = (@above[0], @below[0])
+  counter = try labels.leading_counter(line.parts)
+  if not line.has_label() or not opener.has_label() or opener.indent != line.indent { return none }
+  if @above[@above.size - 1].is_unfinished() or @is_in_token() { return none }
+
+  end = 1 + (@below[1..].find_where(each => each.has_label()) else @below.size - 1)
+  if @below.get(end) is some(item) and labels.leading_counter(item.parts) is some(next) {
+    if next.style == counter.style and comes_after(next.position, counter.position) {
+      return counter
+    }
+
+    if continues_list(lists, item.indent, next) and next.style == counter.style { return none }
+  }
+
+  is_sentence = @below[..end].any(each => each.last_word().ends_with("."))
+  is_like_opener = labels.leading_counter(opener.parts)?.style == counter.style
+  if is_like_opener and (not is_sentence or line.has_code_after_label()) { counter } else { none }
 }
 
 // How a run of lines with no blank line among them was laid out.
@@ -409,8 +452,10 @@ pub fn read_words(text: Str, empty_rows: EmptyRows = EmptyRows {}) -> List<Word>
 
       prove has_bare_words(line)  // Without this step, the proof needs the longer search.
       spec above_line = wording_of(words)
-      is_start = at == 0
-        or LineBreak { above: run[opener..at], below: run[at..] }.starts_block(wrapping, lists)
+      line_break = LineBreak { above: run[opener..at], below: run[at..] }
+      is_sure_start = at == 0 or line_break.starts_block(wrapping, lists)
+      skipping = if is_sure_start { none } else { line_break.skipping_counter(lists) }
+      is_start = is_sure_start or skipping is not none
       if is_start {
         opener = at
         if labels.leading_counter(line.parts) is some(counter) {
@@ -434,6 +479,7 @@ pub fn read_words(text: Str, empty_rows: EmptyRows = EmptyRows {}) -> List<Word>
           divider_count,
           starts_plain_cell: plain_starts.has(index),
           starts_block: is_start and index == 0,
+          has_doubtful_label: skipping is some(counter) and counter.is_number(),
           is_in_footer: is_footer,
         })
       }

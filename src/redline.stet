@@ -265,12 +265,12 @@ fn read_as_pairs(edit before: List<Block>, edit after: List<Block>, pairs: Pairs
       blocks.agree_on_labels(edit before[i], edit after[j])
       blocks.line_up_cells(edit before[i], edit after[j])
     } else {
-      before[i].read_own_cells()
+      before[i].read_alone()
     }
   }
 
   for j, partner in pairs.of_new {
-    if partner is none and after[j].row_name is none { after[j].read_own_cells() }
+    if partner is none and after[j].row_name is none { after[j].read_alone() }
   }
 }
 

@@ -245,3 +245,5 @@ test "a number with a letter straight after it is a label wherever it would be w
   text = lines.map(((number, opening)) => "{number}{sign}@{opening.text}\n").join("")
   expect reading(text.replace("@", "")) == reading(text.replace("@", " "))
 }
+
+expect reading("1.Navy\n3.pcs\n2.Navy") == reading("1. Navy\n3. pcs\n2. Navy")

@@ -1090,3 +1090,21 @@ test "however wide an item is, a value that wraps in it is listed as it is on on
 
   expect listed("PACKING", wrapped.replace("@", now)) == listed("PACKING", whole.replace("@", now))
 }
+
+test "a list with no full stops keeps its items apart where it skips a number" {
+  padding = each("", " with the machine that the buyer has approved")
+  (text, item) = each(
+    ("1. Cut it#\n3. Hem @ cm", "3"),
+    ("1. Cut it#\n3. Sew it.\n4. Hem @ cm.", "4"),
+    ("2. SEWING\n10. Cut it#.\n20. Hem @ cm.", "20"),
+    ("iv) Cut it#\nv) Hem @ cm", "v)"),
+  )
+  whole = text.replace("#", padding)
+  [change] =
+    summary_of(whole.replace("@", "2"), whole.replace("@", "3")).changes else panic("not one")
+  expect change.place.contains("item {item},") and change.excerpt.starts_with("Hem 3 cm")
+}
+
+expect listed("1. Cut\n3. Sew", "1. Cut\n2. Sew") == ["3>2"]
+expect listed("h) Cut\ni) Sew\nj) Hem", "h) Sew\ni) Hem").is_empty()
+expect listed("Colors:\n1. RED\n3. TAN trim.", "Colors:\n1. RED\n5. SKY trim.") == ["TAN>SKY"]
