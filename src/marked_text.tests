@@ -858,3 +858,95 @@ test "a value that wraps in a narrow item is listed" {
 
     """
 }
+
+test "a paragraph isn't paired with a dropped section's" {
+  before = "MEN\n\nPack 24 pcs per carton.\n\nBOYS\n\nPack 36 pcs per carton.\n"
+  after = "MEN\n\nPack 36 pcs per carton.\n"
+  expect write(redline.compare(before, after), "old.txt", "new.txt") == """
+    CHANGED QUANTITIES AND COLOR CODES
+    [!1] Quantity changed: 24 pcs per carton → 36 pcs per carton
+         MEN, line 3: Pack 36 pcs per carton.
+    [!2] Quantity removed: 36 pcs per carton
+         BOYS, old line 7: Pack 36 pcs per carton.
+
+    Old: old.txt
+    New: new.txt
+    Paragraphs: 1 edited, 0 added, 2 deleted, 0 moved.
+    Key: [del: deleted] [ins: inserted] [!1] is listed above, [was 3.] is only renumbered
+
+    ======== MARKED INSTRUCTIONS ========
+
+    MEN
+
+    Pack [del: 24 pcs per carton][ins: 36 pcs per carton][!1].
+
+    [del: BOYS]
+
+    [del: Pack 36 pcs per carton.][!2]
+
+    """
+}
+
+test "a style that's copied and then edited has changed" {
+  before = "Style 4471\n\nQuantity: 500 pcs\n"
+  after = "Style 4471\n\nQuantity: 300 pcs\n\nStyle 4472\n\nQuantity: 500 pcs\n"
+  expect write(redline.compare(before, after), "old.txt", "new.txt") == """
+    CHANGED QUANTITIES AND COLOR CODES
+    [!1] Quantity changed: 500 pcs → 300 pcs
+         Style 4471, line 3: Quantity: 300 pcs
+    [!2] Number added: 4472
+         Style 4472, line 5: Style 4472
+    [!3] Quantity added: 500 pcs
+         Style 4472, line 7: Quantity: 500 pcs
+
+    Old: old.txt
+    New: new.txt
+    Paragraphs: 1 edited, 2 added, 0 deleted, 0 moved.
+    Key: [del: deleted] [ins: inserted] [!1] is listed above, [was 3.] is only renumbered
+
+    ======== MARKED INSTRUCTIONS ========
+
+    Style 4471
+
+    Quantity: [del: 500 pcs][ins: 300 pcs][!1]
+
+    [ins: Style 4472][!2]
+
+    [ins: Quantity: 500 pcs][!3]
+
+    """
+}
+
+test "a chart isn't paired with a dropped section's" {
+  before = "REGULAR\n\nPOM\tS\tM\tL\nChest\t50\t52\t54\n\nTALL\n\nPOM\tS\tM\tL\nChest\t50\t53\t54\n"
+  after = "REGULAR\n\nPOM\tS\tM\tL\nChest\t50\t53\t54\n"
+  expect write(redline.compare(before, after), "old.txt", "new.txt") == """
+    CHANGED QUANTITIES AND COLOR CODES
+    [!1] Number changed: 52 → 53
+         REGULAR, line 4: Chest, M
+    [!2] Number removed: 50
+         TALL, old line 9: Chest 50 53 54
+    [!3] Number removed: 53
+         TALL, old line 9: Chest 50 53 54
+    [!4] Number removed: 54
+         TALL, old line 9: Chest 50 53 54
+
+    Old: old.txt
+    New: new.txt
+    Paragraphs: 1 edited, 0 added, 3 deleted, 0 moved.
+    Key: [del: deleted] [ins: inserted] [!1] is listed above, [was 3.] is only renumbered
+
+    ======== MARKED INSTRUCTIONS ========
+
+    REGULAR
+
+    POM S M L
+    Chest 50 [del: 52][ins: 53][!1] 54
+
+    [del: TALL]
+
+    [del: POM S M L]
+    [del: Chest 50 53 54][!2][!3][!4]
+
+    """
+}
