@@ -1108,3 +1108,36 @@ test "a list with no full stops keeps its items apart where it skips a number" {
 expect listed("1. Cut\n3. Sew", "1. Cut\n2. Sew") == ["3>2"]
 expect listed("h) Cut\ni) Sew\nj) Hem", "h) Sew\ni) Hem").is_empty()
 expect listed("Colors:\n1. RED\n3. TAN trim.", "Colors:\n1. RED\n5. SKY trim.") == ["TAN>SKY"]
+
+// Each @ is a quantity.
+table Contents | text: Str {
+  like_heading | "Quantity @"
+  sentence     | "Pack @ pcs per carton."
+  sizes        | "S @, M @"
+  with_note    | "Chest @ cm\n\nMeasure it flat."
+  chart        | "POM\tS\tM\nChest\t@\t99\nWaist\t77\t88"
+  subsections  | "SEWING\n\nHem @ mm.\n\nPACKING\n\nPack @ pcs."
+}
+
+// A section's quantity in the longer version, and in the shorter one if that has the section.
+type Sections = List<(Lot, Lot?)> where 1 <= it.size <= 6
+
+test "whichever sections are added or dropped, each is listed as it would be by itself" (
+  caption: Caption,
+  contents: Contents,
+  sections: Sections,
+  is_added: Bool,
+) {
+  var longer = "", shorter = "", expected = List<Text>()
+  for at, (lot, other) in sections {
+    name = caption.text.replace("@", "{Char(u8(Int('A') + at))}")
+    always = "{name}\n\n{contents.text.replace("@", "{lot}0")}\n\n"
+    maybe = other.map(kept => "{name}\n\n{contents.text.replace("@", "{kept}0")}\n\n") else ""
+    longer.add(always)
+    shorter.add(maybe)
+    expected.append(if is_added { listed(maybe, always) } else { listed(always, maybe) })
+  }
+
+  found = if is_added { listed(shorter, longer) } else { listed(longer, shorter) }
+  expect found.sorted() == expected.sorted()
+}
