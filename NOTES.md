@@ -19,7 +19,8 @@
 8. A color code that changed is listed whole, and no mark falls inside it.
 9. The header counts every change that was passed over as renumbering.
 10. A paragraph that's the same in both versions has no edit and no entry, whatever became of the
-    numbers around it. A chart's row may have both, if the headings above it changed.
+    numbers around it. A chart's row may have both, if the headings above it changed. The same words in
+    an added or dropped section aren't that paragraph, if its own section has a changed version of it.
 11. In a row of three or more cells, a size or a plain number that fills its cell is never listed as
     a color just because the cell before it says "color" with no colon.
 12. A number that changed is still in the list, whatever it's called there. Those in a chart's added
@@ -96,6 +97,8 @@
 - Splitting or joining paragraphs is rewrapping, and the new version's layout is shown. That needs
   the three words on each side of the break to be the same, apart from their numbers. Otherwise the
   split-off text may show as deleted and inserted.
+- A row that a chart gained or lost is listed even if an added or dropped copy of the chart has it,
+  unless it shows as moved.
 - A paragraph has moved if about half of its meaningful words are the same. With fewer, it shows as
   deleted and inserted. Each paragraph of a moved section is a move of its own.
 - A row that isn't compared cell by cell (see README.md) is compared as a paragraph, and its values

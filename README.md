@@ -50,6 +50,20 @@ The limits:
 - A line that's broken at a hyphen, and the `>` that starts each line of a quoted e-mail, change the
   words. So rewrapping those is marked, and may get a value listed.
 
+## Added and dropped sections
+
+A paragraph or chart that has a changed version in its own section pairs with that, rather than with the
+same words in a section that was added, dropped or renamed. A section starts at a heading, or at a line
+such as `Color: NVY` or `PO: 4471`. A heading that repeats, such as each style's PACKING, belongs to the
+section above it.
+
+The limits:
+- The changed version has to share about half of its meaningful words, or a third if both have values.
+  A paragraph with no such version may still pair with the added or dropped section's. It then shows
+  as moved, or has no mark if just a heading came or went above it.
+- If a section's heading is replaced while the section beside it is dropped, neither is the new one's own.
+- If as many lines like `Color: NVY` were added as dropped, they may be read as colors that changed.
+
 ## Page footers
 
 A footer is a line that ends with "Page N of M", in any case, such as `Printed 2027-01-05, Page 3 of 13`.
@@ -255,8 +269,7 @@ reading, and share three gaps. Each of these is only tested:
   counts as renumbering. If a row is mistaken for a chart's headings, or a line for a footer, its
   changes may be missing from the list. Where a paragraph or a cell ends is only tested too.
 - **Which old paragraph, row or chart became which new one.** If one is paired with the same words from
-  another section, its changed values aren't listed. It shows as moved or, if a section beside it was
-  added or dropped, it may have no mark at all.
+  another section, its changed values aren't listed. It shows as moved, or may have no mark at all.
 - **The marks and the web page.** What's proved of the list is about the text form. It isn't proved that
   the web page has the same list, or that each mark is written where its change is.
 

@@ -40,6 +40,17 @@ pub fn find(version: [Block], found: [Table]) -> List<Chart> {
   })
 }
 
+// The position of the chart that a block is in.
+pub fn around(all: [Chart], block: Size) -> Size? {
+  at = all.partition_point(chart => chart.end <= block)
+  if (try all.get(at)).start() <= block { at } else { none }
+}
+
+pub fn share_a_name(one: Chart, other: Chart) -> Bool {
+  names = Set.of(one.rows[1..].map(row => row.name))
+  other.rows[1..].any(row => not row.name.is_empty() and names.has(row.name))
+}
+
 // Returns the blocks of the two heading rows, and of the rows that have the same name. Rows with no
 // name only count if there are as many as before.
 pub fn partner_rows(was: Chart, now: Chart) -> List<(Size, Size)> {

@@ -22,6 +22,10 @@ const section_names = word_set("""
 // These may also start a line such as "Order quantity 500", so they only count by themselves.
 const lone_section_names = word_set("order spring summer fall autumn winter")
 
+// The kinds of block that may open a section, with the surest first. A :caption is like
+// "Color: NVY". A :title has a value, as "Boys 8-16" does, so it may also be like "Quantity 500".
+pub type Opener = heading | caption | title
+
 pub data SearchKey { first: Int, second: Int? = none }
 
 // Texts are replaced by numbers, which are equal if the texts are. `shape` is the text with its
@@ -46,6 +50,7 @@ pub data Profile {
   is_heading: Bool,
   is_known_by_values: Bool,
   starts_with_decimal: Bool,
+  opener: Opener? = none,
   is_chart: Bool = false,
   is_footer: Bool = false,
   unlabeled: Box<Profile>? = none,
@@ -89,6 +94,25 @@ fn names_section(block: Block) -> Bool {
         and body[1..].all(token => not token.kind.is_value)))
 }
 
+// Whether the block starts with a word such as "Color" or "PO" and its code, and is no instruction.
+fn is_caption(block: Block, cell_count: Int) -> Bool {
+  body = block.body()
+  name = body[0].text.lower_ascii()
+  (section_names.has(name) or lone_section_names.has(name))
+    and body[1..].first_where(token => token.kind is not :space | :punctuation) is some(code)
+    and code.kind.is_value
+    and not body.any(token => token.kind is :quantity and token.text.has(' '))
+    and body[body.size - 1].text != "."
+    and cell_count <= 2
+    and not block.is_footer()
+}
+
+fn opener_of(block: Block, cell_count: Int) -> Opener? {
+  if names_section(block) { return :heading }
+  if is_caption(block, cell_count) { return :caption }
+  if block.kind is :heading { :title } else { none }
+}
+
 fn Vocabulary.profile(edit self, block: Block) -> Profile {
   body = block.body()
   var features = List<Int>()
@@ -116,6 +140,7 @@ fn Vocabulary.profile(edit self, block: Block) -> Profile {
 
   features.sort()
   value_count = body.count(token => token.kind.is_value)
+  opener = opener_of(block, cell_ids.size)
   Profile {
     text,
     shape: @id(body.map(token => pieces.shape(token)).join("\n")),
@@ -125,7 +150,8 @@ fn Vocabulary.profile(edit self, block: Block) -> Profile {
     outline,
     colorway,
     value_count,
-    is_heading: names_section(block),
+    is_heading: opener == :heading,
+    opener,
     is_known_by_values: value_count > 1 or block.may_be_numbered() or block.is_in_color_list(),
     starts_with_decimal: block.starts_with_decimal_value(),
     is_footer: block.is_footer(),

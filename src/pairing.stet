@@ -3,6 +3,8 @@
 // The surest pairs are made first, and they give the rest their context. Instructions repeat
 // themselves, so the context matters: when "Hem 2 cm" becomes "Hem 3 cm", that's an edit, even if
 // another section has always said "Hem 3 cm".
+part own_sections
+
 import diff
 import ./blocks { Block }
 import ./chain { Link }
@@ -30,7 +32,15 @@ type Context = across_pages | same_neighbors | same_section | same_unmoved_neigh
 // Positions of blocks in the two versions, each in order.
 data Group { before: List<Size> = [], after: List<Size> = [] }
 
-type Matcher { before: List<Profile>, after: List<Profile>, pairs: Pairs }
+// The sets have the old positions of the blocks that were paired with their charts, and as
+// captions.
+type Matcher {
+  before: List<Profile>,
+  after: List<Profile>,
+  pairs: Pairs,
+  chart_rows: Set<Size> = Set(),
+  paired_captions: Set<Size> = Set(),
+}
 
 // Groups the unpaired blocks that have the same key.
 fn Matcher.groups<K: Key + Copy>(self, old_keys: [K], new_keys: [K]) -> List<Group> {
@@ -153,18 +163,34 @@ fn Matcher.captions(self, alike: Group) -> List<(Size, Size)> {
 }
 
 // Pairs a series of captions if nothing in it has changed. One that opens its group may have gained
-// or lost some, but any other might be quantities that have all shifted along.
+// or lost some, but any other might be quantities that have all shifted along. If the series is
+// named like sections, what's left of it counts even if that's only one, or isn't the first.
 fn Matcher.pair_captions(edit self) {
   for group in @groups_in(:across_pages) {
     for alike in @split(group, profile => profile.shape) {
       found = @captions(alike)
-      if found.size < 2 { continue }
+      if found.is_empty() { continue }
       sizes = [alike.before.size, alike.after.size]
-      opens_group = found[0] == (group.before[0], group.after[0])
-      if sizes.all(size => size == found.size) or (opens_group and sizes.has(found.size)) {
-        for (i, j) in found { @pairs.offer(i, j) }
+      top = (group.before[0], group.after[0])
+      is_intact = found.size >= 2
+        and (sizes.all(size => size == found.size) or (found[0] == top and sizes.has(found.size)))
+      has_lost_or_gained = sizes[0] != sizes[1]
+        and (alike.before[0], alike.after[0]) == top
+        and @before[top.0].opener == :caption
+      if is_intact or has_lost_or_gained {
+        for (i, j) in found {
+          @pairs.offer(i, j)
+          @paired_captions.add(i)
+        }
       }
     }
+  }
+}
+
+fn Matcher.unpaired(self, group: Group) -> Group {
+  Group {
+    before: group.before.filter(i => @pairs.of_old[i] is none),
+    after: group.after.filter(j => @pairs.of_new[j] is none),
   }
 }
 
@@ -179,10 +205,7 @@ fn Matcher.pair_twins(edit self, group: Group, key: fn(Profile) -> Int?) -> Grou
     }
   }
 
-  Group {
-    before: group.before.filter(i => @pairs.of_old[i] is none),
-    after: group.after.filter(j => @pairs.of_new[j] is none),
-  }
+  @unpaired(group)
 }
 
 // Pairs a group's blocks without changing their order. The links hold positions in the group.
@@ -213,13 +236,18 @@ fn Matcher.pair_in_order(edit self, group: Group, min_score: Int) {
   }
 }
 
+// Rows such as "Size 10: 200 pcs" are told apart by their values, so one that's intact has kept its
+// identity even if the rows were sorted. So has one that's named by the same color code. Returns
+// the rest of the group.
+fn Matcher.pair_by_values(edit self, group: Group) -> Group {
+  changed =
+    @pair_twins(group, profile => if profile.is_known_by_values { profile.text } else { none })
+  @pair_twins(changed, profile => profile.colorway)
+}
+
 fn Matcher.pair_in_place(edit self, context: Context, min_score: Int) {
   for group in @groups_in(context) {
-    // Rows such as "Size 10: 200 pcs" are told apart by their values, so one that's intact has kept
-    // its identity even if the rows were sorted. So has one that's named by the same color code.
-    changed =
-      @pair_twins(group, profile => if profile.is_known_by_values { profile.text } else { none })
-    rest = @pair_twins(changed, profile => profile.colorway)
+    rest = @pair_by_values(group)
     @pair_in_order(rest, min_score)
   }
 }
@@ -236,6 +264,11 @@ fn candidates(profile: Profile, index: Map<SearchKey, List<Size>>) -> List<Size>
   found.keys()
 }
 
+// One shared word gives two short blocks a high score, but doesn't make a move.
+fn is_alike(was: Profile, now: Profile, score: Int) -> Bool {
+  score >= moved_score and (score == 100 or likeness.shared_features(was, now) > 1)
+}
+
 // Pairs blocks wherever they are, the most alike first.
 fn Matcher.pair_anywhere(edit self) {
   var index = Map<SearchKey, List<Size>>()
@@ -249,10 +282,7 @@ fn Matcher.pair_anywhere(edit self) {
     if @pairs.of_old[i] is not none { continue }
     for j in candidates(profile, index) {
       weight = likeness.score(profile, @after[j])
-
-      // One shared word gives two short blocks a high score, but doesn't make a move.
-      is_alike = weight == 100 or likeness.shared_features(profile, @after[j]) > 1
-      if weight >= moved_score and is_alike { links.push(Link { before: i, after: j, weight }) }
+      if is_alike(profile, @after[j], weight) { links.push(Link { before: i, after: j, weight }) }
     }
   }
 
@@ -292,6 +322,11 @@ fn Matcher.pair_the_rest(edit self) {
   @pair_renamed_headings()
 }
 
+fn Matcher.finish(edit self) {
+  @pair_the_rest()
+  if @prefer_own_sections() { @pair_the_rest() }
+}
+
 // Returns a version's profiles with just one for each chart, and the positions of those.
 fn with_whole_charts(
   edit vocabulary: Vocabulary,
@@ -320,10 +355,8 @@ fn pair_charts(
   ((old_units, olds), (new_units, news)) = (take before, take after)
   var matcher = Matcher(old_units, new_units)
   matcher.pair_unique_shapes()
-  if olds.any(i => matcher.pairs.of_old[i] is none)
-      and news.any(j => matcher.pairs.of_new[j] is none) {
-    matcher.pair_the_rest()
-  }
+  is_settled = olds is [only] and news.size == 1 and matcher.pairs.of_old[only] is not none
+  if not is_settled { matcher.finish() }
 
   var found = Pairs(olds.size, news.size)
   for chart, i in olds {
@@ -350,13 +383,17 @@ pub fn pair(
 
   for at, partner in chart_pairs.of_old {
     now = new_charts[partner else continue]
-    for (i, j) in charts.partner_rows(old_charts[at], now) { matcher.pairs.offer(i, j) }
+    for (i, j) in charts.partner_rows(old_charts[at], now) {
+      matcher.pairs.offer(i, j)
+      matcher.chart_rows.add(i)
+    }
   }
 
   matcher.pair_unique_shapes()
-  matcher.pair_the_rest()
+  matcher.finish()
 
   var is_moved = matcher.pairs.of_old.map(partner => partner is not none)
   for link in matcher.unmoved() { is_moved[link.before] = false }
-  Pairing { pairs: matcher.pairs, is_moved, charts: chart_pairs }
+  found = Pairing { pairs: matcher.pairs, is_moved, charts: chart_pairs }
+  without_rows_of_copies(found, old_charts, new_charts)
 }

@@ -22,6 +22,22 @@ pub fn Pairs.offer(edit self, before: Size, after: Size) {
   @of_new[after] = before
 }
 
+// If two of the pairs share a block, the first has it.
+pub fn Pairs.of(old_count: Size, new_count: Size, offers: [(Size, Size)]) -> Pairs {
+  var found = Pairs(old_count, new_count)
+  for (i, j) in offers { found.offer(i, j) }
+  found
+}
+
+pub fn Pairs.list(self) -> List<(Size, Size)> {
+  var found = List<(Size, Size)>()
+  for i, partner in @of_old {
+    if partner is some(j) { found.push((i, j)) }
+  }
+
+  found
+}
+
 spec fn have_their_keys(positions: Map<Text, List<Size>>, keys: [Text]) -> Bool {
   every key, found in positions {
     every at in found { at < keys.size and keys[at] == key }

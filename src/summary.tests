@@ -1141,3 +1141,39 @@ test "whichever sections are added or dropped, each is listed as it would be by 
   found = if is_added { listed(shorter, longer) } else { listed(longer, shorter) }
   expect found.sorted() == expected.sorted()
 }
+
+// Blocks are separated by " / ".
+fn listed_in(before: Str, after: Str) -> List<Text> {
+  listed(before.replace(" / ", "\n\n"), after.replace(" / ", "\n\n"))
+}
+
+test "a paragraph stays in its section even if only another's has its new wording" {
+  expect listed_in(
+    "MEN / Pack 24 pcs per carton. / BOYS / Pack 36 pcs in each box.",
+    "MEN / Pack 36 pcs in each box.",
+  ) == ["24 pcs per carton>36 pcs", "-36 pcs"]
+}
+
+test "a style keeps its paragraphs when one style is dropped and another is added" {
+  expect listed_in(
+    "Style 1 / Hem 2 cm. / Style 2 / Pack 24 pcs.",
+    "Style 2 / Pack 36 pcs. / Style 3 / Pack 24 pcs.",
+  ) == ["-2 cm", "24 pcs>36 pcs", "1>3", "+24 pcs"]
+}
+
+test "a color under a heading is a value, and not a section" {
+  expect listed_in("MEN / Color: NVY / BOYS / Color: BLK", "MEN / Color: BLK")
+    == ["NVY>BLK", "-BLK"]
+}
+
+test "a paragraph with no other version still goes to an added section unlisted" {
+  expect listed_in("MEN / Hem 2 cm. / Hem 3 cm.", "MEN / Hem 2 cm. / CUFFS / Hem 3 cm.").is_empty()
+}
+
+test "a chart's new row is listed even if a dropped chart had it, unless that was its other half" {
+  (top, hem) = ("POM\tS\tM\n", "Hem\t4\t5")
+  after = "MEN / {top}Chest\t1\t2\n{hem}"
+  expect listed_in("MEN / {top}Chest\t1\t3 / BOYS / {top}Chest\t1\t2\n{hem}", after)
+    == ["3>2", "-1", "-2", "-4", "-5", "+4", "+5"]
+  expect listed_in("MEN / {top}Chest\t1\t2 / {top}{hem}", after).is_empty()
+}

@@ -1,0 +1,156 @@
+// Gives a block back to its own section, if it was paired with one from a section that was added or
+// dropped. Which sections those are is only known once the rest has been paired.
+part of pairing
+
+// How sure it is that both versions have a section. One that seems `renamed` may have been dropped,
+// with another added.
+type Standing = unpaired | renamed | intact
+
+// `id` is the old position of the block that opens the section. It's none at the top of the
+// document, and if that block is unpaired.
+data Section { id: Size? = none, standing: Standing = :intact }
+
+// The section of each block, in the two versions.
+data Outline { before: List<Section>, after: List<Section> }
+
+// Which blocks open a section. A repeated name, such as the PACKING of each style, may instead be
+// read as part of the section above it.
+data Level { weakest: likeness.Opener, may_repeat: Bool }
+
+fn repeated_texts(version: [Profile]) -> Set<Int> {
+  var seen = Set<Int>(), repeated = Set<Int>()
+  for profile in version {
+    if profile.opener is none { continue }
+    if seen.has(profile.text) { repeated.add(profile.text) }
+    seen.add(profile.text)
+  }
+
+  repeated
+}
+
+// `openings` has the section that each block opens.
+fn sections_of(openings: [Section?]) -> List<Section> {
+  var found = List<Section>()
+  for opening in openings { found.push(opening else found.last() else Section {}) }
+  found
+}
+
+fn Matcher.outline(self, level: Level) -> Outline {
+  ignored = if level.may_repeat {
+    Set<Int>()
+  } else {
+    repeated_texts(@before).union(repeated_texts(@after))
+  }
+
+  var openings = [@before, @after].map(version => version.map(profile => {
+    opens = profile.opener is some(kind) and Int(kind) <= Int(level.weakest)
+    if opens and not ignored.has(profile.text) { Section { standing: :unpaired } } else { none }
+  }))
+
+  for (i, j) in @pairs.list() {
+    standing: Standing = if @before[i].text == @after[j].text { :intact } else { :renamed }
+
+    // A block that opens a section in only one version is taken for part of the one above.
+    are_openers = openings[0][i] is not none and openings[1][j] is not none
+    opening = if are_openers { Section { id: i, standing } } else { none }
+    (openings[0][i], openings[1][j]) = (opening, opening)
+  }
+
+  Outline { before: sections_of(openings[0]), after: sections_of(openings[1]) }
+}
+
+// Whether one block may be a changed version of the other, given that they share a section.
+fn Matcher.may_be_versions(self, i: Size, j: Size) -> Bool {
+  (was, now) = (@before[i], @after[j])
+  (was.value_count > 0 and now.value_count > 0) or is_alike(was, now, likeness.score(was, now))
+}
+
+// Pairs what's left of a section, with the surest pairs first.
+fn Matcher.pair_section(edit self, group: Group) {
+  rest = @pair_by_values(group)
+  @pair_in_order(rest, sure_score)
+  for alike in @split(@unpaired(rest), profile => profile.shape) {
+    @pair_in_order(alike, sure_score)
+  }
+
+  @pair_in_order(@unpaired(rest), in_place_score)
+}
+
+// A chart's rows go where it does. A series of captions outranks the headings that repeat in it.
+fn Matcher.is_fixed(self, i: Size, level: Level) -> Bool {
+  @chart_rows.has(i) or (level.may_repeat and @paired_captions.has(i))
+}
+
+// Returns whether any block got another partner.
+fn Matcher.return_to_sections(edit self, level: Level) -> Bool {
+  Outline { before: olds, after: news } = @outline(level)
+  earlier = @pairs.list()
+  strays =
+    earlier.filter(((i, j)) => olds[i].standing != news[j].standing and not @is_fixed(i, level))
+  if strays.is_empty() { return false }
+
+  // A stray's true partner may have been paired with a block in another section too.
+  disturbed = Set.of(
+    strays.flat_map(((i, j)) => [olds[i], news[j]].filter(each => each.standing is not :unpaired))
+  )
+  settled = earlier.filter(((i, j)) => {
+    olds[i] == news[j]
+      or @is_fixed(i, level)
+      or not (disturbed.has(olds[i]) or disturbed.has(news[j]))
+  })
+
+  @pairs = Pairs.of(olds.size, news.size, settled)
+  for group in @groups(olds, news) {
+    if not disturbed.has(olds[group.before[0]]) { continue }
+    for alike in @split(group, profile => if profile.is_footer { 1 } else { 0 }) {
+      @pair_section(alike)
+    }
+  }
+
+  (old_strays, new_strays) =
+    (Set.of(strays.map(pair => pair.0)), Set.of(strays.map(pair => pair.1)))
+  returned = @pairs.list().filter(((i, j)) => {
+    (old_strays.has(i) or new_strays.has(j)) and @may_be_versions(i, j)
+  })
+
+  @pairs = Pairs.of(olds.size, news.size, returned + earlier)
+  not returned.is_empty()
+}
+
+// Goes from the surest names of sections to the least sure, since a line such as "Color: NVY" may
+// open a section, or be a value in one.
+fn Matcher.prefer_own_sections(edit self) -> Bool {
+  var has_changed = false
+  for weakest in likeness.Opener.all {
+    for may_repeat in [false, true] {
+      if @return_to_sections(Level { weakest, may_repeat }) { has_changed = true }
+    }
+  }
+
+  has_changed
+}
+
+// Leaves out the pairs between a paired chart's rows and those of a copy that was added or dropped,
+// unless they show as moves. A chart that was only cut in two has no such copy.
+fn without_rows_of_copies(found: Pairing, olds: [Chart], news: [Chart]) -> Pairing {
+  var kept = List<(Size, Size)>(), are_copies = Map<(Size, Size), Bool>()
+  for (i, j) in found.pairs.list() {
+    if not found.is_moved[i]
+        and charts.around(olds, i) is some(was)
+        and charts.around(news, j) is some(now) {
+      is_copy = are_copies.get_or_insert_by((was, now), () => {
+        match (found.charts.of_old[was], found.charts.of_new[now]) {
+          (none, some(original)) => charts.share_a_name(olds[was], olds[original])
+          (some(original), none) => charts.share_a_name(news[now], news[original])
+          else => false
+        }
+      })
+
+      if is_copy { continue }
+    }
+
+    kept.push((i, j))
+  }
+
+  Pairing { ..found, pairs: Pairs.of(found.pairs.of_old.size, found.pairs.of_new.size, kept) }
+}
