@@ -950,3 +950,43 @@ test "a chart isn't paired with a dropped section's" {
 
     """
 }
+
+test "a paragraph that loses a value has its other changes listed" {
+  before = "FUSING\n\nFuse at 150 °C. Press at 120 °C.\n\nMEASUREMENTS\n\nChest: S 50 cm, M 52 cm, L 54 cm. XL 56 cm.\n\nWaist: S 40 cm, M 42 cm, L 44 cm.\n"
+  after = "FUSING\n\nFuse at 120 °C.\n\nMEASUREMENTS\n\nChest: S 52 cm, M 54 cm, L 56 cm.\n\nWaist: M 42 cm, L 44 cm.\n"
+  expect write(redline.compare(before, after), "old.txt", "new.txt") == """
+    CHANGED QUANTITIES AND COLOR CODES
+    [!1] Quantity changed: 150 °C → 120 °C
+         FUSING, line 3: Fuse at 120 °C.
+    [!2] Quantity removed: 120 °C
+         FUSING, line 3: Fuse at 150 °C. Press at 120 °C.
+    [!3] Quantity changed: 50 cm → 52 cm
+         MEASUREMENTS, line 7: Chest: S 52 cm, M 54 cm, L …
+    [!4] Quantity changed: 52 cm → 54 cm
+         MEASUREMENTS, line 7: Chest: S 52 cm, M 54 cm, L 56 cm.
+    [!5] Quantity changed: 54 cm → 56 cm
+         MEASUREMENTS, line 7: … : S 52 cm, M 54 cm, L 56 cm.
+    [!6] Quantity removed: 56 cm
+         MEASUREMENTS, line 7: … , M 52 cm, L 54 cm. XL 56 cm.
+    [!7] Quantity removed: 40 cm
+         MEASUREMENTS, line 9: Waist: S 40 cm, M 42 cm, L …
+
+    Old: old.txt
+    New: new.txt
+    Paragraphs: 3 edited, 0 added, 0 deleted, 0 moved.
+    Key: [del: deleted] [ins: inserted] [!1] is listed above, [was 3.] is only renumbered
+
+    ======== MARKED INSTRUCTIONS ========
+
+    FUSING
+
+    Fuse at [del: 150 °C][ins: 120 °C][!1]. [del: Press at 120 °C.][!2]
+
+    MEASUREMENTS
+
+    Chest: S [del: 50 cm][ins: 52 cm][!3], M [del: 52 cm][ins: 54 cm][!4], L [del: 54 cm][ins: 56 cm][!5]. [del: XL 56 cm.][!6]
+
+    Waist: [del: S 40 cm,][!7] M 42 cm, L 44 cm.
+
+    """
+}
