@@ -1177,3 +1177,48 @@ test "a chart's new row is listed even if a dropped chart had it, unless that wa
     == ["3>2", "-1", "-2", "-4", "-5", "+4", "+5"]
   expect listed_in("MEN / {top}Chest\t1\t2 / {top}{hem}", after).is_empty()
 }
+
+// A paragraph has a clause for each of some names. The # is a name, and the @ is its value.
+table Phrasing | start: Str        | clause: Str           | joint: Str {
+  sizes        | "The chest is "   | "# @ cm"              | ", "
+  bare         | "Chest: "         | "# @ cm"              | " "
+  sentences    | ""                | "# is set at @ cm"    | ". "
+  abbreviated  | ""                | "# is max. @ cm"      | "; "
+  named_after  | "Use "            | "@ cm for #"          | ", "
+  joined       | "Cut "            | "@ cm of # tape"      | " and "
+  two_values   | "Order "          | "#: @ cm, 5 pcs"      | "; "
+  shared_words | "For the order, " | "size # is @ cm wide" | ", "
+}
+
+// Each name's value in the old and the new version. The fourth is in both.
+type Clauses = [(Lot?, Lot?); 7]
+
+test "when a paragraph gains or loses values, each that stays is compared with its namesake" (
+  phrasing: Phrasing,
+  clauses: Clauses,
+  is_reversed: Bool,
+) {
+  names: [Str; 7] = each(
+    ["XXS", "XS", "S", "M", "L", "XL", "XXL"],
+    ["collar", "cuff", "yoke", "placket", "hem", "pocket", "vent"],
+  )
+  var long = List<Text>(), short = List<Text>(), changed = List<Text>(), lost = List<Text>()
+  for at, (was, now) in clauses {
+    (from, to) = if at == 3 { (was else 1, some(now else 1)) } else { (was else continue, now) }
+    clause = phrasing.clause.replace("#", names[at])
+    long.push(clause.replace("@", "{from}"))
+    if to is some(value) {
+      short.push(clause.replace("@", "{value}"))
+      (first, second) = if is_reversed { (value, from) } else { (from, value) }
+      if from != value { changed.push("{first} cm>{second} cm") }
+    } else {
+      lost.push("{if is_reversed { "+" } else { "-" }}{from} cm")
+    }
+  }
+
+  ending = " Check these against the approved sample before bulk cutting starts, and keep a record."
+  [whole, part] = [long, short].map(all => "{phrasing.start}{all.join(phrasing.joint)}.{ending}")
+    else panic("not two")
+  found = if is_reversed { listed(part, whole) } else { listed(whole, part) }
+  expect found.filter(entry => not entry.ends_with(" pcs")).sorted() == (changed + lost).sorted()
+}
