@@ -9,8 +9,8 @@
    however an item's number is typed.
 2. A measurement and its unit change as one piece, unless they're in two cells of a chart, or have a
    bar between them. No mark falls inside a number, however it's typeset.
-3. Every quantity or color code that changed is in the list at the top, unless it's in a page footer.
-   Rules 7, 8, 12 and 13 have the same exception.
+3. Every quantity or color code that changed is in the list at the top, even if its new value stood
+   elsewhere before, unless it's in a page footer. Rules 7, 8, 12 and 13 have the same exception.
 4. A paragraph that was moved and edited shows both the move and the edit.
 5. Text that was only rewrapped or renumbered isn't marked as changed.
 6. The buyer's files are never overwritten.
@@ -53,6 +53,8 @@
   each line, with single spaces, so wrapping and a table's alignment aren't restored.
 - A change of case, punctuation or spacing ("5 cm" to "5cm") is marked. A value whose case or spacing
   alone changed isn't listed.
+- In a paragraph that gains or loses a value, the words around the values decide which are partners.
+  README.md has the limits.
 - A value that goes elsewhere in its sentence may be listed as removed and added.
 - Values aren't converted, so "1 cm" to "10 mm" is listed.
 - A range, a size or a rate is one measurement: "10-12 SPI", "60 x 40 x 30 cm", "24 pcs per carton".

@@ -50,6 +50,24 @@ The limits:
 - A line that's broken at a hyphen, and the `>` that starts each line of a quoted e-mail, change the
   words. So rewrapping those is marked, and may get a value listed.
 
+## A paragraph that gains or loses a value
+
+The words around the values decide which are partners, even if other values are equal. The nearest words
+count most, and partners have to share a meaningful one in their own clauses. So `Fuse at 150 °C. Press
+at 120 °C.` to `Fuse at 120 °C.` lists a change from 150 °C, and the pressing's 120 °C as removed.
+With as many values as before, they go by their places, unless one name went and another came, as when
+the sizes S, M, L become M, L, XL.
+
+Where the words can't decide, equal values are partners, so a change to one that stood elsewhere isn't
+listed. That's so for:
+- values with no meaningful word between them, if they're fewer or more than before. `Chest 50, 52, 54`
+  to `Chest 52, 54` only lists the 50;
+- values with the same words, as in `Pack 24 pcs. Pack 36 pcs.`, or whose own words were all replaced;
+- a word that names over 100 values in one paragraph, and a name that runs into a number, as in `50/M`;
+- a color, a length or a temperature whose words now stand by another kind of value.
+
+Partners keep their order. Several values in one mark may be listed as removed and added.
+
 ## Added and dropped sections
 
 A paragraph or chart that has a changed version in its own section pairs with that, rather than with the
@@ -301,6 +319,8 @@ reading, and share three gaps. Each of these is only tested:
   spacing. Less is proved for charts and footers: see rules 13 and 16.
 - *Proved:* nothing is listed from unchanged text, or from a change that leaves its values the same.
   No entry says that a value changed to itself.
+- *Only tested:* which two values count as being in the same place. If a new value is matched with an
+  equal one from elsewhere in its paragraph, it's unchanged text to those proofs.
 - *Only tested:* recognizing values with no digits, and the place that an entry names. So is keeping
   each change short: an untouched value that's caught up in one may be listed as removed and added.
 

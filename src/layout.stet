@@ -63,6 +63,8 @@ const open_endings = atoms.word_set("""
   is are be of to at by with than and or per number code color colour colorway colourway shade
   """)
 
+pub fn is_abbreviation(word: Str) -> Bool { abbreviations.has(word.lower_ascii()) }
+
 pub fn ends_sentence(word: Str) -> Bool {
   word.trim_end_chars(closers).bytes.last() is some(b) and sentence_ends.has(b)
 }
@@ -172,7 +174,7 @@ fn Line.starts_field(self) -> Bool { @parts.first_items(3).any(word => word.ends
 
 // As in "Use needle No.", and not "Press for 2 min." or "Hem 2 cm max."
 fn Line.awaits_number(self) -> Bool {
-  abbreviations.has(@last_word().trim_prefix("(").lower_ascii())
+  is_abbreviation(@last_word().trim_prefix("("))
     and not @parts.last_items(3).any(word => atoms.has_numeral(word))
 }
 

@@ -26,6 +26,8 @@ const lone_section_names = word_set("order spring summer fall autumn winter")
 // "Color: NVY". A :title has a value, as "Boys 8-16" does, so it may also be like "Quantity 500".
 pub type Opener = heading | caption | title
 
+pub fn is_filler(word: Str) -> Bool { filler.has(word) }
+
 pub data SearchKey { first: Int, second: Int? = none }
 
 // Texts are replaced by numbers, which are equal if the texts are. `shape` is the text with its

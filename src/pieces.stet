@@ -2,6 +2,7 @@
 import diff
 import ./atoms
 import ./blocks { Block, body_of, label_of, label_size }
+import ./partners
 import ./plain_cells
 import ./slots { Cell, ColumnChange, Role, Slot }
 import ./tokens { Token, spelled }
@@ -46,7 +47,7 @@ pub fn Piece.change(self) -> Change {
 }
 
 // A position between tokens, in each of the two blocks.
-data Cut { before: Size, after: Size }
+pub data Cut { before: Size, after: Size }
 
 // A token's text, or nothing for any value. It lets a changed value still match its old self.
 pub fn shape(token: Token) -> Str {
@@ -77,17 +78,19 @@ fn texts_read_as(kind: tokens.Kind, block: [Token]) -> Set<Text> {
   Set.of(block.filter_map(token => if token.kind == kind { token.text } else { none }))
 }
 
+// The block's color codes that the other version only has as words.
+fn lost_codes(block: [Token], other: [Token]) -> Set<Text> {
+  lost = texts_read_as(:color, block).difference(texts_read_as(:color, other))
+  if lost.is_empty() { lost } else { lost.intersection(texts_read_as(:word, other)) }
+}
+
 // The XL in "Self color ⇥ XL" is a code, but is only a word once the row has a third cell. Any code
 // under a "Color" heading is only a word once its row has more cells than there are headings.
 fn loses_code(block: [Token], other: [Token], has_color_column: Bool) -> Bool {
-  var lost = texts_read_as(:color, block).difference(texts_read_as(:color, other))
-  lost.retain(code => has_color_column or plain_cells.is_size(code))
-  not lost.is_empty() and lost.has_any(texts_read_as(:word, other))
+  lost_codes(block, other).any(code => has_color_column or plain_cells.is_size(code))
 }
 
-// Returns the cut before each pair of tokens that correspond. They differ only if one value has
-// replaced another.
-fn find_matches(before: [Token], after: [Token], has_color_column: Bool) -> List<Cut> {
+fn match_stretches(before: [Token], after: [Token], has_color_column: Bool) -> List<Cut> {
   // When the row "52 54 56" becomes "54 56 58", each size has changed, although a shorter story is
   // that 52 went and 58 came. So values match by their places if there are as many as before.
   by_place = before.count(token => token.kind.is_value) == after.count(token => token.kind.is_value)
@@ -102,6 +105,24 @@ fn find_matches(before: [Token], after: [Token], has_color_column: Bool) -> List
     :same(i, j) = item else return none
     Cut { before: old_positions[i], after: new_positions[j] }
   })
+}
+
+// Returns the cut before each pair of tokens that correspond. They differ only if one value has
+// replaced another.
+fn find_matches(before: [Token], after: [Token], has_color_column: Bool) -> List<Cut> {
+  words = lost_codes(before, after).union(lost_codes(after, before))
+  end = Cut { before: before.size, after: after.size }
+  var matches = List<Cut>(), from = Cut { before: 0, after: 0 }
+  for to in partners.bounds(before, after, words) + [end] {
+    (olds, news) = (before[from.before..to.before], after[from.after..to.after])
+    for found in match_stretches(olds, news, has_color_column) {
+      matches.push(Cut { before: from.before + found.before, after: from.after + found.after })
+    }
+
+    from = to
+  }
+
+  matches
 }
 
 fn has_word(stretch: [Token]) -> Bool { stretch.any(token => token.kind is :word) }

@@ -1222,3 +1222,43 @@ test "when a paragraph gains or loses values, each that stays is compared with i
   found = if is_reversed { listed(part, whole) } else { listed(whole, part) }
   expect found.filter(entry => not entry.ends_with(" pcs")).sorted() == (changed + lost).sorted()
 }
+
+test "the words around a value decide its partner" {
+  (before, after, expected) = each(
+    ("Fuse at 150 °C. Press at 120 °C.", "Fuse the collar at 120 °C.", "150 °C>120 °C; -120 °C"),
+    ("Fuse at 150 °C for 9 s. Press at 120 °C.", "Fuse at 120 °C.", "150 °C>120 °C; -9 s; -120 °C"),
+    ("Chest: S 50, M 52. Waist: S 40, M 42.", "Chest: S 40, M 42.", "50>40; 52>42; -40; -42"),
+    ("Chest: S 1, M 2, L 3", "Chest: M 1, L 2, XL 3", "-1; 2>1; 3>2; +3"),
+    ("Use NVY for the body and BLK for the trim.", "Use BLK for the body.", "NVY>BLK; -BLK"),
+    (
+      "NVY 1 pc, BLK 2 pcs, WHT 3 pcs",
+      "NVY 2 pcs, BLK 3 pcs",
+      "1 pc>2 pcs; 2 pcs>3 pcs; -WHT; -3 pcs",
+    ),
+    (
+      "2 pcs NVY, 3 pcs BLK, 4 pcs WHT",
+      "3 pcs NVY, 4 pcs BLK",
+      "2 pcs>3 pcs; 3 pcs>4 pcs; -4 pcs; -WHT",
+    ),
+    ("Hem 2 cm, cuff 1 in.", "Hem 1 in.", "2 cm>1 in; -1 in"),
+  )
+  expect listed(before, after).join("; ") == expected
+}
+
+test "a value that stays isn't listed when another comes between it and its words" {
+  (before, after, added) = each(
+    ("Fuse at 150 °C.", "Fuse for 10 s at 150 °C.", "10 s"),
+    ("Fuse at 150 °C for 10 s.", "Fuse at 150 °C and hold for 10 s at 2 bar.", "2 bar"),
+    ("Sew at 12 SPI.", "Sew 2 seams at 12 SPI.", "2"),
+    ("Hem 2 cm deep.", "Hem 2 cm and cuff 3 cm deep.", "3 cm"),
+    ("Press at 120 °C.", "Press twice, using steam at 120 °C.", "twice"),
+  )
+  expect listed(before, after) == ["+{added}"] and listed(after, before) == ["-{added}"]
+}
+
+test "where the words can't decide, equal values are partners" {
+  expect listed("Chest 50, 52, 54.", "Chest 52, 54.") == ["-50"]
+  expect listed("Pack 24 pcs. Pack 36 pcs.", "Pack 36 pcs.") == ["-24 pcs"]
+  expect listed("Fuse at 150 °C. Press at 120 °C.", "Bond at 120 °C.") == ["-150 °C"]
+  expect listed("95% cotton, 5% elastane", "95% elastane, 5% cotton").is_empty()
+}
