@@ -428,3 +428,61 @@ test "a footer between a chart's spacers isn't listed, and doesn't end the chart
   expect listed(sheet.replace("@", "2"), sheet.replace("@", "3"))
     == ["Number changed @ SHIRT: Hem, M"]
 }
+
+test "a footer's quantities and color codes are listed" {
+  before =
+    "SEWING\n\nHem it.\n\nColor: DKNVY, 1,200 pcs, Page 1 of 2\n\nHem 2 cm as on page 2 of 5\n"
+  after =
+    "SEWING\n\nHem it.\n\nColor: LTGRY, 1,500 pcs, Page 1 of 3\n\nHem 3 cm as on page 2 of 5\n"
+  expect document(before, after) == """
+    CHANGED QUANTITIES AND COLOR CODES
+    [!1] Color changed: DKNVY → LTGRY
+         SEWING, line 5: Color: LTGRY, 1,500 pcs, Page 1 …
+    [!2] Quantity changed: 1,200 pcs → 1,500 pcs
+         SEWING, line 5: Color: LTGRY, 1,500 pcs, Page 1 of …
+    [!3] Quantity changed: 2 cm → 3 cm
+         SEWING, line 7: Hem 3 cm as on page 2 …
+
+    Old: old.txt
+    New: new.txt
+    Paragraphs: 2 edited, 0 added, 0 deleted, 0 moved.
+    Key: [del: deleted] [ins: inserted] [!1] is listed above, [was 3.] is only renumbered
+
+    ======== MARKED INSTRUCTIONS ========
+
+    SEWING
+
+    Hem it.
+
+    Color: [del: DKNVY][ins: LTGRY][!1], [del: 1,200 pcs][ins: 1,500 pcs][!2], Page 1 of [del: 2][ins: 3]
+
+    Hem [del: 2 cm][ins: 3 cm][!3] as on page 2 of 5
+
+    """
+}
+
+test "an added footer's quantity is listed, and a date or a time isn't" {
+  before = "SEWING\n\nHem it.\n\nPrinted 5th January 2027, 3pm, Page 1 of 2\n"
+  after = "SEWING\n\nHem it.\n\nPrinted 8th January 2027, 4pm, Page 1 of 2\n\nAdd a 1 cm bar tack as on page 2 of 5\n"
+  expect document(before, after) == """
+    CHANGED QUANTITIES AND COLOR CODES
+    [!1] Quantity added: 1 cm
+         SEWING, line 7: Add a 1 cm bar tack as on …
+
+    Old: old.txt
+    New: new.txt
+    Paragraphs: 1 edited, 1 added, 0 deleted, 0 moved.
+    Key: [del: deleted] [ins: inserted] [!1] is listed above, [was 3.] is only renumbered
+
+    ======== MARKED INSTRUCTIONS ========
+
+    SEWING
+
+    Hem it.
+
+    Printed [del: 5th][ins: 8th] January 2027, [del: 3pm][ins: 4pm], Page 1 of 2
+
+    [ins: Add a 1 cm bar tack as on page 2 of 5][!1]
+
+    """
+}
