@@ -486,3 +486,88 @@ test "an added footer's quantity is listed, and a date or a time isn't" {
 
     """
 }
+
+// What a footer may say of the order, in two versions. `title` is what the list calls its change.
+table Fact | lead: Str    | was: Str              | now: Str           | title: Str {
+  colorway | "Color: "    | "DKNVY"               | "LTGRY"            | "Color"
+  thread   | "Color "     | "402"                 | "405"              | "Color"
+  ink      | ""           | "Pantone Reflex Blue" | "Pantone Warm Red" | "Color"
+  textile  | ""           | "19-4052"             | "18-1664"          | "Color"
+  dateless | ""           | "11-2026 TCX"         | "12-2026 TCX"      | "Color"
+  count    | ""           | "1,200 pcs"           | "1,500 pcs"        | "Quantity"
+  yearly   | ""           | "2027 pcs"            | "2028 pcs"         | "Quantity"
+  tight    | "Hem "       | "2cm"                 | "3cm"              | "Quantity"
+  carton   | ""           | "60 x 40 cm"          | "65 x 40 cm"       | "Quantity"
+  share    | "Tolerance " | "3%"                  | "5%"               | "Quantity"
+  price    | ""           | "$4.50"               | "$4.75"            | "Number"
+}
+
+table Stamp   | text: Str {
+  iso         | "2027-01-05"
+  iso_time    | "2026-11-02T15:30:00Z"
+  dotted      | "05.01.27"
+  slashed     | "2/11/2026 15:30 hrs"
+  ordinal     | "5th January 2027, 3pm"
+  capitals    | "MON 2 NOV 2026"
+  joined      | "05-JAN-2027"
+  american    | "Jan 8, 2027 10:30 PT"
+  placed      | "8 January 2027 in Dhaka"
+  french      | "08/01/2027 15h30"
+  hour        | "8 Jan 27 at 16 h"
+  month       | "11-2026"
+  other_month | "12-2026"
+}
+
+table Separator | text: Str {
+  comma         | ", "
+  space         | " "
+  dash          | " - "
+  slash         | " / "
+  bar           | " | "
+  wide          | "      "
+  tab           | "\t"
+}
+
+data Form { separator: Separator, is_date_first: Bool }
+
+fn Form.write(self, fact: Str, stamp: Stamp, page: Int) -> Text {
+  parts = if @is_date_first { [stamp.text, fact] } else { [fact, stamp.text] }
+  "{parts.join(@separator.text)}{@separator.text}PAGE {page} OF 99"
+}
+
+// Each entry of the list, without its place.
+fn differences(before: Str, after: Str) -> List<Text> {
+  lines = document(before, after).lines().filter(line => line.starts_with("[!"))
+  lines.map(line => "{line.cut(' ').1 else panic("an entry has a number")}")
+}
+
+data Page { is_new_before: Bool, is_new_after: Bool, stamps: (Stamp, Stamp) }
+type Pages = List<Page> where it.size <= 5
+
+test "whatever a footer's date and page become, just its changed quantity or color is listed" (
+  fact: Fact,
+  form: Form,
+  pages: Pages,
+  first_page: PageNumber,
+) {
+  var before = "", after = "", expected = List<Text>()
+  for at, page in pages {
+    was = if page.is_new_before { fact.now } else { fact.was }
+    now = if page.is_new_after { fact.now } else { fact.was }
+    before.add("Sew it.\n\n{form.write("{fact.lead}{was}", page.stamps.0, at + 1)}\n\n")
+    after.add("Sew it.\n\n{form.write("{fact.lead}{now}", page.stamps.1, at + first_page)}\n\n")
+    if was != now { expected.push("{fact.title} changed: {was} → {now}") }
+  }
+
+  expect differences(before, after) == expected
+}
+
+test "an added or deleted footer has just its quantity or color listed" (
+  fact: Fact,
+  form: Form,
+  stamp: Stamp,
+) {
+  paged = "Sew it.\n\n{form.write("{fact.lead}{fact.was}", stamp, 1)}"
+  expect differences("Sew it.", paged) == ["{fact.title} added: {fact.was}"]
+  expect differences(paged, "Sew it.") == ["{fact.title} removed: {fact.was}"]
+}
