@@ -1,8 +1,7 @@
 # Notes
 
 ## Open questions about the spec
-- Should a measurement or a color code in a footer be listed? For now nothing in a footer is. So with
-  no full stop, `Hem 2 cm as on page 2 of 5` is a footer, and a change to its 2 cm is only marked.
+None.
 
 ## Rules that must always hold
 1. I can get the exact words of either version back from the marked document, as text or as a page,
@@ -10,7 +9,7 @@
 2. A measurement and its unit change as one piece, unless they're in two cells of a chart, or have a
    bar between them. No mark falls inside a number, however it's typeset.
 3. Every quantity or color code that changed is in the list at the top, even if its new value stood
-   elsewhere before, unless it's in a page footer. Rules 7, 8, 12 and 13 have the same exception.
+   elsewhere before. In a page footer, a quantity needs its unit, and that goes for rules 7, 12 and 13 too.
 4. A paragraph that was moved and edited shows both the move and the edit.
 5. Text that was only rewrapped or renumbered isn't marked as changed.
 6. The buyer's files are never overwritten.
@@ -38,8 +37,10 @@
 - An item's old number is kept in a quiet note beside its new one, and doesn't count as an edit.
 - Every changed number that isn't a label or in a footer is listed, even a date, an order number or a
   reference such as "see step 4".
-- A footer is a line that ends with "Page N of M" and stands by itself. Its changes are marked and
-  counted, but only listed if it's a footer in just one of its two versions. README.md has the limits.
+- A footer is a line that ends with "Page N of M" and stands by itself. Its color codes and numbers
+  with a known unit are listed. Its dates, times and other numbers are only marked, unless it's a footer
+  in just one of its two versions. What could be a date is one, unless a unit or a word such as "color"
+  says otherwise. README.md has the limits.
 - If a footer is also a chart's heading row, an added or dropped column with filled cells is still
   listed, since rule 13 comes first for the rows below it.
 - Outside a chart, where both versions have a number, a tab and a unit, they are one value, and so is

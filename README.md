@@ -38,8 +38,8 @@ The exit code is 0 whether or not the versions differ, 2 for a wrong option or u
 
 ## What's listed
 
-Every changed number is listed, even a date or "see step 4", unless it's an item's label or in a page
-footer. In a size chart, those of an added or dropped column share one entry. A fraction is one value
+Every changed number is listed, even a date or "see step 4", unless it's an item's label, or has no unit
+and is in a page footer. In a size chart, those of an added or dropped column share one entry. A fraction is one value
 with its whole number, however it's typeset: `1 5/16`, `1⅝`, `1⁵⁄₁₆` or `1 ⁵/₁₆`. Raised and lowered
 figures are digits wherever they stand, so a changed footnote mark is listed too.
 
@@ -88,8 +88,12 @@ A footer is a line that ends with "Page N of M", in any case, such as `Printed 2
 N and M are whole numbers, and only white space may follow M. It has an empty line, or the file's start
 or end, above and below it. A line of just white space, such as a form feed or tabs, counts as empty.
 
-- Its changes are marked, and counted under "Paragraphs:", but they aren't listed and have no flag. The
-  same goes for a footer that was added or deleted.
+- A color code or a number with a known unit is listed and flagged like any other, once for each footer,
+  even one that was added or deleted. A currency counts as a unit.
+- Other numbers aren't, since `Qty 1200` can't be told from `Rev 2`. Nor are dates and times, such as
+  `05-JAN-27`, `5th January 2027, 3pm` or `15:30 hrs`. Those are marked, and counted under "Paragraphs:".
+- What could be either, such as `11-2026` or `10/12/14`, is a date unless the words next to it say
+  otherwise, as in `Color: 11-2026`, `Pantone 11-2026`, `11-2026 TCX` and `10/12/14 cm`.
 - A paragraph that's a footer in only one of its two versions is listed like any other.
 - A footer never names a section. What follows it stays in the section above it.
 
@@ -97,8 +101,10 @@ The limits:
 - These are read like other text: `Page 1/3`, `Page 3`, `Page one of two`, `Page 1 of 1,200`,
   `Webpage 1 of 2`, `Fold as on page 2 of 5.` and a page's header. So is `Page 1 of 2` with text on the
   line above or below it, even after a form feed. They may be listed, and may name a section.
-- Nothing in a footer is listed, not even a measurement or a color code. With no full stop,
-  `Hem 2 cm as on page 2 of 5` is a footer if it stands by itself, and so is such a row between spacers.
+- With no full stop, `Sew 4 buttons as on page 2 of 5` is a footer if it stands by itself, and so is such
+  a row between spacers. "Buttons" isn't a known unit, so the 4 isn't listed. Nor is the 20 in `20 | pcs`.
+- What only looks like a quantity is listed: `Rev 2C`, `Rev 2 - 500 pcs` as a range, and a date that's
+  joined to one with no space, as in `500 pcs/05.01.27`. Only English months and the years 20xx are known.
 - If a footer is also a chart's heading row, an added or dropped column is still listed, unless it's
   blank.
 - When a page ends in another place, its footer or the text that passed it shows as moved.
@@ -316,7 +322,8 @@ reading, and share three gaps. Each of these is only tested:
 - *Proved:* every digit from 0 to 9 is part of a value, unless it's in an item's label. The list has
   each value in the changed text, whole, once and in order, even in an added, deleted or moved
   paragraph. It only leaves one out if the other version has it in the same place, apart from case and
-  spacing. Less is proved for charts and footers: see rules 13 and 16.
+  spacing. That goes for a footer too, apart from the values that are read as its dates, times and
+  plain numbers (see rule 16). Less is proved for charts: see rule 13.
 - *Proved:* nothing is listed from unchanged text, or from a change that leaves its values the same.
   No entry says that a value changed to itself.
 - *Only tested:* which two values count as being in the same place. If a new value is matched with an
@@ -377,10 +384,14 @@ reading, and share three gaps. Each of these is only tested:
   colors.
 
 **16 and 17. Page footers**
-- *Proved:* a paragraph is only kept off the list as a footer if each version that has it has a footer
-  with the same words. Once kept off, it has no entry, except for a chart's added or dropped column.
-- *Only tested:* that every footer is kept off the list, that none names a section, and that a change
-  to the footers gets nothing else listed. So neither rule is proved as a whole.
+- *Proved:* values are only kept off the list as a footer's if each version that has the paragraph has a
+  footer with the same words. The list has all of a footer's changed values but those that were read as
+  dates, times or plain numbers, and none of those.
+- *Proved:* the rule for which values count always takes a color code, and a number followed by a space
+  and one of the units that are named under rule 2.
+- *Only tested:* finding a footer's dates and times, and applying that rule to the rest of it. So are the
+  other units, that no footer names a section, and that new dates and page numbers get nothing else
+  listed. So neither rule is proved as a whole.
 
 Most of what's tested is tried on generated cases too. A script runs 20,000 paragraphs that were all
 moved and edited, tables of 20,000 edited rows and 20,000 colors, which takes a few seconds. Another

@@ -24,6 +24,7 @@ data Setting {
   has_doubtful_label: Bool,
   line: Text?,
   starts_plain_cell: List<Bool>,
+  is_read_as_footer: Bool = false,
   color_field: Text = "",
   color_places: List<Size> = [],
   grid_row: Frozen<GridRow>? = none,
@@ -315,6 +316,7 @@ fn Block.new(
     setting.is_in_table,
     setting.color_field,
     setting.starts_plain_cell,
+    setting.is_read_as_footer,
   )
   proof label_then_body(all, found)
   Block {
@@ -335,6 +337,18 @@ pub fn Block.unlabeled(self) -> Block {
   Block("", wording.split(text), @line_number, @indent, Setting {
     ..copy @setting,
     color_field: "",
+  })
+}
+
+// Reads the block again, to find its incidental values. That's only for a block that's a footer in
+// each version that has it.
+pub fn Block.read_as_footer(edit self) {
+  claim has_words_of(self, old self)
+
+  text = tokens.join(@body())
+  self = Block(@label(), wording.split(text), @line_number, @indent, Setting {
+    ..copy @setting,
+    is_read_as_footer: true,
   })
 }
 
@@ -437,6 +451,7 @@ fn Block.cut_into(edit self, row: [Text], is_lined_up: Bool) {
     @setting.starts_plain_cell,
     @color_cells(),
     is_in_chart: @row_name is not none,
+    is_footer: @setting.is_read_as_footer,
   )
   body = found.flat_map(cell => cell)
   proof cells_spell_row(found, row)

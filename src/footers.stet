@@ -1,6 +1,12 @@
-// Recognizes the footer that each page of a PDF leaves when it's saved as text.
+// Recognizes the footer that each page of a PDF leaves when it's saved as text, and the parts
+// of it that change with each printing.
 import unicode
 import ./atoms
+import ./colors
+import ./cuts
+import ./dates
+import ./measurements
+import ./tokens { Token }
 
 fn is_whole_number(word: Str) -> Bool { word.bytes.all(b => b.is_digit()) }
 
@@ -18,4 +24,69 @@ pub fn ends_with_page_count(words: [Str]) -> Bool {
     and of.equals_no_case_ascii("of")
     and is_whole_number(number)
     and ends_with_page(page)
+}
+
+// A date, a time or the "Page N of M", by its offsets in a footer's text.
+pub data Stamp { start: Int, end: Int }
+
+fn skip_page_count(text: Str) -> Str? {
+  var words = List<Str>(), rest = text
+  for _ in 0..4 {
+    (word, after) = atoms.next(rest)
+    words.push(word)
+    rest = after
+  }
+
+  if ends_with_page_count(words) { rest } else { none }
+}
+
+// If the text names a color, as "Color: 11-2026", "Pantone 11-2026" and "11-2026 TCX" do, returns
+// what follows the code.
+fn skip_named_color(text: Str) -> Str? {
+  if colors.skip_cue(text) is some(code) { return atoms.split(code).1 }
+  rest = try colors.skip_code(text)
+  if rest.size < atoms.split(text).1.size { rest } else { none }
+}
+
+// In order.
+pub fn stamps(text: Str) -> List<Stamp> {
+  var found = List<Stamp>(), rest = text.trim_start(), color = (0, 0)
+  while not rest.is_empty() {
+    start = text.size - rest.size
+    if skip_named_color(rest) is some(after) { color = (start, text.size - after.size) }
+
+    // "Pantone Reflex Blue" is whole without the date that follows it.
+    may_be_short = start >= color.1 or colors.skip_code(text[color.0..start]) is not none
+    end = skip_page_count(rest) else dates.skip(rest, may_be_short)
+    if end is some(after) { found.push(Stamp { start, end: text.size - after.size }) }
+    rest = (end else atoms.split(rest).1).trim_start()
+  }
+
+  found
+}
+
+// Whether a footer's token is listed when it changes, given that it's not part of a stamp.
+pub fn counts(token: Token) -> Bool {
+  claim if token.kind is :color { result }
+  claim if token.kind.is_value
+      and any at in 0..token.text.size { cuts.is_space_before_unit(token.text, at) } {
+    result
+  }
+
+  token.kind is :color
+    or (token.kind.is_value and measurements.has_known_unit(token.text, token.kind is :quantity))
+}
+
+// The words and the values that count, without the stamps. Returns none if no value counts.
+pub fn message(text: Str) -> List<Token>? {
+  var rest = "", done = 0
+  for stamp in stamps(text) {
+    rest.add("{text[done..stamp.start]};")
+    done = stamp.end
+  }
+
+  // The last word keeps it from being the same as any other paragraph.
+  found = tokens.tokenize("{rest}{text[done..]} page")
+    .filter(token => token.kind is :word or counts(token))
+  if found.any(token => token.kind.is_value) { found } else { none }
 }

@@ -502,20 +502,20 @@ table Fact | lead: Str    | was: Str              | now: Str           | title: 
   price    | ""           | "$4.50"               | "$4.75"            | "Number"
 }
 
-table Stamp   | text: Str {
-  iso         | "2027-01-05"
-  iso_time    | "2026-11-02T15:30:00Z"
-  dotted      | "05.01.27"
-  slashed     | "2/11/2026 15:30 hrs"
-  ordinal     | "5th January 2027, 3pm"
-  capitals    | "MON 2 NOV 2026"
-  joined      | "05-JAN-2027"
-  american    | "Jan 8, 2027 10:30 PT"
-  placed      | "8 January 2027 in Dhaka"
-  french      | "08/01/2027 15h30"
-  hour        | "8 Jan 27 at 16 h"
-  month       | "11-2026"
-  other_month | "12-2026"
+table Printing | text: Str {
+  iso          | "2027-01-05"
+  iso_time     | "2026-11-02T15:30:00Z"
+  dotted       | "05.01.27"
+  slashed      | "2/11/2026 15:30 hrs"
+  ordinal      | "5th January 2027, 3pm"
+  capitals     | "MON 2 NOV 2026"
+  joined       | "05-JAN-2027"
+  american     | "Jan 8, 2027 10:30 PT"
+  worded       | "8 January 2027"
+  french       | "08/01/2027 15h30"
+  hour         | "8 Jan 27 at 16 h"
+  month        | "11-2026"
+  other_month  | "12-2026"
 }
 
 table Separator | text: Str {
@@ -528,10 +528,11 @@ table Separator | text: Str {
   tab           | "\t"
 }
 
-data Form { separator: Separator, is_date_first: Bool }
+data Form { separator: Separator, is_date_first: Bool, has_place: Bool }
 
-fn Form.write(self, fact: Str, stamp: Stamp, page: Int) -> Text {
-  parts = if @is_date_first { [stamp.text, fact] } else { [fact, stamp.text] }
+fn Form.write(self, fact: Str, stamp: Printing, page: Int) -> Text {
+  date = "{stamp.text}{if @has_place { " in Dhaka" } else { "" }}"
+  parts = if @is_date_first { [date[..], fact] } else { [fact, date[..]] }
   "{parts.join(@separator.text)}{@separator.text}PAGE {page} OF 99"
 }
 
@@ -541,7 +542,7 @@ fn differences(before: Str, after: Str) -> List<Text> {
   lines.map(line => "{line.cut(' ').1 else panic("an entry has a number")}")
 }
 
-data Page { is_new_before: Bool, is_new_after: Bool, stamps: (Stamp, Stamp) }
+data Page { is_new_before: Bool, is_new_after: Bool, stamps: (Printing, Printing) }
 type Pages = List<Page> where it.size <= 5
 
 test "whatever a footer's date and page become, just its changed quantity or color is listed" (
@@ -565,9 +566,48 @@ test "whatever a footer's date and page become, just its changed quantity or col
 test "an added or deleted footer has just its quantity or color listed" (
   fact: Fact,
   form: Form,
-  stamp: Stamp,
+  stamp: Printing,
 ) {
   paged = "Sew it.\n\n{form.write("{fact.lead}{fact.was}", stamp, 1)}"
   expect differences("Sew it.", paged) == ["{fact.title} added: {fact.was}"]
   expect differences(paged, "Sew it.") == ["{fact.title} removed: {fact.was}"]
 }
+
+test "a footer's other numbers aren't listed" {
+  (was, now) = each(
+    ("Qty 1200", "Qty 1500"),
+    ("Rev 2A", "Rev 3B"),
+    ("PO-4471-C", "PO-4472-C"),
+    ("Shade card 15:30 hrs", "Shade card 1630 hrs"),
+    ("Colors: RED, JAN 2027", "Colors: RED, FEB 2027"),
+  )
+  expect differences("{was}, Page 1 of 2", "{now}, Page 1 of 2").is_empty()
+}
+
+test "what could be a date is a color or a quantity only if the footer says so" {
+  (form, title) = each(
+    ("Color: @-2026", "Color"),
+    ("Pantone @-2026", "Color"),
+    ("RGB 10/@/30", "Color"),
+    ("@-2026 pcs", "Quantity"),
+    ("10/@/14 cm", "Quantity"),
+    ("5 Jan, 20@ pcs", "Quantity"),
+  )
+  [entry] = differences(
+    "{form.replace("@", "11")} Page 1 of 2",
+    "{form.replace("@", "12")} Page 1 of 2",
+  ) else panic("not one entry")
+  expect entry.starts_with("{title} changed: ")
+}
+
+test "the page lists, flags and highlights just what counts in a footer" {
+  entries = redline.compare("Sew.", "Sew.\n\nNVY, 5th Jan, Page 1 of 3")
+  page = marked_page.write(entries, "v1", "v2")
+  expect page.count("<tr id='change-") == 1
+  expect page.contains("<ins><mark>NVY</mark>, 5th Jan, Page 1 of 3</ins><a class='note flag'")
+}
+
+expect differences("PMS Reflex Blue 05.01.27 Page 1 of 2", "PMS Reflex Blue 12-2026 Page 1 of 2")
+  == []
+
+expect differences("Sew.", "Sew.\n\n12-2026\t$4.50\tPage 1 of 2") == ["Number added: $4.50"]

@@ -3,6 +3,7 @@ import unicode
 import ./atoms { word_set }
 import ./blocks { Block }
 import ./cells
+import ./footers
 import ./pieces
 import ./plain_cells
 import ./tokens { Token }
@@ -124,7 +125,10 @@ fn Vocabulary.profile(edit self, block: Block) -> Profile {
     if not filler.has(word) { features.push(@id(word)) }
   }
 
-  text = @id(tokens.join(body))
+  // A footer that has something to list is the same footer, whatever its date and its page.
+  message = if block.is_footer() { footers.message(tokens.join(body)) } else { none }
+  text = @id(message.map(all => all.map(token => token.text).join("\n")) else tokens.join(body))
+  shape = @id((message else body).map(token => pieces.shape(token)).join("\n"))
   var search_keys: List<SearchKey> = [SearchKey { first: text }]
   for at, first in features {
     search_keys.push(SearchKey { first })
@@ -135,7 +139,7 @@ fn Vocabulary.profile(edit self, block: Block) -> Profile {
   var outline: Int? = none, colorway: Int? = none
   if not cell_ids.is_empty() {
     wording = body.filter(token => token.kind is :word | :punctuation).map(token => token.text)
-    outline = @id("\t{wording.join(" ")}")
+    outline = if message is none { @id("\t{wording.join(" ")}") } else { shape }
     first = body.first_where(token => token.kind is not :space | :punctuation)
     if first is some(name) and name.kind is :color { colorway = @id(name.text) }
   }
@@ -145,7 +149,7 @@ fn Vocabulary.profile(edit self, block: Block) -> Profile {
   opener = opener_of(block, cell_ids.size)
   Profile {
     text,
-    shape: @id(body.map(token => pieces.shape(token)).join("\n")),
+    shape,
     features,
     search_keys: Set.of(search_keys).keys(),
     cells: cell_ids,

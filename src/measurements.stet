@@ -54,9 +54,8 @@ const number_words = word_set("""
 
 const scale_words = word_set("hundred thousand lakh million")
 
-const prefixes = word_set("""
-  ± + ~ ≈ < > ≤ ≥ ≦ ≧ # $ € £ ¥ ₹ ₩ ₫ ₺ ৳ usd eur gbp rmb cny hkd inr bdt tex tkt ne nm
-  """)
+const leading_units = word_set("$ € £ ¥ ₹ ₩ ₫ ₺ ৳ usd eur gbp rmb cny hkd inr bdt tex tkt ne nm")
+const prefixes = leading_units.union(word_set("± + ~ ≈ < > ≤ ≥ ≦ ≧ #"))
 
 const long_prefixes: List<Text> = ["+/-", "+/−", "+/–", "-/+", "+-", "<=", ">=", "US$", "HK$"]
 const minus_signs: List<Text> = ["-", "−", "–"]
@@ -75,6 +74,8 @@ const determiners = word_set("a an the each every all any one total this that th
 pub data Measurement { rest: Str, has_unit: Bool }
 
 pub fn is_measuring_unit(atom: Str) -> Bool { measuring_units.has(atom.lower_ascii()) }
+
+pub fn is_leading_unit(atom: Str) -> Bool { leading_units.has(atom.lower_ascii()) }
 
 pub fn is_garment_size(atom: Str) -> Bool { atom is "S" | "M" | "L" }
 
@@ -100,6 +101,29 @@ fn is_unit(atom: Str) -> Bool {
 // With a capital, a cell such as "Thread" or "M" more often names a part or a size.
 pub fn is_unit_in_cell(atom: Str) -> Bool {
   starts_with_sure_unit(atom) or (is_unit(atom) and not atoms.starts_with_capital(atom))
+}
+
+// "5cm" and "$4" have one, but "5th" and "2B" don't. If the value wasn't read as a quantity, as
+// "PO-4471-C" isn't, its letters only count if they can be nothing but a unit.
+pub fn has_known_unit(value: Str, is_quantity: Bool) -> Bool {
+  claim if any at in 0..value.size { cuts.is_space_before_unit(value, at) } { result }
+
+  for at in 1..value.size {
+    invariant every k in 0..at { not cuts.is_space_before_unit(value, k) }
+
+    if value[at] == ' ' and starts_with_sure_unit(value[at + 1..]) { return true }
+  }
+
+  var rest = value
+  while atoms.first_char(rest) is some(first) {
+    letters = unicode.split_prefix_where(rest, c => unicode.is_letter(c)).0
+    name = rest[..max(letters.size, first.utf8_size())]
+    if starts_with_sure_unit(name) or is_leading_unit(name) { return true }
+    if is_quantity and (is_unit(name) or name is "'" | "’") { return true }
+    rest = rest[name.size..]
+  }
+
+  false
 }
 
 // "twenty-four" and "half-inch" count too.

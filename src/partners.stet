@@ -147,14 +147,17 @@ fn keys(values: [Token], others: [Token]) -> List<List<u8>> {
   })
 }
 
+fn around(before: Size, after: Size) -> List<Cut> {
+  [Cut { before, after }, Cut { before: before + 1, after: after + 1 }]
+}
+
 // Returns a cut on each side of the partners in two linked series.
 fn cuts_in(before: [Token], after: [Token], was: Series, now: Series) -> List<Cut> {
   (olds, news) = (was.values.map(at => before[at]), now.values.map(at => after[at]))
   var cuts = List<Cut>()
   for item in diff.items(keys(olds, news), keys(news, olds)) {
     :same(i, j) = item else continue
-    found = Cut { before: was.values[i], after: now.values[j] }
-    cuts.extend([found, Cut { before: found.before + 1, after: found.after + 1 }])
+    cuts.append(around(was.values[i], now.values[j]))
   }
 
   // What only the longer series has may have been set apart by a new word. Any other value mustn't
@@ -178,19 +181,34 @@ fn has_shifted(olds: [Side], news: [Side], links: [Link]) -> Bool {
     )
 }
 
-// Returns cuts, in order, that no match may cross. There are none if the values go by their places.
-// `words` has the codes that are only a word in one of the versions.
+fn is_value(token: Token, words: Set<Text>) -> Bool {
+  token.kind.is_value and token.kind is not :incidental and not words.has(token.text)
+}
+
+fn cuts_by_place(olds: [Side], news: [Side]) -> List<Cut> {
+  (was, now) =
+    (olds.flat_map(side => side.series.values), news.flat_map(side => side.series.values))
+  List.filled_by(was.size, at => around(was[at], now[at])).flat_map(cuts => cuts)
+}
+
+// Returns cuts, in order, that no match may cross. `words` has the codes that are only a word in
+// one of the versions.
 pub fn bounds(before: [Token], after: [Token], words: Set<Text>) -> List<Cut> {
   old_count = before.count(token => is_value(token, words))
   new_count = after.count(token => is_value(token, words))
-  if min(old_count, new_count) == 0 or max(old_count, new_count) == 1 { return [] }
+  has_incidentals = [before, after].any(block => block.any(token => token.kind is :incidental))
+  if min(old_count, new_count) == 0 or (max(old_count, new_count) == 1 and not has_incidentals) {
+    return []
+  }
 
   (olds, news) = (sides_of(before, after, words), sides_of(after, before, words))
   links = link(olds, news)
-  if old_count == new_count and not has_shifted(olds, news, links) { return [] }
-  links.flat_map(each => cuts_in(before, after, olds[each.before].series, news[each.after].series))
-}
+  if old_count != new_count or has_shifted(olds, news, links) {
+    return links.flat_map(
+      each => cuts_in(before, after, olds[each.before].series, news[each.after].series)
+    )
+  }
 
-fn is_value(token: Token, words: Set<Text>) -> Bool {
-  token.kind.is_value and not words.has(token.text)
+  // The values go by their places, which a footer's date mustn't take up.
+  if has_incidentals { cuts_by_place(olds, news) } else { [] }
 }

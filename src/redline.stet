@@ -141,7 +141,7 @@ spec fn has_only_footer(found: Entry, all: [Block], version: Version) -> Bool {
   text.size == 0 or any block in all { block.is_footer() and block.tokens == text }
 }
 
-// No other block can pass for a footer, and so be kept off the list.
+// No other block can pass for a footer, and so have its numbers kept off the list.
 spec fn is_true_footer(found: Entry, before: [Block], after: [Block]) -> Bool {
   if found.is_footer {
     has_only_footer(found, before, :before) and has_only_footer(found, after, :after)
@@ -254,6 +254,16 @@ fn merge(before: [Block], after: [Block], pairs: Pairs, moves: Map<Size, Int>) -
   entries
 }
 
+// `partners` has the position of each block's partner in the `other` version.
+fn read_footers(edit version: List<Block>, other: [Block], partners: [Size?]) {
+  claim have_same_words(version, old version)
+
+  for at, partner in partners {
+    if partner is some(found) and not other[found].is_footer() { continue }
+    if version[at].is_footer() { version[at].read_as_footer() }
+  }
+}
+
 // Settles the labels and the cells, which depend on a block's partner. A chart's are settled
 // already.
 fn read_as_pairs(edit before: List<Block>, edit after: List<Block>, pairs: Pairs) {
@@ -302,6 +312,8 @@ pub fn compare(old_text: Str, new_text: Str) -> List<Entry> {
   tables.mark_color_cells(edit after, new_tables)
   (old_charts, new_charts) = (charts.find(before, old_tables), charts.find(after, new_tables))
   found = pairing.pair(before, after, old_charts, new_charts)
+  read_footers(edit before, after, found.pairs.of_old)
+  read_footers(edit after, before, found.pairs.of_new)
   grid.lay_out(edit before, edit after, old_charts, new_charts, found.charts)
   chart_rows.read(edit before, edit after, old_charts, new_charts, found)
   read_as_pairs(edit before, edit after, found.pairs)

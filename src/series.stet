@@ -39,7 +39,7 @@ type Part = value | word(Cue) | clause_end | sentence_end | nothing
 fn part_at(block: [Token], at: Size, is_value: Bool) -> Part {
   token = block[at]
   if is_value { return :value }
-  if token.kind is :space { return :nothing }
+  if token.kind is :space | :incidental { return :nothing }
   if token.kind is :punctuation {
     return match token.text {
       "." if at > 0 and layout.is_abbreviation("{block[at - 1].text}.") => :nothing

@@ -79,21 +79,8 @@ fn Side.enter(edit self, entry: Entry, version: Version) {
   }
 }
 
-// A footer's changes aren't listed. But it may be a chart's heading row, where a column's entry is
-// all that the list has for the cells below.
-fn is_listed(piece: Piece, is_in_footer: Bool) -> Bool {
-  not is_in_footer or (piece.listing is :column(change) and not change.value.is_blank)
-}
-
-spec fn owed_in_footer(piece: Piece) -> [Difference] {
-  :column(change) = piece.listing else return []
-  if change.value.is_blank { [] } else { [Difference.column(change)] }
-}
-
 spec fn owed_for(entry: Entry) -> [Difference] {
-  entry.pieces.flat_map(piece => {
-    if entry.is_footer { owed_in_footer(piece) } else { values.owed_at(piece) }
-  })
+  entry.pieces.flat_map(piece => values.owed_at(piece, entry.is_footer))
 }
 
 // What the list has to say, in order. A moved block's changes are listed once, at its new place.
@@ -106,13 +93,16 @@ pub spec fn differences_in(changes: [ValueChange]) -> [Difference] {
 }
 
 pub proof fn no_change_is_left_out(entries: [Entry], entry: Entry, piece: Piece, part: Piece) {
-  require entries.has(entry), entry.role is not :moved_away(_), not entry.is_footer
+  require entries.has(entry), entry.role is not :moved_away(_)
   require entry.pieces.has(piece), values.compared_at(piece).has(part)
-  claim values.misses_nothing(owed(entries), part)
+  claim values.misses_nothing(owed(entries), part, entry.is_footer)
 
-  values.owed_is_the_whole_truth(part)
-  prove every found in values.owed(part) { values.owed_at(piece).has(found) }
-  prove every found in values.owed_at(piece) { owed_for(entry).has(found) }
+  values.owed_is_the_whole_truth(part, entry.is_footer)
+  prove every found in values.owed(part, entry.is_footer) {
+    values.owed_at(piece, entry.is_footer).has(found)
+  }
+
+  prove every found in values.owed_at(piece, entry.is_footer) { owed_for(entry).has(found) }
   prove every found in owed_for(entry) { owed(entries).has(found) }
 }
 
@@ -120,15 +110,17 @@ pub proof fn nothing_unchanged_is_listed(entries: [Entry], found: Difference) {
   require owed(entries).has(found), found is not :column(_)
   claim any entry in entries {
     any piece in entry.pieces {
-      any part in values.compared_at(piece) { values.is_true_of(found, part) }
+      any part in values.compared_at(piece) { values.is_true_of(found, part, entry.is_footer) }
     }
   }
 
   if entries.first_where(each => owed_for(each).has(found)) is some(entry)
-      and entry.pieces.first_where(each => values.owed_at(each).has(found)) is some(piece)
-      and values.compared_at(piece).first_where(each => values.owed(each).has(found))
+      and entry.pieces.first_where(each => values.owed_at(each, entry.is_footer).has(found))
+        is some(piece)
+      and values.compared_at(piece)
+          .first_where(each => values.owed(each, entry.is_footer).has(found))
         is some(part) {
-    values.owed_is_the_whole_truth(part)
+    values.owed_is_the_whole_truth(part, entry.is_footer)
   }
 }
 
@@ -142,7 +134,7 @@ fn Summary.add_changes(edit self, position: Size, entry: Entry, was: Side, now: 
   for index, piece in entry.pieces {
     spec earlier = differences_in(@changes)
     var old_at = old_start, new_at = new_start
-    differences = if is_listed(piece, entry.is_footer) { values.listed_at(piece) } else { [] }
+    differences = values.listed_at(piece, entry.is_footer)
     for count, difference in differences {
       invariant differences_in(@changes) == earlier + differences[..count]
 

@@ -3,11 +3,13 @@
 import ./atoms
 import ./colors
 import ./cuts
+import ./footers { Stamp }
 import ./measurements { Measurement }
 import ./wording
 
 // A :label is a list item's number or bullet. A :quantity has a unit. A :number has none, and may
-// be a code such as "PO-4471".
+// be a code such as "PO-4471". Only a footer has values that are :incidental, such as its date, its
+// page number or any number with no known unit.
 pub table Kind | is_value: Bool {
   label        | false
   space        | false
@@ -16,6 +18,7 @@ pub table Kind | is_value: Bool {
   quantity     | true
   number       | true
   color        | true
+  incidental   | true
 }
 
 pub data Token { text: Text, kind: Kind }
@@ -168,6 +171,7 @@ type Reader {
   plain_ends: Set<Int> = Set(),
   color_cells: Map<Int, Text> = Map(),
   chart_cell: (Int, Int)? = none,  // where the cell that's being read starts and ends, in a chart
+  stamps: List<Stamp>? = none,     // only in a footer
   at: Int = 0,
   color_start: Int? = none,
   first_item: Int? = none,
@@ -232,6 +236,61 @@ fn Reader.enter_color_cell(edit self) {
   }
 }
 
+// The stamp that the reader is in, or else the next one.
+fn Reader.stamp(self) -> Stamp? {
+  all = try @stamps
+  all.get(all.partition_point(each => each.end <= @at))
+}
+
+// Whether nothing that could continue a word, a number or a code starts at this offset.
+fn is_after_word(text: Str, at: Int) -> Bool {
+  claim if result { not cuts.is_in_word(text, at) }
+
+  first = text.get(at) else return true
+  next = if first is '-' | '/' | '.' | ',' | ':' {
+    text.get(at + 1) else return true
+  } else {
+    first
+  }
+
+  not next.is_letter() and not next.is_digit()
+}
+
+// Like `first_token`, but keeps a footer's values and stamps apart. Otherwise "500 pcs - 05.01.27"
+// would be a range, and "2027 in Dhaka" would start with a length.
+fn Reader.next_token(self, text: Str, is_table_row: Bool) -> (Kind, Int) {
+  claim cuts.is_safe(text, result.1)
+  claim result.0 is not :label
+  claim result.0.is_value or not cuts.has_digit(text.bytes[..result.1])
+
+  whole = first_token(text, is_table_row, @is_in_color_list())
+  stamp = @stamp() else return whole
+  limit = if stamp.start > @at { stamp.start - @at } else { stamp.end - @at }
+  if whole.1 <= limit { return whole }
+  if @color_start != @at and not footers.counts(Token { text: text[..whole.1], kind: whole.0 }) {
+    return whole
+  }
+
+  (kind, size) = first_token(text[..limit], is_table_row, @is_in_color_list())
+  is_safe = is_after_word(text, size) and not is_before_unit(text, size)
+  if is_safe and (kind.is_value or not atoms.has_numeral(text[..size])) {
+    (kind, size)
+  } else {
+    whole
+  }
+}
+
+// Like `pass`, but in a footer it also finds the values that are incidental.
+fn Reader.pass_token(edit self, text: Str, kind: Kind) -> Token {
+  claim result.text == text and (result.kind == kind or result.kind.is_value)
+
+  is_in_stamp = @stamp() is some(stamp) and stamp.start <= @at
+  token = Token { text, kind: @pass(kind, text.size) }
+  is_incidental =
+    @stamps is not none and token.kind.is_value and (is_in_stamp or not footers.counts(token))
+  if is_incidental { Token { text, kind: :incidental } } else { token }
+}
+
 // `part` is the next stretch of the text.
 fn Reader.read(edit self, part: Str, is_table_row: Bool) -> List<Token> {
   claim spelled(result) == part.bytes
@@ -244,8 +303,8 @@ fn Reader.read(edit self, part: Str, is_table_row: Bool) -> List<Token> {
     invariant every count in 0..tokens.size { cuts.is_safe(part, spelled(tokens[..count]).size) }
 
     if not @color_cells.is_empty() { @enter_color_cell() }
-    (kind, size) = first_token(part[at..], is_table_row, @is_in_color_list())
-    tokens.push(Token { text: part[at..at + size], kind: @pass(kind, size) })
+    (kind, size) = @next_token(part[at..], is_table_row)
+    tokens.push(@pass_token(part[at..at + size], kind))
     at += size
   }
 
@@ -264,8 +323,9 @@ fn word_ends(text: Str, is_chosen: [Bool]) -> Set<Int> {
 }
 
 // Returns a reader that has passed the `field` that the text starts with.
-fn Reader.past(field: Str, text: Str, starts_plain_cell: [Bool]) -> Reader {
+fn Reader.past(field: Str, text: Str, starts_plain_cell: [Bool], is_footer: Bool) -> Reader {
   var reader = Reader { text, plain_ends: word_ends(text, starts_plain_cell) }
+  if is_footer { reader.stamps = footers.stamps(text) }
   _ = reader.read(field, is_table_row: false)
   reader
 }
@@ -277,12 +337,13 @@ pub fn tokenize(
   is_table_row: Bool = false,
   field: Str = "",
   starts_plain_cell: [Bool] = [],
+  is_footer: Bool = false,
 ) -> List<Token> {
   claim spelled(result) == text.bytes
   claim is_safely_cut(result) and hides_no_digit(result)
 
   whole = field + text
-  var reader = Reader.past(field, whole, starts_plain_cell)
+  var reader = Reader.past(field, whole, starts_plain_cell, is_footer)
   reader.read(text, is_table_row)
 }
 
@@ -319,12 +380,13 @@ pub fn tokenize_cells(
   starts_plain_cell: [Bool],
   color_cells: [ColorCell],
   is_in_chart: Bool,
+  is_footer: Bool,
 ) -> List<List<Token>> {
   claim result.size == row.size and every at, cell in result { spelled(cell) == row[at].bytes }
   claim every cell in result { is_safely_cut(cell) and hides_no_digit(cell) }
 
   whole = field + row.join("")
-  var reader = Reader.past(field, whole, starts_plain_cell), found = List<List<Token>>()
+  var reader = Reader.past(field, whole, starts_plain_cell, is_footer), found = List<List<Token>>()
   reader.color_cells = starts_of(color_cells, whole)
   for cell in row {
     if is_in_chart { reader.chart_cell = (reader.at, reader.at + cell.size) }
