@@ -54,6 +54,8 @@ pub data Profile {
   is_known_by_values: Bool,
   starts_with_decimal: Bool,
   opener: Opener? = none,
+  // whether its decimal counts as a value for the other version's sake
+  has_lost_label: Bool = false,
   is_chart: Bool = false,
   is_footer: Bool = false,
   unlabeled: Box<Profile>? = none,
@@ -178,7 +180,7 @@ pub fn Vocabulary.profiles(edit self, version: [Block], other: [Block]) -> List<
   version.map(block => {
     if rivals.is_empty() or not block.has_decimal_label() { return @profile(block) }
     unlabeled = @profile(block.unlabeled())
-    if rivals.has(block.text()) { return unlabeled }
+    if rivals.has(block.text()) { return Profile { ..unlabeled, has_lost_label: true } }
     Profile { ..@profile(block), unlabeled: Box.of(unlabeled) }
   })
 }

@@ -76,9 +76,14 @@ fn Matcher.pair_section(edit self, group: Group) {
   @pair_in_order(@unpaired(rest), in_place_score)
 }
 
-// A chart's rows go where it does. A series of captions outranks the headings that repeat in it.
+// A chart's rows go where it does. A series of captions outranks the headings that repeat in it. An
+// intact item stays too, if its number is a label in one version and only lacks neighbors in the
+// other.
 fn Matcher.is_fixed(self, i: Size, level: Level) -> Bool {
-  @chart_rows.has(i) or (level.may_repeat and @paired_captions.has(i))
+  is_same_item = @pairs.of_old[i] is some(j)
+    and @before[i].text == @after[j].text
+    and (@before[i].has_lost_label or @after[j].has_lost_label)
+  @chart_rows.has(i) or (level.may_repeat and @paired_captions.has(i)) or is_same_item
 }
 
 // Returns whether any block got another partner.

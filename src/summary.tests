@@ -1262,3 +1262,5 @@ test "where the words can't decide, equal values are partners" {
   expect listed("Fuse at 150 °C. Press at 120 °C.", "Bond at 120 °C.") == ["-150 °C"]
   expect listed("95% cotton, 5% elastane", "95% elastane, 5% cotton").is_empty()
 }
+
+expect listed_in("2.2 All / 2.5 All / 2.6 All", "2.6 All") == ["-2.2"]
