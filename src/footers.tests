@@ -611,3 +611,10 @@ expect differences("PMS Reflex Blue 05.01.27 Page 1 of 2", "PMS Reflex Blue 12-2
   == []
 
 expect differences("Sew.", "Sew.\n\n12-2026\t$4.50\tPage 1 of 2") == ["Number added: $4.50"]
+
+test "a date that starts a footer doesn't pair it with another page's" {
+  expect listed(
+    "Sew. / 5 Jan 2027, NVY, Page 1 of 2 / Sew. / 05.01.27, BLK, Page 2 of 2",
+    "Sew. / 08.01.27, NVY, Page 1 of 2 / Sew. / 8 Jan 2027, BLK, Page 2 of 2",
+  ) == []
+}

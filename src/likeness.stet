@@ -161,7 +161,7 @@ fn Vocabulary.profile(edit self, block: Block) -> Profile {
     is_heading: opener == :heading,
     opener,
     is_known_by_values: value_count > 1 or block.may_be_numbered() or block.is_in_color_list(),
-    starts_with_decimal: block.starts_with_decimal_value(),
+    starts_with_decimal: block.starts_with_decimal_value() and message is none,
     is_footer: block.is_footer(),
   }
 }
