@@ -93,7 +93,8 @@ or end, above and below it. A line of just white space, such as a form feed or t
 - Other numbers aren't, since `Qty 1200` can't be told from `Rev 2`. Nor are dates and times, such as
   `05-JAN-27`, `5th January 2027, 3pm` or `15:30 hrs`. Those are marked, and counted under "Paragraphs:".
 - What could be either, such as `11-2026` or `10/12/14`, is a date unless the words next to it say
-  otherwise, as in `Color: 11-2026`, `Pantone 11-2026`, `11-2026 TCX` and `10/12/14 cm`.
+  otherwise, as in `Color: 11-2026`, `Pantone 11-2026`, `11-2026 TCX` and `10/12/14 cm`. `15 h` is a time
+  after a date or "at", and otherwise a quantity.
 - A paragraph that's a footer in only one of its two versions is listed like any other.
 - A footer never names a section. What follows it stays in the section above it.
 

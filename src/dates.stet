@@ -13,11 +13,13 @@ const weekdays = word_set("""
   """)
 
 const ordinal_endings = word_set("st nd rd th")
-const hour_words = word_set("h hr hrs hours")
+const hour_words = word_set("h hr hrs")
+const short_times = word_set("s sec secs seconds min mins minutes")
 const day_halves = word_set("am pm")
 const zones = word_set("utc gmt bst cet cest et est edt pt pst pdt cst ist hkt sgt jst")
 const stops = word_set(".")
 const commas = word_set(",")
+const separators = word_set(", - – / |")
 const of_word = word_set("of")
 const at_word = word_set("at")
 const digits = ascii_set("0123456789")
@@ -71,7 +73,8 @@ fn form_of(atom: Str) -> Form? {
   if years + names + smalls.size < parts.size or years > 1 or names > 1 { return none }
   if names == 0 and not smalls.any(part => is_up_to(part, 12)) { return none }
   match parts.size {
-    3 => if years + names > 0 { :full } else if parts[2].size == 2 { :short } else { none }
+    3 if years + names > 0 => :full
+    3 if parts[2].size == 2 => if atom.count(".") == 2 { :full } else { :short }
     2 if years + names > 0 => :short
     else => none
   }
@@ -82,9 +85,12 @@ fn skip_day(text: Str) -> Str? {
   if is_day(atom) and not starts_with_unit(rest) { rest } else { none }
 }
 
+// After a comma, it needs all four digits.
 fn skip_year(text: Str) -> Str? {
-  (atom, rest) = atoms.next(text)
-  if (is_year(atom) or is_up_to(atom, 99)) and not starts_with_unit(rest) { rest } else { none }
+  after_comma = skip_one_of(text, commas)
+  (atom, rest) = atoms.next(after_comma else text)
+  is_short = after_comma is none and atom.size == 2 and is_digits(atom)
+  if (is_year(atom) or is_short) and not starts_with_unit(rest) { rest } else { none }
 }
 
 fn skip_any(text: Str, choices: Set<Text>) -> Str { skip_one_of(text, choices) else text }
@@ -100,22 +106,24 @@ fn skip_worded_date(text: Str) -> Str? {
     try (skip_day(following) else skip_year(following))
   }
 
-  skip_year(skip_any(skip_any(end, stops), commas)) else end
+  skip_year(skip_any(end, stops)) else end
 }
 
-// Skips "10:30", "15h30", "1530 hrs" or "3 pm". After a date or "at", "15 h" is a time too.
+// Skips "10:30", "15h30", "15.30 hrs", "1530 hrs" or "3 pm", but not "1:30 min". After a date or
+// "at", "15 h" is a time too.
 fn skip_time(text: Str, is_expected: Bool) -> Str? {
   (atom, rest) = atoms.next(text)
   tail = atom.trim_start_chars(digits)
   hour = atom[..atom.size - tail.size]
-  has_minutes =
-    tail.get(0) is some(':' | 'h' | 'H') and tail.slice(1, 3) is some(two) and is_digits(two)
-  if has_minutes and is_up_to(hour, 24) { return skip_any(skip_any(rest, hour_words), day_halves) }
+  has_minutes = is_up_to(hour, 24) and tail.slice(1, 3) is some(two) and is_digits(two)
+  if has_minutes and tail[0] is ':' | 'h' | 'H' and skip_one_of(rest, short_times) is none {
+    return skip_any(skip_any(rest, hour_words), day_halves)
+  }
 
   // What follows the figures may or may not be in the same atom.
   ending = text.trim_start()[hour.size..].trim_prefix(".").trim_start_chars(digits)
   if is_up_to(hour, 12) and skip_one_of(ending, day_halves) is some(after) { return after }
-  if hour.size == 4 or (is_expected and is_up_to(hour, 24)) {
+  if hour.size == 4 or has_minutes or (is_expected and is_up_to(hour, 23)) {
     skip_one_of(ending, hour_words)
   } else {
     none
@@ -135,7 +143,7 @@ fn skip_date(text: Str, may_be_short: Bool) -> Str? {
 pub fn skip(text: Str, may_be_short: Bool) -> Str? {
   after_weekday = skip_one_of(text, weekdays).map(rest => skip_any(skip_any(rest, stops), commas))
   date = skip_date(after_weekday else text, may_be_short)
-  before_time = date.map(rest => skip_any(rest, commas)) else text
+  before_time = date.map(rest => skip_any(rest, separators)) else text
   after_at = skip_one_of(before_time, at_word)
   is_expected = date is not none or after_at is not none
   skip_time(after_at else before_time, is_expected).map(rest => skip_any(rest, zones)) else date

@@ -579,6 +579,9 @@ test "a footer's other numbers aren't listed" {
     ("Rev 2A", "Rev 3B"),
     ("PO-4471-C", "PO-4472-C"),
     ("Shade card 15:30 hrs", "Shade card 1630 hrs"),
+    ("Printed 14.30 hrs", "Printed 15.30 hrs"),
+    ("Printed 5 Jan - 14 h", "Printed 5 Jan - 15 h"),
+    ("05.01.27 Cartons", "06.01.27 Cartons"),
     ("Colors: RED, JAN 2027", "Colors: RED, FEB 2027"),
   )
   expect differences("{was}, Page 1 of 2", "{now}, Page 1 of 2").is_empty()
@@ -592,6 +595,9 @@ test "what could be a date is a color or a quantity only if the footer says so" 
     ("@-2026 pcs", "Quantity"),
     ("10/@/14 cm", "Quantity"),
     ("5 Jan, 20@ pcs", "Quantity"),
+    ("5 Jan, @ 000 pcs", "Quantity"),
+    ("5 Jan, @ hours", "Quantity"),
+    ("Press for 1:@ min", "Quantity"),
   )
   [entry] = differences(
     "{form.replace("@", "11")} Page 1 of 2",
