@@ -41,6 +41,7 @@ pub data SearchKey { first: Int, second: Int? = none }
 //
 // `is_known_by_values` says that its values are what tell it from other blocks of its shape.
 // `unlabeled` is how a block with a decimal label reads beside one that `starts_with_decimal`.
+// `title` is the text after a number that only lacks the neighbors to make it a label.
 pub data Profile {
   text: Int,
   shape: Int,
@@ -54,8 +55,7 @@ pub data Profile {
   is_known_by_values: Bool,
   starts_with_decimal: Bool,
   opener: Opener? = none,
-  // whether its decimal counts as a value for the other version's sake
-  has_lost_label: Bool = false,
+  title: Int? = none,
   is_chart: Bool = false,
   is_footer: Bool = false,
   unlabeled: Box<Profile>? = none,
@@ -160,6 +160,11 @@ fn Vocabulary.profile(edit self, block: Block) -> Profile {
     value_count,
     is_heading: opener == :heading,
     opener,
+    title: if block.may_be_numbered() {
+      block.text().cut(' ').1.map(rest => @id(rest))
+    } else {
+      none
+    },
     is_known_by_values: value_count > 1 or block.may_be_numbered() or block.is_in_color_list(),
     starts_with_decimal: block.starts_with_decimal_value() and message is none,
     is_footer: block.is_footer(),
@@ -180,7 +185,7 @@ pub fn Vocabulary.profiles(edit self, version: [Block], other: [Block]) -> List<
   version.map(block => {
     if rivals.is_empty() or not block.has_decimal_label() { return @profile(block) }
     unlabeled = @profile(block.unlabeled())
-    if rivals.has(block.text()) { return Profile { ..unlabeled, has_lost_label: true } }
+    if rivals.has(block.text()) { return unlabeled }
     Profile { ..@profile(block), unlabeled: Box.of(unlabeled) }
   })
 }

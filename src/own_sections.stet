@@ -36,10 +36,12 @@ fn sections_of(openings: [Section?]) -> List<Section> {
 }
 
 fn Matcher.outline(self, level: Level) -> Outline {
-  ignored = if level.may_repeat {
-    Set<Int>()
-  } else {
-    repeated_texts(@before).union(repeated_texts(@after))
+  // "2.5 Press" is only an item if it has a sibling like "2.9 Press" that's too far off to be a
+  // heading.
+  var ignored = Set<Int>()
+  for version in [@before, @after] {
+    ignored.extend(version.filter_map(profile => profile.title))
+    if not level.may_repeat { ignored.add_all(repeated_texts(version)) }
   }
 
   var openings = [@before, @after].map(version => version.map(profile => {
@@ -76,14 +78,9 @@ fn Matcher.pair_section(edit self, group: Group) {
   @pair_in_order(@unpaired(rest), in_place_score)
 }
 
-// A chart's rows go where it does. A series of captions outranks the headings that repeat in it. An
-// intact item stays too, if its number is a label in one version and only lacks neighbors in the
-// other.
+// A chart's rows go where it does. A series of captions outranks the headings that repeat in it.
 fn Matcher.is_fixed(self, i: Size, level: Level) -> Bool {
-  is_same_item = @pairs.of_old[i] is some(j)
-    and @before[i].text == @after[j].text
-    and (@before[i].has_lost_label or @after[j].has_lost_label)
-  @chart_rows.has(i) or (level.may_repeat and @paired_captions.has(i)) or is_same_item
+  @chart_rows.has(i) or (level.may_repeat and @paired_captions.has(i))
 }
 
 // Returns whether any block got another partner.

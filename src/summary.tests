@@ -1264,3 +1264,4 @@ test "where the words can't decide, equal values are partners" {
 }
 
 expect listed_in("2.2 All / 2.5 All / 2.6 All", "2.6 All") == ["-2.2"]
+expect listed_in("2.2 All / 2.5 All / 2.6 All / 2.9 All", "2.5 All / 2.9 All") == ["-2.2"]
