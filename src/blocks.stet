@@ -165,7 +165,9 @@ fn Block.color_cells(self) -> List<ColorCell> {
 }
 
 // A title is short, and isn't a sentence.
-fn is_title(words: [Str], is_numbered: Bool, color_field: Str) -> Bool {
+fn is_title(body: [Str], is_numbered: Bool, color_field: Str) -> Bool {
+  if body.size > max_heading_words { return false }
+  words = body.flat_map(word => labels.spaced([word]))
   last = words[words.size - 1]
   if words.size > max_heading_words or layout.ends_sentence(last.trim_suffix(":")) { return false }
   if words[..words.size - 1].any(word => word.ends_with(":")) { return false }
@@ -191,8 +193,7 @@ fn kind_of(label: Str, body: [Str], setting: Setting) -> Kind {
   title: Kind = if setting.is_footer { :paragraph } else { :heading }
   if setting.is_underlined or labels.is_heading_sign(first) { return title }
   if labels.is_bullet(first) { return :item }
-  parts = body.first_items(max_heading_words + 1).flat_map(word => labels.spaced([word]))
-  if is_title(parts, not label.is_empty(), setting.color_field) { return title }
+  if is_title(body, not label.is_empty(), setting.color_field) { return title }
   if label.is_empty() { :paragraph } else { :item }
 }
 

@@ -30,6 +30,7 @@ pub fn ends_with_page_count(words: [Str]) -> Bool {
 pub data Stamp { start: Int, end: Int }
 
 fn skip_page_count(text: Str) -> Str? {
+  if not ends_with_page(atoms.next(text).0) { return none }
   var words = List<Str>(), rest = text
   for _ in 0..4 {
     (word, after) = atoms.next(rest)
@@ -78,7 +79,9 @@ pub fn counts(token: Token) -> Bool {
 }
 
 // The words and the values that count, without the stamps. Returns none if no value counts.
-pub fn message(text: Str) -> List<Token>? {
+pub fn message(footer: [Token]) -> List<Token>? {
+  if not footer.any(token => counts(token)) { return none }
+  text = tokens.join(footer)
   var rest = "", done = 0
   for stamp in stamps(text) {
     rest.add("{text[done..stamp.start]};")

@@ -66,7 +66,7 @@ pub type Vocabulary { ids: Map<Text, Int> }
 
 pub fn Vocabulary.new() -> Vocabulary { Vocabulary { ids: Map() } }
 
-fn Vocabulary.id(edit self, text: Str) -> Int {
+pub fn Vocabulary.id(edit self, text: Str) -> Int {
   next = @ids.size
   @ids.get_or_insert(text, next)
 }
@@ -128,7 +128,7 @@ fn Vocabulary.profile(edit self, block: Block) -> Profile {
   }
 
   // A footer that has something to list is the same footer, whatever its date and its page.
-  message = if block.is_footer() { footers.message(tokens.join(body)) } else { none }
+  message = if block.is_footer() { footers.message(body) } else { none }
   text = @id(message.map(all => all.map(token => token.text).join("\n")) else tokens.join(body))
   shape = @id((message else body).map(token => pieces.shape(token)).join("\n"))
   var search_keys: List<SearchKey> = [SearchKey { first: text }]

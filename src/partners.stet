@@ -3,6 +3,7 @@
 import diff
 import ./atoms
 import ./chain { Link }
+import ./likeness { Vocabulary }
 import ./pieces { Cut }
 import ./series { Cue, Series }
 import ./tokens { Token }
@@ -85,9 +86,14 @@ fn measure_of(value: Token) -> Measure? {
 // A series, with the spelling of its first value, and whether the other version has that anywhere.
 data Side { series: Series, spelling: List<u8>, is_in_both: Bool, measures: Set<Measure> }
 
-fn sides_of(block: [Token], other: [Token], words: Set<Text>) -> List<Side> {
+fn sides_of(
+  edit vocabulary: Vocabulary,
+  block: [Token],
+  other: [Token],
+  words: Set<Text>,
+) -> List<Side> {
   others = Set.of(other.filter(token => token.kind.is_value).map(token => tokens.spelling(token)))
-  series.find(block, token => is_value(token, words)).map(found => {
+  series.find(edit vocabulary, block, token => is_value(token, words)).map(found => {
     spelling = tokens.spelling(block[found.start()])
     var measures = Set<Measure>()
     for at in found.values {
@@ -109,7 +115,7 @@ fn may_be_partners(was: Side, now: Side) -> Bool {
 
 // Returns the best links that keep their order, among those between series that share a name.
 fn link(olds: [Side], news: [Side]) -> List<Link> {
-  var namesakes = Map<Text, List<Size>>()
+  var namesakes = Map<Int, List<Size>>()
   for j, now in news {
     for name in now.series.names() { namesakes.get_or_insert(name, []).push(j) }
   }
@@ -167,7 +173,7 @@ fn cuts_in(before: [Token], after: [Token], was: Series, now: Series) -> List<Cu
   cuts + [Cut { before: was.end(), after: now.end() }]
 }
 
-fn first_names(found: [Side]) -> List<Text?> { found.map(each => each.series.names().first()) }
+fn first_names(found: [Side]) -> List<Int?> { found.map(each => each.series.names().first()) }
 
 // Whether one name has gone and another has come, so that a third has changed its place.
 fn has_shifted(olds: [Side], news: [Side], links: [Link]) -> Bool {
@@ -201,7 +207,9 @@ pub fn bounds(before: [Token], after: [Token], words: Set<Text>) -> List<Cut> {
     return []
   }
 
-  (olds, news) = (sides_of(before, after, words), sides_of(after, before, words))
+  var vocabulary = Vocabulary()
+  olds = sides_of(edit vocabulary, before, after, words)
+  news = sides_of(edit vocabulary, after, before, words)
   links = link(olds, news)
   if old_count != new_count or has_shifted(olds, news, links) {
     return links.flat_map(

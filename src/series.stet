@@ -1,20 +1,20 @@
 // Finds a block's values, and the words around them that say what they're for.
 import unicode
 import ./layout
-import ./likeness
+import ./likeness { Vocabulary }
 import ./tokens { Token }
 
 // How many words on each side of a series are looked at.
 pub const max_cues = 24
 
-// A word near a series. One that `is_own` is in the series' clause or, if that has no meaningful
-// word, in the clause next to it.
-pub data Cue { word: Text, is_own: Bool, is_filler: Bool }
+// A word near a series, by its number in a Vocabulary. One that `is_own` is in the series' clause
+// or, if that has no meaningful word, in the clause next to it.
+pub data Cue { word: Int, is_own: Bool, is_filler: Bool }
 
 // Values with no meaningful word between them, as in "150 °C for 10 s" or "52, 54 and 56".
 // `values` has their positions. The cues start with the nearest. `head` is a value that may
 // name the rest, as in "NVY 100 pcs" and "8: 100 pcs".
-pub data Series { values: List<Size>, left: List<Cue>, right: List<Cue> = [], head: Text? }
+pub data Series { values: List<Size>, left: List<Cue>, right: List<Cue> = [], head: Int? }
 
 pub fn Series.start(self) -> Size { @values[0] }
 
@@ -23,8 +23,8 @@ pub fn Series.end(self) -> Size { @values[@values.size - 1] + 1 }
 pub fn Cue.is_name(self) -> Bool { @is_own and not @is_filler }
 
 // What it's called, by the nearest words first.
-pub fn Series.names(self) -> List<Text> {
-  var found = List<Text>()
+pub fn Series.names(self) -> List<Int> {
+  var found = List<Int>()
   if @head is some(head) { found.push(head) }
   for cue in @left + @right {
     if cue.is_name() { found.push(cue.word) }
@@ -36,7 +36,7 @@ pub fn Series.names(self) -> List<Text> {
 // What a token does in its sentence.
 type Part = value | word(Cue) | clause_end | sentence_end | nothing
 
-fn part_at(block: [Token], at: Size, is_value: Bool) -> Part {
+fn part_at(edit vocabulary: Vocabulary, block: [Token], at: Size, is_value: Bool) -> Part {
   token = block[at]
   if is_value { return :value }
   if token.kind is :space | :incidental { return :nothing }
@@ -52,7 +52,11 @@ fn part_at(block: [Token], at: Size, is_value: Bool) -> Part {
   // A capital A may name a point of measure.
   word = unicode.lower(token.text)
   if word is "and" | "or" { return :clause_end }
-  :word(Cue { is_own: true, is_filler: likeness.is_filler(word) and token.text != "A", word })
+  :word(Cue {
+    is_own: true,
+    is_filler: likeness.is_filler(word) and token.text != "A",
+    word: vocabulary.id(word),
+  })
 }
 
 // If another value comes straight after this one, returns whichever may name the other.
@@ -120,12 +124,20 @@ fn Scanner.pass(edit self, part: Part) {
   }
 }
 
-pub fn find(block: [Token], is_value: fn(Token) -> Bool) -> List<Series> {
-  parts = List.filled_by(block.size, at => part_at(block, Size(at), is_value(block[at])))
+pub fn find(
+  edit vocabulary: Vocabulary,
+  block: [Token],
+  is_value: fn(Token) -> Bool,
+) -> List<Series> {
+  var parts = List<Part>()
+  for at, token in block {
+    parts.push(part_at(edit vocabulary, block, at, is_value(token)))
+  }
+
   var found = List<Series>(), scanner = Scanner {}
   for at, part in parts {
     if part is :value {
-      head = head_at(block, parts, at)
+      head = head_at(block, parts, at).map(text => vocabulary.id(text))
       continues = scanner.last is :value or (scanner.last is :clause_end and head is none)
       if continues and edit found.last() is some(open) {
         open.values.push(at)
