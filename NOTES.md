@@ -45,7 +45,8 @@ None.
   listed, since rule 13 comes first for the rows below it.
 - Outside a chart, where both versions have a number, a tab and a unit, they are one value, and so is
   "Pantone ⇥ 186 C". A bar always separates values.
-- Outside a chart, a value doesn't change when only the words that name it do.
+- Outside a chart, a value doesn't change when only the words that name it do, unless its paragraph lost
+  one name and gained another, so that the rest have shifted along.
 - A chart's columns match by their headings, and its rows by their names. README.md has the rules.
 - In a table of three or more columns, a cell under "Color" or "Color code" is read as if it followed
   "Color:", unless it says TOTAL. That has no say in which rows are paired.

@@ -38,15 +38,16 @@ The exit code is 0 whether or not the versions differ, 2 for a wrong option or u
 
 ## What's listed
 
-Every changed number is listed, even a date or "see step 4", unless it's an item's label, or has no unit
-and is in a page footer. In a size chart, those of an added or dropped column share one entry. A fraction is one value
-with its whole number, however it's typeset: `1 5/16`, `1⅝`, `1⁵⁄₁₆` or `1 ⁵/₁₆`. Raised and lowered
-figures are digits wherever they stand, so a changed footnote mark is listed too.
+Every changed number is listed, even a date or "see step 4", unless it's an item's label, or has no
+unit and is in a page footer. In a size chart, those of an added or dropped column share one entry. A
+fraction is one value with its whole number, however it's typeset: `1 5/16`, `1⅝`, `1⁵⁄₁₆` or
+`1 ⁵/₁₆`. Raised and lowered figures are digits wherever they stand, so a changed footnote mark is
+listed too.
 
 The limits:
 - A value doesn't change when only the words that name it do. These are marked but not listed:
   `max 3%` to `min 3%`, `Qty (pcs): 20` to `Qty (sets): 20`, and column headings that trade places
-  outside a size chart.
+  outside a size chart. See below for a paragraph that loses one name and gains another.
 - A line that's broken at a hyphen, and the `>` that starts each line of a quoted e-mail, change the
   words. So rewrapping those is marked, and may get a value listed.
 
@@ -76,9 +77,9 @@ such as `Color: NVY` or `PO: 4471`. A heading that repeats, such as each style's
 section above it.
 
 The limits:
-- The changed version has to share about half of its meaningful words, or a third if both have values.
-  A paragraph with no such version may still pair with the added or dropped section's. It then shows
-  as moved, or has no mark if just a heading came or went above it.
+- The changed version has to share about half of its meaningful words, or a little less if both have
+  values. A paragraph with no such version may still pair with the added or dropped section's. It then
+  shows as moved, or has no mark if just a heading came or went above it.
 - If a section's heading is replaced while the section beside it is dropped, neither is the new one's own.
 - If as many lines like `Color: NVY` were added as dropped, they may be read as colors that changed.
 
@@ -316,8 +317,9 @@ reading, and share three gaps. Each of these is only tested:
   cartons after it, even in `2 cm-wide`. src/cuts.stet has the exact rule.
 - *Proved:* the rule for labels never takes the number right before one of those units. It may take
   `2.` or `2)`, and a number before `Cartons` or `CARTONS`, which may be a title.
-- *Only tested:* other units and scripts, typeset fractions, values with spaces in them such as `1 200`, `60 x 40 cm` and
-  `Pantone 186 C`, the `#` of a hex code, and telling a color code from a word.
+- *Only tested:* other units and scripts, typeset fractions, values with spaces in them such as
+  `1 200`, `60 x 40 cm` and `Pantone 186 C`, the `#` of a hex code, and telling a color code from a
+  word.
 
 **3. The list**
 - *Proved:* every digit from 0 to 9 is part of a value, unless it's in an item's label. The list has
@@ -335,7 +337,7 @@ reading, and share three gaps. Each of these is only tested:
 **4. Moves**
 - *Proved:* no paragraph has two partners. A paragraph that moved away has a new place, where the
   comparison holds both its old wording and its new.
-- *Only tested:* spotting which paragraphs moved.
+- *Only tested:* spotting which paragraphs moved, and keeping each in its own section.
 
 **5. Rewrapping and renumbering**
 - *Proved:* two paired paragraphs with the same words after their labels have no edits, however
@@ -398,4 +400,5 @@ Most of what's tested is tried on generated cases too. A script runs 20,000 para
 moved and edited, tables of 20,000 edited rows and 20,000 colors, which takes a few seconds. Another
 runs 40,000 paragraphs on one line, and a third a chart of 20,000 rows, 2,000 charts and 5,000 sizes.
 A fourth runs a spreadsheet of 4,000 tables, and a chart with 60,000 spacers. A fifth runs 20,000
-pages with footers.
+pages with footers. A sixth runs 10,000 styles of which half are dropped, a paragraph of 20,000 named
+values, and 20,000 footers with quantities.

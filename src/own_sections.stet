@@ -2,6 +2,9 @@
 // dropped. Which sections those are is only known once the rest has been paired.
 part of pairing
 
+// The least score for taking a block from its partner in another section.
+const own_section_score = 40
+
 // How sure it is that both versions have a section. One that seems `renamed` may have been dropped,
 // with another added.
 type Standing = unpaired | renamed | intact
@@ -36,8 +39,7 @@ fn sections_of(openings: [Section?]) -> List<Section> {
 }
 
 fn Matcher.outline(self, level: Level) -> Outline {
-  // "2.5 Press" is only an item if it has a sibling like "2.9 Press" that's too far off to be a
-  // heading.
+  // Beside a paragraph "2.9 Press", the heading "2.5 Press" is only an item of the same list.
   var ignored = Set<Int>()
   for version in [@before, @after] {
     ignored.extend(version.filter_map(profile => profile.title))
@@ -61,10 +63,14 @@ fn Matcher.outline(self, level: Level) -> Outline {
   Outline { before: sections_of(openings[0]), after: sections_of(openings[1]) }
 }
 
-// Whether one block may be a changed version of the other, given that they share a section.
-fn Matcher.may_be_versions(self, i: Size, j: Size) -> Bool {
+// Whether one block may be a changed version of the other, given that they share a section. A value
+// mustn't be missed, so less will do for that, unless each block had a partner in the `earlier`
+// pairs.
+fn Matcher.may_be_versions(self, i: Size, j: Size, earlier: Pairs) -> Bool {
   (was, now) = (@before[i], @after[j])
-  (was.value_count > 0 and now.value_count > 0) or is_alike(was, now, likeness.score(was, now))
+  was_left_over = earlier.of_old[i] is none or earlier.of_new[j] is none
+  (was_left_over and was.value_count > 0 and now.value_count > 0)
+    or is_alike(was, now, likeness.score(was, now))
 }
 
 // Pairs what's left of a section, with the surest pairs first.
@@ -75,7 +81,7 @@ fn Matcher.pair_section(edit self, group: Group) {
     @pair_in_order(alike, sure_score)
   }
 
-  @pair_in_order(@unpaired(rest), in_place_score)
+  @pair_in_order(@unpaired(rest), own_section_score)
 }
 
 // A chart's rows go where it does. A series of captions outranks the headings that repeat in it.
@@ -101,7 +107,7 @@ fn Matcher.return_to_sections(edit self, level: Level) -> Bool {
       or not (disturbed.has(olds[i]) or disturbed.has(news[j]))
   })
 
-  @pairs = Pairs.of(olds.size, news.size, settled)
+  replaced = replace(edit @pairs, Pairs.of(olds.size, news.size, settled))
   for group in @groups(olds, news) {
     if not disturbed.has(olds[group.before[0]]) { continue }
     for alike in @split(group, profile => if profile.is_footer { 1 } else { 0 }) {
@@ -112,7 +118,7 @@ fn Matcher.return_to_sections(edit self, level: Level) -> Bool {
   (old_strays, new_strays) =
     (Set.of(strays.map(pair => pair.0)), Set.of(strays.map(pair => pair.1)))
   returned = @pairs.list().filter(((i, j)) => {
-    (old_strays.has(i) or new_strays.has(j)) and @may_be_versions(i, j)
+    (old_strays.has(i) or new_strays.has(j)) and @may_be_versions(i, j, replaced)
   })
 
   @pairs = Pairs.of(olds.size, news.size, returned + earlier)

@@ -1265,3 +1265,14 @@ test "where the words can't decide, equal values are partners" {
 
 expect listed_in("2.2 All / 2.5 All / 2.6 All", "2.6 All") == ["-2.2"]
 expect listed_in("2.2 All / 2.5 All / 2.6 All / 2.9 All", "2.5 All / 2.9 All") == ["-2.2"]
+
+test "a paragraph that's a little like one in its section only pairs with it if that's left over" {
+  expect listed_in(
+    "MEN / Hem 2 cm. / BOYS / Turn the hem up by 3 cm and press.",
+    "MEN / Turn the hem up by 3 cm and press.",
+  ) == ["2 cm>3 cm", "-3 cm"]
+  expect listed_in(
+    "MEN / Hem 2 cm. / BOYS / Turn the hem up by 3 cm and press.",
+    "MEN / Turn the hem up by 3 cm and press. / CUFFS / Hem 2 cm.",
+  ).is_empty()
+}
