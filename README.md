@@ -388,8 +388,8 @@ reading, and share three gaps. Each of these is only tested:
 
 **16 and 17. Page footers**
 - *Proved:* values are only kept off the list as a footer's if each version that has the paragraph has a
-  footer with the same words. The list has all of a footer's changed values but those that were read as
-  dates, times or plain numbers, and none of those.
+  footer with the same words. Outside a chart, the list has all of a footer's changed values but those
+  that were read as dates, times or plain numbers, and none of those.
 - *Proved:* the rule for which values count always takes a color code, and a number followed by a space
   and one of the units that are named under rule 2.
 - *Only tested:* finding a footer's dates and times, and applying that rule to the rest of it. So are the
