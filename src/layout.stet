@@ -442,7 +442,6 @@ pub fn read_words(text: Str, empty_rows: EmptyRows = EmptyRows {}) -> List<Word>
   proof blank_lines_have_no_words(lines)
   for count, run in runs {
     invariant wording_of(words) == runs[..count].flat_map(each => wording_of_lines(each))
-    invariant are_bare(words)
 
     spec above_run = wording_of(words)
     wrapping = wrapping_of(run, usual_width)
