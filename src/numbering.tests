@@ -1,4 +1,5 @@
 // Compares lists that have no full stops, and are numbered unevenly.
+import ./blocks
 import ./marked_text
 import ./redline
 
@@ -168,4 +169,122 @@ test "a number that's followed by a lower one, or comes after \"is\", is still a
     20. Attach hangtag
 
     """
+}
+
+table Style | form: Str {
+  dotted    | "@. "
+  closed    | "@) "
+  enclosed  | "(@) "
+  tight     | "@."
+  bold      | "**@.** "
+  nested    | "2.@ "
+  step      | "Step @: "
+}
+
+fn Style.label(self, number: Int) -> Text { @form.replace("@", "{number}") }
+
+const operations: List<Text> = [
+  "Join shoulders",
+  "Bind neck 2 cm",
+  "Attach sleeves",
+  "Close sides",
+  "Fuse collar",
+  "Hem bottom",
+]
+
+table Ending | text: Str {
+  short      | ""
+  wide       | " with the machine that the buyer has approved"
+  wrapped    | " with the machine\nthat the buyer has approved"
+  hanging    | " with the machine\n    that the buyer has approved"
+  count      | " if the count is\n999. Else leave it"
+  enclosed   | " (width\n8.5) twice"
+}
+
+type Rise = Int where 0 <= it <= 12
+
+// Each operation has its place, and how far its number is above the one before, or is left out.
+data Draft { ranks: [u8; 6], rises: [Rise?; 6], is_right_aligned: Bool }
+
+// The first line and the last keep their numbers.
+fn Draft.items(self, style: Style, top: Str, endings: [Ending; 6]) -> List<Text> {
+  var numbered: List<(Int, Text)> = [(1, top)], number = 1
+  for at in List.filled_by(operations.size, index => index).sorted_by(index => @ranks[index]) {
+    number += @rises[at] else continue
+    numbered.push((number, "{operations[at]}{endings[at].text}"))
+  }
+
+  numbered.push((90, "Press flat"))
+  numbered.push((91, "Bag singly"))
+  numbered.map(((position, text)) => {
+    "{if @is_right_aligned and position < 10 { " " } else { "" }}{style.label(position)}{text}"
+  })
+}
+
+fn roles(before: Str, after: Str) -> List<redline.Role> {
+  redline.compare(before, after).map(entry => entry.role)
+}
+
+fn listed(before: Str, after: Str) -> List<Text> {
+  lines = document(before, after).lines().filter(line => line.starts_with("[!"))
+  lines.map(line => "{line.cut(' ').1 else panic("an entry has a number")}")
+}
+
+test "numbers that never go down are labels, as they are with empty lines between the items" (
+  was: Draft,
+  now: Draft,
+  style: Style,
+  endings: [Ending; 6],
+) {
+  top = each("SEWING", "Cut panels")
+  (olds, news) = (was.items(style, top, endings), now.items(style, top, endings))
+  (before, after) = (olds.join("\n"), news.join("\n"))
+
+  // With no neighbor, a decimal among empty lines is a value. So the model has plain numbers.
+  model = if style is :nested { Style.dotted } else { style }
+  old_model = was.items(model, top, endings).join("\n\n")
+  new_model = now.items(model, top, endings).join("\n\n")
+  expect blocks.read(before).map(block => block.text())
+    == olds.map(item => item.words().list().join(" "))
+  expect listed(before, after) == listed(old_model, new_model)
+  expect roles(before, after) == roles(old_model, new_model)
+}
+
+// An item, with an @ for the value that starts its second line. `may_be_label` is whether nothing
+// but the numbers around it can show that it's a value.
+table Wrapped | text: Str                           | may_be_label: Bool {
+  terse       | "Pieces per carton\n@. Seal it"     | true
+  count       | "The count is\n@. Seal it"          | false
+  thread      | "Use thread color\n@. Press it"     | false
+  coded       | "Use color no\n@. Press it"         | false
+  bold        | "Use **colors**\n@. Press it"       | false
+  field       | "Pieces per carton:\n@. Seal it"    | false
+  needle      | "Use needle No.\n@. Press it"       | false
+  sentence    | "Pieces per carton\n@. Seal it."    | false
+  hanging     | "Pieces per carton\n    @. Seal it" | false
+  enclosed    | "Tape it (width\n@) and seal it"    | false
+}
+
+type Number = Int where 2 <= it <= 40
+
+test "a wrapped value is listed, unless it could be an item between its neighbors" (
+  item: Wrapped,
+  neighbors: (Number, Number),
+  was: Number,
+  now: Number,
+) {
+  (above, below) = neighbors
+  if was == now { return }
+  text = "PACKING\n\n{above}. {item.text}\n{below}. Ship by sea"
+  found = listed(text.replace("@", "{was}"), text.replace("@", "{now}"))
+  for (value, verb) in [(was, "removed"), (now, "added")] {
+    continues_list = value == above + 1 or (value == above + 10 and value % 10 == 0)
+    starts_list = item is :field and value == 10
+    fits = item.may_be_label and above <= value <= below
+    if continues_list or starts_list or fits { continue }
+
+    // The line may be shown as an item in only one version.
+    endings = [" changed: {was} → {now}", " {verb}: {value}"]
+    expect found.any(entry => endings.any(ending => entry.ends_with(ending)))
+  }
 }
