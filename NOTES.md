@@ -1,7 +1,10 @@
 # Notes
 
 ## Open questions about the spec
-None.
+- Should a numbered line that's indented further than both its neighbors be an item if its number fits
+  between theirs? For now it isn't, since that's how wrapped text is indented. So its number is listed.
+- Does one full stop make a list one "with full stops"? For now only the line's own item and its two
+  neighbors count. So the 15 is listed if `20. Attach sleeves.` has one, but not if item 30 has.
 
 ## Rules that must always hold
 1. I can get the exact words of either version back from the marked document, as text or as a page,
@@ -10,6 +13,7 @@ None.
    bar between them. No mark falls inside a number, however it's typeset.
 3. Every quantity or color code that changed is in the list at the top, even if its new value stood
    elsewhere before. In a page footer, a quantity needs its unit, and that goes for rules 7, 12 and 13 too.
+   A wrapped value that fits between its neighbors' numbers counts as a label.
 4. A paragraph that was moved and edited shows both the move and the edit.
 5. Text that was only rewrapped or renumbered isn't marked as changed.
 6. The buyer's files are never overwritten.
@@ -87,7 +91,8 @@ None.
 - "2." or "2)" at a line's start, with a letter straight after it, is a label wherever it would be
   with a space between. Adding or dropping that space counts as renumbering. The exception is a row
   like "⇥ 2.Sew" whose other version fills the blank cell, where rule 7 comes first.
-- A decimal such as 2.5 is only a label if another paragraph starts with 2.1, 2.4 or 2.6. A number
+- A decimal such as 2.5 is only a label if another paragraph starts with 2.1, 2.4 or 2.6, or if it
+  skips a number between two items with no full stops, and the upper one's is a label. A number
   like a date needs such a neighbor too. After the decimal has to come a word with a capital that
   isn't a unit or, outside a table, "Bar tack" or a whole number with its unit. "Bar tacks" and
   "BAR TACKING" count too. Three columns set apart by spaces are a table, with the decimal as one.
@@ -96,8 +101,9 @@ None.
 - A number or a "Step 4" that starts a line in mid-sentence, or after an abbreviation such as "No.",
   is only a label if it starts or continues a list, or if the other version has the same item, word
   for word. It's also one if the other version has both that label and the paragraph above it.
-  A list with no full stops may skip a number, which is a label as long as it doesn't change.
-  An item's width has no say in any of this.
+  In a list with no full stops, it's one if the items straight above and below are numbered in the same
+  style, and the three numbers never go down. README.md has the limits. Any other number that such a
+  list skips to is a label as long as it doesn't change. An item's width has no say in any of this.
 - Splitting or joining paragraphs is rewrapping, and the new version's layout is shown. That needs
   the three words on each side of the break to be the same, apart from their numbers. Otherwise the
   split-off text may show as deleted and inserted.

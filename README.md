@@ -117,7 +117,25 @@ The limits:
 
 ## Item numbers
 
-The text can't always tell an item's label from a quantity. The limits:
+The text can't always tell an item's label from a quantity, so a list with no full stops has one rule.
+A numbered line is an item, and its number is a label, if the items straight above and below it are
+numbered in the same style, and the three numbers never go down. That covers the 15 in 10, 15, 20, the
+3 in 1, 3, 4 and each 2 in 1, 2, 2, 3. A numbered title counts as the item above, as in `2. SEWING`,
+`10. Join shoulders`, `20. Attach sleeves`. An item's width makes no difference.
+
+That rule's limits:
+- A wrapped value that happens to fit between its neighbors is taken for a label. So on the lines
+  `10. Pieces per carton`, `12. Seal it` and `20. Ship them`, changing 12 to 14 only counts as
+  renumbering. If it fits in just one version, only the other version's value may be listed.
+- It leaves out a number after a comma, a colon, an abbreviation such as "No.", or a word such as "is",
+  "of" or "color". The words are in src/layout.stet. It also leaves out one that would be part of the
+  value above it, as in `Pantone` and `186.`, or `row 2` and `115.`
+- It leaves out a line that's indented further than both its neighbors, and one where any of the three
+  items ends with a full stop.
+- It leaves out a list's last item, its first under any other kind of title, and an item with an empty
+  line, a paragraph or a nested item between it and a neighbor. Such a number may be listed: see below.
+
+The limits for all lists:
 - `500. Ship it` and `(2) spare buttons` have labels. A change to either number isn't listed, and is
   only counted as renumbering.
 - Renumbering `2 Sew`, `2.2 sew` or `| 2 | Sew |` is listed.
@@ -125,9 +143,9 @@ The text can't always tell an item's label from a quantity. The limits:
   their numbers taken for labels.
 - Outside a table, `2.2 Bar tack` and `2.3 24 pcs` have labels. `2.2 cm`, `2.2 bar`, `2.3 1.5 cm` and
   `2.3 10-12 SPI` don't.
-- A decimal such as 2.5 needs a 2.1, 2.4 or 2.6 to make it a label. If either version has none,
-  renumbering it is listed.
-- A numbered line that doesn't continue its list, and has no blank line or full stop above it, may be
+- A decimal such as 2.5 needs a 2.1, 2.4 or 2.6 to make it a label, unless it skips a number under the
+  rule above, straight below one that's a label. If it isn't one in both versions, renumbering it is listed.
+- Any other numbered line that doesn't continue its list, and has no blank line or full stop above it, may be
   wrapped text. It's read as part of the paragraph above, unless the other version has that number,
   and has one of the two paragraphs word for word. So if the number changed, it's listed. The width
   of the item above makes no difference.
@@ -135,7 +153,8 @@ The text can't always tell an item's label from a quantity. The limits:
   it's numbered in the same style and has no full stop, as in `1. Cut` and `3. Sew`. That isn't so after
   a word such as "is" or "color". Its number is still listed if it changed, or was added or deleted,
   unless the item has a code in a list of colors.
-- A wrapped number that's 1, or that happens to continue the list, is taken for a label.
+- A wrapped number that's 1, or 10 after a colon, or that happens to continue the list, is taken for a
+  label.
 
 ## Spreadsheets
 
@@ -343,7 +362,8 @@ reading, and share three gaps. Each of these is only tested:
 - *Proved:* two paired paragraphs with the same words after their labels have no edits, however
   they're wrapped or numbered. That leaves out a single line with bars or tabs, which may be a row.
   Text counts as unchanged only if it's the same, and only a label can count as renumbered.
-- *Only tested:* that both versions get the same paragraphs and labels, and that those are paired.
+- *Only tested:* that both versions get the same paragraphs and labels, and that those are paired. So
+  is the rule for lists with no full stops.
 
 **6. The buyer's files**
 - *Proved:* only `compare` can change a file, and it saves nothing until a check has shown that the

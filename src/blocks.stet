@@ -413,7 +413,9 @@ pub fn group(words: [Word]) -> List<Block> {
     invariant wording_of(blocks) == groups[..at].flat_map(each => layout.wording_of(each))
 
     first = members[0]
-    is_unlabeled = is_out_of_sequence(first.text, counters) or is_named_row(members)
+    is_in_list = first.is_between_items and blocks.last() is some(item) and item.has_decimal_label()
+    is_unlabeled =
+      (is_out_of_sequence(first.text, counters) and not is_in_list) or is_named_row(members)
     parts = texts(members)
     (label, body) = if is_unlabeled { ("", parts) } else { split_label(parts, first.is_in_columns) }
     is_underlined = groups.get(at + 1) is some(next)

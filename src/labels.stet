@@ -27,6 +27,11 @@ pub data Counter { style: Text, position: Int }
 
 pub fn Counter.is_number(self) -> Bool { @style.has('#') }
 
+// Whether the two are in the same style, and the number doesn't go down.
+pub fn Counter.can_precede(self, next: Counter) -> Bool {
+  @style == next.style and @position <= next.position
+}
+
 pub fn is_bullet(word: Str) -> Bool { bullets.has(word) }
 
 fn without_bold(word: Str) -> Str { word.trim_prefix("**").trim_suffix("**") }

@@ -21,6 +21,7 @@ pub data Word {
   starts_plain_cell: Bool,
   starts_block: Bool,
   has_doubtful_label: Bool,  // whether its line starts an item with a number that may be a value
+  is_between_items: Bool,    // whether it starts one because its number fits between its neighbors'
   is_in_footer: Bool,
   is_under_headings: Bool = false,  // whether its line has a cell for each of a chart's headings
 }
@@ -156,6 +157,19 @@ fn Line.is_alone(self) -> Bool { @is_table_row or is_rule(@words) }
 
 fn Line.has_label(self) -> Bool { labels.size(@parts, @has_columns) > 0 }
 
+fn Line.counter(self) -> labels.Counter? {
+  if @has_label() { labels.leading_counter(@parts) } else { none }
+}
+
+fn Line.label_end(self) -> Int {
+  @indent + @parts[..labels.size(@parts, @has_columns)].sum(word => word.size)
+}
+
+// Whether it's indented further than an item, and not just to line up their numbers on the right.
+fn Line.is_under(self, item: Line) -> Bool {
+  @indent > item.indent and @label_end() > item.label_end()
+}
+
 // Whether the line has a bar at each end, and at least one between cells.
 fn Line.is_framed(self) -> Bool {
   @first_word().starts_with("|") and @last_word().ends_with("|") and @text.count("|") > 2
@@ -219,6 +233,18 @@ fn LineBreak.is_before_label(self) -> Bool {
 fn LineBreak.is_in_token(self) -> Bool {
   tail = @above.last_items(token_words).flat_map(line => line.words)
   tokens.across(tail.last_items(token_words).join(" "), @head().join(" ")) is not none
+}
+
+fn LineBreak.is_after_full_stop(self) -> Bool {
+  @above[@above.size - 1].last_word().trim_end_chars(closers).ends_with(".")
+}
+
+// Whether the words above call for the number below, as "is", "color no" and "Pantone" do.
+fn LineBreak.is_before_value(self) -> Bool {
+  if @above[@above.size - 1].is_unfinished() or @is_in_token() { return true }
+  tail = @above.last_items(token_words).flat_map(line => line.words).last_items(token_words)
+  text = "{tail.join(" ")} {@below[0].first_word()}".replace("*", "")
+  tokens.tokenize(text).last_where(token => token.kind is not :punctuation)?.kind == :color
 }
 
 // Whether the line starts with a code that the "Color:" above it calls for. A line such as
@@ -371,6 +397,64 @@ fn LineBreak.starts_block(self, wrapping: Wrapping, lists: Lists) -> Bool {
   @starts_paragraph(wrapping)
 }
 
+// Finds the item straight above, if it has this style. A list's first may have run into its title.
+fn LineBreak.find_item_above(self, style: Str) -> Size? {
+  if @above[0].counter()?.style == style { return 0 }
+  at = try @above.find_last_where(line => line.counter() is not none)
+  if @above[at].counter()?.style != style { return none }
+  if LineBreak { above: @above[..at], below: @above[at..] }.is_before_value() { none } else { at }
+}
+
+// Given lines that start with an item that has this counter, returns the break at the item's end.
+fn item_end(lines: [Line], counter: labels.Counter, wrapping: Wrapping, lists: Lists) -> LineBreak {
+  for size in 1..lines.size {
+    end = LineBreak { above: lines[..size], below: lines[size..] }
+    if end.starts_block(wrapping, lists) { return end }
+    next = lines[size].counter() else continue
+    if lines[size].is_under(lines[0]) or end.find_item_above(next.style) is none { continue }
+    if comes_after(next.position, counter.position) or not end.is_before_value() { return end }
+  }
+
+  LineBreak { above: lines, below: [] }
+}
+
+// What a line does, by the lines around it.
+type Role =
+  | runs_on
+  | starts_block
+  | may_start_item  // its number may be a value
+  | fits_between    // it's an item because of its neighbors' numbers
+  | is_slipped_in   // the same, but the item below continues the list as if it weren't there
+
+// In a list with no full stops, a line is an item if its number fits between those of the items
+// straight above and below it, as in "10. Cut / 15. Sew / 20. Hem".
+fn LineBreak.role_between_items(self, wrapping: Wrapping, lists: Lists) -> Role? {
+  line = @below[0]
+  counter = try line.counter()
+  upper = @above[try @find_item_above(counter.style)]
+  if not (try upper.counter()).can_precede(counter) or @is_before_value() { return none }
+
+  end = item_end(@below, counter, wrapping, lists)
+  lower = try end.below.first()
+  next = try lower.counter()
+  if not counter.can_precede(next) or (line.is_under(upper) and line.is_under(lower)) {
+    return none
+  }
+
+  if end.is_after_full_stop() or item_end(end.below, next, wrapping, lists).is_after_full_stop() {
+    return none
+  }
+
+  if continues_list(lists, lower.indent, next) { :is_slipped_in } else { :fits_between }
+}
+
+fn LineBreak.role(self, wrapping: Wrapping, lists: Lists) -> Role {
+  if @above.is_empty() or @starts_block(wrapping, lists) { return :starts_block }
+  if @role_between_items(wrapping, lists) is some(role) { return role }
+  counter = @skipping_counter(lists) else return :runs_on
+  if counter.is_number() { :may_start_item } else { :starts_block }
+}
+
 pub spec fn wording_of(words: [Word]) -> [Int] { words.flat_map(word => wording.of(word.text)) }
 
 spec fn wording_of_lines(lines: [Line]) -> [Int] {
@@ -453,13 +537,11 @@ pub fn read_words(text: Str, empty_rows: EmptyRows = EmptyRows {}) -> List<Word>
 
       prove has_bare_words(line)  // Without this step, the proof needs the longer search.
       spec above_line = wording_of(words)
-      line_break = LineBreak { above: run[opener..at], below: run[at..] }
-      is_sure_start = at == 0 or line_break.starts_block(wrapping, lists)
-      skipping = if is_sure_start { none } else { line_break.skipping_counter(lists) }
-      is_start = is_sure_start or skipping is not none
+      role = LineBreak { above: run[opener..at], below: run[at..] }.role(wrapping, lists)
+      is_start = role is not :runs_on
       if is_start {
         opener = at
-        if labels.leading_counter(line.parts) is some(counter) {
+        if role is not :is_slipped_in and labels.leading_counter(line.parts) is some(counter) {
           lists[(line.indent, counter.style)] = counter.position
         }
       }
@@ -480,7 +562,8 @@ pub fn read_words(text: Str, empty_rows: EmptyRows = EmptyRows {}) -> List<Word>
           divider_count,
           starts_plain_cell: plain_starts.has(index),
           starts_block: is_start and index == 0,
-          has_doubtful_label: skipping is some(counter) and counter.is_number(),
+          has_doubtful_label: role is :may_start_item,
+          is_between_items: role is :fits_between | :is_slipped_in,
           is_in_footer: is_footer,
         })
       }

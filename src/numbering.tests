@@ -288,3 +288,39 @@ test "a wrapped value is listed, unless it could be an item between its neighbor
     expect found.any(entry => endings.any(ending => entry.ends_with(ending)))
   }
 }
+
+test "an operation can be slipped in below any kind of title" {
+  title = each("SEWING", "Sewing", "Steps:", "2. SEWING", "A. SEWING", "## 2. Sewing")
+  text = "{title}\n10. Join shoulders\n@20. Attach sleeves\n30. Close sides"
+  found = document(text.replace("@", ""), text.replace("@", "15. Bind neck\n"))
+  expect found.contains("\nNone.\n") and found.contains("\n[ins: 15. Bind neck]\n")
+}
+
+test "the last item still continues its list past one that was slipped in" {
+  expect listed("10. Cut\n15. Sew\n20. Hem", "10. Cut\n20. Sew\n30. Hem") == []
+  expect listed("10. Cut", "10. Cut\n15. Check the color\n20. Hem") == []
+}
+
+test "a number that isn't between two items with no full stops is listed" {
+  text = each(
+    "10. Cut\n@. Sew",
+    "10. Cut\n@. Sew\n\n20. Hem",
+    "10. Cut\n@. Sew\n20) Hem",
+    "10. Cut\n@. Sew\n20. Hem.",
+    "10. Cut\n@. Sew the count is\n30. Hem",
+    "10. Cut\n   a) left\n@. Sew\n20. Hem",
+    "The count is\n10. Cut\n@. Sew\n20. Hem",
+  )
+  expect listed(text.replace("@", "14"), text.replace("@", "15")) == ["Number changed: 14 → 15"]
+}
+
+expect listed("2. SEWING\n  10. Cut\n  20. Sew", "2. SEWING\n  20. Cut\n  30. Sew") == []
+expect listed("2.1 Cut\n2.3 Sew\n2.4 Hem", "2.1 Cut\n2.2 Sew\n2.3 Hem") == []
+
+test "a decimal between its neighbors is only a label if the one above is" {
+  text = "2.2 Cut\n2.3 Sew\n2.@ Hem\n2.8 Press"
+  expect listed(text.replace("@", "5"), text.replace("@", "6")) == []
+
+  widths = "2.2 Tape\n2.@ Elastic\n2.8 Twill"
+  expect listed(widths.replace("@", "5"), widths.replace("@", "6")) == ["Number changed: 2.5 → 2.6"]
+}
