@@ -16,6 +16,40 @@ test "the marked document is printed, or saved" with scenarios {
   })
 }
 
+test "the page is saved when a footer comes among a chart's rows" with scenarios {
+  with_tool(() => {
+    chart = "SHIRT\n\nPOM\tS\tM\nChest\t52\t54\n\t\t\n"
+    write_file("old.txt", "{chart}Hem\t50\t51\n")
+    write_file("new.txt", "{chart}Style 4471\t2027-01-05\tPage 1 of 2\n\t\t\nHem\t50\t53\n")
+    expect run_command("compare old.txt new.txt").stdout == """
+      CHANGED QUANTITIES AND COLOR CODES
+      [!1] Number changed: 51 → 53
+           SHIRT, line 8: Hem, M
+
+      Old: old.txt
+      New: new.txt
+      Paragraphs: 1 edited, 1 added, 0 deleted, 0 moved.
+      Key: [del: deleted] [ins: inserted] [!1] is listed above, [was 3.] is only renumbered
+
+      ======== MARKED INSTRUCTIONS ========
+
+      SHIRT
+
+      POM S M
+      Chest 52 54
+      [ins: Style 4471 2027-01-05 Page 1 of 2]
+      Hem 50 [del: 51][ins: 53][!1]
+
+      """
+    expect run_command("compare old.txt new.txt --html -o marked.html") == CommandResult {}
+    page = read_file("marked.html") else panic("no page")
+    expect page.count("<tr id='change-") == 1 and page.count("id='flag-") == 1
+    expect page.contains("<td><del>51</del></td><td><mark>53</mark></td>")
+    expect page.contains("<td>SHIRT, line 8<br><small>Hem, M</small>")
+    expect page.contains("<tr class='inserted'><td><ins>Style 4471 </ins></td>")
+  })
+}
+
 test "either version comes back out of a marked document" with scenarios {
   with_tool(() => {
     expect run_command("compare v1 v2 -o marked") == CommandResult {}

@@ -214,3 +214,18 @@ test "the page's list has a chart's columns" {
     "<td>Column added</td><td></td><td><mark>Grade</mark></td>\n<td>line 1<br><small>blank<"
   )
 }
+
+test "a footer that comes or goes among a chart's rows has each flag in its own cell" {
+  chart = "POM\tS\tM\nChest\t52\t54\n\t\t\n@Hem\t50\t51"
+  (plain, paged) =
+    (chart.replace("@", ""), chart.replace("@", "Rev 2\t500 pcs\tNVY Page 1 of 2\n\t\t\n"))
+  expect drawn(plain, paged)[2] == "+Rev 2;+500 pcs!1;+NVY Page 1 of 2!2;"
+  expect drawn(paged, plain)[2] == "-Rev 2;-500 pcs!1;-NVY Page 1 of 2!2;"
+  expect drawn("", paged)[2] == "+Rev 2;+500 pcs!3;+NVY Page 1 of 2!4;"
+  expect drawn(paged, "")[2] == "-Rev 2;-500 pcs!3;-NVY Page 1 of 2!4;"
+}
+
+test "a footer's flags are in their own cells even if one mark runs through them" {
+  after = "Sew.\n\nPOM\tS\tM\n\t\t\nNVY\t500 pcs\tPage 1 of 2"
+  expect drawn("Sew.\n\nStyle, Page 1 of 2", after)[1] == "-Style,+NVY!1;+500 pcs!2;Page 1 of 2;"
+}
