@@ -49,20 +49,12 @@ test "each version's view shows its exact words" (
   expect visible_words(page, "new") == unicode.words(after).map(word => "{word}")
 }
 
-test "the page lists the same changes as the text form, and flags each once" (
-  common: List<Part>,
-  removed: List<Part>,
-  added: List<Part>,
-) {
-  entries = redline.compare(
-    "Cut 2 cm.\n\n" + samples.document(common + removed),
-    "Cut 3 cm.\n\n" + samples.document(added + common),
-  )
-
+// The page has to have the text form's list, and one flag for each entry.
+fn expect_same_list(entries: [Entry]) {
   page = write(entries, "v1", "v2")
   var lines = List<Text>()
   for at, row in page.split_text("<tr id=")[1..] {
-    plain = row
+    plain = row.cut_text("</tr>").0
       .replace("<del>", "")
       .replace("<mark>", "")
       .replace("&quot;", "\"")
@@ -76,9 +68,23 @@ test "the page lists the same changes as the text form, and flags each once" (
     expect page.count("id='flag-{at + 1}'") == 1
   }
 
+  expect page.count("id='flag-") == lines.size
   text = marked_text.write(entries, "v1", "v2")
   expect lines
     == text.cut_text("\n\n").0.lines().filter(line => line.starts_with("[!")).map(line => "{line}")
+}
+
+test "the page lists the same changes as the text form, and flags each once" (
+  common: List<Part>,
+  removed: List<Part>,
+  added: List<Part>,
+) {
+  expect_same_list(
+    redline.compare(
+      "Cut 2 cm.\n\n" + samples.document(common + removed),
+      "Cut 3 cm.\n\n" + samples.document(added + common),
+    )
+  )
 }
 
 test "a moved and edited block shows both, and its measurement is highlighted" {
@@ -228,4 +234,58 @@ test "a footer that comes or goes among a chart's rows has each flag in its own 
 test "a footer's flags are in their own cells even if one mark runs through them" {
   after = "Sew.\n\nPOM\tS\tM\n\t\t\nNVY\t500 pcs\tPage 1 of 2"
   expect drawn("Sew.\n\nStyle, Page 1 of 2", after)[1] == "-Style,+NVY!1;+500 pcs!2;Page 1 of 2;"
+}
+
+table FooterCell | text: Str {
+  blank          | ""
+  word           | "Printed"
+  style          | "Style 4471"
+  date           | "2027-01-05"
+  time           | "5 Jan, 15:30 hrs"
+  quantity       | "500 pcs"
+  revised        | "Rev 2, 3 cm"
+  color          | "NVY"
+}
+
+// Where a version has its footer.
+type Placing = no_chart | nowhere | among_rows | too_wide | below_chart | by_itself
+
+data Paged { placing: Placing, cells: [FooterCell; 4], is_hem_longer: Bool }
+
+fn Paged.write(self) -> Text {
+  row = "{@cells[0].text}\t{@cells[1].text}\t{@cells[2].text}\t7\t{@cells[3].text} Page 1 of 2"
+  sentence = row.replace("\t", ", ")
+  top = "SHIRT\n\nPOM\tS\tM\tL\tXL\nChest\t52\t54\t56\t58\n\t\t\n"
+  end = "Hem\t50\t{if @is_hem_longer { 53 } else { 51 }}\t55\t57"
+  match @placing {
+    :no_chart => "SHIRT"
+    :nowhere => "{top}{end}"
+    :among_rows => "{top}{row}\n\t\t\n{end}"
+    :too_wide => "{top}Rev 2\t{row}\n\t\t\n{end}"
+    :below_chart => "{top}{end}\n\n{sentence}"
+    :by_itself => "SHIRT\n\n{sentence}"
+  }
+}
+
+test "wherever a footer comes or goes, the page has the same list, with each flag by its value" (
+  was: Paged,
+  now: Paged,
+) {
+  (before, after) = (was.write(), now.write())
+  entries = redline.compare(before, after)
+  page = write(entries, "v1", "v2")
+  expect page_views.yields(page, :before, before) and page_views.yields(page, :after, after)
+  expect_same_list(entries)
+
+  cells = (page.cut_text("<main>").1 else panic("no main")).split_text("<td")
+  for at, change in summary.summarize(entries).changes {
+    value = match change.difference {
+      :removed(token) | :added(token) | :replaced(_, token) => token.text
+      :column(_) => panic("the sizes are the same")
+    }
+
+    expect cells.any(
+      cell => cell.contains("id='flag-{at + 1}'") and cell.contains("<mark>{value}</mark>")
+    )
+  }
 }
