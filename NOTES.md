@@ -35,6 +35,8 @@
 15. A spacer never cuts a chart or a column of colors short.
 16. If only the page numbers and print dates in the footers changed, the list says "None."
 17. No entry or move gives a footer as its section.
+18. Whenever I can get the text form, I can get the web page, with the same list and one flag for each
+    entry.
 
 ## Other rules that a user would notice
 - The instructions are read as UTF-8 plain text or Markdown, in English.

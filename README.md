@@ -90,7 +90,8 @@ N and M are whole numbers, and only white space may follow M. It has an empty li
 or end, above and below it. A line of just white space, such as a form feed or tabs, counts as empty.
 
 - A color code or a number with a known unit is listed and flagged like any other, once for each footer,
-  even one that was added or deleted. A currency counts as a unit.
+  even one that was added or deleted. A currency counts as a unit. Among a chart's rows, the web page
+  has each flag in its value's cell.
 - Other numbers aren't, since `Qty 1200` can't be told from `Rev 2`. Nor are dates and times, such as
   `05-JAN-27`, `5th January 2027, 3pm` or `15:30 hrs`. Those are marked, and counted under "Paragraphs:".
 - What could be either, such as `11-2026` or `10/12/14`, is a date unless the words next to it say
@@ -316,7 +317,8 @@ reading, and share three gaps. Each of these is only tested:
 - **Which old paragraph, row or chart became which new one.** If one is paired with the same words from
   another section, its changed values aren't listed. It shows as moved, or may have no mark at all.
 - **The marks and the web page.** What's proved of the list is about the text form. It isn't proved that
-  the web page has the same list, or that each mark is written where its change is.
+  the web page can always be written and has the same list, or that each mark is written where its
+  change is.
 
 [REVIEWS.md](REVIEWS.md) has cases where the first two go wrong.
 

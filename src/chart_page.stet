@@ -5,8 +5,8 @@ import ./cells
 import ./grid { GridRow }
 import ./redline { Version }
 
-// Some tokens that are in one cell. `value_count` leaves out a value that began in the cell before.
-data Run { place: Size, tokens: List<Token> = [], value_count: Int = 0 }
+// Some tokens that are in one cell. `values` has those that begin there, whole.
+data Run { place: Size, tokens: List<Token> = [], values: List<Token> = [] }
 
 // The part of a piece that's in one cell.
 data Segment {
@@ -35,7 +35,7 @@ fn runs_of(stretch: [Token], start: Int, row: GridRow) -> List<Run> {
         run.extend_token(" {word}")
       }
 
-      if at == 0 and token.kind.is_value { run.value_count += 1 }
+      if at == 0 and token.kind.is_value { run.values.push(token) }
       offset += word.size
     }
   }
@@ -45,8 +45,30 @@ fn runs_of(stretch: [Token], start: Int, row: GridRow) -> List<Run> {
 
 fn Run.extend_token(edit self, text: Str) { @tokens[@tokens.size - 1].text.add(text) }
 
+// Returns how many of the first flags go in the run's cell. A value's flag goes where it's drawn.
+fn Run.flag_count(self, flags: [Int], version: Version, overview: Summary) -> Size {
+  var rest = @values[..]
+  for count, number in flags {
+    value = match overview.changes[number - 1].difference {
+      :removed(_) if version is :after => continue
+      :removed(token) | :added(token) | :replaced(_, token) => token
+      :column(_) => panic("a column's flag is on a piece that has its cell")
+    }
+
+    rest = rest[(rest.find(value) else return count) + 1..]
+  }
+
+  flags.size
+}
+
 // `runs` is one version's side of the piece. The other side is drawn with the first of them.
-fn cut_piece(whole: Segment, runs: [Run], version: Version) -> List<Segment> {
+fn cut_piece(
+  whole: Segment,
+  runs: [Run],
+  version: Version,
+  is_footer: Bool,
+  overview: Summary,
+) -> List<Segment> {
   other = if version is :before { whole.piece.after } else { whole.piece.before }
   var found = List<Segment>(), flags = whole.flags[..]
   for at, run in runs {
@@ -58,11 +80,11 @@ fn cut_piece(whole: Segment, runs: [Run], version: Version) -> List<Segment> {
       []
     }
 
-    // With nothing on the other side, each value has a flag.
+    // Outside a footer, text that replaces other text has its flags at its end.
     count = if at == runs.size - 1 {
       flags.size
-    } else if other.is_empty() {
-      run.value_count
+    } else if other.is_empty() or is_footer {
+      run.flag_count(flags, version, overview)
     } else {
       0
     }
@@ -112,7 +134,9 @@ fn segments_of(position: Size, entry: Entry, row: GridRow, overview: Summary) ->
     if piece.cell is not none or shown.is_empty() or whole.change is :renumbered {
       found.push(whole)
     } else {
-      found.append(cut_piece(whole, runs_of(shown, offset, row), version))
+      found.append(
+        cut_piece(whole, runs_of(shown, offset, row), version, entry.is_footer, overview)
+      )
     }
 
     offset += shown.sum(token => cells.printed_size(token.text))

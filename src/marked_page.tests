@@ -284,8 +284,9 @@ test "wherever a footer comes or goes, the page has the same list, with each fla
       :column(_) => panic("the sizes are the same")
     }
 
-    expect cells.any(
-      cell => cell.contains("id='flag-{at + 1}'") and cell.contains("<mark>{value}</mark>")
-    )
+    // Against a footer with no cells, "7 ⇥ 500 pcs" is one value. It's flagged where it starts.
+    marks = ["<mark>{value}</mark>", "<mark>{value.cut(' ').0} </mark>"]
+    cell = cells.first_where(each => each.contains("id='flag-{at + 1}'")) else panic("no flag")
+    expect marks.any(mark => cell.contains(mark))
   }
 }
