@@ -418,9 +418,14 @@ reading, and share three gaps. Each of these is only tested:
   other units, that no footer names a section, and that new dates and page numbers get nothing else
   listed. So neither rule is proved as a whole.
 
+**18. The web page**
+- *Only tested:* that it's written whenever the text form is, with the same list and one flag for each
+  entry.
+
 Most of what's tested is tried on generated cases too. A script runs 20,000 paragraphs that were all
 moved and edited, tables of 20,000 edited rows and 20,000 colors, which takes a few seconds. Another
 runs 40,000 paragraphs on one line, and a third a chart of 20,000 rows, 2,000 charts and 5,000 sizes.
 A fourth runs a spreadsheet of 4,000 tables, and a chart with 60,000 spacers. A fifth runs 20,000
 pages with footers. A sixth runs 10,000 styles of which half are dropped, a paragraph of 20,000 named
-values, and 20,000 footers with quantities.
+values, and 20,000 footers with quantities. A seventh runs 20,000 unevenly numbered operations, and
+the page of a chart with 10,000 added footers.
