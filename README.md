@@ -92,7 +92,7 @@ or end, above and below it. A line of just white space, such as a form feed or t
 - A color code or a number with a known unit is listed and flagged like any other, once for each footer,
   even one that was added or deleted. A currency counts as a unit. Among a chart's rows, the web page
   has each flag in its value's cell.
-- Other numbers aren't, since `Qty 1200` can't be told from `Rev 2`. Nor are dates and times, such as
+- Other numbers aren't listed, since `Qty 1200` can't be told from `Rev 2`. Nor are dates and times, like
   `05-JAN-27`, `5th January 2027, 3pm` or `15:30 hrs`. Those are marked, and counted under "Paragraphs:".
 - What could be either, such as `11-2026` or `10/12/14`, is a date unless the words next to it say
   otherwise, as in `Color: 11-2026`, `Pantone 11-2026`, `11-2026 TCX` and `10/12/14 cm`. `15 h` is a time
@@ -127,7 +127,7 @@ numbered in the same style, and the three numbers never go down. That covers the
 That rule's limits:
 - A wrapped value that happens to fit between its neighbors is taken for a label. So on the lines
   `10. Pieces per carton`, `12. Seal it` and `20. Ship them`, changing 12 to 14 only counts as
-  renumbering. If it fits in just one version, only the other version's value may be listed.
+  renumbering. If it fits in just one version, that version's value may be left off the list.
 - It leaves out a number after a comma, a colon, an abbreviation such as "No.", or a word such as "is",
   "of" or "color". The words are in src/layout.stet. It also leaves out one that would be part of the
   value above it, as in `Pantone` and `186.`, or `row 2` and `115.`
@@ -145,11 +145,12 @@ The limits for all lists:
 - Outside a table, `2.2 Bar tack` and `2.3 24 pcs` have labels. `2.2 cm`, `2.2 bar`, `2.3 1.5 cm` and
   `2.3 10-12 SPI` don't.
 - A decimal such as 2.5 needs a 2.1, 2.4 or 2.6 to make it a label, unless it skips a number under the
-  rule above, straight below one that's a label. If it isn't one in both versions, renumbering it is listed.
-- Any other numbered line that doesn't continue its list, and has no blank line or full stop above it, may be
-  wrapped text. It's read as part of the paragraph above, unless the other version has that number,
-  and has one of the two paragraphs word for word. So if the number changed, it's listed. The width
-  of the item above makes no difference.
+  rule above, straight below one that's a label. If it isn't one in both versions, renumbering it
+  is listed.
+- Any other numbered line that doesn't continue its list, and has no blank line or full stop above it,
+  may be wrapped text. It's read as part of the paragraph above, unless the other version has that
+  number, and has one of the two paragraphs word for word. So if the number changed, it's listed. The
+  width of the item above makes no difference.
 - Below an item, such a line is shown as an item too if the next one continues from its number, or if
   it's numbered in the same style and has no full stop, as in `1. Cut` and `3. Sew`. That isn't so after
   a word such as "is" or "color". Its number is still listed if it changed, or was added or deleted,
