@@ -332,7 +332,7 @@ reading, and share three gaps. Each of these is only tested:
   by a browser. It also stops if a blank cell would split a word like `2.Sew`, and the proof above
   relies on that.
 
-**2 and 8. Whole measurements and color codes**
+**2. Whole measurements and color codes**
 - *Proved:* within a paragraph or a cell, no change starts or ends inside a word, a number such as
   `1,200.5`, `3/8` or `5cm`, or a code such as `NVY/WHT` or `19-4052`, as long as that's in ASCII.
   Nor does one come between a digit and the word mm, cm, inch, inches, yds, kg, oz, gsm, SPI, pcs or
@@ -348,13 +348,31 @@ reading, and share three gaps. Each of these is only tested:
   each value in the changed text, whole, once and in order, even in an added, deleted or moved
   paragraph. It only leaves one out if the other version has it in the same place, apart from case and
   spacing. That goes for a footer too, apart from the values that are read as its dates, times and
-  plain numbers (see rule 16). Less is proved for charts: see rule 13.
+  plain numbers (see rule 10). Less is proved for charts, as is said below.
 - *Proved:* nothing is listed from unchanged text, or from a change that leaves its values the same.
   No entry says that a value changed to itself.
 - *Only tested:* which two values count as being in the same place. If a new value is matched with an
   equal one from elsewhere in its paragraph, it's unchanged text to those proofs.
 - *Only tested:* recognizing values with no digits, and the place that an entry names. So is keeping
   each change short: an untouched value that's caught up in one may be listed as removed and added.
+
+**3. The list, in rows outside a chart**
+- *Proved:* when two versions of a row have as many cells, and both or neither are framed by bars,
+  each cell is compared with just the one in its own place. A cell whose text and padding are the same
+  has no change, and so no entry in the list. That leaves out rows where a tab cuts a value in two, as
+  in `2 ⇥ cm`. A bar never counts as doing that, and nor does a tab between two digits.
+- *Only tested:* those rows, a row that gains or loses its frame, recognizing a line as a row, and
+  that each row is handed to that comparison, along with its own other version.
+
+**3. The list, in size charts**
+- *Proved:* no column has two partners. Two columns are only partners if their headings match, or both
+  come before the first size.
+- *Proved:* for each old and new cell that the program picks to check, the list has their changed values
+  once, and nothing if their text is the same. A column that it reports as added or dropped is one entry.
+- *Only tested:* that it picks every cell that it should, with the right partner, and reports the right
+  columns. So this rule as a whole is only tested, against a plain model on generated charts.
+- *Only tested:* which headings are sizes and which match, moving the fewest columns, the names and
+  cells that an entry gives, the page's table, and columns of colors.
 
 **4. Moves**
 - *Proved:* no paragraph has two partners. A paragraph that moved away has a new place, where the
@@ -367,49 +385,29 @@ reading, and share three gaps. Each of these is only tested:
   Text counts as unchanged only if it's the same, and only a label can count as renumbered.
 - *Only tested:* that both versions get the same paragraphs and labels, and that those are paired. So
   is the rule for lists with no full stops.
+- *Only tested:* that a decimal is a label in both versions or in neither, and that an untouched
+  paragraph keeps its bounds and its partner when the numbers around it change.
 
 **6. The buyer's files**
 - *Proved:* only `compare` can change a file, and it saves nothing until a check has shown that the
   output file is neither of the two versions.
 - *Only tested:* that the check sees through links and other spellings of a path.
 
-**7. Cells outside a chart**
-- *Proved:* when two versions of a row have as many cells, and both or neither are framed by bars,
-  each cell is compared with just the one in its own place. A cell whose text and padding are the same
-  has no change, and so no entry in the list. That leaves out rows where a tab cuts a value in two, as
-  in `2 ⇥ cm`. A bar never counts as doing that, and nor does a tab between two digits.
-- *Only tested:* those rows, a row that gains or loses its frame, recognizing a line as a row, and
-  that each row is handed to that comparison, along with its own other version.
-
-**9. The count of renumbered items**
+**7. The count of renumbered items**
 - *Proved:* the count takes in each stretch of text that changed but isn't marked as an edit, once,
   even in a paragraph that moved.
 - *Only tested:* that both headers show that count, and that each of those stretches has its note.
 
-**10. Untouched paragraphs**
-- *Only tested:* that a decimal is a label in both versions or in neither, and that an untouched
-  paragraph keeps its bounds and its partner when the numbers around it change.
-
-**11 and 12. Sizes and quantities after "color"**
+**8. Sizes and quantities after "color"**
 - *Proved:* what rule 3 says of digits and of the list, which holds for a number and a color alike.
 - *Only tested:* counting a row's cells, and that its size or plain number isn't called a color.
 
-**13. Size charts**
-- *Proved:* no column has two partners. Two columns are only partners if their headings match, or both
-  come before the first size.
-- *Proved:* for each old and new cell that the program picks to check, the list has their changed values
-  once, and nothing if their text is the same. A column that it reports as added or dropped is one entry.
-- *Only tested:* that it picks every cell that it should, with the right partner, and reports the right
-  columns. So rule 13 as a whole is only tested, against a plain model on generated charts.
-- *Only tested:* which headings are sizes and which match, moving the fewest columns, the names and
-  cells that an entry gives, the page's table, and columns of colors.
-
-**14 and 15. Empty rows**
+**9. Empty rows**
 - *Only tested:* which empty rows end a table, against a plain model. So is that the text and the page
   are then the same as with empty lines, and that spacers change nothing in a chart or a column of
   colors.
 
-**16 and 17. Page footers**
+**10. Page footers**
 - *Proved:* values are only kept off the list as a footer's if each version that has the paragraph has a
   footer with the same words. Outside a chart, the list has all of a footer's changed values but those
   that were read as dates, times or plain numbers, and none of those.
@@ -417,9 +415,9 @@ reading, and share three gaps. Each of these is only tested:
   and one of the units that are named under rule 2.
 - *Only tested:* finding a footer's dates and times, and applying that rule to the rest of it. So are the
   other units, that no footer names a section, and that new dates and page numbers get nothing else
-  listed. So neither rule is proved as a whole.
+  listed. So this rule isn't proved as a whole.
 
-**18. The web page**
+**11. The web page**
 - *Only tested:* that it's written whenever the text form is, with the same list and one flag for each
   entry.
 
