@@ -62,9 +62,100 @@ test "either version comes back out of a marked document" with scenarios {
   })
 }
 
+test "a move is found in a file from Windows, and its new version comes back" with scenarios {
+  with_tool(() => {
+    write_file(
+      "old.txt",
+      "SEWING\n\n1. Attach care label 10 cm above hem.\n2. Join the shoulders with a four-thread overlock and\n   press the seams toward the back.\n3. Close the side seams.\n4. Hem the bottom.\n",
+    )
+    write_file(
+      "new.txt",
+      "\u{feff}SEWING\r\n\r\n1. Join the shoulders with a four-thread\r\n   overlock and press the seams toward the back.\r\n2. Close the side seams.\r\n3. Hem the bottom.\r\n4. Attach care label 12 cm above hem.\r\n",
+    )
+    marked = """
+      CHANGED QUANTITIES AND COLOR CODES
+      [!1] Quantity changed: 10 cm → 12 cm
+           SEWING, item 4, line 7: Attach care label 12 cm above hem.
+
+      MOVES
+      [move 1] Attach care label 12 cm above hem.
+           Moved and edited. From SEWING, item 1, old line 3. To SEWING, item 4, line 7.
+
+      Old: old.txt
+      New: new.txt
+      Paragraphs: 1 edited, 0 added, 0 deleted, 1 moved.
+      Renumbered: 4.
+      Key: [del: deleted] [ins: inserted] [!1] is listed above, [was 3.] is only renumbered
+
+      ======== MARKED INSTRUCTIONS ========
+
+      SEWING
+
+      [move 1 from here: Attach care label 12 cm above hem.]
+      1. [was 2.] Join the shoulders with a four-thread overlock and press the seams toward the back.
+      2. [was 3.] Close the side seams.
+      3. [was 4.] Hem the bottom.
+      [move 1 to here] 4. [was 1.] Attach care label [del: 10 cm][ins: 12 cm][!1] above hem.
+
+      """
+    expect run_command("compare old.txt new.txt") == CommandResult { stdout: marked }
+
+    write_file("marked.txt", marked)
+    expect run_command("new marked.txt").stdout == """
+      SEWING
+
+      1. Join the shoulders with a four-thread overlock and press the seams toward the back.
+      2. Close the side seams.
+      3. Hem the bottom.
+      4. Attach care label 12 cm above hem.
+
+      """
+  })
+}
+
+test "the buyer's brackets are escaped, and a document that ends in a mark is refused"
+    with scenarios {
+  with_tool(() => {
+    write_file(
+      "old.txt",
+      "Print [del: none] on the label.\n\nSee art\\front for the logo.\n\nPack 24 pcs.\n",
+    )
+    write_file(
+      "new.txt",
+      "Print [del: none] on the label.\n\nSee art\\front for the logo.\n\nPack 36 pcs.\n",
+    )
+    marked = """
+      CHANGED QUANTITIES AND COLOR CODES
+      [!1] Quantity changed: 24 pcs → 36 pcs
+           line 5: Pack 36 pcs.
+
+      Old: old.txt
+      New: new.txt
+      Paragraphs: 1 edited, 0 added, 0 deleted, 0 moved.
+      Key: [del: deleted] [ins: inserted] [!1] is listed above, [was 3.] is only renumbered
+
+      ======== MARKED INSTRUCTIONS ========
+
+      Print \\[del: none\\] on the label.
+
+      See art\\\\front for the logo.
+
+      Pack [del: 24 pcs][ins: 36 pcs][!1].
+
+      """
+    expect run_command("compare old.txt new.txt") == CommandResult { stdout: marked }
+
+    write_file("marked.txt", marked.replace("][ins: 36 pcs][!1].", ""))
+    expect run_command("old marked.txt") == CommandResult {
+      exit_code: 2,
+      stderr: "redline: \"marked.txt\": line 16 has a damaged mark\n",
+    }
+  })
+}
+
 test "neither version is overwritten" with scenarios {
   with_tool(() => {
-    for out in ["v1", "./v2"] {
+    for out in ["v1", "./v1", "./v2"] {
       expect run_command("compare v1 v2 -o {out}") == CommandResult {
         exit_code: 2,
         stderr: "redline: --out names one of the two versions, which would be lost\n",
@@ -84,9 +175,11 @@ test "a file that's missing, or isn't text, is refused" with scenarios {
     utf_16: List<u8> = ['a', 0]
     for contents in [latin_1, utf_16] {
       write_file("v3", contents)
-      expect run_command("compare v3 v1") == CommandResult {
-        exit_code: 2,
-        stderr: "redline: \"v3\" isn't UTF-8 text. Save it as plain text, with UTF-8 encoding\n",
+      for versions in ["v3 v1", "v1 v3"] {
+        expect run_command("compare {versions}") == CommandResult {
+          exit_code: 2,
+          stderr: "redline: \"v3\" isn't UTF-8 text. Save it as plain text, with UTF-8 encoding\n",
+        }
       }
     }
   })
@@ -94,7 +187,9 @@ test "a file that's missing, or isn't text, is refused" with scenarios {
 
 test "output that can't be saved is reported" with scenarios {
   with_tool(() => {
-    expect run_command("compare v1 v2 -o no/such/folder").exit_code == 3
+    failed = run_command("compare v1 v2 -o no/such/folder")
+    expect failed.exit_code == 3 and failed.stdout == ""
+    expect failed.stderr.starts_with("redline: couldn't write the output: ")
   })
 }
 

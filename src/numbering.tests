@@ -171,6 +171,41 @@ test "a number that's followed by a lower one, or comes after \"is\", is still a
     """
 }
 
+test "a number that fits is still a value if it's indented further, or beside a full stop" {
+  before = "PACKING\n\n10. Pieces per carton\n    12. Seal it\n20. Ship them\n\nSEWING\n\n10. Join shoulders\n20. Attach sleeves.\n30. Close sides\n"
+  after = "PACKING\n\n10. Pieces per carton\n    14. Seal it\n20. Ship them\n\nSEWING\n\n10. Join shoulders\n15. Bind neck\n20. Attach sleeves.\n30. Close sides\n"
+  expect document(before, after) == """
+    CHANGED QUANTITIES AND COLOR CODES
+    [!1] Number changed: 12 → 14
+         PACKING, item 10, line 3: Pieces per carton 14. Seal it
+    [!2] Number added: 15
+         SEWING, item 10, line 9: Join shoulders 15. Bind neck
+
+    Old: old.txt
+    New: new.txt
+    Paragraphs: 2 edited, 0 added, 0 deleted, 0 moved.
+    Key: [del: deleted] [ins: inserted] [!1] is listed above, [was 3.] is only renumbered
+
+    ======== MARKED INSTRUCTIONS ========
+
+    PACKING
+
+    10. Pieces per carton [del: 12][ins: 14][!1]. Seal it
+    20. Ship them
+
+    SEWING
+
+    10. Join shoulders [ins: 15. Bind neck][!2]
+    20. Attach sleeves.
+    30. Close sides
+
+    """
+}
+
+test "a full stop only counts in the line's own item and its two neighbors" {
+  expect listed("10. Cut\n20. Sew\n30. Hem.", "10. Cut\n15. Pin\n20. Sew\n30. Hem.") == []
+}
+
 table Style | form: Str {
   dotted    | "@. "
   closed    | "@) "
