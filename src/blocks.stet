@@ -4,6 +4,7 @@ import ./atoms
 import ./cells
 import ./color_lists { ColorList }
 import ./colors
+import ./endings
 import ./grid { GridRow }
 import ./labels { Counter }
 import ./layout { Word }
@@ -169,7 +170,7 @@ fn is_title(body: [Str], is_numbered: Bool, color_field: Str) -> Bool {
   if body.size > max_heading_words { return false }
   words = body.flat_map(word => labels.spaced([word]))
   last = words[words.size - 1]
-  if words.size > max_heading_words or layout.ends_sentence(last.trim_suffix(":")) { return false }
+  if words.size > max_heading_words or endings.ends_sentence(last.trim_suffix(":")) { return false }
   if words[..words.size - 1].any(word => word.ends_with(":")) { return false }
 
   text = words.join(" ")

@@ -2,6 +2,7 @@
 import unicode
 import ./atoms
 import ./colors
+import ./endings { Ending }
 import ./footers
 import ./labels
 import ./measurements
@@ -39,6 +40,7 @@ data Line {
   parts: List<Str>,
   indent: Size,
   width: Int,
+  ending: Ending,
   is_table_row: Bool,
   has_columns: Bool,
 }
@@ -52,23 +54,7 @@ const narrowest_wrap = 40
 // How many words on each side of a line's end are looked at for a token that it interrupts.
 const token_words = 4
 
-const sentence_ends = ascii_set(".!?:;")
-const closers = ascii_set(")\"'*")
 const rule_signs = ascii_set("-=_*~")
-
-// These come before a number, so their full stop needn't end a sentence.
-const abbreviations = atoms.word_set("no. nos. nr. approx. ca. max. min. qty. col. ref. fig. art.")
-
-// An item doesn't end with one of these, so what's on the next line belongs to it.
-const open_endings = atoms.word_set("""
-  is are be of to at by with than and or per number code color colour colorway colourway shade
-  """)
-
-pub fn is_abbreviation(word: Str) -> Bool { abbreviations.has(word.lower_ascii()) }
-
-pub fn ends_sentence(word: Str) -> Bool {
-  word.trim_end_chars(closers).bytes.last() is some(b) and sentence_ends.has(b)
-}
 
 // Whether the words are a line of dashes or the like, which underlines a heading.
 pub fn is_rule(words: [Str]) -> Bool {
@@ -80,7 +66,7 @@ fn columns_of(text: Str) -> List<Text> {
   text.replace("\t", "  ")
     .split_text("  ")
     .map(cell => "{cell.trim()}")
-    .filter(cell => { not cell.is_empty() and not ends_sentence(cell) })
+    .filter(cell => { not cell.is_empty() and not endings.ends_sentence(cell) })
 }
 
 // A label or a dash isn't a cell. A decimal is one, unless it may number the line, as it does
@@ -142,6 +128,7 @@ fn read_line(number: Int, text: Str, above: read Line?) -> Line {
     parts,
     indent: margin.size,
     width: text.trim_end().char_count(),
+    ending: endings.of(parts),
     is_table_row: is_row,
     has_columns: is_row or columns.size >= 3,
   }
@@ -150,8 +137,6 @@ fn read_line(number: Int, text: Str, above: read Line?) -> Line {
 fn Line.first_word(self) -> Str { @parts[0] }
 
 fn Line.last_word(self) -> Str { @parts[@parts.size - 1] }
-
-fn Line.ends_sentence(self) -> Bool { ends_sentence(@last_word()) }
 
 fn Line.is_alone(self) -> Bool { @is_table_row or is_rule(@words) }
 
@@ -186,20 +171,6 @@ fn Line.divider_count(self, is_table_framed: Bool) -> Int {
 // As in "Order quantity: 500".
 fn Line.starts_field(self) -> Bool { @parts.first_items(3).any(word => word.ends_with(":")) }
 
-// As in "Use needle No.", and not "Press for 2 min." or "Hem 2 cm max."
-fn Line.awaits_number(self) -> Bool {
-  is_abbreviation(@last_word().trim_prefix("("))
-    and not @parts.last_items(3).any(word => atoms.has_numeral(word))
-}
-
-fn Line.is_unfinished(self) -> Bool {
-  last = @last_word()
-  last.ends_with(":")
-    or last.ends_with(",")
-    or open_endings.has(last.lower_ascii())
-    or @awaits_number()
-}
-
 // Whether the words after its label are like "DKNVY for the trim", and not like "SEAL THE BAG".
 fn Line.has_code_after_label(self) -> Bool {
   body = @parts[labels.size(@parts, @has_columns)..]
@@ -208,6 +179,8 @@ fn Line.has_code_after_label(self) -> Bool {
 
 // The end of a line, with the lines of its block so far, and those that follow it.
 data LineBreak { above: [Line], below: [Line] }
+
+fn LineBreak.previous(self) -> read Line { @above[@above.size - 1] }
 
 // The first words after the break. In a narrow column they can take several lines.
 fn LineBreak.head(self) -> List<Str> {
@@ -235,16 +208,27 @@ fn LineBreak.is_in_token(self) -> Bool {
   tokens.across(tail.last_items(token_words).join(" "), @head().join(" ")) is not none
 }
 
-fn LineBreak.is_after_full_stop(self) -> Bool {
-  @above[@above.size - 1].last_word().trim_end_chars(closers).ends_with(".")
-}
-
-// Whether the words above call for the number below, as "is", "color no" and "Pantone" do.
-fn LineBreak.is_before_value(self) -> Bool {
-  if @above[@above.size - 1].is_unfinished() or @is_in_token() { return true }
+// Whether the line starts with a code that words such as "color no" call for.
+fn LineBreak.is_before_color(self) -> Bool {
   tail = @above.last_items(token_words).flat_map(line => line.words).last_items(token_words)
   text = "{tail.join(" ")} {@below[0].first_word()}".replace("*", "")
   tokens.tokenize(text).last_where(token => token.kind is not :punctuation)?.kind == :color
+}
+
+// The signs that the words above a break call for a value below it, with the surest first.
+type Hint =
+  | announced   // "Quantity:" or "Use needle No."
+  | unfinished  // "The count is", or a value that runs on, as in "Pantone / 186."
+  | color_word  // "Use color no"
+
+// Whether there's a hint that's at least as sure as the `weakest`.
+fn LineBreak.calls_for_value(self, weakest: Hint) -> Bool {
+  ending = @previous().ending
+  match weakest {
+    :announced => ending is :colon | :abbreviation
+    :unfinished => @calls_for_value(:announced) or ending is :open or @is_in_token()
+    :color_word => @calls_for_value(:unfinished) or @is_before_color()
+  }
 }
 
 // Whether the line starts with a code that the "Color:" above it calls for. A line such as
@@ -285,17 +269,17 @@ fn continues_list(lists: Lists, indent: Size, counter: labels.Counter) -> Bool {
 // "The stitch count is / 12. Use a new needle."
 fn LineBreak.starts_item(self, wrapping: Wrapping, lists: Lists) -> Bool {
   opener = @above[0]
-  previous = @above[@above.size - 1]
+  previous = @previous()
   line = @below[0]
-  follows_colon = previous.last_word().ends_with(":")
-  expects_value = follows_colon or previous.awaits_number()
-  if previous.ends_sentence() and not expects_value { return true }
+  follows_colon = previous.ending is :colon
+  expects_value = @calls_for_value(:announced)
+  if previous.ending.may_end_sentence and not expects_value { return true }
   if labels.is_bullet(line.first_word()) {
     return follows_colon or labels.is_bullet(opener.first_word()) or not @is_in_token()
   }
 
   is_named = labels.is_counter_name(line.first_word())
-  if is_named and (previous.ends_sentence() or @starts_paragraph(wrapping)) { return true }
+  if is_named and (previous.ending.may_end_sentence or @starts_paragraph(wrapping)) { return true }
 
   counter = labels.leading_counter(line.parts) else return true
 
@@ -316,7 +300,7 @@ fn LineBreak.skipping_counter(self, lists: Lists) -> labels.Counter? {
   (opener, line) = (@above[0], @below[0])
   counter = try labels.leading_counter(line.parts)
   if not line.has_label() or not opener.has_label() or opener.indent != line.indent { return none }
-  if @above[@above.size - 1].is_unfinished() or @is_in_token() { return none }
+  if @calls_for_value(:unfinished) { return none }
 
   end = 1 + (@below[1..].find_where(each => each.has_label()) else @below.size - 1)
   if @below.get(end) is some(item) and labels.leading_counter(item.parts) is some(next) {
@@ -327,7 +311,7 @@ fn LineBreak.skipping_counter(self, lists: Lists) -> labels.Counter? {
     if continues_list(lists, item.indent, next) and next.style == counter.style { return none }
   }
 
-  is_sentence = @below[..end].any(each => each.last_word().ends_with("."))
+  is_sentence = @below[..end].any(each => each.ending is :full_stop | :abbreviation)
   is_like_opener = labels.leading_counter(opener.parts)?.style == counter.style
   if is_like_opener and (not is_sentence or line.has_code_after_label()) { counter } else { none }
 }
@@ -357,21 +341,21 @@ fn wrapping_of(run: [Line], usual_width: Int?) -> Wrapping {
   longest = run.filter_map(line => if line.is_alone() { none } else { line.width }).max() else 0
   continued = if run.is_empty() { run } else { run[..run.size - 1] }
   cuts_sentences =
-    continued.any(line => not is_short(line.width, longest) and not line.ends_sentence())
+    continued.any(line => not is_short(line.width, longest) and not line.ending.may_end_sentence)
   fills_lines = usual_width is some(width) and longest <= width and not is_short(longest, width)
   Wrapping { longest, is_wrapped: longest <= widest_wrap and (cuts_sentences or fills_lines) }
 }
 
 // Whether the writer ended the previous line on purpose, and not because it was full.
 fn LineBreak.starts_paragraph(self, wrapping: Wrapping) -> Bool {
-  previous = @above[@above.size - 1]
+  previous = @previous()
   line = @below[0]
   if not atoms.starts_with_capital(line.first_word()) or @is_in_token() { return false }
   if @is_in_color_list() { return false }
 
   had_room = is_short(previous.width + 1 + line.first_word().char_count(), wrapping.longest)
   had_room
-    or (previous.ends_sentence() and not wrapping.is_wrapped)
+    or (previous.ending.may_end_sentence and not wrapping.is_wrapped)
     or (line.starts_field() and (previous.starts_field() or previous.width < narrowest_wrap))
 }
 
@@ -389,7 +373,7 @@ fn wraps_before_unit(previous: Line, line: Line) -> Bool {
 }
 
 fn LineBreak.starts_block(self, wrapping: Wrapping, lists: Lists) -> Bool {
-  previous = @above[@above.size - 1]
+  previous = @previous()
   line = @below[0]
   if labels.is_heading_sign(previous.first_word()) { return true }
   if previous.is_alone() or line.is_alone() { return not wraps_before_unit(previous, line) }
@@ -402,7 +386,11 @@ fn LineBreak.find_item_above(self, style: Str) -> Size? {
   if @above[0].counter()?.style == style { return 0 }
   at = try @above.find_last_where(line => line.counter() is not none)
   if @above[at].counter()?.style != style { return none }
-  if LineBreak { above: @above[..at], below: @above[at..] }.is_before_value() { none } else { at }
+  if LineBreak { above: @above[..at], below: @above[at..] }.calls_for_value(:color_word) {
+    none
+  } else {
+    at
+  }
 }
 
 // Given lines that start with an item that has this counter, returns the break at the item's end.
@@ -412,7 +400,9 @@ fn item_end(lines: [Line], counter: labels.Counter, wrapping: Wrapping, lists: L
     if end.starts_block(wrapping, lists) { return end }
     next = lines[size].counter() else continue
     if lines[size].is_under(lines[0]) or end.find_item_above(next.style) is none { continue }
-    if comes_after(next.position, counter.position) or not end.is_before_value() { return end }
+    if comes_after(next.position, counter.position) or not end.calls_for_value(:color_word) {
+      return end
+    }
   }
 
   LineBreak { above: lines, below: [] }
@@ -432,7 +422,7 @@ fn LineBreak.role_between_items(self, wrapping: Wrapping, lists: Lists) -> Role?
   line = @below[0]
   counter = try line.counter()
   upper = @above[try @find_item_above(counter.style)]
-  if not (try upper.counter()).can_precede(counter) or @is_before_value() { return none }
+  if not (try upper.counter()).can_precede(counter) or @calls_for_value(:color_word) { return none }
 
   end = item_end(@below, counter, wrapping, lists)
   lower = try end.below.first()
@@ -441,9 +431,8 @@ fn LineBreak.role_between_items(self, wrapping: Wrapping, lists: Lists) -> Role?
     return none
   }
 
-  if end.is_after_full_stop() or item_end(end.below, next, wrapping, lists).is_after_full_stop() {
-    return none
-  }
+  if end.previous().ending.has_full_stop { return none }
+  if item_end(end.below, next, wrapping, lists).previous().ending.has_full_stop { return none }
 
   if continues_list(lists, lower.indent, next) { :is_slipped_in } else { :fits_between }
 }

@@ -1,6 +1,6 @@
 // Finds a block's values, and the words around them that say what they're for.
 import unicode
-import ./layout
+import ./endings
 import ./likeness { Vocabulary }
 import ./tokens { Token }
 
@@ -42,7 +42,7 @@ fn part_at(edit vocabulary: Vocabulary, block: [Token], at: Size, is_value: Bool
   if token.kind is :space | :incidental { return :nothing }
   if token.kind is :punctuation {
     return match token.text {
-      "." if at > 0 and layout.is_abbreviation("{block[at - 1].text}.") => :nothing
+      "." if at > 0 and endings.is_abbreviation("{block[at - 1].text}.") => :nothing
       "." | ";" | "!" | "?" => :sentence_end
       "," => :clause_end
       else => :nothing
