@@ -6,8 +6,9 @@ import ./color_lists { ColorList }
 import ./colors
 import ./endings
 import ./grid { GridRow }
-import ./labels { Counter }
-import ./layout { Word }
+import ./label_checks
+import ./labels
+import ./layout { Role, Word }
 import ./slots { Slot }
 import ./tokens { ColorCell, Token, spelled }
 import ./wording
@@ -22,7 +23,7 @@ data Setting {
   is_in_table: Bool,
   is_underlined: Bool,
   is_footer: Bool,
-  has_doubtful_label: Bool,
+  line_role: Role,
   line: Text?,
   starts_plain_cell: List<Bool>,
   is_read_as_footer: Bool = false,
@@ -129,6 +130,9 @@ pub fn Block.may_be_numbered(self) -> Bool {
   @starts_with_decimal_value() and labels.size(@opening().words().list()) > 0
 }
 
+// The role of the line that it starts in.
+pub fn Block.line_role(self) -> Role { @setting.line_role }
+
 pub fn Block.is_footer(self) -> Bool { @setting.is_footer }
 
 pub fn Block.is_in_color_list(self) -> Bool { not @setting.color_field.is_empty() }
@@ -198,26 +202,6 @@ fn kind_of(label: Str, body: [Str], setting: Setting) -> Kind {
   if label.is_empty() { :paragraph } else { :item }
 }
 
-// "2.5 Cotton tape" is numbered only if another block starts with 2.1, 2.4 or 2.6. `counters` has
-// those that the document's blocks start with.
-fn is_out_of_sequence(word: Str, counters: Set<Counter>) -> Bool {
-  counter = labels.counter(word) else return false
-  (labels.is_ambiguous(word) or labels.is_like_date(word))
-    and [1, counter.position - 1, counter.position + 1].all(position => not counters.has(Counter {
-      ..counter,
-      position,
-    }))
-}
-
-// In the row "Step ⇥ 2 ⇥ 2", the first 2 is a value like the second, and doesn't number the row.
-fn is_named_row(words: [Word]) -> Bool {
-  [name, _, third, ..] = words else return false
-  name.is_in_table
-    and labels.is_counter_name(name.text)
-    and name.line.trim_start().cut('\t').0.trim() == name.text
-    and atoms.has_numeral(third.text)
-}
-
 fn split_at_starts(words: [Word]) -> List<[Word]> {
   claim result.flat_map(group => layout.wording_of(group)) == layout.wording_of(words)
   claim if layout.are_bare(words) {
@@ -271,7 +255,7 @@ fn Setting.new(words: [Word], is_underlined: Bool) -> Setting {
     is_in_table: first.is_in_table,
     is_underlined,
     is_footer: words.all(word => word.is_in_footer),
-    has_doubtful_label: first.has_doubtful_label,
+    line_role: first.line_role,
     line: if is_divided { first.line } else { none },
     starts_plain_cell: words.map(word => word.starts_plain_cell),
   }
@@ -354,48 +338,6 @@ pub fn Block.read_as_footer(edit self) {
   })
 }
 
-// Whether this is a row like "⇥ 2.Sew", whose partner fills the blank cell. A label comes before
-// all of the cells, so that one would split the word.
-fn Block.has_cell_before_number(self, partner: Block) -> Bool {
-  if @kind is not :row and partner.kind is not :row { return false }
-  if wording.add_up(@label(), " ") { return false }
-  @divided_line is some(line)
-    and partner.divided_line is some(other)
-    and cells.line_up(line, other) is some(columns)
-    and cells.old_cells(columns).join("").starts_with(" ")
-}
-
-// Whether its number may be a value that wrapped from the item above. A color's code settles that.
-fn Block.has_doubtful_label(self) -> Bool {
-  @setting.has_doubtful_label
-    and not (@is_in_color_list() and @body().any(token => token.kind is :color))
-}
-
-// A decimal that starts both versions of a block is a label in both, or in neither. A doubtful
-// label is only one if it hasn't changed.
-fn Block.loses_label(self, partner: Block) -> Bool {
-  is_doubtful = @has_doubtful_label() or partner.has_doubtful_label()
-  (@has_decimal_label() and partner.starts_with_decimal_value())
-    or @has_cell_before_number(partner)
-    or (is_doubtful and @label().trim() != partner.label().trim())
-}
-
-// For a block that was added or deleted.
-pub fn Block.read_alone(edit self) {
-  claim tokens.wording_of(@tokens) == tokens.wording_of(old @tokens)
-
-  if @has_doubtful_label() { self = @unlabeled() }
-  @read_own_cells()
-}
-
-pub fn agree_on_labels(edit before: Block, edit after: Block) {
-  claim tokens.wording_of(before.tokens) == tokens.wording_of(old before.tokens)
-  claim tokens.wording_of(after.tokens) == tokens.wording_of(old after.tokens)
-
-  if before.loses_label(after) { before = before.unlabeled() }
-  if after.loses_label(before) { after = after.unlabeled() }
-}
-
 proof fn label_then_body(label: [Token], body: [Token]) {
   require label == label_of(label), tokens.hides_no_digit(body)
   claim label_of(label + body) == label and body_of(label + body) == body
@@ -414,11 +356,13 @@ pub fn group(words: [Word]) -> List<Block> {
     invariant wording_of(blocks) == groups[..at].flat_map(each => layout.wording_of(each))
 
     first = members[0]
-    is_in_list = first.is_between_items and blocks.last() is some(item) and item.has_decimal_label()
-    is_unlabeled =
-      (is_out_of_sequence(first.text, counters) and not is_in_list) or is_named_row(members)
     parts = texts(members)
-    (label, body) = if is_unlabeled { ("", parts) } else { split_label(parts, first.is_in_columns) }
+    (label, body) = if label_checks.allows_label(members, blocks.last(), counters) {
+      split_label(parts, first.is_in_columns)
+    } else {
+      ("", parts)
+    }
+
     is_underlined = groups.get(at + 1) is some(next)
       and next[0].line_number == first.line_number + 1
       and layout.is_rule(texts(next))
@@ -495,7 +439,7 @@ proof fn cells_spell_row(found: [[Token]], row: [[u8]]) {
 
 // For a row that has no partner with as many cells. It's compared word by word, but its values
 // still end where its cells do.
-fn Block.read_own_cells(edit self) {
+pub fn Block.read_own_cells(edit self) {
   claim tokens.wording_of(@tokens) == tokens.wording_of(old @tokens)
 
   if @kind is not :row { return }

@@ -4,6 +4,7 @@ import ./cells
 import ./charts { Chart, Row }
 import ./columns { Alignment }
 import ./headings { Heading }
+import ./label_checks
 import ./pairing { Pairing }
 import ./slots { Slot }
 
@@ -22,27 +23,6 @@ fn spread(block: Block, row: Row, places: [Size], width: Size) -> List<Text> {
   cells.spread(line, slots_of(row, places, width), slots.of_place(width) + 1)
 }
 
-// The columns that the row's label is written in, starting with the first that has any text.
-fn label_columns(block: Block, row: Row) -> List<Size> {
-  size = cells.printed_size(block.label())
-  first = row.line.ends.partition_point(end => end == 0)
-  List.filled_by(
-    row.line.ends.partition_point(end => end < size) + 1 - first,
-    at => Size(first + at),
-  )
-}
-
-// A label is compared apart from the cells, and before them. So it's only one in a column that
-// names the row and stays in its place, with none of the other version's text before it.
-fn settle_label(edit block: Block, row: Row, titles: [Heading], is_steady: fn(Size) -> Bool) {
-  claim blocks.has_words_of(block, old block)
-
-  if block.label_tokens().is_empty() { return }
-  if not label_columns(block, row).all(at => titles[at].kind is :name and is_steady(at)) {
-    block = block.unlabeled()
-  }
-}
-
 // One version of a row.
 data Side { row: read Row, headings: [Heading], places: [Size] }
 
@@ -57,9 +37,19 @@ fn Side.is_steady(self, column: Size, other: Side) -> Bool {
 fn read_pair(edit before: Block, edit after: Block, was: Side, now: Side, plan: [Slot]) {
   claim blocks.has_words_of(before, old before) and blocks.has_words_of(after, old after)
 
-  blocks.agree_on_labels(edit before, edit after)
-  settle_label(edit before, was.row, was.headings, column => was.is_steady(column, now))
-  settle_label(edit after, now.row, now.headings, column => now.is_steady(column, was))
+  label_checks.check_pair(edit before, edit after)
+  label_checks.check_in_chart(
+    edit before,
+    was.row,
+    was.headings,
+    column => was.is_steady(column, now),
+  )
+  label_checks.check_in_chart(
+    edit after,
+    now.row,
+    now.headings,
+    column => now.is_steady(column, was),
+  )
 
   width = Size(plan.size - 2)
   var olds = spread(before, was.row, was.places, width)
@@ -73,7 +63,7 @@ fn read_pair(edit before: Block, edit after: Block, was: Side, now: Side, plan: 
 fn read_alone(edit block: Block, row: Row, titles: [Heading]) {
   claim blocks.has_words_of(block, old block)
 
-  settle_label(edit block, row, titles, _ => true)
+  label_checks.check_in_chart(edit block, row, titles, _ => true)
   places = List.filled_by(titles.size, at => Size(at))
   block.cut_by_headings(spread(block, row, places, Size(titles.size)), row.name, [])
 }

@@ -1,5 +1,20 @@
 // Recognizes the label that starts a heading or a list item, such as "3.", "(b)", "•" or "## 2.1".
 // A change of label is only renumbering, so a quantity or a size must not be taken for one.
+//
+// Whether a number is a label is decided in these steps. Each needs more of the two documents to
+// have been read than the one before, which is why they come in this order.
+//
+// 1. Its spelling and the words after it (this file). "2 cm" is never a label, and "2." may be.
+// 2. The lines around it (layout.stet). A label has to start a block, but wrapping can put a value
+//    at a line's start too. The answer is the line's Role, which its words and its block keep.
+// 3. The other version's words (run_ins.stet, and then rewrapping.stet). They may show that a line
+//    which ran on is an item after all, or that the same words were only broken differently.
+// 4. The rest of its document (label_checks.stet). A decimal needs others like it.
+// 5. Its block's partner (label_checks.stet). A doubtful number that changed is a value.
+// 6. Its column, in a chart's row (label_checks.stet).
+//
+// Steps 4 to 6 can only take a label away. That's the safe way to be wrong, since a number that's
+// not a label is listed when it changes.
 import unicode
 import ./atoms { word_set }
 import ./cuts

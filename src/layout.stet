@@ -20,9 +20,8 @@ pub data Word {
   is_in_columns: Bool,  // like `is_in_table`, but counting a label as a cell
   divider_count: Int,   // its line's bars or tabs, or 0 if the line may be wrapped text
   starts_plain_cell: Bool,
-  starts_block: Bool,
-  has_doubtful_label: Bool,  // whether its line starts an item with a number that may be a value
-  is_between_items: Bool,    // whether it starts one because its number fits between its neighbors'
+  line_role: Role,     // what its line was found to be, which later steps don't change
+  starts_block: Bool,  // at first as `line_role` says, but the other version may move a start
   is_in_footer: Bool,
   is_under_headings: Bool = false,  // whether its line has a cell for each of a chart's headings
 }
@@ -409,12 +408,13 @@ fn item_end(lines: [Line], counter: labels.Counter, wrapping: Wrapping, lists: L
 }
 
 // What a line does, by the lines around it.
-type Role =
-  | runs_on
-  | starts_block
-  | may_start_item  // its number may be a value
-  | fits_between    // it's an item because of its neighbors' numbers
-  | is_slipped_in   // the same, but the item below continues the list as if it weren't there
+pub table Role   | is_between_items: Bool {
+  runs_on        | false
+  starts_block   | false
+  fits_between   | true   // it's an item because of its neighbors' numbers
+  is_slipped_in  | true   // the same, but the item below continues the list as if it weren't there
+  may_start_item | false  // it's shown as an item, but its number may be a value
+}
 
 // In a list with no full stops, a line is an item if its number fits between those of the items
 // straight above and below it, as in "10. Cut / 15. Sew / 20. Hem".
@@ -550,9 +550,8 @@ pub fn read_words(text: Str, empty_rows: EmptyRows = EmptyRows {}) -> List<Word>
           is_in_columns: line.has_columns,
           divider_count,
           starts_plain_cell: plain_starts.has(index),
+          line_role: role,
           starts_block: is_start and index == 0,
-          has_doubtful_label: role is :may_start_item,
-          is_between_items: role is :fits_between | :is_slipped_in,
           is_in_footer: is_footer,
         })
       }

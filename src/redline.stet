@@ -4,6 +4,7 @@ import ./blocks { Block, have_same_words }
 import ./chart_rows
 import ./charts
 import ./grid { GridRow }
+import ./label_checks
 import ./layout
 import ./pairing
 import ./pairs { Pairs }
@@ -264,6 +265,14 @@ fn read_footers(edit version: List<Block>, other: [Block], partners: [Size?]) {
   }
 }
 
+// For a block that was added or deleted.
+fn read_alone(edit block: Block) {
+  claim blocks.has_words_of(block, old block)
+
+  label_checks.check_unpaired(edit block)
+  block.read_own_cells()
+}
+
 // Settles the labels and the cells, which depend on a block's partner. A chart's are settled
 // already.
 fn read_as_pairs(edit before: List<Block>, edit after: List<Block>, pairs: Pairs) {
@@ -272,15 +281,15 @@ fn read_as_pairs(edit before: List<Block>, edit after: List<Block>, pairs: Pairs
   for i, partner in pairs.of_old {
     if before[i].row_name is not none { continue }
     if partner is some(j) {
-      blocks.agree_on_labels(edit before[i], edit after[j])
+      label_checks.check_pair(edit before[i], edit after[j])
       blocks.line_up_cells(edit before[i], edit after[j])
     } else {
-      before[i].read_alone()
+      read_alone(edit before[i])
     }
   }
 
   for j, partner in pairs.of_new {
-    if partner is none and after[j].row_name is none { after[j].read_alone() }
+    if partner is none and after[j].row_name is none { read_alone(edit after[j]) }
   }
 }
 

@@ -1,5 +1,6 @@
 // A numbered line that doesn't continue its list may be wrapped text, so the layout runs it into
 // the line above. This sets it apart again if the other version shows that it's an item.
+// It's step 3 of those that labels.stet lists.
 import ./labels
 import ./layout { Word }
 
