@@ -9,6 +9,7 @@ import ./grid { GridRow }
 import ./label_checks
 import ./labels
 import ./layout { Role, Word }
+import ./lines
 import ./slots { Slot }
 import ./tokens { ColorCell, Token, spelled }
 import ./wording
@@ -365,7 +366,7 @@ pub fn group(words: [Word]) -> List<Block> {
 
     is_underlined = groups.get(at + 1) is some(next)
       and next[0].line_number == first.line_number + 1
-      and layout.is_rule(texts(next))
+      and lines.is_rule(texts(next))
 
     var block = Block(label, body, first.line_number, first.indent, Setting(members, is_underlined))
     if blocks.last() is some(above) { color_list = color_lists.list_of(block, above, color_list) }

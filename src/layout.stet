@@ -5,8 +5,10 @@ import ./colors
 import ./endings { Ending }
 import ./footers
 import ./labels
+import ./lines { EmptyRows, Line }
 import ./measurements
 import ./plain_cells
+import ./row_spotting
 import ./tokens
 import ./wording
 
@@ -26,24 +28,6 @@ pub data Word {
   is_under_headings: Bool = false,  // whether its line has a cell for each of a chart's headings
 }
 
-// Lines of just tabs, by their numbers. The `ends` count as empty lines. The `spacers` are those in
-// a chart or a table with a column of colors, whose rows go on as if they weren't there.
-pub data EmptyRows { ends: Set<Int> = Set(), spacers: Set<Int> = Set() }
-
-// `width` counts characters, including the indent. `parts` is like `words`, but has a leading
-// "2.Sew" as two.
-data Line {
-  text: Str,
-  number: Int,
-  words: List<Str>,
-  parts: List<Str>,
-  indent: Size,
-  width: Int,
-  ending: Ending,
-  is_table_row: Bool,
-  has_columns: Bool,
-}
-
 // Nobody wraps text wider than this, so a longer line is a whole paragraph.
 const widest_wrap = 120
 
@@ -52,129 +36,6 @@ const narrowest_wrap = 40
 
 // How many words on each side of a line's end are looked at for a token that it interrupts.
 const token_words = 4
-
-const rule_signs = ascii_set("-=_*~")
-
-// Whether the words are a line of dashes or the like, which underlines a heading.
-pub fn is_rule(words: [Str]) -> Bool {
-  words is [only] and only.size >= 3 and only.trim_chars(rule_signs).is_empty()
-}
-
-// What stands between a line's tabs or wide gaps, apart from sentences.
-fn columns_of(text: Str) -> List<Text> {
-  text.replace("\t", "  ")
-    .split_text("  ")
-    .map(cell => "{cell.trim()}")
-    .filter(cell => { not cell.is_empty() and not endings.ends_sentence(cell) })
-}
-
-// A label or a dash isn't a cell. A decimal is one, unless it may number the line, as it does
-// before the text in "2.1  Hem" and "Section  2.1  Hems".
-fn is_cell(columns: [Text], at: Int, words: [Str]) -> Bool {
-  column = columns[at]
-  if labels.size([column[..], "Text"]) == 0 { return true }
-  if not labels.is_ambiguous(column) and not labels.is_like_date(column) { return false }
-
-  opening = words.first_items(max(1, labels.size(words)))
-  if at >= opening.size or not opening.has(column) { return true }
-  next = columns.get(at + 1) else return false
-  not atoms.has_letter(next) or (labels.starts_with_decimal(next) and is_one_value(next))
-}
-
-// A row has cells that are set apart by bars, tabs or wide gaps.
-fn is_table_row(text: Str, columns: [Text], words: [Str]) -> Bool {
-  var cell_count = 0
-  for at in 0..columns.size {
-    if is_cell(columns, at, words) { cell_count += 1 }
-  }
-
-  text.has('|') or cell_count >= 3 or (cell_count == 2 and text.has('\t'))
-}
-
-fn is_one_value(cell: Str) -> Bool {
-  tokens.tokenize(unicode.words(cell).join(" ")) is [only] and only.kind.is_value
-}
-
-// Blank cells can leave too little for `is_table_row` to go by. Such a row has as many tabs as the
-// row above it, or has a value in a cell of its own, and more tabs than a field or an item needs.
-fn is_sparse_row(text: Str, words: [Str], above: read Line?) -> Bool {
-  if not text.has('\t') { return false }
-  has_label = labels.size(words) > 0
-  cells = text.trim_start().split('\t').list()
-  is_item = labels.size(words, is_in_table: true) > 0 and cells.size <= 2
-  is_indented_prose = cells is [only] and words.size > 1 and not is_one_value(only)
-  continues_table =
-    above is some(row) and row.is_table_row and row.text.count("\t") == text.count("\t")
-  if continues_table and not is_item and not is_indented_prose { return true }
-
-  unlabeled = if has_label { cells[1..] } else { cells[..] }
-  (cells.size > 2 or text.ends_with("\t")) and unlabeled.any(cell => is_one_value(cell))
-}
-
-fn read_line(number: Int, text: Str, above: read Line?) -> Line {
-  claim wording.of_all(result.words) == wording.of(text)
-  claim has_bare_words(result)
-
-  (margin, content) = unicode.split_prefix_where(text, c => c.is_space())
-  words = wording.split(text)
-  parts = labels.spaced(words)
-  columns = columns_of(content)
-  is_row = is_table_row(content, columns, parts) or is_sparse_row(text, parts, above)
-  Line {
-    text,
-    number,
-    words,
-    parts,
-    indent: margin.size,
-    width: text.trim_end().char_count(),
-    ending: endings.of(parts),
-    is_table_row: is_row,
-    has_columns: is_row or columns.size >= 3,
-  }
-}
-
-fn Line.first_word(self) -> Str { @parts[0] }
-
-fn Line.last_word(self) -> Str { @parts[@parts.size - 1] }
-
-fn Line.is_alone(self) -> Bool { @is_table_row or is_rule(@words) }
-
-fn Line.has_label(self) -> Bool { labels.size(@parts, @has_columns) > 0 }
-
-fn Line.counter(self) -> labels.Counter? {
-  if @has_label() { labels.leading_counter(@parts) } else { none }
-}
-
-fn Line.label_end(self) -> Int {
-  @indent + @parts[..labels.size(@parts, @has_columns)].sum(word => word.size)
-}
-
-// Whether it's indented further than an item, and not just to line up their numbers on the right.
-fn Line.is_under(self, item: Line) -> Bool {
-  @indent > item.indent and @label_end() > item.label_end()
-}
-
-// Whether the line has a bar at each end, and at least one between cells.
-fn Line.is_framed(self) -> Bool {
-  @first_word().starts_with("|") and @last_word().ends_with("|") and @text.count("|") > 2
-}
-
-// Wrapped text can have bars and tabs too. So bars only count in a table whose rows are all framed,
-// and tabs only in a line where a value fills a cell.
-fn Line.divider_count(self, is_table_framed: Bool) -> Int {
-  if is_table_framed and @text.has('|') { return @text.count("|") }
-  tab_count = @text.count("\t")
-  if tab_count > 0 and @text.split('\t').any(cell => is_one_value(cell)) { tab_count } else { 0 }
-}
-
-// As in "Order quantity: 500".
-fn Line.starts_field(self) -> Bool { @parts.first_items(3).any(word => word.ends_with(":")) }
-
-// Whether the words after its label are like "DKNVY for the trim", and not like "SEAL THE BAG".
-fn Line.has_code_after_label(self) -> Bool {
-  body = @parts[labels.size(@parts, @has_columns)..]
-  colors.is_in_capitals(body[0]) and not (body.get(1) is some(next) and colors.is_in_capitals(next))
-}
 
 // The end of a line, with the lines of its block so far, and those that follow it.
 data LineBreak { above: [Line], below: [Line] }
@@ -446,60 +307,19 @@ fn LineBreak.role(self, wrapping: Wrapping, lists: Lists) -> Role {
 
 pub spec fn wording_of(words: [Word]) -> [Int] { words.flat_map(word => wording.of(word.text)) }
 
-spec fn wording_of_lines(lines: [Line]) -> [Int] {
-  lines.flat_map(line => wording.of_all(line.words))
-}
-
 // Whether no word holds any of the white space that it was laid out with.
 pub spec fn are_bare(words: [Word]) -> Bool {
   every word in words { wording.is_single_spaced(word.text) }
 }
 
-spec fn has_bare_words(line: Line) -> Bool {
-  every word in line.words { wording.is_single_spaced(word) }
-}
+proof fn blank_lines_have_no_words(all: [Line]) {
+  claim all.split_where(line => line.words.is_empty()).flat_map(run => lines.wording_of(run))
+    == lines.wording_of(all)
+  decreases all.size
 
-// A line ends with LF, CR LF or CR.
-fn read_lines(text: Str, empty_rows: EmptyRows) -> List<Line> {
-  claim wording_of_lines(result) == wording.of(text)
-  claim every line in result { has_bare_words(line) }
-
-  var lines = List<Line>(), above: Int? = none
-  proof wording.of_parts(text, '\n')  // No word runs from one line into the next.
-  all = text.split('\n').list()
-  for at, line in all {
-    invariant wording_of_lines(lines) == wording.of_all(all[..at])
-
-    content = line.trim_suffix("\r")
-    proof wording.around_gap(content, '\r', [])
-    prove wording.of(content) == wording.of(line)
-    proof wording.of_parts(content, '\r')
-    parts = content.split('\r').list()
-    for index, part in parts {
-      invariant wording_of_lines(lines)
-        == wording.of_all(all[..at]) + wording.of_all(parts[..index])
-
-      number = lines.size + 1
-      lines.push(read_line(number, part, if above is some(row) { lines[row] } else { none }))
-      if empty_rows.ends.has(number) {
-        above = none
-      } else if not empty_rows.spacers.has(number) {
-        above = number - 1
-      }
-    }
-  }
-
-  lines
-}
-
-proof fn blank_lines_have_no_words(lines: [Line]) {
-  claim lines.split_where(line => line.words.is_empty()).flat_map(run => wording_of_lines(run))
-    == wording_of_lines(lines)
-  decreases lines.size
-
-  if lines.find_where(line => line.words.is_empty()) is some(end) {
-    blank_lines_have_no_words(lines[end + 1..])
-    prove lines == lines[..end] + [lines[end]] + lines[end + 1..]
+  if all.find_where(line => line.words.is_empty()) is some(end) {
+    blank_lines_have_no_words(all[end + 1..])
+    prove all == all[..end] + [all[end]] + all[end + 1..]
   }
 }
 
@@ -508,23 +328,23 @@ pub fn read_words(text: Str, empty_rows: EmptyRows = EmptyRows {}) -> List<Word>
   claim wording_of(result) == wording.of(text.trim_prefix("\u{feff}"))
   claim are_bare(result)
 
-  lines = read_lines(text.trim_prefix("\u{feff}"), empty_rows)
-  usual_width = wrap_width(lines)
+  all = lines.read(text, empty_rows)
+  usual_width = wrap_width(all)
   var words = List<Word>(), lists = Lists()
-  runs = lines.split_where(line => line.words.is_empty())
-  proof blank_lines_have_no_words(lines)
+  runs = all.split_where(line => line.words.is_empty())
+  proof blank_lines_have_no_words(all)
   for count, run in runs {
-    invariant wording_of(words) == runs[..count].flat_map(each => wording_of_lines(each))
+    invariant wording_of(words) == runs[..count].flat_map(each => lines.wording_of(each))
 
     spec above_run = wording_of(words)
     wrapping = wrapping_of(run, usual_width)
-    is_framed = run.all(line => not line.text.has('|') or line.is_framed())
+    is_framed = run.all(line => not line.text.has('|') or row_spotting.is_framed(line))
     is_footer = run is [only] and footers.ends_with_page_count(only.words)
     var opener = 0
     for at, line in run {
-      invariant wording_of(words) == above_run + wording_of_lines(run[..at])
+      invariant wording_of(words) == above_run + lines.wording_of(run[..at])
 
-      prove has_bare_words(line)  // Without this step, the proof needs the longer search.
+      prove lines.has_bare_words(line)  // Without this step, the proof needs the longer search.
       spec above_line = wording_of(words)
       role = LineBreak { above: run[opener..at], below: run[at..] }.role(wrapping, lists)
       is_start = role is not :runs_on
@@ -535,7 +355,7 @@ pub fn read_words(text: Str, empty_rows: EmptyRows = EmptyRows {}) -> List<Word>
         }
       }
 
-      divider_count = line.divider_count(is_framed)
+      divider_count = row_spotting.divider_count(line, is_framed)
       plain_starts = plain_cells.starts(line.text)
       for index, word in line.words {
         invariant wording_of(words) == above_line + wording.of_all(line.words[..index])

@@ -4,12 +4,12 @@ import ./atoms
 import ./blocks { Block }
 import ./cells
 import ./headings { Heading }
-import ./layout { EmptyRows, Word }
+import ./layout { Word }
+import ./lines { EmptyRows, Source }
 
 // With fewer, a table is more likely a list of fields and their values.
 const min_columns_for_color = 3
 
-const line_ends = ascii_set("\r\n")
 const rule_signs = ascii_set("|-:+= \t")
 
 // `cells` has no bars or padding. A frame's bars make no cells. `ends` has the line's printed size
@@ -22,19 +22,17 @@ pub data Table { headings: List<Heading>, rows: List<Row>, last_line: Int, is_ch
 // `tables` has the charts, and the other tables that have a column of colors.
 pub data Outline { tables: List<Table>, empty_rows: EmptyRows }
 
-data Line { number: Int, text: Str }
-
 // A line with fewer is a title or a note, and says little about its table.
-fn Line.has_two_filled_cells(self) -> Bool {
-  not @is_rule() and headings.filled_cells(@text).size >= 2
+fn has_two_filled_cells(line: Source) -> Bool {
+  not is_rule(line) and headings.filled_cells(line.text).size >= 2
 }
 
-fn Line.has_sizes(self) -> Bool {
-  headings.may_have_sizes(@text) and headings.has_sizes(@cells())
+fn has_sizes(line: Source) -> Bool {
+  headings.may_have_sizes(line.text) and headings.has_sizes(cells_of(line))
 }
 
-fn Line.is_rule(self) -> Bool {
-  @text.has('|') and @text.has('-') and @text.trim_chars(rule_signs).is_empty()
+fn is_rule(line: Source) -> Bool {
+  line.text.has('|') and line.text.has('-') and line.text.trim_chars(rule_signs).is_empty()
 }
 
 // `parts` is a line as `cells.split` cuts it.
@@ -43,20 +41,20 @@ pub fn contents(parts: [Text], is_framed: Bool) -> List<Text> {
   inner.map(cell => "{cells.content(cell)}")
 }
 
-fn Line.cells(self) -> List<Text> {
-  parts = cells.split(@text)
+fn cells_of(line: Source) -> List<Text> {
+  parts = cells.split(line.text)
   contents(parts, cells.is_framed(parts))
 }
 
 // `unframed_size` is the number of headings, if they have bars only between them. Below
 // "POM | S | M", the row " | 52 | " has blank cells, and not a frame.
-fn Line.row(self, unframed_size: Int?) -> Row {
-  parts = cells.split(@text)
+fn read_row(line: Source, unframed_size: Int?) -> Row {
+  parts = cells.split(line.text)
   is_framed = cells.is_framed(parts) and unframed_size != parts.size
   var ends = List<Int>()
   for part in parts { ends.push((ends.last() else 0) + cells.printed_size(part)) }
   Row {
-    line_number: @number,
+    line_number: line.number,
     cells: contents(parts, is_framed),
     ends: if is_framed { ends[1..ends.size - 1] } else { ends },
     is_framed,
@@ -66,8 +64,8 @@ fn Line.row(self, unframed_size: Int?) -> Row {
 // A line, read as a table's heading row.
 data Top { headings: List<Heading>, unframed_size: Int? }
 
-fn Top.new(line: Line) -> Top {
-  row = line.row(unframed_size: none)
+fn Top.new(line: Source) -> Top {
+  row = read_row(line, unframed_size: none)
   has_inner_bars = not row.is_framed and line.text.has('|')
   Top {
     headings: headings.read(row.cells),
@@ -78,9 +76,9 @@ fn Top.new(line: Line) -> Top {
 fn Top.has_color(self) -> Bool { @headings.any(heading => heading.is_color()) }
 
 // How many sizes the line has digits under. Its cells go by their places, however many it has.
-fn Top.filled_sizes(self, line: Line) -> Int {
+fn Top.filled_sizes(self, line: Source) -> Int {
   var count = 0
-  for at, cell in line.row(@unframed_size).cells {
+  for at, cell in read_row(line, @unframed_size).cells {
     if @headings.get(at)?.kind == :size and atoms.has_numeral(cell) { count += 1 }
   }
 
@@ -88,15 +86,15 @@ fn Top.filled_sizes(self, line: Line) -> Int {
 }
 
 // Returns the line numbers of the empty rows that end a table. The others are spacers.
-fn ends_in(run: [Line]) -> List<Int> {
+fn ends_in(run: [Source]) -> List<Int> {
   if not run.any(line => line.text.is_blank()) { return [] }
 
   var ends = List<Int>(), undecided = List<Int>(), chart: Top? = none
   for line in run {
     if line.text.is_blank() {
       undecided.push(line.number)
-    } else if not undecided.is_empty() and line.has_two_filled_cells() {
-      if line.has_sizes() or Top(line).has_color() {
+    } else if not undecided.is_empty() and has_two_filled_cells(line) {
+      if has_sizes(line) or Top(line).has_color() {
         ends.extend(undecided)
         chart = none
       } else if chart is some(top) and top.filled_sizes(line) < 2 {
@@ -108,19 +106,19 @@ fn ends_in(run: [Line]) -> List<Int> {
       undecided.clear()
     }
 
-    if chart is none and line.has_sizes() { chart = Top(line) }
+    if chart is none and has_sizes(line) { chart = Top(line) }
   }
 
   ends + undecided
 }
 
 // Returns none if the headings have no say in how the table is read.
-fn read_table(lines: [Line], last_line: Int, is_chart: Bool) -> Table? {
-  start = try lines.find_where(line => line.has_two_filled_cells())
-  top = Top(lines[start])
+fn read_table(filled: [Source], last_line: Int, is_chart: Bool) -> Table? {
+  start = try filled.find_where(line => has_two_filled_cells(line))
+  top = Top(filled[start])
   if not is_chart and not top.has_color() { return none }
 
-  rows = lines[start..].map(line => line.row(top.unframed_size))
+  rows = filled[start..].map(line => read_row(line, top.unframed_size))
   Table {
     rows: rows.filter(row => row.cells.size == top.headings.size),
     headings: top.headings,
@@ -130,33 +128,28 @@ fn read_table(lines: [Line], last_line: Int, is_chart: Bool) -> Table? {
 }
 
 // The lines above a chart's heading row are a table of their own.
-fn tables_in(run: [Line]) -> List<Table> {
-  lines = run.filter(line => not line.text.is_blank() and not line.is_rule())
-  if lines.size < 2 { return [] }
+fn tables_in(run: [Source]) -> List<Table> {
+  filled = run.filter(line => not line.text.is_blank() and not is_rule(line))
+  if filled.size < 2 { return [] }
 
   last_line = run[run.size - 1].number
-  start = lines[..lines.size - 1].find_where(line => line.has_sizes()) else lines.size
+  start = filled[..filled.size - 1].find_where(line => has_sizes(line)) else filled.size
 
-  above_end = if lines.get(start) is some(top) { top.number - 1 } else { last_line }
+  above_end = if filled.get(start) is some(top) { top.number - 1 } else { last_line }
   [
-    read_table(lines[..start], above_end, is_chart: false),
-    read_table(lines[start..], last_line, is_chart: true),
+    read_table(filled[..start], above_end, is_chart: false),
+    read_table(filled[start..], last_line, is_chart: true),
   ].filter_map(found => found)
 }
 
 pub fn read(text: Str) -> Outline {
-  unix_text = text.trim_prefix("\u{feff}").replace("\r\n", "\n")
-  var lines = List<Line>()
-  for line in unix_text.split_in(line_ends) {
-    lines.push(Line { number: lines.size + 1, text: line })
-  }
-
-  runs = lines.split_where(line => not line.text.has('|') and not line.text.has('\t'))
+  all = lines.split(text)
+  runs = all.split_where(line => not line.text.has('|') and not line.text.has('\t'))
   ends = Set.of(runs.flat_map(run => ends_in(run)))
   parts = runs.flat_map(run => run.split_where(line => ends.has(line.number)))
   tables = parts.flat_map(part => tables_in(part))
   spacers = tables.flat_map(each => {
-    body = lines[each.rows[0].line_number..each.last_line]
+    body = all[each.rows[0].line_number..each.last_line]
     body.filter_map(line => if line.text.is_blank() { line.number } else { none })
   })
 
@@ -169,12 +162,13 @@ pub fn set_rows_apart(edit words: List<Word>, found: [Table]) {
   claim layout.wording_of(words) == layout.wording_of(old words)
   claim if layout.are_bare(old words) { layout.are_bare(words) }
 
-  lines = chart_lines(found)
-  if lines.is_empty() { return }
+  row_lines = chart_lines(found)
+  if row_lines.is_empty() { return }
   var previous_line = 0, was_text = false
   for at in 0..words.size {
     word = words[at]
-    is_row = lines.has(word.line_number) and (word.is_in_table or word.line.trim_start().has('\t'))
+    is_row =
+      row_lines.has(word.line_number) and (word.is_in_table or word.line.trim_start().has('\t'))
     is_text = is_row and not word.is_in_table
     starts_block = word.line_number != previous_line and (is_text or was_text)
     (previous_line, was_text) = (word.line_number, is_text)
