@@ -129,7 +129,7 @@ That rule's limits:
   `10. Pieces per carton`, `12. Seal it` and `20. Ship them`, changing 12 to 14 only counts as
   renumbering. If it fits in just one version, that version's value may be left off the list.
 - It leaves out a number after a comma, a colon, an abbreviation such as "No.", or a word such as "is",
-  "of" or "color". The words are in src/layout.stet. It also leaves out one that would be part of the
+  "of" or "color". The words are in src/endings.stet. It also leaves out one that would be part of the
   value above it, as in `Pantone` and `186.`, or `row 2` and `115.`
 - It leaves out a line that's indented further than both its neighbors, and one where any of the three
   items ends with a full stop.

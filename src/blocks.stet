@@ -8,8 +8,9 @@ import ./endings
 import ./grid { GridRow }
 import ./label_checks
 import ./labels
-import ./layout { Role, Word }
+import ./layout { Word }
 import ./lines
+import ./numbering { Role }
 import ./slots { Slot }
 import ./tokens { ColorCell, Token, spelled }
 import ./wording

@@ -5,8 +5,8 @@
 // have been read than the one before, which is why they come in this order.
 //
 // 1. Its spelling and the words after it (this file). "2 cm" is never a label, and "2." may be.
-// 2. The lines around it (layout.stet). A label has to start a block, but wrapping can put a value
-//    at a line's start too. The answer is the line's Role, which its words and its block keep.
+// 2. The lines around it (numbering.stet). A label has to start a block, but wrapping can put a
+//    value at a line's start too. The answer is the line's Role, which its block keeps.
 // 3. The other version's words (run_ins.stet, and then rewrapping.stet). They may show that a line
 //    which ran on is an item after all, or that the same words were only broken differently.
 // 4. The rest of its document (label_checks.stet). A decimal needs others like it.

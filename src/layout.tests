@@ -1,3 +1,5 @@
+import unicode
+
 // Returns the words, with a ¶ wherever a block starts after the first.
 fn outline(text: Str) -> Text {
   read_words(text)
