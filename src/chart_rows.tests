@@ -1,13 +1,5 @@
-import ./marked_page
-import ./marked_text
-import ./page_views
-import ./recovery
-import ./redline
-import ./summary
-
-fn document(before: Str, after: Str) -> Text {
-  marked_text.write(redline.compare(before, after), "old.txt", "new.txt")
-}
+import ./answers { document, expect_both_versions_back, listed_with_excerpts, marked }
+import ./samples { RowStyle }
 
 test "when the sizes shift, each is compared with itself" {
   before = "MEASUREMENTS\n\nPOM\tDescription\tTol\tS\tM\tL\tXL\nA\tChest\t1\t46\t48\t50\t52\nB\tBody length\t1\t62\t64\t66\t68\n"
@@ -240,34 +232,9 @@ test "a cell under Color is a color in any table" {
     """
 }
 
-fn marked(before: Str, after: Str) -> Text {
-  document(before, after).cut_text("{marked_text.divider}\n").1?.trim() else panic("no divider")
-}
-
-// Each entry of the list, without its number or its line's.
-fn listed(before: Str, after: Str) -> List<Text> {
-  summary.summarize(redline.compare(before, after)).changes.map(change => {
-    what = match change.difference {
-      :replaced(was, now) => "{was.text}>{now.text}"
-      :removed(was) => "-{was.text}"
-      :added(now) => "+{now.text}"
-      :column(column) => "{change.difference.title()}: {column.value.heading}"
-    }
-
-    "{what} @ {change.excerpt}"
-  })
-}
-
-fn expect_both_versions_back(before: Str, after: Str) {
-  text = document(before, after)
-  expect recovery.yields(text, :before, before) and recovery.yields(text, :after, after)
-  page = marked_page.write(redline.compare(before, after), "v1", "v2")
-  expect page_views.yields(page, :before, before) and page_views.yields(page, :after, after)
-}
-
 test "a cell's end ends a value, and a unit in a cell of its own is still listed" {
   text = "POM\tS\tM\tUnit\nTape\t12\t@\t#"
-  expect listed(
+  expect listed_with_excerpts(
     text.replace("@", "050").replace("#", "m"),
     text.replace("@", "060").replace("#", "yd"),
   ) == ["050>060 @ Tape, M", "m>yd @ Tape, Unit"]
@@ -285,7 +252,7 @@ test "a moved cell that was emptied is flagged at its new place" {
 }
 
 test "a renamed column's values are compared, and so is its heading's unit" {
-  expect listed("Tol (cm)\tPOM\tS\tM\n1\tA\t2\t3", "± mm\tPOM\tS\tM\n10\tA\t2\t3")
+  expect listed_with_excerpts("Tol (cm)\tPOM\tS\tM\n1\tA\t2\t3", "± mm\tPOM\tS\tM\n10\tA\t2\t3")
     == ["cm>mm @ POM, ± mm", "1>10 @ A, ± mm"]
 }
 
@@ -298,40 +265,31 @@ test "a row can be renumbered, but a number under a size or a tolerance is no la
   expect marked(text.replace("@", "1."), text.replace("@", "2.")).ends_with("2. [was 1.] Chest 1 2")
 
   other = each("Tol\tPOM\tS\tM\n@\tChest\t1\t2", "S\tM\n@\t4")
-  expect listed(other.replace("@", "(1)"), other.replace("@", "(2)"))[0].starts_with("1>2 @ ")
+  expect listed_with_excerpts(other.replace("@", "(1)"), other.replace("@", "(2)"))[0]
+    .starts_with("1>2 @ ")
 }
 
 test "a label isn't listed when a column comes before it" {
-  expect listed("POM\tS\tM\n1. Chest\t1\t2", "Code\tPOM\tS\tM\nA\t1. Chest\t1\t2")
+  expect listed_with_excerpts("POM\tS\tM\n1. Chest\t1\t2", "Code\tPOM\tS\tM\nA\t1. Chest\t1\t2")
     == ["Column added: Code @ A 1. Chest = A"]
 }
 
 test "a row with more or fewer cells has its values listed once, by its words" {
-  expect listed("POM\tS\tM\nA\t1\t2\nHem\t4", "POM\tS\tM\tL\nA\t1\t2\t3\nHem\t4\t\t5")
+  expect listed_with_excerpts("POM\tS\tM\nA\t1\t2\nHem\t4", "POM\tS\tM\tL\nA\t1\t2\t3\nHem\t4\t\t5")
     == ["Size added: L @ A = 3", "+5 @ Hem 4 5"]
 }
 
 test "a row that goes to another chart is compared by the headings of both" {
   (shirt, pants) = ("SHIRT\n\nPOM\tS\tM\nChest\t1\t2\n", "\nPANTS\n\nPOM\tM\tL\nWaist\t3\t4\n")
   (before, after) = ("{shirt}Hem width\t5\t6\n{pants}", "{shirt}{pants}Hem width\t6\t7\n")
-  expect listed(before, after) == ["-5 @ Hem width, S", "+7 @ Hem width, L"]
+  expect listed_with_excerpts(before, after) == ["-5 @ Hem width, S", "+7 @ Hem width, L"]
   expect_both_versions_back(before, after)
 }
 
 test "a value that goes to the next row hasn't just been rewrapped, even if a size is added" {
-  expect listed("S\tM\n1\t2\n3\t4", "S\tM\tL\n1\t2\t3\n4\t\t")
+  expect listed_with_excerpts("S\tM\n1\t2\n3\t4", "S\tM\tL\n1\t2\t3\n4\t\t")
     == ["Size added: L @ 3", "3>4 @ S", "-4 @ M"]
 }
-
-table Style   | opening: Str | divider: Str | closing: Str {
-  tabs        | ""           | "\t"         | ""
-  bars        | "| "         | " | "        | " |"
-  tight_bars  | "|"          | "|"          | "|"
-  padded_bars | "|\t"        | "\t| "       | "\t|"
-  inner_bars  | ""           | " | "        | ""
-}
-
-fn Style.row(self, row: [Str]) -> Text { "{@opening}{row.join(@divider)}{@closing}\n" }
 
 // The two spellings are the old version's and the new one's.
 table Column | was: Str | now: Str | is_size: Bool {
@@ -356,7 +314,7 @@ table Value | text: Str {
 const points: [Str; 4] = ["Chest", "Body length", "Sleeve", "Hem"]
 
 // The columns and the rows are sorted by their ranks, and left out if they have none.
-data Draft { style: Style, column_ranks: [u8?; 7], row_ranks: [u8; 4], values: [[Value; 7]; 4] }
+data Draft { style: RowStyle, column_ranks: [u8?; 7], row_ranks: [u8; 4], values: [[Value; 7]; 4] }
 
 // There are always two sizes.
 fn Draft.columns(self) -> List<Column> {
@@ -428,7 +386,8 @@ test "the list has each value that changed for its row and column, once, and no 
   new_count: RowCount,
 ) {
   (before, after) = (was.write(old_count, is_new: false), now.write(new_count, is_new: true))
-  expect listed(before, after).sorted() == model(was, old_count, now, new_count).sorted()
+  expect listed_with_excerpts(before, after).sorted()
+    == model(was, old_count, now, new_count).sorted()
   expect_both_versions_back(before, after)
 }
 
@@ -447,7 +406,7 @@ table Oddity | text: Str {
   tag        | "<td>[!1]"
 }
 
-data Sheet { style: Style, top: [Oddity; 2], rows: List<(Style?, [Oddity; 4])> }
+data Sheet { style: RowStyle, top: [Oddity; 2], rows: List<(RowStyle?, [Oddity; 4])> }
 
 fn Sheet.write(self) -> Text {
   var text = @style.row([@top[0].text, "S", @top[1].text, "M"])
@@ -465,5 +424,5 @@ test "whatever a chart's cells hold, both versions come back, as text or as a pa
   (before, after) = (was.write(), now.write())
   expect_both_versions_back(before, after)
   expect_both_versions_back(before, Sheet { ..now, rows: was.rows }.write())
-  expect listed(before, before).is_empty()
+  expect listed_with_excerpts(before, before).is_empty()
 }

@@ -1,10 +1,7 @@
 // Compares whole documents that have page footers.
+import ./answers { document, page_of, placed_in, printed_entries, summary_in, text_of }
 import ./blocks
-import ./marked_page
-import ./marked_text
 import ./recovery
-import ./redline
-import ./summary { Summary }
 
 // The line numbers of the footers.
 fn footers_in(text: Str) -> List<Int> {
@@ -52,16 +49,9 @@ test "a footer has an empty line, or nothing, above and below it" {
   expect footers_in(["Page 1", "of 3"].join(end)) == []
 }
 
-// Blocks are separated by " / ".
-fn text_of(outline: Str) -> Text { outline.replace(" / ", "\n\n") }
-
-fn summary_of(before: Str, after: Str) -> Summary {
-  summary.summarize(redline.compare(text_of(before), text_of(after)))
-}
-
 test "what follows a footer stays in the section above it" {
   footer = each("Page 1 of 2", "PAGE 1 OF 2", "# Page 1 of 2", "Style 4471 Page 1 of 2")
-  found = summary_of(
+  found = summary_in(
     "SEWING / {footer} / Hem 2 cm. / Add 4 pins. / Tag it. / PACKING / {footer} / Fold.",
     "SEWING / {footer} / Hem 3 cm. / PACKING / {footer} / Fold. / Tag it.",
   )
@@ -71,7 +61,7 @@ test "what follows a footer stays in the section above it" {
 }
 
 test "an old footer names no section, even if its new version does" {
-  found = summary_of(
+  found = summary_in(
     "SEWING / Page 1 of 2 / Hem 2 cm. / Add 4 pins.",
     "SEWING / Page 1 of 2\n- Press it. / Hem 3 cm.",
   )
@@ -79,17 +69,13 @@ test "an old footer names no section, even if its new version does" {
 }
 
 test "an old heading still names its section if its new version is a footer" {
-  found = summary_of("SEWING / Sew. / PACKING / Add 4 pins.", "SEWING / Sew. / PACKING Page 2 of 2")
+  found = summary_in("SEWING / Sew. / PACKING / Add 4 pins.", "SEWING / Sew. / PACKING Page 2 of 2")
   expect found.changes.last()?.place == "PACKING, old line 7"
 }
 
 test "the page doesn't draw a footer as a heading" {
-  page = marked_page.write(redline.compare("Page 1 of 2", "Page 1 of 2"), "v1", "v2")
+  page = page_of("Page 1 of 2", "Page 1 of 2")
   expect page.contains("<div class='paragraph stayed'>Page 1 of 2</div>")
-}
-
-fn document(before: Str, after: Str) -> Text {
-  marked_text.write(redline.compare(before, after), "old.txt", "new.txt")
 }
 
 test "a page more adds nothing to the list" {
@@ -277,27 +263,20 @@ test "a move names the sections above the footers" {
     """
 }
 
-// Each entry of the list, without its line's number.
-fn listed(before: Str, after: Str) -> List<Text> {
-  summary_of(before, after).changes.map(change => {
-    "{change.difference.title()} @ {change.place.cut(',').0}: {change.excerpt}"
-  })
-}
-
 test "a paragraph that's a footer in only one version is listed" {
-  expect listed("SEWING / Page 1 of 2", "SEWING / Page 1 of 3.")
+  expect placed_in("SEWING / Page 1 of 2", "SEWING / Page 1 of 3.")
     == ["Number changed @ SEWING: Page 1 of 3."]
-  expect listed("SEWING / Sew.\nPage 1 of 2", "SEWING / Sew. / Page 1 of 3")
+  expect placed_in("SEWING / Sew.\nPage 1 of 2", "SEWING / Sew. / Page 1 of 3")
     == ["Number changed @ SEWING: Page 1 of 3"]
 }
 
 test "text that's joined to a footer is listed" {
-  expect listed("SEWING / Hem it by 2 cm. / Page 1 of 2", "SEWING / Hem it by 3 cm. Page 1 of 2")
+  expect placed_in("SEWING / Hem it by 2 cm. / Page 1 of 2", "SEWING / Hem it by 3 cm. Page 1 of 2")
     == ["Quantity changed @ SEWING: Hem it by 3 cm. Page 1 of …"]
 }
 
 test "a footer that moved and changed is marked, but isn't listed" {
-  found = summary_of(
+  found = summary_in(
     "SEWING / Page 1 of 2 / Sew. / Press. / PACKING",
     "SEWING / Sew. / Press. / PACKING / Page 1 of 3",
   )
@@ -308,8 +287,7 @@ test "a footer that moved and changed is marked, but isn't listed" {
 
 test "the page marks a footer's changes, but only lists and flags the others" {
   before = text_of("SEWING / Page 1 of 2 / Hem 2 cm.")
-  entries = redline.compare(before, text_of("SEWING / Page 1 of 3 / Hem 3 cm."))
-  page = marked_page.write(entries, "v1", "v2")
+  page = page_of(before, text_of("SEWING / Page 1 of 3 / Hem 3 cm."))
   expect page.contains(">Page 1 of <del>2</del><ins>3</ins></div>")
   expect page.count("<tr id='change-") == 1 and page.contains("<td>SEWING, line 5<br>")
   expect page.count("id='flag-") == 1 and page.contains("</ins><a class='note flag' id='flag-1'")
@@ -319,7 +297,7 @@ test "the page marks a footer's changes, but only lists and flags the others" {
 test "renumbered pages don't pair a line with the next page's" {
   pages = "Hem 2 cm. / Page A of 5 / Hem 3 cm. / Page B of 5 / Hem 4 cm. / Page C of 5"
   before = pages.replace("A", "1").replace("B", "2").replace("C", "3")
-  found = summary_of(before, pages.replace("A", "2").replace("B", "3").replace("C", "4"))
+  found = summary_in(before, pages.replace("A", "2").replace("B", "3").replace("C", "4"))
   expect found.changes.is_empty()
   expect found.totals == "Paragraphs: 3 edited, 0 added, 0 deleted, 0 moved."
 }
@@ -335,7 +313,7 @@ test "a footer that's like another page's doesn't make the colors trade places" 
     "Color: NVY / Style 4471 2 Nov 2026 Page 2 of 12",
     "Color: BLK / Style 4471 05.01.27 Page 3 of 12",
   ]
-  expect listed(before.join(" / "), after.join(" / ")) == []
+  expect placed_in(before.join(" / "), after.join(" / ")) == []
 }
 
 // The @ is a value that may change. The last two only look like footers.
@@ -356,13 +334,13 @@ table Paragraph | text: Str {
 }
 
 // The @ is the print date.
-table Style | text: Str {
-  bare      | "Page"
-  printed   | "Printed @, page"
-  dated     | "@ PAGE"
-  named     | "Style 4471 @ Page"
-  spaced    | "Tech pack      @      Page"
-  tabbed    | "Tech pack\t@\tPage"
+table FooterStyle | text: Str {
+  bare            | "Page"
+  printed         | "Printed @, page"
+  dated           | "@ PAGE"
+  named           | "Style 4471 @ Page"
+  spaced          | "Tech pack      @      Page"
+  tabbed          | "Tech pack\t@\tPage"
 }
 
 table PrintDate | text: Str {
@@ -377,12 +355,12 @@ type PageNumber = Int where 1 <= it <= 5
 
 data Footer { date: PrintDate, page: PageNumber, has_five_pages: Bool }
 
-fn Footer.text(self, style: Style) -> Text {
+fn Footer.text(self, style: FooterStyle) -> Text {
   "{style.text.replace("@", @date.text)} {@page} of {if @has_five_pages { 5 } else { 12 }}"
 }
 
 // Each paragraph, with any footer below it.
-fn paged(body: [(Paragraph, Footer?)], style: Style, value: Str) -> Text {
+fn paged(body: [(Paragraph, Footer?)], style: FooterStyle, value: Str) -> Text {
   var text = "# Shirt\n\n"
   for (paragraph, below) in body {
     text.add("{paragraph.text.replace("@", value)}\n\n")
@@ -394,7 +372,7 @@ fn paged(body: [(Paragraph, Footer?)], style: Style, value: Str) -> Text {
 
 test "if only page numbers and print dates changed, the list says None" (
   body: List<(Paragraph, (Footer, Footer)?)>,
-  style: Style,
+  style: FooterStyle,
 ) {
   before = paged(body.map(((text, footers)) => (text, footers?.0)), style, "2")
   after = paged(body.map(((text, footers)) => (text, footers?.1)), style, "2")
@@ -403,7 +381,7 @@ test "if only page numbers and print dates changed, the list says None" (
 
 test "wherever the pages end, the list is the one that there'd be with no footers" (
   body: List<(Paragraph, Footer?, Footer?)>,
-  style: Style,
+  style: FooterStyle,
 ) {
   // A footer may be the other version of text that looks like one.
   drawn = body.map(each => {
@@ -413,19 +391,19 @@ test "wherever the pages end, the list is the one that there'd be with no footer
   before = paged(drawn.map(each => (each.0, each.1)), style, "2")
   after = paged(drawn.map(each => (each.0, each.2)), style, "7")
   plain = "# Shirt / {drawn.map(each => each.0.text).join(" / ")}"
-  expect listed(before, after) == listed(plain.replace("@", "2"), plain.replace("@", "7"))
+  expect placed_in(before, after) == placed_in(plain.replace("@", "2"), plain.replace("@", "7"))
 }
 
 test "a chart's heading row that's a footer still speaks for the rows below it" {
   before = "SHIRT / POM\tS\tM\tPage 1 of 2\n\t\t\t\nChest\t52\t54\t"
-  expect listed(before, "SHIRT / POM\tM\tL\tPage 1 of 3\n\t\t\t\nChest\t54\t56\t")
+  expect placed_in(before, "SHIRT / POM\tM\tL\tPage 1 of 3\n\t\t\t\nChest\t54\t56\t")
     == ["Size removed @ SHIRT: Chest = 52", "Size added @ SHIRT: Chest = 56"]
-  expect listed(before, before.replace("of 2", "of 3")) == []
+  expect placed_in(before, before.replace("of 2", "of 3")) == []
 }
 
 test "a footer between a chart's spacers isn't listed, and doesn't end the chart" {
   sheet = "SHIRT / POM\tS\tM\nChest\t52\t54\n\t\t\nPrinted @\tRev @\tPage 1 of @\n\t\t\nHem\t50\t@"
-  expect listed(sheet.replace("@", "2"), sheet.replace("@", "3"))
+  expect placed_in(sheet.replace("@", "2"), sheet.replace("@", "3"))
     == ["Number changed @ SHIRT: Hem, M"]
 }
 
@@ -536,12 +514,6 @@ fn Form.write(self, fact: Str, stamp: Printing, page: Int) -> Text {
   "{parts.join(@separator.text)}{@separator.text}PAGE {page} OF 99"
 }
 
-// Each entry of the list, without its place.
-fn differences(before: Str, after: Str) -> List<Text> {
-  lines = document(before, after).lines().filter(line => line.starts_with("[!"))
-  lines.map(line => "{line.cut(' ').1 else panic("an entry has a number")}")
-}
-
 data Page { is_new_before: Bool, is_new_after: Bool, stamps: (Printing, Printing) }
 type Pages = List<Page> where it.size <= 5
 
@@ -560,7 +532,7 @@ test "whatever a footer's date and page become, just its changed quantity or col
     if was != now { expected.push("{fact.title} changed: {was} → {now}") }
   }
 
-  expect differences(before, after) == expected
+  expect printed_entries(before, after) == expected
 }
 
 test "an added or deleted footer has just its quantity or color listed" (
@@ -569,8 +541,8 @@ test "an added or deleted footer has just its quantity or color listed" (
   stamp: Printing,
 ) {
   paged = "Sew it.\n\n{form.write("{fact.lead}{fact.was}", stamp, 1)}"
-  expect differences("Sew it.", paged) == ["{fact.title} added: {fact.was}"]
-  expect differences(paged, "Sew it.") == ["{fact.title} removed: {fact.was}"]
+  expect printed_entries("Sew it.", paged) == ["{fact.title} added: {fact.was}"]
+  expect printed_entries(paged, "Sew it.") == ["{fact.title} removed: {fact.was}"]
 }
 
 test "a footer's other numbers aren't listed" {
@@ -584,7 +556,7 @@ test "a footer's other numbers aren't listed" {
     ("05.01.27 Cartons", "06.01.27 Cartons"),
     ("Colors: RED, JAN 2027", "Colors: RED, FEB 2027"),
   )
-  expect differences("{was}, Page 1 of 2", "{now}, Page 1 of 2").is_empty()
+  expect printed_entries("{was}, Page 1 of 2", "{now}, Page 1 of 2").is_empty()
 }
 
 test "what could be a date is a color or a quantity only if the footer says so" {
@@ -599,7 +571,7 @@ test "what could be a date is a color or a quantity only if the footer says so" 
     ("5 Jan, @ hours", "Quantity"),
     ("Press for 1:@ min", "Quantity"),
   )
-  [entry] = differences(
+  [entry] = printed_entries(
     "{form.replace("@", "11")} Page 1 of 2",
     "{form.replace("@", "12")} Page 1 of 2",
   ) else panic("not one entry")
@@ -607,19 +579,20 @@ test "what could be a date is a color or a quantity only if the footer says so" 
 }
 
 test "the page lists, flags and highlights just what counts in a footer" {
-  entries = redline.compare("Sew.", "Sew.\n\nNVY, 5th Jan, Page 1 of 3")
-  page = marked_page.write(entries, "v1", "v2")
+  page = page_of("Sew.", "Sew.\n\nNVY, 5th Jan, Page 1 of 3")
   expect page.count("<tr id='change-") == 1
   expect page.contains("<ins><mark>NVY</mark>, 5th Jan, Page 1 of 3</ins><a class='note flag'")
 }
 
-expect differences("PMS Reflex Blue 05.01.27 Page 1 of 2", "PMS Reflex Blue 12-2026 Page 1 of 2")
-  == []
+expect printed_entries(
+  "PMS Reflex Blue 05.01.27 Page 1 of 2",
+  "PMS Reflex Blue 12-2026 Page 1 of 2",
+) == []
 
-expect differences("Sew.", "Sew.\n\n12-2026\t$4.50\tPage 1 of 2") == ["Number added: $4.50"]
+expect printed_entries("Sew.", "Sew.\n\n12-2026\t$4.50\tPage 1 of 2") == ["Number added: $4.50"]
 
 test "a date that starts a footer doesn't pair it with another page's" {
-  expect listed(
+  expect placed_in(
     "Sew. / 5 Jan 2027, NVY, Page 1 of 2 / Sew. / 05.01.27, BLK, Page 2 of 2",
     "Sew. / 08.01.27, NVY, Page 1 of 2 / Sew. / 8 Jan 2027, BLK, Page 2 of 2",
   ) == []

@@ -1,9 +1,8 @@
 import unicode
+import ./answers { page_of }
 import ./marked_text
 import ./page_views
 import ./samples { Part }
-
-fn page_of(before: Str, after: Str) -> Text { write(redline.compare(before, after), "v1", "v2") }
 
 // The tags and classes that the page's own style hides in a view.
 fn hidden_in(page: Str, view: Str) -> List<Str> {

@@ -1,8 +1,4 @@
-// The marked instructions, without the header.
-fn marked(before: Str, after: Str) -> Text {
-  write(redline.compare(before, after), "v1", "v2").cut_text("{divider}\n").1?.trim()
-    else panic("no divider")
-}
+import ./answers { document, entry_titles, marked }
 
 expect marked("Press it flat.", "Press it open.") == "Press it [del: flat][ins: open]."
 expect marked("Press seams.", "Press all seams.") == "Press [ins: all] seams."
@@ -153,8 +149,7 @@ test "a color code of several words is marked and listed whole, wherever its lin
   after = context.written.replace("@", code.now.replace(" ", gap))
   expect marked(before, after)
     == context.shown.replace("@", "[del: {code.was}][ins: {code.now}][!1]")
-  expect write(redline.compare(before, after), "v1", "v2")
-    .contains("[!1] Color changed: {code.was} → {code.now}\n")
+  expect document(before, after).contains("[!1] Color changed: {code.was} → {code.now}\n")
 }
 
 test "wherever an edited item is moved to, it shows the move and the edit" (amount: Amount) {
@@ -219,7 +214,7 @@ test "the document is headed by the changed values, which are flagged in it" {
 test "a color code with a slash is listed whole" {
   before = "Color: BLK/WHT\n\nUse NVY/WHT tape.\n"
   after = "Color: NVY/WHT\n\nUse BLK/WHT tape.\n"
-  expect write(redline.compare(before, after), "old.txt", "new.txt") == """
+  expect document(before, after) == """
     CHANGED QUANTITIES AND COLOR CODES
     [!1] Color changed: BLK/WHT → NVY/WHT
          line 1: Color: NVY/WHT
@@ -243,7 +238,7 @@ test "a color code with a slash is listed whole" {
 test "a long or hyphenated color code is listed whole" {
   before = "Colorway: DKNVY\n\nColor code: DK-NVY\n"
   after = "Colorway: LTGRY\n\nColor code: LT-GRY\n"
-  expect write(redline.compare(before, after), "old.txt", "new.txt") == """
+  expect document(before, after) == """
     CHANGED QUANTITIES AND COLOR CODES
     [!1] Color changed: DKNVY → LTGRY
          line 1: Colorway: LTGRY
@@ -267,7 +262,7 @@ test "a long or hyphenated color code is listed whole" {
 test "a later code in a list of colors is listed, and a plain name isn't" {
   before = "Colors: RED, TAN\n\nLining color: Navy\n\nThe color SHOULD match.\n"
   after = "Colors: RED, SND\n\nLining color: Olive\n\nThe color CANNOT match.\n"
-  expect write(redline.compare(before, after), "old.txt", "new.txt") == """
+  expect document(before, after) == """
     CHANGED QUANTITIES AND COLOR CODES
     [!1] Color changed: TAN → SND
          line 1: Colors: RED, SND
@@ -291,7 +286,7 @@ test "a later code in a list of colors is listed, and a plain name isn't" {
 test "a cell that was emptied and one that was filled are listed as such" {
   before = "| Color | S | M | L |\n| Navy | 100 | 200 | |\n"
   after = "| Color | S | M | L |\n| Navy | | 200 | 150 |\n"
-  expect write(redline.compare(before, after), "old.txt", "new.txt") == """
+  expect document(before, after) == """
     CHANGED QUANTITIES AND COLOR CODES
     [!1] Number removed: 100
          line 2: Navy, S
@@ -314,7 +309,7 @@ test "a cell that was emptied and one that was filled are listed as such" {
 test "a filled cell doesn't shift the others" {
   before = "| Color | S | M | L |\n| Navy | | 100 | 200 |\n"
   after = "| Color | S | M | L |\n| Navy | 100 | 200 | 300 |\n"
-  expect write(redline.compare(before, after), "old.txt", "new.txt") == """
+  expect document(before, after) == """
     CHANGED QUANTITIES AND COLOR CODES
     [!1] Number added: 100
          line 2: Navy, S
@@ -339,7 +334,7 @@ test "a filled cell doesn't shift the others" {
 test "a quantity that goes to a blank cell between tabs is listed" {
   before = "Color\tS\tM\tL\nNavy\t100\t\t200\n"
   after = "Color\tS\tM\tL\nNavy\t\t100\t200\n"
-  expect write(redline.compare(before, after), "old.txt", "new.txt") == """
+  expect document(before, after) == """
     CHANGED QUANTITIES AND COLOR CODES
     [!1] Number removed: 100
          line 2: Navy, S
@@ -362,7 +357,7 @@ test "a quantity that goes to a blank cell between tabs is listed" {
 test "a size that's added to a chart is one entry" {
   before = "| Point | S | M | L |\n| Chest | 52 | 54 | 56 |\n"
   after = "| Point | XS | S | M | L |\n| Chest | 50 | 52 | 54 | 56 |\n"
-  expect write(redline.compare(before, after), "old.txt", "new.txt") == """
+  expect document(before, after) == """
     CHANGED QUANTITIES AND COLOR CODES
     [!1] Size added: XS
          line 1: Chest = 50
@@ -383,7 +378,7 @@ test "a size that's added to a chart is one entry" {
 test "a number that's taken for a label is counted in the header when it changes" {
   before = "Each polybag holds:\n\n(2) spare buttons\n(1) hangtag\n"
   after = "Each polybag holds:\n\n(3) spare buttons\n(1) hangtag\n"
-  expect write(redline.compare(before, after), "old.txt", "new.txt") == """
+  expect document(before, after) == """
     CHANGED QUANTITIES AND COLOR CODES
     None.
 
@@ -406,7 +401,7 @@ test "a number that's taken for a label is counted in the header when it changes
 test "two orders that trade places have moved, and aren't listed" {
   before = "Order 4471\n\nShip 500 pcs.\n\nOrder 4472\n\nShip 600 pcs.\n"
   after = "Order 4472\n\nShip 600 pcs.\n\nOrder 4471\n\nShip 500 pcs.\n"
-  expect write(redline.compare(before, after), "old.txt", "new.txt") == """
+  expect document(before, after) == """
     CHANGED QUANTITIES AND COLOR CODES
     None.
 
@@ -441,7 +436,7 @@ test "two orders that trade places have moved, and aren't listed" {
 test "deleting an item doesn't get its neighbors' numbers listed" {
   before = "2.4 Join the shoulders.\n\n2.5 Attach the sleeves flat.\n\n2.6 Close the side seams.\n"
   after = "2.4 Join the shoulders.\n\n2.6 Close the side seams.\n"
-  expect write(redline.compare(before, after), "old.txt", "new.txt") == """
+  expect document(before, after) == """
     CHANGED QUANTITIES AND COLOR CODES
     None.
 
@@ -464,7 +459,7 @@ test "deleting an item doesn't get its neighbors' numbers listed" {
 test "changing a row's first number doesn't get the next row's listed" {
   before = "Yards\tPart\tFabric\n1.3\tShell\tTwill\n1.5\tLining\tTaffeta\n"
   after = "Yards\tPart\tFabric\n1.4\tShell\tTwill\n1.5\tLining\tTaffeta\n"
-  expect write(redline.compare(before, after), "old.txt", "new.txt") == """
+  expect document(before, after) == """
     CHANGED QUANTITIES AND COLOR CODES
     [!1] Number changed: 1.3 → 1.4
          line 2: 1.4 Shell Twill
@@ -486,7 +481,7 @@ test "changing a row's first number doesn't get the next row's listed" {
 test "a bar tack and an item that starts with a quantity are only renumbered" {
   before = "2.1 Cut the panels.\n2.2 Bar tack the loops.\n2.3 24 pcs go in each carton.\n"
   after = "2.1 Cut the panels.\n2.2 Fuse the collar.\n2.3 Bar tack the loops.\n2.4 24 pcs go in each carton.\n"
-  expect write(redline.compare(before, after), "old.txt", "new.txt") == """
+  expect document(before, after) == """
     CHANGED QUANTITIES AND COLOR CODES
     None.
 
@@ -509,7 +504,7 @@ test "a bar tack and an item that starts with a quantity are only renumbered" {
 test "a pressure that starts a paragraph is a quantity" {
   before = "2.1 Fuse the collar.\n\n2.2 bar is enough.\n"
   after = "2.1 Fuse the collar.\n\n2.3 bar is enough.\n"
-  expect write(redline.compare(before, after), "old.txt", "new.txt") == """
+  expect document(before, after) == """
     CHANGED QUANTITIES AND COLOR CODES
     [!1] Quantity changed: 2.2 bar → 2.3 bar
          line 3: 2.3 bar is enough.
@@ -531,7 +526,7 @@ test "a pressure that starts a paragraph is a quantity" {
 test "a list typed with no space after its numbers is renumbered" {
   before = "1.Cut the panels.\n2.Sew a 2 cm hem.\n3.Press it flat.\n"
   after = "1.Cut the panels.\n2.Fuse the collar.\n3.Sew a 3 cm hem.\n4.Press it flat.\n"
-  expect write(redline.compare(before, after), "old.txt", "new.txt") == """
+  expect document(before, after) == """
     CHANGED QUANTITIES AND COLOR CODES
     [!1] Quantity changed: 2 cm → 3 cm
          item 3, line 3: Sew a 3 cm hem.
@@ -555,7 +550,7 @@ test "a list typed with no space after its numbers is renumbered" {
 test "a color code in a bullet under Colors is listed, and a word under Notes isn't" {
   before = "Colors:\n- DKNVY for the body\n- TAN for the trim\n\nNotes:\n- DO wash the body\n"
   after = "Colors:\n- LTGRY for the body\n- TAN for the trim\n\nNotes:\n- NEVER wash the body\n"
-  expect write(redline.compare(before, after), "old.txt", "new.txt") == """
+  expect document(before, after) == """
     CHANGED QUANTITIES AND COLOR CODES
     [!1] Color changed: DKNVY → LTGRY
          Colors:, line 2: LTGRY for the body
@@ -582,7 +577,7 @@ test "a color code in a bullet under Colors is listed, and a word under Notes is
 test "a size that's added to a breakdown isn't a color" {
   before = "Color\tS\tM\tL\nNavy\t100\t200\t300\n"
   after = "Color\tXS\tS\tM\tL\nNavy\t50\t100\t200\t300\n"
-  expect write(redline.compare(before, after), "old.txt", "new.txt") == """
+  expect document(before, after) == """
     CHANGED QUANTITIES AND COLOR CODES
     [!1] Size added: XS
          line 1: Navy = 50
@@ -603,7 +598,7 @@ test "a size that's added to a breakdown isn't a color" {
 test "a breakdown that's added has no colors in its heading" {
   before = "Pack flat.\n"
   after = "Pack flat.\n\nColour code\tS\tM\nNavy\t100\t200\n"
-  expect write(redline.compare(before, after), "old.txt", "new.txt") == """
+  expect document(before, after) == """
     CHANGED QUANTITIES AND COLOR CODES
     [!1] Number added: 100
          line 4: Navy 100 200
@@ -628,7 +623,7 @@ test "a breakdown that's added has no colors in its heading" {
 test "a quantity or a size after \"Solid color\" isn't a color" {
   before = "Pack\tS\tM\nSolid color\t100\t200\n\nPack\tSize\tQty\nSelf color\tXL\t24\n"
   after = "Pack\tS\tM\nSolid color\t150\t200\n\nPack\tSize\tQty\nSelf color\tXXL\t24\n"
-  expect write(redline.compare(before, after), "old.txt", "new.txt") == """
+  expect document(before, after) == """
     CHANGED QUANTITIES AND COLOR CODES
     [!1] Number changed: 100 → 150
          line 2: Solid color, S
@@ -651,7 +646,7 @@ test "a quantity or a size after \"Solid color\" isn't a color" {
 test "a size that's dropped from a breakdown lined up by spaces is only marked" {
   before = "Color    XS   S    M\nNavy     50   100  200\n"
   after = "Color    S    M\nNavy     100  200\n"
-  expect write(redline.compare(before, after), "old.txt", "new.txt") == """
+  expect document(before, after) == """
     CHANGED QUANTITIES AND COLOR CODES
     [!1] Number removed: 50
          line 2: Navy 50 100 200
@@ -672,7 +667,7 @@ test "a size that's dropped from a breakdown lined up by spaces is only marked" 
 test "a size in figures that's added to a breakdown is a size" {
   before = "Color\t28\t30\nNavy\t100\t200\n"
   after = "Color\t26\t28\t30\nNavy\t50\t100\t200\n"
-  expect write(redline.compare(before, after), "old.txt", "new.txt") == """
+  expect document(before, after) == """
     CHANGED QUANTITIES AND COLOR CODES
     [!1] Size added: 26
          line 1: Navy = 50
@@ -693,7 +688,7 @@ test "a size in figures that's added to a breakdown is a size" {
 test "a color is still listed in a row of two cells, after a colon, or if it's another code" {
   before = "Color\t402\nColor:\t510\tNavy\nStyle\t4471\tColor\tINK\n"
   after = "Color\t405\nColor:\t512\tNavy\nStyle\t4471\tColor\tSKY\n"
-  expect write(redline.compare(before, after), "old.txt", "new.txt") == """
+  expect document(before, after) == """
     CHANGED QUANTITIES AND COLOR CODES
     [!1] Color changed: 402 → 405
          line 1: Color 405
@@ -719,7 +714,7 @@ test "a color is still listed in a row of two cells, after a colon, or if it's a
 test "a row of decimals, lined up by spaces, isn't a section's heading" {
   before = "SIZES\n\nPOM      S     M     L\nChest    50.5  52.5  54.5\nLength   70    72    74\n\nSew a 1 cm hem.\n"
   after = "SIZES\n\nPOM      S     M     L\nChest    50.5  53.5  54.5\nLength   70    73    74\n\nSew a 2 cm hem.\n"
-  expect write(redline.compare(before, after), "old.txt", "new.txt") == """
+  expect document(before, after) == """
     CHANGED QUANTITIES AND COLOR CODES
     [!1] Number changed: 52.5 → 53.5
          SIZES, line 4: Chest 50.5 53.5 54.5
@@ -749,7 +744,7 @@ test "a row of decimals, lined up by spaces, isn't a section's heading" {
 test "a typeset fraction is marked and listed whole" {
   before = "SEWING\n\nTurn the hem up by 1⁵\u{2044}₁₆ inch.\n\nTopstitch at ³\u{2044}₁₆\".\n\nPOM\tS\tM\nCuff\t3⁵\u{2044}₁₆\t4\n"
   after = "SEWING\n\nTurn the hem up by 1⁷\u{2044}₁₆ inch.\n\nTopstitch at ³\u{2044}₃₂\".\n\nPOM\tS\tM\nCuff\t3⁷\u{2044}₁₆\t4\n"
-  expect write(redline.compare(before, after), "old.txt", "new.txt") == """
+  expect document(before, after) == """
     CHANGED QUANTITIES AND COLOR CODES
     [!1] Quantity changed: 1⁵\u{2044}₁₆ inch → 1⁷\u{2044}₁₆ inch
          SEWING, line 3: Turn the hem up by 1⁷\u{2044}₁₆ inch.
@@ -826,15 +821,14 @@ test "however a fraction is typeset, a change to either figure is marked and lis
   text = each("Turn it up by @.", "| Tape | @ | 200 |", "| POM | S | M |\n| Cuff | @ | 4 |")
   (before, after) = (text.replace("@", was), text.replace("@", now))
   expect marked(before, after) == text.replace("@", "[del: {escape(was)}][ins: {escape(now)}][!1]")
-  expect summary.summarize(redline.compare(before, after)).changes
-      .map(each => each.difference.title())
+  expect entry_titles(before, after)
     == [if unit.is_empty() { "Number changed" } else { "Quantity changed" }]
 }
 
 test "a value that wraps in a narrow item is listed" {
   before = "PACKING\n\n- The number of pieces per carton is\n24. Seal each carton with tape.\n\nSEWING\n\n1. Sew the seams with thread color\n402. Press them flat.\n"
   after = "PACKING\n\n- The number of pieces per carton is\n36. Seal each carton with tape.\n\nSEWING\n\n1. Sew the seams with thread color\n405. Press them flat.\n"
-  expect write(redline.compare(before, after), "old.txt", "new.txt") == """
+  expect document(before, after) == """
     CHANGED QUANTITIES AND COLOR CODES
     [!1] Number changed: 24 → 36
          PACKING, line 3: The number of pieces per carton is 36. Seal each carton …
@@ -862,7 +856,7 @@ test "a value that wraps in a narrow item is listed" {
 test "a paragraph isn't paired with a dropped section's" {
   before = "MEN\n\nPack 24 pcs per carton.\n\nBOYS\n\nPack 36 pcs per carton.\n"
   after = "MEN\n\nPack 36 pcs per carton.\n"
-  expect write(redline.compare(before, after), "old.txt", "new.txt") == """
+  expect document(before, after) == """
     CHANGED QUANTITIES AND COLOR CODES
     [!1] Quantity changed: 24 pcs per carton → 36 pcs per carton
          MEN, line 3: Pack 36 pcs per carton.
@@ -890,7 +884,7 @@ test "a paragraph isn't paired with a dropped section's" {
 test "a style that's copied and then edited has changed" {
   before = "Style 4471\n\nQuantity: 500 pcs\n"
   after = "Style 4471\n\nQuantity: 300 pcs\n\nStyle 4472\n\nQuantity: 500 pcs\n"
-  expect write(redline.compare(before, after), "old.txt", "new.txt") == """
+  expect document(before, after) == """
     CHANGED QUANTITIES AND COLOR CODES
     [!1] Quantity changed: 500 pcs → 300 pcs
          Style 4471, line 3: Quantity: 300 pcs
@@ -920,7 +914,7 @@ test "a style that's copied and then edited has changed" {
 test "a chart isn't paired with a dropped section's" {
   before = "REGULAR\n\nPOM\tS\tM\tL\nChest\t50\t52\t54\n\nTALL\n\nPOM\tS\tM\tL\nChest\t50\t53\t54\n"
   after = "REGULAR\n\nPOM\tS\tM\tL\nChest\t50\t53\t54\n"
-  expect write(redline.compare(before, after), "old.txt", "new.txt") == """
+  expect document(before, after) == """
     CHANGED QUANTITIES AND COLOR CODES
     [!1] Number changed: 52 → 53
          REGULAR, line 4: Chest, M
@@ -954,7 +948,7 @@ test "a chart isn't paired with a dropped section's" {
 test "a paragraph that loses a value has its other changes listed" {
   before = "FUSING\n\nFuse at 150 °C. Press at 120 °C.\n\nMEASUREMENTS\n\nChest: S 50 cm, M 52 cm, L 54 cm. XL 56 cm.\n\nWaist: S 40 cm, M 42 cm, L 44 cm.\n"
   after = "FUSING\n\nFuse at 120 °C.\n\nMEASUREMENTS\n\nChest: S 52 cm, M 54 cm, L 56 cm.\n\nWaist: M 42 cm, L 44 cm.\n"
-  expect write(redline.compare(before, after), "old.txt", "new.txt") == """
+  expect document(before, after) == """
     CHANGED QUANTITIES AND COLOR CODES
     [!1] Quantity changed: 150 °C → 120 °C
          FUSING, line 3: Fuse at 120 °C.

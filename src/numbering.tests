@@ -1,11 +1,6 @@
 // Compares lists that have no full stops, and are numbered unevenly.
+import ./answers { document, printed_entries, roles }
 import ./blocks
-import ./marked_text
-import ./redline
-
-fn document(before: Str, after: Str) -> Text {
-  marked_text.write(redline.compare(before, after), "old.txt", "new.txt")
-}
 
 test "an operation that's slipped in is an added item" {
   before = "SEWING\n\n10. Join shoulders\n20. Attach sleeves\n30. Close sides\n"
@@ -203,20 +198,20 @@ test "a number that fits is still a value if it's indented further, or beside a 
 }
 
 test "a full stop only counts in the line's own item and its two neighbors" {
-  expect listed("10. Cut\n20. Sew\n30. Hem.", "10. Cut\n15. Pin\n20. Sew\n30. Hem.") == []
+  expect printed_entries("10. Cut\n20. Sew\n30. Hem.", "10. Cut\n15. Pin\n20. Sew\n30. Hem.") == []
 }
 
-table Style | form: Str {
-  dotted    | "@. "
-  closed    | "@) "
-  enclosed  | "(@) "
-  tight     | "@."
-  bold      | "**@.** "
-  nested    | "2.@ "
-  step      | "Step @: "
+table LabelStyle | form: Str {
+  dotted         | "@. "
+  closed         | "@) "
+  enclosed       | "(@) "
+  tight          | "@."
+  bold           | "**@.** "
+  nested         | "2.@ "
+  step           | "Step @: "
 }
 
-fn Style.label(self, number: Int) -> Text { @form.replace("@", "{number}") }
+fn LabelStyle.label(self, number: Int) -> Text { @form.replace("@", "{number}") }
 
 const operations: List<Text> = [
   "Join shoulders",
@@ -242,7 +237,7 @@ type Rise = Int where 0 <= it <= 12
 data Draft { ranks: [u8; 6], rises: [Rise?; 6], is_right_aligned: Bool }
 
 // The first line and the last keep their numbers.
-fn Draft.items(self, style: Style, top: Str, endings: [Ending; 6]) -> List<Text> {
+fn Draft.items(self, style: LabelStyle, top: Str, endings: [Ending; 6]) -> List<Text> {
   var numbered: List<(Int, Text)> = [(1, top)], number = 1
   for at in List.filled_by(operations.size, index => index).sorted_by(index => @ranks[index]) {
     number += @rises[at] else continue
@@ -256,19 +251,10 @@ fn Draft.items(self, style: Style, top: Str, endings: [Ending; 6]) -> List<Text>
   })
 }
 
-fn roles(before: Str, after: Str) -> List<redline.Role> {
-  redline.compare(before, after).map(entry => entry.role)
-}
-
-fn listed(before: Str, after: Str) -> List<Text> {
-  lines = document(before, after).lines().filter(line => line.starts_with("[!"))
-  lines.map(line => "{line.cut(' ').1 else panic("an entry has a number")}")
-}
-
 test "numbers that never go down are labels, as they are with empty lines between the items" (
   was: Draft,
   now: Draft,
-  style: Style,
+  style: LabelStyle,
   endings: [Ending; 6],
 ) {
   top = each("SEWING", "Cut panels")
@@ -276,12 +262,12 @@ test "numbers that never go down are labels, as they are with empty lines betwee
   (before, after) = (olds.join("\n"), news.join("\n"))
 
   // With no neighbor, a decimal among empty lines is a value. So the model has plain numbers.
-  model = if style is :nested { Style.dotted } else { style }
+  model = if style is :nested { LabelStyle.dotted } else { style }
   old_model = was.items(model, top, endings).join("\n\n")
   new_model = now.items(model, top, endings).join("\n\n")
   expect blocks.read(before).map(block => block.text())
     == olds.map(item => item.words().list().join(" "))
-  expect listed(before, after) == listed(old_model, new_model)
+  expect printed_entries(before, after) == printed_entries(old_model, new_model)
   expect roles(before, after) == roles(old_model, new_model)
 }
 
@@ -311,7 +297,7 @@ test "a wrapped value is listed, unless it could be an item between its neighbor
   (above, below) = neighbors
   if was == now { return }
   text = "PACKING\n\n{above}. {item.text}\n{below}. Ship by sea"
-  found = listed(text.replace("@", "{was}"), text.replace("@", "{now}"))
+  found = printed_entries(text.replace("@", "{was}"), text.replace("@", "{now}"))
   for (value, verb) in [(was, "removed"), (now, "added")] {
     continues_list = value == above + 1 or (value == above + 10 and value % 10 == 0)
     starts_list = item is :field and value == 10
@@ -332,8 +318,8 @@ test "an operation can be slipped in below any kind of title" {
 }
 
 test "the last item still continues its list past one that was slipped in" {
-  expect listed("10. Cut\n15. Sew\n20. Hem", "10. Cut\n20. Sew\n30. Hem") == []
-  expect listed("10. Cut", "10. Cut\n15. Check the color\n20. Hem") == []
+  expect printed_entries("10. Cut\n15. Sew\n20. Hem", "10. Cut\n20. Sew\n30. Hem") == []
+  expect printed_entries("10. Cut", "10. Cut\n15. Check the color\n20. Hem") == []
 }
 
 test "a number that isn't between two items with no full stops is listed" {
@@ -346,16 +332,18 @@ test "a number that isn't between two items with no full stops is listed" {
     "10. Cut\n   a) left\n@. Sew\n20. Hem",
     "The count is\n10. Cut\n@. Sew\n20. Hem",
   )
-  expect listed(text.replace("@", "14"), text.replace("@", "15")) == ["Number changed: 14 → 15"]
+  expect printed_entries(text.replace("@", "14"), text.replace("@", "15"))
+    == ["Number changed: 14 → 15"]
 }
 
-expect listed("2. SEWING\n  10. Cut\n  20. Sew", "2. SEWING\n  20. Cut\n  30. Sew") == []
-expect listed("2.1 Cut\n2.3 Sew\n2.4 Hem", "2.1 Cut\n2.2 Sew\n2.3 Hem") == []
+expect printed_entries("2. SEWING\n  10. Cut\n  20. Sew", "2. SEWING\n  20. Cut\n  30. Sew") == []
+expect printed_entries("2.1 Cut\n2.3 Sew\n2.4 Hem", "2.1 Cut\n2.2 Sew\n2.3 Hem") == []
 
 test "a decimal between its neighbors is only a label if the one above is" {
   text = "2.2 Cut\n2.3 Sew\n2.@ Hem\n2.8 Press"
-  expect listed(text.replace("@", "5"), text.replace("@", "6")) == []
+  expect printed_entries(text.replace("@", "5"), text.replace("@", "6")) == []
 
   widths = "2.2 Tape\n2.@ Elastic\n2.8 Twill"
-  expect listed(widths.replace("@", "5"), widths.replace("@", "6")) == ["Number changed: 2.5 → 2.6"]
+  expect printed_entries(widths.replace("@", "5"), widths.replace("@", "6"))
+    == ["Number changed: 2.5 → 2.6"]
 }

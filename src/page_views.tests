@@ -1,9 +1,5 @@
-import ./marked_page
+import ./answers { page_of }
 import ./samples { Part }
-
-fn page_of(before: Str, after: Str) -> Text {
-  marked_page.write(redline.compare(before, after), "v1", "v2")
-}
 
 test "a page passes the check" (common: List<Part>, moved: List<Part>, removed: Text, added: Text) {
   before = samples.document(moved + common) + removed

@@ -1,8 +1,9 @@
+import ./answers { text_of }
+
 // Blocks are separated by " / ". For each old one, shows its new position, with a * if it moved, or
 // a - if it was deleted.
 fn fates(before: Str, after: Str) -> Text {
-  found =
-    pair(blocks.read(before.replace(" / ", "\n\n")), blocks.read(after.replace(" / ", "\n\n")))
+  found = pair(blocks.read(text_of(before)), blocks.read(text_of(after)))
   var shown = List<Text>()
   for i, partner in found.pairs.of_old {
     shown.push(

@@ -1,11 +1,11 @@
-import ./marked_page
+import ./answers { page_of }
 import ./page_views
 import ./samples { Part }
 
 fn expect_both_versions(before: Str, after: Str) {
-  document = marked_text.write(redline.compare(before, after), "v1", "v2")
-  expect unicode.words(recover(document, :before)) == unicode.words(before.trim_prefix("\u{feff}"))
-  expect unicode.words(recover(document, :after)) == unicode.words(after.trim_prefix("\u{feff}"))
+  marked = answers.document(before, after)
+  expect unicode.words(recover(marked, :before)) == unicode.words(before.trim_prefix("\u{feff}"))
+  expect unicode.words(recover(marked, :after)) == unicode.words(after.trim_prefix("\u{feff}"))
 }
 
 test "both versions come back after an edit and a move" (
@@ -70,6 +70,6 @@ test "both versions come back from the text and the page, however an item's numb
 
   (before, after) = ("{each(starts)}{was}", "{each(starts)}{now}")
   expect_both_versions(before, after)
-  page = marked_page.write(redline.compare(before, after), "v1", "v2")
+  page = page_of(before, after)
   expect page_views.yields(page, :before, before) and page_views.yields(page, :after, after)
 }

@@ -1,7 +1,6 @@
 import unicode
+import ./answers { edits, roles }
 import ./samples { Part }
-
-fn roles(before: Str, after: Str) -> List<Role> { compare(before, after).map(found => found.role) }
 
 expect roles("", "").is_empty()
 expect roles("Sew.\n\nPress.", "Sew.\n\nFold.") == [:stayed, :deleted, :inserted]
@@ -9,13 +8,6 @@ expect roles("Sew.\n\nPress.", "Sew.\n\nFold.") == [:stayed, :deleted, :inserted
 test "both ends of a move have its number" {
   expect roles("- Cut\n- Sew\n- Press\n- Fold\n- Bag", "- Bag\n- Sew\n- Press\n- Fold\n- Cut")
     == [:moved_away(1), :moved_here(2), :stayed, :stayed, :stayed, :moved_away(2), :moved_here(1)]
-}
-
-// Each edit as "old>new".
-fn edits(before: Str, after: Str) -> List<Text> {
-  shown = compare(before, after).filter(found => found.role is not :moved_away(_))
-  edited = shown.flat_map(found => found.pieces).filter(piece => piece.change() is :edited)
-  edited.map(piece => "{tokens.join(piece.before)}>{tokens.join(piece.after)}")
 }
 
 table Gap       | text: Str {

@@ -31,3 +31,18 @@ pub table Part     | text: Str {
 }
 
 pub fn document(parts: [Part]) -> Text { parts.map(part => part.text).join("") }
+
+pub table RowStyle | opening: Str | divider: Str | closing: Str {
+  tabs             | ""           | "\t"         | ""
+  bars             | "| "         | " | "        | " |"
+  tight_bars       | "|"          | "|"          | "|"
+  padded_bars      | "|\t"        | "\t| "       | "\t|"
+  inner_bars       | ""           | " | "        | ""
+}
+
+pub fn RowStyle.row(self, cells: [Str]) -> Text { "{@opening}{cells.join(@divider)}{@closing}\n" }
+
+// `rows` has a ; between rows, and a ~ between cells.
+pub fn RowStyle.table(self, rows: Str) -> Text {
+  rows.split(';').map(row => @row(row.split('~').list())).join("")
+}

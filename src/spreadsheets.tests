@@ -1,15 +1,7 @@
 // Compares whole spreadsheets, saved with tabs, that have several tables.
-import ./marked_page
+import ./answers { document, expect_both_versions_back, page_of, placed }
 import ./marked_text
-import ./page_views
-import ./recovery
-import ./redline
-import ./summary
 import ./tables
-
-fn document(before: Str, after: Str) -> Text {
-  marked_text.write(redline.compare(before, after), "old.txt", "new.txt")
-}
 
 test "a breakdown below a chart is read by its own headings" {
   before = "MEASUREMENTS\t\t\t\t\nPOM\tTol\tS\tM\tL\nChest\t1\t52\t54\t56\n\t\t\t\t\nORDER\t\t\t\t\nColor\tS\tM\tL\tTotal\nECRU\t100\t200\t100\t400\n"
@@ -180,13 +172,6 @@ test "a title doesn't hide a column of colors" {
     """
 }
 
-// Each entry of the list, without its values or its line's number.
-fn listed(before: Str, after: Str) -> List<Text> {
-  summary.summarize(redline.compare(before, after)).changes.map(change => {
-    "{change.difference.title()} @ {change.place.cut(',').0}: {change.excerpt}"
-  })
-}
-
 // A ~ is a tab. In `row`, # is a name and @ is the value that changes. `entry` is how it's listed.
 table Section | top: Str                 | row: Str       | entry: Str {
   shirt       | "POM~Tol~S~M~L"          | "#~1~52~@~56"  | "Number changed @ SHIRT: #, M"
@@ -229,7 +214,7 @@ test "each table is read by its own headings, from its first row to its last" (
   }
 
   sheet = text.replace("~", "\t")
-  expect listed(sheet.replace("@", "54"), sheet.replace("@", "55")) == expected
+  expect placed(sheet.replace("@", "54"), sheet.replace("@", "55")) == expected
 }
 
 // `cells` has a letter for each cell: a size, "Color", a digit, other text, or - for a blank.
@@ -290,10 +275,6 @@ fn with_empty_lines(rows: [Row]) -> List<Row> {
   List.filled_by(rows.size, at => if ends.has(at + 1) { Row.empty_line } else { rows[at] })
 }
 
-fn page(before: Str, after: Str) -> Text {
-  marked_page.write(redline.compare(before, after), "old.txt", "new.txt")
-}
-
 // Each row, with any empty row above it.
 fn spaced_out(drawn: [(Bool, Row)]) -> List<Row> {
   var rows = List<Row>()
@@ -318,22 +299,20 @@ test "an empty row that ends a table gives the same answer as an empty line" (
   (olds, news) = (spaced_out(start + removed), spaced_out(start + added))
   (before, after) = (sheet_of(olds, "54"), sheet_of(news, "55"))
   (was, now) = (sheet_of(with_empty_lines(olds), "54"), sheet_of(with_empty_lines(news), "55"))
-  (text, html) = (document(before, after), page(before, after))
-  expect text == document(was, now)
-  expect html == page(was, now)
-  expect recovery.yields(text, :before, before) and recovery.yields(text, :after, after)
-  expect page_views.yields(html, :before, before) and page_views.yields(html, :after, after)
+  expect document(before, after) == document(was, now)
+  expect page_of(before, after) == page_of(was, now)
+  expect_both_versions_back(before, after)
 }
 
 test "a lone color is still listed below a spacer with fewer tabs" {
   before = "Item\tColor\tQty\nButton\tECRU\t3\n\t\n\t\t\nTape\tECRU\t1"
   after = "Item\tColor\tQty\nButton\tECRU\t3\n\t\n\tSAND\t\nTape\tECRU\t1"
-  expect listed(before, after) == ["Color added @ line 4: SAND"]
+  expect placed(before, after) == ["Color added @ line 4: SAND"]
 }
 
 test "a lone value still names its size below a spacer with fewer tabs" {
   text = "POM\tS\tM\nChest\t1\t2\n\t\n\t\t@\nHem\t3\t4"
-  expect listed(text.replace("@", "54"), text.replace("@", "55")) == ["Number changed @ line 4: M"]
+  expect placed(text.replace("@", "54"), text.replace("@", "55")) == ["Number changed @ line 4: M"]
 }
 
 type TabCount = Int where 1 <= it <= 5
@@ -357,7 +336,7 @@ test "spacers of any width change nothing in a chart or a column of colors" (
     sheet = "{text}9~9~9~9".replace("~", "\t")
     (before, after) = (sheet.replace("@", was), sheet.replace("@", now))
     marked = document(before, after).cut_text(marked_text.divider).1 else panic("no divider")
-    (listed(before, after), "{marked}")
+    (placed(before, after), "{marked}")
   })
 
   expect answers[1] == answers[0]

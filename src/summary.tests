@@ -1,17 +1,8 @@
-import ./marked_text
-import ./recovery
-import ./samples { Part }
-
-fn summary_of(before: Str, after: Str) -> Summary { summarize(redline.compare(before, after)) }
-
-fn listed(before: Str, after: Str) -> List<Text> {
-  summary_of(before, after).changes.map(change => match change.difference {
-    :replaced(was, now) => "{was.text}>{now.text}"
-    :removed(was) => "-{was.text}"
-    :added(now) => "+{now.text}"
-    :column(column) => "{change.difference.title()}: {column.value.heading}: {change.excerpt}"
-  })
+import ./answers {
+  document, entry_titles, expect_both_versions_back, expect_one_color_change, listed, listed_in,
+  summary_of,
 }
+import ./samples { Part, RowStyle }
 
 expect listed("Hem 2 cm in PMS 186 C.", "Hem 2 mm in PMS 187 C.")
   == ["2 cm>2 mm", "PMS 186 C>PMS 187 C"]
@@ -172,17 +163,6 @@ fn Code.written(self) -> Text {
   "{@first.text}{@more.map(((joint, part)) => "{joint.text}{part.text}").join("")}"
 }
 
-// Expects that the change from one code to the other is all that's listed, and all that's marked.
-fn expect_one_color_change(template: Str, was: Str, now: Str) {
-  if was == now { return }
-  entries = redline.compare(template.replace("@", was), template.replace("@", now))
-  (old_code, new_code) = (Token { text: was, kind: :color }, Token { text: now, kind: :color })
-  expect summarize(entries).changes.map(change => change.difference)
-    == [:replaced(old_code, new_code)]
-  marks = entries.flat_map(entry => entry.pieces).filter(piece => piece.change() is not :kept)
-  expect marks.size == 1 and marks[0].before == [old_code] and marks[0].after == [new_code]
-}
-
 table ColorField | text: Str {
   plain          | "Color: "
   tight          | "Lining colour:"
@@ -258,16 +238,6 @@ table Cell  | text: Str   | is_value: Bool {
   note      | "see note." | false
 }
 
-table Style   | opening: Str | divider: Str | closing: Str {
-  tabs        | ""           | "\t"         | ""
-  bars        | "| "         | " | "        | " |"
-  tight_bars  | "|"          | "|"          | "|"
-  padded_bars | "|\t"        | "\t| "       | "\t|"
-  inner_bars  | ""           | " | "        | ""
-}
-
-fn Style.row(self, cells: [Str]) -> Text { "{@opening}{cells.join(@divider)}{@closing}\n" }
-
 // Each cell of a row, as the old and the new version have it.
 type Columns = List<(Cell, Cell)> where it.size > 0
 
@@ -286,8 +256,8 @@ fn change_in_cell(was: Cell, now: Cell) -> List<Text> {
 }
 
 test "the list has just the values that changed in their own cells, from left to right" (
-  old_style: Style,
-  other_style: Style,
+  old_style: RowStyle,
+  other_style: RowStyle,
   columns: Columns,
   name_at: Size,
 ) {
@@ -301,11 +271,9 @@ test "the list has just the values that changed in their own cells, from left to
   after = new_style.row(header) + new_style.row(now)
   expect listed(before, after) == columns.flat_map(pair => change_in_cell(pair.0, pair.1))
 
-  entries = redline.compare(before, after)
-  document = marked_text.write(entries, "v1", "v2")
-  expect recovery.yields(document, :before, before) and recovery.yields(document, :after, after)
+  expect_both_versions_back(before, after)
   if old_style == new_style {
-    for piece in entries.flat_map(entry => entry.pieces) {
+    for piece in redline.compare(before, after).flat_map(entry => entry.pieces) {
       expect piece.change() is :kept or not tokens.join(piece.before + piece.after).has('|')
     }
   }
@@ -320,7 +288,7 @@ fn Order.quantity(self, row: Int) -> Text {
 }
 
 test "wherever the blank cells are, each row is compared with its own other version" (
-  style: Style,
+  style: RowStyle,
   rows: [Sizes; 4],
   is_reordered: Bool,
 ) {
@@ -363,7 +331,7 @@ test "a number with a space in it changes whole in its cell" {
   expect listed("| Navy | 1 200 | |", "| Navy | 1 300 | |") == ["1 200>1 300"]
 }
 
-test "values end where cells do in a row that's added, deleted or gains a cell" (style: Style) {
+test "values end where cells do in a row that's added, deleted or gains a cell" (style: RowStyle) {
   row = style.row(["Navy", "1 200", "12", "050"])
   expect listed("", row) == ["+1 200", "+12", "+050"]
   expect listed(row, "") == ["-1 200", "-12", "-050"]
@@ -534,7 +502,7 @@ test "a unit that changed in the cell after its number is listed" {
   expect listed("| Tape | 20 | m |", "| Tape | 20 | yd |") == ["m>yd"]
 }
 
-test "in any style of table, a change of unit gets one entry" (style: Style, has_note: Bool) {
+test "in any style of table, a change of unit gets one entry" (style: RowStyle, has_note: Bool) {
   units: [Str; 7] = ["m", "yd", "cm", "pcs", "SETS", "pair", "rolls"]
   (was, now) = (each(units), each(units))
   note: List<Str> = if has_note { ["see note."] } else { [] }
@@ -765,11 +733,6 @@ test "an untouched item isn't listed if it's out of sequence in both versions" {
   expect listed(short, long).is_empty() and listed(long, short).is_empty()
 }
 
-// What the list calls its entries.
-fn titles(before: Str, after: Str) -> List<Text> {
-  summary_of(before, after).changes.map(change => change.difference.title())
-}
-
 table ColorWords | text: Str {
   plain          | "Color"
   capitals       | "COLOUR"
@@ -826,7 +789,7 @@ test "in a row of three cells, a size or a number after any word for color isn't
 
   // Without tabs, "1 200" may be read as two numbers, whatever comes before it.
   if [was, now].has(:spaced) and not divider.text.has('\t') {
-    found = titles(before, after)
+    found = entry_titles(before, after)
     expect found.is_empty() == (was == now) and found.all(title => title.starts_with("Number"))
     return
   }
@@ -843,9 +806,9 @@ test "in a row of three cells, a size or a number after any word for color isn't
     []
   }
 
-  expect titles(before, after) == expected
-  expect titles("", after) == if now.is_number { ["Number added"] } else { [] }
-  expect titles(before, "") == if was.is_number { ["Number removed"] } else { [] }
+  expect entry_titles(before, after) == expected
+  expect entry_titles("", after) == if now.is_number { ["Number added"] } else { [] }
+  expect entry_titles(before, "") == if was.is_number { ["Number removed"] } else { [] }
 }
 
 type Plains = List<Plain> where 2 <= it.size <= 6
@@ -868,8 +831,7 @@ test "a breakdown is marked and listed the same, whether or not its first cell s
   }
 
   documents = ["Color", "Dyelot"].map(name => {
-    entries = redline.compare(before.replace("@", name), after.replace("@", name))
-    marked_text.write(entries, "v1", "v2").replace(name, "@")
+    document(before.replace("@", name), after.replace("@", name)).replace(name, "@")
   })
 
   expect documents[0] == documents[1]
@@ -877,12 +839,12 @@ test "a breakdown is marked and listed the same, whether or not its first cell s
 
 test "a blank cell or a dash doesn't make a color of the number beside it" {
   row = each("Solid color\t@\t", "\tSolid color\t@", "Solid color\t\t@", "Solid color  -  @")
-  expect titles(row.replace("@", "100"), row.replace("@", "150")) == ["Number changed"]
+  expect entry_titles(row.replace("@", "100"), row.replace("@", "150")) == ["Number changed"]
 }
 
 test "tabs or spaces set cells apart beside each other, and tabs beside bars" {
   row = each("Color\t@   M   L", "Color   @\tM", "Color\t@ | M", "| Pack | Color\t@|")
-  expect titles(row.replace("@", "S"), row.replace("@", "XS")).is_empty()
+  expect entry_titles(row.replace("@", "S"), row.replace("@", "XS")).is_empty()
 }
 
 test "a size or a number is still a color in two cells, in the same cell or after a colon" (
@@ -918,14 +880,12 @@ test "a size that stays isn't listed when its row of two cells gains or loses so
   if size.is_number { return }
   short = "Self color{divider.text}{size.text}"
   long = divider.row(short, added)
-  expect (titles(short, long) + titles(long, short)).all(title => not title.starts_with("Color"))
+  expect (entry_titles(short, long) + entry_titles(long, short)).all(
+    title => not title.starts_with("Color")
+  )
 }
 
-fn Style.table(self, rows: Str) -> Text {
-  rows.split(';').map(row => @row(row.split('~').list())).join("")
-}
-
-test "a cell under Color is listed as it would be after the word and a colon" (style: Style) {
+test "a cell under Color is listed as it would be after the word and a colon" (style: RowStyle) {
   heading = each("Color", "COLOR", "Colour code", "**Color**")
   (was, now) = each(
     ("ECRU", "SAND"),
@@ -955,7 +915,7 @@ table Title | cells: Str {
 }
 
 test "whatever titles stand above a table, its list is the same" (
-  style: Style,
+  style: RowStyle,
   above: List<Title>,
 ) {
   text =
@@ -965,7 +925,7 @@ test "whatever titles stand above a table, its list is the same" (
     == listed(text.replace("@", "ECRU"), text.replace("@", "SAND"))
 }
 
-test "no other cell is read as a color" (style: Style) {
+test "no other cell is read as a color" (style: RowStyle) {
   text = style.table(
     each(
       "Item~Color;Button~@",
@@ -978,14 +938,14 @@ test "no other cell is read as a color" (style: Style) {
   expect listed(text.replace("@", "DKNVY"), text.replace("@", "LTGRY")).is_empty()
 }
 
-test "a total isn't a color" (style: Style) {
+test "a total isn't a color" (style: RowStyle) {
   text = style.table("Color~Item~Qty;ECRU~Button~4")
   total = style.row([each("TOTAL", "**TOTAL**", "TOTAL:", "GRAND TOTAL"), "", "4"])
   expect listed(text, text + total) == ["+4"]
   expect listed(text, text + style.row(["SAND", "", "4"])) == ["+SAND", "+4"]
 }
 
-test "a color that stays isn't listed when its row or its table changes shape" (style: Style) {
+test "a color that stays isn't listed when its row or its table changes shape" (style: RowStyle) {
   before = style.table("Item~Color~Qty;Button~ECRU~4")
   after = style.table(
     each(
@@ -1140,11 +1100,6 @@ test "whichever sections are added or dropped, each is listed as it would be by 
 
   found = if is_added { listed(shorter, longer) } else { listed(longer, shorter) }
   expect found.sorted() == expected.sorted()
-}
-
-// Blocks are separated by " / ".
-fn listed_in(before: Str, after: Str) -> List<Text> {
-  listed(before.replace(" / ", "\n\n"), after.replace(" / ", "\n\n"))
 }
 
 test "a paragraph stays in its section even if only another's has its new wording" {
