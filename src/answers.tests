@@ -12,6 +12,26 @@ pub fn document(before: Str, after: Str) -> Text {
   marked_text.write(redline.compare(before, after), "old.txt", "new.txt")
 }
 
+const title = "CHANGED QUANTITIES AND COLOR CODES\n"
+const file_names = "\nOld: old.txt\nNew: new.txt\n"
+const key = """
+  Key: [del: deleted] [ins: inserted] [!1] is listed above, [was 3.] is only renumbered
+
+  ======== MARKED INSTRUCTIONS ========
+
+
+  """
+
+// The whole text form, without the lines that are always the same, which have to be in their
+// places. That leaves the list and the moves, the totals and the instructions, with "---" between.
+pub fn answer(before: Str, after: Str) -> Text {
+  whole = document(before, after)
+  below_title = whole.strip_prefix(title) else panic("no title")
+  (list, some(rest)) = below_title.cut_text(file_names) else panic("no file names")
+  (totals, some(body)) = rest.cut_text(key) else panic("no key")
+  "{list}---\n{totals}---\n{body}"
+}
+
 pub fn page_of(before: Str, after: Str) -> Text {
   marked_page.write(redline.compare(before, after), "old.txt", "new.txt")
 }

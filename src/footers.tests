@@ -1,5 +1,5 @@
 // Compares whole documents that have page footers.
-import ./answers { document, page_of, placed_in, printed_entries, summary_in, text_of }
+import ./answers { answer, document, page_of, placed_in, printed_entries, summary_in, text_of }
 import ./blocks
 import ./recovery
 
@@ -81,18 +81,12 @@ test "the page doesn't draw a footer as a heading" {
 test "a page more adds nothing to the list" {
   before = "SEWING\n\nSew the side seams with a 1 cm allowance.\n\nPage 1 of 2\n\nTurn the hem up by 2 cm.\n\nPACKING\n\nPack 24 pcs per carton.\n\nPage 2 of 2\n"
   after = "SEWING\n\nSew the side seams with a 1 cm allowance.\n\nPage 1 of 3\n\nTurn the hem up by 3 cm.\n\nPACKING\n\nPack 24 pcs per carton.\n\nPage 2 of 3\n\nTape each carton shut.\n\nPage 3 of 3\n"
-  expect document(before, after) == """
-    CHANGED QUANTITIES AND COLOR CODES
+  expect answer(before, after) == """
     [!1] Quantity changed: 2 cm → 3 cm
          SEWING, line 7: Turn the hem up by 3 cm.
-
-    Old: old.txt
-    New: new.txt
+    ---
     Paragraphs: 3 edited, 2 added, 0 deleted, 0 moved.
-    Key: [del: deleted] [ins: inserted] [!1] is listed above, [was 3.] is only renumbered
-
-    ======== MARKED INSTRUCTIONS ========
-
+    ---
     SEWING
 
     Sew the side seams with a 1 cm allowance.
@@ -118,17 +112,11 @@ test "a page more adds nothing to the list" {
 test "a new print date isn't listed" {
   before = "SEWING\n\nSew the side seams with a 1 cm allowance.\n\nPrinted 2026-11-02, page 1 of 2\n\nPACKING\n\nPack 24 pcs per carton.\n\nPrinted 2026-11-02, page 2 of 2\n"
   after = "SEWING\n\nSew the side seams with a 1 cm allowance.\n\nPrinted 2027-01-05, page 1 of 2\n\nPACKING\n\nPack 24 pcs per carton.\n\nPrinted 2027-01-05, page 2 of 2\n"
-  expect document(before, after) == """
-    CHANGED QUANTITIES AND COLOR CODES
+  expect answer(before, after) == """
     None.
-
-    Old: old.txt
-    New: new.txt
+    ---
     Paragraphs: 2 edited, 0 added, 0 deleted, 0 moved.
-    Key: [del: deleted] [ins: inserted] [!1] is listed above, [was 3.] is only renumbered
-
-    ======== MARKED INSTRUCTIONS ========
-
+    ---
     SEWING
 
     Sew the side seams with a 1 cm allowance.
@@ -147,18 +135,12 @@ test "a new print date isn't listed" {
 test "a footer that's spaced like a row isn't listed" {
   before = "PACKING\n\nFold each shirt.\n\nTech pack      Rev 2      Page 1 of 2\n\nPack 24 pcs per carton.\n\nTech pack      Rev 2      Page 2 of 2\n"
   after = "PACKING\n\nFold each shirt.\n\nTech pack      Rev 3      Page 1 of 2\n\nPack 20 pcs per carton.\n\nTech pack      Rev 3      Page 2 of 2\n"
-  expect document(before, after) == """
-    CHANGED QUANTITIES AND COLOR CODES
+  expect answer(before, after) == """
     [!1] Quantity changed: 24 pcs per carton → 20 pcs per carton
          PACKING, line 7: Pack 20 pcs per carton.
-
-    Old: old.txt
-    New: new.txt
+    ---
     Paragraphs: 3 edited, 0 added, 0 deleted, 0 moved.
-    Key: [del: deleted] [ins: inserted] [!1] is listed above, [was 3.] is only renumbered
-
-    ======== MARKED INSTRUCTIONS ========
-
+    ---
     PACKING
 
     Fold each shirt.
@@ -175,18 +157,12 @@ test "a footer that's spaced like a row isn't listed" {
 test "a deleted footer isn't listed" {
   before = "SEWING\n\nSew the side seams with a 1 cm allowance.\n\nPAGE 1 OF 2\n\u{c}\nTurn the hem up by 2 cm.\n\nPAGE 2 OF 2\n\u{c}"
   after = "SEWING\n\nSew the side seams with a 1 cm allowance.\n\nTurn the hem up by 3 cm.\n"
-  expect document(before, after) == """
-    CHANGED QUANTITIES AND COLOR CODES
+  expect answer(before, after) == """
     [!1] Quantity changed: 2 cm → 3 cm
          SEWING, line 5: Turn the hem up by 3 cm.
-
-    Old: old.txt
-    New: new.txt
+    ---
     Paragraphs: 1 edited, 0 added, 2 deleted, 0 moved.
-    Key: [del: deleted] [ins: inserted] [!1] is listed above, [was 3.] is only renumbered
-
-    ======== MARKED INSTRUCTIONS ========
-
+    ---
     SEWING
 
     Sew the side seams with a 1 cm allowance.
@@ -203,18 +179,12 @@ test "a deleted footer isn't listed" {
 test "a sentence that names a page is still listed" {
   before = "PACKING\n\nFold as on page 2 of 5.\n\nPage 1 of 4\n"
   after = "PACKING\n\nFold as on page 3 of 5.\n\nPage 1 of 6\n"
-  expect document(before, after) == """
-    CHANGED QUANTITIES AND COLOR CODES
+  expect answer(before, after) == """
     [!1] Number changed: 2 → 3
          PACKING, line 3: Fold as on page 3 of 5.
-
-    Old: old.txt
-    New: new.txt
+    ---
     Paragraphs: 2 edited, 0 added, 0 deleted, 0 moved.
-    Key: [del: deleted] [ins: inserted] [!1] is listed above, [was 3.] is only renumbered
-
-    ======== MARKED INSTRUCTIONS ========
-
+    ---
     PACKING
 
     Fold as on page [del: 2][ins: 3][!1] of 5.
@@ -227,21 +197,15 @@ test "a sentence that names a page is still listed" {
 test "a move names the sections above the footers" {
   before = "SEWING\n\nSew the side seams with a 1 cm allowance.\n\nPage 1 of 2\n\nAttach the hangtag with string.\n\nPress the collar flat.\n\nPACKING\n\nFold each shirt.\n\nPage 2 of 2\n"
   after = "SEWING\n\nSew the side seams with a 1 cm allowance.\n\nPage 1 of 2\n\nPress the collar flat.\n\nPACKING\n\nFold each shirt.\n\nAttach the hangtag with string.\n\nPage 2 of 2\n"
-  expect document(before, after) == """
-    CHANGED QUANTITIES AND COLOR CODES
+  expect answer(before, after) == """
     None.
 
     MOVES
     [move 1] Attach the hangtag with string.
          Moved. From SEWING, old line 7. To PACKING, line 13.
-
-    Old: old.txt
-    New: new.txt
+    ---
     Paragraphs: 0 edited, 0 added, 0 deleted, 1 moved.
-    Key: [del: deleted] [ins: inserted] [!1] is listed above, [was 3.] is only renumbered
-
-    ======== MARKED INSTRUCTIONS ========
-
+    ---
     SEWING
 
     Sew the side seams with a 1 cm allowance.
@@ -412,22 +376,16 @@ test "a footer's quantities and color codes are listed" {
     "SEWING\n\nHem it.\n\nColor: DKNVY, 1,200 pcs, Page 1 of 2\n\nHem 2 cm as on page 2 of 5\n"
   after =
     "SEWING\n\nHem it.\n\nColor: LTGRY, 1,500 pcs, Page 1 of 3\n\nHem 3 cm as on page 2 of 5\n"
-  expect document(before, after) == """
-    CHANGED QUANTITIES AND COLOR CODES
+  expect answer(before, after) == """
     [!1] Color changed: DKNVY → LTGRY
          SEWING, line 5: Color: LTGRY, 1,500 pcs, Page 1 …
     [!2] Quantity changed: 1,200 pcs → 1,500 pcs
          SEWING, line 5: Color: LTGRY, 1,500 pcs, Page 1 of …
     [!3] Quantity changed: 2 cm → 3 cm
          SEWING, line 7: Hem 3 cm as on page 2 …
-
-    Old: old.txt
-    New: new.txt
+    ---
     Paragraphs: 2 edited, 0 added, 0 deleted, 0 moved.
-    Key: [del: deleted] [ins: inserted] [!1] is listed above, [was 3.] is only renumbered
-
-    ======== MARKED INSTRUCTIONS ========
-
+    ---
     SEWING
 
     Hem it.
@@ -442,18 +400,12 @@ test "a footer's quantities and color codes are listed" {
 test "an added footer's quantity is listed, and a date or a time isn't" {
   before = "SEWING\n\nHem it.\n\nPrinted 5th January 2027, 3pm, Page 1 of 2\n"
   after = "SEWING\n\nHem it.\n\nPrinted 8th January 2027, 4pm, Page 1 of 2\n\nAdd a 1 cm bar tack as on page 2 of 5\n"
-  expect document(before, after) == """
-    CHANGED QUANTITIES AND COLOR CODES
+  expect answer(before, after) == """
     [!1] Quantity added: 1 cm
          SEWING, line 7: Add a 1 cm bar tack as on …
-
-    Old: old.txt
-    New: new.txt
+    ---
     Paragraphs: 1 edited, 1 added, 0 deleted, 0 moved.
-    Key: [del: deleted] [ins: inserted] [!1] is listed above, [was 3.] is only renumbered
-
-    ======== MARKED INSTRUCTIONS ========
-
+    ---
     SEWING
 
     Hem it.

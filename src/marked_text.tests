@@ -1,4 +1,4 @@
-import ./answers { document, entry_titles, marked }
+import ./answers { answer, document, entry_titles, marked }
 
 expect marked("Press it flat.", "Press it open.") == "Press it [del: flat][ins: open]."
 expect marked("Press seams.", "Press all seams.") == "Press [ins: all] seams."
@@ -214,20 +214,14 @@ test "the document is headed by the changed values, which are flagged in it" {
 test "a color code with a slash is listed whole" {
   before = "Color: BLK/WHT\n\nUse NVY/WHT tape.\n"
   after = "Color: NVY/WHT\n\nUse BLK/WHT tape.\n"
-  expect document(before, after) == """
-    CHANGED QUANTITIES AND COLOR CODES
+  expect answer(before, after) == """
     [!1] Color changed: BLK/WHT → NVY/WHT
          line 1: Color: NVY/WHT
     [!2] Color changed: NVY/WHT → BLK/WHT
          line 3: Use BLK/WHT tape.
-
-    Old: old.txt
-    New: new.txt
+    ---
     Paragraphs: 2 edited, 0 added, 0 deleted, 0 moved.
-    Key: [del: deleted] [ins: inserted] [!1] is listed above, [was 3.] is only renumbered
-
-    ======== MARKED INSTRUCTIONS ========
-
+    ---
     Color: [del: BLK/WHT][ins: NVY/WHT][!1]
 
     Use [del: NVY/WHT][ins: BLK/WHT][!2] tape.
@@ -238,20 +232,14 @@ test "a color code with a slash is listed whole" {
 test "a long or hyphenated color code is listed whole" {
   before = "Colorway: DKNVY\n\nColor code: DK-NVY\n"
   after = "Colorway: LTGRY\n\nColor code: LT-GRY\n"
-  expect document(before, after) == """
-    CHANGED QUANTITIES AND COLOR CODES
+  expect answer(before, after) == """
     [!1] Color changed: DKNVY → LTGRY
          line 1: Colorway: LTGRY
     [!2] Color changed: DK-NVY → LT-GRY
          line 3: Color code: LT-GRY
-
-    Old: old.txt
-    New: new.txt
+    ---
     Paragraphs: 2 edited, 0 added, 0 deleted, 0 moved.
-    Key: [del: deleted] [ins: inserted] [!1] is listed above, [was 3.] is only renumbered
-
-    ======== MARKED INSTRUCTIONS ========
-
+    ---
     Colorway: [del: DKNVY][ins: LTGRY][!1]
 
     Color code: [del: DK-NVY][ins: LT-GRY][!2]
@@ -262,18 +250,12 @@ test "a long or hyphenated color code is listed whole" {
 test "a later code in a list of colors is listed, and a plain name isn't" {
   before = "Colors: RED, TAN\n\nLining color: Navy\n\nThe color SHOULD match.\n"
   after = "Colors: RED, SND\n\nLining color: Olive\n\nThe color CANNOT match.\n"
-  expect document(before, after) == """
-    CHANGED QUANTITIES AND COLOR CODES
+  expect answer(before, after) == """
     [!1] Color changed: TAN → SND
          line 1: Colors: RED, SND
-
-    Old: old.txt
-    New: new.txt
+    ---
     Paragraphs: 3 edited, 0 added, 0 deleted, 0 moved.
-    Key: [del: deleted] [ins: inserted] [!1] is listed above, [was 3.] is only renumbered
-
-    ======== MARKED INSTRUCTIONS ========
-
+    ---
     Colors: RED, [del: TAN][ins: SND][!1]
 
     Lining color: [del: Navy][ins: Olive]
@@ -286,20 +268,14 @@ test "a later code in a list of colors is listed, and a plain name isn't" {
 test "a cell that was emptied and one that was filled are listed as such" {
   before = "| Color | S | M | L |\n| Navy | 100 | 200 | |\n"
   after = "| Color | S | M | L |\n| Navy | | 200 | 150 |\n"
-  expect document(before, after) == """
-    CHANGED QUANTITIES AND COLOR CODES
+  expect answer(before, after) == """
     [!1] Number removed: 100
          line 2: Navy, S
     [!2] Number added: 150
          line 2: Navy, L
-
-    Old: old.txt
-    New: new.txt
+    ---
     Paragraphs: 1 edited, 0 added, 0 deleted, 0 moved.
-    Key: [del: deleted] [ins: inserted] [!1] is listed above, [was 3.] is only renumbered
-
-    ======== MARKED INSTRUCTIONS ========
-
+    ---
     | Color | S | M | L |
     | Navy | [del: 100][!1] | 200 | [ins: 150][!2] |
 
@@ -309,22 +285,16 @@ test "a cell that was emptied and one that was filled are listed as such" {
 test "a filled cell doesn't shift the others" {
   before = "| Color | S | M | L |\n| Navy | | 100 | 200 |\n"
   after = "| Color | S | M | L |\n| Navy | 100 | 200 | 300 |\n"
-  expect document(before, after) == """
-    CHANGED QUANTITIES AND COLOR CODES
+  expect answer(before, after) == """
     [!1] Number added: 100
          line 2: Navy, S
     [!2] Number changed: 100 → 200
          line 2: Navy, M
     [!3] Number changed: 200 → 300
          line 2: Navy, L
-
-    Old: old.txt
-    New: new.txt
+    ---
     Paragraphs: 1 edited, 0 added, 0 deleted, 0 moved.
-    Key: [del: deleted] [ins: inserted] [!1] is listed above, [was 3.] is only renumbered
-
-    ======== MARKED INSTRUCTIONS ========
-
+    ---
     | Color | S | M | L |
     | Navy | [ins: 100][!1] | [del: 100][ins: 200][!2] | [del: 200][ins: 300][!3] |
 
@@ -334,20 +304,14 @@ test "a filled cell doesn't shift the others" {
 test "a quantity that goes to a blank cell between tabs is listed" {
   before = "Color\tS\tM\tL\nNavy\t100\t\t200\n"
   after = "Color\tS\tM\tL\nNavy\t\t100\t200\n"
-  expect document(before, after) == """
-    CHANGED QUANTITIES AND COLOR CODES
+  expect answer(before, after) == """
     [!1] Number removed: 100
          line 2: Navy, S
     [!2] Number added: 100
          line 2: Navy, M
-
-    Old: old.txt
-    New: new.txt
+    ---
     Paragraphs: 1 edited, 0 added, 0 deleted, 0 moved.
-    Key: [del: deleted] [ins: inserted] [!1] is listed above, [was 3.] is only renumbered
-
-    ======== MARKED INSTRUCTIONS ========
-
+    ---
     Color S M L
     Navy [del: 100][!1] [ins: 100][!2] 200
 
@@ -357,18 +321,12 @@ test "a quantity that goes to a blank cell between tabs is listed" {
 test "a size that's added to a chart is one entry" {
   before = "| Point | S | M | L |\n| Chest | 52 | 54 | 56 |\n"
   after = "| Point | XS | S | M | L |\n| Chest | 50 | 52 | 54 | 56 |\n"
-  expect document(before, after) == """
-    CHANGED QUANTITIES AND COLOR CODES
+  expect answer(before, after) == """
     [!1] Size added: XS
          line 1: Chest = 50
-
-    Old: old.txt
-    New: new.txt
+    ---
     Paragraphs: 2 edited, 0 added, 0 deleted, 0 moved.
-    Key: [del: deleted] [ins: inserted] [!1] is listed above, [was 3.] is only renumbered
-
-    ======== MARKED INSTRUCTIONS ========
-
+    ---
     | Point | [ins: XS |][!1] S | M | L |
     | Chest | [ins: 50 |] 52 | 54 | 56 |
 
@@ -378,18 +336,12 @@ test "a size that's added to a chart is one entry" {
 test "a number that's taken for a label is counted in the header when it changes" {
   before = "Each polybag holds:\n\n(2) spare buttons\n(1) hangtag\n"
   after = "Each polybag holds:\n\n(3) spare buttons\n(1) hangtag\n"
-  expect document(before, after) == """
-    CHANGED QUANTITIES AND COLOR CODES
+  expect answer(before, after) == """
     None.
-
-    Old: old.txt
-    New: new.txt
+    ---
     The wording hasn't changed.
     Renumbered: 1.
-    Key: [del: deleted] [ins: inserted] [!1] is listed above, [was 3.] is only renumbered
-
-    ======== MARKED INSTRUCTIONS ========
-
+    ---
     Each polybag holds:
 
     (3) [was (2)] spare buttons
@@ -401,8 +353,7 @@ test "a number that's taken for a label is counted in the header when it changes
 test "two orders that trade places have moved, and aren't listed" {
   before = "Order 4471\n\nShip 500 pcs.\n\nOrder 4472\n\nShip 600 pcs.\n"
   after = "Order 4472\n\nShip 600 pcs.\n\nOrder 4471\n\nShip 500 pcs.\n"
-  expect document(before, after) == """
-    CHANGED QUANTITIES AND COLOR CODES
+  expect answer(before, after) == """
     None.
 
     MOVES
@@ -410,14 +361,9 @@ test "two orders that trade places have moved, and aren't listed" {
          Moved. From Order 4472, old line 5. To Order 4472, line 1.
     [move 2] Ship 600 pcs.
          Moved. From Order 4472, old line 7. To Order 4472, line 3.
-
-    Old: old.txt
-    New: new.txt
+    ---
     Paragraphs: 0 edited, 0 added, 0 deleted, 2 moved.
-    Key: [del: deleted] [ins: inserted] [!1] is listed above, [was 3.] is only renumbered
-
-    ======== MARKED INSTRUCTIONS ========
-
+    ---
     [move 1 to here] Order 4472
 
     [move 2 to here] Ship 600 pcs.
@@ -436,17 +382,11 @@ test "two orders that trade places have moved, and aren't listed" {
 test "deleting an item doesn't get its neighbors' numbers listed" {
   before = "2.4 Join the shoulders.\n\n2.5 Attach the sleeves flat.\n\n2.6 Close the side seams.\n"
   after = "2.4 Join the shoulders.\n\n2.6 Close the side seams.\n"
-  expect document(before, after) == """
-    CHANGED QUANTITIES AND COLOR CODES
+  expect answer(before, after) == """
     None.
-
-    Old: old.txt
-    New: new.txt
+    ---
     Paragraphs: 0 edited, 0 added, 1 deleted, 0 moved.
-    Key: [del: deleted] [ins: inserted] [!1] is listed above, [was 3.] is only renumbered
-
-    ======== MARKED INSTRUCTIONS ========
-
+    ---
     2.4 Join the shoulders.
 
     [del: 2.5 Attach the sleeves flat.]
@@ -459,18 +399,12 @@ test "deleting an item doesn't get its neighbors' numbers listed" {
 test "changing a row's first number doesn't get the next row's listed" {
   before = "Yards\tPart\tFabric\n1.3\tShell\tTwill\n1.5\tLining\tTaffeta\n"
   after = "Yards\tPart\tFabric\n1.4\tShell\tTwill\n1.5\tLining\tTaffeta\n"
-  expect document(before, after) == """
-    CHANGED QUANTITIES AND COLOR CODES
+  expect answer(before, after) == """
     [!1] Number changed: 1.3 → 1.4
          line 2: 1.4 Shell Twill
-
-    Old: old.txt
-    New: new.txt
+    ---
     Paragraphs: 1 edited, 0 added, 0 deleted, 0 moved.
-    Key: [del: deleted] [ins: inserted] [!1] is listed above, [was 3.] is only renumbered
-
-    ======== MARKED INSTRUCTIONS ========
-
+    ---
     Yards Part Fabric
     [del: 1.3][ins: 1.4][!1] Shell Twill
     1.5 Lining Taffeta
@@ -481,18 +415,12 @@ test "changing a row's first number doesn't get the next row's listed" {
 test "a bar tack and an item that starts with a quantity are only renumbered" {
   before = "2.1 Cut the panels.\n2.2 Bar tack the loops.\n2.3 24 pcs go in each carton.\n"
   after = "2.1 Cut the panels.\n2.2 Fuse the collar.\n2.3 Bar tack the loops.\n2.4 24 pcs go in each carton.\n"
-  expect document(before, after) == """
-    CHANGED QUANTITIES AND COLOR CODES
+  expect answer(before, after) == """
     None.
-
-    Old: old.txt
-    New: new.txt
+    ---
     Paragraphs: 0 edited, 1 added, 0 deleted, 0 moved.
     Renumbered: 2.
-    Key: [del: deleted] [ins: inserted] [!1] is listed above, [was 3.] is only renumbered
-
-    ======== MARKED INSTRUCTIONS ========
-
+    ---
     2.1 Cut the panels.
     [ins: 2.2 Fuse the collar.]
     2.3 [was 2.2] Bar tack the loops.
@@ -504,18 +432,12 @@ test "a bar tack and an item that starts with a quantity are only renumbered" {
 test "a pressure that starts a paragraph is a quantity" {
   before = "2.1 Fuse the collar.\n\n2.2 bar is enough.\n"
   after = "2.1 Fuse the collar.\n\n2.3 bar is enough.\n"
-  expect document(before, after) == """
-    CHANGED QUANTITIES AND COLOR CODES
+  expect answer(before, after) == """
     [!1] Quantity changed: 2.2 bar → 2.3 bar
          line 3: 2.3 bar is enough.
-
-    Old: old.txt
-    New: new.txt
+    ---
     Paragraphs: 1 edited, 0 added, 0 deleted, 0 moved.
-    Key: [del: deleted] [ins: inserted] [!1] is listed above, [was 3.] is only renumbered
-
-    ======== MARKED INSTRUCTIONS ========
-
+    ---
     2.1 Fuse the collar.
 
     [del: 2.2 bar][ins: 2.3 bar][!1] is enough.
@@ -526,19 +448,13 @@ test "a pressure that starts a paragraph is a quantity" {
 test "a list typed with no space after its numbers is renumbered" {
   before = "1.Cut the panels.\n2.Sew a 2 cm hem.\n3.Press it flat.\n"
   after = "1.Cut the panels.\n2.Fuse the collar.\n3.Sew a 3 cm hem.\n4.Press it flat.\n"
-  expect document(before, after) == """
-    CHANGED QUANTITIES AND COLOR CODES
+  expect answer(before, after) == """
     [!1] Quantity changed: 2 cm → 3 cm
          item 3, line 3: Sew a 3 cm hem.
-
-    Old: old.txt
-    New: new.txt
+    ---
     Paragraphs: 1 edited, 1 added, 0 deleted, 0 moved.
     Renumbered: 2.
-    Key: [del: deleted] [ins: inserted] [!1] is listed above, [was 3.] is only renumbered
-
-    ======== MARKED INSTRUCTIONS ========
-
+    ---
     1.Cut the panels.
     [ins: 2.Fuse the collar.]
     3.[was 2.]Sew a [del: 2 cm][ins: 3 cm][!1] hem.
@@ -550,18 +466,12 @@ test "a list typed with no space after its numbers is renumbered" {
 test "a color code in a bullet under Colors is listed, and a word under Notes isn't" {
   before = "Colors:\n- DKNVY for the body\n- TAN for the trim\n\nNotes:\n- DO wash the body\n"
   after = "Colors:\n- LTGRY for the body\n- TAN for the trim\n\nNotes:\n- NEVER wash the body\n"
-  expect document(before, after) == """
-    CHANGED QUANTITIES AND COLOR CODES
+  expect answer(before, after) == """
     [!1] Color changed: DKNVY → LTGRY
          Colors:, line 2: LTGRY for the body
-
-    Old: old.txt
-    New: new.txt
+    ---
     Paragraphs: 2 edited, 0 added, 0 deleted, 0 moved.
-    Key: [del: deleted] [ins: inserted] [!1] is listed above, [was 3.] is only renumbered
-
-    ======== MARKED INSTRUCTIONS ========
-
+    ---
     Colors:
 
     - [del: DKNVY][ins: LTGRY][!1] for the body
@@ -577,18 +487,12 @@ test "a color code in a bullet under Colors is listed, and a word under Notes is
 test "a size that's added to a breakdown isn't a color" {
   before = "Color\tS\tM\tL\nNavy\t100\t200\t300\n"
   after = "Color\tXS\tS\tM\tL\nNavy\t50\t100\t200\t300\n"
-  expect document(before, after) == """
-    CHANGED QUANTITIES AND COLOR CODES
+  expect answer(before, after) == """
     [!1] Size added: XS
          line 1: Navy = 50
-
-    Old: old.txt
-    New: new.txt
+    ---
     Paragraphs: 2 edited, 0 added, 0 deleted, 0 moved.
-    Key: [del: deleted] [ins: inserted] [!1] is listed above, [was 3.] is only renumbered
-
-    ======== MARKED INSTRUCTIONS ========
-
+    ---
     Color [ins: XS][!1] S M L
     Navy [ins: 50] 100 200 300
 
@@ -598,20 +502,14 @@ test "a size that's added to a breakdown isn't a color" {
 test "a breakdown that's added has no colors in its heading" {
   before = "Pack flat.\n"
   after = "Pack flat.\n\nColour code\tS\tM\nNavy\t100\t200\n"
-  expect document(before, after) == """
-    CHANGED QUANTITIES AND COLOR CODES
+  expect answer(before, after) == """
     [!1] Number added: 100
          line 4: Navy 100 200
     [!2] Number added: 200
          line 4: Navy 100 200
-
-    Old: old.txt
-    New: new.txt
+    ---
     Paragraphs: 0 edited, 2 added, 0 deleted, 0 moved.
-    Key: [del: deleted] [ins: inserted] [!1] is listed above, [was 3.] is only renumbered
-
-    ======== MARKED INSTRUCTIONS ========
-
+    ---
     Pack flat.
 
     [ins: Colour code S M]
@@ -623,18 +521,12 @@ test "a breakdown that's added has no colors in its heading" {
 test "a quantity or a size after \"Solid color\" isn't a color" {
   before = "Pack\tS\tM\nSolid color\t100\t200\n\nPack\tSize\tQty\nSelf color\tXL\t24\n"
   after = "Pack\tS\tM\nSolid color\t150\t200\n\nPack\tSize\tQty\nSelf color\tXXL\t24\n"
-  expect document(before, after) == """
-    CHANGED QUANTITIES AND COLOR CODES
+  expect answer(before, after) == """
     [!1] Number changed: 100 → 150
          line 2: Solid color, S
-
-    Old: old.txt
-    New: new.txt
+    ---
     Paragraphs: 2 edited, 0 added, 0 deleted, 0 moved.
-    Key: [del: deleted] [ins: inserted] [!1] is listed above, [was 3.] is only renumbered
-
-    ======== MARKED INSTRUCTIONS ========
-
+    ---
     Pack S M
     Solid color [del: 100][ins: 150][!1] 200
     Pack Size Qty
@@ -646,18 +538,12 @@ test "a quantity or a size after \"Solid color\" isn't a color" {
 test "a size that's dropped from a breakdown lined up by spaces is only marked" {
   before = "Color    XS   S    M\nNavy     50   100  200\n"
   after = "Color    S    M\nNavy     100  200\n"
-  expect document(before, after) == """
-    CHANGED QUANTITIES AND COLOR CODES
+  expect answer(before, after) == """
     [!1] Number removed: 50
          line 2: Navy 50 100 200
-
-    Old: old.txt
-    New: new.txt
+    ---
     Paragraphs: 2 edited, 0 added, 0 deleted, 0 moved.
-    Key: [del: deleted] [ins: inserted] [!1] is listed above, [was 3.] is only renumbered
-
-    ======== MARKED INSTRUCTIONS ========
-
+    ---
     Color [del: XS] S M
     Navy [del: 50][!1] 100 200
 
@@ -667,18 +553,12 @@ test "a size that's dropped from a breakdown lined up by spaces is only marked" 
 test "a size in figures that's added to a breakdown is a size" {
   before = "Color\t28\t30\nNavy\t100\t200\n"
   after = "Color\t26\t28\t30\nNavy\t50\t100\t200\n"
-  expect document(before, after) == """
-    CHANGED QUANTITIES AND COLOR CODES
+  expect answer(before, after) == """
     [!1] Size added: 26
          line 1: Navy = 50
-
-    Old: old.txt
-    New: new.txt
+    ---
     Paragraphs: 2 edited, 0 added, 0 deleted, 0 moved.
-    Key: [del: deleted] [ins: inserted] [!1] is listed above, [was 3.] is only renumbered
-
-    ======== MARKED INSTRUCTIONS ========
-
+    ---
     Color [ins: 26][!1] 28 30
     Navy [ins: 50] 100 200
 
@@ -688,22 +568,16 @@ test "a size in figures that's added to a breakdown is a size" {
 test "a color is still listed in a row of two cells, after a colon, or if it's another code" {
   before = "Color\t402\nColor:\t510\tNavy\nStyle\t4471\tColor\tINK\n"
   after = "Color\t405\nColor:\t512\tNavy\nStyle\t4471\tColor\tSKY\n"
-  expect document(before, after) == """
-    CHANGED QUANTITIES AND COLOR CODES
+  expect answer(before, after) == """
     [!1] Color changed: 402 → 405
          line 1: Color 405
     [!2] Color changed: 510 → 512
          line 2: Color: 512 Navy
     [!3] Color changed: INK → SKY
          line 3: Style 4471 Color SKY
-
-    Old: old.txt
-    New: new.txt
+    ---
     Paragraphs: 3 edited, 0 added, 0 deleted, 0 moved.
-    Key: [del: deleted] [ins: inserted] [!1] is listed above, [was 3.] is only renumbered
-
-    ======== MARKED INSTRUCTIONS ========
-
+    ---
     Color [del: 402][ins: 405][!1]
     Color: [del: 510][ins: 512][!2] Navy
     Style 4471 Color [del: INK][ins: SKY][!3]
@@ -714,22 +588,16 @@ test "a color is still listed in a row of two cells, after a colon, or if it's a
 test "a row of decimals, lined up by spaces, isn't a section's heading" {
   before = "SIZES\n\nPOM      S     M     L\nChest    50.5  52.5  54.5\nLength   70    72    74\n\nSew a 1 cm hem.\n"
   after = "SIZES\n\nPOM      S     M     L\nChest    50.5  53.5  54.5\nLength   70    73    74\n\nSew a 2 cm hem.\n"
-  expect document(before, after) == """
-    CHANGED QUANTITIES AND COLOR CODES
+  expect answer(before, after) == """
     [!1] Number changed: 52.5 → 53.5
          SIZES, line 4: Chest 50.5 53.5 54.5
     [!2] Number changed: 72 → 73
          SIZES, line 5: Length 70 73 74
     [!3] Quantity changed: 1 cm → 2 cm
          SIZES, line 7: Sew a 2 cm hem.
-
-    Old: old.txt
-    New: new.txt
+    ---
     Paragraphs: 3 edited, 0 added, 0 deleted, 0 moved.
-    Key: [del: deleted] [ins: inserted] [!1] is listed above, [was 3.] is only renumbered
-
-    ======== MARKED INSTRUCTIONS ========
-
+    ---
     SIZES
 
     POM S M L
@@ -744,22 +612,16 @@ test "a row of decimals, lined up by spaces, isn't a section's heading" {
 test "a typeset fraction is marked and listed whole" {
   before = "SEWING\n\nTurn the hem up by 1⁵\u{2044}₁₆ inch.\n\nTopstitch at ³\u{2044}₁₆\".\n\nPOM\tS\tM\nCuff\t3⁵\u{2044}₁₆\t4\n"
   after = "SEWING\n\nTurn the hem up by 1⁷\u{2044}₁₆ inch.\n\nTopstitch at ³\u{2044}₃₂\".\n\nPOM\tS\tM\nCuff\t3⁷\u{2044}₁₆\t4\n"
-  expect document(before, after) == """
-    CHANGED QUANTITIES AND COLOR CODES
+  expect answer(before, after) == """
     [!1] Quantity changed: 1⁵\u{2044}₁₆ inch → 1⁷\u{2044}₁₆ inch
          SEWING, line 3: Turn the hem up by 1⁷\u{2044}₁₆ inch.
     [!2] Quantity changed: ³\u{2044}₁₆" → ³\u{2044}₃₂"
          SEWING, line 5: Topstitch at ³\u{2044}₃₂".
     [!3] Number changed: 3⁵\u{2044}₁₆ → 3⁷\u{2044}₁₆
          SEWING, line 8: Cuff, S
-
-    Old: old.txt
-    New: new.txt
+    ---
     Paragraphs: 3 edited, 0 added, 0 deleted, 0 moved.
-    Key: [del: deleted] [ins: inserted] [!1] is listed above, [was 3.] is only renumbered
-
-    ======== MARKED INSTRUCTIONS ========
-
+    ---
     SEWING
 
     Turn the hem up by [del: 1⁵\u{2044}₁₆ inch][ins: 1⁷\u{2044}₁₆ inch][!1].
@@ -828,20 +690,14 @@ test "however a fraction is typeset, a change to either figure is marked and lis
 test "a value that wraps in a narrow item is listed" {
   before = "PACKING\n\n- The number of pieces per carton is\n24. Seal each carton with tape.\n\nSEWING\n\n1. Sew the seams with thread color\n402. Press them flat.\n"
   after = "PACKING\n\n- The number of pieces per carton is\n36. Seal each carton with tape.\n\nSEWING\n\n1. Sew the seams with thread color\n405. Press them flat.\n"
-  expect document(before, after) == """
-    CHANGED QUANTITIES AND COLOR CODES
+  expect answer(before, after) == """
     [!1] Number changed: 24 → 36
          PACKING, line 3: The number of pieces per carton is 36. Seal each carton …
     [!2] Color changed: 402 → 405
          SEWING, item 1, line 8: Sew the seams with thread color 405. Press them flat.
-
-    Old: old.txt
-    New: new.txt
+    ---
     Paragraphs: 2 edited, 0 added, 0 deleted, 0 moved.
-    Key: [del: deleted] [ins: inserted] [!1] is listed above, [was 3.] is only renumbered
-
-    ======== MARKED INSTRUCTIONS ========
-
+    ---
     PACKING
 
     - The number of pieces per carton is [del: 24][ins: 36][!1]. Seal each carton with tape.
@@ -856,20 +712,14 @@ test "a value that wraps in a narrow item is listed" {
 test "a paragraph isn't paired with a dropped section's" {
   before = "MEN\n\nPack 24 pcs per carton.\n\nBOYS\n\nPack 36 pcs per carton.\n"
   after = "MEN\n\nPack 36 pcs per carton.\n"
-  expect document(before, after) == """
-    CHANGED QUANTITIES AND COLOR CODES
+  expect answer(before, after) == """
     [!1] Quantity changed: 24 pcs per carton → 36 pcs per carton
          MEN, line 3: Pack 36 pcs per carton.
     [!2] Quantity removed: 36 pcs per carton
          BOYS, old line 7: Pack 36 pcs per carton.
-
-    Old: old.txt
-    New: new.txt
+    ---
     Paragraphs: 1 edited, 0 added, 2 deleted, 0 moved.
-    Key: [del: deleted] [ins: inserted] [!1] is listed above, [was 3.] is only renumbered
-
-    ======== MARKED INSTRUCTIONS ========
-
+    ---
     MEN
 
     Pack [del: 24 pcs per carton][ins: 36 pcs per carton][!1].
@@ -884,22 +734,16 @@ test "a paragraph isn't paired with a dropped section's" {
 test "a style that's copied and then edited has changed" {
   before = "Style 4471\n\nQuantity: 500 pcs\n"
   after = "Style 4471\n\nQuantity: 300 pcs\n\nStyle 4472\n\nQuantity: 500 pcs\n"
-  expect document(before, after) == """
-    CHANGED QUANTITIES AND COLOR CODES
+  expect answer(before, after) == """
     [!1] Quantity changed: 500 pcs → 300 pcs
          Style 4471, line 3: Quantity: 300 pcs
     [!2] Number added: 4472
          Style 4472, line 5: Style 4472
     [!3] Quantity added: 500 pcs
          Style 4472, line 7: Quantity: 500 pcs
-
-    Old: old.txt
-    New: new.txt
+    ---
     Paragraphs: 1 edited, 2 added, 0 deleted, 0 moved.
-    Key: [del: deleted] [ins: inserted] [!1] is listed above, [was 3.] is only renumbered
-
-    ======== MARKED INSTRUCTIONS ========
-
+    ---
     Style 4471
 
     Quantity: [del: 500 pcs][ins: 300 pcs][!1]
@@ -914,8 +758,7 @@ test "a style that's copied and then edited has changed" {
 test "a chart isn't paired with a dropped section's" {
   before = "REGULAR\n\nPOM\tS\tM\tL\nChest\t50\t52\t54\n\nTALL\n\nPOM\tS\tM\tL\nChest\t50\t53\t54\n"
   after = "REGULAR\n\nPOM\tS\tM\tL\nChest\t50\t53\t54\n"
-  expect document(before, after) == """
-    CHANGED QUANTITIES AND COLOR CODES
+  expect answer(before, after) == """
     [!1] Number changed: 52 → 53
          REGULAR, line 4: Chest, M
     [!2] Number removed: 50
@@ -924,14 +767,9 @@ test "a chart isn't paired with a dropped section's" {
          TALL, old line 9: Chest 50 53 54
     [!4] Number removed: 54
          TALL, old line 9: Chest 50 53 54
-
-    Old: old.txt
-    New: new.txt
+    ---
     Paragraphs: 1 edited, 0 added, 3 deleted, 0 moved.
-    Key: [del: deleted] [ins: inserted] [!1] is listed above, [was 3.] is only renumbered
-
-    ======== MARKED INSTRUCTIONS ========
-
+    ---
     REGULAR
 
     POM S M L
@@ -948,8 +786,7 @@ test "a chart isn't paired with a dropped section's" {
 test "a paragraph that loses a value has its other changes listed" {
   before = "FUSING\n\nFuse at 150 °C. Press at 120 °C.\n\nMEASUREMENTS\n\nChest: S 50 cm, M 52 cm, L 54 cm. XL 56 cm.\n\nWaist: S 40 cm, M 42 cm, L 44 cm.\n"
   after = "FUSING\n\nFuse at 120 °C.\n\nMEASUREMENTS\n\nChest: S 52 cm, M 54 cm, L 56 cm.\n\nWaist: M 42 cm, L 44 cm.\n"
-  expect document(before, after) == """
-    CHANGED QUANTITIES AND COLOR CODES
+  expect answer(before, after) == """
     [!1] Quantity changed: 150 °C → 120 °C
          FUSING, line 3: Fuse at 120 °C.
     [!2] Quantity removed: 120 °C
@@ -964,14 +801,9 @@ test "a paragraph that loses a value has its other changes listed" {
          MEASUREMENTS, line 7: … , M 52 cm, L 54 cm. XL 56 cm.
     [!7] Quantity removed: 40 cm
          MEASUREMENTS, line 9: Waist: S 40 cm, M 42 cm, L …
-
-    Old: old.txt
-    New: new.txt
+    ---
     Paragraphs: 3 edited, 0 added, 0 deleted, 0 moved.
-    Key: [del: deleted] [ins: inserted] [!1] is listed above, [was 3.] is only renumbered
-
-    ======== MARKED INSTRUCTIONS ========
-
+    ---
     FUSING
 
     Fuse at [del: 150 °C][ins: 120 °C][!1]. [del: Press at 120 °C.][!2]

@@ -1,21 +1,15 @@
 // Compares lists that have no full stops, and are numbered unevenly.
-import ./answers { document, printed_entries, roles }
+import ./answers { answer, document, printed_entries, roles }
 import ./blocks
 
 test "an operation that's slipped in is an added item" {
   before = "SEWING\n\n10. Join shoulders\n20. Attach sleeves\n30. Close sides\n"
   after = "SEWING\n\n10. Join shoulders\n15. Bind neck\n20. Attach sleeves\n30. Close sides\n"
-  expect document(before, after) == """
-    CHANGED QUANTITIES AND COLOR CODES
+  expect answer(before, after) == """
     None.
-
-    Old: old.txt
-    New: new.txt
+    ---
     Paragraphs: 0 edited, 1 added, 0 deleted, 0 moved.
-    Key: [del: deleted] [ins: inserted] [!1] is listed above, [was 3.] is only renumbered
-
-    ======== MARKED INSTRUCTIONS ========
-
+    ---
     SEWING
 
     10. Join shoulders
@@ -29,18 +23,12 @@ test "an operation that's slipped in is an added item" {
 test "a change in an operation that was slipped in is placed in it" {
   before = "SEWING\n\n10. Join the shoulders with a four-thread overlock\n15. Bind neck 2 cm\n20. Attach sleeves\n"
   after = "SEWING\n\n10. Join the shoulders with a four-thread overlock\n15. Bind neck 3 cm\n20. Attach sleeves\n"
-  expect document(before, after) == """
-    CHANGED QUANTITIES AND COLOR CODES
+  expect answer(before, after) == """
     [!1] Quantity changed: 2 cm → 3 cm
          SEWING, item 15, line 4: Bind neck 3 cm
-
-    Old: old.txt
-    New: new.txt
+    ---
     Paragraphs: 1 edited, 0 added, 0 deleted, 0 moved.
-    Key: [del: deleted] [ins: inserted] [!1] is listed above, [was 3.] is only renumbered
-
-    ======== MARKED INSTRUCTIONS ========
-
+    ---
     SEWING
 
     10. Join the shoulders with a four-thread overlock
@@ -53,22 +41,16 @@ test "a change in an operation that was slipped in is placed in it" {
 test "an operation that goes down the list is one move" {
   before = "SEWING\n\n10. Join shoulders\n20. Sew care label\n30. Attach sleeves\n40. Close sides\n50. Hem bottom\n"
   after = "SEWING\n\n10. Join shoulders\n30. Attach sleeves\n40. Close sides\n45. Sew care label\n50. Hem bottom\n"
-  expect document(before, after) == """
-    CHANGED QUANTITIES AND COLOR CODES
+  expect answer(before, after) == """
     None.
 
     MOVES
     [move 1] Sew care label
          Moved. From SEWING, item 20, old line 4. To SEWING, item 45, line 6.
-
-    Old: old.txt
-    New: new.txt
+    ---
     Paragraphs: 0 edited, 0 added, 0 deleted, 1 moved.
     Renumbered: 1.
-    Key: [del: deleted] [ins: inserted] [!1] is listed above, [was 3.] is only renumbered
-
-    ======== MARKED INSTRUCTIONS ========
-
+    ---
     SEWING
 
     10. Join shoulders
@@ -84,18 +66,12 @@ test "an operation that goes down the list is one move" {
 test "correcting the numbers is only renumbering" {
   before = "SEWING\n\n1. Cut panels\n3. Join shoulders\n4. Press flat\n\nPACKING\n\n1. Trim threads\n2. Fold neatly\n2. Bag singly\n3. Tape shut\n"
   after = "SEWING\n\n1. Cut panels\n2. Join shoulders\n3. Press flat\n\nPACKING\n\n1. Trim threads\n2. Fold neatly\n3. Bag singly\n4. Tape shut\n"
-  expect document(before, after) == """
-    CHANGED QUANTITIES AND COLOR CODES
+  expect answer(before, after) == """
     None.
-
-    Old: old.txt
-    New: new.txt
+    ---
     The wording hasn't changed.
     Renumbered: 4.
-    Key: [del: deleted] [ins: inserted] [!1] is listed above, [was 3.] is only renumbered
-
-    ======== MARKED INSTRUCTIONS ========
-
+    ---
     SEWING
 
     1. Cut panels
@@ -115,18 +91,12 @@ test "correcting the numbers is only renumbering" {
 test "a numbered title counts as the item above" {
   before = "2. SEWING\n10. Join shoulders\n20. Attach sleeves\n"
   after = "2. SEWING\n10. Fuse collar\n20. Join shoulders\n30. Attach sleeves\n"
-  expect document(before, after) == """
-    CHANGED QUANTITIES AND COLOR CODES
+  expect answer(before, after) == """
     None.
-
-    Old: old.txt
-    New: new.txt
+    ---
     Paragraphs: 0 edited, 1 added, 0 deleted, 0 moved.
     Renumbered: 2.
-    Key: [del: deleted] [ins: inserted] [!1] is listed above, [was 3.] is only renumbered
-
-    ======== MARKED INSTRUCTIONS ========
-
+    ---
     2. SEWING
 
     [ins: 10. Fuse collar]
@@ -139,20 +109,14 @@ test "a numbered title counts as the item above" {
 test "a number that's followed by a lower one, or comes after \"is\", is still a value" {
   before = "PACKING\n\n1. Pieces per carton\n24. Seal it\n2. Ship them by sea\n\nTRIMS\n\n10. The button count is\n12. Add a spare\n20. Attach hangtag\n"
   after = "PACKING\n\n1. Pieces per carton\n36. Seal it\n2. Ship them by sea\n\nTRIMS\n\n10. The button count is\n14. Add a spare\n20. Attach hangtag\n"
-  expect document(before, after) == """
-    CHANGED QUANTITIES AND COLOR CODES
+  expect answer(before, after) == """
     [!1] Number changed: 24 → 36
          PACKING, item 1, line 3: Pieces per carton 36. Seal it
     [!2] Number changed: 12 → 14
          TRIMS, item 10, line 9: The button count is 14. Add a spare
-
-    Old: old.txt
-    New: new.txt
+    ---
     Paragraphs: 2 edited, 0 added, 0 deleted, 0 moved.
-    Key: [del: deleted] [ins: inserted] [!1] is listed above, [was 3.] is only renumbered
-
-    ======== MARKED INSTRUCTIONS ========
-
+    ---
     PACKING
 
     1. Pieces per carton [del: 24][ins: 36][!1]. Seal it
@@ -169,20 +133,14 @@ test "a number that's followed by a lower one, or comes after \"is\", is still a
 test "a number that fits is still a value if it's indented further, or beside a full stop" {
   before = "PACKING\n\n10. Pieces per carton\n    12. Seal it\n20. Ship them\n\nSEWING\n\n10. Join shoulders\n20. Attach sleeves.\n30. Close sides\n"
   after = "PACKING\n\n10. Pieces per carton\n    14. Seal it\n20. Ship them\n\nSEWING\n\n10. Join shoulders\n15. Bind neck\n20. Attach sleeves.\n30. Close sides\n"
-  expect document(before, after) == """
-    CHANGED QUANTITIES AND COLOR CODES
+  expect answer(before, after) == """
     [!1] Number changed: 12 → 14
          PACKING, item 10, line 3: Pieces per carton 14. Seal it
     [!2] Number added: 15
          SEWING, item 10, line 9: Join shoulders 15. Bind neck
-
-    Old: old.txt
-    New: new.txt
+    ---
     Paragraphs: 2 edited, 0 added, 0 deleted, 0 moved.
-    Key: [del: deleted] [ins: inserted] [!1] is listed above, [was 3.] is only renumbered
-
-    ======== MARKED INSTRUCTIONS ========
-
+    ---
     PACKING
 
     10. Pieces per carton [del: 12][ins: 14][!1]. Seal it

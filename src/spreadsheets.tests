@@ -1,27 +1,21 @@
 // Compares whole spreadsheets, saved with tabs, that have several tables.
-import ./answers { document, expect_both_versions_back, page_of, placed }
+import ./answers { answer, document, expect_both_versions_back, page_of, placed }
 import ./marked_text
 import ./tables
 
 test "a breakdown below a chart is read by its own headings" {
   before = "MEASUREMENTS\t\t\t\t\nPOM\tTol\tS\tM\tL\nChest\t1\t52\t54\t56\n\t\t\t\t\nORDER\t\t\t\t\nColor\tS\tM\tL\tTotal\nECRU\t100\t200\t100\t400\n"
   after = "MEASUREMENTS\t\t\t\t\nPOM\tTol\tS\tM\tL\nChest\t1\t52\t54\t56\n\t\t\t\t\nORDER\t\t\t\t\nColor\tS\tM\tL\tTotal\nSAND\t100\t250\t100\t450\n"
-  expect document(before, after) == """
-    CHANGED QUANTITIES AND COLOR CODES
+  expect answer(before, after) == """
     [!1] Color changed: ECRU → SAND
          ORDER, line 7: SAND, Color
     [!2] Number changed: 200 → 250
          ORDER, line 7: SAND, M
     [!3] Number changed: 400 → 450
          ORDER, line 7: SAND, Total
-
-    Old: old.txt
-    New: new.txt
+    ---
     Paragraphs: 1 edited, 0 added, 0 deleted, 0 moved.
-    Key: [del: deleted] [ins: inserted] [!1] is listed above, [was 3.] is only renumbered
-
-    ======== MARKED INSTRUCTIONS ========
-
+    ---
     MEASUREMENTS
 
     POM Tol S M L
@@ -38,22 +32,16 @@ test "a breakdown below a chart is read by its own headings" {
 test "a second chart has its own sizes" {
   before = "MEN\t\t\t\nPOM\tS\tM\tL\nChest\t52\t54\t56\nLength\t70\t72\t74\n\t\t\t\nWOMEN\t\t\t\nPOM\tS\tM\tL\nChest\t46\t48\t50\nLength\t62\t64\t66\n"
   after = "MEN\t\t\t\nPOM\tS\tM\tL\nChest\t52\t54\t56\nLength\t70\t72\t74\n\t\t\t\nWOMEN\t\t\t\nPOM\tM\tL\tXL\nChest\t48\t51\t52\nLength\t64\t66\t68\n"
-  expect document(before, after) == """
-    CHANGED QUANTITIES AND COLOR CODES
+  expect answer(before, after) == """
     [!1] Size removed: S
          WOMEN, line 7: Chest = 46; Length = 62
     [!2] Size added: XL
          WOMEN, line 7: Chest = 52; Length = 68
     [!3] Number changed: 50 → 51
          WOMEN, line 8: Chest, L
-
-    Old: old.txt
-    New: new.txt
+    ---
     Paragraphs: 3 edited, 0 added, 0 deleted, 0 moved.
-    Key: [del: deleted] [ins: inserted] [!1] is listed above, [was 3.] is only renumbered
-
-    ======== MARKED INSTRUCTIONS ========
-
+    ---
     MEN
 
     POM S M L
@@ -72,8 +60,7 @@ test "a second chart has its own sizes" {
 test "a spacer keeps a chart whole, and an empty row ends it" {
   before = "MEASUREMENTS\t\t\t\nPOM\tS\tM\tL\nChest\t52\t54\t56\n\t\t\t\nSleeve\t20\t21\t22\n\t\t\t\nPACKING\t\t\t\nPack 24 pcs per carton.\t\t\t\nCarton size\t60 x 40 x 30 cm\t\t\n"
   after = "MEASUREMENTS\t\t\t\nPOM\tM\tL\tXL\nChest\t54\t56\t58\n\t\t\t\nSleeve\t21\t22.5\t23\n\t\t\t\nPACKING\t\t\t\nPack 20 pcs per carton.\t\t\t\nCarton size\t60 x 40 x 35 cm\t\t\n"
-  expect document(before, after) == """
-    CHANGED QUANTITIES AND COLOR CODES
+  expect answer(before, after) == """
     [!1] Size removed: S
          MEASUREMENTS, line 2: Chest = 52; Sleeve = 20
     [!2] Size added: XL
@@ -84,14 +71,9 @@ test "a spacer keeps a chart whole, and an empty row ends it" {
          PACKING, line 8: Pack 20 pcs per carton.
     [!5] Quantity changed: 60 x 40 x 30 cm → 60 x 40 x 35 cm
          PACKING, line 9: Carton size 60 x 40 x 35 cm
-
-    Old: old.txt
-    New: new.txt
+    ---
     Paragraphs: 5 edited, 0 added, 0 deleted, 0 moved.
-    Key: [del: deleted] [ins: inserted] [!1] is listed above, [was 3.] is only renumbered
-
-    ======== MARKED INSTRUCTIONS ========
-
+    ---
     MEASUREMENTS
 
     POM [del: S][!1] M L [ins: XL][!2]
@@ -110,22 +92,16 @@ test "a spacer keeps a chart whole, and an empty row ends it" {
 test "each title below an empty row names a section" {
   before = "Style\t4471\t\t\nSeason\tSS27\t\t\n\t\t\t\nMEASUREMENTS\t\t\t\nPOM\tS\tM\tL\nChest\t52\t54\t56\n\t\t\t\nTRIMS\t\t\t\nItem\tPlacement\tColor\tQty\nButton\tPlacket\tECRU\t3\n\t\t\t\nSEWING\t\t\t\nSew a 1 cm hem.\t\t\t\n"
   after = "Style\t4471\t\t\nSeason\tSS27\t\t\n\t\t\t\nMEASUREMENTS\t\t\t\nPOM\tS\tM\tL\nChest\t52\t55\t56\n\t\t\t\nTRIMS\t\t\t\nItem\tPlacement\tColor\tQty\nButton\tPlacket\tSAND\t3\n\t\t\t\nSEWING\t\t\t\nSew a 2 cm hem.\t\t\t\n"
-  expect document(before, after) == """
-    CHANGED QUANTITIES AND COLOR CODES
+  expect answer(before, after) == """
     [!1] Number changed: 54 → 55
          MEASUREMENTS, line 6: Chest, M
     [!2] Color changed: ECRU → SAND
          TRIMS, line 10: Button Placket SAND 3
     [!3] Quantity changed: 1 cm → 2 cm
          SEWING, line 13: Sew a 2 cm hem.
-
-    Old: old.txt
-    New: new.txt
+    ---
     Paragraphs: 3 edited, 0 added, 0 deleted, 0 moved.
-    Key: [del: deleted] [ins: inserted] [!1] is listed above, [was 3.] is only renumbered
-
-    ======== MARKED INSTRUCTIONS ========
-
+    ---
     Style 4471
     Season SS27
 
@@ -149,20 +125,14 @@ test "each title below an empty row names a section" {
 test "a title doesn't hide a column of colors" {
   before = "TRIMS\t\t\t\nItem\tPlacement\tColor\tQty\nButton\tPlacket\tECRU\t3\n\t\t\t\nThread\tAll seams\tECRU\t120 m\n"
   after = "TRIMS\t\t\t\nItem\tPlacement\tColor\tQty\nButton\tPlacket\tSAND\t3\n\t\t\t\nThread\tAll seams\tSAND\t120 m\n"
-  expect document(before, after) == """
-    CHANGED QUANTITIES AND COLOR CODES
+  expect answer(before, after) == """
     [!1] Color changed: ECRU → SAND
          TRIMS, line 3: Button Placket SAND 3
     [!2] Color changed: ECRU → SAND
          TRIMS, line 5: Thread All seams SAND 120 m
-
-    Old: old.txt
-    New: new.txt
+    ---
     Paragraphs: 2 edited, 0 added, 0 deleted, 0 moved.
-    Key: [del: deleted] [ins: inserted] [!1] is listed above, [was 3.] is only renumbered
-
-    ======== MARKED INSTRUCTIONS ========
-
+    ---
     TRIMS
 
     Item Placement Color Qty
