@@ -89,31 +89,6 @@ test "a deleted row's values are listed with it, and not with a dropped column" 
     """
 }
 
-test "a chart's colors are listed, and its total isn't one" {
-  before = "| Color | 2T | 3T |\n| ECRU | 100 | 200 |\n| DKNVY | 150 | 250 |\n"
-  after = "| Color | 2T | 3T | 4T |\n| SAND | 100 | 200 | 80 |\n| DKNVY | 150 | 250 | 90 |\n| TOTAL | 250 | 450 | 170 |\n"
-  expect answer(before, after) == """
-    [!1] Size added: 4T
-         line 1: SAND = 80; DKNVY = 90
-    [!2] Color changed: ECRU → SAND
-         line 2: SAND, Color
-    [!3] Number added: 250
-         line 4: TOTAL, 2T
-    [!4] Number added: 450
-         line 4: TOTAL, 3T
-    [!5] Number added: 170
-         line 4: TOTAL, 4T
-    ---
-    Paragraphs: 3 edited, 1 added, 0 deleted, 0 moved.
-    ---
-    | Color | 2T | 3T | [ins: 4T |][!1]
-    | [del: ECRU][ins: SAND][!2] | 100 | 200 | [ins: 80 |]
-    | DKNVY | 150 | 250 | [ins: 90 |]
-    [ins: | TOTAL | 250 | 450 | 170 |][!3][!4][!5]
-
-    """
-}
-
 test "a leftover column is renamed only if it's before the first size" {
   before = "Point\tS\tM\tL\nChest\t20\t21\t22\nLength\t27\t28\t29\n"
   after = "POM\tS\tM\tGrade\nChest\t51\t53\t2\nLength\t27\t28\t\n"
@@ -159,27 +134,6 @@ test "each section has its own chart, and a row with fewer cells is compared by 
 
     | POM | S | M | [ins: L |][!2]
     | Chest | [del: 52][ins: 53][!3] | 54 | [ins: |]
-
-    """
-}
-
-test "a cell under Color is a color in any table" {
-  before = "Item\tColor\tQty\nButton\tECRU\t4\nThread\t402\t1\nTape\tNavy\t2\n"
-  after = "Item\tColor\tQty\nButton\tSAND\t4\nThread\t405\t1\nTape\tOlive\t3\n"
-  expect answer(before, after) == """
-    [!1] Color changed: ECRU → SAND
-         line 2: Button SAND 4
-    [!2] Color changed: 402 → 405
-         line 3: Thread 405 1
-    [!3] Number changed: 2 → 3
-         line 4: Tape Olive 3
-    ---
-    Paragraphs: 3 edited, 0 added, 0 deleted, 0 moved.
-    ---
-    Item Color Qty
-    Button [del: ECRU][ins: SAND][!1] 4
-    Thread [del: 402][ins: 405][!2] 1
-    Tape [del: Navy][ins: Olive] [del: 2][ins: 3][!3]
 
     """
 }

@@ -1,4 +1,4 @@
-import ./answers { answer, document, entry_titles, marked }
+import ./answers { answer, entry_titles, marked }
 
 expect marked("Press it flat.", "Press it open.") == "Press it [del: flat][ins: open]."
 expect marked("Press seams.", "Press all seams.") == "Press [ins: all] seams."
@@ -121,37 +121,6 @@ test "however a measurement is spelled, any change to it is marked and listed wh
     == sentence.replace("@", "[del: {was}][ins: {now}][!1]")
 }
 
-table Recoloring | was: Str                | now: Str {
-  suffix         | "Pantone 186 C"         | "Pantone 186 U"
-  numbered       | "Pantone No. 186 C"     | "Pantone No. 187 C"
-  named          | "PMS Cool Gray 11 U"    | "PMS Warm Gray 11 U"
-  system         | "PMS 5013"              | "RAL 5013"
-  textile        | "19-4052 TCX"           | "19-4052 TPX"
-  hex            | "#1A2B3C"               | "#1A2B3D"
-  enclosed       | "RGB(12, 34, 56)"       | "RGB(12, 35, 56)"
-  spaced         | "RGB 12 134 156"        | "RGB 12 134 157"
-  percents       | "CMYK 10%, 20%, 0%, 5%" | "CMYK 10%, 20%, 0%, 6%"
-}
-
-table Context | written: Str               | shown: Str                 | may_wrap: Bool {
-  sentence    | "Dye it @ and dry it."     | "Dye it @ and dry it."     | true
-  item        | "1. Use thread (@), 40 m." | "1. Use thread (@), 40 m." | true
-  field       | "Color: @, 500 pcs"        | "Color: @, 500 pcs"        | true
-  bars        | "| Tape | @ | 200 |"       | "| Tape | @ | 200 |"       | false
-  tabs        | "Tape\t12\t@\t200"         | "Tape 12 @ 200"            | false
-}
-
-test "a color code of several words is marked and listed whole, wherever its line ends" {
-  code = each(Recoloring.all)
-  context = each(Context.all)
-  before = context.written.replace("@", code.was)
-  gap = if context.may_wrap { each(" ", "\n") } else { " " }
-  after = context.written.replace("@", code.now.replace(" ", gap))
-  expect marked(before, after)
-    == context.shown.replace("@", "[del: {code.was}][ins: {code.now}][!1]")
-  expect document(before, after).contains("[!1] Color changed: {code.was} → {code.now}\n")
-}
-
 test "wherever an edited item is moved to, it shows the move and the edit" (amount: Amount) {
   others: List<Text> = ["- Cut the cloth.", "- Sew the seams.", "- Press them flat.", "- Fold it."]
   (from, to) = (each(0..5), each(0..5))
@@ -207,60 +176,6 @@ test "the document is headed by the changed values, which are flagged in it" {
     2. [was 1.] Hem [del: 2 cm][ins: 25 mm][!3].
     3. [was 2.] Press.
     [move 1 from here: Use PMS 187 C thread.]
-
-    """
-}
-
-test "a color code with a slash is listed whole" {
-  before = "Color: BLK/WHT\n\nUse NVY/WHT tape.\n"
-  after = "Color: NVY/WHT\n\nUse BLK/WHT tape.\n"
-  expect answer(before, after) == """
-    [!1] Color changed: BLK/WHT → NVY/WHT
-         line 1: Color: NVY/WHT
-    [!2] Color changed: NVY/WHT → BLK/WHT
-         line 3: Use BLK/WHT tape.
-    ---
-    Paragraphs: 2 edited, 0 added, 0 deleted, 0 moved.
-    ---
-    Color: [del: BLK/WHT][ins: NVY/WHT][!1]
-
-    Use [del: NVY/WHT][ins: BLK/WHT][!2] tape.
-
-    """
-}
-
-test "a long or hyphenated color code is listed whole" {
-  before = "Colorway: DKNVY\n\nColor code: DK-NVY\n"
-  after = "Colorway: LTGRY\n\nColor code: LT-GRY\n"
-  expect answer(before, after) == """
-    [!1] Color changed: DKNVY → LTGRY
-         line 1: Colorway: LTGRY
-    [!2] Color changed: DK-NVY → LT-GRY
-         line 3: Color code: LT-GRY
-    ---
-    Paragraphs: 2 edited, 0 added, 0 deleted, 0 moved.
-    ---
-    Colorway: [del: DKNVY][ins: LTGRY][!1]
-
-    Color code: [del: DK-NVY][ins: LT-GRY][!2]
-
-    """
-}
-
-test "a later code in a list of colors is listed, and a plain name isn't" {
-  before = "Colors: RED, TAN\n\nLining color: Navy\n\nThe color SHOULD match.\n"
-  after = "Colors: RED, SND\n\nLining color: Olive\n\nThe color CANNOT match.\n"
-  expect answer(before, after) == """
-    [!1] Color changed: TAN → SND
-         line 1: Colors: RED, SND
-    ---
-    Paragraphs: 3 edited, 0 added, 0 deleted, 0 moved.
-    ---
-    Colors: RED, [del: TAN][ins: SND][!1]
-
-    Lining color: [del: Navy][ins: Olive]
-
-    The color [del: SHOULD][ins: CANNOT] match.
 
     """
 }
@@ -459,128 +374,6 @@ test "a list typed with no space after its numbers is renumbered" {
     [ins: 2.Fuse the collar.]
     3.[was 2.]Sew a [del: 2 cm][ins: 3 cm][!1] hem.
     4.[was 3.]Press it flat.
-
-    """
-}
-
-test "a color code in a bullet under Colors is listed, and a word under Notes isn't" {
-  before = "Colors:\n- DKNVY for the body\n- TAN for the trim\n\nNotes:\n- DO wash the body\n"
-  after = "Colors:\n- LTGRY for the body\n- TAN for the trim\n\nNotes:\n- NEVER wash the body\n"
-  expect answer(before, after) == """
-    [!1] Color changed: DKNVY → LTGRY
-         Colors:, line 2: LTGRY for the body
-    ---
-    Paragraphs: 2 edited, 0 added, 0 deleted, 0 moved.
-    ---
-    Colors:
-
-    - [del: DKNVY][ins: LTGRY][!1] for the body
-    - TAN for the trim
-
-    Notes:
-
-    - [del: DO][ins: NEVER] wash the body
-
-    """
-}
-
-test "a size that's added to a breakdown isn't a color" {
-  before = "Color\tS\tM\tL\nNavy\t100\t200\t300\n"
-  after = "Color\tXS\tS\tM\tL\nNavy\t50\t100\t200\t300\n"
-  expect answer(before, after) == """
-    [!1] Size added: XS
-         line 1: Navy = 50
-    ---
-    Paragraphs: 2 edited, 0 added, 0 deleted, 0 moved.
-    ---
-    Color [ins: XS][!1] S M L
-    Navy [ins: 50] 100 200 300
-
-    """
-}
-
-test "a breakdown that's added has no colors in its heading" {
-  before = "Pack flat.\n"
-  after = "Pack flat.\n\nColour code\tS\tM\nNavy\t100\t200\n"
-  expect answer(before, after) == """
-    [!1] Number added: 100
-         line 4: Navy 100 200
-    [!2] Number added: 200
-         line 4: Navy 100 200
-    ---
-    Paragraphs: 0 edited, 2 added, 0 deleted, 0 moved.
-    ---
-    Pack flat.
-
-    [ins: Colour code S M]
-    [ins: Navy 100 200][!1][!2]
-
-    """
-}
-
-test "a quantity or a size after \"Solid color\" isn't a color" {
-  before = "Pack\tS\tM\nSolid color\t100\t200\n\nPack\tSize\tQty\nSelf color\tXL\t24\n"
-  after = "Pack\tS\tM\nSolid color\t150\t200\n\nPack\tSize\tQty\nSelf color\tXXL\t24\n"
-  expect answer(before, after) == """
-    [!1] Number changed: 100 → 150
-         line 2: Solid color, S
-    ---
-    Paragraphs: 2 edited, 0 added, 0 deleted, 0 moved.
-    ---
-    Pack S M
-    Solid color [del: 100][ins: 150][!1] 200
-    Pack Size Qty
-    Self color [del: XL][ins: XXL] 24
-
-    """
-}
-
-test "a size that's dropped from a breakdown lined up by spaces is only marked" {
-  before = "Color    XS   S    M\nNavy     50   100  200\n"
-  after = "Color    S    M\nNavy     100  200\n"
-  expect answer(before, after) == """
-    [!1] Number removed: 50
-         line 2: Navy 50 100 200
-    ---
-    Paragraphs: 2 edited, 0 added, 0 deleted, 0 moved.
-    ---
-    Color [del: XS] S M
-    Navy [del: 50][!1] 100 200
-
-    """
-}
-
-test "a size in figures that's added to a breakdown is a size" {
-  before = "Color\t28\t30\nNavy\t100\t200\n"
-  after = "Color\t26\t28\t30\nNavy\t50\t100\t200\n"
-  expect answer(before, after) == """
-    [!1] Size added: 26
-         line 1: Navy = 50
-    ---
-    Paragraphs: 2 edited, 0 added, 0 deleted, 0 moved.
-    ---
-    Color [ins: 26][!1] 28 30
-    Navy [ins: 50] 100 200
-
-    """
-}
-
-test "a color is still listed in a row of two cells, after a colon, or if it's another code" {
-  before = "Color\t402\nColor:\t510\tNavy\nStyle\t4471\tColor\tINK\n"
-  after = "Color\t405\nColor:\t512\tNavy\nStyle\t4471\tColor\tSKY\n"
-  expect answer(before, after) == """
-    [!1] Color changed: 402 → 405
-         line 1: Color 405
-    [!2] Color changed: 510 → 512
-         line 2: Color: 512 Navy
-    [!3] Color changed: INK → SKY
-         line 3: Style 4471 Color SKY
-    ---
-    Paragraphs: 3 edited, 0 added, 0 deleted, 0 moved.
-    ---
-    Color [del: 402][ins: 405][!1]
-    Color: [del: 510][ins: 512][!2] Navy
-    Style 4471 Color [del: INK][ins: SKY][!3]
 
     """
 }

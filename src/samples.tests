@@ -46,3 +46,34 @@ pub fn RowStyle.row(self, cells: [Str]) -> Text { "{@opening}{cells.join(@divide
 pub fn RowStyle.table(self, rows: Str) -> Text {
   rows.split(';').map(row => @row(row.split('~').list())).join("")
 }
+
+// Only the first two are common abbreviations.
+pub table CodePart | text: Str {
+  navy             | "NVY"
+  white            | "WHT"
+  dark             | "DK"
+  sand             | "SND"
+  long             | "HEATHERGREY"
+  accented         | "ÉCRU"
+  numbered         | "B2"
+}
+
+pub table Joint       | text: Str {
+  slash               | "/"
+  hyphen              | "-"
+  non_breaking_hyphen | "‑"
+}
+
+pub data Code { first: CodePart, more: List<(Joint, CodePart)> }
+
+pub fn Code.written(self) -> Text {
+  "{@first.text}{@more.map(((joint, part)) => "{joint.text}{part.text}").join("")}"
+}
+
+pub table Divider | text: Str {
+  tab             | "\t"
+  padded_tab      | " \t "
+  two_spaces      | "  "
+  wide_gap        | "      "
+  no_break        | "\u{a0} \u{a0}"
+}

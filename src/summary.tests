@@ -1,8 +1,5 @@
-import ./answers {
-  document, entry_titles, expect_both_versions_back, expect_one_color_change, listed, listed_in,
-  summary_of,
-}
-import ./samples { Part, RowStyle }
+import ./answers { expect_both_versions_back, listed, listed_in, summary_of }
+import ./samples { Divider, Part, RowStyle }
 
 expect listed("Hem 2 cm in PMS 186 C.", "Hem 2 mm in PMS 187 C.")
   == ["2 cm>2 mm", "PMS 186 C>PMS 187 C"]
@@ -138,89 +135,6 @@ test "in an edited sentence, the list has the values that changed and no others"
   }
 
   expect listed(before, after) == expected
-}
-
-// Only the first two are common abbreviations.
-table CodePart | text: Str {
-  navy         | "NVY"
-  white        | "WHT"
-  dark         | "DK"
-  sand         | "SND"
-  long         | "HEATHERGREY"
-  accented     | "ÉCRU"
-  numbered     | "B2"
-}
-
-table Joint           | text: Str {
-  slash               | "/"
-  hyphen              | "-"
-  non_breaking_hyphen | "‑"
-}
-
-data Code { first: CodePart, more: List<(Joint, CodePart)> }
-
-fn Code.written(self) -> Text {
-  "{@first.text}{@more.map(((joint, part)) => "{joint.text}{part.text}").join("")}"
-}
-
-table ColorField | text: Str {
-  plain          | "Color: "
-  tight          | "Lining colour:"
-  capitals       | "COLORS: "
-  plural         | "Colorways: "
-  code           | "Color codes: "
-  number         | "Shade no.: "
-  bold           | "**Color:** "
-  cell           | "| Color: | "
-}
-
-test "any word in capitals in a list of colors changes as one code" (
-  field: ColorField,
-  earlier: List<Code>,
-  was: Code,
-  now: Code,
-  later: List<Code>,
-) {
-  start = earlier.map(code => "{code.written()}, ").join("")
-  end = later.map(code => ", {code.written()}").join("")
-  expect_one_color_change("{field.text}{start}@{end}", was.written(), now.written())
-}
-
-test "a list of colors is read the same, however its codes are set off and its lines end" (
-  was: Code,
-  now: Code,
-) {
-  (opening, closing) = each(("", ""), ("**", "**"), ("\"", "\""), ("“", "”"), ("`", "`"))
-  start = each("Color:", "Color\u{ff1a}", "Colors: {opening}RED{closing},")
-  item = "{each(" ", "\n")}{opening}@{closing}"
-  expect_one_color_change(
-    "All of the shirts in this order are to be dyed in one lot.\n{start}{item}",
-    was.written(),
-    now.written(),
-  )
-}
-
-test "a Pantone code is listed whole, whatever leads up to its number" {
-  lead = each("Pantone", "PANTONE™", "Pantone code", "Pantone color no.", "PMS ref.:", "PMS =")
-  (was, now) = each(
-    ("186 U", "186 CP"),
-    ("19 4052 TCX", "18 4052 TCX"),
-    ("19 - 4052", "19 - 4053"),
-    ("Warm Red", "Rubine Red"),
-  )
-  expect_one_color_change(each("Dye it @.", "| Tape | @ | 20 |"), "{lead} {was}", "{lead} {now}")
-}
-
-test "a joined word with a common abbreviation in it changes as one code, wherever it is" (
-  was: Code,
-  now: Code,
-  joint: Joint,
-) {
-  expect_one_color_change(
-    each("Use @ thread.", "@ is for the body.", "Pack 20 pcs (@).", "| Tape | @ | 2 cm |"),
-    "{was.written()}{joint.text}BLK",
-    "GRY{joint.text}{now.written()}",
-  )
 }
 
 // Side by side, some of these read as one value, as "12 050", "12 1/2" and "12 - 100" do.
@@ -486,18 +400,6 @@ test "breakdowns that trade places are listed when a color is added too" {
   ) == ["10>30", "20>40", "30>10", "40>20", "+WHT", "+5", "+6"]
 }
 
-test "a Pantone code is listed if just its suffix or its name changed" {
-  expect listed("Use Pantone code 186 U.", "Use Pantone code 186 CP.")
-    == ["Pantone code 186 U>Pantone code 186 CP"]
-  expect listed("Use Pantone Reflex Blue.", "Use Pantone Process Blue.")
-    == ["Pantone Reflex Blue>Pantone Process Blue"]
-}
-
-test "a code in a list of colors is listed if it's in bold, or on the next line" {
-  text = each("Colors: **RED**, **@**", "All of the shirts are to be dyed in one lot.\nColor:\n@")
-  expect listed(text.replace("@", "DKNVY"), text.replace("@", "LTGRY")) == ["DKNVY>LTGRY"]
-}
-
 test "a unit that changed in the cell after its number is listed" {
   expect listed("| Tape | 20 | m |", "| Tape | 20 | yd |") == ["m>yd"]
 }
@@ -614,80 +516,6 @@ test "a cell such as 2.Sew isn't listed when the blank cell before it is filled"
   expect listed("\t2.Sew\t100", "40\t2.Sew\t100") == ["+40"]
 }
 
-test "any word in capitals that starts an item under a color's colon changes as one code" (
-  earlier: List<Code>,
-  was: Code,
-  now: Code,
-  choices: [Size; 4],
-) {
-  fields: List<Str> = ["Colors:", "**Colorways:**", "## Shade no.:", "7. Dye it in these\ncolours:"]
-  labels: List<Str> = ["- ", "  • ", "#. ", "#)", "(#) "]
-  tails: List<Str> = ["", " for the body", "\tShell\t200"]
-  gaps: List<Str> = ["\n", "\n\n"]
-  item = "{gaps[choices[0] % 2]}{labels[choices[1] % 5]}@{tails[choices[2] % 3]}"
-
-  var text = "{fields[choices[3] % 4]}"
-  for at, code in earlier {
-    text.add(item.replace("#", "{at + 1}").replace("@", "X{code.written()}"))
-  }
-
-  text.add(item.replace("#", "{earlier.size + 1}"))
-  expect_one_color_change(text, was.written(), now.written())
-}
-
-test "an item's first word is read as if it followed the colon" {
-  field = each("Color:", "Colorways:", "COLOR NO.:", "**Color:**", "Color\u{ff1a}", "Notes:")
-  item = each("DKNVY", "Navy", "402 for the body", "20 pcs", "**TAN**", "RED, TAN", "DARK OLIVE")
-  listed_item = blocks.read("{field}\n\n- {item}")[1]
-  one_line = blocks.read("{field} {item}")[0]
-  expect listed_item.body() == one_line.body().last_items(listed_item.body().size)
-}
-
-test "a list of colors goes on past plain names, nested items and missing numbers" {
-  text = each(
-    "Colors:\n- Navy\n- @",
-    "Colors:\n1. Navy\n2. @",
-    "Colors:\n- RED\n  1. Dye it twice.\n- @",
-    "Colors:\n- Body\n  - @",
-    "Colors:\n1. RED\n3. @",
-    "Colors:\n\nh) RED\ni) @",
-    "Colors:\n\n 9. RED\n10. @",
-    "Colors:\n- RED\n\nTrim colors:\n1. @",
-  )
-  expect_one_color_change(text, "DKNVY", "LTGRY")
-}
-
-test "a list of colors ends at whatever isn't one of its items" {
-  text = each(
-    "Colors:\n\nSee the chart.\n\n- @ wash it",
-    "Colors: RED,\n\n- @ wash it",
-    "Colors for the body:\n- @ wash it",
-    "Colors:\n- RED\n\nWash it.\n\n- @ dry it",
-    "Colors:\n- RED\n\nCARE\n\n- @ dry it",
-    "Colors:\n- RED\n\n## @ WASH",
-    "Colors:\n- RED\n| a | b |\n- @ dry it",
-    "Colors:\n- RED\n\n3. CARE\n\n- @ dry it",
-    "Colors:\n1. RED for the body\n\n4. @ WASH",
-    "Colors:\n1. RED\n2. TAN\n\n1. @ wash it",
-    "1. Colors:\n   1. RED\n2. @ wash it",
-    "1. Colors:\n- RED\n2. @ wash it",
-    "- Colors:\n  - RED\n- @ wash it",
-  )
-  expect listed(text.replace("@", "DO"), text.replace("@", "NEVER")).is_empty()
-}
-
-test "a color that's still in its list isn't listed, unless it has traded places with another" {
-  expect listed("Colors:\n- RED\n- TAN", "Colors:\n- TAN\n- RED").is_empty()
-  expect listed("Colors:\n- RED\n- TAN\n- INK", "Colors:\n- TAN\n- INK\n- SKY") == ["RED>SKY"]
-  expect listed("Colors:\n- RED\n- TAN", "Trims:\n- RED\n- TAN").is_empty()
-
-  text = each("Colors:\n- @ for the body\n- # for the trim", "Body color:\n- @\nTrim color:\n- #")
-  expect listed(
-    text.replace("@", "RED").replace("#", "TAN"),
-    text.replace("@", "TAN").replace("#", "RED"),
-  ) == ["RED>TAN", "TAN>RED"]
-}
-
 test "an untouched item with no full stop above it isn't listed when the one before it goes" {
   expect listed("SEWING\n2.1 Cut.\n2.2 Sew.", "SEWING\n2.2 Sew.").is_empty()
   expect listed("SEWING\n1. Cut.\n2. Sew 2 cm.", "SEWING\n2. Sew 3 cm.") == ["2 cm>3 cm"]
@@ -732,235 +560,6 @@ test "an untouched item isn't listed if it's out of sequence in both versions" {
   long = "1. Cut {ending}\n2. Sew {ending} for it\n4. Press it"
   expect listed(short, long).is_empty() and listed(long, short).is_empty()
 }
-
-table ColorWords | text: Str {
-  plain          | "Color"
-  capitals       | "COLOUR"
-  code           | "Color code"
-  solid          | "Solid color"
-  short          | "Col."
-  number         | "Shade no."
-  sign           | "Colorway #"
-}
-
-table Plain | text: Str      | is_number: Bool {
-  small     | "S"            | false
-  medium    | "M"            | false
-  large     | "L"            | false
-  extra     | "XS"           | false
-  largest   | "XXXL"         | false
-  waist     | "28"           | true
-  hundreds  | "402"          | true
-  thousands | "1,200"        | true
-  spaced    | "1 200"        | true
-  decimal   | "52.5"         | true
-  collar    | "15 1/2"       | true
-  typeset   | "1⁵\u{2044}₁₆" | true
-  negative  | "-5"           | true
-}
-
-table Divider | text: Str {
-  tab         | "\t"
-  padded_tab  | " \t "
-  two_spaces  | "  "
-  wide_gap    | "      "
-  no_break    | "\u{a0} \u{a0}"
-}
-
-// The cells before and after the two that matter.
-table Neighbors | start: Str     | end: Str {
-  note_after    | ""             | "~see note."
-  dash_after    | ""             | "~-"
-  code_after    | ""             | "~TAN"
-  name_before   | "Shell~"       | ""
-  label_before  | "1.~"          | ""
-  both_sides    | "Style~Shell~" | "~Twill~late"
-}
-
-test "in a row of three cells, a size or a number after any word for color isn't called one" (
-  words: ColorWords,
-  was: Plain,
-  now: Plain,
-  divider: Divider,
-  neighbors: Neighbors,
-) {
-  row = "{neighbors.start}{words.text}~@{neighbors.end}".replace("~", divider.text)
-  (before, after) = (row.replace("@", was.text), row.replace("@", now.text))
-
-  // Without tabs, "1 200" may be read as two numbers, whatever comes before it.
-  if [was, now].has(:spaced) and not divider.text.has('\t') {
-    found = entry_titles(before, after)
-    expect found.is_empty() == (was == now) and found.all(title => title.starts_with("Number"))
-    return
-  }
-
-  expected: List<Text> = if was == now {
-    []
-  } else if was.is_number and now.is_number {
-    ["Number changed"]
-  } else if was.is_number {
-    ["Number removed"]
-  } else if now.is_number {
-    ["Number added"]
-  } else {
-    []
-  }
-
-  expect entry_titles(before, after) == expected
-  expect entry_titles("", after) == if now.is_number { ["Number added"] } else { [] }
-  expect entry_titles(before, "") == if was.is_number { ["Number removed"] } else { [] }
-}
-
-type Plains = List<Plain> where 2 <= it.size <= 6
-
-fn Divider.row(self, start: Str, cells: [Plain]) -> Text {
-  "{start}{@text}{cells.map(cell => cell.text).join(@text)}"
-}
-
-test "a breakdown is marked and listed the same, whether or not its first cell says color" (
-  was: Plains,
-  now: Plains,
-  divider: Divider,
-) {
-  (before, after) = (divider.row("@", was), divider.row("@", now))
-
-  // The layout sees no gap in no-break spaces, so "Dyelot  L  52" may look like a title.
-  if divider is :no_break
-      and [before, after].any(row => blocks.read(row.replace("@", "Dyelot"))[0].kind is :heading) {
-    return
-  }
-
-  documents = ["Color", "Dyelot"].map(name => {
-    document(before.replace("@", name), after.replace("@", name)).replace(name, "@")
-  })
-
-  expect documents[0] == documents[1]
-}
-
-test "a blank cell or a dash doesn't make a color of the number beside it" {
-  row = each("Solid color\t@\t", "\tSolid color\t@", "Solid color\t\t@", "Solid color  -  @")
-  expect entry_titles(row.replace("@", "100"), row.replace("@", "150")) == ["Number changed"]
-}
-
-test "tabs or spaces set cells apart beside each other, and tabs beside bars" {
-  row = each("Color\t@   M   L", "Color   @\tM", "Color\t@ | M", "| Pack | Color\t@|")
-  expect entry_titles(row.replace("@", "S"), row.replace("@", "XS")).is_empty()
-}
-
-test "a size or a number is still a color in two cells, in the same cell or after a colon" (
-  divider: Divider,
-) {
-  (was, now) = each(("402", "405"), ("S", "XL"))
-  row = each(
-    "Color~@",
-    "   Color code~@  ",
-    "| Color~@ |",
-    "Color:~@~Navy",
-    "Color no.:~@~Navy",
-    "Color~:~@",
-    "Color @~Navy~Twill",
-    "Color~@ for the body~Twill",
-    "Colors:\n- @~Shell~Twill",
-    "Dye it.  Use color @  for the body.",
-  )
-  expect_one_color_change(row.replace("~", divider.text), was, now)
-}
-
-test "any other code is still a color in a row of three cells" (divider: Divider) {
-  code = each("INK", "SKU", "XM", "SL", "S/M", "NV-402", "#12", "402-1", "402/403", "19-4052")
-  row = each("Color~@~Twill", "Style~4471~Color~@", "Color~S~Trim color~@")
-  expect_one_color_change(row.replace("~", divider.text), code, "SKY")
-}
-
-test "a size that stays isn't listed when its row of two cells gains or loses some" (
-  size: Plain,
-  added: Plains,
-  divider: Divider,
-) {
-  if size.is_number { return }
-  short = "Self color{divider.text}{size.text}"
-  long = divider.row(short, added)
-  expect (entry_titles(short, long) + entry_titles(long, short)).all(
-    title => not title.starts_with("Color")
-  )
-}
-
-test "a cell under Color is listed as it would be after the word and a colon" (style: RowStyle) {
-  heading = each("Color", "COLOR", "Colour code", "**Color**")
-  (was, now) = each(
-    ("ECRU", "SAND"),
-    ("402", "405"),
-    ("Navy", "Olive"),
-    ("RED, TAN", "RED, DKNVY"),
-    ("**DKNVY**", "**LTGRY**"),
-    ("20 pcs", "30 pcs"),
-    ("DARK OLIVE", "DARK GREEN"),
-    ("", "SAND"),
-  )
-  text =
-    style.table(each("Item~#~Qty;Button~@~4", "#~Qty~Item;@~4~Button", "Item~Qty~#;Button~4~@"))
-  (before, after) = (text.replace("@", was), text.replace("@", now))
-  expect summary_of(before.replace("#", heading), after.replace("#", heading)).changes
-      .map(change => change.difference)
-    == summary_of("Color: {was}", "Color: {now}").changes.map(change => change.difference)
-}
-
-// A line above a table's headings, with at most one filled cell.
-table Title | cells: Str {
-  first     | "TRIMS~~"
-  centered  | "~Trims for style 4471~"
-  wider     | "TRIMS~~~~"
-  color     | "~~Color"
-  blank     | "~~"
-}
-
-test "whatever titles stand above a table, its list is the same" (
-  style: RowStyle,
-  above: List<Title>,
-) {
-  text =
-    style.table(each("Item~Color~Qty;Button~@~4", "Color~S~M;@~4~5", "Item~Shade~Qty;Tape~4~@"))
-  titled = above.map(title => style.table(title.cells)).join("") + text
-  expect listed(titled.replace("@", "ECRU"), titled.replace("@", "SAND"))
-    == listed(text.replace("@", "ECRU"), text.replace("@", "SAND"))
-}
-
-test "no other cell is read as a color" (style: RowStyle) {
-  text = style.table(
-    each(
-      "Item~Color;Button~@",
-      "Item~Shade~Qty;Button~@~4",
-      "Item~Color~Note;Button~~@",
-      "Item~Color~Qty;Button~@~4~late",
-      "Item~Part~Qty;Tape~Color~Note;Button~@~4",
-    )
-  )
-  expect listed(text.replace("@", "DKNVY"), text.replace("@", "LTGRY")).is_empty()
-}
-
-test "a total isn't a color" (style: RowStyle) {
-  text = style.table("Color~Item~Qty;ECRU~Button~4")
-  total = style.row([each("TOTAL", "**TOTAL**", "TOTAL:", "GRAND TOTAL"), "", "4"])
-  expect listed(text, text + total) == ["+4"]
-  expect listed(text, text + style.row(["SAND", "", "4"])) == ["+SAND", "+4"]
-}
-
-test "a color that stays isn't listed when its row or its table changes shape" (style: RowStyle) {
-  before = style.table("Item~Color~Qty;Button~ECRU~4")
-  after = style.table(
-    each(
-      "Item~Color~Qty;Button~ECRU~4~5",
-      "Item~Shade~Qty~Spare;Button~ECRU~4~5",
-      "Item~Color~Qty~Spare;Button~ECRU~4~5",
-    )
-  )
-  expect listed(before, after) == ["+5"] and listed(after, before) == ["-5"]
-}
-
-expect listed("Item  Color  Qty\nButton  Navy  4", "Item\tColor\tQty\nButton\tSAND\t4") == ["+SAND"]
-
-expect listed("Color\tItem\tQty\n1. ECRU\tTape\t4", "Color\tItem\tQty\n2. SAND\tTape\t4")
-  == ["ECRU>SAND"]
 
 // `whole` is the same cell with no decimals.
 table Measure | text: Str  | whole: Str {
@@ -1067,7 +666,6 @@ test "a list with no full stops keeps its items apart where it skips a number" {
 
 expect listed("1. Cut\n3. Sew", "1. Cut\n2. Sew") == ["3>2"]
 expect listed("h) Cut\ni) Sew\nj) Hem", "h) Sew\ni) Hem").is_empty()
-expect listed("Colors:\n1. RED\n3. TAN trim.", "Colors:\n1. RED\n5. SKY trim.") == ["TAN>SKY"]
 
 // Each @ is a quantity.
 table Contents | text: Str {
