@@ -138,6 +138,74 @@ test "each section has its own chart, and a row with fewer cells is compared by 
     """
 }
 
+test "a cell that was emptied and one that was filled are listed as such" {
+  before = "| Color | S | M | L |\n| Navy | 100 | 200 | |\n"
+  after = "| Color | S | M | L |\n| Navy | | 200 | 150 |\n"
+  expect answer(before, after) == """
+    [!1] Number removed: 100
+         line 2: Navy, S
+    [!2] Number added: 150
+         line 2: Navy, L
+    ---
+    Paragraphs: 1 edited, 0 added, 0 deleted, 0 moved.
+    ---
+    | Color | S | M | L |
+    | Navy | [del: 100][!1] | 200 | [ins: 150][!2] |
+
+    """
+}
+
+test "a filled cell doesn't shift the others" {
+  before = "| Color | S | M | L |\n| Navy | | 100 | 200 |\n"
+  after = "| Color | S | M | L |\n| Navy | 100 | 200 | 300 |\n"
+  expect answer(before, after) == """
+    [!1] Number added: 100
+         line 2: Navy, S
+    [!2] Number changed: 100 → 200
+         line 2: Navy, M
+    [!3] Number changed: 200 → 300
+         line 2: Navy, L
+    ---
+    Paragraphs: 1 edited, 0 added, 0 deleted, 0 moved.
+    ---
+    | Color | S | M | L |
+    | Navy | [ins: 100][!1] | [del: 100][ins: 200][!2] | [del: 200][ins: 300][!3] |
+
+    """
+}
+
+test "a quantity that goes to a blank cell between tabs is listed" {
+  before = "Color\tS\tM\tL\nNavy\t100\t\t200\n"
+  after = "Color\tS\tM\tL\nNavy\t\t100\t200\n"
+  expect answer(before, after) == """
+    [!1] Number removed: 100
+         line 2: Navy, S
+    [!2] Number added: 100
+         line 2: Navy, M
+    ---
+    Paragraphs: 1 edited, 0 added, 0 deleted, 0 moved.
+    ---
+    Color S M L
+    Navy [del: 100][!1] [ins: 100][!2] 200
+
+    """
+}
+
+test "a size that's added to a chart is one entry" {
+  before = "| Point | S | M | L |\n| Chest | 52 | 54 | 56 |\n"
+  after = "| Point | XS | S | M | L |\n| Chest | 50 | 52 | 54 | 56 |\n"
+  expect answer(before, after) == """
+    [!1] Size added: XS
+         line 1: Chest = 50
+    ---
+    Paragraphs: 2 edited, 0 added, 0 deleted, 0 moved.
+    ---
+    | Point | [ins: XS |][!1] S | M | L |
+    | Chest | [ins: 50 |] 52 | 54 | 56 |
+
+    """
+}
+
 test "a cell's end ends a value, and a unit in a cell of its own is still listed" {
   text = "POM\tS\tM\tUnit\nTape\t12\t@\t#"
   expect listed_with_excerpts(

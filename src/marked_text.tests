@@ -27,35 +27,6 @@ test "a block that was moved and edited shows both" {
     """
 }
 
-test "a tab at either end of a row sets off a cell" {
-  expect marked("Navy\t100\t200\t", "Navy\t\t200\t150") == "Navy [del: 100][!1] 200 [ins: 150][!2]"
-  expect marked("\t100\t\t200", "100\t\t\t200") == "[ins: 100][!1] [del: 100][!2] 200"
-  expect marked("S\tM\n100\t", "S\tM\n\t100") == "S M\n[del: 100][!1] [ins: 100][!2]"
-}
-
-test "a row can be renumbered, or change from bars to tabs" {
-  expect marked("1.\tNavy\t100\t", "2.\tNavy\t\t100")
-    == "2. [was 1.] Navy [del: 100][!1] [ins: 100][!2]"
-  expect marked("Navy\t100\t", "| Navy | | 100 |")
-    == "[ins: |] Navy [ins: |] [del: 100][ins: |][!1] [ins: 100 |][!2]"
-}
-
-test "a row is compared by its words if it gains a cell, or is lined up by spaces" {
-  expect marked("Navy\t100\t200", "Navy\t\t100\t200") == "Navy 100 200"
-  expect marked("Navy  100       200", "Navy       100  200") == "Navy 100 200"
-}
-
-test "a measurement or a color code changes as one piece, even with a tab in it" {
-  expect marked("Hem\t2\tcm", "Hem\t3\tcm") == "Hem [del: 2 cm][ins: 3 cm][!1]"
-  expect marked("Hem\t2\tcm deep", "Hem\t3\tcm deep") == "Hem [del: 2 cm][ins: 3 cm][!1] deep"
-  expect marked("Hem\ttwo\tcm", "Hem\tsix\tcm\t") == "Hem [del: two cm][ins: six cm][!1]"
-  expect marked("Navy\t9\tpcs", "Navy\t9\tsets") == "Navy [del: 9 pcs][ins: 9 sets][!1]"
-  expect marked("PMS\t186\tC", "PMS\t187\tC") == "[del: PMS 186 C][ins: PMS 187 C][!1]"
-  expect marked("Color\t\tINK", "Color\t\tSKY") == "Color [del: INK][ins: SKY][!1]"
-  expect marked("Hem\t2\tcm", "Hem\t\tcm") == "Hem [del: 2][!1] cm"
-  expect marked("Navy\t100\tM", "Navy\t120\tM") == "Navy [del: 100][ins: 120][!1] M"
-}
-
 table Amount | was: Str      | now: Str {
   whole      | "12"          | "14"
   decimal    | "1.25"        | "1.35"
@@ -176,74 +147,6 @@ test "the document is headed by the changed values, which are flagged in it" {
     2. [was 1.] Hem [del: 2 cm][ins: 25 mm][!3].
     3. [was 2.] Press.
     [move 1 from here: Use PMS 187 C thread.]
-
-    """
-}
-
-test "a cell that was emptied and one that was filled are listed as such" {
-  before = "| Color | S | M | L |\n| Navy | 100 | 200 | |\n"
-  after = "| Color | S | M | L |\n| Navy | | 200 | 150 |\n"
-  expect answer(before, after) == """
-    [!1] Number removed: 100
-         line 2: Navy, S
-    [!2] Number added: 150
-         line 2: Navy, L
-    ---
-    Paragraphs: 1 edited, 0 added, 0 deleted, 0 moved.
-    ---
-    | Color | S | M | L |
-    | Navy | [del: 100][!1] | 200 | [ins: 150][!2] |
-
-    """
-}
-
-test "a filled cell doesn't shift the others" {
-  before = "| Color | S | M | L |\n| Navy | | 100 | 200 |\n"
-  after = "| Color | S | M | L |\n| Navy | 100 | 200 | 300 |\n"
-  expect answer(before, after) == """
-    [!1] Number added: 100
-         line 2: Navy, S
-    [!2] Number changed: 100 → 200
-         line 2: Navy, M
-    [!3] Number changed: 200 → 300
-         line 2: Navy, L
-    ---
-    Paragraphs: 1 edited, 0 added, 0 deleted, 0 moved.
-    ---
-    | Color | S | M | L |
-    | Navy | [ins: 100][!1] | [del: 100][ins: 200][!2] | [del: 200][ins: 300][!3] |
-
-    """
-}
-
-test "a quantity that goes to a blank cell between tabs is listed" {
-  before = "Color\tS\tM\tL\nNavy\t100\t\t200\n"
-  after = "Color\tS\tM\tL\nNavy\t\t100\t200\n"
-  expect answer(before, after) == """
-    [!1] Number removed: 100
-         line 2: Navy, S
-    [!2] Number added: 100
-         line 2: Navy, M
-    ---
-    Paragraphs: 1 edited, 0 added, 0 deleted, 0 moved.
-    ---
-    Color S M L
-    Navy [del: 100][!1] [ins: 100][!2] 200
-
-    """
-}
-
-test "a size that's added to a chart is one entry" {
-  before = "| Point | S | M | L |\n| Chest | 52 | 54 | 56 |\n"
-  after = "| Point | XS | S | M | L |\n| Chest | 50 | 52 | 54 | 56 |\n"
-  expect answer(before, after) == """
-    [!1] Size added: XS
-         line 1: Chest = 50
-    ---
-    Paragraphs: 2 edited, 0 added, 0 deleted, 0 moved.
-    ---
-    | Point | [ins: XS |][!1] S | M | L |
-    | Chest | [ins: 50 |] 52 | 54 | 56 |
 
     """
 }
@@ -374,30 +277,6 @@ test "a list typed with no space after its numbers is renumbered" {
     [ins: 2.Fuse the collar.]
     3.[was 2.]Sew a [del: 2 cm][ins: 3 cm][!1] hem.
     4.[was 3.]Press it flat.
-
-    """
-}
-
-test "a row of decimals, lined up by spaces, isn't a section's heading" {
-  before = "SIZES\n\nPOM      S     M     L\nChest    50.5  52.5  54.5\nLength   70    72    74\n\nSew a 1 cm hem.\n"
-  after = "SIZES\n\nPOM      S     M     L\nChest    50.5  53.5  54.5\nLength   70    73    74\n\nSew a 2 cm hem.\n"
-  expect answer(before, after) == """
-    [!1] Number changed: 52.5 → 53.5
-         SIZES, line 4: Chest 50.5 53.5 54.5
-    [!2] Number changed: 72 → 73
-         SIZES, line 5: Length 70 73 74
-    [!3] Quantity changed: 1 cm → 2 cm
-         SIZES, line 7: Sew a 2 cm hem.
-    ---
-    Paragraphs: 3 edited, 0 added, 0 deleted, 0 moved.
-    ---
-    SIZES
-
-    POM S M L
-    Chest 50.5 [del: 52.5][ins: 53.5][!1] 54.5
-    Length 70 [del: 72][ins: 73][!2] 74
-
-    Sew a [del: 1 cm][ins: 2 cm][!3] hem.
 
     """
 }

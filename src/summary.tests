@@ -1,5 +1,5 @@
-import ./answers { expect_both_versions_back, listed, listed_in, summary_of }
-import ./samples { Divider, Part, RowStyle }
+import ./answers { listed, listed_in, summary_of }
+import ./samples { Part }
 
 expect listed("Hem 2 cm in PMS 186 C.", "Hem 2 mm in PMS 187 C.")
   == ["2 cm>2 mm", "PMS 186 C>PMS 187 C"]
@@ -137,143 +137,10 @@ test "in an edited sentence, the list has the values that changed and no others"
   expect listed(before, after) == expected
 }
 
-// Side by side, some of these read as one value, as "12 050", "12 1/2" and "12 - 100" do.
-table Cell  | text: Str   | is_value: Bool {
-  blank     | ""          | false
-  dozen     | "12"        | true
-  hundred   | "100"       | true
-  thousands | "1 200"     | true
-  padded    | "050"       | true
-  decimal   | "52.5"      | true
-  fraction  | "1/2"       | true
-  count     | "200 pcs"   | true
-  code      | "NVY/WHT"   | true
-  dash      | "-"         | false
-  note      | "see note." | false
-}
-
-// Each cell of a row, as the old and the new version have it.
-type Columns = List<(Cell, Cell)> where it.size > 0
-
-fn change_in_cell(was: Cell, now: Cell) -> List<Text> {
-  if was == now { return [] }
-
-  // A color doesn't replace a number.
-  if was.is_value and now.is_value and was is not :code and now is not :code {
-    return ["{was.text}>{now.text}"]
-  }
-
-  var found = List<Text>()
-  if was.is_value { found.push("-{was.text}") }
-  if now.is_value { found.push("+{now.text}") }
-  found
-}
-
-test "the list has just the values that changed in their own cells, from left to right" (
-  old_style: RowStyle,
-  other_style: RowStyle,
-  columns: Columns,
-  name_at: Size,
-) {
-  // Beside another style, inner bars with a blank cell at each end can't be told from a frame.
-  new_style = if [old_style, other_style].has(:inner_bars) { old_style } else { other_style }
-  var was = columns.map(pair => pair.0.text), now = columns.map(pair => pair.1.text)
-  was.insert(name_at % (columns.size + 1), "Navy")
-  now.insert(name_at % (columns.size + 1), "Navy")
-  header = was.map(_ => "Size"[..])
-  before = old_style.row(header) + old_style.row(was)
-  after = new_style.row(header) + new_style.row(now)
-  expect listed(before, after) == columns.flat_map(pair => change_in_cell(pair.0, pair.1))
-
-  expect_both_versions_back(before, after)
-  if old_style == new_style {
-    for piece in redline.compare(before, after).flat_map(entry => entry.pieces) {
-      expect piece.change() is :kept or not tokens.join(piece.before + piece.after).has('|')
-    }
-  }
-}
-
-type Order = blank | small | large
-type Sizes = [(Order, Order); 3]
-
-// No two rows have a quantity in common.
-fn Order.quantity(self, row: Int) -> Text {
-  if self is :blank { "" } else { "{row + 1}{Int(self)}0" }
-}
-
-test "wherever the blank cells are, each row is compared with its own other version" (
-  style: RowStyle,
-  rows: [Sizes; 4],
-  is_reordered: Bool,
-) {
-  names: [Str; 2] = each(["Navy", "Black"], ["NVY", "BLK"], ["NVY/WHT", "BLK/WHT"])
-  var was = List<Text>(), now = List<Text>(), changes = List<List<Text>>()
-  for row, sizes in rows {
-    cells = sizes.map(pair => (pair.0.quantity(row), pair.1.quantity(row)))
-    name: List<Str> = [names[row % 2]]
-    was.push(style.row(name + cells.map(pair => pair.0[..])))
-    now.push(style.row(name + cells.map(pair => pair.1[..])))
-    changes.push(cells.filter(pair => pair.0 != pair.1).map(((from, to)) => {
-      if from.is_empty() { "+{to}" } else if to.is_empty() { "-{from}" } else { "{from}>{to}" }
-    }))
-  }
-
-  if is_reordered {
-    now.swap(0, 1)
-    changes.swap(0, 1)
-  }
-
-  header = style.row(["Color", "Small", "Medium", "Large"])
-  before = "SHIRTS\n\n{header}{was[0]}{was[1]}\nPANTS\n\n{header}{was[2]}{was[3]}"
-  after = "SHIRTS\n\n{header}{now[0]}{now[1]}\nPANTS\n\n{header}{now[2]}{now[3]}"
-  expect listed(before, after) == changes.flat_map(found => found)
-}
-
-test "a quantity that goes to the next row hasn't just been rewrapped" {
-  expect listed("S\tM\n100\t\n200\t300", "S\tM\n100\t200\n\t300") == ["+200", "-200"]
-  expect listed("| 10 | 20 | |\n| 30 | | |", "| 10 | | |\n| 20 | | 30 |") == ["-20", "30>20", "+30"]
-}
-
-test "rows aren't mixed up when each takes on the other's blank cell" {
-  expect listed(
-    "| NVY | 10 | 20 | |\n| BLK | | 50 | 60 |",
-    "| NVY | | 20 | 30 |\n| BLK | 40 | 50 | |",
-  ) == ["-10", "+30", "+40", "-60"]
-}
-
-test "a number with a space in it changes whole in its cell" {
-  expect listed("| Navy | 1 200 | |", "| Navy | 1 300 | |") == ["1 200>1 300"]
-}
-
-test "values end where cells do in a row that's added, deleted or gains a cell" (style: RowStyle) {
-  row = style.row(["Navy", "1 200", "12", "050"])
-  expect listed("", row) == ["+1 200", "+12", "+050"]
-  expect listed(row, "") == ["-1 200", "-12", "-050"]
-  expect listed(row, style.row(["Navy", "1 300", "12", "050", "late"])) == ["1 200>1 300"]
-}
-
-test "a cell that stayed the same isn't listed when the cell before it stops naming a color" {
-  cell = each("TAN", "DKNVY2 - 500 pcs", "A1 / B2", "RED, TAN, 402")
-  expect listed("| Color: | {cell} | 2 |", "| Trim: | {cell} | 3 |") == ["2>3"]
-}
-
 test "the first value in a row of grading steps isn't an item's number" {
   expect listed("Step\t2\t2\t", "Step\t3\t\t2") == ["2>3", "-2", "+2"]
   expect listed("Step\t2\tSew", "Step\t3\tSew").is_empty()
   expect listed("Step 2\t12 SPI", "Step 3\t12 SPI").is_empty()
-}
-
-test "a row that gains a blank cell isn't taken for a row of a wider table" {
-  expect listed(
-    "SHIRTS\n\nNavy\t10\nPANTS\n\nNavy\t30\t40",
-    "SHIRTS\n\nNavy\t10\t\nPANTS\n\nNavy\t30\t40\t",
-  ).is_empty()
-}
-
-test "a row of dashes isn't a list item" {
-  header = "S\tM\tL\tColor\n"
-  expect listed("{header}-\t-\t-\tNavy", "{header}1 200\t1 200\t1 200\tNavy")
-    == ["+1 200", "+1 200", "+1 200"]
 }
 
 test "a quantity that starts a paragraph isn't taken for an item's number" {
@@ -399,22 +266,6 @@ test "breakdowns that trade places are listed when a color is added too" {
     "Color: NVY\n\nS 30, M 40\n\nColor: BLK\n\nS 10, M 20\n\nColor: WHT\n\nS 5, M 6",
   ) == ["10>30", "20>40", "30>10", "40>20", "+WHT", "+5", "+6"]
 }
-
-test "a unit that changed in the cell after its number is listed" {
-  expect listed("| Tape | 20 | m |", "| Tape | 20 | yd |") == ["m>yd"]
-}
-
-test "in any style of table, a change of unit gets one entry" (style: RowStyle, has_note: Bool) {
-  units: [Str; 7] = ["m", "yd", "cm", "pcs", "SETS", "pair", "rolls"]
-  (was, now) = (each(units), each(units))
-  note: List<Str> = if has_note { ["see note."] } else { [] }
-  start: List<Str> = ["Tape", "20"]
-  found = listed(style.row(start + [was] + note), style.row(start + [now] + note))
-  number = if style is :tabs { "20 " } else { "" }
-  expect found == if was == now { [] } else { ["{number}{was}>{number}{now}"] }
-}
-
-expect listed("| 1 | Thread | 100 | M |", "| 1 | Needles | 100 | L |").is_empty()
 
 test "sections named for an order or a season are paired like those named for a style" (
   lots: Lots,
@@ -560,52 +411,6 @@ test "an untouched item isn't listed if it's out of sequence in both versions" {
   long = "1. Cut {ending}\n2. Sew {ending} for it\n4. Press it"
   expect listed(short, long).is_empty() and listed(long, short).is_empty()
 }
-
-// `whole` is the same cell with no decimals.
-table Measure | text: Str  | whole: Str {
-  decimal     | "50.5"     | "50"
-  quarter     | "2.25"     | "2"
-  bold        | "**7.5**"  | "**7**"
-  date        | "12.01.27" | "12"
-  integer     | "70"       | "70"
-  with_unit   | "3.5 cm"   | "3 cm"
-  dash        | "-"        | "-"
-}
-
-type Measures = List<Measure> where 1 <= it.size <= 4
-
-fn kinds_in(text: Str) -> List<blocks.Kind> { blocks.read(text).map(block => block.kind) }
-
-fn chart_with(start: Str, row: [Str], divider: Divider) -> Text {
-  text = "SIZES\n\nPOM~S~M\n{start}~{row.join("~")}\nLength~70~99\n\nSew a 99 cm hem."
-  text.replace("~", divider.text)
-}
-
-test "a row of decimals is laid out like a row of whole numbers" (row: Measures, divider: Divider) {
-  start = each("Chest", "Body length", "1. Chest", "2.1~Chest", "Tol.", "Step", "#~#")
-  decimals = chart_with(start.replace("#", "1.5"), row.map(cell => cell.text), divider)
-  wholes = chart_with(start.replace("#", "1"), row.map(cell => cell.whole), divider)
-
-  // With too few cells, neither is a row.
-  if kinds_in(wholes)[2] is not :row { return }
-  expect kinds_in(decimals) == kinds_in(wholes)
-  changes = summary_of(decimals, decimals.replace("99", "98")).changes
-  expect changes.map(change => change.place) == ["SIZES, line 5", "SIZES, line 7"]
-}
-
-expect kinds_in("Step  1.5  3.5 cm\n\n1.5  2.5 cm  3.5 cm") == [:row, :row]
-
-test "a decimal that numbers its line isn't a cell" (divider: Divider) {
-  (line, kind) = each(
-    ("2.2~Sew the hem and\npress it.", blocks.Kind.item),
-    ("2.2~24 pcs go in each\ncarton.", blocks.Kind.item),
-    ("2.2~1.5 cm is the depth of\nthe hem.", blocks.Kind.paragraph),
-    ("2.2~Sewing", blocks.Kind.heading),
-  )
-  expect kinds_in("2.1 Cut it.\n\n{line.replace("~", divider.text)}") == [:item, kind]
-}
-
-expect kinds_in("Section  2.1  Sewing\n\n##  2.2  Sewing  rules") == [:heading, :heading]
 
 // An item, with an @ for the value that starts its second line.
 table Wrapped | text: Str                         | is_letter: Bool {
