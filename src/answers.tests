@@ -3,7 +3,7 @@ import ./marked_page
 import ./marked_text
 import ./page_views
 import ./recovery
-import ./redline { Role }
+import ./redline { Entry, Role }
 import ./summary { Summary, ValueChange }
 import ./tokens { Token }
 import ./values { Difference }
@@ -48,6 +48,8 @@ pub fn summary_of(before: Str, after: Str) -> Summary {
 pub fn roles(before: Str, after: Str) -> List<Role> {
   redline.compare(before, after).map(entry => entry.role)
 }
+
+pub fn has_edit(entry: Entry) -> Bool { entry.pieces.any(piece => piece.change() is :edited) }
 
 // Each edit as "old>new".
 pub fn edits(before: Str, after: Str) -> List<Text> {

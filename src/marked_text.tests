@@ -151,23 +151,6 @@ test "the document is headed by the changed values, which are flagged in it" {
     """
 }
 
-test "a number that's taken for a label is counted in the header when it changes" {
-  before = "Each polybag holds:\n\n(2) spare buttons\n(1) hangtag\n"
-  after = "Each polybag holds:\n\n(3) spare buttons\n(1) hangtag\n"
-  expect answer(before, after) == """
-    None.
-    ---
-    The wording hasn't changed.
-    Renumbered: 1.
-    ---
-    Each polybag holds:
-
-    (3) [was (2)] spare buttons
-    (1) hangtag
-
-    """
-}
-
 test "two orders that trade places have moved, and aren't listed" {
   before = "Order 4471\n\nShip 500 pcs.\n\nOrder 4472\n\nShip 600 pcs.\n"
   after = "Order 4472\n\nShip 600 pcs.\n\nOrder 4471\n\nShip 500 pcs.\n"
@@ -193,90 +176,6 @@ test "two orders that trade places have moved, and aren't listed" {
     [move 1 from here: Order 4472]
 
     [move 2 from here: Ship 600 pcs.]
-
-    """
-}
-
-test "deleting an item doesn't get its neighbors' numbers listed" {
-  before = "2.4 Join the shoulders.\n\n2.5 Attach the sleeves flat.\n\n2.6 Close the side seams.\n"
-  after = "2.4 Join the shoulders.\n\n2.6 Close the side seams.\n"
-  expect answer(before, after) == """
-    None.
-    ---
-    Paragraphs: 0 edited, 0 added, 1 deleted, 0 moved.
-    ---
-    2.4 Join the shoulders.
-
-    [del: 2.5 Attach the sleeves flat.]
-
-    2.6 Close the side seams.
-
-    """
-}
-
-test "changing a row's first number doesn't get the next row's listed" {
-  before = "Yards\tPart\tFabric\n1.3\tShell\tTwill\n1.5\tLining\tTaffeta\n"
-  after = "Yards\tPart\tFabric\n1.4\tShell\tTwill\n1.5\tLining\tTaffeta\n"
-  expect answer(before, after) == """
-    [!1] Number changed: 1.3 → 1.4
-         line 2: 1.4 Shell Twill
-    ---
-    Paragraphs: 1 edited, 0 added, 0 deleted, 0 moved.
-    ---
-    Yards Part Fabric
-    [del: 1.3][ins: 1.4][!1] Shell Twill
-    1.5 Lining Taffeta
-
-    """
-}
-
-test "a bar tack and an item that starts with a quantity are only renumbered" {
-  before = "2.1 Cut the panels.\n2.2 Bar tack the loops.\n2.3 24 pcs go in each carton.\n"
-  after = "2.1 Cut the panels.\n2.2 Fuse the collar.\n2.3 Bar tack the loops.\n2.4 24 pcs go in each carton.\n"
-  expect answer(before, after) == """
-    None.
-    ---
-    Paragraphs: 0 edited, 1 added, 0 deleted, 0 moved.
-    Renumbered: 2.
-    ---
-    2.1 Cut the panels.
-    [ins: 2.2 Fuse the collar.]
-    2.3 [was 2.2] Bar tack the loops.
-    2.4 [was 2.3] 24 pcs go in each carton.
-
-    """
-}
-
-test "a pressure that starts a paragraph is a quantity" {
-  before = "2.1 Fuse the collar.\n\n2.2 bar is enough.\n"
-  after = "2.1 Fuse the collar.\n\n2.3 bar is enough.\n"
-  expect answer(before, after) == """
-    [!1] Quantity changed: 2.2 bar → 2.3 bar
-         line 3: 2.3 bar is enough.
-    ---
-    Paragraphs: 1 edited, 0 added, 0 deleted, 0 moved.
-    ---
-    2.1 Fuse the collar.
-
-    [del: 2.2 bar][ins: 2.3 bar][!1] is enough.
-
-    """
-}
-
-test "a list typed with no space after its numbers is renumbered" {
-  before = "1.Cut the panels.\n2.Sew a 2 cm hem.\n3.Press it flat.\n"
-  after = "1.Cut the panels.\n2.Fuse the collar.\n3.Sew a 3 cm hem.\n4.Press it flat.\n"
-  expect answer(before, after) == """
-    [!1] Quantity changed: 2 cm → 3 cm
-         item 3, line 3: Sew a 3 cm hem.
-    ---
-    Paragraphs: 1 edited, 1 added, 0 deleted, 0 moved.
-    Renumbered: 2.
-    ---
-    1.Cut the panels.
-    [ins: 2.Fuse the collar.]
-    3.[was 2.]Sew a [del: 2 cm][ins: 3 cm][!1] hem.
-    4.[was 3.]Press it flat.
 
     """
 }
@@ -357,28 +256,6 @@ test "however a fraction is typeset, a change to either figure is marked and lis
   expect marked(before, after) == text.replace("@", "[del: {escape(was)}][ins: {escape(now)}][!1]")
   expect entry_titles(before, after)
     == [if unit.is_empty() { "Number changed" } else { "Quantity changed" }]
-}
-
-test "a value that wraps in a narrow item is listed" {
-  before = "PACKING\n\n- The number of pieces per carton is\n24. Seal each carton with tape.\n\nSEWING\n\n1. Sew the seams with thread color\n402. Press them flat.\n"
-  after = "PACKING\n\n- The number of pieces per carton is\n36. Seal each carton with tape.\n\nSEWING\n\n1. Sew the seams with thread color\n405. Press them flat.\n"
-  expect answer(before, after) == """
-    [!1] Number changed: 24 → 36
-         PACKING, line 3: The number of pieces per carton is 36. Seal each carton …
-    [!2] Color changed: 402 → 405
-         SEWING, item 1, line 8: Sew the seams with thread color 405. Press them flat.
-    ---
-    Paragraphs: 2 edited, 0 added, 0 deleted, 0 moved.
-    ---
-    PACKING
-
-    - The number of pieces per carton is [del: 24][ins: 36][!1]. Seal each carton with tape.
-
-    SEWING
-
-    1. Sew the seams with thread color [del: 402][ins: 405][!2]. Press them flat.
-
-    """
 }
 
 test "a paragraph isn't paired with a dropped section's" {

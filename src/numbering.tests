@@ -1,5 +1,5 @@
-// Compares lists that have no full stops, and are numbered unevenly.
-import ./answers { answer, document, printed_entries, roles }
+// Compares numbered lists, above all those that have no full stops and are numbered unevenly.
+import ./answers { answer, document, edits, listed, printed_entries, roles, summary_of }
 import ./blocks
 
 test "an operation that's slipped in is an added item" {
@@ -304,4 +304,53 @@ test "a decimal between its neighbors is only a label if the one above is" {
   widths = "2.2 Tape\n2.@ Elastic\n2.8 Twill"
   expect printed_entries(widths.replace("@", "5"), widths.replace("@", "6"))
     == ["Number changed: 2.5 → 2.6"]
+}
+
+test "a list with no full stops keeps its items apart where it skips a number" {
+  padding = each("", " with the machine that the buyer has approved")
+  (text, item) = each(
+    ("1. Cut it#\n3. Hem @ cm", "3"),
+    ("1. Cut it#\n3. Sew it.\n4. Hem @ cm.", "4"),
+    ("2. SEWING\n10. Cut it#.\n20. Hem @ cm.", "20"),
+    ("iv) Cut it#\nv) Hem @ cm", "v)"),
+  )
+  whole = text.replace("#", padding)
+  [change] =
+    summary_of(whole.replace("@", "2"), whole.replace("@", "3")).changes else panic("not one")
+  expect change.place.contains("item {item},") and change.excerpt.starts_with("Hem 3 cm")
+}
+
+expect listed("1. Cut\n3. Sew", "1. Cut\n2. Sew") == ["3>2"]
+expect listed("h) Cut\ni) Sew\nj) Hem", "h) Sew\ni) Hem").is_empty()
+
+table Dress     | form: Str      | step: Int | width: Int {
+  plain         | "@. "          | 1         | 0
+  right_aligned | "@. "          | 1         | 2
+  tight         | "@."           | 1         | 0
+  tight_tens    | "@)"           | 10        | 0
+  in_tens       | "@. "          | 10        | 0
+  bold          | "**@.** "      | 1         | 0
+  bold_step     | "**Step @:** " | 1         | 0
+  heading_step  | "## Step @: "  | 1         | 0
+  plus          | "+ "           | 1         | 0
+}
+
+fn Dress.write(self, items: [Text], ending: Str) -> Text {
+  var text = "SEWING\n"
+  for at, item in items {
+    number = "{(at + 1) * @step}".pad_start(@width)
+    text.add("{@form.replace("@", number)}{item}{ending}\n")
+  }
+
+  text
+}
+
+test "when an item is dropped from a list, nothing else is marked, however it's numbered" {
+  parts = "collar cuff yoke placket hem pocket sleeve vent dart label loop tab".words()
+  items = parts.map(part => "Sew the {part} with the machine that the buyer has approved")
+  (dress, ending, dropped) = (each(Dress.all), each("", "."), each(0, 5, 9))
+  var rest = copy items
+  _ = rest.remove(dropped)
+  (before, after) = (dress.write(items, ending), dress.write(rest, ending))
+  expect edits(before, after) == ["{before.lines()[dropped + 1].trim()}>"]
 }

@@ -77,3 +77,5 @@ pub table Divider | text: Str {
   wide_gap        | "      "
   no_break        | "\u{a0} \u{a0}"
 }
+
+pub const garment_parts: List<Text> = ["Collar", "Cuff", "Yoke", "Placket", "Hem", "Pocket", "Vent"]

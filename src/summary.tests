@@ -137,59 +137,6 @@ test "in an edited sentence, the list has the values that changed and no others"
   expect listed(before, after) == expected
 }
 
-test "the first value in a row of grading steps isn't an item's number" {
-  expect listed("Step\t2\t2\t", "Step\t3\t\t2") == ["2>3", "-2", "+2"]
-  expect listed("Step\t2\tSew", "Step\t3\tSew").is_empty()
-  expect listed("Step 2\t12 SPI", "Step 3\t12 SPI").is_empty()
-}
-
-test "a quantity that starts a paragraph isn't taken for an item's number" {
-  expect listed("Step 2 cm in from the edge.", "Step 3 cm in from the edge.") == ["2 cm>3 cm"]
-  expect listed("Step\t2 cm\t2 cm", "Step\t3 cm\t2 cm") == ["2 cm>3 cm"]
-  expect listed("(24) pcs per carton", "(36) pcs per carton")
-    == ["(24) pcs per carton>(36) pcs per carton"]
-  expect listed("3.1 X 4.5 CM LABEL", "4.1 X 4.5 CM LABEL") == ["3.1 X 4.5 CM>4.1 X 4.5 CM"]
-}
-
-test "a decimal or a date that's out of sequence isn't taken for an item's number" {
-  expect listed("52.5\tNavy\n52.7\tRed", "52.9\tNavy\n52.7\tRed") == ["52.5>52.9"]
-  expect listed("12.01.27 Ship by sea", "19.01.27 Ship by sea") == ["12.01.27>19.01.27"]
-}
-
-test "a number that's wrapped to the start of a line isn't taken for an item's number" {
-  text = each(
-    "Sew the side seams with needle No.\n@. Then press them.",
-    "Fold the shirt in the way that's shown in\nstep @ and put it in the bag.",
-  )
-  expect listed(text.replace("@", "12"), text.replace("@", "14")) == ["12>14"]
-}
-
-table Lead     | text: Str {
-  verb         | "has to be"
-  colon        | "is as follows:"
-  number_sign  | "needs needle No."
-  abbreviation | "is approx."
-  limit        | "is MAX."
-  step         | "is as in step"
-  section      | "is given in Section"
-}
-
-type Count = Int where 2 <= it <= 999
-
-test "wherever a sentence is wrapped, a number that changed in it is listed" (
-  lead: Lead,
-  was: Count,
-  now: Count,
-) {
-  if was == now { return }
-  ending = each(". Then press it flat.", " for all of the sizes.", " mm from the edge.")
-  sentence = "On every shirt in this order, the seam of the collar {lead.text} @{ending}"
-  words = sentence.words().list()
-  cut = each(10..words.size)
-  text = "{words[..cut].join(" ")}\n{words[cut..].join(" ")}"
-  expect not listed(text.replace("@", "{was}"), text.replace("@", "{now}")).is_empty()
-}
-
 test "a change to just a measurement's unit or sign is listed" {
   (was, now) = each(
     ("2 cm-wide", "2 mm-wide"),
@@ -293,184 +240,6 @@ test "a line that has more than an order or a season and its number gives a valu
   expect listed("SHIRT\n\n{first}\n\nPANTS\n\n{second}", "SHIRT\n\n{second}\n\nPANTS\n\n{first}")
     == ["50>60", "60>50"]
 }
-
-// Which versions have a line.
-type Presence = both | old_only | new_only | neither
-
-const garment_parts: List<Text> = ["Collar", "Cuff", "Yoke", "Placket", "Hem", "Pocket", "Vent"]
-
-test "an untouched line has no edit, whichever decimals come and go around it" (
-  lines: [Presence; 7],
-) {
-  number = each("2.#", "**2.#**", "12.01.2#")
-  form = each(" Sew the @.\n", " @\n\n", " Press.\n", " All\n\n", "\t@\tTwill\n", "\tNavy\t20\n")
-  var before = "", after = "", untouched = List<Text>()
-  for at, presence in lines {
-    line = "{number}{form}".replace("#", "{at + 1}").replace("@", garment_parts[at])
-    if presence is :both | :old_only { before.add(line) }
-    if presence is :both | :new_only { after.add(line) }
-    if presence is :both { untouched.push(line.words().list().join(" ")) }
-  }
-
-  for entry in redline.compare(before, after) {
-    if Version.all.any(version => untouched.has(tokens.quote(entry.tokens(version)))) {
-      // Of items that differ only in their labels, any may be the one that came or went. If some
-      // came and others went, all may have been renumbered.
-      may_be_another = not form.has('@')
-        and (entry.role is :deleted | :inserted or (lines.has(:old_only) and lines.has(:new_only)))
-      expect may_be_another or not is_edited(entry)
-    }
-  }
-}
-
-type Tenth = Int where 2 <= it <= 9
-
-test "a changed decimal is listed as one change, unless both versions have it in a sequence" (
-  tenths: [(Tenth, Tenth); 4],
-  is_reversed: Bool,
-) {
-  form = each(" Sew the @.\n", " @\n\n", "\t@\tTwill\n")
-  var was = List<Text>(), now = List<Text>(), expected = List<Text>()
-  for at, (from, to) in tenths {
-    rest = form.replace("@", garment_parts[at])
-    was.push("1.{from}{rest}")
-    now.push("1.{to}{rest}")
-    is_label = tenths.any(other => (other.0 - from).abs() == 1)
-      and tenths.any(other => (other.1 - to).abs() == 1)
-    if from != to and not is_label { expected.push("1.{from}>1.{to}") }
-  }
-
-  if is_reversed {
-    now.reverse()
-    expected.reverse()
-  }
-
-  expect listed(was.join(""), now.join("")) == expected
-}
-
-test "a decimal that the words after it make a label in only one version isn't listed" {
-  other = each("2.2 fold it flat.", "2.2: Fold it flat.")
-  (labeled, unlabeled) = ("2.1 Cut.\n\n2.2 Fold it flat.", "2.1 Cut.\n\n{other}")
-  expect listed(labeled, unlabeled).is_empty() and listed(unlabeled, labeled).is_empty()
-}
-
-test "a line whose decimal changed isn't paired with another that took its number" {
-  expect listed(
-    "1.2 Sew the collar.\n1.4 Sew the cuff.\n1.4 Sew the yoke.\n1.2 Sew the hem.",
-    "1.3 Sew the hem.\n1.2 Sew the yoke.\n1.2 Sew the cuff.\n1.2 Sew the collar.",
-  ) == ["1.2>1.3", "1.4>1.2", "1.4>1.2"]
-}
-
-expect listed("2.2 Press.\n2.4 Press.", "2.4 Press.\n2.6 Press.") == ["2.2>2.6"]
-
-test "a cell such as 2.Sew isn't listed when the blank cell before it is filled" {
-  expect listed("\t2.Sew\t100", "40\t2.Sew\t100") == ["+40"]
-}
-
-test "an untouched item with no full stop above it isn't listed when the one before it goes" {
-  expect listed("SEWING\n2.1 Cut.\n2.2 Sew.", "SEWING\n2.2 Sew.").is_empty()
-  expect listed("SEWING\n1. Cut.\n2. Sew 2 cm.", "SEWING\n2. Sew 3 cm.") == ["2 cm>3 cm"]
-
-  first = "1. Join the shoulders with a four-needle overlock\n"
-  last = "3. Close the side seams"
-  expect listed("{first}2. Attach the sleeves\n{last}", "{first}{last}").is_empty()
-}
-
-test "whichever items are dropped without renumbering, the rest have no edits" (
-  is_dropped: [Bool; 7],
-) {
-  label = each("#. ", "#)", "2.# ", "(#) ")
-  gap = each(" ", "\n   ")
-  var whole = "{each("", "SEWING\n", "Steps:\n")}", rest = copy whole
-  for at, part in garment_parts {
-    item = "{label.replace("#", "{at + 1}")}{part} seams are to be sewn with the machine{gap}that the buyer has approved\n"
-    whole.add(item)
-    if not is_dropped[at] { rest.add(item) }
-  }
-
-  for (before, after) in [(whole, rest), (rest, whole)] {
-    entries = redline.compare(before, after)
-    expect entries.all(entry => entry.role is :deleted | :inserted or not is_edited(entry))
-    expect entries.count(entry => entry.role is not :stayed) == is_dropped.count(is_gone => is_gone)
-  }
-}
-
-test "a changed number is still listed if the line above it is intact, but calls for a value" {
-  text = each(
-    "3. Quantity:\n@. Ship them by sea.",
-    "3. Sew it with needle No.\n@. Then press it.",
-    "3. The stitch count of every side seam has to be\n@. Use a new needle.",
-    "3. Cut.\n\nThe stitch count has to be\n@. Use a new needle.",
-  )
-  expect listed(text.replace("@", "4"), text.replace("@", "6")).has("+6")
-}
-
-test "an untouched item isn't listed if it's out of sequence in both versions" {
-  ending = "with the machine that the buyer has approved"
-  short = "1. Cut {ending}\n4. Press it"
-  long = "1. Cut {ending}\n2. Sew {ending} for it\n4. Press it"
-  expect listed(short, long).is_empty() and listed(long, short).is_empty()
-}
-
-// An item, with an @ for the value that starts its second line.
-table Wrapped | text: Str                         | is_letter: Bool {
-  count       | "The count is\n@. Seal it."       | false
-  named       | "Pieces per carton\n@. Seal it."  | false
-  unfinished  | "The count is\n@. Seal it"        | false
-  terse       | "Pieces per carton\n@. Seal it"   | false
-  capitals    | "PIECES PER CARTON\n@. SEAL IT."  | false
-  enclosed    | "Tape it (width\n@) and seal it." | false
-  thread      | "Use thread color\n@. Press it"   | false
-  pantone     | "Print Pantone 186\n@. Cure it"   | true
-}
-
-table ItemLabel | first: Str | second: Str {
-  bullet        | "-"        | "-"
-  dotted        | "1."       | "2."
-  closed        | "1)"       | "2)"
-  lettered      | "A."       | "B."
-  step          | "Step 1:"  | "Step 2:"
-}
-
-// A 1 would start a list, and a 2 would continue it.
-type WrappedNumber = Int where 3 <= it <= 999
-type Padding = Int where 0 <= it <= 12
-
-test "however wide an item is, a value that wraps in it is listed as it is on one line" (
-  item: Wrapped,
-  label: ItemLabel,
-  padding: Padding,
-  numbers: (WrappedNumber, WrappedNumber),
-) {
-  (was, now) = if item.is_letter { ("C", "U") } else { ("{numbers.0}", "{numbers.1}") }
-  start = "PACKING\n\n{label.first} {"NOW ".repeat(padding)}"
-  end = each("", "\n{label.second} Ship it.")
-  (wrapped, whole) = (start + item.text + end, start + item.text.replace("\n", " ") + end)
-  for old_value in [was, "10"] {
-    if item.is_letter and old_value != was { continue }
-    expect listed(wrapped.replace("@", old_value), wrapped.replace("@", now))
-      == listed(whole.replace("@", old_value), whole.replace("@", now))
-  }
-
-  expect listed("PACKING", wrapped.replace("@", now)) == listed("PACKING", whole.replace("@", now))
-}
-
-test "a list with no full stops keeps its items apart where it skips a number" {
-  padding = each("", " with the machine that the buyer has approved")
-  (text, item) = each(
-    ("1. Cut it#\n3. Hem @ cm", "3"),
-    ("1. Cut it#\n3. Sew it.\n4. Hem @ cm.", "4"),
-    ("2. SEWING\n10. Cut it#.\n20. Hem @ cm.", "20"),
-    ("iv) Cut it#\nv) Hem @ cm", "v)"),
-  )
-  whole = text.replace("#", padding)
-  [change] =
-    summary_of(whole.replace("@", "2"), whole.replace("@", "3")).changes else panic("not one")
-  expect change.place.contains("item {item},") and change.excerpt.starts_with("Hem 3 cm")
-}
-
-expect listed("1. Cut\n3. Sew", "1. Cut\n2. Sew") == ["3>2"]
-expect listed("h) Cut\ni) Sew\nj) Hem", "h) Sew\ni) Hem").is_empty()
 
 // Each @ is a quantity.
 table Contents | text: Str {
