@@ -79,3 +79,17 @@ pub table Divider | text: Str {
 }
 
 pub const garment_parts: List<Text> = ["Collar", "Cuff", "Yoke", "Placket", "Hem", "Pocket", "Vent"]
+
+pub type Lot = Int where 1 <= it <= 4
+
+pub table Amount | was: Str      | now: Str {
+  whole          | "12"          | "14"
+  decimal        | "1.25"        | "1.35"
+  thousands      | "1 200"       | "1 300"
+  fraction       | "1 1/2"       | "1 1/4"
+  range          | "10 to 12"    | "10 to 14"
+  wide_range     | "50-1250"     | "50-1350"
+  size           | "60 x 40"     | "60 x 45"
+  tolerance      | "52 +/- 1"    | "52 +/- 2"
+  words          | "two hundred" | "six hundred"
+}

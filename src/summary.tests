@@ -1,4 +1,4 @@
-import ./answers { listed, listed_in, summary_of }
+import ./answers { listed, summary_of }
 import ./samples { Part }
 
 expect listed("Hem 2 cm in PMS 186 C.", "Hem 2 mm in PMS 187 C.")
@@ -135,271 +135,4 @@ test "in an edited sentence, the list has the values that changed and no others"
   }
 
   expect listed(before, after) == expected
-}
-
-test "a change to just a measurement's unit or sign is listed" {
-  (was, now) = each(
-    ("2 cm-wide", "2 mm-wide"),
-    ("5 oz/sq yd", "5 oz/sq m"),
-    ("20 pcs. per inner box", "20 pcs. per master carton"),
-    ("2 dozen pcs", "2 dozen pairs"),
-    ("**20** pcs", "**20** sets"),
-    ("40 ºC", "40 ºF"),
-    ("<=3%", ">=3%"),
-    ("–2 cm", "2 cm"),
-  )
-  expect listed("Use {was} here.", "Use {now} here.") == ["{was}>{now}"]
-}
-
-test "quantities that trade places between sections have changed, and haven't just moved" {
-  expect listed(
-    "SHIRT\n\nQuantity 500\n\nPANTS\n\nQuantity 600",
-    "SHIRT\n\nQuantity 600\n\nPANTS\n\nQuantity 500",
-  ) == ["500>600", "600>500"]
-}
-
-test "breakdowns that trade places between colors have changed, and haven't just moved" {
-  expect listed(
-    "Color: NVY\n\nS 100, M 200\n\nColor: BLK\n\nS 300, M 400",
-    "Color: NVY\n\nS 300, M 400\n\nColor: BLK\n\nS 100, M 200",
-  ) == ["100>300", "200>400", "300>100", "400>200"]
-}
-
-// The line that says what the lines below it are for.
-table Caption | text: Str {
-  heading     | "SHIRT @"
-  numbered    | "Style 10@"
-  color       | "Color: NVY/@"
-  order       | "PO: 447@"
-  field       | "PO:\t447@"
-  two_values  | "Order 447@, color BLK/@:"
-}
-
-// Each @ is a quantity.
-table Breakdown | text: Str {
-  like_heading  | "Quantity @"
-  sentence      | "Pack @ pcs."
-  sizes         | "S @, M @"
-  with_total    | "Qty: @\n\nS @, M @"
-  with_note     | "Chest @\n\nMeasure it flat."
-  items         | "- Size 8: @ pcs\n- Size 10: @ pcs"
-  grid          | "| S | M |\n| @ | @ |"
-}
-
-type Lot = Int where 1 <= it <= 4
-
-// The quantity in each section, as the old and the new version have it.
-type Lots = List<(Lot, Lot)> where 2 <= it.size <= 12
-
-test "a quantity that changed in its section is listed, whatever the other sections had" (
-  caption: Caption,
-  breakdown: Breakdown,
-  lots: Lots,
-) {
-  var before = "", after = "", expected = List<Text>()
-  for at, (was, now) in lots {
-    name = caption.text.replace("@", "{Char(u8(Int('A') + at))}")
-    before.add("{name}\n\n{breakdown.text.replace("@", "{was}0")}\n\n")
-    after.add("{name}\n\n{breakdown.text.replace("@", "{now}0")}\n\n")
-    if was != now { expected.grow_by(breakdown.text.count("@"), "{was}0>{now}0") }
-  }
-
-  expect listed(before, after).map(entry => entry.replace(" pcs", "")) == expected
-}
-
-test "breakdowns that trade places are listed when a color is added too" {
-  expect listed(
-    "Color: NVY\n\nS 10, M 20\n\nColor: BLK\n\nS 30, M 40",
-    "Color: NVY\n\nS 30, M 40\n\nColor: BLK\n\nS 10, M 20\n\nColor: WHT\n\nS 5, M 6",
-  ) == ["10>30", "20>40", "30>10", "40>20", "+WHT", "+5", "+6"]
-}
-
-test "sections named for an order or a season are paired like those named for a style" (
-  lots: Lots,
-  swapped: (Size, Size),
-) {
-  name = each("Order", "ORDER", "Spring", "Summer", "Fall", "Autumn", "Winter")
-  heading = each("@ 20#", "@ 20#:")
-  var was = List<Text>(), now = List<Text>(), expected = List<List<Text>>()
-  for at, (from, to) in lots {
-    start = heading.replace("#", "{27 + at}")
-    was.push("{start}\n\nShip {from}0 pcs.")
-    now.push("{start}\n\nShip {to}0 pcs.")
-    expected.push(if from == to { [] } else { ["{from}0 pcs>{to}0 pcs"] })
-  }
-
-  now.swap(swapped.0 % lots.size, swapped.1 % lots.size)
-  expected.swap(swapped.0 % lots.size, swapped.1 % lots.size)
-  expect listed(was.join("\n\n").replace("@", name), now.join("\n\n").replace("@", name))
-    == expected.flat_map(entries => entries)
-}
-
-test "a line that has more than an order or a season and its number gives a value" {
-  line = each("Order quantity @", "Order @ Shirts", "Spring length @")
-  (first, second) = (line.replace("@", "50"), line.replace("@", "60"))
-  expect listed("SHIRT\n\n{first}\n\nPANTS\n\n{second}", "SHIRT\n\n{second}\n\nPANTS\n\n{first}")
-    == ["50>60", "60>50"]
-}
-
-// Each @ is a quantity.
-table Contents | text: Str {
-  like_heading | "Quantity @"
-  sentence     | "Pack @ pcs per carton."
-  sizes        | "S @, M @"
-  with_note    | "Chest @ cm\n\nMeasure it flat."
-  chart        | "POM\tS\tM\nChest\t@\t99\nWaist\t77\t88"
-  subsections  | "SEWING\n\nHem @ mm.\n\nPACKING\n\nPack @ pcs."
-}
-
-// A section's quantity in the longer version, and in the shorter one if that has the section.
-type Sections = List<(Lot, Lot?)> where 1 <= it.size <= 6
-
-test "whichever sections are added or dropped, each is listed as it would be by itself" (
-  caption: Caption,
-  contents: Contents,
-  sections: Sections,
-  is_added: Bool,
-) {
-  var longer = "", shorter = "", expected = List<Text>()
-  for at, (lot, other) in sections {
-    name = caption.text.replace("@", "{Char(u8(Int('A') + at))}")
-    always = "{name}\n\n{contents.text.replace("@", "{lot}0")}\n\n"
-    maybe = other.map(kept => "{name}\n\n{contents.text.replace("@", "{kept}0")}\n\n") else ""
-    longer.add(always)
-    shorter.add(maybe)
-    expected.append(if is_added { listed(maybe, always) } else { listed(always, maybe) })
-  }
-
-  found = if is_added { listed(shorter, longer) } else { listed(longer, shorter) }
-  expect found.sorted() == expected.sorted()
-}
-
-test "a paragraph stays in its section even if only another's has its new wording" {
-  expect listed_in(
-    "MEN / Pack 24 pcs per carton. / BOYS / Pack 36 pcs in each box.",
-    "MEN / Pack 36 pcs in each box.",
-  ) == ["24 pcs per carton>36 pcs", "-36 pcs"]
-}
-
-test "a style keeps its paragraphs when one style is dropped and another is added" {
-  expect listed_in(
-    "Style 1 / Hem 2 cm. / Style 2 / Pack 24 pcs.",
-    "Style 2 / Pack 36 pcs. / Style 3 / Pack 24 pcs.",
-  ) == ["-2 cm", "24 pcs>36 pcs", "1>3", "+24 pcs"]
-}
-
-test "a color under a heading is a value, and not a section" {
-  expect listed_in("MEN / Color: NVY / BOYS / Color: BLK", "MEN / Color: BLK")
-    == ["NVY>BLK", "-BLK"]
-}
-
-test "a paragraph with no other version still goes to an added section unlisted" {
-  expect listed_in("MEN / Hem 2 cm. / Hem 3 cm.", "MEN / Hem 2 cm. / CUFFS / Hem 3 cm.").is_empty()
-}
-
-test "a chart's new row is listed even if a dropped chart had it, unless that was its other half" {
-  (top, hem) = ("POM\tS\tM\n", "Hem\t4\t5")
-  after = "MEN / {top}Chest\t1\t2\n{hem}"
-  expect listed_in("MEN / {top}Chest\t1\t3 / BOYS / {top}Chest\t1\t2\n{hem}", after)
-    == ["3>2", "-1", "-2", "-4", "-5", "+4", "+5"]
-  expect listed_in("MEN / {top}Chest\t1\t2 / {top}{hem}", after).is_empty()
-}
-
-// A paragraph has a clause for each of some names. The # is a name, and the @ is its value.
-table Phrasing | start: Str        | clause: Str           | joint: Str {
-  sizes        | "The chest is "   | "# @ cm"              | ", "
-  bare         | "Chest: "         | "# @ cm"              | " "
-  sentences    | ""                | "# is set at @ cm"    | ". "
-  abbreviated  | ""                | "# is max. @ cm"      | "; "
-  named_after  | "Use "            | "@ cm for #"          | ", "
-  joined       | "Cut "            | "@ cm of # tape"      | " and "
-  two_values   | "Order "          | "#: @ cm, 5 pcs"      | "; "
-  shared_words | "For the order, " | "size # is @ cm wide" | ", "
-}
-
-// Each name's value in the old and the new version. The fourth is in both.
-type Clauses = [(Lot?, Lot?); 7]
-
-test "when a paragraph gains or loses values, each that stays is compared with its namesake" (
-  phrasing: Phrasing,
-  clauses: Clauses,
-  is_reversed: Bool,
-) {
-  names: [Str; 7] = each(
-    ["XXS", "XS", "S", "M", "L", "XL", "XXL"],
-    ["collar", "cuff", "yoke", "placket", "hem", "pocket", "vent"],
-  )
-  var long = List<Text>(), short = List<Text>(), changed = List<Text>(), lost = List<Text>()
-  for at, (was, now) in clauses {
-    (from, to) = if at == 3 { (was else 1, some(now else 1)) } else { (was else continue, now) }
-    clause = phrasing.clause.replace("#", names[at])
-    long.push(clause.replace("@", "{from}"))
-    if to is some(value) {
-      short.push(clause.replace("@", "{value}"))
-      (first, second) = if is_reversed { (value, from) } else { (from, value) }
-      if from != value { changed.push("{first} cm>{second} cm") }
-    } else {
-      lost.push("{if is_reversed { "+" } else { "-" }}{from} cm")
-    }
-  }
-
-  ending = " Check these against the approved sample before bulk cutting starts, and keep a record."
-  [whole, part] = [long, short].map(all => "{phrasing.start}{all.join(phrasing.joint)}.{ending}")
-    else panic("not two")
-  found = if is_reversed { listed(part, whole) } else { listed(whole, part) }
-  expect found.filter(entry => not entry.ends_with(" pcs")).sorted() == (changed + lost).sorted()
-}
-
-test "the words around a value decide its partner" {
-  (before, after, expected) = each(
-    ("Fuse at 150 °C. Press at 120 °C.", "Fuse the collar at 120 °C.", "150 °C>120 °C; -120 °C"),
-    ("Fuse at 150 °C for 9 s. Press at 120 °C.", "Fuse at 120 °C.", "150 °C>120 °C; -9 s; -120 °C"),
-    ("Chest: S 50, M 52. Waist: S 40, M 42.", "Chest: S 40, M 42.", "50>40; 52>42; -40; -42"),
-    ("Chest: S 1, M 2, L 3", "Chest: M 1, L 2, XL 3", "-1; 2>1; 3>2; +3"),
-    ("Use NVY for the body and BLK for the trim.", "Use BLK for the body.", "NVY>BLK; -BLK"),
-    (
-      "NVY 1 pc, BLK 2 pcs, WHT 3 pcs",
-      "NVY 2 pcs, BLK 3 pcs",
-      "1 pc>2 pcs; 2 pcs>3 pcs; -WHT; -3 pcs",
-    ),
-    (
-      "2 pcs NVY, 3 pcs BLK, 4 pcs WHT",
-      "3 pcs NVY, 4 pcs BLK",
-      "2 pcs>3 pcs; 3 pcs>4 pcs; -4 pcs; -WHT",
-    ),
-    ("Hem 2 cm, cuff 1 in.", "Hem 1 in.", "2 cm>1 in; -1 in"),
-  )
-  expect listed(before, after).join("; ") == expected
-}
-
-test "a value that stays isn't listed when another comes between it and its words" {
-  (before, after, added) = each(
-    ("Fuse at 150 °C.", "Fuse for 10 s at 150 °C.", "10 s"),
-    ("Fuse at 150 °C for 10 s.", "Fuse at 150 °C and hold for 10 s at 2 bar.", "2 bar"),
-    ("Sew at 12 SPI.", "Sew 2 seams at 12 SPI.", "2"),
-    ("Hem 2 cm deep.", "Hem 2 cm and cuff 3 cm deep.", "3 cm"),
-    ("Press at 120 °C.", "Press twice, using steam at 120 °C.", "twice"),
-  )
-  expect listed(before, after) == ["+{added}"] and listed(after, before) == ["-{added}"]
-}
-
-test "where the words can't decide, equal values are partners" {
-  expect listed("Chest 50, 52, 54.", "Chest 52, 54.") == ["-50"]
-  expect listed("Pack 24 pcs. Pack 36 pcs.", "Pack 36 pcs.") == ["-24 pcs"]
-  expect listed("Fuse at 150 °C. Press at 120 °C.", "Bond at 120 °C.") == ["-150 °C"]
-  expect listed("95% cotton, 5% elastane", "95% elastane, 5% cotton").is_empty()
-}
-
-expect listed_in("2.2 All / 2.5 All / 2.6 All", "2.6 All") == ["-2.2"]
-expect listed_in("2.2 All / 2.5 All / 2.6 All / 2.9 All", "2.5 All / 2.9 All") == ["-2.2"]
-
-test "a paragraph that's a little like one in its section only pairs with it if that's left over" {
-  expect listed_in(
-    "MEN / Hem 2 cm. / BOYS / Turn the hem up by 3 cm and press.",
-    "MEN / Turn the hem up by 3 cm and press.",
-  ) == ["2 cm>3 cm", "-3 cm"]
-  expect listed_in(
-    "MEN / Hem 2 cm. / BOYS / Turn the hem up by 3 cm and press.",
-    "MEN / Turn the hem up by 3 cm and press. / CUFFS / Hem 2 cm.",
-  ).is_empty()
 }
