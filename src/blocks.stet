@@ -3,6 +3,7 @@ part row_cells
 
 import unicode
 import ./color_lists { ColorList }
+import ./footers { Footer }
 import ./grid { GridRow }
 import ./label_checks
 import ./labels
@@ -23,11 +24,10 @@ pub type Kind = heading | item | row | paragraph
 data Setting {
   is_in_table: Bool,
   is_underlined: Bool,
-  is_footer: Bool,
+  footer: Footer,
   line_role: Role,
   line: Text?,
   starts_plain_cell: List<Bool>,
-  is_read_as_footer: Bool = false,
   color_field: Text = "",
   color_places: List<Size> = [],
   grid_row: Frozen<GridRow>? = none,
@@ -127,7 +127,10 @@ pub fn Block.may_be_numbered(self) -> Bool {
 // The role of the line that it starts in.
 pub fn Block.line_role(self) -> Role { @setting.line_role }
 
-pub fn Block.is_footer(self) -> Bool { @setting.is_footer }
+pub fn Block.footer(self) -> Footer { @setting.footer }
+
+// Whether it's a footer in its own version, whatever it is in the other.
+pub fn Block.is_footer_here(self) -> Bool { @setting.footer is not :no }
 
 pub fn Block.is_in_color_list(self) -> Bool { not @setting.color_field.is_empty() }
 
@@ -152,7 +155,7 @@ fn kind_of(label: Str, body: [Str], setting: Setting) -> Kind {
   first = label.words().first() else body[0]
   if setting.is_in_table { return :row }
 
-  title: Kind = if setting.is_footer { :paragraph } else { :heading }
+  title: Kind = if setting.footer is :no { :heading } else { :paragraph }
   if setting.is_underlined or labels.is_heading_sign(first) { return title }
   if labels.is_bullet(first) { return :item }
   if titles.is_title(body, not label.is_empty(), setting.color_field) { return title }
@@ -211,7 +214,7 @@ fn Setting.new(words: [Word], is_underlined: Bool) -> Setting {
   Setting {
     is_in_table: first.is_in_table,
     is_underlined,
-    is_footer: words.all(word => word.is_in_footer),
+    footer: if words.all(word => word.footer is :here) { :here } else { :no },
     line_role: first.line_role,
     line: if is_divided { first.line } else { none },
     starts_plain_cell: words.map(word => word.starts_plain_cell),
@@ -259,7 +262,7 @@ fn Block.new(
     setting.is_in_table,
     setting.color_field,
     setting.starts_plain_cell,
-    setting.is_read_as_footer,
+    setting.footer,
   )
   proof label_then_body(all, found)
   Block {
@@ -283,15 +286,14 @@ pub fn Block.unlabeled(self) -> Block {
   })
 }
 
-// Reads the block again, to find its incidental values. That's only for a block that's a footer in
-// each version that has it.
-pub fn Block.read_as_footer(edit self) {
+// Reads the block again, to find its incidental values.
+pub fn Block.read_as_footer_in_both(edit self) {
   claim has_words_of(self, old self)
 
   text = tokens.join(@body())
   self = Block(@label(), wording.split(text), @line_number, @indent, Setting {
     ..copy @setting,
-    is_read_as_footer: true,
+    footer: :in_both,
   })
 }
 

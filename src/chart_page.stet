@@ -61,16 +61,18 @@ fn Run.flag_count(self, flags: [Int], version: Version, overview: Summary) -> Si
   flags.size
 }
 
-// `runs` is one version's side of the piece. The other side is drawn with the first of them.
-fn cut_piece(
-  whole: Segment,
-  runs: [Run],
-  version: Version,
-  is_footer: Bool,
-  overview: Summary,
-) -> List<Segment> {
+// Whether each of a piece's flags goes in the cell that has its value. Otherwise they all come at
+// the piece's end, as they do where text replaces other text. A footer's cells aren't those of its
+// chart, so one piece may well run through several of its values.
+fn has_flags_by_values(entry: Entry, piece: Piece) -> Bool {
+  piece.before.is_empty() or piece.after.is_empty() or entry.footer is :in_both
+}
+
+// `runs` is one version's side of the piece. The other side is drawn with the first of them, and
+// the flags with the last.
+fn cut_piece(whole: Segment, runs: [Run], version: Version) -> List<Segment> {
   other = if version is :before { whole.piece.after } else { whole.piece.before }
-  var found = List<Segment>(), flags = whole.flags[..]
+  var found = List<Segment>()
   for at, run in runs {
     rest: List<Token> = if whole.change is :kept {
       run.tokens
@@ -80,15 +82,6 @@ fn cut_piece(
       []
     }
 
-    // Outside a footer, text that replaces other text has its flags at its end.
-    count = if at == runs.size - 1 {
-      flags.size
-    } else if other.is_empty() or is_footer {
-      run.flag_count(flags, version, overview)
-    } else {
-      0
-    }
-
     found.push(Segment {
       place: run.place,
       change: whole.change,
@@ -96,14 +89,24 @@ fn cut_piece(
         :before => Piece { before: run.tokens, after: rest }
         :after => Piece { before: rest, after: run.tokens }
       },
-      flags: flags[..count],
+      flags: if at == runs.size - 1 { whole.flags } else { [] },
       is_flagged: whole.is_flagged,
     })
-
-    flags = flags[count..]
   }
 
   found
+}
+
+// Takes the flags from the last of a piece's segments, and gives each to the one with its value.
+fn spread_flags(edit segments: List<Segment>, runs: [Run], version: Version, overview: Summary) {
+  last = runs.size - 1
+  all = replace(edit segments[last].flags, [])
+  var flags = all[..]
+  for at, run in runs {
+    count = if at == last { flags.size } else { run.flag_count(flags, version, overview) }
+    segments[at].flags = flags[..count]
+    flags = flags[count..]
+  }
 }
 
 fn segments_of(position: Size, entry: Entry, row: GridRow, overview: Summary) -> List<Segment> {
@@ -134,9 +137,10 @@ fn segments_of(position: Size, entry: Entry, row: GridRow, overview: Summary) ->
     if piece.cell is not none or shown.is_empty() or whole.change is :renumbered {
       found.push(whole)
     } else {
-      found.append(
-        cut_piece(whole, runs_of(shown, offset, row), version, entry.is_footer, overview)
-      )
+      runs = runs_of(shown, offset, row)
+      var segments = cut_piece(whole, runs, version)
+      if has_flags_by_values(entry, piece) { spread_flags(edit segments, runs, version, overview) }
+      found.append(segments)
     }
 
     offset += shown.sum(token => cells.printed_size(token.text))

@@ -5,8 +5,15 @@ import ./atoms
 import ./colors
 import ./cuts
 import ./dates
+import ./lines { Line }
 import ./measurements
 import ./tokens { Token }
+
+// Whether some text is a footer. Its own version can only show that it's one :here, which keeps it
+// from naming a section or guiding the pairing. Once it's paired, it becomes one :in_both versions,
+// unless its partner is no footer. One that was added or deleted counts as that too. Only then is
+// it read for its :incidental values, which the list leaves out.
+pub type Footer = no | here | in_both
 
 fn is_whole_number(word: Str) -> Bool { word.bytes.all(b => b.is_digit()) }
 
@@ -17,13 +24,18 @@ fn ends_with_page(word: Str) -> Bool {
   not unicode.is_letter(atoms.last_char(start) else return true)
 }
 
-// Whether a line's words end with "Page N of M". It's a footer if it also stands by itself.
-pub fn ends_with_page_count(words: [Str]) -> Bool {
+fn ends_with_page_count(words: [Str]) -> Bool {
   [page, number, of, count] = words.last_items(4) else return false
   is_whole_number(count)
     and of.equals_no_case_ascii("of")
     and is_whole_number(number)
     and ends_with_page(page)
+}
+
+// `run` is the lines between two empty ones. A footer stands by itself, and ends with "Page N of
+// M".
+pub fn of_run(run: [Line]) -> Footer {
+  if run is [only] and ends_with_page_count(only.words) { :here } else { :no }
 }
 
 // A date, a time or the "Page N of M", by its offsets in a footer's text.

@@ -5,7 +5,8 @@ import ./recovery
 
 // The line numbers of the footers.
 fn footers_in(text: Str) -> List<Int> {
-  blocks.read(text).filter_map(block => if block.is_footer() { block.line_number } else { none })
+  blocks.read(text)
+    .filter_map(block => if block.is_footer_here() { block.line_number } else { none })
 }
 
 test "a footer ends with Page N of M" {
@@ -317,14 +318,14 @@ table PrintDate | text: Str {
 
 type PageNumber = Int where 1 <= it <= 5
 
-data Footer { date: PrintDate, page: PageNumber, has_five_pages: Bool }
+data Imprint { date: PrintDate, page: PageNumber, has_five_pages: Bool }
 
-fn Footer.text(self, style: FooterStyle) -> Text {
+fn Imprint.text(self, style: FooterStyle) -> Text {
   "{style.text.replace("@", @date.text)} {@page} of {if @has_five_pages { 5 } else { 12 }}"
 }
 
 // Each paragraph, with any footer below it.
-fn paged(body: [(Paragraph, Footer?)], style: FooterStyle, value: Str) -> Text {
+fn paged(body: [(Paragraph, Imprint?)], style: FooterStyle, value: Str) -> Text {
   var text = "# Shirt\n\n"
   for (paragraph, below) in body {
     text.add("{paragraph.text.replace("@", value)}\n\n")
@@ -335,7 +336,7 @@ fn paged(body: [(Paragraph, Footer?)], style: FooterStyle, value: Str) -> Text {
 }
 
 test "if only page numbers and print dates changed, the list says None" (
-  body: List<(Paragraph, (Footer, Footer)?)>,
+  body: List<(Paragraph, (Imprint, Imprint)?)>,
   style: FooterStyle,
 ) {
   before = paged(body.map(((text, footers)) => (text, footers?.0)), style, "2")
@@ -344,7 +345,7 @@ test "if only page numbers and print dates changed, the list says None" (
 }
 
 test "wherever the pages end, the list is the one that there'd be with no footers" (
-  body: List<(Paragraph, Footer?, Footer?)>,
+  body: List<(Paragraph, Imprint?, Imprint?)>,
   style: FooterStyle,
 ) {
   // A footer may be the other version of text that looks like one.

@@ -1,5 +1,5 @@
 // Splits a document into words, and decides where each heading, list item and paragraph starts.
-import ./footers
+import ./footers { Footer }
 import ./line_breaks { LineBreak }
 import ./lines { EmptyRows, Line }
 import ./numbering { Lists, Role }
@@ -20,7 +20,7 @@ pub data Word {
   starts_plain_cell: Bool,
   line_role: Role,     // what its line was found to be, which later steps don't change
   starts_block: Bool,  // at first as `line_role` says, but the other version may move a start
-  is_in_footer: Bool,
+  footer: Footer,
   is_under_headings: Bool = false,  // whether its line has a cell for each of a chart's headings
 }
 
@@ -58,7 +58,7 @@ pub fn read_words(text: Str, empty_rows: EmptyRows = EmptyRows {}) -> List<Word>
     spec above_run = wording_of(words)
     wrapping = Wrapping(run, usual_width)
     is_framed = run.all(line => not line.text.has('|') or row_spotting.is_framed(line))
-    is_footer = run is [only] and footers.ends_with_page_count(only.words)
+    footer = footers.of_run(run)
     var opener = 0
     for at, line in run {
       invariant wording_of(words) == above_run + lines.wording_of(run[..at])
@@ -87,7 +87,7 @@ pub fn read_words(text: Str, empty_rows: EmptyRows = EmptyRows {}) -> List<Word>
           starts_plain_cell: plain_starts.has(index),
           line_role: role,
           starts_block: is_start and index == 0,
-          is_in_footer: is_footer,
+          footer,
         })
       }
     }

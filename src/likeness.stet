@@ -57,7 +57,7 @@ pub data Profile {
   opener: Opener? = none,
   title: Int? = none,
   is_chart: Bool = false,
-  is_footer: Bool = false,
+  is_footer_here: Bool = false,
   unlabeled: Box<Profile>? = none,
 }
 
@@ -109,7 +109,7 @@ fn is_caption(block: Block, cell_count: Int) -> Bool {
     and not body.any(token => token.kind is :quantity and token.text.has(' '))
     and body[body.size - 1].text != "."
     and cell_count <= 2
-    and not block.is_footer()
+    and not block.is_footer_here()
 }
 
 fn opener_of(block: Block, cell_count: Int) -> Opener? {
@@ -128,7 +128,7 @@ fn Vocabulary.profile(edit self, block: Block) -> Profile {
   }
 
   // A footer that has something to list is the same footer, whatever its date and its page.
-  message = if block.is_footer() { footers.message(body) } else { none }
+  message = if block.is_footer_here() { footers.message(body) } else { none }
   text = @id(message.map(all => all.map(token => token.text).join("\n")) else tokens.join(body))
   shape = @id((message else body).map(token => pieces.shape(token)).join("\n"))
   var search_keys: List<SearchKey> = [SearchKey { first: text }]
@@ -167,7 +167,7 @@ fn Vocabulary.profile(edit self, block: Block) -> Profile {
     },
     is_known_by_values: value_count > 1 or block.may_be_numbered() or block.is_in_color_list(),
     starts_with_decimal: block.starts_with_decimal_value() and message is none,
-    is_footer: block.is_footer(),
+    is_footer_here: block.is_footer_here(),
   }
 }
 

@@ -14,7 +14,7 @@ const style: Html = embed "style.html"
 fn highlighted(stretch: [Token], has_changed_value: Bool) -> Html {
   var html: Html = ""
   for token in stretch {
-    if has_changed_value and token.kind.is_value and token.kind is not :incidental {
+    if has_changed_value and token.kind.is_listed {
       html.add("<mark>{token.text}</mark>")
     } else {
       html.add("{token.text}")

@@ -110,7 +110,7 @@ fn Matcher.return_to_sections(edit self, level: Level) -> Bool {
   replaced = replace(edit @pairs, Pairs.of(olds.size, news.size, settled))
   for group in @groups(olds, news) {
     if not disturbed.has(olds[group.before[0]]) { continue }
-    for alike in @split(group, profile => if profile.is_footer { 1 } else { 0 }) {
+    for alike in @split(group, profile => if profile.is_footer_here { 1 } else { 0 }) {
       @pair_section(alike)
     }
   }

@@ -85,7 +85,10 @@ fn Matcher.landmarks(self, context: Context) -> List<(Size, Size)> {
   var found = List<(Size, Size)>()
   for i, partner in @pairs.of_old {
     j = partner else continue
-    if context is :across_pages and (@before[i].is_footer or @after[j].is_footer) { continue }
+    if context is :across_pages and (@before[i].is_footer_here or @after[j].is_footer_here) {
+      continue
+    }
+
     if context is not :same_section or @after[j].is_heading { found.push((i, j)) }
   }
 
@@ -115,8 +118,8 @@ fn Matcher.groups_in(self, context: Context) -> List<Group> {
   var found = @groups(places(in_old, context), places(in_new, context))
   if context is :across_pages {
     for edit group in found {
-      group.before.retain(i => not @before[i].is_footer)
-      group.after.retain(j => not @after[j].is_footer)
+      group.before.retain(i => not @before[i].is_footer_here)
+      group.after.retain(j => not @after[j].is_footer_here)
     }
   }
 
@@ -148,7 +151,7 @@ fn Matcher.twins(self, group: Group, key: fn(Profile) -> Int?) -> List<(Size, Si
 // for. Given blocks of one shape, returns the intact ones, if they stand apart and in their old
 // order.
 fn Matcher.captions(self, alike: Group) -> List<(Size, Size)> {
-  found = @twins(alike, profile => if profile.cells.size > 2 or profile.is_footer {
+  found = @twins(alike, profile => if profile.cells.size > 2 or profile.is_footer_here {
     none
   } else {
     profile.text
@@ -311,7 +314,7 @@ fn Matcher.pair_the_rest(edit self) {
   @pair_unique(profile => profile.decimal_shape())
   @pair_unique(profile => if profile.is_heading { profile.text } else { none })
   @pair_captions()
-  has_footers = @before.any(each => each.is_footer) or @after.any(each => each.is_footer)
+  has_footers = @before.any(each => each.is_footer_here) or @after.any(each => each.is_footer_here)
   for context in Context.all {
     if has_footers or context is not :across_pages { @pair_in_place(context, sure_score) }
   }

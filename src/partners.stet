@@ -93,7 +93,7 @@ fn sides_of(
   words: Set<Text>,
 ) -> List<Side> {
   others = Set.of(other.filter(token => token.kind.is_value).map(token => tokens.spelling(token)))
-  series.find(edit vocabulary, block, token => is_value(token, words)).map(found => {
+  series.find(edit vocabulary, block, token => needs_partner(token, words)).map(found => {
     spelling = tokens.spelling(block[found.start()])
     var measures = Set<Measure>()
     for at in found.values {
@@ -187,8 +187,8 @@ fn has_shifted(olds: [Side], news: [Side], links: [Link]) -> Bool {
     )
 }
 
-fn is_value(token: Token, words: Set<Text>) -> Bool {
-  token.kind.is_value and token.kind is not :incidental and not words.has(token.text)
+fn needs_partner(token: Token, words: Set<Text>) -> Bool {
+  token.kind.is_listed and not words.has(token.text)
 }
 
 fn cuts_by_place(olds: [Side], news: [Side]) -> List<Cut> {
@@ -200,8 +200,8 @@ fn cuts_by_place(olds: [Side], news: [Side]) -> List<Cut> {
 // Returns cuts, in order, that no match may cross. `words` has the codes that are only a word in
 // one of the versions.
 pub fn bounds(before: [Token], after: [Token], words: Set<Text>) -> List<Cut> {
-  old_count = before.count(token => is_value(token, words))
-  new_count = after.count(token => is_value(token, words))
+  old_count = before.count(token => needs_partner(token, words))
+  new_count = after.count(token => needs_partner(token, words))
   has_incidentals = [before, after].any(block => block.any(token => token.kind is :incidental))
   if min(old_count, new_count) == 0 or (max(old_count, new_count) == 1 and not has_incidentals) {
     return []

@@ -3,6 +3,7 @@
 import ./blocks { Block, have_same_words }
 import ./chart_rows
 import ./charts
+import ./footers { Footer }
 import ./grid { GridRow }
 import ./label_checks
 import ./layout
@@ -38,9 +39,9 @@ pub data Entry {
   line_number: Int,
   indent: Size,
   row_name: Text?,
+  footer: Footer,
   grid_row: Frozen<GridRow>?,
   was_heading: Bool,
-  is_footer: Bool,  // in each version that has the block
   pieces: List<Piece>,
 }
 
@@ -83,16 +84,16 @@ fn entry(role: Role, was: Block, now: Block, take parts: List<Piece>) -> Entry {
   block = if is_in(role, :after) { now } else { was }
 
   // Beside a footer, the new version doesn't say what the old block was.
-  old_kind = if was.is_footer() or now.is_footer() { was.kind } else { block.kind }
+  old_kind = if was.is_footer_here() or now.is_footer_here() { was.kind } else { block.kind }
   Entry {
     role,
     kind: block.kind,
     line_number: block.line_number,
     indent: block.indent,
     row_name: block.row_name,
+    footer: block.footer(),
     grid_row: block.grid_row(),
     was_heading: old_kind is :heading,
-    is_footer: was.is_footer() and now.is_footer(),
     pieces: parts,
   }
 }
@@ -139,12 +140,12 @@ spec fn is_compared_fairly(found: Entry, before: [Block], after: [Block]) -> Boo
 // Whether the entry has just a footer from this version, or nothing.
 spec fn has_only_footer(found: Entry, all: [Block], version: Version) -> Bool {
   text = side(found.pieces, version)
-  text.size == 0 or any block in all { block.is_footer() and block.tokens == text }
+  text.size == 0 or any block in all { block.is_footer_here() and block.tokens == text }
 }
 
 // No other block can pass for a footer, and so have its numbers kept off the list.
 spec fn is_true_footer(found: Entry, before: [Block], after: [Block]) -> Bool {
-  if found.is_footer {
+  if found.footer is :in_both {
     has_only_footer(found, before, :before) and has_only_footer(found, after, :after)
   }
 }
@@ -260,8 +261,8 @@ fn read_footers(edit version: List<Block>, other: [Block], partners: [Size?]) {
   claim have_same_words(version, old version)
 
   for at, partner in partners {
-    if partner is some(found) and not other[found].is_footer() { continue }
-    if version[at].is_footer() { version[at].read_as_footer() }
+    if partner is some(found) and not other[found].is_footer_here() { continue }
+    if version[at].is_footer_here() { version[at].read_as_footer_in_both() }
   }
 }
 

@@ -42,7 +42,7 @@ fn Block.cut_into(edit self, row: [Text], is_lined_up: Bool) {
     @setting.starts_plain_cell,
     @color_cells(),
     is_in_chart: @row_name is not none,
-    is_footer: @setting.is_read_as_footer,
+    footer: @setting.footer,
   )
   body = found.flat_map(cell => cell)
   proof cells_spell_row(found, row)

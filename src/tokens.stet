@@ -3,22 +3,23 @@
 import ./atoms
 import ./colors
 import ./cuts
-import ./footers { Stamp }
+import ./footers { Footer, Stamp }
 import ./measurements { Measurement }
 import ./wording
 
 // A :label is a list item's number or bullet. A :quantity has a unit. A :number has none, and may
-// be a code such as "PO-4471". Only a footer has values that are :incidental, such as its date, its
-// page number or any number with no known unit.
-pub table Kind | is_value: Bool {
-  label        | false
-  space        | false
-  punctuation  | false
-  word         | false
-  quantity     | true
-  number       | true
-  color        | true
-  incidental   | true
+// be a code such as "PO-4471". Only a footer in both versions has values that are :incidental, such
+// as its date, its page number or any number with no known unit. The others are listed if they
+// change.
+pub table Kind | is_value: Bool | is_listed: Bool {
+  label        | false          | false
+  space        | false          | false
+  punctuation  | false          | false
+  word         | false          | false
+  quantity     | true           | true
+  number       | true           | true
+  color        | true           | true
+  incidental   | true           | false
 }
 
 pub data Token { text: Text, kind: Kind }
@@ -171,7 +172,7 @@ type Reader {
   plain_ends: Set<Int> = Set(),
   color_cells: Map<Int, Text> = Map(),
   chart_cell: (Int, Int)? = none,  // where the cell that's being read starts and ends, in a chart
-  stamps: List<Stamp>? = none,     // only in a footer
+  stamps: List<Stamp>? = none,     // only in a footer that's in both versions
   at: Int = 0,
   color_start: Int? = none,
   first_item: Int? = none,
@@ -323,9 +324,9 @@ fn word_ends(text: Str, is_chosen: [Bool]) -> Set<Int> {
 }
 
 // Returns a reader that has passed the `field` that the text starts with.
-fn Reader.past(field: Str, text: Str, starts_plain_cell: [Bool], is_footer: Bool) -> Reader {
+fn Reader.past(field: Str, text: Str, starts_plain_cell: [Bool], footer: Footer) -> Reader {
   var reader = Reader { text, plain_ends: word_ends(text, starts_plain_cell) }
-  if is_footer { reader.stamps = footers.stamps(text) }
+  if footer is :in_both { reader.stamps = footers.stamps(text) }
   _ = reader.read(field, is_table_row: false)
   reader
 }
@@ -337,13 +338,13 @@ pub fn tokenize(
   is_table_row: Bool = false,
   field: Str = "",
   starts_plain_cell: [Bool] = [],
-  is_footer: Bool = false,
+  footer: Footer = :no,
 ) -> List<Token> {
   claim spelled(result) == text.bytes
   claim is_safely_cut(result) and hides_no_digit(result)
 
   whole = field + text
-  var reader = Reader.past(field, whole, starts_plain_cell, is_footer)
+  var reader = Reader.past(field, whole, starts_plain_cell, footer)
   reader.read(text, is_table_row)
 }
 
@@ -380,13 +381,13 @@ pub fn tokenize_cells(
   starts_plain_cell: [Bool],
   color_cells: [ColorCell],
   is_in_chart: Bool,
-  is_footer: Bool,
+  footer: Footer,
 ) -> List<List<Token>> {
   claim result.size == row.size and every at, cell in result { spelled(cell) == row[at].bytes }
   claim every cell in result { is_safely_cut(cell) and hides_no_digit(cell) }
 
   whole = field + row.join("")
-  var reader = Reader.past(field, whole, starts_plain_cell, is_footer), found = List<List<Token>>()
+  var reader = Reader.past(field, whole, starts_plain_cell, footer), found = List<List<Token>>()
   reader.color_cells = starts_of(color_cells, whole)
   for cell in row {
     if is_in_chart { reader.chart_cell = (reader.at, reader.at + cell.size) }
