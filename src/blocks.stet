@@ -67,6 +67,7 @@ pub type Block {
   claim tokens.wording_of(@tokens)
     == wording.so_far(spelled(label_of(@tokens))) + tokens.wording_of(body_of(@tokens))
   claim tokens.hides_no_digit(body_of(@tokens))
+  claim @setting.footer is :in_both or tokens.has_no_incidental(@tokens)
   claim if @divided_line is some(line) {
     wording.of(line) == tokens.wording_of(body_of(@tokens))
   } else {
@@ -87,12 +88,27 @@ pub spec fn has_words_of(block: Block, other: Block) -> Bool {
   tokens.wording_of(block.tokens) == tokens.wording_of(other.tokens)
 }
 
+// Whether the block is the other one, read again in some way that doesn't make a footer of it.
+pub spec fn is_reread(block: Block, other: Block) -> Bool {
+  has_words_of(block, other) and block.footer() == other.footer()
+}
+
 pub spec fn have_same_words(these: [Block], those: [Block]) -> Bool {
   claim if result { wording_of(these) == wording_of(those) }
 
   these.size == those.size and every at, block in these {
     tokens.wording_of(block.tokens) == tokens.wording_of(those[at].tokens)
   }
+}
+
+pub spec fn are_reread(these: [Block], those: [Block]) -> Bool {
+  have_same_words(these, those)
+    and every at, block in these { block.footer() == those[at].footer() }
+}
+
+// Until the blocks are paired, none is a footer in both versions.
+pub spec fn are_unpaired(blocks: [Block]) -> Bool {
+  every block in blocks { block.footer() is not :in_both }
 }
 
 const opening_tokens = 12
@@ -138,7 +154,7 @@ pub fn Block.has_color_column(self) -> Bool { not @setting.color_places.is_empty
 
 // This only takes effect once the row is read cell by cell, so it has no say in the pairing.
 pub fn Block.set_color_places(edit self, places: [Size]) {
-  claim @tokens == old @tokens
+  claim @tokens == old @tokens and @footer() == old @footer()
 
   if @divided_line is not none { @setting.color_places = places }
 }
@@ -146,7 +162,7 @@ pub fn Block.set_color_places(edit self, places: [Size]) {
 pub fn Block.grid_row(self) -> Frozen<GridRow>? { @setting.grid_row }
 
 pub fn Block.set_grid_row(edit self, take row: GridRow) {
-  claim @tokens == old @tokens
+  claim @tokens == old @tokens and @footer() == old @footer()
 
   @setting.grid_row = Frozen.of(row)
 }
@@ -209,6 +225,8 @@ fn divided_line(line: Str, label: Str, body: [Str]) -> Text? {
 }
 
 fn Setting.new(words: [Word], is_underlined: Bool) -> Setting {
+  claim result.footer is not :in_both
+
   first = words[0]
   is_divided = words.size == first.line_word_count and (first.line.has('|') or first.line.has('\t'))
   Setting {
@@ -250,6 +268,7 @@ fn Block.new(
   require body.size > 0
   proved require every word in body { wording.is_single_spaced(word) }
   claim tokens.wording_of(result.tokens) == wording.so_far(label) + wording.of_all(body)
+  claim result.footer() == old setting.footer
 
   proof wording.of_joined(body)
   proof wording.joined_is_single_spaced(body)
@@ -277,7 +296,7 @@ fn Block.new(
 
 // Reads the block again, with its label as part of its text.
 pub fn Block.unlabeled(self) -> Block {
-  claim tokens.wording_of(result.tokens) == tokens.wording_of(@tokens)
+  claim is_reread(result, self)
 
   text = @text()
   Block("", wording.split(text), @line_number, @indent, Setting {
@@ -288,7 +307,7 @@ pub fn Block.unlabeled(self) -> Block {
 
 // Reads the block again, to find its incidental values.
 pub fn Block.read_as_footer_in_both(edit self) {
-  claim has_words_of(self, old self)
+  claim has_words_of(self, old self) and @footer() is :in_both
 
   text = tokens.join(@body())
   self = Block(@label(), wording.split(text), @line_number, @indent, Setting {
@@ -305,7 +324,7 @@ proof fn label_then_body(label: [Token], body: [Token]) {
 
 pub fn group(words: [Word]) -> List<Block> {
   proved require layout.are_bare(words)
-  claim wording_of(result) == layout.wording_of(words)
+  claim wording_of(result) == layout.wording_of(words) and are_unpaired(result)
 
   groups = split_at_starts(words)
   counters = Set.of(groups.filter_map(members => labels.counter(members[0].text)))

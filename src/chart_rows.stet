@@ -1,8 +1,9 @@
 // Cuts the rows of paired charts into cells, so that each is compared by its heading.
-import ./blocks { Block, have_same_words }
+import ./blocks { Block, are_reread }
 import ./cells
 import ./charts { Chart, Row }
 import ./columns { Alignment }
+import ./footers { Footer }
 import ./headings { Heading }
 import ./label_checks
 import ./pairing { Pairing }
@@ -35,7 +36,7 @@ fn Side.is_steady(self, column: Size, other: Side) -> Bool {
 }
 
 fn read_pair(edit before: Block, edit after: Block, was: Side, now: Side, plan: [Slot]) {
-  claim blocks.has_words_of(before, old before) and blocks.has_words_of(after, old after)
+  claim blocks.is_reread(before, old before) and blocks.is_reread(after, old after)
 
   label_checks.check_pair(edit before, edit after)
   label_checks.check_in_chart(
@@ -61,7 +62,7 @@ fn read_pair(edit before: Block, edit after: Block, was: Side, now: Side, plan: 
 
 // For a row that was added or deleted.
 fn read_alone(edit block: Block, row: Row, titles: [Heading]) {
-  claim blocks.has_words_of(block, old block)
+  claim blocks.is_reread(block, old block)
 
   label_checks.check_in_chart(edit block, row, titles, _ => true)
   places = List.filled_by(titles.size, at => Size(at))
@@ -69,7 +70,7 @@ fn read_alone(edit block: Block, row: Row, titles: [Heading]) {
 }
 
 fn read_unpaired(edit version: List<Block>, chart: Chart, partners: [Size?]) {
-  claim have_same_words(version, old version)
+  claim are_reread(version, old version)
 
   for row in chart.rows {
     if partners[row.block] is none { read_alone(edit version[row.block], row, chart.headings) }
@@ -94,12 +95,14 @@ fn origins_of(olds: [Chart], found: Pairing) -> Map<Size, Origin> {
 data Match { origin: Origin, row: Size, alignment: Frozen<Alignment>, plan: Frozen<List<Slot>> }
 
 // Returns a match for each of a new chart's rows whose partner is in a paired chart.
+// `top_footer` is about its heading row.
 fn matches_in(
   now: Chart,
   olds: [Chart],
   partner: Size,
   origins: Map<Size, Origin>,
   old_blocks: [Size?],
+  top_footer: Footer,
 ) -> List<Match> {
   was = olds[partner]
   alignment = Frozen.of(columns.align(was.headings, now.headings))
@@ -118,7 +121,7 @@ fn matches_in(
     }
   }
 
-  top = slots.of_heading_row(was.headings, now.headings, alignment, kept)
+  top = slots.of_heading_row(was.headings, now.headings, alignment, kept, top_footer)
   found.push(Match {
     origin: Origin { chart: partner, row: 0 },
     row: 0,
@@ -136,7 +139,7 @@ fn read_matches(
   chart: Chart,
   matches: [Match],
 ) {
-  claim have_same_words(before, old before) and have_same_words(after, old after)
+  claim are_reread(before, old before) and are_reread(after, old after)
 
   for found in matches {
     source = olds[found.origin.chart]
@@ -164,12 +167,13 @@ pub fn read(
   news: [Chart],
   found: Pairing,
 ) {
-  claim have_same_words(before, old before) and have_same_words(after, old after)
+  claim are_reread(before, old before) and are_reread(after, old after)
 
   origins = origins_of(olds, found)
   for at, chart in news {
     partner = found.charts.of_new[at] else continue
-    matches = matches_in(chart, olds, partner, origins, found.pairs.of_new)
+    top_footer = after[chart.start()].footer()
+    matches = matches_in(chart, olds, partner, origins, found.pairs.of_new, top_footer)
     read_matches(edit before, edit after, olds, chart, matches)
     read_unpaired(edit before, olds[partner], found.pairs.of_old)
     read_unpaired(edit after, chart, found.pairs.of_new)

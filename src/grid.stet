@@ -1,5 +1,5 @@
 // Says where each of a chart's cells stands in the marked chart, which has both versions' columns.
-import ./blocks { Block, have_same_words }
+import ./blocks { Block, are_reread }
 import ./charts { Chart }
 import ./columns
 import ./pairs { Pairs }
@@ -21,7 +21,7 @@ pub fn GridRow.cell_at(self, offset: Int) -> read Cell {
 }
 
 fn place(edit version: List<Block>, chart: Chart, number: Size, places: [Size], width: Size) {
-  claim have_same_words(version, old version)
+  claim are_reread(version, old version)
 
   for at in chart.start()..chart.end { version[at].set_grid_row(GridRow { chart: number, width }) }
 
@@ -39,7 +39,7 @@ fn place(edit version: List<Block>, chart: Chart, number: Size, places: [Size], 
 }
 
 fn place_alone(edit version: List<Block>, chart: Chart, number: Size) {
-  claim have_same_words(version, old version)
+  claim are_reread(version, old version)
 
   width = Size(chart.headings.size)
   place(edit version, chart, number, List.filled_by(width, at => Size(at)), width)
@@ -52,7 +52,7 @@ pub fn lay_out(
   news: [Chart],
   found: Pairs,
 ) {
-  claim have_same_words(before, old before) and have_same_words(after, old after)
+  claim are_reread(before, old before) and are_reread(after, old after)
 
   for i, was in olds {
     if found.of_old[i] is some(j) {

@@ -1,7 +1,7 @@
 // Takes the label from a block if more than its own lines show that the number is a value. These
 // are steps 4 to 6 of those that labels.stet lists, in that order.
 import ./atoms
-import ./blocks { Block, has_words_of }
+import ./blocks { Block, is_reread }
 import ./cells
 import ./charts { Row }
 import ./headings { Heading }
@@ -70,7 +70,7 @@ fn loses_label(block: Block, partner: Block) -> Bool {
 }
 
 pub fn check_pair(edit before: Block, edit after: Block) {
-  claim has_words_of(before, old before) and has_words_of(after, old after)
+  claim is_reread(before, old before) and is_reread(after, old after)
 
   if loses_label(before, after) { before = before.unlabeled() }
   if loses_label(after, before) { after = after.unlabeled() }
@@ -78,7 +78,7 @@ pub fn check_pair(edit before: Block, edit after: Block) {
 
 // An added or deleted block has no partner to show that a doubtful label hasn't changed.
 pub fn check_unpaired(edit block: Block) {
-  claim has_words_of(block, old block)
+  claim is_reread(block, old block)
 
   if is_doubtful(block) { block = block.unlabeled() }
 }
@@ -98,7 +98,7 @@ fn label_columns(block: Block, row: Row) -> List<Size> {
 // A label is compared apart from the cells, and before them. So it's only one in a column that
 // names the row and stays in its place, with none of the other version's text before it.
 pub fn check_in_chart(edit block: Block, row: Row, titles: [Heading], is_steady: fn(Size) -> Bool) {
-  claim has_words_of(block, old block)
+  claim is_reread(block, old block)
 
   if block.label_tokens().is_empty() { return }
   if not label_columns(block, row).all(at => titles[at].kind is :name and is_steady(at)) {

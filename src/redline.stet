@@ -1,6 +1,6 @@
 // Merges two versions into one sequence of entries, which is the marked document before it's
 // written out.
-import ./blocks { Block, have_same_words }
+import ./blocks { Block, are_reread, have_same_words }
 import ./chart_rows
 import ./charts
 import ./footers { Footer }
@@ -145,8 +145,20 @@ spec fn has_only_footer(found: Entry, all: [Block], version: Version) -> Bool {
 
 // No other block can pass for a footer, and so have its numbers kept off the list.
 spec fn is_true_footer(found: Entry, before: [Block], after: [Block]) -> Bool {
-  if found.footer is :in_both {
+  if found.footer is :in_both
+      or not tokens.has_no_incidental(side(found.pieces, :before))
+      or not tokens.has_no_incidental(side(found.pieces, :after)) {
     has_only_footer(found, before, :before) and has_only_footer(found, after, :after)
+  }
+}
+
+// Whether each block that's read as a footer in both versions has no partner, or one that's a
+// footer.
+spec fn are_footers_agreed(version: [Block], other: [Block], partners: [Size?]) -> Bool {
+  every at, partner in partners {
+    if at < version.size and version[at].footer() is :in_both and partner is some(found) {
+      found < other.size and other[found].is_footer_here()
+    }
   }
 }
 
@@ -207,6 +219,9 @@ spec fn has_destination(
 }
 
 fn merge(before: [Block], after: [Block], pairs: Pairs, moves: Map<Size, Int>) -> List<Entry> {
+  proved require are_footers_agreed(before, after, pairs.of_old)
+  proved require are_footers_agreed(after, before, pairs.of_new)
+
   // However the blocks were paired, the entries have each version's blocks, once and in order.
   claim blocks_in(result, :before) == before.map(block => block.tokens)
   claim blocks_in(result, :after) == after.map(block => block.tokens)
@@ -246,10 +261,12 @@ fn merge(before: [Block], after: [Block], pairs: Pairs, moves: Map<Size, Int>) -
       parts = pieces.compare(before[partner], after[j])
       entries.push(entry(:moved_here(number), before[partner], after[j], parts))
       j += 1
-    } else {
+    } else if pairs.of_old[i] == j {
       entries.push(entry(:stayed, before[i], after[j], pieces.compare(before[i], after[j])))
       i += 1
       j += 1
+    } else {
+      panic("the pairs that haven't moved keep their order")
     }
   }
 
@@ -258,7 +275,9 @@ fn merge(before: [Block], after: [Block], pairs: Pairs, moves: Map<Size, Int>) -
 
 // `partners` has the position of each block's partner in the `other` version.
 fn read_footers(edit version: List<Block>, other: [Block], partners: [Size?]) {
-  claim have_same_words(version, old version)
+  proved require blocks.are_unpaired(version)
+  claim have_same_words(version, old version) and are_footers_agreed(version, other, partners)
+  claim every at, block in version { block.is_footer_here() == old version[at].is_footer_here() }
 
   for at, partner in partners {
     if partner is some(found) and not other[found].is_footer_here() { continue }
@@ -268,7 +287,7 @@ fn read_footers(edit version: List<Block>, other: [Block], partners: [Size?]) {
 
 // For a block that was added or deleted.
 fn read_alone(edit block: Block) {
-  claim blocks.has_words_of(block, old block)
+  claim blocks.is_reread(block, old block)
 
   label_checks.check_unpaired(edit block)
   block.read_own_cells()
@@ -277,7 +296,7 @@ fn read_alone(edit block: Block) {
 // Settles the labels and the cells, which depend on a block's partner. A chart's are settled
 // already.
 fn read_as_pairs(edit before: List<Block>, edit after: List<Block>, pairs: Pairs) {
-  claim have_same_words(before, old before) and have_same_words(after, old after)
+  claim are_reread(before, old before) and are_reread(after, old after)
 
   for i, partner in pairs.of_old {
     if before[i].row_name is not none { continue }

@@ -30,7 +30,7 @@ fn Block.color_cells(self) -> List<ColorCell> {
 fn Block.cut_into(edit self, row: [Text], is_lined_up: Bool) {
   proved require is_spelled_by(self, row)
   claim has_cells(self, row) and @is_lined_up == is_lined_up
-  claim tokens.wording_of(@tokens) == tokens.wording_of(old @tokens)
+  claim is_reread(self, old self)
 
   spec label = label_of(@tokens)
   prove label + body_of(@tokens) == @tokens
@@ -59,7 +59,7 @@ fn Block.cut_into(edit self, row: [Text], is_lined_up: Bool) {
 
 pub fn Block.cut_by_headings(edit self, row: [Text], name: Str, plan: [Slot]) {
   proved require is_spelled_by(self, row)
-  claim has_cells(self, row) and has_words_of(self, old self)
+  claim has_cells(self, row) and is_reread(self, old self)
 
   @row_name = name
   @slots = plan
@@ -83,7 +83,7 @@ proof fn cells_spell_row(found: [[Token]], row: [[u8]]) {
 // For a row that has no partner with as many cells. It's compared word by word, but its values
 // still end where its cells do.
 pub fn Block.read_own_cells(edit self) {
-  claim tokens.wording_of(@tokens) == tokens.wording_of(old @tokens)
+  claim is_reread(self, old self)
 
   if @kind is not :row { return }
   line = @divided_line else return
@@ -93,8 +93,7 @@ pub fn Block.read_own_cells(edit self) {
 
 // If two versions of a row have the same number of cells, has them compared cell by cell.
 pub fn line_up_cells(edit before: Block, edit after: Block) {
-  claim tokens.wording_of(before.tokens) == tokens.wording_of(old before.tokens)
-  claim tokens.wording_of(after.tokens) == tokens.wording_of(old after.tokens)
+  claim is_reread(before, old before) and is_reread(after, old after)
   claim if (old before.kind is :row or old after.kind is :row)
       and old before.divided_line is some(was)
       and old after.divided_line is some(now)

@@ -1,13 +1,14 @@
 // Decides what the list says of each place in a chart's row.
 import ./charts { Row }
 import ./columns { Alignment }
+import ./footers { Footer }
 import ./headings { Heading }
 
 // `place` is where the cell is drawn in its chart.
 pub data Cell { place: Size, heading: Text }
 
 // `cells` is like "Chest = 58; Length = 76".
-pub data ColumnChange { heading: Text, is_size: Bool, is_added: Bool, is_blank: Bool, cells: Text }
+pub data ColumnChange { heading: Text, is_size: Bool, is_added: Bool, cells: Text }
 
 pub type Role =
   | compared                  // its changed values are listed
@@ -71,18 +72,18 @@ pub fn of_moved_row(
 }
 
 // `cells` has each row's name and its cell. A column with nothing in it at all, as a tab at the end
-// of each line makes, isn't listed.
-fn column_role(heading: Heading, is_added: Bool, cells: [(Str, Str)]) -> Role {
+// of each line makes, isn't listed. Nor is one with no filled cells if the heading row is a footer,
+// since each new page number makes such a column.
+fn column_role(heading: Heading, is_added: Bool, cells: [(Str, Str)], footer: Footer) -> Role {
   filled = cells.filter_map(((name, cell)) => {
     if cell.is_empty() { none } else if name.is_empty() { "{cell}" } else { "{name} = {cell}" }
   })
 
-  if filled.is_empty() and heading.text.is_empty() { return :quiet }
+  if filled.is_empty() and (heading.text.is_empty() or footer is :in_both) { return :quiet }
   :heads(Box.of(ColumnChange {
     heading: heading.text,
     is_size: heading.kind is :size,
     is_added,
-    is_blank: filled.is_empty(),
     cells: if filled.is_empty() { "blank" } else { filled.join("; ") },
   }))
 }
@@ -93,6 +94,7 @@ pub fn of_heading_row(
   news: [Heading],
   found: Alignment,
   rows: [(Row, Row)],
+  footer: Footer,
 ) -> List<Slot> {
   var all = of_columns(olds, news, found, unmatched: :quiet)
   for i, place in found.old_places {
@@ -100,14 +102,14 @@ pub fn of_heading_row(
       if olds[i].key == news[j].key { all[found.new_places[j]].role = :quiet }
     } else {
       cells = rows.map(row => (row.1.name[..], row.0.line.cells[i][..]))
-      all[place].role = column_role(olds[i], is_added: false, cells)
+      all[place].role = column_role(olds[i], is_added: false, cells, footer)
     }
   }
 
   for j, place in found.new_places {
     if found.pairs.of_new[j] is not none { continue }
     cells = rows.map(row => (row.1.name[..], row.1.line.cells[j][..]))
-    all[place].role = column_role(news[j], is_added: true, cells)
+    all[place].role = column_role(news[j], is_added: true, cells, footer)
   }
 
   framed(all)

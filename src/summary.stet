@@ -80,7 +80,7 @@ fn Side.enter(edit self, entry: Entry, version: Version) {
 }
 
 spec fn owed_for(entry: Entry) -> [Difference] {
-  entry.pieces.flat_map(piece => values.owed_at(piece, entry.footer is :in_both))
+  entry.pieces.flat_map(piece => values.owed_at(piece))
 }
 
 // What the list has to say, in order. A moved block's changes are listed once, at its new place.
@@ -95,16 +95,12 @@ pub spec fn differences_in(changes: [ValueChange]) -> [Difference] {
 pub proof fn no_change_is_left_out(entries: [Entry], entry: Entry, piece: Piece, part: Piece) {
   require entries.has(entry), entry.role is not :moved_away(_)
   require entry.pieces.has(piece), values.compared_at(piece).has(part)
-  claim values.misses_nothing(owed(entries), part, entry.footer is :in_both)
+  claim values.misses_nothing(owed(entries), part)
 
-  values.owed_is_the_whole_truth(part, entry.footer is :in_both)
-  prove every found in values.owed(part, entry.footer is :in_both) {
-    values.owed_at(piece, entry.footer is :in_both).has(found)
-  }
+  values.owed_is_the_whole_truth(part)
+  prove every found in values.owed(part) { values.owed_at(piece).has(found) }
 
-  prove every found in values.owed_at(piece, entry.footer is :in_both) {
-    owed_for(entry).has(found)
-  }
+  prove every found in values.owed_at(piece) { owed_for(entry).has(found) }
 
   prove every found in owed_for(entry) { owed(entries).has(found) }
 }
@@ -113,20 +109,15 @@ pub proof fn nothing_unchanged_is_listed(entries: [Entry], found: Difference) {
   require owed(entries).has(found), found is not :column(_)
   claim any entry in entries {
     any piece in entry.pieces {
-      any part in values.compared_at(piece) {
-        values.is_true_of(found, part, entry.footer is :in_both)
-      }
+      any part in values.compared_at(piece) { values.is_true_of(found, part) }
     }
   }
 
   if entries.first_where(each => owed_for(each).has(found)) is some(entry)
-      and entry.pieces.first_where(
-        each => values.owed_at(each, entry.footer is :in_both).has(found)
-      ) is some(piece)
-      and values.compared_at(piece)
-          .first_where(each => values.owed(each, entry.footer is :in_both).has(found))
+      and entry.pieces.first_where(each => values.owed_at(each).has(found)) is some(piece)
+      and values.compared_at(piece).first_where(each => values.owed(each).has(found))
         is some(part) {
-    values.owed_is_the_whole_truth(part, entry.footer is :in_both)
+    values.owed_is_the_whole_truth(part)
   }
 }
 
@@ -140,7 +131,7 @@ fn Summary.add_changes(edit self, position: Size, entry: Entry, was: Side, now: 
   for index, piece in entry.pieces {
     spec earlier = differences_in(@changes)
     var old_at = old_start, new_at = new_start
-    differences = values.listed_at(piece, entry.footer is :in_both)
+    differences = values.listed_at(piece)
     for count, difference in differences {
       invariant differences_in(@changes) == earlier + differences[..count]
 

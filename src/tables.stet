@@ -211,7 +211,7 @@ fn color_places(found: [Table]) -> Map<Int, List<Size>> {
 }
 
 pub fn mark_color_cells(edit version: List<Block>, found: [Table]) {
-  claim blocks.have_same_words(version, old version)
+  claim blocks.are_reread(version, old version)
 
   places = color_places(found)
   for at in 0..version.size {

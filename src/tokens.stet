@@ -44,6 +44,10 @@ pub spec fn hides_no_digit(tokens: [Token]) -> Bool {
   }
 }
 
+pub spec fn has_no_incidental(tokens: [Token]) -> Bool {
+  every token in tokens { token.kind is not :incidental }
+}
+
 pub fn join(tokens: [Token]) -> Text {
   claim result.bytes == spelled(tokens)
 
@@ -150,7 +154,7 @@ fn skip_unit_word(text: Str) -> Str {
 // does.
 fn first_token(text: Str, is_table_row: Bool, is_in_color_list: Bool) -> (Kind, Int) {
   claim cuts.is_safe(text, result.1)
-  claim result.0 is not :label
+  claim result.0 is not :label | :incidental
   claim result.0.is_value or not cuts.has_digit(text.bytes[..result.1])
 
   var (kind, size) = recognize(text, is_table_row, is_in_color_list)
@@ -261,7 +265,7 @@ fn is_after_word(text: Str, at: Int) -> Bool {
 // would be a range, and "2027 in Dhaka" would start with a length.
 fn Reader.next_token(self, text: Str, is_table_row: Bool) -> (Kind, Int) {
   claim cuts.is_safe(text, result.1)
-  claim result.0 is not :label
+  claim result.0 is not :label | :incidental
   claim result.0.is_value or not cuts.has_digit(text.bytes[..result.1])
 
   whole = first_token(text, is_table_row, @is_in_color_list())
@@ -284,6 +288,7 @@ fn Reader.next_token(self, text: Str, is_table_row: Bool) -> (Kind, Int) {
 // Like `pass`, but in a footer it also finds the values that are incidental.
 fn Reader.pass_token(edit self, text: Str, kind: Kind) -> Token {
   claim result.text == text and (result.kind == kind or result.kind.is_value)
+  claim if result.kind is :incidental { kind is :incidental or @stamps is not none }
 
   is_in_stamp = @stamp() is some(stamp) and stamp.start <= @at
   token = Token { text, kind: @pass(kind, text.size) }
@@ -296,6 +301,7 @@ fn Reader.pass_token(edit self, text: Str, kind: Kind) -> Token {
 fn Reader.read(edit self, part: Str, is_table_row: Bool) -> List<Token> {
   claim spelled(result) == part.bytes
   claim is_safely_cut(result) and hides_no_digit(result)
+  claim @stamps is not none or has_no_incidental(result)
 
   var tokens = List<Token>(), at = 0
   while at < part.size {
@@ -325,6 +331,8 @@ fn word_ends(text: Str, is_chosen: [Bool]) -> Set<Int> {
 
 // Returns a reader that has passed the `field` that the text starts with.
 fn Reader.past(field: Str, text: Str, starts_plain_cell: [Bool], footer: Footer) -> Reader {
+  claim footer is :in_both or result.stamps is none
+
   var reader = Reader { text, plain_ends: word_ends(text, starts_plain_cell) }
   if footer is :in_both { reader.stamps = footers.stamps(text) }
   _ = reader.read(field, is_table_row: false)
@@ -342,6 +350,7 @@ pub fn tokenize(
 ) -> List<Token> {
   claim spelled(result) == text.bytes
   claim is_safely_cut(result) and hides_no_digit(result)
+  claim footer is :in_both or has_no_incidental(result)
 
   whole = field + text
   var reader = Reader.past(field, whole, starts_plain_cell, footer)
@@ -385,6 +394,7 @@ pub fn tokenize_cells(
 ) -> List<List<Token>> {
   claim result.size == row.size and every at, cell in result { spelled(cell) == row[at].bytes }
   claim every cell in result { is_safely_cut(cell) and hides_no_digit(cell) }
+  claim footer is :in_both or every cell in result { has_no_incidental(cell) }
 
   whole = field + row.join("")
   var reader = Reader.past(field, whole, starts_plain_cell, footer), found = List<List<Token>>()

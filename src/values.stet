@@ -24,17 +24,17 @@ fn line_up(before: [Token], after: [Token]) -> Bool {
   before.map(value => value.kind is :color) == after.map(value => value.kind is :color)
 }
 
-// The values that the list speaks for. In a footer, those are all but the incidental ones.
-spec fn values_in(stretch: [Token], in_footer: Bool) -> [Token] {
-  stretch.filter(token => token.kind.is_value and not (in_footer and token.kind is :incidental))
+// The values that the list speaks for, which are all but a footer's incidental ones.
+spec fn values_in(stretch: [Token]) -> [Token] {
+  stretch.filter(token => token.kind.is_value and token.kind is not :incidental)
 }
 
 // What the list has to say about a piece.
-pub spec fn owed(piece: Piece, in_footer: Bool) -> [Difference] {
+pub spec fn owed(piece: Piece) -> [Difference] {
   opaque
 
   if spelled(piece.before) == spelled(piece.after) { return [] }
-  (olds, news) = (values_in(piece.before, in_footer), values_in(piece.after, in_footer))
+  (olds, news) = (values_in(piece.before), values_in(piece.after))
   if olds.map(value => value.kind is :color) == news.map(value => value.kind is :color) {
     replacements(olds, news, olds.size)
   } else {
@@ -63,9 +63,9 @@ spec fn replacements(olds: [Token], news: [Token], count: Int) -> [Difference] {
 }
 
 // Whether the list has each of a piece's values that the other version doesn't have in its place.
-pub spec fn misses_nothing(list: [Difference], piece: Piece, in_footer: Bool) -> Bool {
+pub spec fn misses_nothing(list: [Difference], piece: Piece) -> Bool {
   if spelled(piece.before) == spelled(piece.after) { return true }
-  (olds, news) = (values_in(piece.before, in_footer), values_in(piece.after, in_footer))
+  (olds, news) = (values_in(piece.before), values_in(piece.after))
   are_replaced = olds.size == news.size and every at, was in olds {
     is_same_value(was, news[at]) or list.has(:replaced(was, news[at]))
   }
@@ -76,8 +76,8 @@ pub spec fn misses_nothing(list: [Difference], piece: Piece, in_footer: Bool) ->
 }
 
 // Whether an entry of the list is about values in changed text, and doesn't replace one by itself.
-pub spec fn is_true_of(found: Difference, piece: Piece, in_footer: Bool) -> Bool {
-  (olds, news) = (values_in(piece.before, in_footer), values_in(piece.after, in_footer))
+pub spec fn is_true_of(found: Difference, piece: Piece) -> Bool {
+  (olds, news) = (values_in(piece.before), values_in(piece.after))
   spelled(piece.before) != spelled(piece.after) and olds != news and match found {
     :replaced(was, now) => olds.has(was) and news.has(now) and not is_same_value(was, now)
     :removed(was) => olds.has(was)
@@ -86,22 +86,18 @@ pub spec fn is_true_of(found: Difference, piece: Piece, in_footer: Bool) -> Bool
   }
 }
 
-pub proof fn owed_is_the_whole_truth(piece: Piece, in_footer: Bool) {
-  claim misses_nothing(owed(piece, in_footer), piece, in_footer)
-  claim every found in owed(piece, in_footer) { is_true_of(found, piece, in_footer) }
+pub proof fn owed_is_the_whole_truth(piece: Piece) {
+  claim misses_nothing(owed(piece), piece)
+  claim every found in owed(piece) { is_true_of(found, piece) }
 }
 
-fn is_listed(token: Token, in_footer: Bool) -> Bool {
-  if token.kind is :incidental { not in_footer } else { token.kind.is_value }
-}
-
-pub fn differences(piece: Piece, in_footer: Bool) -> List<Difference> {
-  claim result == owed(piece, in_footer)
+pub fn differences(piece: Piece) -> List<Difference> {
+  claim result == owed(piece)
 
   // Where the text changed, each value is listed, unless the other version has it in the same
   // place.
-  spec olds = values_in(piece.before, in_footer)
-  spec news = values_in(piece.after, in_footer)
+  spec olds = values_in(piece.before)
+  spec news = values_in(piece.after)
   claim if piece.change() is not :kept {
     every at, was in olds {
       result.has(:removed(was))
@@ -119,8 +115,8 @@ pub fn differences(piece: Piece, in_footer: Bool) -> List<Difference> {
   }
 
   if piece.change() is :kept { return [] }
-  before = piece.before.filter(token => is_listed(token, in_footer))
-  after = piece.after.filter(token => is_listed(token, in_footer))
+  before = piece.before.filter(token => token.kind.is_listed)
+  after = piece.after.filter(token => token.kind.is_listed)
   if not line_up(before, after) {
     return before.map(was => Difference.removed(was)) + after.map(now => Difference.added(now))
   }
@@ -147,33 +143,24 @@ pub spec fn compared_at(piece: Piece) -> [Piece] {
   }
 }
 
-// What the list has to say at a piece, which in a chart may not be about its own text. If a
-// footer is a chart's heading row, each new page number makes a blank column, which isn't listed.
-pub spec fn owed_at(piece: Piece, in_footer: Bool) -> [Difference] {
+// What the list has to say at a piece, which in a chart may not be about its own text.
+pub spec fn owed_at(piece: Piece) -> [Difference] {
   match piece.listing {
-    :own => owed(piece, in_footer)
+    :own => owed(piece)
     :nothing => []
-    :moved(parts) => parts.flat_map(part => owed(part, in_footer))
-    :column(change) => if in_footer and change.value.is_blank {
-      []
-    } else {
-      [Difference.column(change)]
-    }
+    :moved(parts) => parts.flat_map(part => owed(part))
+    :column(change) => [Difference.column(change)]
   }
 }
 
-pub fn listed_at(piece: Piece, in_footer: Bool) -> List<Difference> {
-  claim result == owed_at(piece, in_footer)
+pub fn listed_at(piece: Piece) -> List<Difference> {
+  claim result == owed_at(piece)
 
   match piece.listing {
-    :own => differences(piece, in_footer)
+    :own => differences(piece)
     :nothing => []
-    :moved(parts) => parts.flat_map(part => differences(part, in_footer))
-    :column(change) => if in_footer and change.value.is_blank {
-      []
-    } else {
-      [Difference.column(change)]
-    }
+    :moved(parts) => parts.flat_map(part => differences(part))
+    :column(change) => [Difference.column(change)]
   }
 }
 
