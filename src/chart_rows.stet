@@ -1,4 +1,5 @@
 // Cuts the rows of paired charts into cells, so that each is compared by its heading.
+import ./block_pairing { Pairing }
 import ./blocks { Block, are_reread }
 import ./cells
 import ./charts { Chart, Row }
@@ -6,7 +7,6 @@ import ./columns { Alignment }
 import ./footers { Footer }
 import ./headings { Heading }
 import ./label_checks
-import ./pairing { Pairing }
 import ./slots { Slot }
 
 // The slot for each part that `cells.split` cuts the row into.

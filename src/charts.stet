@@ -2,7 +2,7 @@
 import ./blocks { Block }
 import ./cells
 import ./headings { Heading }
-import ./pairs
+import ./one_to_one
 import ./tables { Table }
 
 // `block` is the row's position among the blocks.
@@ -57,7 +57,7 @@ pub fn partner_rows(was: Chart, now: Chart) -> List<(Size, Size)> {
   (olds, news) = (was.rows[1..], now.rows[1..])
   keeps_unnamed = olds.count(row => row.name.is_empty()) == news.count(row => row.name.is_empty())
   var found: List<(Size, Size)> = [(was.start(), now.start())]
-  for i, partner in pairs.by_key(olds.map(row => row.name), news.map(row => row.name)).of_old {
+  for i, partner in one_to_one.by_key(olds.map(row => row.name), news.map(row => row.name)).of_old {
     if partner is some(j) and (keeps_unnamed or not olds[i].name.is_empty()) {
       found.push((olds[i].block, news[j].block))
     }

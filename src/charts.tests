@@ -1,10 +1,10 @@
-import ./pairing
+import ./block_pairing
 import ./redline
 
 fn charts_in(text: Str) -> List<Chart> { find(blocks.read(text), tables.read(text).tables) }
 
-fn paired(before: Str, after: Str) -> pairing.Pairing {
-  pairing.pair(blocks.read(before), blocks.read(after), charts_in(before), charts_in(after))
+fn paired(before: Str, after: Str) -> block_pairing.Pairing {
+  block_pairing.pair(blocks.read(before), blocks.read(after), charts_in(before), charts_in(after))
 }
 
 test "a row's name is its cells before the first size, without its label or tolerance" {

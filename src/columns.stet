@@ -1,7 +1,7 @@
 // Matches the columns of a chart's two versions, and gives each its place in the marked chart.
 import ./chain { Link }
 import ./headings { Heading }
-import ./pairs { Pairs }
+import ./one_to_one { Pairs }
 
 // Each column has a place, from 0 up to `width`. Partners share one, unless they have moved.
 pub data Alignment { pairs: Pairs, old_places: List<Size>, new_places: List<Size>, width: Size }
@@ -20,7 +20,7 @@ spec fn are_alike(found: Pairs, olds: [Heading], news: [Heading]) -> Bool {
 fn match_headings(olds: [Heading], news: [Heading]) -> Pairs {
   claim are_alike(result, olds, news)
 
-  var found = pairs.by_key(olds.map(heading => heading.key), news.map(heading => heading.key))
+  var found = one_to_one.by_key(olds.map(heading => heading.key), news.map(heading => heading.key))
   renamed = leftovers(news, found.of_new)
   for at, i in leftovers(olds, found.of_old) {
     if renamed.get(at) is some(j) { found.offer(i, j) }

@@ -2,7 +2,7 @@
 import ./blocks { Block, are_reread }
 import ./charts { Chart }
 import ./columns
-import ./pairs { Pairs }
+import ./one_to_one { Pairs }
 import ./slots { Cell }
 
 // A chart's two versions have the same `chart` number. `ends` has the row's printed size up to the

@@ -1,6 +1,6 @@
 // Gives a block back to its own section, if it was paired with one from a section that was added or
 // dropped. Which sections those are is only known once the rest has been paired.
-part of pairing
+part of block_pairing
 
 // The least score for taking a block from its partner in another section.
 const own_section_score = 40

@@ -2,10 +2,10 @@
 import diff
 import ./atoms
 import ./blocks { Block, body_of, label_of, label_size }
-import ./partners
 import ./plain_cells
 import ./slots { Cell, ColumnChange, Role, Slot }
 import ./tokens { Token, spelled }
+import ./value_pairing
 import ./wording
 
 // A stretch of a block, as each version has it. Whether it changed is worked out from the two, so a
@@ -113,7 +113,7 @@ fn find_matches(before: [Token], after: [Token], has_color_column: Bool) -> List
   words = lost_codes(before, after).union(lost_codes(after, before))
   end = Cut { before: before.size, after: after.size }
   var matches = List<Cut>(), from = Cut { before: 0, after: 0 }
-  for to in partners.bounds(before, after, words) + [end] {
+  for to in value_pairing.bounds(before, after, words) + [end] {
     (olds, news) = (before[from.before..to.before], after[from.after..to.after])
     for found in match_stretches(olds, news, has_color_column) {
       matches.push(Cut { before: from.before + found.before, after: from.after + found.after })

@@ -1,5 +1,6 @@
 // Merges two versions into one sequence of entries, which is the marked document before it's
 // written out.
+import ./block_pairing
 import ./blocks { Block, are_reread, have_same_words }
 import ./chart_rows
 import ./charts
@@ -7,8 +8,7 @@ import ./footers { Footer }
 import ./grid { GridRow }
 import ./label_checks
 import ./layout
-import ./pairing
-import ./pairs { Pairs }
+import ./one_to_one { Pairs }
 import ./pieces { Piece }
 import ./rewrapping
 import ./run_ins
@@ -340,7 +340,7 @@ pub fn compare(old_text: Str, new_text: Str) -> List<Entry> {
   tables.mark_color_cells(edit before, old_tables)
   tables.mark_color_cells(edit after, new_tables)
   (old_charts, new_charts) = (charts.find(before, old_tables), charts.find(after, new_tables))
-  found = pairing.pair(before, after, old_charts, new_charts)
+  found = block_pairing.pair(before, after, old_charts, new_charts)
   read_footers(edit before, after, found.pairs.of_old)
   read_footers(edit after, before, found.pairs.of_new)
   grid.lay_out(edit before, edit after, old_charts, new_charts, found.charts)

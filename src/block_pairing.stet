@@ -10,7 +10,7 @@ import ./blocks { Block }
 import ./chain { Link }
 import ./charts { Chart }
 import ./likeness { Profile, SearchKey, Vocabulary }
-import ./pairs { Pairs }
+import ./one_to_one { Pairs }
 
 // `is_moved` has an item for each old block.
 pub data Pairing { pairs: Pairs, is_moved: List<Bool>, charts: Pairs }

@@ -1,4 +1,5 @@
-// Records which old block, row or column became which new one.
+// Records which old block, row or column became which new one, with no partner shared. Other
+// modules decide what the pairs are.
 
 // Each list has the position of a block's partner in the other version.
 pub type Pairs { pub readonly of_old: List<Size?>, pub readonly of_new: List<Size?> }
