@@ -2,8 +2,9 @@
 //
 // The surest pairs are made first, and they give the rest their context. Instructions repeat
 // themselves, so the context matters: when "Hem 2 cm" becomes "Hem 3 cm", that's an edit, even if
-// another section has always said "Hem 3 cm".
-part own_sections
+// another section has always said "Hem 3 cm". `pair` has the passes in their order. Apart from the
+// one in own_sections.stet, each only looks at the blocks that those before it have left.
+part captions, chart_pairing, own_sections
 
 import diff
 import ./blocks { Block }
@@ -147,49 +148,6 @@ fn Matcher.twins(self, group: Group, key: fn(Profile) -> Int?) -> List<(Size, Si
   })
 }
 
-// Captions are lines such as "Color: NVY" and "Color: BLK", which say what the lines below them are
-// for. Given blocks of one shape, returns the intact ones, if they stand apart and in their old
-// order.
-fn Matcher.captions(self, alike: Group) -> List<(Size, Size)> {
-  found = @twins(alike, profile => if profile.cells.size > 2 or profile.is_footer_here {
-    none
-  } else {
-    profile.text
-  })
-
-  for at in 1..found.size {
-    (above, below) = (found[at - 1], found[at])
-    if below.0 <= above.0 + 1 or below.1 <= above.1 + 1 { return [] }
-  }
-
-  found
-}
-
-// Pairs a series of captions if nothing in it has changed. One that opens its group may have gained
-// or lost some, but any other might be quantities that have all shifted along. If the series is
-// named like sections, what's left of it counts even if that's only one, or isn't the first.
-fn Matcher.pair_captions(edit self) {
-  for group in @groups_in(:across_pages) {
-    for alike in @split(group, profile => profile.shape) {
-      found = @captions(alike)
-      if found.is_empty() { continue }
-      sizes = [alike.before.size, alike.after.size]
-      top = (group.before[0], group.after[0])
-      is_intact = found.size >= 2
-        and (sizes.all(size => size == found.size) or (found[0] == top and sizes.has(found.size)))
-      has_lost_or_gained = sizes[0] != sizes[1]
-        and (alike.before[0], alike.after[0]) == top
-        and @before[top.0].opener == :caption
-      if is_intact or has_lost_or_gained {
-        for (i, j) in found {
-          @pairs.offer(i, j)
-          @paired_captions.add(i)
-        }
-      }
-    }
-  }
-}
-
 fn Matcher.unpaired(self, group: Group) -> Group {
   Group {
     before: group.before.filter(i => @pairs.of_old[i] is none),
@@ -306,67 +264,49 @@ fn Matcher.new(take before: List<Profile>, take after: List<Profile>) -> Matcher
   Matcher { pairs: Pairs(before.size, after.size), before, after }
 }
 
+// A block whose shape nothing else has can only be its other version, wherever it stands.
 fn Matcher.pair_unique_shapes(edit self) {
   @pair_unique(profile => profile.outline else profile.shape)
 }
 
-fn Matcher.pair_the_rest(edit self) {
+// These need no context, and give the passes after them theirs.
+fn Matcher.pair_landmarks(edit self) {
+  // A decimal that's a label in just one version has kept these from having the same shape.
   @pair_unique(profile => profile.decimal_shape())
+
+  // "Style 1" and "Style 2" have one shape, but each names its own section.
   @pair_unique(profile => if profile.is_heading { profile.text } else { none })
+
+  // These go by the headings around them.
   @pair_captions()
+}
+
+fn Matcher.pair_by_context(edit self) {
+  @pair_landmarks()
+
+  // Being alike in the same place beats being the same elsewhere, or a changed value would pass for
+  // a move. With no footers, :across_pages would only do the next context's work.
   has_footers = @before.any(each => each.is_footer_here) or @after.any(each => each.is_footer_here)
   for context in Context.all {
     if has_footers or context is not :across_pages { @pair_in_place(context, sure_score) }
   }
 
+  // Being much alike elsewhere beats being a little alike in the same place, or a paragraph that
+  // moved would pass for a rewriting of the one that took its place.
   @pair_anywhere()
+
+  // What's left needs less in common, if it's in the same place, and a heading needs nothing.
   @pair_in_place(:same_neighbors, in_place_score)
   @pair_in_place(:same_unmoved_neighbors, in_place_score)
   @pair_renamed_headings()
 }
 
-fn Matcher.finish(edit self) {
-  @pair_the_rest()
-  if @prefer_own_sections() { @pair_the_rest() }
-}
-
-// Returns a version's profiles with just one for each chart, and the positions of those.
-fn with_whole_charts(
-  edit vocabulary: Vocabulary,
-  version: [Block],
-  profiles: [Profile],
-  found: [Chart],
-) -> (List<Profile>, List<Size>) {
-  var units = List<Profile>(), positions = List<Size>(), done = 0
-  for chart in found {
-    (start, end) = (chart.start(), chart.end)
-    units.extend(profiles[done..start])
-    positions.push(units.size)
-    units.push(vocabulary.chart_profile(version[start..end], profiles[start..end]))
-    done = end
-  }
-
-  units.extend(profiles[done..])
-  (units, positions)
-}
-
-// Pairs the charts as if each were a paragraph. Each version is what `with_whole_charts` returns.
-fn pair_charts(
-  take before: (List<Profile>, List<Size>),
-  take after: (List<Profile>, List<Size>),
-) -> Pairs {
-  ((old_units, olds), (new_units, news)) = (take before, take after)
-  var matcher = Matcher(old_units, new_units)
-  matcher.pair_unique_shapes()
-  is_settled = olds is [only] and news.size == 1 and matcher.pairs.of_old[only] is not none
-  if not is_settled { matcher.finish() }
-
-  var found = Pairs(olds.size, news.size)
-  for chart, i in olds {
-    if matcher.pairs.of_old[i] is some(j) { found.offer(chart, news.partition_point(at => at < j)) }
-  }
-
-  found
+// Only a whole pairing shows which sections were added or dropped. If any block then goes back to
+// its own section, that leaves its former partner free, so the passes have another turn.
+fn Matcher.pair_the_rest(edit self) {
+  @pair_by_context()
+  has_freed_blocks = @prefer_own_sections()
+  if has_freed_blocks { @pair_by_context() }
 }
 
 pub fn pair(
@@ -377,6 +317,8 @@ pub fn pair(
 ) -> Pairing {
   var vocabulary = Vocabulary()
   var matcher = Matcher(vocabulary.profiles(before, after), vocabulary.profiles(after, before))
+
+  // Charts come first, since their rows go by their names, however alike other rows are.
   chart_pairs = if old_charts.is_empty() or new_charts.is_empty() {
     Pairs(old_charts.size, new_charts.size)
   } else {
@@ -384,16 +326,9 @@ pub fn pair(
     pair_charts(olds, with_whole_charts(edit vocabulary, after, matcher.after, new_charts))
   }
 
-  for at, partner in chart_pairs.of_old {
-    now = new_charts[partner else continue]
-    for (i, j) in charts.partner_rows(old_charts[at], now) {
-      matcher.pairs.offer(i, j)
-      matcher.chart_rows.add(i)
-    }
-  }
-
+  matcher.pair_chart_rows(chart_pairs, old_charts, new_charts)
   matcher.pair_unique_shapes()
-  matcher.finish()
+  matcher.pair_the_rest()
 
   var is_moved = matcher.pairs.of_old.map(partner => partner is not none)
   for link in matcher.unmoved() { is_moved[link.before] = false }

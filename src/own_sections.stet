@@ -137,28 +137,3 @@ fn Matcher.prefer_own_sections(edit self) -> Bool {
 
   has_changed
 }
-
-// Leaves out the pairs between a paired chart's rows and those of a copy that was added or dropped,
-// unless they show as moves. A chart that was only cut in two has no such copy.
-fn without_rows_of_copies(found: Pairing, olds: [Chart], news: [Chart]) -> Pairing {
-  var kept = List<(Size, Size)>(), are_copies = Map<(Size, Size), Bool>()
-  for (i, j) in found.pairs.list() {
-    if not found.is_moved[i]
-        and charts.around(olds, i) is some(was)
-        and charts.around(news, j) is some(now) {
-      is_copy = are_copies.get_or_insert_by((was, now), () => {
-        match (found.charts.of_old[was], found.charts.of_new[now]) {
-          (none, some(original)) => charts.share_a_name(olds[was], olds[original])
-          (some(original), none) => charts.share_a_name(news[now], news[original])
-          else => false
-        }
-      })
-
-      if is_copy { continue }
-    }
-
-    kept.push((i, j))
-  }
-
-  Pairing { ..found, pairs: Pairs.of(found.pairs.of_old.size, found.pairs.of_new.size, kept) }
-}
