@@ -40,6 +40,9 @@ pub fn has_numeral(text: Str) -> Bool {
   false
 }
 
+// Only 0 to 9 count.
+pub fn is_digits(text: Str) -> Bool { not text.is_empty() and text.bytes.all(b => b.is_digit()) }
+
 pub fn has_letter(text: Str) -> Bool {
   for c in text.chars {
     if unicode.is_letter(c) { return true }

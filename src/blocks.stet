@@ -111,6 +111,7 @@ pub spec fn are_unpaired(blocks: [Block]) -> Bool {
   every block in blocks { block.footer() is not :in_both }
 }
 
+// Enough of a block to recognize it by, and to find its label in.
 const opening_tokens = 12
 
 // The number of tokens in the label, which is 0 or 1.
@@ -126,7 +127,21 @@ pub fn Block.body(self) -> [Token] { @tokens[label_size(@tokens)..] }
 
 pub fn Block.text(self) -> Text { tokens.join(@tokens) }
 
-// The block's first few words, which are enough to find a label by.
+// Quotes the start of a block, without its label.
+pub fn opening_words(block: [Token]) -> Text {
+  body = block[label_size(block)..]
+
+  // The space that a blank cell leaves doesn't count.
+  var count = 0
+  for at, token in body {
+    if token.kind is :space and (at == 0 or body[at - 1].kind is :space) { continue }
+    count += 1
+    if count > opening_tokens and token.kind is not :space { return "{tokens.quote(body[..at])} …" }
+  }
+
+  tokens.quote(body)
+}
+
 fn Block.opening(self) -> Text { tokens.join(@tokens.first_items(opening_tokens)) }
 
 pub fn Block.has_decimal_label(self) -> Bool { labels.starts_with_decimal(@label()) }

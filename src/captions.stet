@@ -1,7 +1,6 @@
 // Pairs captions, which are lines such as "Color: NVY" and "Color: BLK" that say what the lines
-// below them are for. A series of lines of one shape may also be quantities that have all shifted
-// along, and pairing the equal ones would then hide their changes. So this needs a sign that they
-// aren't.
+// below them are for. Lines of one shape may also be quantities that have all shifted along, and
+// pairing the equal ones would hide their changes. So this needs a sign that they're captions.
 part of block_pairing
 
 // Given blocks of one shape, returns the intact ones, if they stand apart and in their old order.

@@ -1,6 +1,6 @@
 // Finds where a date or a time ends. Each `skip_` function returns the text that follows what it
 // names, or none if the text doesn't start with that.
-import ./atoms { skip_one_of, word_set }
+import ./atoms { is_digits, skip_one_of, word_set }
 import ./measurements
 
 const months = word_set("""
@@ -24,8 +24,6 @@ const of_word = word_set("of")
 const at_word = word_set("at")
 const digits = ascii_set("0123456789")
 const dividers = ascii_set("-/.")
-
-fn is_digits(text: Str) -> Bool { not text.is_empty() and text.trim_chars(digits).is_empty() }
 
 fn is_up_to(text: Str, limit: Int) -> Bool {
   text.size <= 2 and is_digits(text) and text.to_int() is some(number) and number <= limit

@@ -15,8 +15,6 @@ import ./tokens { Token }
 // it read for its :incidental values, which the list leaves out.
 pub type Footer = no | here | in_both
 
-fn is_whole_number(word: Str) -> Bool { word.bytes.all(b => b.is_digit()) }
-
 // "Page" may follow a sign with no space, as in "Rev 2|Page", but "Webpage" is another word.
 fn ends_with_page(word: Str) -> Bool {
   lower = word.lower_ascii()
@@ -24,16 +22,17 @@ fn ends_with_page(word: Str) -> Bool {
   not unicode.is_letter(atoms.last_char(start) else return true)
 }
 
-fn ends_with_page_count(words: [Str]) -> Bool {
-  [page, number, of, count] = words.last_items(4) else return false
-  is_whole_number(count)
-    and of.equals_no_case_ascii("of")
-    and is_whole_number(number)
-    and ends_with_page(page)
+fn is_n_of(number: Str, of: Str) -> Bool {
+  of.equals_no_case_ascii("of") and atoms.is_digits(number)
 }
 
-// `run` is the lines between two empty ones. A footer stands by itself, and ends with "Page N of
-// M".
+// Whether the words end with "Page N of M".
+fn ends_with_page_count(words: [Str]) -> Bool {
+  [page, number, of, count] = words.last_items(4) else return false
+  atoms.is_digits(count) and is_n_of(number, of) and ends_with_page(page)
+}
+
+// `run` is the lines between two empty ones. A footer is the only one.
 pub fn of_run(run: [Line]) -> Footer {
   if run is [only] and ends_with_page_count(only.words) { :here } else { :no }
 }
@@ -41,16 +40,14 @@ pub fn of_run(run: [Line]) -> Footer {
 // A date, a time or the "Page N of M", by its offsets in a footer's text.
 pub data Stamp { start: Int, end: Int }
 
+// A footer that's been split as its other version is may stop short of its M.
 fn skip_page_count(text: Str) -> Str? {
-  if not ends_with_page(atoms.next(text).0) { return none }
-  var words = List<Str>(), rest = text
-  for _ in 0..4 {
-    (word, after) = atoms.next(rest)
-    words.push(word)
-    rest = after
-  }
-
-  if ends_with_page_count(words) { rest } else { none }
+  (page, after_page) = atoms.next(text)
+  if not ends_with_page(page) { return none }
+  (number, after_number) = atoms.next(after_page)
+  (of, after_of) = atoms.next(after_number)
+  (count, rest) = atoms.next(after_of)
+  if is_n_of(number, of) and (atoms.is_digits(count) or count.is_empty()) { rest } else { none }
 }
 
 // If the text names a color, as "Color: 11-2026", "Pantone 11-2026" and "11-2026 TCX" do, returns

@@ -50,6 +50,11 @@ test "a footer has an empty line, or nothing, above and below it" {
   expect footers_in(["Page 1", "of 3"].join(end)) == []
 }
 
+test "a footer that stops short of its last number still has its page as a stamp" {
+  expect stamps("NVY Page 2 of") == [Stamp { start: 4, end: 13 }]
+  expect stamps("NVY Page 2 of it").is_empty()
+}
+
 test "what follows a footer stays in the section above it" {
   footer = each("Page 1 of 2", "PAGE 1 OF 2", "# Page 1 of 2", "Style 4471 Page 1 of 2")
   found = summary_in(

@@ -1,5 +1,6 @@
 // Reads the headings of a table's columns.
 import unicode
+import ./sizes
 
 const digits = ascii_set("0123456789")
 const dividers = ascii_set("|\t")
@@ -27,9 +28,8 @@ fn allows_numbers(first_cell: Str) -> Bool {
 
 // Spells XXL as 2XL. Returns none if the name, which is in capitals, isn't a size.
 fn size_key(name: Str, may_be_number: Bool) -> Text? {
-  if name is "S" | "M" | "L" { return name }
-  letter = name.trim_start_chars("X")
-  if letter is "S" | "L" { return "{name.size - 1}X{letter}" }
+  if sizes.is_one_letter(name) { return name }
+  if sizes.is_lettered(name) { return "{name.size - 1}X{name.last_bytes(1)}" }
 
   suffix = name.trim_start_chars(digits)
   is_size = suffix is "XS" | "XL" | "T" | "M" | "Y" or (may_be_number and suffix.is_empty())

@@ -19,6 +19,7 @@ import unicode
 import ./atoms { word_set }
 import ./cuts
 import ./measurements
+import ./sizes
 import ./wording
 
 const bullets = word_set("- + * • ◦ ▪ ■ ● ○ · ‣ – — \u{f0b7}")
@@ -85,7 +86,7 @@ pub fn counter(written: Str) -> Counter? {
     return Counter { style: "{opening}{parent}#{closing}", position: try small_number(last) }
   }
 
-  if not is_closed or measurements.is_garment_size(core) { return none }
+  if not is_closed or sizes.is_one_letter(core) { return none }
 
   // A later letter is more often a unit, as in "5g." and "2m."
   if core.bytes.last() is some(letter) and letter is 'a'..='f' and core.size <= 3 {

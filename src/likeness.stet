@@ -5,7 +5,7 @@ import ./blocks { Block }
 import ./cells
 import ./footers
 import ./pieces
-import ./plain_cells
+import ./sizes
 import ./tokens { Token }
 
 // Any two paragraphs share these.
@@ -194,7 +194,7 @@ pub fn Vocabulary.profiles(edit self, version: [Block], other: [Block]) -> List<
 // out of its shape, as its values are.
 pub fn Vocabulary.chart_profile(edit self, rows: [Block], profiles: [Profile]) -> Profile {
   words = rows.flat_map(row => row.body().filter_map(token => {
-    if token.kind is :word and not plain_cells.is_size(token.text) { token.text } else { none }
+    if token.kind is :word and not sizes.is_lettered(token.text) { token.text } else { none }
   }))
 
   Profile {

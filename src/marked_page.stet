@@ -3,6 +3,7 @@
 part chart_page
 
 import markup
+import ./blocks
 import ./pieces { Piece }
 import ./redline { Entry }
 import ./summary { Summary }
@@ -70,7 +71,7 @@ fn marked_html(position: Size, parts: [Piece], overview: Summary) -> Html {
 fn move_note(entry: Entry) -> Html {
   match entry.role {
     :moved_away(number) => {
-      opening = redline.opening_words(entry.tokens(:after))
+      opening = blocks.opening_words(entry.tokens(:after))
       "<a class='note move' id='from-{number}' href='#to-{number}'>Move {number} from here: {opening}</a>"
     }
     :moved_here(number) =>

@@ -1,4 +1,5 @@
 // Writes the marked document as plain text, with one block on each line.
+import ./blocks
 import ./pieces { Piece }
 import ./redline { Entry }
 import ./summary { Summary, ValueChange }
@@ -107,7 +108,7 @@ fn entry_line(position: Size, entry: Entry, overview: Summary) -> Text {
     :stayed | :deleted | :inserted => marked_line(position, entry.pieces, overview)
     // This quotes the new wording, so that no stale value is left unmarked.
     :moved_away(number) =>
-      mark("move {number} from here", redline.opening_words(entry.tokens(:after)))
+      mark("move {number} from here", blocks.opening_words(entry.tokens(:after)))
     :moved_here(number) => "[move {number} to here] {marked_line(position, entry.pieces, overview)}"
   }
 }

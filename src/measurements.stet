@@ -1,9 +1,10 @@
 // Finds where a measurement ends. Each `skip_` function returns the text that follows what it
 // names, or none if the text doesn't start with that.
 import unicode
-import ./atoms { has_letter, has_numeral, is_numeral, skip_one_of, word_set }
+import ./atoms { has_letter, has_numeral, is_digits, is_numeral, skip_one_of, word_set }
 import ./colors
 import ./cuts
+import ./sizes
 
 // These mean a unit even with no number before them, as in "All measurements are in cm".
 const unmistakable_units = word_set("""
@@ -77,8 +78,6 @@ pub fn is_measuring_unit(atom: Str) -> Bool { measuring_units.has(atom.lower_asc
 
 pub fn is_leading_unit(atom: Str) -> Bool { leading_units.has(atom.lower_ascii()) }
 
-pub fn is_garment_size(atom: Str) -> Bool { atom is "S" | "M" | "L" }
-
 // A capital M or G may be a size or a grade.
 pub fn starts_with_sure_unit(text: Str) -> Bool {
   claim if cuts.starts_with_unit(text) { result }
@@ -128,8 +127,6 @@ pub fn has_known_unit(value: Str, is_quantity: Bool) -> Bool {
 
 // "twenty-four" and "half-inch" count too.
 fn is_number_word(atom: Str) -> Bool { number_words.has(atom.cut('-').0.lower_ascii()) }
-
-fn is_digits(text: Str) -> Bool { not text.is_empty() and text.bytes.all(b => b.is_digit()) }
 
 fn is_fraction(atom: Str) -> Bool {
   if atoms.first_char(atom) is some(c) and atoms.is_fraction_char(c) { return true }
@@ -248,7 +245,7 @@ fn skip_unit(number: Str, text: Str) -> Str? {
 
   // In "S 100 M 200", the M is the next size.
   following = atoms.next(rest).0
-  if is_garment_size(unit) and (has_numeral(following) or following == ":") { return none }
+  if sizes.is_one_letter(unit) and (has_numeral(following) or following == ":") { return none }
   if text.starts_with(" \"") and has_letter(atoms.split(rest).0) { return none }
 
   // In "14 stitches/3 cm", the first unit runs into a number that has a unit of its own.

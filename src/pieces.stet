@@ -2,7 +2,7 @@
 import diff
 import ./atoms
 import ./blocks { Block, body_of, label_of, label_size }
-import ./plain_cells
+import ./sizes
 import ./slots { Cell, ColumnChange, Role, Slot }
 import ./tokens { Token, spelled }
 import ./value_pairing
@@ -87,7 +87,7 @@ fn lost_codes(block: [Token], other: [Token]) -> Set<Text> {
 // The XL in "Self color ⇥ XL" is a code, but is only a word once the row has a third cell. Any code
 // under a "Color" heading is only a word once its row has more cells than there are headings.
 fn loses_code(block: [Token], other: [Token], has_color_column: Bool) -> Bool {
-  lost_codes(block, other).any(code => has_color_column or plain_cells.is_size(code))
+  lost_codes(block, other).any(code => has_color_column or sizes.is_lettered(code))
 }
 
 fn match_stretches(before: [Token], after: [Token], has_color_column: Bool) -> List<Cut> {

@@ -2,14 +2,10 @@
 // "Color" before one, as in "Color ⇥ S ⇥ M", is more likely a heading than a field's name.
 import ./atoms { is_numeral }
 import ./cells
-import ./measurements
+import ./sizes
 import ./wording
 
 const min_cells = 3
-
-pub fn is_size(word: Str) -> Bool {
-  measurements.is_garment_size(word) or word.trim_start_chars("X") is "S" | "L"
-}
 
 // "1,200", "52.5", "1/2" and "1⁵/₁₆" are, but "402/403" and "402-1" may be codes.
 fn is_plain_number(word: Str) -> Bool {
@@ -23,7 +19,8 @@ fn is_plain_number(word: Str) -> Bool {
 // A number may take several words, as "1 200" and "15 1/2" do.
 fn is_plain(cell: Str) -> Bool {
   words = wording.split(cell)
-  words is [only] and is_size(only) or words.all(word => is_plain_number(word.trim_prefix("-")))
+  words is [only] and sizes.is_lettered(only)
+    or words.all(word => is_plain_number(word.trim_prefix("-")))
 }
 
 // Puts a tab in place of each wide gap. Between bars, spaces are only padding.

@@ -16,7 +16,6 @@ import ./tables
 import ./tokens { Token }
 import ./wording
 
-const opening_tokens = 12
 const max_indent = 16
 
 pub type Version = before | after
@@ -62,21 +61,6 @@ pub fn Entry.names_section(self, version: Version) -> Bool {
 // Only a list item keeps its indent, which shows how it's nested.
 pub fn Entry.list_indent(self) -> Int {
   if @kind is :item { min(@indent, max_indent) } else { 0 }
-}
-
-// Enough of a block to recognize it by.
-pub fn opening_words(block: [Token]) -> Text {
-  body = block[blocks.label_size(block)..]
-
-  // The space that a blank cell leaves doesn't count.
-  var count = 0
-  for at, token in body {
-    if token.kind is :space and (at == 0 or body[at - 1].kind is :space) { continue }
-    count += 1
-    if count > opening_tokens and token.kind is not :space { return "{tokens.quote(body[..at])} …" }
-  }
-
-  tokens.quote(body)
 }
 
 // A block with no partner is given as both `was` and `now`.

@@ -74,7 +74,7 @@ fn Side.enter(edit self, entry: Entry, version: Version) {
   }
 
   if entry.names_section(version) {
-    title = redline.opening_words(@block)
+    title = blocks.opening_words(@block)
     @section = if counter_of(@block) is some(counter) { "{counter} {title}" } else { title }
   }
 }
@@ -228,7 +228,7 @@ pub fn summarize(entries: [Entry]) -> Summary {
 
     if entry.role is :moved_here(number) {
       edit move = summary.moves[number - 1]
-      move.opening_words = redline.opening_words(now.block)
+      move.opening_words = blocks.opening_words(now.block)
       move.to = now.place(entry)
       move.is_edited = is_edited(entry)
     }
