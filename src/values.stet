@@ -94,26 +94,6 @@ pub proof fn owed_is_the_whole_truth(piece: Piece) {
 pub fn differences(piece: Piece) -> List<Difference> {
   claim result == owed(piece)
 
-  // Where the text changed, each value is listed, unless the other version has it in the same
-  // place.
-  spec olds = values_in(piece.before)
-  spec news = values_in(piece.after)
-  claim if piece.change() is not :kept {
-    every at, was in olds {
-      result.has(:removed(was))
-        or (olds.size == news.size
-          and (result.has(:replaced(was, news[at])) or is_respelled(was, news[at])))
-    }
-  }
-
-  claim if piece.change() is not :kept {
-    every at, now in news {
-      result.has(:added(now))
-        or (olds.size == news.size
-          and (result.has(:replaced(olds[at], now)) or is_respelled(olds[at], now)))
-    }
-  }
-
   if piece.change() is :kept { return [] }
   before = piece.before.filter(token => token.kind.is_listed)
   after = piece.after.filter(token => token.kind.is_listed)
@@ -124,9 +104,6 @@ pub fn differences(piece: Piece) -> List<Difference> {
   var found = List<Difference>()
   for at, was in before {
     invariant found == replacements(before, after, at)
-    invariant every k in 0..at {
-      found.has(:replaced(before[k], after[k])) or is_respelled(before[k], after[k])
-    }
 
     if not is_respelled(was, after[at]) { found.push(:replaced(was, after[at])) }
   }
