@@ -80,8 +80,7 @@ These are the ones that neither SPEC.md nor README.md gives.
   number with its unit, as in "Step 2 cm".
 - Adding or dropping the space in "2. Sew" or "2) Sew" counts as renumbering. The exception is a row
   like "⇥ 2.Sew" whose other version fills the blank cell, where rule 3 comes first.
-- A number like a date needs a neighbor to be a label, as a decimal does. When both versions of a
-  paragraph or row start with either, it's a label in both or in neither.
+- What README.md says of a decimal label goes for a number like a date too, such as "12.01.27".
 - After a decimal label has to come a word with a capital that isn't a unit or, outside a table,
   "Bar tack" or a whole number with its unit. "Bar tacks" and "BAR TACKING" count too. Three columns
   set apart by spaces are a table, with the decimal as one.

@@ -203,6 +203,35 @@ const example_marked: [u8] = embed "../examples/marked.txt"
 
 test "the example in README.md" with scenarios {
   with_tool(() => {
+    write_file("old.txt", "SEWING\n1. Hem 2 cm.\n2. Use NVY thread.\n")
+    write_file("new.txt", "SEWING\n1. Press it.\n2. Hem 3 cm.\n3. Use BLK thread.\n")
+    expect run_command("compare old.txt new.txt").stdout == """
+      CHANGED QUANTITIES AND COLOR CODES
+      [!1] Quantity changed: 2 cm → 3 cm
+           SEWING, item 2, line 3: Hem 3 cm.
+      [!2] Color changed: NVY → BLK
+           SEWING, item 3, line 4: Use BLK thread.
+
+      Old: old.txt
+      New: new.txt
+      Paragraphs: 2 edited, 1 added, 0 deleted, 0 moved.
+      Renumbered: 2.
+      Key: [del: deleted] [ins: inserted] [!1] is listed above, [was 3.] is only renumbered
+
+      ======== MARKED INSTRUCTIONS ========
+
+      SEWING
+
+      [ins: 1. Press it.]
+      2. [was 1.] Hem [del: 2 cm][ins: 3 cm][!1].
+      3. [was 2.] Use [del: NVY][ins: BLK][!2] thread.
+
+      """
+  })
+}
+
+test "the longer example in examples/" with scenarios {
+  with_tool(() => {
     write_file("examples/old.txt", example_old)
     write_file("examples/new.txt", example_new)
     expect run_command("compare examples/old.txt examples/new.txt").stdout.bytes == example_marked
